@@ -1,24 +1,55 @@
 // Who is calling, and which rows they may reach. A statement takes each table from one of these
-// functions, and the library adds the owner's condition, so a handler can't forget it.
+// functions, and the library adds the wedding's condition, so a handler can't forget it.
 
+import error
 import keys
-import sql
+import sql { Row }
 import server/auth
-import server/http { Staff }
+import server/http { MaybeStaff, Staff }
 import server/tables
+import server/verbs
 
 // ## Callers
 
 // In order of rank, since the library knows a role by its number. The calligrapher is its `Staff`.
 pub type Role = couple | calligrapher
 
-// The calligrapher's token is a setting.
+data TokenOwner is Row { id: Int }
+
+// The calligrapher's token is a setting. A couple's is stored, as its hash, and signs them in under
+// their wedding's id.
 pub fn sign_in(request: http.SignInRequest, calligrapher_token: keys.Key) -> auth.SignIn<Text> {
   proof = auth.verify_key("CALLIGRAPHER_TOKEN", request.bearer(), calligrapher_token) catch e {
     return auth.key_unavailable(e)
   }
 
-  auth.by_proof_lookup(proof, _ => :found("calligrapher", Int(Role.calligrapher)))
+  if proof is not none {
+    return auth.by_proof_lookup(proof, _ => :found("calligrapher", Int(Role.calligrapher)))
+  }
+
+  auth.by_hash(request.bearer(), hash => {
+    owner = Weddings.whole().find_by_token<TokenOwner>("token_hash", hash) else return :unknown
+    :found("{owner.id}", Int(Role.couple))
+  })
+}
+
+data InWedding { wedding_id: Int }
+
+// The couple whose wedding is in the path, or their calligrapher.
+pub check Party { pub wedding_id: Int, owner: auth.Owner }
+
+pub Party is verbs.Caller<Text> {
+  checks = ["party"]
+  fn admit(take by: MaybeStaff<Text>, given: InWedding, edit _tx: verbs.NoDatabase) -> Party {
+    wedding_id = given.wedding_id
+    if by.staff is some(staff) {
+      return Party { wedding_id, owner: http.owner_for(staff, "{wedding_id}") }
+    }
+
+    // Another couple's wedding looks as if it didn't exist.
+    if by.caller.id != "{wedding_id}" { fail error.not_found() }
+    Party { wedding_id, owner: by.caller.owner() }
+  }
 }
 
 // ## Tables
@@ -34,3 +65,5 @@ Weddings is tables.OfMember {
 pub fn all_weddings(calligrapher: Staff<Text>) -> sql.Writable<Weddings, sql.Everyone> {
   Weddings.whole().for_staff(calligrapher)
 }
+
+pub fn Party.wedding(self) -> sql.Writable<Weddings> { Weddings.writable(@owner) }

@@ -20,5 +20,6 @@ pub Migrations is db.Schema {
           redo_fee_cents bigint not null check (redo_fee_cents >= 0))
         """,
     ),
+    db.step("add_token", "alter table wedding add token_hash bytea unique"),
   ]
 }

@@ -1,13 +1,23 @@
-// The calligrapher takes on weddings.
+// The calligrapher takes on weddings, and hands each couple their token.
+import error
 import json { Json }
 import sql { Row }
-import server/db { Tx }
+import server/auth
+import server/db { Page, Tx }
 import server/http { Created, Staff }
+import server/owned
 import server/row
 import server/verbs { Verbs }
-import ./access
+import ./access { Party }
 
-pub fn add_routes(edit router: http.Router<Text>) { router.change("POST /weddings", add_wedding) }
+pub fn add_routes(edit router: http.Router<Text>) {
+  router.change("POST /weddings", add_wedding)
+  router.read("GET /weddings", list_weddings)
+  router.query("GET /weddings/:wedding_id", show_wedding)
+
+  // A token is never stored, so a retry can't be sent the same one. It gets a new one.
+  router.change("POST /weddings/:wedding_id/token", replace_token, key: :ignored)
+}
 
 type WeddingName = Text where 1 <= it.char_count() <= 200
 pub type Fee = Int where 0 <= it <= 1_000_000_000
@@ -20,4 +30,23 @@ fn add_wedding(calligrapher: Staff<Text>, edit tx: Tx, new: NewWedding) -> Creat
     insert into {access.all_weddings(calligrapher)} (name, redo_fee_cents)
     values ({new.name}, {new.redo_fee_cents}) returning id
     """)))
+}
+
+pub data Wedding is Json, Row { id: Int, name: Text, redo_fee_cents: Fee }
+
+fn list_weddings(calligrapher: Staff<Text>, paging: owned.Wanted<100>) -> Page<Wedding> {
+  db.page<Wedding>(access.all_weddings(calligrapher), "id", paging.page())
+}
+
+pub fn show_wedding(party: Party, edit tx: Tx) -> Wedding {
+  error.found(tx.find<Wedding>(party.wedding(), party.wedding_id))
+}
+
+// The couple's last token stops working.
+fn replace_token(calligrapher: Staff<Text>, edit tx: Tx, wedding_id: Int) -> http.Response {
+  token = auth.new_token()
+  tx.must_change("""
+    update {access.all_weddings(calligrapher)} set token_hash = {token.hash} where id = {wedding_id}
+    """)
+  http.json_with_token(201, "token", token)
 }
