@@ -1,0 +1,38 @@
+// A part of a name, or a line of an address. It's tidied as it's read, so that retyping it in a way
+// that looks the same on paper never causes a redo.
+import unicode
+
+pub type Phrase { pub readonly written: Text }
+
+const max_chars = 100
+
+// Pasted text often has a soft hyphen, a zero-width space or a direction mark. The joiners aren't
+// among these, since some scripts need them to spell a name.
+fn leaves_no_ink(c: Char) -> Bool {
+  c is '\u{ad}' | '\u{200b}' | '\u{200e}' | '\u{200f}' | '\u{2060}' | '\u{feff}'
+}
+
+pub Phrase is Shown {
+  fn text(self) -> Text { copy @written }
+}
+
+pub Phrase is FromText {
+  misfit = "must be 1 to 100 printable characters"
+
+  fn read(text: Str) -> Phrase? {
+    var inked = ""
+    for c in text.chars {
+      if not leaves_no_ink(c) { inked.push_char(c) }
+    }
+
+    written = unicode.nfc(unicode.words(inked).join(" "))
+    chars = written.char_list()
+    if chars.size > max_chars or chars.any(c => c.is_unsafe_to_print()) { return none }
+    if chars.all(c => c == ' ' or unicode.is_default_ignorable(c)) { return none }
+    Phrase { written }
+  }
+
+  fn read_saved(text: Str) -> Phrase? { Phrase { written: copy text } }
+}
+
+pub Phrase is Equal

@@ -1,0 +1,104 @@
+// Composes the lines of one envelope. They depend only on who is on it, the address and the format,
+// and not on the edits that led there, so any way of reversing an edit brings the old lines back.
+//
+// A change to what this module writes would turn inked envelopes into redos at each couple's next
+// edit. So add a style, and leave the ones that are in use as they are.
+import json { Json }
+import sql { Row }
+import unicode
+import ./phrase { Phrase }
+
+pub data Name is Json {
+  title: Phrase? = none,
+  given_name: Phrase,
+  family_name: Phrase? = none,
+  suffix: Phrase? = none,
+  is_child: Bool = false,
+}
+
+pub type Address = List<Phrase> where 1 <= it.size <= 6, "must have 1 to 6 lines"
+
+pub type Style = formal | full_names | first_names
+pub Style is Json
+pub Style is Row
+
+// In characters as a person sees them. The narrowest line holds the word "and".
+pub type LineWidth = Int where 3 <= it <= 500
+
+pub data Format is Json { style: Style, line_width: LineWidth }
+
+// An envelope's lines, from the top.
+pub type Wording = List<Text>
+
+pub fn Name.written(self, style: Style) -> Text {
+  parts: List<Phrase?> = match style {
+    :formal => [@title, @given_name, @family_name, @suffix]
+    :full_names => [@given_name, @family_name, @suffix]
+    :first_names => [@given_name]
+  }
+
+  parts.filter_map(part => part.map(phrase => copy phrase.written)).join(" ")
+}
+
+// Adults come before children, and each in alphabetical order.
+pub fn written_names(names: [Name], style: Style) -> List<Text> {
+  names
+    .map(name => (name.is_child, name.written(style)))
+    .sorted_by(((is_child, written)) => (is_child, unicode.name_key(written), copy written))
+    .map(((_, written)) => copy written)
+}
+
+pub fn fits(line: Str, width: LineWidth) -> Bool { unicode.grapheme_count(line) <= width }
+
+// Writes "Ann, Bo and Cy", and breaks lines only between names. A break takes the place of a comma.
+fn name_lines(names: [Text], width: LineWidth) -> Wording {
+  var lines = List<Text>()
+  for at, name in names {
+    is_last_of_several = at > 0 and at == names.size - 1
+    if not add_to_last_line(
+      edit lines,
+      if is_last_of_several { " and " } else { ", " },
+      name,
+      width,
+    ) {
+      if is_last_of_several {
+        lines.push("and")
+        add_word(edit lines, name, width)
+      } else {
+        lines.push(name)
+      }
+    }
+  }
+
+  lines
+}
+
+// Returns false, and changes nothing, if there's no room.
+fn add_to_last_line(edit lines: Wording, joint: Str, piece: Str, width: LineWidth) -> Bool {
+  if lines.is_empty() { return false }
+  longer = lines[lines.size - 1] + joint + piece
+  if not fits(longer, width) { return false }
+  lines[lines.size - 1] = longer
+  true
+}
+
+fn add_word(edit lines: Wording, word: Str, width: LineWidth) {
+  if not add_to_last_line(edit lines, " ", word, width) { lines.push(word) }
+}
+
+fn wrapped(line: Phrase, width: LineWidth) -> Wording {
+  var lines = List<Text>()
+  for word in line.written.split(' ') { add_word(edit lines, word, width) }
+  lines
+}
+
+// A name, or a word of the address, that's wider than the line is left whole on a line of its own.
+pub fn compose(names: [Name], address: Address, format: Format) -> Wording {
+  var lines = name_lines(written_names(names, format.style), format.line_width)
+  for line in address { lines.append(wrapped(line, format.line_width)) }
+  lines
+}
+
+pub fn is_too_wide(wording: Wording, width: LineWidth) -> Bool {
+  wording.any(line => not fits(line, width))
+}

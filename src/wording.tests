@@ -1,0 +1,67 @@
+import ./samples { address_of, named, phrase_of }
+
+fn lines_for(names: [Str], line_width: LineWidth, address: Str = "Bath") -> Text {
+  format = Format { style: :full_names, line_width }
+  compose(names.map(name => named(name)), address_of(address), format).join("/")
+}
+
+test "each style writes its own parts of a name" {
+  name = Name { ..named("John Smith"), title: phrase_of("Dr."), suffix: phrase_of("Jr.") }
+  expect name.written(:formal) == "Dr. John Smith Jr."
+  expect name.written(:full_names) == "John Smith Jr."
+  expect name.written(:first_names) == "John"
+  expect named("Cher").written(each(Style.all)) == "Cher"
+}
+
+test "adults come first, whatever order they were added in" {
+  names = [Name { ..named("Abe"), is_child: true }, named("Zoe"), named("bo")]
+  expect written_names(names, :formal) == ["bo", "Zoe", "Abe"]
+  expect written_names(names.reversed(), :formal) == ["bo", "Zoe", "Abe"]
+}
+
+test "lines break between names" {
+  names = ["Ann Lee", "Bo Lee", "Cy Lee"]
+  expect lines_for(names, 26) == "Ann Lee, Bo Lee and Cy Lee/Bath"
+  expect lines_for(names, 25) == "Ann Lee, Bo Lee/and Cy Lee/Bath"
+  expect lines_for(names, 14) == "Ann Lee/Bo Lee/and Cy Lee/Bath"
+  expect lines_for(names, 9) == "Ann Lee/Bo Lee/and/Cy Lee/Bath"
+}
+
+test "an address keeps its own lines, and wraps at spaces" {
+  expect lines_for(["Ann"], 12, "12 Long Meadow Lane/Bath") == "Ann/12 Long/Meadow Lane/Bath"
+}
+
+test "a name that's wider than the line stays whole, and is reported" {
+  wording = compose([named("Ann van der Berg"), named("Bo")], address_of("Bath"), Format {
+    style: :formal,
+    line_width: 10,
+  })
+
+  expect wording == ["Ann van der Berg", "and Bo", "Bath"]
+  expect is_too_wide(wording, 15) and not is_too_wide(wording, 16)
+}
+
+// A letter with two accents is one character, though it has no single code.
+expect fits("Ọ̀ṣun", 4) and not fits("Ọ̀ṣun", 3)
+
+type Sample = short | long | spaced | has_and
+
+table Sample.text(self) -> Str {
+  :short   => "Al"
+  :long    => "Wolfeschlegelstein"
+  :spaced  => "Mary Jo de la Cruz"
+  :has_and => "Bo and, Co"
+}
+
+test "every name is whole, and only a lone name is too wide" (
+  samples: List<Sample>,
+  width: LineWidth,
+) {
+  names = samples.map(sample => sample.text())
+  lines = lines_for(names, width, "X").split('/').list()
+  for name in names {
+    expect lines.sum(line => line.count(name)) == names.count(other => other == name)
+  }
+
+  expect lines.all(line => line.size <= width or names.has(line))
+}
