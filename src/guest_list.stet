@@ -1,0 +1,145 @@
+// Who is invited, and how they're grouped into households. A household lasts as long as it has a
+// guest.
+import ./ids { GuestId, HouseholdId }
+import ./wording { Address, Format, Name }
+
+// These are quotas, to bound what one couple can store.
+pub const max_guests = 2_000
+pub const max_household_size = 50
+
+pub data Guest { household_id: HouseholdId, name: Name }
+
+pub type GuestList {
+  pub format: Format,
+  pub readonly addresses: Map<HouseholdId, Address> = Map(),
+  pub readonly guests: Map<GuestId, Guest> = Map(),
+  pub readonly last_id: Int = 0,
+}
+
+pub type Refusal =
+  | no_such_guest
+  | no_such_household
+  | same_household
+  | nobody_named
+  | not_in_household
+  | nobody_left
+  | household_full
+  | list_full
+
+pub fn GuestList.new(format: Format) -> GuestList { GuestList { format } }
+
+pub fn GuestList.guest(self, id: GuestId) -> Guest {
+  @guests.get(id) else fail Refusal.no_such_guest
+}
+
+pub fn GuestList.address(self, id: HouseholdId) -> Address {
+  @addresses.get(id) else fail Refusal.no_such_household
+}
+
+pub fn GuestList.members(self, id: HouseholdId) -> List<GuestId> {
+  @guests.filter_map((guest_id, guest) => if guest.household_id == id { guest_id } else { none })
+}
+
+// Returns each household's guests.
+pub fn GuestList.households(self) -> Map<HouseholdId, List<GuestId>> {
+  var households = Map<HouseholdId, List<GuestId>>()
+  for id, guest in @guests { households.get_or_insert(guest.household_id, []).push(id) }
+  households
+}
+
+fn GuestList.next_id(edit self) -> Int {
+  @last_id += 1
+  @last_id
+}
+
+fn GuestList.check_room(self, id: HouseholdId, arriving: Size) {
+  if not @addresses.has(id) { fail Refusal.no_such_household }
+  if @members(id).size + arriving > max_household_size { fail Refusal.household_full }
+}
+
+fn GuestList.drop_if_empty(edit self, id: HouseholdId) {
+  if @guests.all((_, guest) => guest.household_id != id) { @addresses.swap_remove(id) }
+}
+
+pub fn GuestList.add_household(
+  edit self,
+  address: Address,
+  names: [Name],
+) -> (HouseholdId, List<GuestId>) {
+  if names.is_empty() { fail Refusal.nobody_named }
+  if names.size > max_household_size { fail Refusal.household_full }
+  if @guests.size + names.size > max_guests { fail Refusal.list_full }
+
+  id = HouseholdId(@next_id())
+  @addresses[id] = address
+  var guest_ids = List<GuestId>()
+  for name in names { guest_ids.push(@add_guest(id, name)) }
+  (id, guest_ids)
+}
+
+pub fn GuestList.remove_household(edit self, id: HouseholdId) {
+  if not @addresses.has(id) { fail Refusal.no_such_household }
+  @guests.retain((_, guest) => guest.household_id != id)
+  @addresses.swap_remove(id)
+}
+
+pub fn GuestList.correct_address(edit self, id: HouseholdId, address: Address) {
+  if not @addresses.has(id) { fail Refusal.no_such_household }
+  @addresses[id] = address
+}
+
+pub fn GuestList.add_guest(edit self, household_id: HouseholdId, name: Name) -> GuestId {
+  @check_room(household_id, 1)
+  if @guests.size >= max_guests { fail Refusal.list_full }
+
+  id = GuestId(@next_id())
+  @guests[id] = Guest { household_id, name }
+  id
+}
+
+pub fn GuestList.correct_name(edit self, id: GuestId, name: Name) {
+  @guests[id] = Guest { ..@guest(id), name }
+}
+
+pub fn GuestList.remove_guest(edit self, id: GuestId) {
+  guest = @guests.swap_remove(id) else fail Refusal.no_such_guest
+  @drop_if_empty(guest.household_id)
+}
+
+pub fn GuestList.move_guest(edit self, id: GuestId, to: HouseholdId) {
+  guest = @guest(id)
+  if guest.household_id == to { fail Refusal.same_household }
+  @check_room(to, 1)
+
+  @guests[id] = Guest { household_id: to, name: guest.name }
+  @drop_if_empty(guest.household_id)
+}
+
+// The joined household has the id and the address of `into`.
+pub fn GuestList.join(edit self, id: HouseholdId, into: HouseholdId) {
+  if not @addresses.has(id) { fail Refusal.no_such_household }
+  if id == into { fail Refusal.same_household }
+
+  moving = @members(id)
+  @check_room(into, moving.size)
+  for guest_id in moving { @move_guest(guest_id, into) }
+}
+
+// Returns the new household of those who are leaving.
+pub fn GuestList.divide(
+  edit self,
+  id: HouseholdId,
+  leaving: Set<GuestId>,
+  address: Address,
+) -> HouseholdId {
+  if not @addresses.has(id) { fail Refusal.no_such_household }
+  members = @members(id)
+  if leaving.is_empty() { fail Refusal.nobody_named }
+  if leaving.any(guest_id => not members.has(guest_id)) { fail Refusal.not_in_household }
+  if leaving.size == members.size { fail Refusal.nobody_left }
+
+  new_id = HouseholdId(@next_id())
+  @addresses[new_id] = address
+  for guest_id in leaving { @move_guest(guest_id, new_id) }
+  new_id
+}

@@ -1,0 +1,78 @@
+import ./samples { address_of, named }
+
+const lees = HouseholdId(1)
+const ann = GuestId(2)
+const bo = GuestId(3)
+const fox = HouseholdId(4)
+const cy = GuestId(5)
+
+fn sample_list() -> GuestList {
+  var list = GuestList(Format { style: :formal, line_width: 30 })
+  _ = list.add_household(address_of("Bath"), [named("Ann Lee"), named("Bo Lee")])
+  _ = list.add_household(address_of("York"), [named("Cy Fox")])
+  list
+}
+
+fn grouped(take pairs: List<(HouseholdId, List<GuestId>)>) -> Map<HouseholdId, List<GuestId>> {
+  Map.of_pairs(pairs)
+}
+
+expect sample_list().households() == grouped([(lees, [ann, bo]), (fox, [cy])])
+
+test "joining keeps everyone, at the address that they join" {
+  var list = sample_list()
+  list.join(lees, fox)
+  expect list.households() == grouped([(fox, [ann, bo, cy])])
+  expect list.addresses == Map.of_pairs([(fox, address_of("York"))])
+}
+
+test "dividing gives those who leave a household of their own" {
+  var list = sample_list()
+  id = list.divide(lees, Set.of([bo]), address_of("Hull"))
+  expect list.households() == grouped([(lees, [ann]), (fox, [cy]), (id, [bo])])
+  expect list.address(id) == address_of("Hull")
+}
+
+test "a household ends when its last guest moves or is removed" {
+  var list = sample_list()
+  if each(true, false) { list.move_guest(cy, lees) } else { list.remove_guest(cy) }
+  expect list.addresses.keys() == [lees]
+}
+
+test "an edit that makes no sense is refused, and changes nothing" {
+  var list = sample_list()
+  (hull, nowhere) = (address_of("Hull"), HouseholdId(99))
+  expect list.add_household(hull, []) fails :nobody_named
+  expect list.add_guest(nowhere, named("Di")) fails :no_such_household
+  expect list.correct_address(nowhere, hull) fails :no_such_household
+  expect list.correct_name(GuestId(99), named("Di")) fails :no_such_guest
+  expect list.remove_guest(GuestId(99)) fails :no_such_guest
+  expect list.remove_household(nowhere) fails :no_such_household
+  expect list.move_guest(ann, lees) fails :same_household
+  expect list.move_guest(ann, nowhere) fails :no_such_household
+  expect list.join(lees, lees) fails :same_household
+  expect list.join(lees, nowhere) fails :no_such_household
+  expect list.join(nowhere, lees) fails :no_such_household
+  expect list.divide(lees, Set(), hull) fails :nobody_named
+  expect list.divide(lees, Set.of([ann, cy]), hull) fails :not_in_household
+  expect list.divide(lees, Set.of([ann, bo]), hull) fails :nobody_left
+  expect list == sample_list()
+}
+
+test "a household and a list fill up at their quotas" {
+  var list = sample_list()
+  crowd = List.filled(max_household_size, named("Di"))
+  expect list.add_household(address_of("Hull"), crowd + [named("Ed")]) fails :household_full
+
+  (full, _) = list.add_household(address_of("Hull"), crowd)
+  expect list.add_guest(full, named("Ed")) fails :household_full
+  expect list.move_guest(ann, full) fails :household_full
+  expect list.join(full, fox) fails :household_full
+
+  while list.guests.size < max_guests {
+    _ = list.add_household(address_of("Hull"), crowd.first_items(max_guests - list.guests.size))
+  }
+
+  expect list.add_guest(fox, named("Ed")) fails :list_full
+  expect list.add_household(address_of("Hull"), [named("Ed")]) fails :list_full
+}

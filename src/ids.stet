@@ -1,0 +1,12 @@
+// Each wedding counts its own ids, and never uses one twice.
+import json { Json }
+import sql { Row }
+
+// A household has one envelope, which goes by this id too.
+pub type HouseholdId = distinct Int
+pub HouseholdId is Json
+pub HouseholdId is Row
+
+pub type GuestId = distinct Int
+pub GuestId is Json
+pub GuestId is Row
