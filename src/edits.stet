@@ -1,0 +1,106 @@
+// The edits that a couple can make, as they send them, and as they're later told about them.
+import json { Json }
+import ./guest_list { GuestList }
+import ./ids { GuestId, HouseholdId }
+import ./wording { Address, Format, Name }
+
+pub type Edit =
+  | add_household(AddHousehold)
+  | remove_household(RemoveHousehold)
+  | correct_address(CorrectAddress)
+  | add_guest(AddGuest)
+  | correct_name(CorrectName)
+  | remove_guest(RemoveGuest)
+  | move_guest(MoveGuest)
+  | join_households(JoinHouseholds)
+  | divide_household(DivideHousehold)
+  | set_format(Format)
+
+pub Edit is Json { tag = :member("type") }
+
+pub data AddHousehold { address: Address, guests: List<Name> }
+pub data RemoveHousehold { household_id: HouseholdId }
+pub data CorrectAddress { household_id: HouseholdId, address: Address }
+pub data AddGuest { household_id: HouseholdId, name: Name }
+pub data CorrectName { guest_id: GuestId, name: Name }
+pub data RemoveGuest { guest_id: GuestId }
+pub data MoveGuest { guest_id: GuestId, into_household_id: HouseholdId }
+pub data JoinHouseholds { household_id: HouseholdId, into_household_id: HouseholdId }
+
+// Those who leave keep the same address, unless a new one is given.
+pub data DivideHousehold {
+  household_id: HouseholdId,
+  guest_ids: List<GuestId>,
+  address: Address? = none,
+}
+
+// The ids that an edit gave out. The guests' are in the order that they were sent.
+pub data NewIds { household_id: HouseholdId? = none, guest_ids: List<GuestId> = [] }
+
+pub fn Edit.apply(self, edit list: GuestList) -> NewIds {
+  match self {
+    :add_household(it) => {
+      (household_id, guest_ids) = list.add_household(it.address, it.guests)
+      return NewIds { household_id, guest_ids }
+    }
+    :remove_household(it) => list.remove_household(it.household_id)
+    :correct_address(it) => list.correct_address(it.household_id, it.address)
+    :add_guest(it) => return NewIds { guest_ids: [list.add_guest(it.household_id, it.name)] }
+    :correct_name(it) => list.correct_name(it.guest_id, it.name)
+    :remove_guest(it) => list.remove_guest(it.guest_id)
+    :move_guest(it) => list.move_guest(it.guest_id, it.into_household_id)
+    :join_households(it) => list.join(it.household_id, it.into_household_id)
+    :divide_household(it) => {
+      address = it.address else list.address(it.household_id)
+      return NewIds { household_id: list.divide(it.household_id, Set.of(it.guest_ids), address) }
+    }
+    :set_format(format) => list.format = format
+  }
+
+  NewIds {}
+}
+
+// Says what an accepted edit did to the list as it was before. It has names and not ids, since
+// those guests and households may be gone when it's read.
+pub fn Edit.summary(self, before: GuestList) -> Text {
+  match self {
+    :add_household(it) => "Added {listed(it.guests)} at {on_one_line(it.address)}"
+    :remove_household(it) => "Removed {household(before, it.household_id)}"
+    :correct_address(it) => {
+      change = "from {on_one_line(before.address(it.household_id))} to {on_one_line(it.address)}"
+      "Changed the address of {household(before, it.household_id)} {change}"
+    }
+    :add_guest(it) => "Added {in_full(it.name)} to {household(before, it.household_id)}"
+    :correct_name(it) => "Changed {guest(before, it.guest_id)} to {in_full(it.name)}"
+    :remove_guest(it) => "Removed {guest(before, it.guest_id)}"
+    :move_guest(it) =>
+      "Moved {guest(before, it.guest_id)} to {household(before, it.into_household_id)}"
+    :join_households(it) =>
+      "Joined {household(before, it.household_id)} to {household(before, it.into_household_id)}"
+    :divide_household(it) => {
+      names = Set.of(it.guest_ids).map(id => before.guest(id).name)
+      address = it.address else before.address(it.household_id)
+      "Gave {listed(names)} their own envelope at {on_one_line(address)}"
+    }
+    :set_format(format) =>
+      "Changed the format from {described(before.format)} to {described(format)}"
+  }
+}
+
+fn in_full(name: Name) -> Text {
+  name.written(:formal) + if name.is_child { " (child)" } else { "" }
+}
+
+fn listed(names: [Name]) -> Text { names.map(name => in_full(name)).join(", ") }
+
+fn guest(list: GuestList, id: GuestId) -> Text { in_full(list.guest(id).name) }
+
+fn household(list: GuestList, id: HouseholdId) -> Text {
+  first = list.members(id).min_by(guest_id => Int(guest_id))
+    else fail guest_list.Refusal.no_such_household
+  "the household of {guest(list, first)}"
+}
+
+fn on_one_line(address: Address) -> Text { address.map(line => copy line.written).join(" / ") }
+
+fn described(format: Format) -> Text { "{format.style.name} at {format.line_width} characters" }

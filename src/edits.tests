@@ -1,0 +1,53 @@
+import ./samples { address_of, named }
+
+// The Lees are household 1, with guests 2 and 3. Cy is guest 5, in household 4.
+fn sample_list() -> GuestList {
+  var list = GuestList(Format { style: :formal, line_width: 30 })
+  _ = list.add_household(address_of("1 Elm St/Bath"), [named("Ann Lee"), named("Bo Lee")])
+  _ = list.add_household(address_of("York"), [named("Cy Fox")])
+  list
+}
+
+fn summary_of(sent: Str) -> Text {
+  var list = sample_list()
+  change = json.decode_strict<Edit>(sent)
+  _ = change.apply(edit list)
+  expect list != sample_list()
+  change.summary(sample_list())
+}
+
+test "each edit is read, made and described" {
+  expect summary_of(`{"type":"add_household","address":["Hull"],"guests":[{"given_name":"Di"}]}`)
+    == "Added Di at Hull"
+  expect summary_of(`{"type":"remove_household","household_id":1}`)
+    == "Removed the household of Ann Lee"
+  expect summary_of(`{"type":"correct_address","household_id":4,"address":["2 Oak Rd","York"]}`)
+    == "Changed the address of the household of Cy Fox from York to 2 Oak Rd / York"
+  expect summary_of(
+    `{"type":"add_guest","household_id":4,"name":{"given_name":"Di","is_child":true}}`
+  ) == "Added Di (child) to the household of Cy Fox"
+  expect summary_of(`{"type":"correct_name","guest_id":5,"name":{"title":"Dr.","given_name":"Cy"}}`)
+    == "Changed Cy Fox to Dr. Cy"
+  expect summary_of(`{"type":"remove_guest","guest_id":3}`) == "Removed Bo Lee"
+  expect summary_of(`{"type":"move_guest","guest_id":3,"into_household_id":4}`)
+    == "Moved Bo Lee to the household of Cy Fox"
+  expect summary_of(`{"type":"join_households","household_id":4,"into_household_id":1}`)
+    == "Joined the household of Cy Fox to the household of Ann Lee"
+  expect summary_of(`{"type":"divide_household","household_id":1,"guest_ids":[3,3]}`)
+    == "Gave Bo Lee their own envelope at 1 Elm St / Bath"
+  expect summary_of(`{"type":"set_format","style":"first_names","line_width":20}`)
+    == "Changed the format from formal at 30 characters to first_names at 20 characters"
+}
+
+test "those who leave a household keep its address unless they're given another" {
+  var list = sample_list()
+  address = each(none, some(address_of("Hull")))
+  change: Edit = :divide_household(DivideHousehold {
+    household_id: HouseholdId(1),
+    guest_ids: [GuestId(3)],
+    address,
+  })
+
+  expect change.apply(edit list) == NewIds { household_id: HouseholdId(6) }
+  expect list.address(HouseholdId(6)) == (address else address_of("1 Elm St/Bath"))
+}
