@@ -41,14 +41,28 @@ pub check Party { pub wedding_id: Int, owner: auth.Owner }
 pub Party is verbs.Caller<Text> {
   checks = ["party"]
   fn admit(take by: MaybeStaff<Text>, given: InWedding, edit _tx: verbs.NoDatabase) -> Party {
-    wedding_id = given.wedding_id
-    if by.staff is some(staff) {
-      return Party { wedding_id, owner: http.owner_for(staff, "{wedding_id}") }
-    }
+    party_of(by, given.wedding_id)
+  }
+}
 
-    // Another couple's wedding looks as if it didn't exist.
-    if by.caller.id != "{wedding_id}" { fail error.not_found() }
-    Party { wedding_id, owner: by.caller.owner() }
+fn party_of(by: MaybeStaff<Text>, wedding_id: Int) -> Party {
+  if by.staff is some(staff) {
+    return Party { wedding_id, owner: http.owner_for(staff, "{wedding_id}") }
+  }
+
+  // Another couple's wedding looks as if it didn't exist.
+  if by.caller.id != "{wedding_id}" { fail error.not_found() }
+  Party { wedding_id, owner: by.caller.owner() }
+}
+
+// The couple alone. Their edits can cost them money, so the calligrapher can't make one for them.
+pub check Couple { pub party: Party }
+
+pub Couple is verbs.Caller<Text> {
+  checks = ["party", "couple"]
+  fn admit(take by: MaybeStaff<Text>, given: InWedding, edit _tx: verbs.NoDatabase) -> Couple {
+    if by.staff is not none { fail error.forbidden("Only the couple can edit their list.") }
+    Couple { party: party_of(by, given.wedding_id) }
   }
 }
 
@@ -67,3 +81,21 @@ pub fn all_weddings(calligrapher: Staff<Text>) -> sql.Writable<Weddings, sql.Eve
 }
 
 pub fn Party.wedding(self) -> sql.Writable<Weddings> { Weddings.writable(@owner) }
+
+pub type Households {}
+
+Households is tables.OfMember {
+  name = "household"
+  member_column = "wedding_id"
+}
+
+pub fn Party.households(self) -> sql.Writable<Households> { Households.writable(@owner) }
+
+pub type Guests {}
+
+Guests is tables.OfMember {
+  name = "guest"
+  member_column = "wedding_id"
+}
+
+pub fn Party.guests(self) -> sql.Writable<Guests> { Guests.writable(@owner) }

@@ -1,5 +1,6 @@
 // The tables. Every statement in the program is checked against them before it's released.
 import server/db
+import server/db_rules
 import server/idempotency_sql
 
 pub type Migrations {}
@@ -21,5 +22,39 @@ pub Migrations is db.Schema {
         """,
     ),
     db.step("add_token", "alter table wedding add token_hash bytea unique"),
+    db.step(
+      "create_guest_list",
+      """
+        alter table wedding
+          add style text not null default 'formal',
+          add line_width bigint not null default 36,
+          add last_id bigint not null default 0;
+        create table household (
+          wedding_id bigint not null references wedding,
+          id bigint not null,
+          address text[] not null,
+          primary key (wedding_id, id));
+        create table guest (
+          wedding_id bigint not null references wedding,
+          id bigint not null,
+          household_id bigint not null,
+          title text,
+          given_name text not null,
+          family_name text,
+          suffix text,
+          is_child boolean not null,
+          primary key (wedding_id, id),
+          foreign key (wedding_id, household_id) references household deferrable initially deferred);
+        create index guest_by_household on guest (wedding_id, household_id)
+        """,
+    ),
+    db_rules.always(
+      "household_has_a_guest",
+      "household",
+      """
+        exists (select 1 from guest
+          where guest.wedding_id = household.wedding_id and guest.household_id = household.id)
+        """,
+    ),
   ]
 }

@@ -35,7 +35,7 @@ pub data DivideHousehold {
 }
 
 // The ids that an edit gave out. The guests' are in the order that they were sent.
-pub data NewIds { household_id: HouseholdId? = none, guest_ids: List<GuestId> = [] }
+pub data NewIds is Json { household_id: HouseholdId? = none, guest_ids: List<GuestId> = [] }
 
 pub fn Edit.apply(self, edit list: GuestList) -> NewIds {
   match self {

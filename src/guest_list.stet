@@ -1,5 +1,6 @@
 // Who is invited, and how they're grouped into households. A household lasts as long as it has a
 // guest.
+import sql { Row }
 import ./ids { GuestId, HouseholdId }
 import ./wording { Address, Format, Name }
 
@@ -7,7 +8,7 @@ import ./wording { Address, Format, Name }
 pub const max_guests = 2_000
 pub const max_household_size = 50
 
-pub data Guest { household_id: HouseholdId, name: Name }
+pub data Guest is Row { household_id: HouseholdId, name: Name }
 
 pub type GuestList {
   pub format: Format,
@@ -27,6 +28,15 @@ pub type Refusal =
   | list_full
 
 pub fn GuestList.new(format: Format) -> GuestList { GuestList { format } }
+
+pub fn GuestList.restore(
+  format: Format,
+  take addresses: Map<HouseholdId, Address>,
+  take guests: Map<GuestId, Guest>,
+  last_id: Int,
+) -> GuestList {
+  GuestList { format, addresses, guests, last_id }
+}
 
 pub fn GuestList.guest(self, id: GuestId) -> Guest {
   @guests.get(id) else fail Refusal.no_such_guest

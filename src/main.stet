@@ -11,10 +11,12 @@ import server/db { Db, Tx }
 import server/http
 import ./access { Role }
 import ./database
+import ./list_routes
 import ./weddings
 
 fn add_routes(edit router: http.Router<Text>) {
   weddings.add_routes(edit router)
+  list_routes.add_routes(edit router)
   router.health("/healthz", () => true)
 }
 
@@ -34,9 +36,8 @@ fn main() {
   // Check the settings first, since a migration can't be undone.
   http_config.validate(host)
 
-  // Transactions behave as if they ran one at a time, across all copies of the server. So what a
-  // handler has checked is still true when it commits.
-  var opened = db.open_from_settings(db.all_serializable())
+  // Read committed is enough, since `storage.change` has each wedding's changes take turns.
+  var opened = db.open_from_settings(db.all_read_committed())
   opened.migrate<database.Migrations>()
 
   // Up to four cores serve requests. They share what's created above, and the database's

@@ -1,9 +1,13 @@
 // These tests run the real server beside an empty database, on a simulated network and clock.
 import json
 import keys { FakeKeys }
+import tasks
 import server/db { Schema }
-import server/scenarios { TestClient, anonymous, as_user }
+import server/scenarios { Reply, TestClient, anonymous, as_user, kill, start }
 import server/test_db
+import ./edits { Edit }
+import ./ids { GuestId, HouseholdId }
+import ./samples { address_of, named }
 
 with scenarios
 
@@ -60,5 +64,102 @@ test "only the calligrapher hands out tokens, and a new token ends the last one"
     expect ann.couple.post("{ann.path}/token", "").status() == 403
     expect calligrapher().post("{ann.path}/token", "").status() == 201
     expect ann.couple.get(ann.path).status() == 401
+  })
+}
+
+// ## The guest list
+
+fn Clients.send(self, change: Str) -> Reply { @couple.post("{@path}/edits", change) }
+
+fn Clients.make(self, change: Edit) -> Reply {
+  reply = @send(json.encode(change))
+  expect reply.status() == 201
+  reply
+}
+
+fn Clients.get(self, part: Str) -> Reply { @couple.get("{@path}/{part}") }
+
+// Returns the household's id and its guests'.
+fn Clients.invite(self, names: [Str], address: Str) -> (HouseholdId, List<GuestId>) {
+  reply = @make(:add_household(edits.AddHousehold {
+    address: address_of(address),
+    guests: names.map(name => named(name)),
+  }))
+
+  (
+    HouseholdId(reply.int_at("household_id")),
+    json.decode<List<GuestId>>(reply.json_at("guest_ids")),
+  )
+}
+
+fn Clients.join(self, household_id: HouseholdId, into_household_id: HouseholdId) -> Reply {
+  @make(:join_households(edits.JoinHouseholds { household_id, into_household_id }))
+}
+
+test "the list outlasts a kill" {
+  with_server(() => {
+    ann = add_wedding()
+    ((lee, _), (fox, _)) = (ann.invite(["Di Lee"], "Bath"), ann.invite(["Ed Fox"], "2 Oak Rd/York"))
+    _ = ann.join(lee, fox)
+    _ = ann.send(`{"type":"set_format","style":"first_names","line_width":20}`)
+
+    kill()
+    start([])
+    list = ann.get("list")
+    expect list.json_at("format") == `{"style":"first_names","line_width":20}`
+    expect list.int_at("households.size") == 1
+    expect list.json_at("households.0.address") == `["2 Oak Rd","York"]`
+    expect list.text_at("households.0.guests.0.name.family_name") == "Lee"
+    expect list.text_at("households.0.guests.1.name.family_name") == "Fox"
+  })
+}
+
+test "a bad edit is refused, and so is one that isn't the couple's" {
+  with_server(() => {
+    (ann, cy) = (add_wedding("ann"), add_wedding("cy"))
+    (_, guests) = ann.invite(["Di Lee"], "Bath")
+    before = ann.get("list").body
+    removal = `{"type":"remove_guest","guest_id":ID}`.replace("ID", "{Int(guests[0])}")
+    expect calligrapher().post("{ann.path}/edits", removal).status() == 403
+    expect cy.couple.post("{ann.path}/edits", removal).status() == 404
+    expect cy.send(removal).text_at("code") == "no_such_guest"
+
+    for bad in [
+      `{"type":"elope"}`,
+      `{"type":"set_format","style":"formal","line_width":2}`,
+      `{"type":"add_household","address":[],"guests":[{"given_name":"Ed"}]}`,
+      `{"type":"add_household","address":["York"],"guests":[]}`,
+      `{"type":"add_household","address":["York"],"guests":[{"given_name":" "}]}`,
+    ] {
+      expect ann.send(bad).status() == 400
+    }
+
+    expect ann.get("list").body == before
+  })
+}
+
+test "when both partners join the same households at once, nobody is lost" {
+  with_server(() => {
+    ann = add_wedding()
+    ids = [ann.invite(["Di Lee"], "Bath").0, ann.invite(["Ed Fox"], "York").0]
+    statuses = tasks.map_index(2, i => {
+      join = edits.JoinHouseholds { household_id: ids[i], into_household_id: ids[1 - i] }
+      ann.send(json.encode(Edit.join_households(join))).status()
+    })
+
+    expect statuses.sorted() == [201, 404]
+    expect ann.get("list").int_at("households.0.guests.size") == 2
+  })
+}
+
+// This runs many times, and loses a different reply inside `simulate` each time.
+test "a retry doesn't invite a guest twice, even if a reply is lost" {
+  with_server(() => {
+    ann = add_wedding()
+    couple = ann.couple.with_header("idempotency-key", "k")
+    change = `{"type":"add_household","address":["York"],"guests":[{"given_name":"Ed"}]}`
+    _ = simulate(only: [:lost_reply], () => couple.post("{ann.path}/edits", change))
+    expect couple.post("{ann.path}/edits", change).status() == 201
+    expect ann.get("list").int_at("households.size") == 1
   })
 }

@@ -8,7 +8,7 @@ import sql { Row }
 import unicode
 import ./phrase { Phrase }
 
-pub data Name is Json {
+pub data Name is Json, Row {
   title: Phrase? = none,
   given_name: Phrase,
   family_name: Phrase? = none,

@@ -1,0 +1,50 @@
+// The couple edits their guest list. They and the calligrapher can both read it.
+import error
+import json { Json }
+import server/db { Tx }
+import server/http { Created }
+import server/verbs { Verbs }
+import ./access { Couple, Party }
+import ./edits { Edit, NewIds }
+import ./guest_list { Refusal }
+import ./ids { GuestId, HouseholdId }
+import ./storage
+import ./wording { Address, Format, Name }
+
+pub fn add_routes(edit router: http.Router<Text>) {
+  router.query("GET /weddings/:wedding_id/list", show_list)
+  router.change("POST /weddings/:wedding_id/edits", make_edit)
+}
+
+data ListView is Json { format: Format, households: List<HouseholdView> }
+data HouseholdView { id: HouseholdId, address: Address, guests: List<GuestView> }
+data GuestView { id: GuestId, name: Name }
+
+fn show_list(party: Party, edit tx: Tx) -> ListView {
+  list = storage.load_list(edit tx, party)
+  members = list.households()
+  households = list.addresses.map((id, address) => {
+    guests =
+      members[id].map(guest_id => GuestView { id: guest_id, name: list.guests[guest_id].name })
+    HouseholdView { id, address, guests }
+  })
+
+  ListView { format: list.format, households }
+}
+
+fn make_edit(couple: Couple, edit tx: Tx, sent: Edit) -> Created<NewIds> {
+  Created(storage.change(edit tx, couple.party, list => {
+    sent.apply(edit list) catch refusal { fail refused(refusal) }
+  }))
+}
+
+table refused(refusal: Refusal) -> error.Error {
+  :no_such_guest     => error.new(404, "That guest isn't on the list.", "no_such_guest")
+  :no_such_household => error.new(404, "That household isn't on the list.", "no_such_household")
+  :same_household    => error.conflict("They're in that household already.", "same_household")
+  :nobody_named      => error.bad_request("A household needs at least one guest.", "nobody_named")
+  :not_in_household  => error.conflict("A guest isn't in that household.", "not_in_household")
+  :nobody_left       => error.conflict("Someone has to stay in the household.", "nobody_left")
+  :household_full    => error.conflict("A household can have up to 50 guests.", "household_full")
+  :list_full         => error.conflict("A list can have up to 2,000 guests.", "list_full")
+}
