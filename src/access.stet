@@ -99,3 +99,14 @@ Guests is tables.OfMember {
 }
 
 pub fn Party.guests(self) -> sql.Writable<Guests> { Guests.writable(@owner) }
+
+pub type PastEdits {}
+
+PastEdits is tables.OfMember {
+  name = "past_edit"
+  member_column = "wedding_id"
+  fixed = ["summary", "made_at"]
+}
+
+pub fn Party.past_edits(self) -> sql.Rows<PastEdits> { PastEdits.readable(@owner) }
+pub fn Couple.new_edits(self) -> sql.Writable<PastEdits> { PastEdits.writable(@party.owner) }

@@ -56,5 +56,16 @@ pub Migrations is db.Schema {
           where guest.wedding_id = household.wedding_id and guest.household_id = household.id)
         """,
     ),
+    db.step(
+      "create_past_edit",
+      """
+        create table past_edit (
+          wedding_id bigint not null references wedding,
+          id bigint not null,
+          summary text not null,
+          made_at timestamptz not null default now(),
+          primary key (wedding_id, id))
+        """,
+    ),
   ]
 }

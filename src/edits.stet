@@ -60,7 +60,7 @@ pub fn Edit.apply(self, edit list: GuestList) -> NewIds {
   NewIds {}
 }
 
-// Says what an accepted edit did to the list as it was before. It has names and not ids, since
+// Says what an edit does to the list, which is as it was before. It has names and not ids, since
 // those guests and households may be gone when it's read.
 pub fn Edit.summary(self, before: GuestList) -> Text {
   match self {

@@ -10,3 +10,8 @@ pub HouseholdId is Row
 pub type GuestId = distinct Int
 pub GuestId is Json
 pub GuestId is Row
+
+// A wedding's edits are numbered from 1, in the order that they were made.
+pub type EditId = distinct Int
+pub EditId is Json
+pub EditId is Row

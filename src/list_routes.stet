@@ -1,5 +1,6 @@
 // The couple edits their guest list. They and the calligrapher can both read it.
 import error
+import format
 import json { Json }
 import server/db { Tx }
 import server/http { Created }
@@ -7,13 +8,15 @@ import server/verbs { Verbs }
 import ./access { Couple, Party }
 import ./edits { Edit, NewIds }
 import ./guest_list { Refusal }
-import ./ids { GuestId, HouseholdId }
+import ./history
+import ./ids { EditId, GuestId, HouseholdId }
 import ./storage
 import ./wording { Address, Format, Name }
 
 pub fn add_routes(edit router: http.Router<Text>) {
   router.query("GET /weddings/:wedding_id/list", show_list)
   router.change("POST /weddings/:wedding_id/edits", make_edit)
+  router.query("GET /weddings/:wedding_id/edits", history.show)
 }
 
 data ListView is Json { format: Format, households: List<HouseholdView> }
@@ -32,9 +35,15 @@ fn show_list(party: Party, edit tx: Tx) -> ListView {
   ListView { format: list.format, households }
 }
 
-fn make_edit(couple: Couple, edit tx: Tx, sent: Edit) -> Created<NewIds> {
-  Created(storage.change(edit tx, couple.party, list => {
-    sent.apply(edit list) catch refusal { fail refused(refusal) }
+data Made is Json { edit_id: EditId, new_ids: format.Flat<NewIds> }
+
+fn make_edit(couple: Couple, edit tx: Tx, sent: Edit) -> Created<Made> {
+  Created(storage.change(edit tx, couple.party, (locked, list) => {
+    (summary, new_ids) = (sent.summary(list), sent.apply(edit list)) catch refusal {
+      fail refused(refusal)
+    }
+
+    Made { edit_id: history.record(edit locked, couple, summary), new_ids: format.Flat(new_ids) }
   }))
 }
 

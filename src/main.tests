@@ -163,3 +163,21 @@ test "a retry doesn't invite a guest twice, even if a reply is lost" {
     expect ann.get("list").int_at("households.size") == 1
   })
 }
+
+test "the history has each edit that was made, in order" {
+  with_server(() => {
+    ann = add_wedding()
+    (lee, _) = ann.invite(["Di Lee"], "Bath")
+    expect ann.send(`{"type":"remove_guest","guest_id":99}`).status() == 404
+    expect ann.make(:remove_household(edits.RemoveHousehold { household_id: lee }))
+        .int_at("edit_id")
+      == 2
+
+    first = ann.get("edits?limit=1")
+    expect first.text_at("items.0.summary") == "Added Di Lee at Bath"
+    rest = ann.get("edits?after={first.text_at("next")}")
+    expect rest.int_at("items.size") == 1 and rest.is_time_near("items.0.made_at", 0s)
+    expect rest.text_at("items.0.summary") == "Removed the household of Di Lee"
+    expect calligrapher().get("/weddings/99/edits").status() == 404
+  })
+}

@@ -29,12 +29,12 @@ pub fn load_list(edit tx: Tx, party: Party) -> GuestList {
 pub fn change<T: Owned>(
   edit tx: Tx,
   party: Party,
-  make: fn(edit GuestList) -> T fails error.Error,
+  make: fn(edit Tx, edit GuestList) -> T fails error.Error,
 ) -> T {
   _ = error.found(tx.find_for_update<ListRow>(party.wedding(), party.wedding_id))
   before = load_list(edit tx, party)
   var after = copy before
-  outcome = make(edit after)
+  outcome = make(edit tx, edit after)
   save_list(edit tx, party, before, after)
   outcome
 }
