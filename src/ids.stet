@@ -15,3 +15,7 @@ pub GuestId is Row
 pub type EditId = distinct Int
 pub EditId is Json
 pub EditId is Row
+
+pub type LetteringId = distinct Int
+pub LetteringId is Json
+pub LetteringId is Row

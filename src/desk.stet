@@ -1,0 +1,97 @@
+// The calligrapher's desk: the envelopes that a wedding needs, and the ones that she has put ink
+// on.
+//
+// A lettering is one piece of paper. It isn't tied to a household, and serves whichever envelope
+// has its wording. So it comes back into use however the couple finds their way back to those
+// words.
+import sql { Row }
+import ./envelopes { Content, Envelope, Envelopes }
+import ./guest_list { GuestList }
+import ./ids { EditId, HouseholdId, LetteringId }
+import ./wording { Wording }
+
+// `household_id` and `content` are those of the envelope that it last served. The wording never
+// changes. `spoiled_by` is the edit that took it out of use, and is none while it's in use.
+pub data Lettering is Row {
+  household_id: HouseholdId,
+  content: Content,
+  is_finished: Bool = false,
+  spoiled_by: EditId? = none,
+}
+
+pub type Letterings = Map<LetteringId, Lettering>
+
+pub data Desk {
+  envelopes: Envelopes = Map(),
+  letterings: Letterings = Map(),
+  last_lettering_id: Int = 0,
+}
+
+pub type Refusal = no_such_envelope | no_such_lettering | wording_changed | already_lettered
+
+// Which lettering serves each envelope that has one.
+pub type Matches = Map<HouseholdId, LetteringId>
+
+// Two households can have the same wording. Each then needs its own lettering, and keeps the one
+// that it has.
+pub fn Desk.matches(self) -> Matches {
+  var matches = Map<HouseholdId, LetteringId>(), spare = Map<Wording, List<LetteringId>>()
+  for id, lettering in @letterings {
+    if @still_serves(lettering) and not matches.has(lettering.household_id) {
+      matches[lettering.household_id] = id
+    } else {
+      spare.get_or_insert(lettering.content.wording, []).push(id)
+    }
+  }
+
+  for household_id, envelope in @envelopes {
+    if matches.has(household_id) { continue }
+    edit same_wording = spare.get(envelope.content.wording) else continue
+    if same_wording.pop() is some(id) { matches[household_id] = id }
+  }
+
+  matches
+}
+
+fn Desk.still_serves(self, lettering: Lettering) -> Bool {
+  envelope = @envelopes.get(lettering.household_id) else return false
+  lettering.spoiled_by is none and envelope.content.wording == lettering.content.wording
+}
+
+// Brings the desk up to date with `list`, which `edit_id` has just changed.
+pub fn Desk.follow(edit self, list: GuestList, edit_id: EditId) {
+  @envelopes = envelopes.regrouped(@envelopes, list, edit_id)
+  matches = @matches()
+  for _, edit lettering in @letterings {
+    if lettering.spoiled_by is none { lettering.spoiled_by = edit_id }
+  }
+
+  @put_in_use(matches)
+}
+
+fn Desk.put_in_use(edit self, matches: Matches) {
+  for household_id, id in matches {
+    edit lettering = @letterings[id]
+    lettering.household_id = household_id
+    lettering.content = @envelopes[household_id].content
+    lettering.spoiled_by = none
+  }
+}
+
+// `version` is that of the wording that she's looking at, since the couple may have changed it.
+pub fn Desk.start(edit self, household_id: HouseholdId, version: EditId) -> LetteringId {
+  envelope = @envelopes.get(household_id) else fail Refusal.no_such_envelope
+  if envelope.version != version { fail Refusal.wording_changed }
+  if @matches().has(household_id) { fail Refusal.already_lettered }
+
+  @last_lettering_id += 1
+  id = LetteringId(@last_lettering_id)
+  @letterings[id] = Lettering { household_id, content: envelope.content }
+  id
+}
+
+// She may finish one that an edit has spoiled in the meantime.
+pub fn Desk.finish(edit self, id: LetteringId) {
+  edit lettering = @letterings.get(id) else fail Refusal.no_such_lettering
+  lettering.is_finished = true
+}

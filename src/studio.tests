@@ -1,0 +1,69 @@
+// A list and a desk together, for tests that tell a story without a server.
+import ./desk { Desk }
+import ./guest_list { GuestList, Refusal }
+import ./ids { EditId, GuestId, HouseholdId, LetteringId }
+import ./samples { address_of, named }
+import ./wording { Format, LineWidth, Style }
+
+pub data Studio {
+  list: GuestList = GuestList(Format { style: :full_names, line_width: 30 }),
+  desk: Desk = Desk {},
+  last_edit: EditId = EditId(0),
+}
+
+pub fn Studio.edit_list(edit self, change: fn(edit GuestList) fails Refusal) -> ignorable EditId {
+  change(edit @list)
+  @last_edit = EditId(Int(@last_edit) + 1)
+  @desk.follow(@list, @last_edit)
+  @last_edit
+}
+
+// Finds a guest by how their name begins. Of several, it's the last to be added.
+pub fn Studio.guest(self, name: Str) -> GuestId {
+  found = @list.guests.filter((_, guest) => guest.name.written(:full_names).starts_with(name))
+  found.keys().max_by(id => Int(id)) else panic("the test names a guest")
+}
+
+pub fn Studio.home(self, name: Str) -> HouseholdId { @list.guests[@guest(name)].household_id }
+
+pub fn Studio.invite(edit self, names: [Str], address: Str) -> ignorable EditId {
+  @edit_list(list => {
+    _ = list.add_household(address_of(address), names.map(name => named(name)))
+  })
+}
+
+pub fn Studio.readdress(edit self, name: Str, address: Str) -> ignorable EditId {
+  id = @home(name)
+  @edit_list(list => list.correct_address(id, address_of(address)))
+}
+
+pub fn Studio.rename(edit self, name: Str, to: Str) -> ignorable EditId {
+  id = @guest(name)
+  @edit_list(list => list.correct_name(id, named(to)))
+}
+
+pub fn Studio.remove(edit self, name: Str) -> ignorable EditId {
+  id = @guest(name)
+  @edit_list(list => list.remove_guest(id))
+}
+
+pub fn Studio.join(edit self, name: Str, into: Str) -> ignorable EditId {
+  (id, into_id) = (@home(name), @home(into))
+  @edit_list(list => list.join(id, into_id))
+}
+
+pub fn Studio.divide(edit self, name: Str, address: Str) -> ignorable EditId {
+  (id, leaving) = (@home(name), Set.of([@guest(name)]))
+  @edit_list(list => { _ = list.divide(id, leaving, address_of(address)) })
+}
+
+pub fn Studio.reformat(edit self, style: Style, line_width: LineWidth) -> ignorable EditId {
+  @edit_list(list => list.format = Format { style, line_width })
+}
+
+pub fn Studio.start(edit self, name: Str) -> ignorable LetteringId {
+  id = @home(name)
+  @desk.start(id, @desk.envelopes[id].version)
+}
+
+pub fn Studio.lettering(self, name: Str) -> LetteringId? { @desk.matches().get(@home(name)) }
