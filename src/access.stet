@@ -66,6 +66,21 @@ pub Couple is verbs.Caller<Text> {
   }
 }
 
+// The calligrapher, at work on the wedding in the path.
+pub check Calligrapher { pub party: Party }
+
+pub Calligrapher is verbs.Caller<Text> {
+  checks = ["party", "calligrapher"]
+  fn admit(
+    take by: MaybeStaff<Text>,
+    given: InWedding,
+    edit _tx: verbs.NoDatabase,
+  ) -> Calligrapher {
+    if by.staff is none { fail error.forbidden("Only the calligrapher can do that.") }
+    Calligrapher { party: party_of(by, given.wedding_id) }
+  }
+}
+
 // ## Tables
 
 pub type Weddings {}
@@ -110,3 +125,23 @@ PastEdits is tables.OfMember {
 
 pub fn Party.past_edits(self) -> sql.Rows<PastEdits> { PastEdits.readable(@owner) }
 pub fn Couple.new_edits(self) -> sql.Writable<PastEdits> { PastEdits.writable(@party.owner) }
+
+pub type Envelopes {}
+
+Envelopes is tables.OfMember {
+  name = "envelope"
+  member_column = "wedding_id"
+  outlives = ["guest_ids"]  // An array can't have a foreign key, so a rule keeps it current.
+}
+
+pub fn Party.envelopes(self) -> sql.Writable<Envelopes> { Envelopes.writable(@owner) }
+
+pub type Letterings {}
+
+Letterings is tables.OfMember {
+  name = "lettering"
+  member_column = "wedding_id"
+  outlives = ["household_id", "guest_ids"]  // The paper is still there when they've gone.
+}
+
+pub fn Party.letterings(self) -> sql.Writable<Letterings> { Letterings.writable(@owner) }

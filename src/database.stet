@@ -67,5 +67,41 @@ pub Migrations is db.Schema {
           primary key (wedding_id, id))
         """,
     ),
+    db.step(
+      "create_desk",
+      """
+        alter table wedding add last_lettering_id bigint not null default 0;
+        create table envelope (
+          wedding_id bigint not null references wedding,
+          id bigint not null,
+          guest_ids bigint[] not null,
+          wording text[] not null,
+          version bigint not null,
+          primary key (wedding_id, id),
+          foreign key (wedding_id, id) references household deferrable initially deferred,
+          foreign key (wedding_id, version) references past_edit deferrable initially deferred);
+        create table lettering (
+          wedding_id bigint not null references wedding,
+          id bigint not null,
+          household_id bigint not null,
+          guest_ids bigint[] not null,
+          wording text[] not null,
+          is_finished boolean not null,
+          spoiled_by bigint,
+          primary key (wedding_id, id),
+          foreign key (wedding_id, spoiled_by) references past_edit deferrable initially deferred)
+        """,
+    ),
+    db_rules.always(
+      "household_is_on_its_envelope",
+      "household",
+      """
+        (select envelope.guest_ids from envelope
+          where envelope.wedding_id = household.wedding_id and envelope.id = household.id)
+        = (select array_agg(guest.id order by guest.id) from guest
+          where guest.wedding_id = household.wedding_id and guest.household_id = household.id)
+        """,
+    ),
+    db_rules.on_update("ink_is_permanent", "lettering", "new.wording = old.wording"),
   ]
 }

@@ -8,7 +8,7 @@ import sql { Row }
 import ./envelopes { Content, Envelope, Envelopes }
 import ./guest_list { GuestList }
 import ./ids { EditId, HouseholdId, LetteringId }
-import ./wording { Wording }
+import ./wording { LineWidth, Wording }
 
 // `household_id` and `content` are those of the envelope that it last served. The wording never
 // changes. `spoiled_by` is the edit that took it out of use, and is none while it's in use.
@@ -27,7 +27,12 @@ pub data Desk {
   last_lettering_id: Int = 0,
 }
 
-pub type Refusal = no_such_envelope | no_such_lettering | wording_changed | already_lettered
+pub type Refusal =
+  | no_such_envelope
+  | no_such_lettering
+  | wording_changed
+  | already_lettered
+  | too_wide
 
 // Which lettering serves each envelope that has one.
 pub type Matches = Map<HouseholdId, LetteringId>
@@ -58,6 +63,12 @@ fn Desk.still_serves(self, lettering: Lettering) -> Bool {
   lettering.spoiled_by is none and envelope.content.wording == lettering.content.wording
 }
 
+// Returns the letterings that serve no envelope.
+pub fn Desk.spares(self) -> List<LetteringId> {
+  in_use = Set.of(@matches().values())
+  @letterings.keys().filter(id => not in_use.has(id))
+}
+
 // Brings the desk up to date with `list`, which `edit_id` has just changed.
 pub fn Desk.follow(edit self, list: GuestList, edit_id: EditId) {
   @envelopes = envelopes.regrouped(@envelopes, list, edit_id)
@@ -79,10 +90,18 @@ fn Desk.put_in_use(edit self, matches: Matches) {
 }
 
 // `version` is that of the wording that she's looking at, since the couple may have changed it.
-pub fn Desk.start(edit self, household_id: HouseholdId, version: EditId) -> LetteringId {
+pub fn Desk.start(
+  edit self,
+  household_id: HouseholdId,
+  version: EditId,
+  width_limit: LineWidth? = none,
+) -> LetteringId {
   envelope = @envelopes.get(household_id) else fail Refusal.no_such_envelope
   if envelope.version != version { fail Refusal.wording_changed }
   if @matches().has(household_id) { fail Refusal.already_lettered }
+  if width_limit is some(width) and wording.is_too_wide(envelope.content.wording, width) {
+    fail Refusal.too_wide
+  }
 
   @last_lettering_id += 1
   id = LetteringId(@last_lettering_id)

@@ -24,7 +24,7 @@ data HouseholdView { id: HouseholdId, address: Address, guests: List<GuestView> 
 data GuestView { id: GuestId, name: Name }
 
 fn show_list(party: Party, edit tx: Tx) -> ListView {
-  list = storage.load_list(edit tx, party)
+  list = storage.load(edit tx, party).list
   members = list.households()
   households = list.addresses.map((id, address) => {
     guests =
@@ -38,12 +38,14 @@ fn show_list(party: Party, edit tx: Tx) -> ListView {
 data Made is Json { edit_id: EditId, new_ids: format.Flat<NewIds> }
 
 fn make_edit(couple: Couple, edit tx: Tx, sent: Edit) -> Created<Made> {
-  Created(storage.change(edit tx, couple.party, (locked, list) => {
-    (summary, new_ids) = (sent.summary(list), sent.apply(edit list)) catch refusal {
+  Created(storage.change(edit tx, couple.party, (locked, job) => {
+    (summary, new_ids) = (sent.summary(job.list), sent.apply(edit job.list)) catch refusal {
       fail refused(refusal)
     }
 
-    Made { edit_id: history.record(edit locked, couple, summary), new_ids: format.Flat(new_ids) }
+    edit_id = history.record(edit locked, couple, summary)
+    job.desk.follow(job.list, edit_id)
+    Made { edit_id, new_ids: format.Flat(new_ids) }
   }))
 }
 

@@ -11,12 +11,14 @@ import server/db { Db, Tx }
 import server/http
 import ./access { Role }
 import ./database
+import ./desk_routes
 import ./list_routes
 import ./weddings
 
 fn add_routes(edit router: http.Router<Text>) {
   weddings.add_routes(edit router)
   list_routes.add_routes(edit router)
+  desk_routes.add_routes(edit router)
   router.health("/healthz", () => true)
 }
 

@@ -7,6 +7,7 @@ import server/scenarios { Reply, TestClient, anonymous, as_user, kill, start }
 import server/test_db
 import ./edits { Edit }
 import ./ids { GuestId, HouseholdId }
+import ./progress { EnvelopeView, Queue }
 import ./samples { address_of, named }
 
 with scenarios
@@ -179,5 +180,94 @@ test "the history has each edit that was made, in order" {
     expect rest.int_at("items.size") == 1 and rest.is_time_near("items.0.made_at", 0s)
     expect rest.text_at("items.0.summary") == "Removed the household of Di Lee"
     expect calligrapher().get("/weddings/99/edits").status() == 404
+  })
+}
+
+// ## The desk
+
+fn Clients.readdress(self, household_id: HouseholdId, address: Str) -> Reply {
+  @make(:correct_address(edits.CorrectAddress { household_id, address: address_of(address) }))
+}
+
+fn Clients.queue(self) -> Queue { json.decode<Queue>(calligrapher().get("{@path}/queue").body) }
+
+fn Clients.envelopes(self) -> List<EnvelopeView> {
+  json.decode<List<EnvelopeView>>(@get("envelopes").json_at("items"))
+}
+
+fn start_request(view: EnvelopeView, accepts_too_wide: Bool = false) -> Text {
+  json.object()
+    .put("household_id", view.household_id)
+    .put("version", view.version)
+    .put("accepts_too_wide", accepts_too_wide)
+    .finish()
+}
+
+fn Clients.start(self, view: EnvelopeView, accepts_too_wide: Bool = false) -> Reply {
+  calligrapher().post("{@path}/letterings", start_request(view, accepts_too_wide))
+}
+
+fn Clients.finish(self, lettering_id: Int) {
+  expect calligrapher().post("{@path}/letterings/{lettering_id}/finish", "").status() == 204
+}
+
+test "an envelope goes from the queue to finished, and is set aside while it's wrong" {
+  with_server(() => {
+    ann = add_wedding()
+    _ = ann.invite(["Ed Fox"], "York")
+    (lee, _) = ann.invite(["Di Lee", "Al Lee"], "1 Elm St/Bath")
+    expect ann.queue().items[1].wording == ["Al Lee and Di Lee", "1 Elm St", "Bath"]
+
+    id = ann.start(ann.queue().items[1]).int_at("lettering_id")
+    expect ann.queue().items.map(view => view.status) == [:started, :to_letter]
+    ann.finish(id)
+    expect ann.queue().items.size == 1
+    expect ann.envelopes().map(view => view.status) == [:to_letter, :finished]
+
+    _ = ann.readdress(lee, "Hull")
+    expect ann.queue().set_aside.map(spare => Int(spare.lettering_id)) == [id]
+    _ = ann.readdress(lee, "1 Elm St/Bath")
+    expect ann.queue().set_aside.is_empty() and ann.envelopes()[1].status == :finished
+  })
+}
+
+test "a name that doesn't fit waits until the calligrapher accepts it" {
+  with_server(() => {
+    ann = add_wedding()
+    _ = ann.invite(["Di van der Berg"], "Bath")
+    _ = ann.send(`{"type":"set_format","style":"formal","line_width":14}`)
+    view = ann.queue().items[0]
+    expect view.is_too_wide and view.wording == ["Di van der Berg", "Bath"]
+    expect ann.start(view).text_at("code") == "too_wide"
+    expect ann.start(view, accepts_too_wide: true).status() == 201
+  })
+}
+
+test "only the calligrapher says what's inked" {
+  with_server(() => {
+    ann = add_wedding()
+    _ = ann.invite(["Di Lee"], "Bath")
+    view = ann.queue().items[0]
+    expect ann.couple.post("{ann.path}/letterings", start_request(view)).status() == 403
+    id = ann.start(view).int_at("lettering_id")
+    expect ann.couple.post("{ann.path}/letterings/{id}/finish", "").status() == 403
+    expect ann.get("queue").status() == 403
+  })
+}
+
+test "when two starts race an edit, at most one is inked, and it doesn't pass for the new wording" {
+  with_server(() => {
+    ann = add_wedding()
+    (lee, _) = ann.invite(["Di Lee"], "Bath")
+    (view, editor) = (ann.queue().items[0], each(0..3))
+    replies = tasks.map_index(3, i => if i == editor {
+      ann.readdress(lee, "York")
+    } else {
+      ann.start(view)
+    })
+
+    started = replies.count(reply => reply.contains("lettering_id"))
+    expect started <= 1 and replies.count(reply => reply.status() == 409) == 2 - started
+    expect ann.queue().set_aside.size == started and ann.envelopes()[0].lettering_id is none
   })
 }

@@ -4,63 +4,95 @@ import error
 import sql { Row }
 import server/db { Tx }
 import ./access { Party }
+import ./desk { Desk, Lettering }
+import ./envelopes { Envelope }
 import ./guest_list { Guest, GuestList }
-import ./ids { GuestId, HouseholdId }
+import ./ids { GuestId, HouseholdId, LetteringId }
 import ./wording { Address, Format, LineWidth, Style }
 
-data ListRow is Row { id: Int, style: Style, line_width: LineWidth, last_id: Int }
-data HouseholdRow is Row { id: HouseholdId, address: Address }
-data GuestRow is Row { id: GuestId, guest: Guest }
+// One wedding's addressing.
+pub data Job { list: GuestList, desk: Desk }
 
-pub fn load_list(edit tx: Tx, party: Party) -> GuestList {
-  row = error.found(tx.find<ListRow>(party.wedding(), party.wedding_id))
-  households = tx.all<HouseholdRow>("select * from {party.households()} order by id")
-  guests = tx.all<GuestRow>("select * from {party.guests()} order by id")
-  GuestList.restore(
-    Format { style: row.style, line_width: row.line_width },
-    Map.of(households, it => (it.id, copy it.address)),
-    Map.of(guests, it => (it.id, copy it.guest)),
-    row.last_id,
-  )
+data JobRow is Row {
+  id: Int,
+  style: Style,
+  line_width: LineWidth,
+  last_id: Int,
+  last_lettering_id: Int,
 }
 
-// Every change to a wedding goes through here. It locks the wedding's row before it reads the rest,
-// so that changes take turns, even on several copies of the server.
+data HouseholdRow is Row { id: HouseholdId, address: Address }
+data GuestRow is Row { id: GuestId, guest: Guest }
+data EnvelopeRow is Row { id: HouseholdId, envelope: Envelope }
+data LetteringRow is Row { id: LetteringId, lettering: Lettering }
+
+pub fn load(edit tx: Tx, party: Party) -> Job {
+  row = error.found(tx.find<JobRow>(party.wedding(), party.wedding_id))
+  households = tx.all<HouseholdRow>("select * from {party.households()} order by id")
+  guests = tx.all<GuestRow>("select * from {party.guests()} order by id")
+  envelopes = tx.all<EnvelopeRow>("select * from {party.envelopes()} order by id")
+  letterings = tx.all<LetteringRow>("select * from {party.letterings()} order by id")
+  Job {
+    list: GuestList.restore(
+      Format { style: row.style, line_width: row.line_width },
+      Map.of(households, it => (it.id, copy it.address)),
+      Map.of(guests, it => (it.id, copy it.guest)),
+      row.last_id,
+    ),
+    desk: Desk {
+      envelopes: Map.of(envelopes, it => (it.id, copy it.envelope)),
+      letterings: Map.of(letterings, it => (it.id, copy it.lettering)),
+      last_lettering_id: row.last_lettering_id,
+    },
+  }
+}
+
+// Every change to a job goes through here. It locks the wedding's row before it reads the rest, so
+// that changes take turns, even on several copies of the server.
 pub fn change<T: Owned>(
   edit tx: Tx,
   party: Party,
-  make: fn(edit Tx, edit GuestList) -> T fails error.Error,
+  make: fn(edit Tx, edit Job) -> T fails error.Error,
 ) -> T {
-  _ = error.found(tx.find_for_update<ListRow>(party.wedding(), party.wedding_id))
-  before = load_list(edit tx, party)
+  _ = error.found(tx.find_for_update<JobRow>(party.wedding(), party.wedding_id))
+  before = load(edit tx, party)
   var after = copy before
   outcome = make(edit tx, edit after)
-  save_list(edit tx, party, before, after)
+
+  tx.save(party.wedding(), job_row(party, before), job_row(party, after))
+  save_list(edit tx, party, before.list, after.list)
+  save_desk(edit tx, party, before.desk, after.desk)
   outcome
 }
 
+fn job_row(party: Party, job: Job) -> JobRow {
+  JobRow {
+    id: party.wedding_id,
+    style: job.list.format.style,
+    line_width: job.list.format.line_width,
+    last_id: job.list.last_id,
+    last_lettering_id: job.desk.last_lettering_id,
+  }
+}
+
 fn save_list(edit tx: Tx, party: Party, before: GuestList, after: GuestList) {
-  tx.save(party.wedding(), list_row(party, before), list_row(party, after))
-  save_rows(
-    edit tx,
-    party.households(),
-    before.addresses,
-    after.addresses,
-    (id, address) => HouseholdRow { id, address },
-  )
-  save_rows(edit tx, party.guests(), before.guests, after.guests, (id, guest) => GuestRow {
-    id,
-    guest,
+  save_rows(edit tx, party.households(), before.addresses, after.addresses, (id, address) => {
+    HouseholdRow { id, address }
+  })
+
+  save_rows(edit tx, party.guests(), before.guests, after.guests, (id, guest) => {
+    GuestRow { id, guest }
   })
 }
 
-fn list_row(party: Party, list: GuestList) -> ListRow {
-  ListRow {
-    id: party.wedding_id,
-    style: list.format.style,
-    line_width: list.format.line_width,
-    last_id: list.last_id,
-  }
+fn save_desk(edit tx: Tx, party: Party, before: Desk, after: Desk) {
+  save_rows(edit tx, party.envelopes(), before.envelopes, after.envelopes, (id, envelope) => {
+    EnvelopeRow { id, envelope }
+  })
+
+  save_rows(edit tx, party.letterings(), before.letterings, after.letterings, (id, lettering) => {
+    LetteringRow { id, lettering }
+  })
 }
 
 // Foreign keys are checked at the commit, so the tables can be saved in any order.
