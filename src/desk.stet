@@ -8,6 +8,7 @@ import sql { Row }
 import ./envelopes { Content, Envelope, Envelopes }
 import ./guest_list { GuestList }
 import ./ids { EditId, HouseholdId, LetteringId }
+import ./redos
 import ./wording { LineWidth, Wording }
 
 // `household_id` and `content` are those of the envelope that it last served. The wording never
@@ -21,9 +22,14 @@ pub data Lettering is Row {
 
 pub type Letterings = Map<LetteringId, Lettering>
 
+// A redo that she has started. It stands whatever the couple does afterward.
+pub data Charge is Row { lettering_id: LetteringId, old_wording: Wording }
+
+// A charge is kept under the wasted lettering that it's for, so there can't be two for one.
 pub data Desk {
   envelopes: Envelopes = Map(),
   letterings: Letterings = Map(),
+  charges: Map<LetteringId, Charge> = Map(),
   last_lettering_id: Int = 0,
 }
 
@@ -105,6 +111,11 @@ pub fn Desk.start(
 
   @last_lettering_id += 1
   id = LetteringId(@last_lettering_id)
+  if redos.pending(self).get(household_id) is some(redo) {
+    old_wording = @letterings[redo.replaces].content.wording
+    @charges[redo.charged_for] = Charge { lettering_id: id, old_wording }
+  }
+
   @letterings[id] = Lettering { household_id, content: envelope.content }
   id
 }

@@ -1,0 +1,115 @@
+import ./studio { Studio }
+
+// Ann and Bo Lee have one inked envelope, and Cy Fox another.
+fn inked() -> Studio {
+  var it = Studio {}
+  it.invite(["Ann Lee", "Bo Lee"], "Bath")
+  it.invite(["Cy Fox"], "York")
+  it.start("Ann")
+  it.start("Cy")
+  it
+}
+
+fn to_redo(it: Studio) -> List<Text> {
+  pending(it.desk).keys().map(id => it.desk.envelopes[id].content.wording.join("/")).sorted()
+}
+
+test "an edit before any ink is free" {
+  var it = Studio {}
+  it.invite(["Ann Lee"], "Bath")
+  it.readdress("Ann", "York")
+  expect to_redo(it).is_empty()
+  it.start("Ann")
+  expect it.desk.charges.is_empty()
+}
+
+test "several edits make one redo, and reversing them cancels it" {
+  var it = inked()
+  it.readdress("Cy", "Hull")
+  it.rename("Cy", "Cy Cox")
+  expect to_redo(it) == ["Cy Cox/Hull"]
+  it.readdress("Cy", "York")
+  it.rename("Cy", "Cy Fox")
+  expect to_redo(it).is_empty() and it.desk.charges.is_empty()
+}
+
+test "a started redo stays charged, and is used if the couple changes their mind again" {
+  var it = inked()
+  it.readdress("Cy", "Hull")
+  redone = it.start("Cy")
+  it.readdress("Cy", "York")
+  expect to_redo(it).is_empty() and it.desk.charges.size == 1
+  it.readdress("Cy", "Hull")
+  expect it.lettering("Cy") == redone and it.desk.charges.size == 1
+}
+
+test "a lettering that came back into use is chargeable when it's spoiled again" {
+  var it = inked()
+  it.readdress("Cy", "Hull")
+  it.start("Cy")
+  it.readdress("Cy", "York")
+  it.readdress("Cy", "Ely")
+  it.start("Cy")
+  expect it.desk.charges.values().map(charge => charge.old_wording[1]) == ["York", "York"]
+}
+
+test "a join is one redo, and dividing again cancels it" {
+  var it = inked()
+  it.join("Cy", "Ann")
+  expect to_redo(it) == ["Ann Lee, Bo Lee and Cy Fox/Bath"]
+  it.divide("Cy", "York")
+  expect to_redo(it).is_empty()
+}
+
+test "joining a household that wasn't inked is a redo too" {
+  var it = inked()
+  it.invite(["Di Fox"], "Hull")
+  it.join("Cy", "Di")
+  expect to_redo(it) == ["Cy Fox and Di Fox/Hull"]
+}
+
+test "a divide is charged once, whichever half she letters first" {
+  var it = inked()
+  it.divide("Ann", "Hull")
+  expect to_redo(it) == ["Bo Lee/Bath"]
+  for name in each(["Ann", "Bo"], ["Bo", "Ann"]) { it.start(name) }
+  expect it.desk.charges.size == 1
+}
+
+test "rejoining and dividing again adds no charge for the half that was free" {
+  var it = inked()
+  it.divide("Ann", "Hull")
+  it.start("Bo")
+  it.join("Ann", "Bo")
+  it.divide("Ann", "Hull")
+  expect to_redo(it).is_empty() and it.lettering("Ann") is none
+}
+
+test "moving a guest between inked households redoes each" {
+  var it = inked()
+  (ann, foxes) = (it.guest("Ann"), it.home("Cy"))
+  it.edit_list(list => list.move_guest(ann, foxes))
+  expect to_redo(it) == ["Ann Lee and Cy Fox/York", "Bo Lee/Bath"]
+  expect pending(it.desk)[foxes].replaces == LetteringId(2)
+}
+
+test "removing a household is no redo, and nor is inviting someone else" {
+  var it = inked()
+  it.remove("Cy")
+  it.invite(["Di Fox"], "York")
+  expect to_redo(it).is_empty()
+}
+
+test "a guest who was invited again is charged like any other" {
+  var it = inked()
+  it.remove("Cy")
+  it.invite(["Cy Fox"], "York")
+  it.readdress("Cy", "Hull")
+  expect to_redo(it) == ["Cy Fox/Hull"]
+}
+
+test "a new format redoes only the envelopes whose lines change" {
+  var it = inked()
+  it.reformat(:formal, 10)
+  expect to_redo(it) == ["Ann Lee/and Bo Lee/Bath"]
+}
