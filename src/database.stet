@@ -103,5 +103,12 @@ pub Migrations is db.Schema {
         """,
     ),
     db_rules.on_update("ink_is_permanent", "lettering", "new.wording = old.wording"),
+    db.step(
+      "add_parts",
+      """
+        alter table envelope add parts text[] not null, add changes jsonb not null;
+        alter table lettering add parts text[] not null
+        """,
+    ),
   ]
 }

@@ -23,7 +23,7 @@ pub data Lettering is Row {
 pub type Letterings = Map<LetteringId, Lettering>
 
 // A redo that she has started. It stands whatever the couple does afterward.
-pub data Charge is Row { lettering_id: LetteringId, old_wording: Wording }
+pub data Charge is Row { lettering_id: LetteringId, old_wording: Wording, caused_by: EditId }
 
 // A charge is kept under the wasted lettering that it's for, so there can't be two for one.
 pub data Desk {
@@ -77,7 +77,10 @@ pub fn Desk.spares(self) -> List<LetteringId> {
 
 // Brings the desk up to date with `list`, which `edit_id` has just changed.
 pub fn Desk.follow(edit self, list: GuestList, edit_id: EditId) {
-  @envelopes = envelopes.regrouped(@envelopes, list, edit_id)
+  var inked = Set<Text>()
+  for _, lettering in @letterings { inked.extend(lettering.content.parts) }
+  @envelopes = envelopes.regrouped(@envelopes, list, edit_id, inked)
+
   matches = @matches()
   for _, edit lettering in @letterings {
     if lettering.spoiled_by is none { lettering.spoiled_by = edit_id }
@@ -113,7 +116,7 @@ pub fn Desk.start(
   id = LetteringId(@last_lettering_id)
   if redos.pending(self).get(household_id) is some(redo) {
     old_wording = @letterings[redo.replaces].content.wording
-    @charges[redo.charged_for] = Charge { lettering_id: id, old_wording }
+    @charges[redo.charged_for] = Charge { lettering_id: id, old_wording, caused_by: redo.caused_by }
   }
 
   @letterings[id] = Lettering { household_id, content: envelope.content }

@@ -1,21 +1,30 @@
 // The current envelopes: one for each household, as it should be lettered now.
+import json
 import sql { Row }
+import ./causes { Changes }
 import ./guest_list { GuestList }
 import ./ids { EditId, GuestId, HouseholdId }
 import ./wording { Wording }
 
-pub data Content is Row { guest_ids: List<GuestId>, wording: Wording }
+// `parts` are the names as they're written and the address's lines, before they're laid out.
+pub data Content is Row { guest_ids: List<GuestId>, parts: List<Text>, wording: Wording }
 
 // `version` is the edit that last changed the wording.
-pub data Envelope is Row { content: Content, version: EditId }
+pub data Envelope is Row { content: Content, version: EditId, changes: json.AsText<Changes> }
 
 pub type Envelopes = Map<HouseholdId, Envelope>
 
-// Returns the envelopes for `list`, which `edit_id` has just changed.
-pub fn regrouped(before: Envelopes, list: GuestList, edit_id: EditId) -> Envelopes {
+// Returns the envelopes for `list`, which `edit_id` has just changed. `inked` has the parts that
+// are on any lettering.
+pub fn regrouped(
+  before: Envelopes,
+  list: GuestList,
+  edit_id: EditId,
+  inked: Set<Text>,
+) -> Envelopes {
   var after = Map<HouseholdId, Envelope>()
   for id, guest_ids in list.households() {
-    after[id] = revised(before.get(id), content_of(list, id, guest_ids), edit_id)
+    after[id] = revised(before.get(id), content_of(list, id, guest_ids), edit_id, inked)
   }
 
   after
@@ -23,14 +32,28 @@ pub fn regrouped(before: Envelopes, list: GuestList, edit_id: EditId) -> Envelop
 
 fn content_of(list: GuestList, id: HouseholdId, guest_ids: [GuestId]) -> Content {
   names = guest_ids.map(guest_id => list.guests[guest_id].name)
+  address = list.addresses[id]
   Content {
     guest_ids: guest_ids.sorted_by(guest_id => Int(guest_id)),
-    wording: wording.compose(names, list.addresses[id], list.format),
+    parts: wording.written_names(names, list.format.style) + address.map(line => copy line.written),
+    wording: wording.compose(names, address, list.format),
   }
 }
 
-fn revised(before: Envelope?, take content: Content, edit_id: EditId) -> Envelope {
-  was = before else return Envelope { content, version: edit_id }
+fn revised(
+  before: Envelope?,
+  take content: Content,
+  edit_id: EditId,
+  inked: Set<Text>,
+) -> Envelope {
+  was = before else return Envelope {
+    changes: json.AsText(Changes(content, edit_id)),
+    content,
+    version: edit_id,
+  }
+
   version = if was.content.wording == content.wording { was.version } else { edit_id }
-  Envelope { content, version }
+  var changes = was.changes.value
+  changes.note(was.content, content, edit_id, inked)
+  Envelope { content, version, changes: json.AsText(changes) }
 }

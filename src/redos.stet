@@ -7,11 +7,12 @@
 // Nothing is stored until she starts a redo. Before that, it's worked out afresh from the desk, so
 // there's nothing to cancel when an edit is reversed.
 import ./desk { Desk, Lettering }
+import ./envelopes { Envelope }
 import ./ids { EditId, GuestId, HouseholdId, LetteringId }
 
 // `replaces` is the lettering that these guests last had. That's also the one that's charged for,
 // unless it was paid for already, and then came back into use in place of its own redo.
-pub data Redo { replaces: LetteringId, charged_for: LetteringId }
+pub data Redo { replaces: LetteringId, charged_for: LetteringId, caused_by: EditId }
 
 pub type Redos = Map<HouseholdId, Redo>
 
@@ -40,7 +41,10 @@ pub fn pending(desk: Desk) -> Redos {
     latest_first = wasted.sorted_by(id => (-Int(spoiling_edit(desk.letterings[id])), Int(id)))
     charged_for = latest_first.first_where(id => unpaid.has(id)) else continue
     unpaid.swap_remove(charged_for)
-    redos[household_id] = Redo { replaces: latest_first[0], charged_for }
+
+    replaces = latest_first[0]
+    caused_by = cause(desk.envelopes[household_id], desk.letterings[replaces])
+    redos[household_id] = Redo { replaces, charged_for, caused_by }
   }
 
   redos
@@ -52,6 +56,10 @@ fn waiting_households(desk: Desk) -> List<HouseholdId> {
   desk.envelopes.keys()
     .filter(id => not matches.has(id))
     .sorted_by(id => Int(desk.envelopes[id].content.guest_ids[0]))
+}
+
+fn cause(envelope: Envelope, replaced: Lettering) -> EditId {
+  envelope.changes.value.cause(replaced.content, envelope.content, spoiling_edit(replaced))
 }
 
 fn spoiling_edit(spare: Lettering) -> EditId {
