@@ -145,3 +145,12 @@ Letterings is tables.OfMember {
 }
 
 pub fn Party.letterings(self) -> sql.Writable<Letterings> { Letterings.writable(@owner) }
+
+pub type Charges {}
+
+Charges is tables.OfMember {
+  name = "charge"
+  member_column = "wedding_id"
+}
+
+pub fn Party.charges(self) -> sql.Writable<Charges> { Charges.writable(@owner) }

@@ -110,5 +110,21 @@ pub Migrations is db.Schema {
         alter table lettering add parts text[] not null
         """,
     ),
+    db.step(
+      "create_charge",
+      """
+        create table charge (
+          wedding_id bigint not null references wedding,
+          wasted_id bigint not null,
+          lettering_id bigint not null,
+          old_wording text[] not null,
+          caused_by bigint not null,
+          primary key (wedding_id, wasted_id),
+          unique (wedding_id, lettering_id),
+          foreign key (wedding_id, wasted_id) references lettering deferrable initially deferred,
+          foreign key (wedding_id, lettering_id) references lettering deferrable initially deferred,
+          foreign key (wedding_id, caused_by) references past_edit)
+        """,
+    ),
   ]
 }

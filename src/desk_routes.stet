@@ -6,6 +6,7 @@ import server/db { Tx }
 import server/http { Created }
 import server/verbs { Verbs }
 import ./access { Calligrapher, Party }
+import ./bill
 import ./desk { Refusal }
 import ./ids { EditId, HouseholdId, LetteringId }
 import ./progress { EnvelopeView, Queue }
@@ -14,6 +15,7 @@ import ./storage
 pub fn add_routes(edit router: http.Router<Text>) {
   router.query("GET /weddings/:wedding_id/envelopes", list_envelopes)
   router.query("GET /weddings/:wedding_id/queue", show_queue)
+  router.query("GET /weddings/:wedding_id/redos", bill.show)
   router.change("POST /weddings/:wedding_id/letterings", start)
   router.change("POST /weddings/:wedding_id/letterings/:id/finish", finish)
 }

@@ -31,3 +31,8 @@ pub fn show(party: Party, edit tx: Tx, paging: owned.Wanted<100>) -> Page<PastEd
   _ = weddings.show_wedding(party, edit tx)
   tx.page<PastEdit>(party.past_edits(), "id", paging.page())
 }
+
+pub fn find_all(edit tx: Tx, party: Party, ids: [EditId]) -> Map<EditId, PastEdit> {
+  found = tx.all<PastEdit>("select * from {party.past_edits()} where id = any({ids})")
+  Map.of(found, it => (it.id, copy it))
+}

@@ -3,8 +3,9 @@ import json
 import keys { FakeKeys }
 import tasks
 import server/db { Schema }
-import server/scenarios { Reply, TestClient, anonymous, as_user, kill, start }
+import server/scenarios { Reply, TestClient, anonymous, as_user, becomes_true, kill, start }
 import server/test_db
+import ./bill { Bill }
 import ./edits { Edit }
 import ./ids { GuestId, HouseholdId }
 import ./progress { EnvelopeView, Queue }
@@ -269,5 +270,78 @@ test "when two starts race an edit, at most one is inked, and it doesn't pass fo
     started = replies.count(reply => reply.contains("lettering_id"))
     expect started <= 1 and replies.count(reply => reply.status() == 409) == 2 - started
     expect ann.queue().set_aside.size == started and ann.envelopes()[0].lettering_id is none
+  })
+}
+
+// ## Redos
+
+fn Clients.bill(self) -> Bill { json.decode<Bill>(@get("redos").body) }
+
+// Returns the household, whose envelope is finished.
+fn Clients.invite_and_ink(self, name: Str, address: Str) -> HouseholdId {
+  (id, _) = @invite([name], address)
+  view = @envelopes().first_where(it => it.household_id == id) else panic("it has an envelope")
+  @finish(@start(view).int_at("lettering_id"))
+  id
+}
+
+test "the couple sees a redo with its edit, and it's theirs to cancel until it's started" {
+  with_server(() => {
+    ann = add_wedding()
+    _ = ann.invite(["Ed Fox"], "York")
+    lee = ann.invite_and_ink("Di Lee", "Bath")
+    _ = ann.readdress(lee, "Hull")
+    expect ann.queue().items.map(view => view.status) == [:to_redo, :to_letter]
+    expect ann.bill() is Bill { charged_cents: 0, pending_cents: 450, .. }
+    [pending] = ann.bill().items else panic("there's one redo")
+    expect pending.status == :pending and pending.household_id == lee
+    expect pending.old_wording == ["Di Lee", "Bath"] and pending.new_wording == ["Di Lee", "Hull"]
+    expect pending.caused_by.summary
+      == "Changed the address of the household of Di Lee from Bath to Hull"
+
+    _ = ann.readdress(lee, "Bath")
+    expect ann.bill() == Bill { items: [], fee_cents: 450, charged_cents: 0, pending_cents: 0 }
+
+    edit_id = ann.readdress(lee, "Ely").int_at("edit_id")
+    id = ann.start(ann.queue().items[0]).int_at("lettering_id")
+    _ = ann.readdress(lee, "Bath")
+    expect ann.bill().items[0].status == :started
+    ann.finish(id)
+    expect ann.bill() is Bill { charged_cents: 450, pending_cents: 0, .. }
+    [charged] = ann.bill().items else panic("there's one redo")
+    expect charged.status == :finished and Int(charged.caused_by.id) == edit_id
+    expect charged.old_wording == ["Di Lee", "Bath"] and charged.new_wording == ["Di Lee", "Ely"]
+  })
+}
+
+test "when a start races the reversal, the couple is charged only if the start won" {
+  with_server(() => {
+    ann = add_wedding()
+    lee = ann.invite_and_ink("Di Lee", "Bath")
+    _ = ann.readdress(lee, "Hull")
+    (view, editor) = (ann.queue().items[0], each(0..3))
+    replies = tasks.map_index(3, i => if i == editor {
+      ann.readdress(lee, "Bath")
+    } else {
+      ann.start(view)
+    })
+
+    started = replies.count(reply => reply.contains("lettering_id"))
+    expect started <= 1 and ann.bill().charged_cents == started * 450
+    expect ann.bill().pending_cents == 0 and ann.envelopes()[0].status == :finished
+  })
+}
+
+test "a redo is charged once, whatever fails while she starts it" {
+  set_time_limit(5m)
+  with_server(() => {
+    ann = add_wedding()
+    _ = ann.readdress(ann.invite_and_ink("Di Lee", "Bath"), "Hull")
+    view = ann.queue().items[0]
+    _ = simulate(() => ann.start(view))
+    expect becomes_true(2m, () => ann.get("redos").end is :status(200))
+    _ = ann.start(view)
+    expect ann.bill() is Bill { charged_cents: 450, pending_cents: 0, .. }
+    expect ann.envelopes()[0].status == :started and ann.queue().set_aside.size == 1
   })
 }

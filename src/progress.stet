@@ -2,10 +2,11 @@
 import json { Json }
 import ./desk { Desk }
 import ./ids { EditId, GuestId, HouseholdId, LetteringId }
+import ./redos
 import ./wording { LineWidth, Wording }
 
 // In the order of the work queue.
-pub type Status = started | to_letter | finished
+pub type Status = started | to_redo | to_letter | finished
 
 pub data EnvelopeView is Json {
   household_id: HouseholdId,
@@ -18,12 +19,12 @@ pub data EnvelopeView is Json {
 }
 
 pub fn envelopes(desk: Desk, width: LineWidth) -> List<EnvelopeView> {
-  matches = desk.matches()
+  (matches, pending) = (desk.matches(), redos.pending(desk))
   views = desk.envelopes.map((household_id, envelope) => {
     lettering_id = matches.get(household_id)
     status: Status = match lettering_id {
       some(id) => if desk.letterings[id].is_finished { :finished } else { :started }
-      none => :to_letter
+      none => if pending.has(household_id) { :to_redo } else { :to_letter }
     }
 
     EnvelopeView {

@@ -4,7 +4,7 @@ import error
 import sql { Row }
 import server/db { Tx }
 import ./access { Party }
-import ./desk { Desk, Lettering }
+import ./desk { Charge, Desk, Lettering }
 import ./envelopes { Envelope }
 import ./guest_list { Guest, GuestList }
 import ./ids { GuestId, HouseholdId, LetteringId }
@@ -25,6 +25,8 @@ data HouseholdRow is Row { id: HouseholdId, address: Address }
 data GuestRow is Row { id: GuestId, guest: Guest }
 data EnvelopeRow is Row { id: HouseholdId, envelope: Envelope }
 data LetteringRow is Row { id: LetteringId, lettering: Lettering }
+data ChargeRow { wasted_id: LetteringId, charge: Charge }
+ChargeRow is Row { keyed_by = ["wasted_id"] }
 
 pub fn load(edit tx: Tx, party: Party) -> Job {
   row = error.found(tx.find<JobRow>(party.wedding(), party.wedding_id))
@@ -32,6 +34,7 @@ pub fn load(edit tx: Tx, party: Party) -> Job {
   guests = tx.all<GuestRow>("select * from {party.guests()} order by id")
   envelopes = tx.all<EnvelopeRow>("select * from {party.envelopes()} order by id")
   letterings = tx.all<LetteringRow>("select * from {party.letterings()} order by id")
+  charges = tx.all<ChargeRow>("select * from {party.charges()}")
   Job {
     list: GuestList.restore(
       Format { style: row.style, line_width: row.line_width },
@@ -42,6 +45,7 @@ pub fn load(edit tx: Tx, party: Party) -> Job {
     desk: Desk {
       envelopes: Map.of(envelopes, it => (it.id, copy it.envelope)),
       letterings: Map.of(letterings, it => (it.id, copy it.lettering)),
+      charges: Map.of(charges, it => (it.wasted_id, copy it.charge)),
       last_lettering_id: row.last_lettering_id,
     },
   }
@@ -92,6 +96,10 @@ fn save_desk(edit tx: Tx, party: Party, before: Desk, after: Desk) {
 
   save_rows(edit tx, party.letterings(), before.letterings, after.letterings, (id, lettering) => {
     LetteringRow { id, lettering }
+  })
+
+  save_rows(edit tx, party.charges(), before.charges, after.charges, (wasted_id, charge) => {
+    ChargeRow { wasted_id, charge }
   })
 }
 
