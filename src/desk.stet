@@ -39,6 +39,8 @@ pub type Refusal =
   | wording_changed
   | already_lettered
   | too_wide
+  | already_finished
+  | already_redone
 
 // Which lettering serves each envelope that has one.
 pub type Matches = Map<HouseholdId, LetteringId>
@@ -127,4 +129,16 @@ pub fn Desk.start(
 pub fn Desk.finish(edit self, id: LetteringId) {
   edit lettering = @letterings.get(id) else fail Refusal.no_such_lettering
   lettering.is_finished = true
+}
+
+// Takes back a start that was a slip, or that she blotted, with any charge for it. Otherwise the
+// couple would pay for her mistake.
+pub fn Desk.withdraw(edit self, id: LetteringId) {
+  lettering = @letterings.get(id) else fail Refusal.no_such_lettering
+  if lettering.is_finished { fail Refusal.already_finished }
+  if @charges.has(id) { fail Refusal.already_redone }
+
+  @letterings.retain((other, _) => other != id)
+  @charges.retain((_, charge) => charge.lettering_id != id)
+  @put_in_use(@matches())  // A spare may have the same wording.
 }

@@ -68,3 +68,14 @@ test "she can't start wording that's out of date, or letter an envelope twice" {
   expect it.desk.start(HouseholdId(99), seen) fails :no_such_envelope
   expect it.desk.finish(LetteringId(99)) fails :no_such_lettering
 }
+
+test "she can't withdraw a lettering that's finished, or that a charge is for" {
+  var it = Studio {}
+  it.invite(["Ann Lee"], "Bath")
+  first = it.start("Ann")
+  it.readdress("Ann", "York")
+  second = it.start("Ann")
+  it.desk.finish(second)
+  expect it.desk.withdraw(first) fails :already_redone
+  expect it.desk.withdraw(second) fails :already_finished
+}

@@ -18,6 +18,7 @@ pub fn add_routes(edit router: http.Router<Text>) {
   router.query("GET /weddings/:wedding_id/redos", bill.show)
   router.change("POST /weddings/:wedding_id/letterings", start)
   router.change("POST /weddings/:wedding_id/letterings/:id/finish", finish)
+  router.change("DELETE /weddings/:wedding_id/letterings/:id", withdraw)
 }
 
 data Envelopes is Json { items: List<EnvelopeView> }
@@ -52,10 +53,18 @@ fn finish(calligrapher: Calligrapher, edit tx: Tx, id: Int) {
   })
 }
 
+fn withdraw(calligrapher: Calligrapher, edit tx: Tx, id: Int) {
+  storage.change(edit tx, calligrapher.party, (_, job) => {
+    job.desk.withdraw(LetteringId(id)) catch refusal { fail refused(refusal) }
+  })
+}
+
 table refused(refusal: Refusal) -> error.Error {
   :no_such_envelope  => error.new(404, "That household isn't on the list.", "no_such_household")
   :no_such_lettering => error.new(404, "There's no such lettering.", "no_such_lettering")
   :wording_changed   => error.conflict("The wording has changed since then.", "wording_changed")
   :already_lettered  => error.conflict("That envelope is inked already.", "already_lettered")
   :too_wide          => error.conflict("A name or a word is wider than the line.", "too_wide")
+  :already_finished  => error.conflict("That lettering is finished.", "already_finished")
+  :already_redone    => error.conflict("Its redo has been started.", "already_redone")
 }

@@ -345,3 +345,20 @@ test "a redo is charged once, whatever fails while she starts it" {
     expect ann.envelopes()[0].status == :started and ann.queue().set_aside.size == 1
   })
 }
+
+test "withdrawing a start takes back its charge, and puts the redo back in the queue" {
+  with_server(() => {
+    ann = add_wedding()
+    _ = ann.readdress(ann.invite_and_ink("Di Lee", "Bath"), "Hull")
+    (queue, bill) = (ann.queue(), ann.bill())
+    path = "{ann.path}/letterings/{ann.start(queue.items[0]).int_at("lettering_id")}"
+    expect ann.couple.delete(path).status() == 403
+    expect calligrapher().delete(path).status() == 204
+    expect ann.queue() == queue and ann.bill() == bill
+
+    // Sending it again mustn't take back her second try.
+    _ = ann.start(queue.items[0])
+    expect calligrapher().delete(path).status() == 404
+    expect ann.bill().charged_cents == 450
+  })
+}
