@@ -45,12 +45,12 @@ pub type Refusal =
 // Which lettering serves each envelope that has one.
 pub type Matches = Map<HouseholdId, LetteringId>
 
-// Two households can have the same wording. Each then needs its own lettering, and keeps the one
-// that it has.
+// Two households can have the same wording. Each then needs its own lettering, and has the first
+// claim on the one that it last had.
 pub fn Desk.matches(self) -> Matches {
   var matches = Map<HouseholdId, LetteringId>(), spare = Map<Wording, List<LetteringId>>()
   for id, lettering in @letterings {
-    if @still_serves(lettering) and not matches.has(lettering.household_id) {
+    if @suits_own_household(lettering) and not matches.has(lettering.household_id) {
       matches[lettering.household_id] = id
     } else {
       spare.get_or_insert(lettering.content.wording, []).push(id)
@@ -66,9 +66,9 @@ pub fn Desk.matches(self) -> Matches {
   matches
 }
 
-fn Desk.still_serves(self, lettering: Lettering) -> Bool {
+fn Desk.suits_own_household(self, lettering: Lettering) -> Bool {
   envelope = @envelopes.get(lettering.household_id) else return false
-  lettering.spoiled_by is none and envelope.content.wording == lettering.content.wording
+  envelope.content.wording == lettering.content.wording
 }
 
 // Returns the letterings that serve no envelope.

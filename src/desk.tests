@@ -79,3 +79,13 @@ test "she can't withdraw a lettering that's finished, or that a charge is for" {
   expect it.desk.withdraw(first) fails :already_redone
   expect it.desk.withdraw(second) fails :already_finished
 }
+
+test "a spoiled lettering goes back to its own household, and not to one with the same wording" {
+  var it = Studio {}
+  it.invite(["Ann Lee", "Bo Lee"], "Bath")
+  it.invite(["Ann Lee", "Bo Lee"], "Bath")
+  inked = it.start("Ann")
+  it.reformat(:full_names, 10)
+  it.reformat(:full_names, 30)
+  expect it.lettering("Ann") == inked
+}

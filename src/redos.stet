@@ -10,39 +10,33 @@ import ./desk { Desk, Lettering }
 import ./envelopes { Envelope }
 import ./ids { EditId, GuestId, HouseholdId, LetteringId }
 
-// `replaces` is the lettering that these guests last had. That's also the one that's charged for,
-// unless it was paid for already, and then came back into use in place of its own redo.
+// `replaces` is the lettering that these guests last had. That's usually the one that's charged for
+// too, but it may have been paid for already, and then come back into use in place of its own redo.
 pub data Redo { replaces: LetteringId, charged_for: LetteringId, caused_by: EditId }
 
 pub type Redos = Map<HouseholdId, Redo>
 
 pub fn pending(desk: Desk) -> Redos {
-  spares = desk.spares()
-  var by_household = Map<HouseholdId, List<LetteringId>>()
-  var by_guest = Map<GuestId, List<LetteringId>>()
-  for id in spares {
-    lettering = desk.letterings[id]
-    by_household.get_or_insert(lettering.household_id, []).push(id)
-    for guest_id in lettering.content.guest_ids { by_guest.get_or_insert(guest_id, []).push(id) }
+  wasted = wasted_letterings(desk)
+  var unpaid = Map<HouseholdId, List<LetteringId>>()
+  for household_id, ids in wasted {
+    unpaid[household_id] = ids.filter(id => not desk.charges.has(id))
   }
 
-  // A household's own letterings come first, so that a guest who moves doesn't take one along.
-  waiting = waiting_households(desk)
-  own = waiting.map(id => (id, copy (by_household.get(id) else [])))
-  inherited = waiting.map(id => {
-    guest_ids = desk.envelopes[id].content.guest_ids
-    (id, guest_ids.flat_map(guest_id => by_guest.get(guest_id) else []))
+  // A household has the first claim on its own lettering, ahead of a guest who has moved out.
+  turns = unpaid.keys().sorted_by(household_id => {
+    has_own = unpaid[household_id].any(id => desk.letterings[id].household_id == household_id)
+    (not has_own, Int(household_id))
   })
 
-  var redos = Map<HouseholdId, Redo>()
-  var unpaid = Set.of(spares.filter(id => not desk.charges.has(id)))
-  for (household_id, wasted) in own + inherited {
-    if redos.has(household_id) { continue }
-    latest_first = wasted.sorted_by(id => (-Int(spoiling_edit(desk.letterings[id])), Int(id)))
-    charged_for = latest_first.first_where(id => unpaid.has(id)) else continue
-    unpaid.swap_remove(charged_for)
+  var redone_as = Map<LetteringId, HouseholdId>(), tried = Set<LetteringId>()
+  for household_id in turns {
+    if pair_up(household_id, unpaid, edit redone_as, edit tried) { tried.clear() }
+  }
 
-    replaces = latest_first[0]
+  var redos = Map<HouseholdId, Redo>()
+  for charged_for, household_id in redone_as {
+    replaces = wasted[household_id][0]
     caused_by = cause(desk.envelopes[household_id], desk.letterings[replaces])
     redos[household_id] = Redo { replaces, charged_for, caused_by }
   }
@@ -50,12 +44,54 @@ pub fn pending(desk: Desk) -> Redos {
   redos
 }
 
-// They're ordered by their guests, whose ids outlast a join and a divide.
-fn waiting_households(desk: Desk) -> List<HouseholdId> {
+// For each envelope that's waiting for ink, returns the spare letterings that were its household's,
+// and then those that were its guests'.
+fn wasted_letterings(desk: Desk) -> Map<HouseholdId, List<LetteringId>> {
+  var by_household = Map<HouseholdId, List<LetteringId>>()
+  var by_guest = Map<GuestId, List<LetteringId>>()
+  for id in desk.spares() {
+    lettering = desk.letterings[id]
+    by_household.get_or_insert(lettering.household_id, []).push(id)
+    for guest_id in lettering.content.guest_ids { by_guest.get_or_insert(guest_id, []).push(id) }
+  }
+
   matches = desk.matches()
-  desk.envelopes.keys()
-    .filter(id => not matches.has(id))
-    .sorted_by(id => Int(desk.envelopes[id].content.guest_ids[0]))
+  var wasted = Map<HouseholdId, List<LetteringId>>()
+  for household_id, envelope in desk.envelopes {
+    if matches.has(household_id) { continue }
+    var ids = Set.of(by_household.get(household_id) else [])
+    for guest_id in envelope.content.guest_ids { ids.extend(by_guest.get(guest_id) else []) }
+    wasted[household_id] = ids.keys().sorted_by(id => {
+      lettering = desk.letterings[id]
+      (lettering.household_id != household_id, -Int(spoiling_edit(lettering)), Int(id))
+    })
+  }
+
+  wasted
+}
+
+// Finds the household a lettering to be the redo of, if need be by having another household take a
+// different one. That gives a maximum matching, so the bill doesn't depend on the order of turns,
+// which an edit and its reversal can change.
+fn pair_up(
+  household_id: HouseholdId,
+  unpaid: Map<HouseholdId, List<LetteringId>>,
+  edit redone_as: Map<LetteringId, HouseholdId>,
+  edit tried: Set<LetteringId>,
+) -> Bool {
+  if unpaid[household_id].first_where(id => not redone_as.has(id)) is some(free) {
+    redone_as[free] = household_id
+    return true
+  }
+
+  for id in unpaid[household_id] {
+    if tried.add(id) and pair_up(redone_as[id], unpaid, edit redone_as, edit tried) {
+      redone_as[id] = household_id
+      return true
+    }
+  }
+
+  false
 }
 
 fn cause(envelope: Envelope, replaced: Lettering) -> EditId {

@@ -113,3 +113,34 @@ test "a new format redoes only the envelopes whose lines change" {
   it.reformat(:formal, 10)
   expect to_redo(it) == ["Ann Lee/and Bo Lee/Bath"]
 }
+
+test "a guest who has been given a removed guest's lettering has an inked envelope from then on" {
+  var it = inked()
+  it.remove("Cy")
+  it.invite(["Cy Fxo"], "York")
+  it.rename("Cy", "Cy Fox")
+  expect it.lettering("Cy") is not none
+  it.rename("Cy", each("Cy Cox", "Cy Fxo"))
+  expect to_redo(it).size == 1
+}
+
+test "a withdrawn lettering counts as never started" {
+  var it = inked()
+  first = it.lettering("Ann") else panic("it's inked")
+  it.divide("Ann", "Bath")
+  it.start("Ann")
+  it.join("Ann", "Bo")
+  it.desk.withdraw(first)
+
+  // The join wasted Ann's own lettering, and now there's no other to go back to.
+  expect to_redo(it) == ["Ann Lee and Bo Lee/Bath"]
+}
+
+test "two wasted letterings are two redos, even if the first household could take either" {
+  var it = inked()
+  it.invite(["Di Cox"], "Hull")
+  it.join("Ann", "Di")
+  it.join("Cy", "Di")
+  it.divide("Bo", "Ely")
+  expect to_redo(it) == ["Ann Lee, Cy Fox and Di Cox/Hull", "Bo Lee/Ely"]
+}

@@ -1,0 +1,255 @@
+// Random runs of edits and lettering, held to the spec's rules. The model is the pile of paper that
+// she has inked, and a plain list of who is invited.
+import ./guest_list { GuestList, Refusal }
+import ./ids { EditId, GuestId, HouseholdId, LetteringId }
+import ./redos
+import ./samples { address_of, named }
+import ./studio { Studio }
+import ./wording { Format, Name, Wording }
+
+// With so few of each, a run often comes back to old wording, or gives two households the same.
+type Who = ann | bo | cy
+type Town = bath | york
+type Pick = Int where 0 <= it <= 5
+
+type Step =
+  | invite(Who, Town)
+  | add(Pick, Who)
+  | rename(Pick, Who)
+  | readdress(Pick, Town)
+  | remove(Pick)
+  | move(Pick, Pick)
+  | join(Pick, Pick)
+  | divide(Pick)
+  | rewrap(Bool)
+  | start(Pick)
+  | start_all
+  | finish(Pick)
+  | withdraw(Pick)
+
+data Story {
+  it: Studio = Studio {},
+  invited: Set<GuestId> = Set(),
+  pile: Map<LetteringId, Wording> = Map(),
+}
+
+fn chosen<T: Copy>(items: [T], pick: Pick) -> T? {
+  if items.is_empty() { none } else { items[pick % items.size] }
+}
+
+fn Story.views(self) -> List<EnvelopeView> { envelopes(@it.desk, @it.list.format.line_width) }
+fn Story.guest(self, pick: Pick) -> GuestId { chosen(@invited.keys(), pick) else GuestId(0) }
+
+fn Story.home(self, pick: Pick) -> HouseholdId {
+  chosen(@it.list.addresses.keys(), pick) else HouseholdId(0)
+}
+
+fn Story.start(edit self, view: EnvelopeView) {
+  @pile[@it.desk.start(view.household_id, view.version)] = view.wording
+}
+
+fn Story.take_step(edit self, step: Step) {
+  waiting = @views().filter(view => view.lettering_id is none)
+  match step {
+    :start(pick) => if chosen(waiting, pick) is some(view) { @start(view) }
+    :start_all => for view in waiting { @start(view) }
+    :finish(pick) => if chosen(@pile.keys(), pick) is some(id) { @it.desk.finish(id) }
+    :withdraw(pick) => if chosen(@pile.keys(), pick) is some(id) {
+      @it.desk.withdraw(id) catch :already_finished | :already_redone { return }
+      @pile.swap_remove(id)
+    }
+    else => @try_edit(step) catch _ {}  // The guests are counted after a refusal too.
+  }
+}
+
+fn Story.try_edit(edit self, step: Step) {
+  before = copy self
+  var invited = @invited
+  @it.edit_list(list => match step {
+    :invite(who, town) =>
+      invited.extend(list.add_household(address_of(town.name), [named(who.name)]).1)
+    :add(home, who) => {
+      _ = invited.add(list.add_guest(before.home(home), named(who.name)))
+    }
+    :rename(guest, who) => list.correct_name(before.guest(guest), named(who.name))
+    :readdress(home, town) => list.correct_address(before.home(home), address_of(town.name))
+    :remove(guest) => {
+      list.remove_guest(before.guest(guest))
+      invited.swap_remove(before.guest(guest))
+    }
+    :move(guest, home) => list.move_guest(before.guest(guest), before.home(home))
+    :join(home, into) => list.join(before.home(home), before.home(into))
+    :divide(guest) => {
+      home = list.guest(before.guest(guest)).household_id
+      _ = list.divide(home, Set.of([before.guest(guest)]), list.address(home))
+    }
+    :rewrap(is_narrow) => list.format.line_width = if is_narrow { 6 } else { 30 }
+    :start(_) | :start_all | :finish(_) | :withdraw(_) => panic("that isn't an edit")
+  })
+
+  @invited = invited
+}
+
+// Every run starts with some ink, since nothing can go wrong with redos until there is some.
+fn inked_story() -> Story {
+  var story = Story {}
+  opening: List<Step> = [:invite(:ann, :bath), :add(0, :bo), :invite(:cy, :york), :start_all]
+  for step in opening { story.take_step(step) }
+  story
+}
+
+fn Story.redo_count(self) -> Int {
+  @it.desk.charges.size + @views().count(view => view.status == :to_redo)
+}
+
+fn Story.expect_rules(self) {
+  views = @views()
+  expect views.flat_map(view => view.guest_ids).sorted_by(id => Int(id))
+    == @invited.keys().sorted_by(id => Int(id))
+
+  for view in views {
+    for id in view.guest_ids {
+      expect view.wording.any(line => line.contains(@it.list.guests[id].name.given_name.written))
+    }
+
+    // Of the envelopes with some wording, as many are lettered as there's paper for.
+    alike = views.filter(other => other.wording == view.wording)
+    paper = @pile.count((_, inked) => inked == view.wording)
+    expect alike.count(other => other.lettering_id is not none) == min(alike.size, paper)
+    if view.lettering_id is some(id) {
+      expect @pile[id] == view.wording and views.count(other => other.lettering_id == id) == 1
+    }
+  }
+
+  for household_id, redo in redos.pending(@it.desk) {
+    expect @pile[redo.replaces] != @it.desk.envelopes[household_id].content.wording
+    expect 1 <= Int(redo.caused_by) <= Int(@it.last_edit)
+  }
+}
+
+test "the rules hold after every step" (steps: List<Step>) {
+  var story = inked_story()
+  for step in steps {
+    before = copy story
+    story.take_step(step)
+    story.expect_rules()
+
+    // Lettering never changes what the couple can expect to pay, and their edits charge nothing.
+    match step {
+      :start(_) | :start_all | :finish(_) => expect story.redo_count() == before.redo_count()
+      :withdraw(_) => expect story.it.desk.charges.size <= before.it.desk.charges.size
+      else => expect story.it.desk.charges == before.it.desk.charges
+    }
+  }
+}
+
+// What's on each envelope and whether it has ink, whatever its ids are.
+fn Story.outline(self) -> List<(Wording, Bool)> {
+  @views().map(view => (copy view.wording, view.lettering_id is not none)).sorted()
+}
+
+// The long way back: everyone is removed, and then typed in again as they were.
+fn Story.retype(edit self, was: GuestList) {
+  for id in @it.list.addresses.keys() { @it.edit_list(list => list.remove_household(id)) }
+  @it.edit_list(list => list.format = was.format)
+  for id, guest_ids in was.households() {
+    names = guest_ids.reversed().map(guest_id => was.guests[guest_id].name)
+    @it.edit_list(list => { _ = list.add_household(was.addresses[id], names) })
+  }
+}
+
+test "however a list gets back to how it was, the same envelopes are inked" (
+  steps: List<Step>,
+  detour: List<Step>,
+) {
+  var story = inked_story()
+  for step in steps { story.take_step(step) }
+  before = copy story
+  for step in detour {
+    if step is not (:start(_) | :start_all | :finish(_) | :withdraw(_)) { story.take_step(step) }
+  }
+
+  story.retype(before.it.list)
+  expect story.outline() == before.outline()
+}
+
+test "once everything is inked, edits that are reversed cost nothing" (
+  steps: List<Step>,
+  detour: List<Step>,
+) {
+  var story = inked_story()
+  for step in steps + [:start_all] { story.take_step(step) }
+  before = copy story
+  for step in detour {
+    if step is not (:start(_) | :start_all | :finish(_) | :withdraw(_)) { story.take_step(step) }
+  }
+
+  story.retype(before.it.list)
+  expect story.redo_count() == before.redo_count()
+}
+
+// Takes the short way back from one edit.
+fn Story.undo(edit self, step: Step, before: Story) {
+  was = before.it.list
+  @it.edit_list(list => match step {
+    :invite(_, _) | :add(_, _) => for id in list.guests.keys() {
+      if not was.guests.has(id) { list.remove_guest(id) }
+    }
+    :rename(guest, _) => list.correct_name(before.guest(guest), was.guest(before.guest(guest)).name)
+    :readdress(home, _) => list.correct_address(before.home(home), was.address(before.home(home)))
+    :remove(pick) => {
+      guest = was.guest(before.guest(pick))
+      if list.addresses.has(guest.household_id) {
+        _ = list.add_guest(guest.household_id, guest.name)
+      } else {
+        _ = list.add_household(was.address(guest.household_id), [guest.name])
+      }
+    }
+    :move(guest, _) | :divide(guest) => send_home(edit list, [before.guest(guest)], was)
+    :join(home, _) => send_home(edit list, was.members(before.home(home)), was)
+    :rewrap(_) => list.format = was.format
+    :start(_) | :start_all | :finish(_) | :withdraw(_) => panic("that isn't an edit")
+  })
+}
+
+fn send_home(edit list: GuestList, guests: [GuestId], was: GuestList) {
+  home = was.guest(guests[0]).household_id
+  if list.addresses.has(home) { return list.move_guest(guests[0], home) }
+  _ = list.divide(list.guest(guests[0]).household_id, Set.of(guests), was.address(home))
+}
+
+test "an edit and its reversal add no redo" (steps: List<Step>, last: Step) {
+  expect_no_new_redo(steps, last)
+}
+
+test "removing a guest and inviting them again doesn't reshuffle the redos into more" {
+  steps: List<Step> = [
+    :divide(0),
+    :readdress(4, :bath),
+    :move(4, 1),
+    :divide(2),
+    :move(0, 1),
+    :readdress(1, :york),
+    :move(0, 0),
+    :move(2, 1),
+  ]
+  expect_no_new_redo(steps, :remove(4))
+}
+
+fn expect_no_new_redo(steps: [Step], last: Step) {
+  var story = inked_story()
+  for step in steps { story.take_step(step) }
+  if last is :start(_) | :start_all | :finish(_) | :withdraw(_) { return }
+  before = copy story
+  story.try_edit(last) catch _ { return }
+
+  // If the edit gave a guest someone else's lettering, its reversal spoils that (see NOTES.md).
+  handed_over = story.it.desk.letterings.count((id, lettering) => {
+    owners = before.it.desk.letterings[id].content.guest_ids
+    lettering.content.guest_ids.any(guest => before.invited.has(guest) and not owners.has(guest))
+  })
+
+  story.undo(last, before)
+  expect story.outline() == before.outline()
+  expect story.redo_count() <= before.redo_count() + handed_over
+}
