@@ -1,8 +1,12 @@
 // These tests run the real server beside an empty database, on a simulated network and clock.
+import error
 import json
 import keys { FakeKeys }
+import sql
 import tasks
+import server/access_test { Customer }
 import server/db { Schema }
+import server/request_search
 import server/scenarios { Reply, TestClient, anonymous, as_user, becomes_true, kill, start }
 import server/test_db
 import ./bill { Bill }
@@ -71,6 +75,10 @@ test "only the calligrapher hands out tokens, and a new token ends the last one"
 
 // ## The guest list
 
+fn decoded<T: json.Json + Owned>(body: Str) -> T {
+  json.decode<T>(body) catch e { panic("the reply doesn't fit: {e}") }
+}
+
 fn Clients.send(self, change: Str) -> Reply { @couple.post("{@path}/edits", change) }
 
 fn Clients.make(self, change: Edit) -> Reply {
@@ -88,10 +96,7 @@ fn Clients.invite(self, names: [Str], address: Str) -> (HouseholdId, List<GuestI
     guests: names.map(name => named(name)),
   }))
 
-  (
-    HouseholdId(reply.int_at("household_id")),
-    json.decode<List<GuestId>>(reply.json_at("guest_ids")),
-  )
+  (HouseholdId(reply.int_at("household_id")), decoded<List<GuestId>>(reply.json_at("guest_ids")))
 }
 
 fn Clients.join(self, household_id: HouseholdId, into_household_id: HouseholdId) -> Reply {
@@ -190,10 +195,10 @@ fn Clients.readdress(self, household_id: HouseholdId, address: Str) -> Reply {
   @make(:correct_address(edits.CorrectAddress { household_id, address: address_of(address) }))
 }
 
-fn Clients.queue(self) -> Queue { json.decode<Queue>(calligrapher().get("{@path}/queue").body) }
+fn Clients.queue(self) -> Queue { decoded<Queue>(calligrapher().get("{@path}/queue").body) }
 
 fn Clients.envelopes(self) -> List<EnvelopeView> {
-  json.decode<List<EnvelopeView>>(@get("envelopes").json_at("items"))
+  decoded<List<EnvelopeView>>(@get("envelopes").json_at("items"))
 }
 
 fn start_request(view: EnvelopeView, accepts_too_wide: Bool = false) -> Text {
@@ -275,7 +280,7 @@ test "when two starts race an edit, at most one is inked, and it doesn't pass fo
 
 // ## Redos
 
-fn Clients.bill(self) -> Bill { json.decode<Bill>(@get("redos").body) }
+fn Clients.bill(self) -> Bill { decoded<Bill>(@get("redos").body) }
 
 // Returns the household, whose envelope is finished.
 fn Clients.invite_and_ink(self, name: Str, address: Str) -> HouseholdId {
@@ -360,5 +365,60 @@ test "withdrawing a start takes back its charge, and puts the redo back in the q
     _ = ann.start(queue.items[0])
     expect calligrapher().delete(path).status() == 404
     expect ann.bill().charged_cents == 450
+  })
+}
+
+// ## Every route
+
+fn set_up_couple(name: Str) -> Customer {
+  clients = add_wedding(name)
+  id = clients.invite_and_ink("{name} Lee", "{name} Street")
+  _ = clients.readdress(id, "{name} Road")
+  _ = clients.start(clients.queue().items[0])
+  _ = clients.readdress(id, "{name} Lane")
+  _ = clients.get("edits?after={clients.get("edits?limit=1").text_at("next")}")
+  Customer {
+    people: [clients.couple],
+    staff: [calligrapher()],
+    staff_only: [
+      "GET POST /weddings", "/weddings/:wedding_id/token", "/weddings/:wedding_id/queue",
+      "/weddings/:wedding_id/letterings/*",
+    ],
+    never_changes: [
+      ([clients.couple], "select * from charge"),
+      (
+        [clients.couple],
+        "select wedding_id, id, wording, is_finished from lettering order by 1, 2",
+      ),
+    ],
+  }
+}
+
+// This finds each route by itself, including any that's added later. It doesn't manage every kind
+// of edit, but a caller is admitted before the edit is read.
+test "each route keeps couples apart" {
+  set_time_limit(5m)
+  access_test.run(with_server, set_up_couple, read_rows: test_db.rows)
+}
+
+test "no request panics or breaks one of the database's rules" (seed: request_search.Seed) {
+  set_time_limit(5m)
+  request_search.run(with_server, seed, set_up_couple, requests: 250)
+}
+
+test "the database itself refuses to lose a guest or to change ink" {
+  with_server(() => {
+    ann = add_wedding()
+    _ = ann.invite_and_ink("Di Lee", "Bath")
+    bad: sql.Statement = match each(0..4) {
+      0 => "delete from envelope"
+      1 => "update envelope set guest_ids = guest_ids || guest_ids"
+      2 => "delete from guest"
+      else => "update lettering set wording = array['Someone else']"
+    }
+
+    with db.Pool = db.new_pool(), db.Db = test_db.of_scene() {
+      expect db.transaction(tx => tx.execute(bad)) fails error.Error { status: 500, .. }
+    }
   })
 }
