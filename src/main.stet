@@ -17,8 +17,13 @@ import ./weddings
 
 fn add_routes(edit router: http.Router<Text>) {
   weddings.add_routes(edit router)
-  list_routes.add_routes(edit router)
-  desk_routes.add_routes(edit router)
+
+  // These work on a whole wedding, which for a full list of the longest names can take a second.
+  router.with(http.Options { cpu: 10s }, group => {
+    list_routes.add_routes(edit group)
+    desk_routes.add_routes(edit group)
+  })
+
   router.health("/healthz", () => true)
 }
 
@@ -33,7 +38,8 @@ fn main() {
     fail config.invalid("CALLIGRAPHER_TOKEN", "it's under 16 bytes, so it could be guessed")
   }
 
-  http_config = http.Config { max_body: 65_536, staff_role: Int(Role.calligrapher) }
+  // The body is large enough for a full household, with the longest names and all in escapes.
+  http_config = http.Config { max_body: 300_000, staff_role: Int(Role.calligrapher) }
 
   // Check the settings first, since a migration can't be undone.
   http_config.validate(host)

@@ -1,0 +1,96 @@
+#!/usr/bin/env python3
+"""Takes a list of the most guests, with the longest text, through each route."""
+import os
+import subprocess
+import sys
+import time
+
+sys.dont_write_bytecode = True
+sys.path.insert(0, os.path.join(os.path.dirname(os.path.abspath(__file__)), "lib"))
+from service import Wedding, call, running
+
+MAX_GUESTS = 2000
+
+
+def longest(label):
+    """Returns 100 characters, of four bytes each where they can be."""
+    return (f"{label} " + "𠮷𠮷𠮷𠮷 " * 20)[:99] + "𠮷"
+
+
+def household(first, size):
+    parts = ("title", "given_name", "family_name", "suffix")
+    return {
+        "address": [longest(f"{first}.{line}") for line in range(6)],
+        "guests": [{part: longest(f"{first + at:04}") for part in parts} for at in range(size)],
+    }
+
+
+def sql(statements):
+    subprocess.run(["psql", "-q1", "-v", "ON_ERROR_STOP=1", "-c", statements, os.environ["DATABASE_URL"]], check=True)
+
+
+def timed(label, action):
+    began = time.monotonic()
+    result = action()
+    print(f"  {label}: {time.monotonic() - began:.2f} s", flush=True)
+    return result
+
+
+def largest_households():
+    wedding = Wedding()
+    for first in range(0, MAX_GUESTS, 50):
+        wedding.edit("add_household", **household(first, 50))
+    for envelope in wedding.get("queue")["items"]:
+        assert wedding.start(envelope) == 201
+    return wedding
+
+
+def most_households():
+    """It would take minutes to send each of these, so all but the first are copied in the database."""
+    wedding = Wedding()
+    wedding.edit("add_household", **household(0, 1))
+    copies = f"generate_series(1, {MAX_GUESTS - 1}) n where wedding_id = {wedding.id}"
+    sql(f"""
+        insert into household select wedding_id, id + 2 * n, address from household, {copies};
+        insert into guest
+          select wedding_id, id + 2 * n, household_id + 2 * n, title,
+            to_char(n, 'fm0000') || substr(given_name, 5), family_name, suffix, is_child
+          from guest, {copies};
+        insert into envelope (wedding_id, id, guest_ids, wording, version, parts, changes)
+          select wedding_id, id + 2 * n, array[guest_ids[1] + 2 * n], wording, version, parts, changes
+          from envelope, {copies};
+        update wedding set last_id = {2 * MAX_GUESTS} where id = {wedding.id}""")
+    wedding.edit("set_format", style="formal", line_width=36)  # This composes the copies.
+    sql(f"""
+        insert into lettering (wedding_id, id, household_id, guest_ids, wording, parts, is_finished)
+          select wedding_id, (id + 1) / 2, id, guest_ids, wording, parts, true
+          from envelope where wedding_id = {wedding.id};
+        update wedding set last_lettering_id = {MAX_GUESTS} where id = {wedding.id}""")
+    return wedding
+
+
+def exercise(wedding, households):
+    print(f"{households} households")
+    one_more = {"type": "add_household", **household(MAX_GUESTS, 1)}
+    status, refusal = call(wedding.token, "POST", f"{wedding.path}/edits", one_more)
+    assert (status, refusal["code"]) == (409, "list_full")
+
+    timed("spoil all", lambda: wedding.edit("set_format", style="first_names", line_width=3))
+    assert timed("redos", lambda: wedding.get("redos"))["pending_cents"] == households * 450
+    redo = timed("queue", lambda: wedding.get("queue"))["items"][0]
+    assert timed("start a redo", lambda: wedding.start(redo)) == 201
+
+    timed("reverse", lambda: wedding.edit("set_format", style="formal", line_width=36))
+    bill = wedding.get("redos")
+    assert (bill["charged_cents"], bill["pending_cents"]) == (450, 0)
+
+    envelopes = timed("envelopes", lambda: wedding.get("envelopes"))["items"]
+    guest_ids = [id for envelope in envelopes for id in envelope["guest_ids"]]
+    assert len(guest_ids) == len(set(guest_ids)) == MAX_GUESTS
+    assert len(timed("list", lambda: wedding.get("list"))["households"]) == households
+    assert timed("edits", lambda: wedding.get("edits"))["items"]
+
+
+with running():
+    exercise(largest_households(), MAX_GUESTS // 50)
+    exercise(most_households(), MAX_GUESTS)
