@@ -45,25 +45,87 @@ pub type Refusal =
 // Which lettering serves each envelope that has one.
 pub type Matches = Map<HouseholdId, LetteringId>
 
+pub spec fn is_taken(matches: Matches, id: LetteringId) -> Bool {
+  any _, other in matches { other == id }
+}
+
+spec fn Desk.reads_right(self, id: LetteringId, household_id: HouseholdId) -> Bool {
+  @letterings.get(id) is some(lettering)
+    and @envelopes.get(household_id) is some(envelope)
+    and lettering.content.wording == envelope.content.wording
+}
+
 // Two households can have the same wording. Each then needs its own lettering, and has the first
 // claim on the one that it last had.
 pub fn Desk.matches(self) -> Matches {
-  var matches = Map<HouseholdId, LetteringId>(), spare = Map<Wording, List<LetteringId>>()
-  for id, lettering in @letterings {
-    if @suits_own_household(lettering) and not matches.has(lettering.household_id) {
-      matches[lettering.household_id] = id
-    } else {
-      spare.get_or_insert(lettering.content.wording, []).push(id)
+  // An envelope counts as lettered only if the ink says exactly what it should.
+  claim every household_id, id in result { @reads_right(id, household_id) }
+
+  // One piece of paper never passes for two envelopes.
+  claim every a, id in result {
+    every b, other in result { a == b or id != other }
+  }
+
+  // An envelope is left waiting only if every lettering with its wording is taken.
+  claim every household_id, _ in @envelopes {
+    every id, _ in @letterings {
+      if @reads_right(id, household_id) { result.has(household_id) or is_taken(result, id) }
     }
   }
 
+  var matches = Map<HouseholdId, LetteringId>(), taken = Set<LetteringId>()
+  for id, lettering in @letterings {
+    invariant @are_sound(matches, taken)
+    invariant every other in taken { not _rest.has(other) }
+
+    if @suits_own_household(lettering) and not matches.has(lettering.household_id) {
+      matches[lettering.household_id] = id
+      taken.add(id)
+    }
+  }
+
+  by_wording = @letterings_by_wording()
   for household_id, envelope in @envelopes {
+    invariant @are_sound(matches, taken)
+    invariant every done, _ in @envelopes {
+      every id, _ in @letterings {
+        if not _rest.has(done) and @reads_right(id, done) { matches.has(done) or taken.has(id) }
+      }
+    }
+
     if matches.has(household_id) { continue }
-    edit same_wording = spare.get(envelope.content.wording) else continue
-    if same_wording.pop() is some(id) { matches[household_id] = id }
+    same_wording = by_wording.get(envelope.content.wording) else continue
+    if same_wording.first_where(id => not taken.has(id)) is some(id) {
+      matches[household_id] = id
+      taken.add(id)
+    }
   }
 
   matches
+}
+
+spec fn Desk.are_sound(self, matches: Matches, taken: Set<LetteringId>) -> Bool {
+  (every household_id, id in matches { @reads_right(id, household_id) and taken.has(id) })
+    and (every a, id in matches {
+      every b, other in matches { a == b or id != other }
+    })
+    and (every id in taken { is_taken(matches, id) })
+}
+
+fn Desk.letterings_by_wording(self) -> Map<Wording, List<LetteringId>> {
+  claim every id, lettering in @letterings {
+    result.get(lettering.content.wording) is some(ids) and ids.has(id)
+  }
+
+  claim every lines, ids in result {
+    every id in ids {
+      @letterings.get(id) is some(lettering) and lettering.content.wording == lines
+    }
+  }
+
+  var index = Map<Wording, List<LetteringId>>()
+  for id, lettering in @letterings { index.get_or_insert(lettering.content.wording, []).push(id) }
+  index
 }
 
 fn Desk.suits_own_household(self, lettering: Lettering) -> Bool {
@@ -73,12 +135,20 @@ fn Desk.suits_own_household(self, lettering: Lettering) -> Bool {
 
 // Returns the letterings that serve no envelope.
 pub fn Desk.spares(self) -> List<LetteringId> {
+  claim every id in result { @letterings.has(id) and not is_taken(@matches(), id) }
+
   in_use = Set.of(@matches().values())
   @letterings.keys().filter(id => not in_use.has(id))
 }
 
 // Brings the desk up to date with `list`, which `edit_id` has just changed.
 pub fn Desk.follow(edit self, list: GuestList, edit_id: EditId) {
+  // An edit never charges for anything, and never changes what's on the paper.
+  claim identical(@charges, old @charges)
+  claim every id: LetteringId {
+    @letterings.get(id)?.content.wording == (old @letterings).get(id)?.content.wording
+  }
+
   var inked = Set<Text>()
   for _, lettering in @letterings { inked.extend(lettering.content.parts) }
   @envelopes = envelopes.regrouped(@envelopes, list, edit_id, inked)
@@ -107,6 +177,17 @@ pub fn Desk.start(
   version: EditId,
   width_limit: LineWidth? = none,
 ) -> LetteringId {
+  // She never letters an envelope that has its ink, or while a spare has its wording.
+  claim if succeeds { not (old self).matches().has(household_id) }
+
+  // An earlier charge is never replaced, so a wasted lettering can't be charged for twice.
+  claim every id, charge in old @charges { @charges.get(id) == charge }
+
+  // A new charge is for a lettering that's inked, and that no envelope is using.
+  claim every id, _ in @charges {
+    (old @charges).has(id) or ((old @letterings).has(id) and not is_taken((old self).matches(), id))
+  }
+
   envelope = @envelopes.get(household_id) else fail Refusal.no_such_envelope
   if envelope.version != version { fail Refusal.wording_changed }
   if @matches().has(household_id) { fail Refusal.already_lettered }

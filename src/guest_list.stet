@@ -16,6 +16,11 @@ pub type GuestList {
   pub readonly guests: Map<GuestId, Guest> = Map(),
   pub readonly last_id: Int = 0,
 }
+  // Every guest's household exists.
+  claim every _, guest in @guests { @addresses.has(guest.household_id) }
+  // A new guest or household never takes the place of one that's there.
+  claim every id, _ in @guests { Int(id) <= @last_id }
+  claim every id, _ in @addresses { Int(id) <= @last_id }
 
 pub type Refusal =
   | no_such_guest
@@ -35,6 +40,9 @@ pub fn GuestList.restore(
   take guests: Map<GuestId, Guest>,
   last_id: Int,
 ) -> GuestList {
+  require guests.all((id, guest) => Int(id) <= last_id and addresses.has(guest.household_id))
+  require addresses.all((id, _) => Int(id) <= last_id)
+
   GuestList { format, addresses, guests, last_id }
 }
 
@@ -52,6 +60,13 @@ pub fn GuestList.members(self, id: HouseholdId) -> List<GuestId> {
 
 // Returns each household's guests.
 pub fn GuestList.households(self) -> Map<HouseholdId, List<GuestId>> {
+  claim every id, guest in @guests { result.get(guest.household_id) is some(ids) and ids.has(id) }
+  claim every household_id, ids in result {
+    every id in ids {
+      @guests.get(id) is some(guest) and guest.household_id == household_id
+    }
+  }
+
   var households = Map<HouseholdId, List<GuestId>>()
   for id, guest in @guests { households.get_or_insert(guest.household_id, []).push(id) }
   households
@@ -116,7 +131,14 @@ pub fn GuestList.remove_guest(edit self, id: GuestId) {
   @drop_if_empty(guest.household_id)
 }
 
+// Regrouping never drops, adds or renames anyone.
+spec fn has_same_people(a: GuestList, b: GuestList) -> Bool {
+  every id: GuestId { a.guests.get(id)?.name == b.guests.get(id)?.name }
+}
+
 pub fn GuestList.move_guest(edit self, id: GuestId, to: HouseholdId) {
+  claim has_same_people(self, old self)
+
   guest = @guest(id)
   if guest.household_id == to { fail Refusal.same_household }
   @check_room(to, 1)
@@ -127,6 +149,8 @@ pub fn GuestList.move_guest(edit self, id: GuestId, to: HouseholdId) {
 
 // The joined household has the id and the address of `into`.
 pub fn GuestList.join(edit self, id: HouseholdId, into: HouseholdId) {
+  claim has_same_people(self, old self)
+
   if not @addresses.has(id) { fail Refusal.no_such_household }
   if id == into { fail Refusal.same_household }
 
@@ -142,6 +166,8 @@ pub fn GuestList.divide(
   leaving: Set<GuestId>,
   address: Address,
 ) -> HouseholdId {
+  claim has_same_people(self, old self)
+
   if not @addresses.has(id) { fail Refusal.no_such_household }
   members = @members(id)
   if leaving.is_empty() { fail Refusal.nobody_named }

@@ -16,12 +16,86 @@ pub data Redo { replaces: LetteringId, charged_for: LetteringId, caused_by: Edit
 
 pub type Redos = Map<HouseholdId, Redo>
 
+spec fn is_chargeable(desk: Desk, id: LetteringId) -> Bool {
+  desk.spares().has(id) and not desk.charges.has(id)
+}
+
 pub fn pending(desk: Desk) -> Redos {
+  // An envelope whose ink is right is never a redo.
+  claim every household_id, _ in result { not desk.matches().has(household_id) }
+
+  // A redo is for a spare lettering that hasn't been paid for, and no two are for the same one.
+  claim every _, redo in result { is_chargeable(desk, redo.charged_for) }
+  claim every a, redo in result {
+    every b, other in result { a == b or redo.charged_for != other.charged_for }
+  }
+
   wasted = wasted_letterings(desk)
+  redone_as = pair_all(desk, without_paid(desk, wasted))
+  var redos = Map<HouseholdId, Redo>()
+  for charged_for, household_id in redone_as {
+    invariant every id, redo in redos { redone_as.get(redo.charged_for) == id }
+
+    replaces = wasted[household_id][0]
+    caused_by = cause(desk.envelopes[household_id], desk.letterings[replaces])
+    redos[household_id] = Redo { replaces, charged_for, caused_by }
+  }
+
+  redos
+}
+
+// For each envelope that's waiting for ink, the letterings that it might be the redo of.
+type Candidates = Map<HouseholdId, List<LetteringId>>
+
+// Those that were the household's come before those that were its guests', and the latest first.
+fn wasted_letterings(desk: Desk) -> Candidates {
+  claim every household_id, ids in result {
+    not desk.matches().has(household_id) and every id in ids { desk.spares().has(id) }
+  }
+
+  var by_household = Map<HouseholdId, List<LetteringId>>()
+  var by_guest = Map<GuestId, List<LetteringId>>()
+  for id, lettering in desk.letterings {
+    by_household.get_or_insert(lettering.household_id, []).push(id)
+    for guest_id in lettering.content.guest_ids { by_guest.get_or_insert(guest_id, []).push(id) }
+  }
+
+  (matches, spares) = (desk.matches(), Set.of(desk.spares()))
+  var wasted = Map<HouseholdId, List<LetteringId>>()
+  for household_id, envelope in desk.envelopes {
+    invariant every done, ids in wasted {
+      not matches.has(done) and every id in ids { spares.has(id) }
+    }
+
+    if matches.has(household_id) { continue }
+    var theirs = Set.of(by_household.get(household_id) else [])
+    for guest_id in envelope.content.guest_ids { theirs.extend(by_guest.get(guest_id) else []) }
+    wasted[household_id] = theirs.keys().filter(id => spares.has(id)).sorted_by(id => {
+      lettering = desk.letterings[id]
+      (lettering.household_id != household_id, -Int(spoiling_edit(lettering)), Int(id))
+    })
+  }
+
+  wasted
+}
+
+fn without_paid(desk: Desk, wasted: Candidates) -> Candidates {
+  claim every household_id, ids in result {
+    wasted.get(household_id) is some(all)
+      and every id in ids { all.has(id) and not desk.charges.has(id) }
+  }
+
   var unpaid = Map<HouseholdId, List<LetteringId>>()
   for household_id, ids in wasted {
     unpaid[household_id] = ids.filter(id => not desk.charges.has(id))
   }
+
+  unpaid
+}
+
+// Returns the household whose redo each lettering is charged as.
+fn pair_all(desk: Desk, unpaid: Candidates) -> Map<LetteringId, HouseholdId> {
+  claim is_drawn_from(result, unpaid)
 
   // A household has the first claim on its own lettering, ahead of a guest who has moved out.
   turns = unpaid.keys().sorted_by(household_id => {
@@ -34,51 +108,25 @@ pub fn pending(desk: Desk) -> Redos {
     if pair_up(household_id, unpaid, edit redone_as, edit tried) { tried.clear() }
   }
 
-  var redos = Map<HouseholdId, Redo>()
-  for charged_for, household_id in redone_as {
-    replaces = wasted[household_id][0]
-    caused_by = cause(desk.envelopes[household_id], desk.letterings[replaces])
-    redos[household_id] = Redo { replaces, charged_for, caused_by }
-  }
-
-  redos
+  redone_as
 }
 
-// For each envelope that's waiting for ink, returns the spare letterings that were its household's,
-// and then those that were its guests'.
-fn wasted_letterings(desk: Desk) -> Map<HouseholdId, List<LetteringId>> {
-  var by_household = Map<HouseholdId, List<LetteringId>>()
-  var by_guest = Map<GuestId, List<LetteringId>>()
-  for id in desk.spares() {
-    lettering = desk.letterings[id]
-    by_household.get_or_insert(lettering.household_id, []).push(id)
-    for guest_id in lettering.content.guest_ids { by_guest.get_or_insert(guest_id, []).push(id) }
-  }
-
-  matches = desk.matches()
-  var wasted = Map<HouseholdId, List<LetteringId>>()
-  for household_id, envelope in desk.envelopes {
-    if matches.has(household_id) { continue }
-    var ids = Set.of(by_household.get(household_id) else [])
-    for guest_id in envelope.content.guest_ids { ids.extend(by_guest.get(guest_id) else []) }
-    wasted[household_id] = ids.keys().sorted_by(id => {
-      lettering = desk.letterings[id]
-      (lettering.household_id != household_id, -Int(spoiling_edit(lettering)), Int(id))
-    })
-  }
-
-  wasted
+spec fn is_drawn_from(redone_as: Map<LetteringId, HouseholdId>, unpaid: Candidates) -> Bool {
+  every id, household_id in redone_as { unpaid.get(household_id) is some(ids) and ids.has(id) }
 }
 
 // Finds the household a lettering to be the redo of, if need be by having another household take a
 // different one. That gives a maximum matching, so the bill doesn't depend on the order of turns,
 // which an edit and its reversal can change.
+// allow(may-not-terminate): each level adds to `tried`, which can only hold the desk's letterings.
 fn pair_up(
   household_id: HouseholdId,
-  unpaid: Map<HouseholdId, List<LetteringId>>,
+  unpaid: Candidates,
   edit redone_as: Map<LetteringId, HouseholdId>,
   edit tried: Set<LetteringId>,
 ) -> Bool {
+  claim if is_drawn_from(old redone_as, unpaid) { is_drawn_from(redone_as, unpaid) }
+
   if unpaid[household_id].first_where(id => not redone_as.has(id)) is some(free) {
     redone_as[free] = household_id
     return true

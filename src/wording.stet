@@ -42,6 +42,8 @@ pub fn Name.written(self, style: Style) -> Text {
 
 // Adults come before children, and each in alphabetical order.
 pub fn written_names(names: [Name], style: Style) -> List<Text> {
+  claim every name in names { result.has(name.written(style)) }
+
   names
     .map(name => (name.is_child, name.written(style)))
     .sorted_by(((is_child, written)) => (is_child, unicode.name_key(written), copy written))
@@ -50,8 +52,15 @@ pub fn written_names(names: [Name], style: Style) -> List<Text> {
 
 pub fn fits(line: Str, width: LineWidth) -> Bool { unicode.grapheme_count(line) <= width }
 
+pub spec fn is_on_a_line(lines: [Text], name: Str) -> Bool {
+  any line in lines { line.contains(name) }
+}
+
 // Writes "Ann, Bo and Cy", and breaks lines only between names. A break takes the place of a comma.
 fn name_lines(names: [Text], width: LineWidth) -> Wording {
+  claim every name in names { is_on_a_line(result, name) }
+  claim every line in result { fits(line, width) or line == "and" or names.has(line) }
+
   var lines = List<Text>()
   for at, name in names {
     is_last_of_several = at > 0 and at == names.size - 1
@@ -94,6 +103,9 @@ fn wrapped(line: Phrase, width: LineWidth) -> Wording {
 
 // A name, or a word of the address, that's wider than the line is left whole on a line of its own.
 pub fn compose(names: [Name], address: Address, format: Format) -> Wording {
+  // No name is shortened or split.
+  claim every name in names { is_on_a_line(result, name.written(format.style)) }
+
   var lines = name_lines(written_names(names, format.style), format.line_width)
   for line in address { lines.append(wrapped(line, format.line_width)) }
   lines
