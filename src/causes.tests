@@ -82,3 +82,85 @@ test "an envelope forgets parts that came and went without being inked" {
   parts = it.desk.envelopes[it.home("Ann")].changes.value.parts
   expect parts.keys().sorted() == ["19 Elm St", "Ann Lee", "Bath", "Bo Lee", "Flat 2"]
 }
+
+// ## Titled guests, in the formal style
+
+fn formal() -> Studio {
+  var it = Studio {}
+  it.reformat(:formal, 36)
+  it.invite(["Dr. Ann Lee", "Mr. Bo Lee"], "1 Elm St/Bath")
+  it.invite(["Ms. Cy Fox"], "2 Oak Rd/York")
+  for name in ["Ann", "Cy"] { it.desk.finish(it.start(name)) }
+  it
+}
+
+fn pending_causes(it: Studio) -> List<EditId> {
+  redos.pending(it.desk).map((_, redo) => redo.caused_by)
+}
+
+test "a guest's coming still stands after their name is corrected" {
+  var it = formal()
+  added = it.add("Ms. Di Ray", "Cy")
+  it.rename("Di", "Ms. Dee Ray")
+  expect pending_causes(it) == [added]
+}
+
+test "putting a style back isn't blamed for a guest who came before it" {
+  var it = formal()
+  added = it.add("Ms. Di Ray", "Cy")
+  it.reformat(:full_names, 36)
+  it.reformat(:formal, 36)
+  expect pending_causes(it) == [added]
+}
+
+test "a style that was put back isn't blamed for a name that was corrected under it" {
+  var it = formal()
+  it.reformat(:full_names, 36)
+  corrected = it.rename("Cy", "Ms. Cyd Fox")
+  it.reformat(:formal, 36)
+  expect pending_causes(it) == [corrected]
+}
+
+test "a join that was divided again isn't blamed for a name that was corrected in between" {
+  var it = formal()
+  it.join("Cy", "Ann")
+  corrected = it.rename("Cy", "Ms. Cyd Fox")
+  it.divide("Cyd", "2 Oak Rd/York")
+  expect pending_causes(it) == [corrected]
+}
+
+test "a divide that was joined again isn't blamed for a name that was corrected in between" {
+  var it = formal()
+  it.divide("Bo", "1 Elm St/Bath")
+  corrected = it.rename("Bo", "Mr. Bob Lee")
+  it.join("Bob", "Ann")
+  expect pending_causes(it) == [corrected]
+}
+
+test "marking a child is the cause if it reorders the names, and not a width that was put back" {
+  var it = formal()
+  marked = it.mark_child("Ann")
+  it.reformat(:formal, 20)
+  it.reformat(:formal, 36)
+  expect pending_causes(it) == [marked]
+}
+
+test "each part of a name is a change of its own" {
+  var it = formal()
+  it.rename("Cy", "Dr. Cy Fox")
+  second = it.rename("Cy", "Dr. Cyd Fox")
+  it.rename("Cyd", "Ms. Cyd Fox")
+  expect pending_causes(it) == [second]
+}
+
+test "a started redo keeps its cause, and putting the style back then spoils its ink" {
+  var it = formal()
+  restyled = it.reformat(:full_names, 36)
+  it.rename("Cy", "Ms. Cyd Fox")
+  expect pending_causes(it) == [restyled, restyled]
+
+  it.start("Cyd")
+  returned = it.reformat(:formal, 36)
+  expect it.desk.charges.map((_, charge) => charge.caused_by) == [restyled]
+  expect pending_causes(it) == [returned] and cause_for(it, "Cyd") == returned
+}

@@ -4,10 +4,14 @@ import ./wording { Address, Name }
 
 pub fn phrase_of(text: Str) -> Phrase { Phrase.read(text) else panic("a test's phrase is valid") }
 
-// Reads "Ann" or "Ann van der Berg".
+// Reads "Ann", "Ann van der Berg" or "Dr. Ann Lee".
 pub fn named(text: Str) -> Name {
-  (given, family) = text.cut(' ')
-  Name { given_name: phrase_of(given), family_name: family.map(it => phrase_of(it)) }
+  (first, rest) = text.cut(' ')
+  if first.ends_with(".") and rest is some(name) {
+    return Name { ..named(name), title: phrase_of(first) }
+  }
+
+  Name { given_name: phrase_of(first), family_name: rest.map(it => phrase_of(it)) }
 }
 
 // Reads "1 Elm St/Bath".

@@ -3,7 +3,7 @@ import ./desk { Desk }
 import ./guest_list { GuestList, Refusal }
 import ./ids { EditId, GuestId, HouseholdId, LetteringId }
 import ./samples { address_of, named }
-import ./wording { Format, LineWidth, Style }
+import ./wording { Format, LineWidth, Name, Style }
 
 pub data Studio {
   list: GuestList = GuestList(Format { style: :full_names, line_width: 30 }),
@@ -40,6 +40,16 @@ pub fn Studio.readdress(edit self, name: Str, address: Str) -> ignorable EditId 
 pub fn Studio.rename(edit self, name: Str, to: Str) -> ignorable EditId {
   id = @guest(name)
   @edit_list(list => list.correct_name(id, named(to)))
+}
+
+pub fn Studio.mark_child(edit self, name: Str, is_child: Bool = true) -> ignorable EditId {
+  id = @guest(name)
+  @edit_list(list => list.correct_name(id, Name { ..list.guest(id).name, is_child }))
+}
+
+pub fn Studio.add(edit self, name: Str, beside: Str) -> ignorable EditId {
+  id = @home(beside)
+  @edit_list(list => { _ = list.add_guest(id, named(name)) })
 }
 
 pub fn Studio.remove(edit self, name: Str) -> ignorable EditId {
