@@ -1,0 +1,308 @@
+// Random runs of edits and lettering, in which each pending redo's cause is held to README.md's
+// rule. The model keeps the whole list as it was after every edit, and reads back through those.
+import ./guest_list { GuestList }
+import ./ids { GuestId, HouseholdId, LetteringId }
+import ./redos { Redo }
+import ./samples { address_of, named, phrase_of }
+import ./studio { Studio }
+import ./wording { Address, Format, Name, Style, Wording }
+
+// With so few of each, a run often puts something back.
+type Pick = Int where 0 <= it <= 5
+type Choice = Int where 0 <= it <= 2
+type Part = title | given_name | family_name | suffix | is_child
+
+type Step =
+  | invite(Choice)
+  | add(Pick)
+  | remove(Pick)
+  | invite_again(Pick, Pick)
+  | correct(Pick, Part, Choice)
+  | readdress(Pick, Choice)
+  | move(Pick, Pick)
+  | join(Pick, Pick)
+  | divide(Pick, Choice)
+  | restyle(Style)
+  | rewrap(Choice)
+  | start(Pick)
+  | withdraw(Pick)
+
+// A guest who is invited again has a new id, but is the same person.
+type Person = Int
+
+// The list after an edit. Someone who has been removed has a name, but no home.
+data Snapshot {
+  names: Map<Person, Name>,
+  homes: Map<Person, HouseholdId>,
+  addresses: Map<HouseholdId, Address>,
+  format: Format,
+}
+
+// `past` is indexed by the edit's id, and `started_after` has the last edit before each start.
+data Story {
+  it: Studio = Studio {},
+  people: Map<GuestId, Person> = Map(),
+  past: List<Snapshot> = [],
+  started_after: Map<LetteringId, Int> = Map(),
+}
+
+// ## Taking steps
+
+fn chosen<T: Copy>(items: [T], pick: Pick) -> T? {
+  if items.is_empty() { none } else { items[pick % items.size] }
+}
+
+fn Story.guest(self, pick: Pick) -> GuestId { chosen(@it.list.guests.keys(), pick) else GuestId(0) }
+
+fn Story.home(self, pick: Pick) -> HouseholdId {
+  chosen(@it.list.addresses.keys(), pick) else HouseholdId(0)
+}
+
+fn Story.now(self) -> Snapshot { @past[@past.size - 1] }
+
+fn town(choice: Choice) -> Address {
+  address_of(["Bath", "York", "1 Long Elm Street/Bath"][choice])
+}
+
+// No two people have the same given name, and correcting one can change the order.
+fn corrected(name: Name, person: Person, part: Part, choice: Choice) -> Name {
+  phrase = (match part {
+    :title => ["Ms.", "Dr.", ""]
+    :family_name => ["Lee", "Fox", ""]
+    :suffix => ["", "Jr.", "Sr."]
+    :given_name | :is_child => ["Al", "Jo", "Zoe"]
+  })[choice]
+
+  value = if phrase.is_empty() { none } else { some(phrase_of(phrase)) }
+  match part {
+    :title => Name { ..name, title: value }
+    :given_name => Name { ..name, given_name: phrase_of("{phrase}{person}") }
+    :family_name => Name { ..name, family_name: value }
+    :suffix => Name { ..name, suffix: value }
+    :is_child => Name { ..name, is_child: choice > 0 }
+  }
+}
+
+fn Story.take_step(edit self, step: Step) {
+  matches = @it.desk.matches()
+  match step {
+    :start(pick) => {
+      id = chosen(@it.desk.envelopes.keys().filter(id => not matches.has(id)), pick) else return
+      @started_after[@it.desk.start(id, @it.desk.envelopes[id].version)] = Int(@it.last_edit)
+    }
+    :withdraw(pick) => @it.desk.withdraw(
+      chosen(@it.desk.letterings.keys(), pick) else return
+    ) catch _ {}
+    else => @try_edit(step) catch _ {}
+  }
+}
+
+fn Story.try_edit(edit self, step: Step) {
+  (before, now) = (copy self, @now())
+  var newcomer = now.names.size
+  if step is :invite_again(pick, _) {
+    newcomer =
+      chosen(now.names.keys().filter(person => not now.homes.has(person)), pick) else return
+  }
+
+  name = now.names.get(newcomer) else named("Ms. Al{newcomer} Lee")
+  @it.edit_list(list => match step {
+    :invite(choice) => { _ = list.add_household(town(choice), [name]) }
+    :add(home) | :invite_again(_, home) => { _ = list.add_guest(before.home(home), name) }
+    :remove(guest) => list.remove_guest(before.guest(guest))
+    :correct(guest, part, choice) => {
+      id = before.guest(guest)
+      list.correct_name(id, corrected(list.guest(id).name, before.people[id], part, choice))
+    }
+    :readdress(home, choice) => list.correct_address(before.home(home), town(choice))
+    :move(guest, home) => list.move_guest(before.guest(guest), before.home(home))
+    :join(home, into) => list.join(before.home(home), before.home(into))
+    :divide(guest, choice) => {
+      id = before.guest(guest)
+      _ = list.divide(list.guest(id).household_id, Set.of([id]), town(choice))
+    }
+    :restyle(style) => list.format.style = style
+    :rewrap(choice) => list.format.line_width = [30, 60, 12][choice]
+    :start(_) | :withdraw(_) => panic("that isn't an edit")
+  })
+
+  var names = now.names, homes = Map<Person, HouseholdId>()
+  for id, guest in @it.list.guests {
+    person = @people.get_or_insert(id, newcomer)
+    names[person] = guest.name
+    homes[person] = guest.household_id
+  }
+
+  @past.push(Snapshot { names, homes, addresses: @it.list.addresses, format: @it.list.format })
+}
+
+// Three people have one inked envelope, and a fourth has another.
+fn inked_story() -> Story {
+  var story = Story {}
+  story.past.push(Snapshot {
+    names: Map(),
+    homes: Map(),
+    addresses: Map(),
+    format: story.it.list.format,
+  })
+
+  opening: List<Step> = [
+    :restyle(:formal),
+    :invite(0),
+    :add(0),
+    :add(0),
+    :invite(1),
+    :start(0),
+    :start(0),
+  ]
+  for step in opening { story.take_step(step) }
+  story
+}
+
+// ## The rule
+
+type Thing = guest(Person) | part(Person, Part) | address | style | width
+
+// One envelope at one time. It has everyone's name, whether they're on it or not.
+data Sheet { names: Map<Person, Name>, guests: Set<Person>, address: Address, format: Format }
+
+fn Snapshot.sheet(self, home: HouseholdId) -> Sheet? {
+  guests = Set.of(@homes.keys().filter(person => @homes[person] == home))
+  Sheet { names: @names, guests, address: try @addresses.get(home), format: @format }
+}
+
+fn Sheet.wording(self) -> Wording {
+  wording.compose(@guests.map(person => @names[person]), @address, @format)
+}
+
+// Returns this sheet with each of `things` as `other` has it.
+fn Sheet.taking(self, things: [Thing], other: Sheet) -> Sheet {
+  var sheet = copy self
+  for thing in things {
+    match thing {
+      :guest(person) => if other.guests.has(person) {
+        sheet.guests.add(person)
+        sheet.names[person] = other.names[person]
+      } else {
+        sheet.guests.swap_remove(person)
+      }
+      :part(person, part) => {
+        (name, theirs) = (sheet.names[person], other.names.get(person) else continue)
+        sheet.names[person] = match part {
+          :title => Name { ..name, title: theirs.title }
+          :given_name => Name { ..name, given_name: theirs.given_name }
+          :family_name => Name { ..name, family_name: theirs.family_name }
+          :suffix => Name { ..name, suffix: theirs.suffix }
+          :is_child => Name { ..name, is_child: theirs.is_child }
+        }
+      }
+      :address => sheet.address = other.address
+      :style => sheet.format.style = other.format.style
+      :width => sheet.format.line_width = other.format.line_width
+    }
+  }
+
+  sheet
+}
+
+fn Sheet.differs(self, thing: Thing, other: Sheet) -> Bool {
+  if thing is :guest(person) { return @guests.has(person) != other.guests.has(person) }
+  @taking([thing], other) != self
+}
+
+fn Sheet.shows(self, things: [Thing], other: Sheet) -> Bool {
+  @taking(things, other).wording() != @wording()
+}
+
+// The envelope after each edit since the ink was last right. It can be followed by its household
+// or by any guest who was on the ink, and those agree unless they've parted in between.
+fn Story.trails(self, spoiled_by: Int, was: HouseholdId, home: HouseholdId) -> List<List<Sheet>> {
+  past = @past[spoiled_by - 1..]
+  stayed = past[0].homes.keys().filter(person => {
+    past[0].homes[person] == was and @now().homes.get(person) == home
+  })
+
+  var trails = stayed.map(person => past.filter_map(it => it.sheet(try it.homes.get(person))))
+  if was == home { trails.push(past.filter_map(it => it.sheet(home))) }
+  trails.filter(trail => trail.size == past.size)
+}
+
+// `past` runs from the start until the ink was last right. A guest who was invited again in that
+// time was never inked under any other name.
+fn as_inked(right: Sheet, past: [Snapshot]) -> Sheet {
+  var sheet = Sheet { ..right, format: past[0].format }
+  for person, name in past[0].names {
+    if past.all(it => it.homes.has(person)) { sheet.names[person] = name }
+  }
+
+  sheet
+}
+
+fn Story.expect_cause(self, home: HouseholdId, redo: Redo) {
+  lettering = @it.desk.letterings[redo.replaces]
+  spoiled_by = Int(lettering.spoiled_by else panic("it's a spare"))
+  trails = @trails(spoiled_by, lettering.household_id, home)
+  trail = trails.first() else panic("a redo has the household or a guest of its lettering")
+  (right, now) = (trail[0], trail[trail.size - 1])
+  inked = as_inked(right, @past[@started_after[redo.replaces]..spoiled_by])
+
+  var things: List<Thing> = [:address, :style]
+  for person in right.guests.union(now.guests) { things.push(:guest(person)) }
+  for person in right.guests.intersection(now.guests) {
+    for part in Part.all { things.push(:part(person, part)) }
+  }
+
+  // Each thing that stands has the edits that each trail says it has stood since.
+  var standing = Map<Thing, List<Int>>()
+  for thing in things + [:width] {
+    since = trails.map(sheets => {
+      back =
+        sheets.find_last_where(it => not it.differs(thing, right) or not it.differs(thing, inked))
+      spoiled_by + (back else 0)
+    })
+
+    if now.differs(thing, right) and now.differs(thing, inked) { standing[thing] = since }
+  }
+
+  // A change surely shows if both making it and putting it back alter the wording. Where two hide
+  // each other, the ticket leaves it open, and one of those is enough to be the cause.
+  children = things.filter(thing => thing is :part(_, :is_child))
+  hidden = things.filter(thing => not now.shows([thing], right))
+  is_masked = now.shows(hidden, right)
+  sure = things.filter(thing => {
+    standing.has(thing)
+      and not hidden.has(thing)
+      and right.shows([thing], now)
+      and (not children.has(thing) or now.shows(children, right))
+  })
+
+  cause = Int(redo.caused_by)
+  for thing in sure { expect standing[thing].any(since => cause <= since) }
+
+  // Putting something back as it was inked can spoil ink that other edits had left right.
+  if sure.is_empty() and things.any(it => now.differs(it, right) and not standing.has(it)) {
+    expect cause >= spoiled_by
+    return
+  }
+
+  var suspects =
+    things.filter(thing => standing.has(thing) and (is_masked or not hidden.has(thing)))
+  if not now.shows(things, right) { suspects = [:width] }
+  expect suspects.any(thing => {
+    standing[thing].any(since => since <= cause) and standing[thing].any(since => cause <= since)
+  })
+}
+
+fn expect_causes(steps: [Step]) {
+  var story = inked_story()
+  for step in steps {
+    charges = copy story.it.desk.charges
+    story.take_step(step)
+    for home, redo in redos.pending(story.it.desk) { story.expect_cause(home, redo) }
+    for id, charge in story.it.desk.charges { expect charge == (charges.get(id) else charge) }
+  }
+}
+
+test "a pending redo names the earliest edit whose change stands and shows" (steps: List<Step>) {
+  expect_causes(steps)
+}
