@@ -1,36 +1,171 @@
-// Finds the edit that caused a redo.
+// Finds the edit that caused a redo: the earliest, since the ink was last right, whose change still
+// stands and still shows.
 //
-// That's usually the one that spoiled the lettering. But a couple can change an address, then a
-// name, and then put the address back. So each envelope remembers when each of its parts came or
-// went, and the cause is the earliest edit whose change still stands.
+// A lettering that's out of use remembers each thing that's no longer as it was, and the edit that
+// first changed it. The record of a thing is dropped once it's back.
 import json { Json }
-import ./envelopes { Content }
-import ./ids { EditId }
+import ./drafts { Draft, Thing }
+import ./guest_list { GuestList }
+import ./ids { EditId, GuestId, HouseholdId }
+import ./wording { Name, Part }
 
-// `parts` has the last edit to add or remove each name or line of the address. `layout` is the last
-// to change the wording and leave those the same, as a new line width does.
-pub data Changes { parts: Map<Text, EditId>, layout: EditId }
-pub Changes is Json { is_saved = true }
-
-// For an envelope that `edit_id` has just created.
-pub fn Changes.new(content: Content, edit_id: EditId) -> Changes {
-  Changes { parts: Map.of(content.parts, part => (copy part, edit_id)), layout: edit_id }
+// What one edit did to the list. `households` has the guests of each, as they are after it.
+pub type Revision {
+  pub readonly id: EditId,
+  before: read GuestList,
+  after: read GuestList,
+  households: Map<HouseholdId, List<GuestId>>,
+  touched: Set<HouseholdId>,
+  invited: List<GuestId>,
 }
 
-// A part that has gone only matters if some lettering has it, so `inked` keeps the record small.
-pub fn Changes.note(edit self, before: Content, after: Content, edit_id: EditId, inked: Set<Text>) {
-  changed = differing_parts(before, after)
-  for part in changed { @parts[part] = edit_id }
-  @parts.retain((part, _) => after.parts.has(part) or inked.has(part))
-  if changed.is_empty() and before.wording != after.wording { @layout = edit_id }
+pub fn Revision.new(id: EditId, before: GuestList, after: GuestList) -> Revision {
+  var touched = Set.of(after.addresses.keys().filter(home => {
+    before.format != after.format or before.addresses.get(home) != after.addresses[home]
+  }))
+
+  touched.extend(homes_of_changed(before, after) + homes_of_changed(after, before))
+  invited = after.guests.keys().filter(guest_id => not before.guests.has(guest_id))
+  Revision { id, before, after, households: after.households(), touched, invited }
 }
 
-// The ink was right until `spoiled_by`, so no earlier edit is to blame.
-pub fn Changes.cause(self, inked: Content, wanted: Content, spoiled_by: EditId) -> EditId {
-  standing = differing_parts(inked, wanted).map(part => Int(@parts.get(part) else spoiled_by))
-  EditId(max(standing.min() else Int(@layout), Int(spoiled_by)))
+fn homes_of_changed(list: GuestList, other: GuestList) -> List<HouseholdId> {
+  list.guests.filter_map((id, guest) => if other.guests.get(id) != guest {
+    guest.household_id
+  } else {
+    none
+  })
 }
 
-fn differing_parts(a: Content, b: Content) -> List<Text> {
-  a.parts.filter(part => not b.parts.has(part)) + b.parts.filter(part => not a.parts.has(part))
+data Change {
+  edit_id: EditId,
+  // The thing is back as it was inked, but had changed without spoiling the ink.
+  is_as_inked: Bool = false,
+  // The guest didn't go anywhere, and it's the others who left.
+  is_left_behind: Bool = false,
+}
+
+// An envelope that could be the lettering's redo, since it has its household or one of its guests.
+// Its changes are those to the address and to who is on it. It has no `cause` if nothing that's
+// known of makes it read differently.
+data Heir { changes: Map<Thing, Change> = Map(), cause: EditId? = none }
+
+// `right` is what the ink served when it was last right. Its guests go by the ids that they had
+// then, and `new_ids` has those who have been invited again. The `changes` here are those to names
+// and to the format, which are the same for every heir.
+pub type Spoilage {
+  right: Draft,
+  changes: Map<Thing, Change> = Map(),
+  heirs: Map<HouseholdId, Heir>,
+  new_ids: Map<GuestId, GuestId> = Map(),
+  removed_as: Map<GuestId, Name> = Map(),
+}
+
+pub Spoilage is Json { is_saved = true }
+
+// For the lettering of household `id`, which `revision` is about to spoil.
+pub fn Spoilage.new(revision: Revision, id: HouseholdId, guest_ids: [GuestId]) -> Spoilage {
+  Spoilage { right: Draft(revision.before, id, guest_ids), heirs: Map.of_pairs([(id, Heir {})]) }
+}
+
+pub fn Spoilage.cause(self, household_id: HouseholdId) -> EditId? { @heirs[household_id].cause }
+
+// `household_id` is the one that the lettering last served, and `inked` is what it was started for.
+pub fn Spoilage.note(edit self, revision: Revision, household_id: HouseholdId, inked: Draft?) {
+  @follow_guests(revision)
+  @note_rewordings(revision, inked else @right)
+
+  homes = @right.names.keys().filter_map(id => revision.after.guests.get(id)?.household_id)
+  var heirs = Map<HouseholdId, Heir>()
+  for id in Set.of(homes + [household_id]) {
+    if not revision.households.has(id) { continue }
+    heirs[id] = if revision.touched.has(id) { @revised_heir(revision, id) } else { @heirs[id] }
+  }
+
+  @heirs = heirs
+}
+
+fn Spoilage.current_id(self, id: GuestId) -> GuestId { @new_ids.get(id) else id }
+
+// A guest is back if they're invited under the name that they were removed with, or that the ink
+// has. One who went to an unrelated household may be a namesake, and so gives way to the next.
+fn Spoilage.follow_guests(edit self, revision: Revision) {
+  for id, name in @right.names {
+    current = @current_id(id)
+    if revision.after.guests.get(current) is some(guest) {
+      if current == id or @heirs.has(guest.household_id) { continue }
+    } else if revision.before.guests.get(current) is some(guest) {
+      @removed_as[id] = guest.name
+    }
+
+    returned = revision.invited.first_where(new_id => {
+      new_name = revision.after.guests[new_id].name
+      (is_same_name(new_name, name) or is_same_name(new_name, @removed_as[id]))
+        and not @new_ids.values().has(new_id)
+    })
+
+    if returned is some(new_id) { @new_ids[id] = new_id }
+  }
+}
+
+fn is_same_name(a: Name, b: Name) -> Bool { Part.all.all(part => a.part(part) == b.part(part)) }
+
+// The changes to a removed guest's name are kept as they were, in case the guest comes back.
+fn Spoilage.note_rewordings(edit self, revision: Revision, inked: Draft) {
+  names = Map.of(@right.names.keys(), id => {
+    (id, copy (revision.after.guests.get(@current_id(id))?.name else @removed_as[id]))
+  })
+
+  now = Draft { names, address: @right.address, format: revision.after.format }
+  as_inked = Set.of(inked.rewordings(@right)).difference(Set.of(inked.rewordings(now)))
+  @changes = Map.of(@right.rewordings(now), thing => {
+    change = Change { edit_id: revision.id, is_as_inked: as_inked.has(thing) }
+    known = @changes.get(thing) else change
+    (thing, if known.is_as_inked == change.is_as_inked { known } else { change })
+  })
+}
+
+fn Spoilage.revised_heir(self, revision: Revision, id: HouseholdId) -> Heir {
+  now = @draft_of(revision, id)
+
+  // The ink's guests bring the changes of the envelope that they've just left.
+  sources = @right.names.keys().filter(guest_id => now.names.has(guest_id)).filter_map(guest_id => {
+    revision.before.guests.get(@current_id(guest_id))?.household_id
+  })
+
+  earlier = Set.of([id] + sources).keys().filter(source => @heirs.has(source))
+  var changes = Map<Thing, Change>()
+  for thing in @right.regroupings(now) {
+    known = earlier.filter_map(it => @heirs[it].changes.get(thing))
+    kept = if thing is :address {
+      known.first()  // A household keeps its own address.
+    } else {
+      known.min_by(change => (change.is_left_behind, Int(change.edit_id)))
+    }
+
+    is_left_behind = thing is :going(_) and not @heirs.has(id)
+    changes[thing] = kept else Change { edit_id: revision.id, is_left_behind }
+  }
+
+  Heir { cause: @earliest_shown(now, changes), changes }
+}
+
+// It has the ink's guests under the ids that they had then.
+fn Spoilage.draft_of(self, revision: Revision, id: HouseholdId) -> Draft {
+  var draft = Draft(revision.after, id, revision.households[id])
+  for old_id, new_id in @new_ids {
+    if draft.names.swap_remove(new_id) is some(name) { draft.names[old_id] = name }
+  }
+
+  draft
+}
+
+// A change that doesn't show, or that's back as it was inked, is named only if there's no other.
+fn Spoilage.earliest_shown(self, now: Draft, own: Map<Thing, Change>) -> EditId? {
+  ranked = drafts.suspects(@right, now, own.keys() + @changes.keys()).map(((thing, shows)) => {
+    change = own.get(thing) else @changes[thing]
+    (not shows, change.is_as_inked, Int(change.edit_id))
+  })
+
+  ranked.min().map(((_, _, edit_id)) => EditId(edit_id))
 }

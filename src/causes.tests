@@ -1,6 +1,7 @@
 import ./redos
-import ./samples { address_of }
+import ./samples { address_of, named }
 import ./studio { Studio }
+import ./wording { Name }
 
 fn inked() -> Studio {
   var it = Studio {}
@@ -58,13 +59,13 @@ test "a join is the cause, and not what the other household did before it" {
   expect cause_for(it, "Ann") == joined
 }
 
-test "a divide that reverses a join, but takes someone extra, is the cause" {
+test "a join is still the cause if the divide that reverses it takes someone extra" {
   var it = inked()
   it.invite(["Cy Fox", "Di Fox"], "York")
-  it.join("Ann", "Cy")
+  joined = it.join("Ann", "Cy")
   (id, leaving) = (it.home("Ann"), Set.of(["Ann", "Bo", "Cy"].map(name => it.guest(name))))
-  divided = it.edit_list(list => { _ = list.divide(id, leaving, address_of("Flat 2/Bath")) })
-  expect cause_for(it, "Ann") == divided
+  it.edit_list(list => { _ = list.divide(id, leaving, address_of("Flat 2/Bath")) })
+  expect cause_for(it, "Ann") == joined
 }
 
 test "going back to an old lettering isn't blamed for the next redo" {
@@ -163,4 +164,151 @@ test "a started redo keeps its cause, and putting the style back then spoils its
   returned = it.reformat(:formal, 36)
   expect it.desk.charges.map((_, charge) => charge.caused_by) == [restyled]
   expect pending_causes(it) == [returned] and cause_for(it, "Cyd") == returned
+}
+
+// ## What stands
+
+test "a guest who is invited again under the same name is back, and can then be corrected" {
+  var it = formal()
+  it.remove("Bo")
+  it.readdress("Ann", "Hull")
+  it.add("Mr. Bo Lee", "Ann")
+  it.rename("Bo", "Mr. Bob Lee")
+  second = it.rename("Bob", "Mr. Bob Lea")
+  it.rename("Bob", "Mr. Bo Lea")
+  it.readdress("Ann", "1 Elm St/Bath")
+  expect pending_causes(it) == [second]
+}
+
+test "a correction still stands after its guest is removed and invited again" {
+  var it = formal()
+  corrected = it.rename("Bo", "Mr. Bob Lee")
+  removed = it.remove("Bob")
+  expect pending_causes(it) == [removed]
+  it.add("Mr. Bob Lee", "Ann")
+  expect pending_causes(it) == [corrected]
+}
+
+test "a namesake in another household doesn't keep a guest from coming back" {
+  var it = formal()
+  it.remove("Bo")
+  it.invite(["Mr. Bo Lee"], "Hull")
+  moved = it.readdress("Ann", "Ely")
+  it.add("Mr. Bo Lee", "Ann")
+  it.rename("Bo", "Mr. Bob Lee")
+  expect pending_causes(it) == [moved]
+}
+
+test "a change that was put back and made again dates from the second time" {
+  var it = formal()
+  it.readdress("Cy", "Hull")
+  corrected = it.rename("Cy", "Ms. Cyd Fox")
+  it.readdress("Cy", "2 Oak Rd/York")
+  it.readdress("Cy", "Hull")
+  expect pending_causes(it) == [corrected]
+}
+
+test "a guest's going is the cause, and not a divide that was joined again before or after it" {
+  var it = Studio {}
+  it.invite(["Ann Lee", "Bo Lee", "Di Lee"], "1 Elm St/Bath")
+  it.start("Ann")
+  goes_first = each(true, false)
+  var removed = if goes_first { it.remove("Di") } else { EditId(0) }
+  it.divide("Bo", "1 Elm St/Bath")
+  if not goes_first { removed = it.remove("Di") }
+  (name, into) = each(("Ann", "Bo"), ("Bo", "Ann"))
+  it.join(name, into)
+  expect pending_causes(it) == [removed]
+}
+
+test "putting a hidden title back as it was inked isn't blamed when a style brings it out" {
+  var it = Studio {}
+  it.invite(["Ms. Cy Fox"], "2 Oak Rd/York")
+  it.start("Cy")
+  it.rename("Cy", "Dr. Cy Fox")
+  it.readdress("Cy", "Hull")
+  it.rename("Cy", "Ms. Cy Fox")
+  restyled = it.reformat(:formal, 36)
+  it.readdress("Cy", "2 Oak Rd/York")
+  expect cause_for(it, "Cy") == restyled
+}
+
+test "putting something back as it was inked is the cause if nothing else spoiled the ink" {
+  var it = Studio {}
+  it.invite(["Ms. Cy Fox"], "York")
+  it.start("Cy")
+  it.rename("Cy", "Cy Fox")
+  it.reformat(:formal, 30)
+  titled = it.rename("Cy", "Ms. Cy Fox")
+  expect pending_causes(it) == [titled]
+}
+
+test "a withdrawn redo's cause is worked out from the ink before it" {
+  var it = formal()
+  it.readdress("Cy", "Hull")
+  started = it.start("Cy")
+  corrected = it.rename("Cy", "Ms. Cyd Fox")
+  it.readdress("Cy", "2 Oak Rd/York")
+  it.desk.withdraw(started)
+  expect pending_causes(it) == [corrected]
+}
+
+// ## What shows
+
+test "a title doesn't show in a style that leaves it out" {
+  var it = formal()
+  retitled = it.rename("Cy", "Dr. Cy Fox")
+  restyled = it.reformat(:full_names, 36)
+  expect cause_for(it, "Cy") == restyled
+  it.reformat(:formal, 36)
+  expect pending_causes(it) == [retitled]
+}
+
+test "a style is the cause where it and a title's removal would each do the same" {
+  var it = formal()
+  restyled = it.reformat(:full_names, 36)
+  it.rename("Cy", "Cy Fox")
+  it.rename("Cy", "Cyd Fox")
+  expect cause_for(it, "Cyd") == restyled
+}
+
+test "edits that leave the names reading the same don't show" {
+  var it = inked()
+  it.readdress("Ann", "Hull")
+  match each(0..5) {
+    0 => it.reformat(:formal, 30)
+    1 => it.mark_child("Bo")
+    2 => for name in ["Ann", "Bo"] { it.mark_child(name) }
+    3 => for (name, to) in [("Ann", "Al Lee"), ("Bo", "Ann Lee"), ("Al", "Bo Lee")] {
+      it.rename(name, to)
+    }
+    else => {
+      it.remove("Bo")
+      it.add("Mr. Bo Lee", "Ann")
+    }
+  }
+
+  added = it.add("Abe Lee", "Ann")
+  it.readdress("Ann", "Flat 2/Bath")
+  expect pending_causes(it) == [added]
+}
+
+test "marking a child doesn't show once a correction has put them in the same place" {
+  var it = formal()
+  it.add("Ms. Di Lee", "Ann")
+  it.start("Ann")
+  it.mark_child("Bo")
+  bo = it.guest("Bo")
+  retitled =
+    it.edit_list(list => list.correct_name(bo, Name { ..named("Prof. Bo Lee"), is_child: true }))
+  it.mark_child("Ann")
+  expect pending_causes(it) == [retitled]
+}
+
+test "a width gives way to a later change, even if it moved the lines first" {
+  var it = formal()
+  narrowed = it.reformat(:formal, 20)
+  expect pending_causes(it) == [narrowed]
+  corrected = it.rename("Bo", "Mr. Bob Lee")
+  expect pending_causes(it) == [corrected]
 }

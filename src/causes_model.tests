@@ -1,6 +1,5 @@
 // Random runs of edits and lettering, in which each pending redo's cause is held to README.md's
 // rule. The model keeps the whole list as it was after every edit, and reads back through those.
-import ./guest_list { GuestList }
 import ./ids { GuestId, HouseholdId, LetteringId }
 import ./redos { Redo }
 import ./samples { address_of, named, phrase_of }
@@ -26,6 +25,9 @@ type Step =
   | rewrap(Choice)
   | start(Pick)
   | withdraw(Pick)
+
+// The model reads back through the whole run at each step.
+type Steps = List<Step> where it.size <= 30
 
 // A guest who is invited again has a new id, but is the same person.
 type Person = Int
@@ -88,7 +90,8 @@ fn Story.take_step(edit self, step: Step) {
   match step {
     :start(pick) => {
       id = chosen(@it.desk.envelopes.keys().filter(id => not matches.has(id)), pick) else return
-      @started_after[@it.desk.start(id, @it.desk.envelopes[id].version)] = Int(@it.last_edit)
+      @started_after[@it.desk.start(@it.list, id, @it.desk.envelopes[id].version)] =
+        Int(@it.last_edit)
     }
     :withdraw(pick) => @it.desk.withdraw(
       chosen(@it.desk.letterings.keys(), pick) else return
@@ -214,17 +217,21 @@ fn Sheet.shows(self, things: [Thing], other: Sheet) -> Bool {
   @taking(things, other).wording() != @wording()
 }
 
-// The envelope after each edit since the ink was last right. It can be followed by its household
-// or by any guest who was on the ink, and those agree unless they've parted in between.
-fn Story.trails(self, spoiled_by: Int, was: HouseholdId, home: HouseholdId) -> List<List<Sheet>> {
-  past = @past[spoiled_by - 1..]
-  stayed = past[0].homes.keys().filter(person => {
-    past[0].homes[person] == was and @now().homes.get(person) == home
-  })
+// Returns each way to follow the envelope of `home` back through `past`, to that of `was` when the
+// ink was last right. A step back keeps to the household, or to a guest who was on the ink. There's
+// only one way, unless those have parted and met again.
+fn trails(past: [Snapshot], was: HouseholdId, home: HouseholdId) -> List<List<Sheet>> {
+  sheet = past[past.size - 1].sheet(home) else return []
+  if past.size == 1 {
+    return if home == was { [[sheet]] } else { [] }
+  }
 
-  var trails = stayed.map(person => past.filter_map(it => it.sheet(try it.homes.get(person))))
-  if was == home { trails.push(past.filter_map(it => it.sheet(home))) }
-  trails.filter(trail => trail.size == past.size)
+  inked = sheet.guests.filter(person => past[0].homes.get(person) == was)
+  if inked.is_empty() and home != was { return [] }
+
+  earlier = past[..past.size - 1]
+  sources = Set.of([home] + inked.filter_map(person => earlier[earlier.size - 1].homes.get(person)))
+  sources.keys().flat_map(source => trails(earlier, was, source)).map(trail => trail + [sheet])
 }
 
 // `past` runs from the start until the ink was last right. A guest who was invited again in that
@@ -238,11 +245,17 @@ fn as_inked(right: Sheet, past: [Snapshot]) -> Sheet {
   sheet
 }
 
+// Marking several children can leave one of them where they were, as when it's everyone.
+fn moves_on_its_own(child: Thing, children: [Thing], now: Sheet, right: Sheet) -> Bool {
+  now.shows(children, right)
+    and now.taking(children.filter(it => it != child), right).shows([child], right)
+}
+
 fn Story.expect_cause(self, home: HouseholdId, redo: Redo) {
   lettering = @it.desk.letterings[redo.replaces]
   spoiled_by = Int(lettering.spoiled_by else panic("it's a spare"))
-  trails = @trails(spoiled_by, lettering.household_id, home)
-  trail = trails.first() else panic("a redo has the household or a guest of its lettering")
+  ways = trails(@past[spoiled_by - 1..], lettering.household_id, home)
+  trail = ways.first() else panic("a redo has the household or a guest of its lettering")
   (right, now) = (trail[0], trail[trail.size - 1])
   inked = as_inked(right, @past[@started_after[redo.replaces]..spoiled_by])
 
@@ -255,7 +268,7 @@ fn Story.expect_cause(self, home: HouseholdId, redo: Redo) {
   // Each thing that stands has the edits that each trail says it has stood since.
   var standing = Map<Thing, List<Int>>()
   for thing in things + [:width] {
-    since = trails.map(sheets => {
+    since = ways.map(sheets => {
       back =
         sheets.find_last_where(it => not it.differs(thing, right) or not it.differs(thing, inked))
       spoiled_by + (back else 0)
@@ -273,7 +286,7 @@ fn Story.expect_cause(self, home: HouseholdId, redo: Redo) {
     standing.has(thing)
       and not hidden.has(thing)
       and right.shows([thing], now)
-      and (not children.has(thing) or now.shows(children, right))
+      and (not children.has(thing) or moves_on_its_own(thing, children, now, right))
   })
 
   cause = Int(redo.caused_by)
@@ -303,6 +316,6 @@ fn expect_causes(steps: [Step]) {
   }
 }
 
-test "a pending redo names the earliest edit whose change stands and shows" (steps: List<Step>) {
+test "a pending redo names the earliest edit whose change stands and shows" (steps: Steps) {
   expect_causes(steps)
 }

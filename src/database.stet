@@ -126,5 +126,8 @@ pub Migrations is db.Schema {
           foreign key (wedding_id, caused_by) references past_edit)
         """,
     ),
+    // An older build would edit a list and leave each `spoilage` out of date.
+    db.step("add_spoilage", "alter table lettering add inked jsonb, add spoilage jsonb")
+      .block_rollback(),
   ]
 }

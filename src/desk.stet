@@ -4,7 +4,10 @@
 // A lettering is one piece of paper. It isn't tied to a household, and serves whichever envelope
 // has its wording. So it comes back into use however the couple finds their way back to those
 // words.
+import json
 import sql { Row }
+import ./causes { Revision, Spoilage }
+import ./drafts { Draft }
 import ./envelopes { Content, Envelope, Envelopes }
 import ./guest_list { GuestList }
 import ./ids { EditId, HouseholdId, LetteringId }
@@ -12,12 +15,15 @@ import ./redos
 import ./wording { LineWidth, Wording }
 
 // `household_id` and `content` are those of the envelope that it last served. The wording never
-// changes. `spoiled_by` is the edit that took it out of use, and is none while it's in use.
+// changes, and nor does `inked`, which it was composed from. `spoiled_by` is the edit that took it
+// out of use. That and `spoilage` are none while it's in use.
 pub data Lettering is Row {
   household_id: HouseholdId,
   content: Content,
   is_finished: Bool = false,
   spoiled_by: EditId? = none,
+  inked: json.AsText<Draft>? = none,
+  spoilage: json.AsText<Spoilage>? = none,
 }
 
 pub type Letterings = Map<LetteringId, Lettering>
@@ -141,8 +147,8 @@ pub fn Desk.spares(self) -> List<LetteringId> {
   @letterings.keys().filter(id => not in_use.has(id))
 }
 
-// Brings the desk up to date with `list`, which `edit_id` has just changed.
-pub fn Desk.follow(edit self, list: GuestList, edit_id: EditId) {
+// Brings the desk up to date with `list`, which `edit_id` has just changed from `before`.
+pub fn Desk.follow(edit self, before: GuestList, list: GuestList, edit_id: EditId) {
   // An edit never charges for anything, and never changes what's on the paper.
   claim identical(@charges, old @charges)
   claim every id: LetteringId {
@@ -154,11 +160,21 @@ pub fn Desk.follow(edit self, list: GuestList, edit_id: EditId) {
   @envelopes = envelopes.regrouped(@envelopes, list, edit_id, inked)
 
   matches = @matches()
-  for _, edit lettering in @letterings {
-    if lettering.spoiled_by is none { lettering.spoiled_by = edit_id }
+  (in_use, revision) = (Set.of(matches.values()), Revision(edit_id, before, list))
+  for id, edit lettering in @letterings {
+    if not in_use.has(id) { lettering.set_aside(revision) }
   }
 
   @put_in_use(matches)
+}
+
+fn Lettering.set_aside(edit self, revision: Revision) {
+  if @spoiled_by is none {
+    @spoiled_by = revision.id
+    @spoilage = json.AsText(Spoilage(revision, @household_id, @content.guest_ids))
+  }
+
+  if edit @spoilage is some(it) { it.value.note(revision, @household_id, @inked?.value) }
 }
 
 fn Desk.put_in_use(edit self, matches: Matches) {
@@ -167,12 +183,14 @@ fn Desk.put_in_use(edit self, matches: Matches) {
     lettering.household_id = household_id
     lettering.content = @envelopes[household_id].content
     lettering.spoiled_by = none
+    lettering.spoilage = none
   }
 }
 
 // `version` is that of the wording that she's looking at, since the couple may have changed it.
 pub fn Desk.start(
   edit self,
+  list: GuestList,
   household_id: HouseholdId,
   version: EditId,
   width_limit: LineWidth? = none,
@@ -202,7 +220,8 @@ pub fn Desk.start(
     @charges[redo.charged_for] = Charge { lettering_id: id, old_wording, caused_by: redo.caused_by }
   }
 
-  @letterings[id] = Lettering { household_id, content: envelope.content }
+  inked = json.AsText(Draft(list, household_id, envelope.content.guest_ids))
+  @letterings[id] = Lettering { household_id, content: envelope.content, inked }
   id
 }
 

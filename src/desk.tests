@@ -62,10 +62,10 @@ test "she can't start wording that's out of date, or letter an envelope twice" {
   var it = Studio {}
   seen = it.invite(["Ann Lee"], "Bath")
   it.readdress("Ann", "York")
-  expect it.desk.start(it.home("Ann"), seen) fails :wording_changed
+  expect it.desk.start(it.list, it.home("Ann"), seen) fails :wording_changed
   it.start("Ann")
   expect it.start("Ann") fails :already_lettered
-  expect it.desk.start(HouseholdId(99), seen) fails :no_such_envelope
+  expect it.desk.start(it.list, HouseholdId(99), seen) fails :no_such_envelope
   expect it.desk.finish(LetteringId(99)) fails :no_such_lettering
 }
 

@@ -39,7 +39,9 @@ data Started is Json { lettering_id: LetteringId }
 fn start(calligrapher: Calligrapher, edit tx: Tx, sent: Start) -> Created<Started> {
   Created(storage.change(edit tx, calligrapher.party, (_, job) => {
     width_limit = if sent.accepts_too_wide { none } else { some(job.list.format.line_width) }
-    lettering_id = job.desk.start(sent.household_id, sent.version, width_limit) catch refusal {
+    lettering_id = job.desk.start(
+      job.list, sent.household_id, sent.version, width_limit,
+    ) catch refusal {
       fail refused(refusal)
     }
 

@@ -1,9 +1,9 @@
 // The current envelopes: one for each household, as it should be lettered now.
 import json
 import sql { Row }
-import ./causes { Changes }
 import ./guest_list { GuestList }
 import ./ids { EditId, GuestId, HouseholdId }
+import ./old_causes { Changes }
 import ./wording { Wording }
 
 // `parts` are the names as they're written and the address's lines, before they're laid out.

@@ -39,12 +39,13 @@ data Made is Json { edit_id: EditId, new_ids: format.Flat<NewIds> }
 
 fn make_edit(couple: Couple, edit tx: Tx, sent: Edit) -> Created<Made> {
   Created(storage.change(edit tx, couple.party, (locked, job) => {
-    (summary, new_ids) = (sent.summary(job.list), sent.apply(edit job.list)) catch refusal {
+    before = copy job.list
+    (summary, new_ids) = (sent.summary(before), sent.apply(edit job.list)) catch refusal {
       fail refused(refusal)
     }
 
     edit_id = history.record(edit locked, couple, summary)
-    job.desk.follow(job.list, edit_id)
+    job.desk.follow(before, job.list, edit_id)
     Made { edit_id, new_ids: format.Flat(new_ids) }
   }))
 }

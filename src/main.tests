@@ -319,6 +319,26 @@ test "the couple sees a redo with its edit, and it's theirs to cancel until it's
   })
 }
 
+test "a redo's cause is followed through a join, a correction, a kill and a divide" {
+  with_server(() => {
+    ann = add_wedding()
+    (lee, fox) = (ann.invite_and_ink("Di Lee", "Bath"), ann.invite_and_ink("Cy Fox", "York"))
+    guest_id = ann.envelopes()[1].guest_ids[0]
+    _ = ann.join(fox, lee)
+    _ = ann.make(:correct_name(edits.CorrectName { guest_id, name: named("Cyd Fox") }))
+
+    kill()
+    start([])
+    _ = ann.make(:divide_household(edits.DivideHousehold {
+      household_id: lee,
+      guest_ids: [guest_id],
+      address: address_of("York"),
+    }))
+
+    expect ann.bill().items.map(item => item.caused_by.summary) == ["Changed Cy Fox to Cyd Fox"]
+  })
+}
+
 test "when a start races the reversal, the couple is charged only if the start won" {
   with_server(() => {
     ann = add_wedding()

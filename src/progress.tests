@@ -45,7 +45,7 @@ fn Story.home(self, pick: Pick) -> HouseholdId {
 }
 
 fn Story.start(edit self, view: EnvelopeView) {
-  @pile[@it.desk.start(view.household_id, view.version)] = view.wording
+  @pile[@it.desk.start(@it.list, view.household_id, view.version)] = view.wording
 }
 
 fn Story.take_step(edit self, step: Step) {

@@ -37,7 +37,7 @@ pub fn pending(desk: Desk) -> Redos {
     invariant every id, redo in redos { redone_as.get(redo.charged_for) == id }
 
     replaces = wasted[household_id][0]
-    caused_by = cause(desk.envelopes[household_id], desk.letterings[replaces])
+    caused_by = cause(household_id, desk.envelopes[household_id], desk.letterings[replaces])
     redos[household_id] = Redo { replaces, charged_for, caused_by }
   }
 
@@ -142,7 +142,12 @@ fn pair_up(
   false
 }
 
-fn cause(envelope: Envelope, replaced: Lettering) -> EditId {
+fn cause(household_id: HouseholdId, envelope: Envelope, replaced: Lettering) -> EditId {
+  if replaced.spoilage is some(it) {
+    return it.value.cause(household_id) else spoiling_edit(replaced)
+  }
+
+  // It was spoiled before letterings had that record.
   envelope.changes.value.cause(replaced.content, envelope.content, spoiling_edit(replaced))
 }
 

@@ -12,9 +12,10 @@ pub data Studio {
 }
 
 pub fn Studio.edit_list(edit self, change: fn(edit GuestList) fails Refusal) -> ignorable EditId {
+  before = copy @list
   change(edit @list)
   @last_edit = EditId(Int(@last_edit) + 1)
-  @desk.follow(@list, @last_edit)
+  @desk.follow(before, @list, @last_edit)
   @last_edit
 }
 
@@ -73,7 +74,7 @@ pub fn Studio.reformat(edit self, style: Style, line_width: LineWidth) -> ignora
 
 pub fn Studio.start(edit self, name: Str) -> ignorable LetteringId {
   id = @home(name)
-  @desk.start(id, @desk.envelopes[id].version)
+  @desk.start(@list, id, @desk.envelopes[id].version)
 }
 
 pub fn Studio.lettering(self, name: Str) -> LetteringId? { @desk.matches().get(@home(name)) }

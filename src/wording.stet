@@ -30,14 +30,32 @@ pub data Format is Json { style: Style, line_width: LineWidth }
 // An envelope's lines, from the top.
 pub type Wording = List<Text>
 
-pub fn Name.written(self, style: Style) -> Text {
-  parts: List<Phrase?> = match style {
-    :formal => [@title, @given_name, @family_name, @suffix]
-    :full_names => [@given_name, @family_name, @suffix]
-    :first_names => [@given_name]
-  }
+// In the order that they're written.
+pub type Part = title | given_name | family_name | suffix
 
-  parts.filter_map(part => part.map(phrase => copy phrase.written)).join(" ")
+pub table Style.writes(self, part: Part) -> Bool {
+  :formal      | _           => true
+  :full_names  | :title      => false
+  :full_names  | _           => true
+  :first_names | :given_name => true
+  :first_names | _           => false
+}
+
+pub fn Name.part(self, part: Part) -> Str? {
+  match part {
+    :title => @title?.written
+    :given_name => @given_name.written
+    :family_name => @family_name?.written
+    :suffix => @suffix?.written
+  }
+}
+
+pub fn Name.written_part(self, part: Part, style: Style) -> Str? {
+  if style.writes(part) { @part(part) } else { none }
+}
+
+pub fn Name.written(self, style: Style) -> Text {
+  Part.all.filter_map(part => @written_part(part, style)).join(" ")
 }
 
 // Adults come before children, and each in alphabetical order.

@@ -1,0 +1,146 @@
+// What an envelope is composed from, and which of the differences between two of those can be seen
+// on the paper.
+import json { Json }
+import ./guest_list { GuestList }
+import ./ids { GuestId, HouseholdId }
+import ./wording { Address, Format, Name, Part, Style }
+
+pub data Draft { names: Map<GuestId, Name>, address: Address, format: Format }
+pub Draft is Json { is_saved = true }
+
+pub fn Draft.new(list: GuestList, id: HouseholdId, guest_ids: [GuestId]) -> Draft {
+  Draft {
+    names: Map.of(guest_ids, guest_id => (guest_id, copy list.guests[guest_id].name)),
+    address: list.addresses[id],
+    format: list.format,
+  }
+}
+
+fn Draft.written_names(self) -> List<Text> { wording.written_names(@names.values(), @format.style) }
+
+// Each of these is changed, and put back, apart from the others.
+pub type Thing =
+  | coming(GuestId)
+  | going(GuestId)
+  | part(GuestId, Part)
+  | child(GuestId)
+  | address
+  | style
+  | width
+
+// Returns who has come or gone in `now`, and the address if it's another.
+pub fn Draft.regroupings(self, now: Draft) -> List<Thing> {
+  var things = now.names.keys().filter(id => not @names.has(id)).map(id => Thing.coming(id))
+  things.append(@names.keys().filter(id => not now.names.has(id)).map(id => Thing.going(id)))
+  if now.address != @address { things.push(:address) }
+  things
+}
+
+// Returns what differs in the format, and in the names of the guests who are on both.
+pub fn Draft.rewordings(self, now: Draft) -> List<Thing> {
+  var things = List<Thing>()
+  for id, was in @names {
+    name = now.names.get(id) else continue
+    for part in Part.all {
+      if name.part(part) != was.part(part) { things.push(:part(id, part)) }
+    }
+
+    if name.is_child != was.is_child { things.push(:child(id)) }
+  }
+
+  if now.format.style != @format.style { things.push(:style) }
+  if now.format.line_width != @format.line_width { things.push(:width) }
+  things
+}
+
+// Returns those of the `changed` things that could be why `now` doesn't read as `ink` does, and
+// whether each of them shows. It's the width alone if the words are the same, and otherwise never.
+pub fn suspects(ink: Draft, now: Draft, changed: [Thing]) -> List<(Thing, Bool)> {
+  both = Comparison(ink, now)
+  if both.has_same_words() {
+    return changed.filter(it => it is :width).map(it => (it, true))
+  }
+
+  reordered = if changed.any(it => it is :child(_)) { both.reordered_guests() } else { Set() }
+  changed.filter_map(thing => match thing {
+    :width => none
+    :part(id, _) | :child(id) if not now.names.has(id) => none
+    :coming(id) | :going(id) => (thing, both.shows_guest(id))
+    :part(id, part) =>
+      (thing, now.format.style.writes(part) and both.shows_part(id, part) and both.shows_guest(id))
+    :child(id) => (thing, reordered.has(id))
+    :address => (thing, both.shows_address())
+    :style => (thing, both.shows_style())
+  })
+}
+
+// `unmatched` has the names that one envelope has more often than the other. It has them with the
+// ink in its own style, and with the ink in today's.
+type Comparison { ink: read Draft, now: read Draft, unmatched: Map<Style, Set<Text>> }
+
+fn Comparison.new(ink: Draft, now: Draft) -> Comparison {
+  var unmatched = Map<Style, Set<Text>>()
+  for style in Set.of([ink.format.style, now.format.style]) {
+    var surplus = Map<Text, Int>()
+    for _, name in now.names {
+      surplus.get_or_insert(name.written(now.format.style), 0) += 1
+    }
+
+    for _, name in ink.names { surplus.get_or_insert(name.written(style), 0) -= 1 }
+    unmatched[style] = Set.of(surplus.filter((_, count) => count != 0).keys())
+  }
+
+  Comparison { ink, now, unmatched }
+}
+
+fn Comparison.has_same_words(self) -> Bool {
+  @unmatched[@ink.format.style].is_empty()
+    and not @shows_address()
+    and @ink.written_names() == @now.written_names()
+}
+
+fn Comparison.shows_address(self) -> Bool {
+  @ink.address != @now.address
+    and wording.compose([], @ink.address, @now.format)
+      != wording.compose([], @now.address, @now.format)
+}
+
+// Nothing shows of a guest who is written as before, or who has changed places with one who is.
+fn Comparison.shows_guest(self, id: GuestId) -> Bool {
+  written = @now.names.get(id).map(name => name.written(@now.format.style))
+  @unmatched.all((style, unmatched) => {
+    inked = @ink.names.get(id).map(name => name.written(style))
+    inked != written and [inked, written].any(it => it is some(text) and unmatched.has(text))
+  })
+}
+
+// A guest who has come since is compared with how the ink's style would have written them.
+fn Comparison.shows_part(self, id: GuestId, part: Part) -> Bool {
+  (name, inked) = (@now.names[id], @ink.names.get(id) else @now.names[id])
+  inked.written_part(part, @ink.format.style) != name.written_part(part, @now.format.style)
+}
+
+fn Comparison.shows_style(self) -> Bool {
+  (was, style) = (@ink.format.style, @now.format.style)
+  @now.names.any((id, name) => {
+    @unmatched[was].has(name.written(style))
+      and Part.all.any(part => was.writes(part) != style.writes(part) and @shows_part(id, part))
+  })
+}
+
+// Being a child only shows in who is named ahead of whom.
+fn Comparison.reordered_guests(self) -> Set<GuestId> {
+  as_inked = @now.names.map((id, name) => {
+    Name { ..name, is_child: @ink.names.get(id)?.is_child else name.is_child }
+  })
+
+  (was, order) = (wording.written_names(as_inked, @now.format.style), @now.written_names())
+  Set.of(@now.names.keys().filter(id => {
+    written = @now.names[id].written(@now.format.style)
+    named_before(was, written) != named_before(order, written)
+  }))
+}
+
+fn named_before(order: [Text], name: Text) -> Set<Text> {
+  Set.of(order[..order.find(name) else panic("every guest is named")])
+}
