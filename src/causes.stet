@@ -68,12 +68,42 @@ pub fn Spoilage.new(revision: Revision, id: HouseholdId, guest_ids: [GuestId]) -
   Spoilage { right: Draft(revision.before, id, guest_ids), heirs: Map.of_pairs([(id, Heir {})]) }
 }
 
+// For a lettering whose edits weren't followed. `whole_list` makes the list from nothing. `blame`
+// is given an heir and its draft, and returns the edit that changed a thing, or with none, the
+// cause.
+pub fn Spoilage.recovered(
+  right: Draft,
+  household_id: HouseholdId,
+  whole_list: Revision,
+  blame: fn(HouseholdId, Draft, Thing?) -> EditId,
+) -> Spoilage {
+  var it = Spoilage {
+    right,
+    heirs: Map(),
+    removed_as: right.names.filter((id, _) => not whole_list.after.guests.has(id)),
+  }
+
+  it.note(whole_list, household_id, right)
+  for id in it.heirs.keys() {
+    now = it.draft_of(whole_list, id)
+    for thing, edit change in it.changes {
+      if now.concerns(thing) { change.edit_id = blame(id, now, thing) }
+    }
+
+    edit heir = it.heirs[id]
+    for thing, edit change in heir.changes { change.edit_id = blame(id, now, thing) }
+    heir.cause = blame(id, now, none)
+  }
+
+  it
+}
+
 pub fn Spoilage.cause(self, household_id: HouseholdId) -> EditId? { @heirs[household_id].cause }
 
 // `household_id` is the one that the lettering last served, and `inked` is what it was started for.
-pub fn Spoilage.note(edit self, revision: Revision, household_id: HouseholdId, inked: Draft?) {
+pub fn Spoilage.note(edit self, revision: Revision, household_id: HouseholdId, inked: Draft) {
   @follow_guests(revision)
-  @note_rewordings(revision, inked else @right)
+  @note_rewordings(revision, inked)
 
   homes = @right.names.keys().filter_map(id => revision.after.guests.get(id)?.household_id)
   var heirs = Map<HouseholdId, Heir>()
@@ -102,6 +132,7 @@ fn Spoilage.follow_guests(edit self, revision: Revision) {
       new_name = revision.after.guests[new_id].name
       (is_same_name(new_name, name) or is_same_name(new_name, @removed_as[id]))
         and not @new_ids.values().has(new_id)
+        and not @right.names.has(new_id)
     })
 
     if returned is some(new_id) { @new_ids[id] = new_id }

@@ -77,11 +77,17 @@ test "going back to an old lettering isn't blamed for the next redo" {
   expect cause_for(it, "Ann") == renamed
 }
 
-test "an envelope forgets parts that came and went without being inked" {
+test "a spare forgets addresses and guests that came and went" {
   var it = inked()
-  for number in 0..20 { it.readdress("Ann", "{number} Elm St") }
-  parts = it.desk.envelopes[it.home("Ann")].changes.value.parts
-  expect parts.keys().sorted() == ["19 Elm St", "Ann Lee", "Bath", "Bo Lee", "Flat 2"]
+  it.readdress("Ann", "Hull")
+  before = copy it.desk.letterings
+  for number in 0..20 {
+    it.readdress("Ann", "{number} Elm St")
+    it.add("Di {number}", "Ann")
+    it.remove("Di")
+  }
+
+  expect it.desk.letterings == before
 }
 
 // ## Titled guests, in the formal style

@@ -129,5 +129,13 @@ pub Migrations is db.Schema {
     // An older build would edit a list and leave each `spoilage` out of date.
     db.step("add_spoilage", "alter table lettering add inked jsonb, add spoilage jsonb")
       .block_rollback(),
+    // What's left in these two columns is only read by src/old_causes.stet.
+    db.step(
+      "retire_parts",
+      """
+        alter table envelope drop parts, alter changes drop not null;
+        alter table lettering alter parts drop not null
+        """,
+    ),
   ]
 }

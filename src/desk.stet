@@ -16,7 +16,8 @@ import ./wording { LineWidth, Wording }
 
 // `household_id` and `content` are those of the envelope that it last served. The wording never
 // changes, and nor does `inked`, which it was composed from. `spoiled_by` is the edit that took it
-// out of use. That and `spoilage` are none while it's in use.
+// out of use. That and `spoilage` are none while it's in use. `inked` is none only in an old row,
+// until `old_causes` has recovered it.
 pub data Lettering is Row {
   household_id: HouseholdId,
   content: Content,
@@ -155,10 +156,7 @@ pub fn Desk.follow(edit self, before: GuestList, list: GuestList, edit_id: EditI
     @letterings.get(id)?.content.wording == (old @letterings).get(id)?.content.wording
   }
 
-  var inked = Set<Text>()
-  for _, lettering in @letterings { inked.extend(lettering.content.parts) }
-  @envelopes = envelopes.regrouped(@envelopes, list, edit_id, inked)
-
+  @envelopes = envelopes.regrouped(@envelopes, list, edit_id)
   matches = @matches()
   (in_use, revision) = (Set.of(matches.values()), Revision(edit_id, before, list))
   for id, edit lettering in @letterings {
@@ -174,7 +172,12 @@ fn Lettering.set_aside(edit self, revision: Revision) {
     @spoilage = json.AsText(Spoilage(revision, @household_id, @content.guest_ids))
   }
 
-  if edit @spoilage is some(it) { it.value.note(revision, @household_id, @inked?.value) }
+  edit spoilage = @spoilage else panic("a spare has a spoilage")
+  spoilage.value.note(
+    revision,
+    @household_id,
+    @inked?.value else panic("old ink is recovered on loading"),
+  )
 }
 
 fn Desk.put_in_use(edit self, matches: Matches) {

@@ -3,10 +3,10 @@
 import json { Json }
 import ./guest_list { GuestList }
 import ./ids { GuestId, HouseholdId }
+import ./phrase { Phrase }
 import ./wording { Address, Format, Name, Part, Style }
 
 pub data Draft { names: Map<GuestId, Name>, address: Address, format: Format }
-pub Draft is Json { is_saved = true }
 
 pub fn Draft.new(list: GuestList, id: HouseholdId, guest_ids: [GuestId]) -> Draft {
   Draft {
@@ -27,6 +27,11 @@ pub type Thing =
   | address
   | style
   | width
+
+// A guest's name only concerns the envelope that they're on.
+pub fn Draft.concerns(self, thing: Thing) -> Bool {
+  if thing is :part(id, _) | :child(id) { @names.has(id) } else { true }
+}
 
 // Returns who has come or gone in `now`, and the address if it's another.
 pub fn Draft.regroupings(self, now: Draft) -> List<Thing> {
@@ -62,9 +67,8 @@ pub fn suspects(ink: Draft, now: Draft, changed: [Thing]) -> List<(Thing, Bool)>
   }
 
   reordered = if changed.any(it => it is :child(_)) { both.reordered_guests() } else { Set() }
-  changed.filter_map(thing => match thing {
+  changed.filter(thing => now.concerns(thing)).filter_map(thing => match thing {
     :width => none
-    :part(id, _) | :child(id) if not now.names.has(id) => none
     :coming(id) | :going(id) => (thing, both.shows_guest(id))
     :part(id, part) =>
       (thing, now.format.style.writes(part) and both.shows_part(id, part) and both.shows_guest(id))
@@ -143,4 +147,58 @@ fn Comparison.reordered_guests(self) -> Set<GuestId> {
 
 fn named_before(order: [Text], name: Text) -> Set<Text> {
   Set.of(order[..order.find(name) else panic("every guest is named")])
+}
+
+// ## Saving
+
+// Reading a Phrase from JSON tidies it again, which would double the time that a long list takes to
+// load. So a draft is saved as plain text.
+pub data SavedDraft { names: Map<GuestId, SavedName>, address: List<Text>, format: Format }
+pub SavedDraft is Json { is_saved = true }
+
+pub data SavedName {
+  title: Text?,
+  given_name: Text,
+  family_name: Text?,
+  suffix: Text?,
+  is_child: Bool,
+}
+
+pub Draft is StandIn {
+  fn stand_in(self) -> SavedDraft {
+    names = Map.of(@names.keys(), id => {
+      name = @names[id]
+      (
+        id,
+        SavedName {
+          title: name.title?.written,
+          given_name: name.given_name.written,
+          family_name: name.family_name?.written,
+          suffix: name.suffix?.written,
+          is_child: name.is_child,
+        },
+      )
+    })
+
+    SavedDraft { names, address: @address.map(line => copy line.written), format: @format }
+  }
+
+  fn from_stand_in(take saved: SavedDraft) -> Draft? {
+    names = Map.of(saved.names.keys(), id => {
+      name = saved.names[id]
+      (
+        id,
+        Name {
+          title: name.title.map(it => Phrase.restore(it)),
+          given_name: Phrase.restore(name.given_name),
+          family_name: name.family_name.map(it => Phrase.restore(it)),
+          suffix: name.suffix.map(it => Phrase.restore(it)),
+          is_child: name.is_child,
+        },
+      )
+    })
+
+    address = try Address.of(saved.address.map(line => Phrase.restore(line)))
+    Draft { names, address, format: saved.format }
+  }
 }

@@ -1,27 +1,18 @@
 // The current envelopes: one for each household, as it should be lettered now.
-import json
 import sql { Row }
 import ./guest_list { GuestList }
 import ./ids { EditId, GuestId, HouseholdId }
-import ./old_causes { Changes }
 import ./wording { Wording }
 
-// `parts` are the names as they're written and the address's lines, before they're laid out.
-pub data Content is Row { guest_ids: List<GuestId>, parts: List<Text>, wording: Wording }
+pub data Content is Row { guest_ids: List<GuestId>, wording: Wording }
 
 // `version` is the edit that last changed the wording.
-pub data Envelope is Row { content: Content, version: EditId, changes: json.AsText<Changes> }
+pub data Envelope is Row { content: Content, version: EditId }
 
 pub type Envelopes = Map<HouseholdId, Envelope>
 
-// Returns the envelopes for `list`, which `edit_id` has just changed. `inked` has the parts that
-// are on any lettering.
-pub fn regrouped(
-  before: Envelopes,
-  list: GuestList,
-  edit_id: EditId,
-  inked: Set<Text>,
-) -> Envelopes {
+// Returns the envelopes for `list`, which `edit_id` has just changed.
+pub fn regrouped(before: Envelopes, list: GuestList, edit_id: EditId) -> Envelopes {
   // Every invited guest is on their household's envelope.
   claim every id, guest in list.guests {
     result.get(guest.household_id) is some(envelope) and envelope.content.guest_ids.has(id)
@@ -52,7 +43,7 @@ pub fn regrouped(
       households.get(done) is some(members) and is_addressed_to(envelope.content, members, list)
     }
 
-    after[id] = revised(before.get(id), content_of(list, id, guest_ids), edit_id, inked)
+    after[id] = revised(before.get(id), content_of(list, id, guest_ids), edit_id)
   }
 
   after
@@ -71,30 +62,16 @@ fn content_of(list: GuestList, id: HouseholdId, guest_ids: [GuestId]) -> Content
   claim is_addressed_to(result, guest_ids, list)
 
   names = guest_ids.map(guest_id => list.guests[guest_id].name)
-  address = list.addresses[id]
   Content {
     guest_ids: guest_ids.sorted_by(guest_id => Int(guest_id)),
-    parts: wording.written_names(names, list.format.style) + address.map(line => copy line.written),
-    wording: wording.compose(names, address, list.format),
+    wording: wording.compose(names, list.addresses[id], list.format),
   }
 }
 
-fn revised(
-  before: Envelope?,
-  take content: Content,
-  edit_id: EditId,
-  inked: Set<Text>,
-) -> Envelope {
+fn revised(before: Envelope?, take content: Content, edit_id: EditId) -> Envelope {
   claim result.content == old content
 
-  was = before else return Envelope {
-    changes: json.AsText(Changes(content, edit_id)),
-    content,
-    version: edit_id,
-  }
-
+  was = before else return Envelope { content, version: edit_id }
   version = if was.content.wording == content.wording { was.version } else { edit_id }
-  var changes = was.changes.value
-  changes.note(was.content, content, edit_id, inked)
-  Envelope { content, version, changes: json.AsText(changes) }
+  Envelope { content, version }
 }

@@ -388,6 +388,63 @@ test "withdrawing a start takes back its charge, and puts the redo back in the q
   })
 }
 
+// ## A wedding from before letterings kept a draft
+
+// The Lees' address was changed (5), and then Bo's name (6). Di was added to Cy's household (7).
+// Flo's address was changed (8), and that redo was started. Ed's ink is right.
+const old_wedding: Sql = `
+  do $$ begin
+  insert into wedding (name, redo_fee_cents, last_id, last_lettering_id) values ('Old', 450, 10, 5);
+  insert into past_edit (wedding_id, id, summary) select 1, n, 'An edit' from generate_series(1, 8) n;
+  insert into household (wedding_id, id, address) values
+    (1, 1, '{Hull}'), (1, 4, '{York}'), (1, 6, '{Ely}'), (1, 8, '{Deal}');
+  insert into guest (wedding_id, id, household_id, title, given_name, family_name, is_child) values
+    (1, 2, 1, 'Dr.', 'Ann', 'Lee', false), (1, 3, 1, 'Mr.', 'Bob', 'Lee', false),
+    (1, 5, 4, 'Ms.', 'Cy', 'Fox', false), (1, 10, 4, 'Ms.', 'Di', 'Ray', false),
+    (1, 7, 6, 'Mr.', 'Ed', 'Day', false), (1, 9, 8, 'Ms.', 'Flo', 'Orr', false);
+  insert into envelope (wedding_id, id, guest_ids, wording, version, parts, changes) values
+    (1, 1, '{2,3}', '{Dr. Ann Lee and Mr. Bob Lee,Hull}', 6, '{Dr. Ann Lee,Mr. Bob Lee,Hull}',
+      '{"parts": {"Bath": 5, "Hull": 5, "Mr. Bo Lee": 6, "Dr. Ann Lee": 1, "Mr. Bob Lee": 6},
+        "layout": 1}'),
+    (1, 4, '{5,10}', '{Ms. Cy Fox and Ms. Di Ray,York}', 7, '{Ms. Cy Fox,Ms. Di Ray,York}',
+      '{"parts": {"York": 2, "Ms. Cy Fox": 2, "Ms. Di Ray": 7}, "layout": 2}'),
+    (1, 6, '{7}', '{Mr. Ed Day,Ely}', 3, '{Mr. Ed Day,Ely}',
+      '{"parts": {"Ely": 3, "Mr. Ed Day": 3}, "layout": 3}'),
+    (1, 8, '{9}', '{Ms. Flo Orr,Deal}', 8, '{Ms. Flo Orr,Deal}',
+      '{"parts": {"Rye": 8, "Deal": 8, "Ms. Flo Orr": 4}, "layout": 4}');
+  insert into lettering
+      (wedding_id, id, household_id, guest_ids, wording, is_finished, spoiled_by, parts) values
+    (1, 1, 1, '{2,3}', '{Dr. Ann Lee and Mr. Bo Lee,Bath}', true, 5, '{Dr. Ann Lee,Mr. Bo Lee,Bath}'),
+    (1, 2, 4, '{5}', '{Ms. Cy Fox,York}', true, 7, '{Ms. Cy Fox,York}'),
+    (1, 3, 6, '{7}', '{Mr. Ed Day,Ely}', true, null, '{Mr. Ed Day,Ely}'),
+    (1, 4, 8, '{9}', '{Ms. Flo Orr,Rye}', true, 8, '{Ms. Flo Orr,Rye}'),
+    (1, 5, 8, '{9}', '{Ms. Flo Orr,Deal}', false, null, '{Ms. Flo Orr,Deal}');
+  insert into charge (wedding_id, wasted_id, lettering_id, old_wording, caused_by) values
+    (1, 4, 5, '{Ms. Flo Orr,Rye}', 8);
+  end $$
+  `
+
+fn Clients.causes(self) -> List<Int> { @bill().items.map(item => Int(item.caused_by.id)) }
+
+fn Clients.rename(self, guest_id: Int, name: Str) -> Reply {
+  @make(:correct_name(edits.CorrectName { guest_id: GuestId(guest_id), name: named(name) }))
+}
+
+test "an old wedding keeps its causes, and its later edits are blamed by the rule" {
+  test_db.run(main, database.Migrations.steps[..12], inserts: [old_wedding], () => {
+    token = calligrapher().post("/weddings/1/token", "").text_at("token")
+    ann = Clients { couple: with_token("old", token), path: "/weddings/1" }
+    expect ann.causes() == [8, 5, 7]
+
+    _ = ann.send(`{"type":"set_format","style":"full_names","line_width":36}`)
+    _ = ann.rename(10, "Ms. Dee Ray")
+    corrected = ann.rename(7, "Mr. Eddy Day").int_at("edit_id")
+    _ = ann.readdress(HouseholdId(1), "Bath")
+    _ = ann.send(`{"type":"set_format","style":"formal","line_width":36}`)
+    expect ann.causes() == [8, 6, 7, corrected]
+  })
+}
+
 // ## Every route
 
 fn set_up_couple(name: Str) -> Customer {

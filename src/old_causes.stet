@@ -1,36 +1,167 @@
-// Finds the edit that caused a redo.
+// Brings up to date the letterings that were saved before they kept a draft.
 //
-// That's usually the one that spoiled the lettering. But a couple can change an address, then a
-// name, and then put the address back. So each envelope remembers when each of its parts came or
-// went, and the cause is the earliest edit whose change still stands.
+// One that's in use reads as the list does now, so that gives its draft. A spare has only its
+// `parts`, which are its names as they were written, and then its address. So its draft is a guess
+// that writes those, and its changes are dated by the record that each envelope used to keep.
 import json { Json }
-import ./envelopes { Content }
-import ./ids { EditId }
+import unicode
+import ./causes { Revision, Spoilage }
+import ./desk { Desk, Lettering }
+import ./drafts { Draft, Thing }
+import ./guest_list { GuestList }
+import ./ids { EditId, GuestId, HouseholdId, LetteringId }
+import ./phrase { Phrase }
+import ./wording { Format, Name, Style }
 
 // `parts` has the last edit to add or remove each name or line of the address. `layout` is the last
-// to change the wording and leave those the same, as a new line width does.
+// to change the wording and leave those the same.
 pub data Changes { parts: Map<Text, EditId>, layout: EditId }
 pub Changes is Json { is_saved = true }
 
-// For an envelope that `edit_id` has just created.
-pub fn Changes.new(content: Content, edit_id: EditId) -> Changes {
-  Changes { parts: Map.of(content.parts, part => (copy part, edit_id)), layout: edit_id }
-}
+pub data Records { parts: Map<LetteringId, List<Text>>, changes: Map<HouseholdId, Changes> }
 
-// A part that has gone only matters if some lettering has it, so `inked` keeps the record small.
-pub fn Changes.note(edit self, before: Content, after: Content, edit_id: EditId, inked: Set<Text>) {
-  changed = differing_parts(before, after)
-  for part in changed { @parts[part] = edit_id }
-  @parts.retain((part, _) => after.parts.has(part) or inked.has(part))
-  if changed.is_empty() and before.wording != after.wording { @layout = edit_id }
+pub fn recover(edit desk: Desk, list: GuestList, records: Records) {
+  empty = GuestList(list.format)
+  whole_list = Revision(EditId(0), empty, list)
+  for id, edit lettering in desk.letterings {
+    (household_id, parts) = (lettering.household_id, records.parts[id])
+    spoiled_by = lettering.spoiled_by else {
+      lettering.inked = json.AsText(Draft(list, household_id, lettering.content.guest_ids))
+      continue
+    }
+
+    ink = guessed_draft(lettering, parts, list)
+    spoilage = Spoilage.recovered(ink, household_id, whole_list, (home, now, thing) => {
+      wanted = parts_of(now, none)
+      differing =
+        (parts_of(ink, thing) + parts_of(now, thing)).filter(it => parts.has(it) != wanted.has(it))
+      records.changes[home].earliest(differing, spoiled_by)
+    })
+
+    lettering.spoilage = json.AsText(spoilage)
+    lettering.inked = json.AsText(ink)
+  }
 }
 
 // The ink was right until `spoiled_by`, so no earlier edit is to blame.
-pub fn Changes.cause(self, inked: Content, wanted: Content, spoiled_by: EditId) -> EditId {
-  standing = differing_parts(inked, wanted).map(part => Int(@parts.get(part) else spoiled_by))
-  EditId(max(standing.min() else Int(@layout), Int(spoiled_by)))
+fn Changes.earliest(self, differing: [Text], spoiled_by: EditId) -> EditId {
+  edits = differing.map(part => Int(@parts.get(part) else spoiled_by))
+  EditId(max(edits.min() else Int(@layout), Int(spoiled_by)))
 }
 
-fn differing_parts(a: Content, b: Content) -> List<Text> {
-  a.parts.filter(part => not b.parts.has(part)) + b.parts.filter(part => not a.parts.has(part))
+// Returns the parts that `thing` can change, or with none, all of them.
+fn parts_of(draft: Draft, thing: Thing?) -> List<Text> {
+  guest_ids = draft.names.keys().filter(id => match thing {
+    none | some(:style) => true
+    some(:coming(it) | :going(it) | :part(it, _) | :child(it)) => id == it
+    some(:address | :width) => false
+  })
+
+  names = guest_ids.map(id => draft.names[id].written(draft.format.style))
+  if thing is none | some(:address) {
+    names + draft.address.map(line => copy line.written)
+  } else {
+    names
+  }
+}
+
+// ## Guessing
+
+// Whatever the list has now is taken to be unchanged, if it fits the ink.
+fn guessed_draft(spare: Lettering, parts: [Text], list: GuestList) -> Draft {
+  guest_ids = spare.content.guest_ids
+  (written, lines) = (parts[..guest_ids.size], parts[guest_ids.size..])
+  invited = guest_ids.filter_map(id => list.guests.get(id)?.name)
+  var format = list.format
+  for style in Style.all {
+    if count_written(invited, style, written) > count_written(invited, format.style, written) {
+      format.style = style
+    }
+  }
+
+  var draft = Draft {
+    names: guessed_names(guest_ids, written, list, format.style),
+    address: lines.map(line => Phrase.restore(line)),
+    format,
+  }
+
+  if wording.written_names(draft.names.values(), format.style) != written {
+    mark_children(edit draft, written)
+  }
+
+  if wording.compose(draft.names.values(), draft.address, format) != spare.content.wording {
+    widest = spare.content.wording.map(line => unicode.grapheme_count(line)).max()
+      else panic("it has lines")
+    draft.format.line_width = widest.clamp(3, 500)
+  }
+
+  draft
+}
+
+fn count_written(names: [Name], style: Style, written: [Text]) -> Int {
+  names.count(name => written.has(name.written(style)))
+}
+
+// Guests whose names are on the ink take those first. Then each of the others takes the one that's
+// most like theirs, and those who have been removed take what's left.
+fn guessed_names(
+  guest_ids: [GuestId],
+  written: [Text],
+  list: GuestList,
+  style: Style,
+) -> Map<GuestId, Name> {
+  var names = Map<GuestId, Name>(), left = copy written
+  for id in guest_ids {
+    name = list.guests.get(id)?.name else continue
+    _ = left.remove(left.find(name.written(style)) else continue)
+    names[id] = name
+  }
+
+  for id in guest_ids.filter(id => not names.has(id)).sorted_by(id => not list.guests.has(id)) {
+    name = list.guests.get(id)?.name else Name { given_name: Phrase.restore("") }
+    pairs = letter_pairs(name.written(style))
+    likest = left.find_max_by(text => letter_pairs(text).intersection(pairs).size)
+    names[id] = written_as(name, left.remove(likest else panic("each guest has a name")), style)
+  }
+
+  names
+}
+
+fn letter_pairs(text: Str) -> Set<(Char, Char)> {
+  chars = text.char_list()
+  var pairs = Set<(Char, Char)>()
+  for at in 1..chars.size { pairs.add((chars[at - 1], chars[at])) }
+  pairs
+}
+
+// A wrong split only makes more of the name count as changed.
+fn written_as(name: Name, text: Str, style: Style) -> Name {
+  if style == :first_names { return Name { ..name, given_name: Phrase.restore(text) } }
+
+  var title = if style == :formal { none } else { name.title }, untitled = text
+  if style == :formal and text.cut(' ') is (first, some(rest)) and first.ends_with(".") {
+    title = Phrase.restore(first)
+    untitled = rest
+  }
+
+  (given, family) = untitled.cut(' ')
+  Name {
+    title,
+    given_name: Phrase.restore(given),
+    family_name: family.map(it => Phrase.restore(it)),
+    is_child: name.is_child,
+  }
+}
+
+// Adults are named first, so the children begin where the alphabet starts again.
+fn mark_children(edit draft: Draft, written: [Text]) {
+  var adults = min(1, written.size)
+  while adults < written.size
+      and unicode.name_key(written[adults - 1]) <= unicode.name_key(written[adults]) {
+    adults += 1
+  }
+
+  for _, edit name in draft.names {
+    name.is_child = written[adults..].has(name.written(draft.format.style))
+  }
 }

@@ -35,4 +35,7 @@ pub Phrase is FromText {
   fn read_saved(text: Str) -> Phrase? { Phrase { written: copy text } }
 }
 
+// For text that was tidied before it was saved.
+pub fn Phrase.restore(take written: Text) -> Phrase { Phrase { written } }
+
 pub Phrase is Equal

@@ -7,7 +7,6 @@
 // Nothing is stored until she starts a redo. Before that, it's worked out afresh from the desk, so
 // there's nothing to cancel when an edit is reversed.
 import ./desk { Desk, Lettering }
-import ./envelopes { Envelope }
 import ./ids { EditId, GuestId, HouseholdId, LetteringId }
 
 // `replaces` is the lettering that these guests last had. That's usually the one that's charged for
@@ -37,7 +36,7 @@ pub fn pending(desk: Desk) -> Redos {
     invariant every id, redo in redos { redone_as.get(redo.charged_for) == id }
 
     replaces = wasted[household_id][0]
-    caused_by = cause(household_id, desk.envelopes[household_id], desk.letterings[replaces])
+    caused_by = cause(household_id, desk.letterings[replaces])
     redos[household_id] = Redo { replaces, charged_for, caused_by }
   }
 
@@ -142,13 +141,10 @@ fn pair_up(
   false
 }
 
-fn cause(household_id: HouseholdId, envelope: Envelope, replaced: Lettering) -> EditId {
-  if replaced.spoilage is some(it) {
-    return it.value.cause(household_id) else spoiling_edit(replaced)
-  }
-
-  // It was spoiled before letterings had that record.
-  envelope.changes.value.cause(replaced.content, envelope.content, spoiling_edit(replaced))
+// Only a wrong guess by `old_causes` can leave a redo with no known change.
+fn cause(household_id: HouseholdId, replaced: Lettering) -> EditId {
+  spoilage = replaced.spoilage else panic("a spare has a spoilage")
+  spoilage.value.cause(household_id) else spoiling_edit(replaced)
 }
 
 fn spoiling_edit(spare: Lettering) -> EditId {

@@ -1,6 +1,7 @@
 // Loads a wedding whole, and saves the rows that a change to it touched. The rules themselves work
 // on plain values, in the modules that this one imports.
 import error
+import json
 import sql { Row }
 import server/db { Tx }
 import ./access { Party }
@@ -8,6 +9,7 @@ import ./desk { Charge, Desk, Lettering }
 import ./envelopes { Envelope }
 import ./guest_list { Guest, GuestList }
 import ./ids { GuestId, HouseholdId, LetteringId }
+import ./old_causes { Changes, Records }
 import ./wording { Address, Format, LineWidth, Style }
 
 // One wedding's addressing.
@@ -28,7 +30,35 @@ data LetteringRow is Row { id: LetteringId, lettering: Lettering }
 data ChargeRow { wasted_id: LetteringId, charge: Charge }
 ChargeRow is Row { keyed_by = ["wasted_id"] }
 
+data OldLetteringRow is Row { id: LetteringId, parts: List<Text>? }
+data OldEnvelopeRow is Row { id: HouseholdId, changes: json.AsText<Changes>? }
+
 pub fn load(edit tx: Tx, party: Party) -> Job {
+  saved = load_as_saved(edit tx, party)
+  recovered(edit tx, party, saved)
+}
+
+// What this adds to an old wedding's letterings is saved by its next change.
+fn recovered(edit tx: Tx, party: Party, take job: Job) -> Job {
+  if job.desk.letterings.all((_, lettering) => lettering.inked is not none) { return job }
+
+  letterings = tx.all<OldLetteringRow>("select id, parts from {party.letterings()}")
+  envelopes = tx.all<OldEnvelopeRow>("select id, changes from {party.envelopes()}")
+  old_causes.recover(edit job.desk, job.list, Records {
+    parts: Map.of(
+      letterings,
+      it => (it.id, copy (it.parts else panic("an old lettering has parts"))),
+    ),
+    changes: Map.of(
+      envelopes,
+      it => (it.id, copy (it.changes?.value else panic("an old envelope has changes"))),
+    ),
+  })
+
+  job
+}
+
+fn load_as_saved(edit tx: Tx, party: Party) -> Job {
   row = error.found(tx.find<JobRow>(party.wedding(), party.wedding_id))
   households = tx.all<HouseholdRow>("select * from {party.households()} order by id")
   guests = tx.all<GuestRow>("select * from {party.guests()} order by id")
@@ -59,8 +89,8 @@ pub fn change<T: Owned>(
   make: fn(edit Tx, edit Job) -> T fails error.Error,
 ) -> T {
   _ = error.found(tx.find_for_update<JobRow>(party.wedding(), party.wedding_id))
-  before = load(edit tx, party)
-  var after = copy before
+  before = load_as_saved(edit tx, party)
+  var after = recovered(edit tx, party, before)
   outcome = make(edit tx, edit after)
 
   tx.save(party.wedding(), job_row(party, before), job_row(party, after))

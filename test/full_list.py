@@ -56,15 +56,19 @@ def most_households():
           select wedding_id, id + 2 * n, household_id + 2 * n, title,
             to_char(n, 'fm0000') || substr(given_name, 5), family_name, suffix, is_child
           from guest, {copies};
-        insert into envelope (wedding_id, id, guest_ids, wording, version, parts, changes)
-          select wedding_id, id + 2 * n, array[guest_ids[1] + 2 * n], wording, version, parts, changes
+        insert into envelope (wedding_id, id, guest_ids, wording, version)
+          select wedding_id, id + 2 * n, array[guest_ids[1] + 2 * n], wording, version
           from envelope, {copies};
         update wedding set last_id = {2 * MAX_GUESTS} where id = {wedding.id}""")
     wedding.edit("set_format", style="formal", line_width=36)  # This composes the copies.
     sql(f"""
-        insert into lettering (wedding_id, id, household_id, guest_ids, wording, parts, is_finished)
-          select wedding_id, (id + 1) / 2, id, guest_ids, wording, parts, true
-          from envelope where wedding_id = {wedding.id};
+        insert into lettering (wedding_id, id, household_id, guest_ids, wording, is_finished, inked)
+          select wedding_id, (id + 1) / 2, id, guest_ids, wording, true, jsonb_build_object(
+            'names', (select jsonb_agg(jsonb_build_array(id, to_jsonb(guest) - array['wedding_id', 'id', 'household_id']))
+              from guest where guest.wedding_id = envelope.wedding_id and household_id = envelope.id),
+            'address', address,
+            'format', jsonb_build_object('style', 'formal', 'line_width', 36))
+          from envelope join household using (wedding_id, id) where wedding_id = {wedding.id};
         update wedding set last_lettering_id = {MAX_GUESTS} where id = {wedding.id}""")
     return wedding
 
