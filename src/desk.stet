@@ -230,6 +230,8 @@ pub fn Desk.start(
 
 // She may finish one that an edit has spoiled in the meantime.
 pub fn Desk.finish(edit self, id: LetteringId) {
+  claim identical(@charges, old @charges)
+
   edit lettering = @letterings.get(id) else fail Refusal.no_such_lettering
   lettering.is_finished = true
 }
@@ -237,6 +239,11 @@ pub fn Desk.finish(edit self, id: LetteringId) {
 // Takes back a start that was a slip, or that she blotted, with any charge for it. Otherwise the
 // couple would pay for her mistake.
 pub fn Desk.withdraw(edit self, id: LetteringId) {
+  // Every other started redo keeps its charge, and so its cause.
+  claim every wasted, charge in old @charges {
+    charge.lettering_id == id or @charges.get(wasted) == charge
+  }
+
   lettering = @letterings.get(id) else fail Refusal.no_such_lettering
   if lettering.is_finished { fail Refusal.already_finished }
   if @charges.has(id) { fail Refusal.already_redone }
