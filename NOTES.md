@@ -1,13 +1,8 @@
 # Notes
 
 ## Open questions for the owner
-The spec is silent on each of these. The answer given is what the program does.
-- **Do line breaks count as wording?** Yes. A new line width redoes the inked envelopes whose breaks move, and no others.
-- **What if a name is wider than the line?** It stays whole on a line of its own, and the envelope is marked too wide. The calligrapher has to say that she accepts that before she can start it.
-- **Is an envelope inked once it's started, or only once it's finished?** Once it's started. So an edit to a half-written envelope causes a redo, and a redo is charged when it's started.
-- **Is dividing an inked household one redo or two?** One. One envelope was wasted, and the other household's is a first lettering.
-- **Can reversing an edit ever make a redo?** In one case. If an edit gives a guest the exact wording of someone else's spare lettering, that becomes their inked envelope, and any later change to it is a redo, even back to what they had.
-- **Is there more than one calligrapher?** No. One server has one calligrapher, and any number of weddings.
+The answer given is what the program does.
+- **Is each line of an address a change of its own, as each part of a name is?** No. If one edit changes the street, a second the town, and a third puts the street back, the address was never back as it was inked, and so the first is the cause.
 
 ## Rules that must always hold
 1. Every invited guest is on exactly one current envelope.
@@ -16,8 +11,16 @@ The spec is silent on each of these. The answer given is what the program does.
 4. Nothing is lettered again while an inked envelope with the right wording is spare, so reversing an edit cancels an unstarted redo.
 5. A couple pays at most once for each wasted envelope, and sees the edit that caused the charge.
 6. A couple sees and changes only their own wedding, and only the calligrapher says what's inked.
+7. A pending redo names an edit whose change is still on the envelope, and never one that the couple has undone. README.md says which, and what's different for edits that an older build saved.
+8. A started redo's cause never changes.
 
 ## Other rules
+- One server has one calligrapher, and any number of weddings.
+- Line breaks count as wording. A new line width redoes the inked envelopes whose breaks move, and no others.
+- A name that's wider than the line stays whole on a line of its own, and the envelope is marked too wide. The calligrapher has to say that she accepts that before she can start it.
+- An envelope is inked once it's started. So an edit to a half-written envelope causes a redo, and a redo is charged when it's started.
+- Dividing an inked household is one redo. One envelope was wasted, and the other household's is a first lettering.
+- Reversing an edit makes a redo in one case. If an edit gives a guest the exact wording of someone else's spare lettering, that becomes their inked envelope, and any later change to it is a redo, even back to what they had.
 - A new wedding's format is `formal`, 36 characters wide. Its fee for a redo never changes.
 - Names are listed adults first, and then in the alphabetical order of how they're written, as in "Ann, Bo and Cy".
 - A line break takes the place of a comma, and "and" goes with the last name or on a line of its own.
@@ -27,6 +30,5 @@ The spec is silent on each of these. The answer given is what the program does.
 - An envelope is a redo if a spare lettering that hasn't been charged for was last its household's or one of its guests'. So joining two inked households is one redo, and removing a household is none.
 - A household that's removed and then added with different wording is a first lettering.
 - Two households with the same wording need an envelope each.
-- A redo's cause is the earliest edit, since the ink was last right, whose change to the names or the address still stands. If those are the same, it's the last edit that moved the lines. It's fixed once the redo is started.
 - A started redo stays charged if its edit is reversed. Its lettering is used, at no more cost, if the couple goes back to that wording.
 - A withdrawn lettering counts as never started. One that's finished, or that has been charged for as wasted, can't be withdrawn.
