@@ -54,7 +54,28 @@ pub fn Name.written_part(self, part: Part, style: Style) -> Str? {
   if style.writes(part) { @part(part) } else { none }
 }
 
+// How each style writes a name, as README.md gives it. This doesn't use the table above.
+pub spec fn spelled(name: Name, style: Style) -> [u8] {
+  given = name.given_name.written.bytes
+  full = given + after_a_space(name.family_name) + after_a_space(name.suffix)
+  match style {
+    :formal => if name.title is some(title) { title.written.bytes + [' '] + full } else { full }
+    :full_names => full
+    :first_names => given
+  }
+}
+
+spec fn after_a_space(part: Phrase?) -> [u8] {
+  if part is some(it) { [' '] + it.written.bytes } else { [] }
+}
+
 pub fn Name.written(self, style: Style) -> Text {
+  claim result.bytes == spelled(self, style)
+
+  // No style loses a given name, and only `first_names` loses a family name.
+  claim result.contains(@given_name.written)
+  claim if style != :first_names and @family_name is some(it) { result.contains(it.written) }
+
   Part.all.filter_map(part => @written_part(part, style)).join(" ")
 }
 
