@@ -83,10 +83,13 @@ pub fn Name.written(self, style: Style) -> Text {
 pub fn written_names(names: [Name], style: Style) -> List<Text> {
   claim every name in names { result.has(name.written(style)) }
 
-  names
-    .map(name => (name.is_child, name.written(style)))
-    .sorted_by(((is_child, written)) => (is_child, unicode.name_key(written), copy written))
-    .map(((_, written)) => copy written)
+  names.map(name => rank(name, style)).sorted().map(((_, _, written)) => copy written)
+}
+
+// Two names tie only if they're written the same.
+fn rank(name: Name, style: Style) -> (Bool, Text, Text) {
+  written = name.written(style)
+  (name.is_child, unicode.name_key(written), written)
 }
 
 pub fn fits(line: Str, width: LineWidth) -> Bool { unicode.grapheme_count(line) <= width }
@@ -145,9 +148,36 @@ pub fn compose(names: [Name], address: Address, format: Format) -> Wording {
   // No name is shortened or split.
   claim every name in names { is_on_a_line(result, name.written(format.style)) }
 
-  var lines = name_lines(written_names(names, format.style), format.line_width)
-  for line in address { lines.append(wrapped(line, format.line_width)) }
+  // The guests matter only through their written names.
+  claim result == laid_out(written_names(names, format.style), address, format.line_width)
+
+  laid_out(written_names(names, format.style), address, format.line_width)
+}
+
+fn laid_out(names: [Text], address: Address, width: LineWidth) -> Wording {
+  claim every name in names { is_on_a_line(result, name) }
+
+  var lines = name_lines(names, width)
+  for line in address { lines.append(wrapped(line, width)) }
   lines
+}
+
+// The wording doesn't depend on the order in which the guests were added.
+pub proof fn order_is_ignored(a: [Name], b: [Name], address: Address, format: Format) {
+  require is_permutation(a, b)
+
+  claim compose(a, address, format) == compose(b, address, format)
+
+  names_order_is_ignored(a, b, format.style)
+}
+
+proof fn names_order_is_ignored(a: [Name], b: [Name], style: Style) {
+  require is_permutation(a, b)
+
+  claim written_names(a, style) == written_names(b, style)
+
+  permutation_map(a, b, name => rank(name, style))
+  prove a.map(name => rank(name, style)).sorted() == b.map(name => rank(name, style)).sorted()
 }
 
 pub fn is_too_wide(wording: Wording, width: LineWidth) -> Bool {
