@@ -11,37 +11,88 @@ pub data Envelope is Row { content: Content, version: EditId }
 
 pub type Envelopes = Map<HouseholdId, Envelope>
 
-// Returns the envelopes for `list`, which `edit_id` has just changed.
-pub fn regrouped(before: Envelopes, list: GuestList, edit_id: EditId) -> Envelopes {
+// There's an envelope for each household of `list` and no other, composed from what the list says.
+pub spec fn are_current(envelopes: Envelopes, list: GuestList) -> Bool {
+  (every _, guest in list.guests { envelopes.has(guest.household_id) })
+    and (every id, envelope in envelopes { is_content_of(envelope.content, list, id) })
+}
+
+spec fn is_content_of(content: Content, list: GuestList, id: HouseholdId) -> Bool {
+  not content.guest_ids.is_empty()
+    and is_permutation(content.guest_ids, list.ids_at(id))
+    and list.addresses.get(id) is some(address)
+    and wording.compose(list.names_at(id), address, list.format) returns _
+    and content.wording == wording.compose(list.names_at(id), address, list.format)
+}
+
+pub proof fn everyone_is_on_one_envelope(envelopes: Envelopes, list: GuestList) {
+  require are_current(envelopes, list)
+
   // Every invited guest is on their household's envelope.
   claim every id, guest in list.guests {
-    result.get(guest.household_id) is some(envelope) and envelope.content.guest_ids.has(id)
+    envelopes.get(guest.household_id) is some(envelope) and envelope.content.guest_ids.has(id)
   }
 
   // Their name is written whole on one of its lines.
   claim every _, guest in list.guests {
-    result.get(guest.household_id) is some(envelope)
+    envelopes.get(guest.household_id) is some(envelope)
       and wording.is_on_a_line(envelope.content.wording, guest.name.written(list.format.style))
   }
 
   // They're on no other, and nobody else is on any.
-  claim every household_id, envelope in result {
+  claim every household_id, envelope in envelopes {
     every id in envelope.content.guest_ids {
       list.guests.get(id) is some(guest) and guest.household_id == household_id
     }
   }
+}
+
+// Two households have the same names, address and format, whatever their ids and order are.
+pub spec fn are_alike(a: GuestList, in_a: HouseholdId, b: GuestList, in_b: HouseholdId) -> Bool {
+  is_permutation(a.names_at(in_a), b.names_at(in_b))
+    and a.addresses.get(in_a) == b.addresses.get(in_b)
+    and a.format == b.format
+}
+
+// The wording doesn't depend on the edits that led to a household, or on the rest of the list.
+pub proof fn alike_households_read_alike(
+  was: Envelopes,
+  was_list: GuestList,
+  was_id: HouseholdId,
+  now: Envelopes,
+  list: GuestList,
+  id: HouseholdId,
+) {
+  require are_current(was, was_list), was.has(was_id)
+  require are_current(now, list), are_alike(was_list, was_id, list, id)
+
+  claim now.has(id) and now[id].content.wording == was[was_id].content.wording
+  prove is_content_of(was[was_id].content, was_list, was_id)
+  prove list.names_at(id).size > 0
+  prove now.has(id)
+  prove is_content_of(now[id].content, list, id)
+
+  wording.order_is_ignored(
+    was_list.names_at(was_id),
+    list.names_at(id),
+    list.addresses[id],
+    list.format,
+  )
+}
+
+// Returns the envelopes for `list`, which `edit_id` has just changed.
+pub fn regrouped(before: Envelopes, list: GuestList, edit_id: EditId) -> Envelopes {
+  claim are_current(result, list)
+
+  // An envelope gets a new version just when its wording changes.
+  claim every id, envelope in result { has_its_version(envelope, before.get(id), edit_id) }
 
   var after = Map<HouseholdId, Envelope>()
   households = list.households()
   for id, guest_ids in households {
-    invariant every done, members in households {
-      _rest.has(done)
-        or (after.get(done) is some(envelope) and is_addressed_to(envelope.content, members, list))
-    }
-
-    invariant every done, envelope in after {
-      households.get(done) is some(members) and is_addressed_to(envelope.content, members, list)
-    }
+    invariant every done, _ in households { _rest.has(done) or after.has(done) }
+    invariant every done, envelope in after { is_content_of(envelope.content, list, done) }
+    invariant every done, envelope in after { has_its_version(envelope, before.get(done), edit_id) }
 
     after[id] = revised(before.get(id), content_of(list, id, guest_ids), edit_id)
   }
@@ -49,19 +100,20 @@ pub fn regrouped(before: Envelopes, list: GuestList, edit_id: EditId) -> Envelop
   after
 }
 
-spec fn is_addressed_to(content: Content, guest_ids: [GuestId], list: GuestList) -> Bool {
-  (every id in content.guest_ids { guest_ids.has(id) })
-    and (every id in guest_ids {
-      content.guest_ids.has(id)
-        and list.guests.get(id) is some(guest)
-        and wording.is_on_a_line(content.wording, guest.name.written(list.format.style))
-    })
+spec fn has_its_version(envelope: Envelope, before: Envelope?, edit_id: EditId) -> Bool {
+  if before is some(was) and was.content.wording == envelope.content.wording {
+    envelope.version == was.version
+  } else {
+    envelope.version == edit_id
+  }
 }
 
 fn content_of(list: GuestList, id: HouseholdId, guest_ids: [GuestId]) -> Content {
-  claim is_addressed_to(result, guest_ids, list)
+  proved require not guest_ids.is_empty() and guest_ids == list.ids_at(id)
+  claim is_content_of(result, list, id)
 
   names = guest_ids.map(guest_id => list.guests[guest_id].name)
+  prove identical(names, list.names_at(id))
   Content {
     guest_ids: guest_ids.sorted_by(guest_id => Int(guest_id)),
     wording: wording.compose(names, list.addresses[id], list.format),

@@ -60,6 +60,7 @@ pub fn GuestList.members(self, id: HouseholdId) -> List<GuestId> {
 
 // Returns each household's guests.
 pub fn GuestList.households(self) -> Map<HouseholdId, List<GuestId>> {
+  claim every id, ids in result { not ids.is_empty() and ids == @ids_at(id) }
   claim every id, guest in @guests { result.get(guest.household_id) is some(ids) and ids.has(id) }
   claim every household_id, ids in result {
     every id in ids {
@@ -68,8 +69,29 @@ pub fn GuestList.households(self) -> Map<HouseholdId, List<GuestId>> {
   }
 
   var households = Map<HouseholdId, List<GuestId>>()
-  for id, guest in @guests { households.get_or_insert(guest.household_id, []).push(id) }
+  spec var done = 0
+  for id, guest in @guests {
+    invariant 0 <= done <= @guests.size and _rest.entry_list() == @guests.entry_list()[done..]
+    invariant every home: HouseholdId {
+      (households.get(home) else [])
+        == @guests.entry_list()[..done]
+          .filter(it => it.value.household_id == home)
+          .map(it => it.key)
+    }
+
+    households.get_or_insert(guest.household_id, []).push(id)
+    spec done += 1
+  }
+
   households
+}
+
+pub spec fn GuestList.ids_at(self, id: HouseholdId) -> [GuestId] {
+  @guests.entry_list().filter(it => it.value.household_id == id).map(it => it.key)
+}
+
+pub spec fn GuestList.names_at(self, id: HouseholdId) -> [Name] {
+  @guests.entry_list().filter(it => it.value.household_id == id).map(it => it.value.name)
 }
 
 fn GuestList.next_id(edit self) -> Int {
