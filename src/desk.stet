@@ -143,6 +143,7 @@ fn Desk.suits_own_household(self, lettering: Lettering) -> Bool {
 // Returns the letterings that serve no envelope.
 pub fn Desk.spares(self) -> List<LetteringId> {
   claim every id in result { @letterings.has(id) and not is_taken(@matches(), id) }
+  claim every id, _ in @letterings { is_taken(@matches(), id) or result.has(id) }
 
   in_use = Set.of(@matches().values())
   @letterings.keys().filter(id => not in_use.has(id))
@@ -150,6 +151,10 @@ pub fn Desk.spares(self) -> List<LetteringId> {
 
 // Brings the desk up to date with `list`, which `edit_id` has just changed from `before`.
 pub fn Desk.follow(edit self, before: GuestList, list: GuestList, edit_id: EditId) {
+  // The desk holds the envelopes of the list as it is now, whatever it held before.
+  claim envelopes.are_current(@envelopes, list)
+  claim envelopes.have_their_versions(@envelopes, old @envelopes, edit_id)
+
   // An edit never charges for anything, and never changes what's on the paper.
   claim identical(@charges, old @charges)
   claim every id: LetteringId {
@@ -198,6 +203,23 @@ pub fn Desk.start(
   version: EditId,
   width_limit: LineWidth? = none,
 ) -> LetteringId {
+  claim identical(@envelopes, old @envelopes)
+
+  // She can start just those that are waiting, at the version that she saw, and narrow enough.
+  claim succeeds
+    == (@envelopes.get(household_id) is some(envelope)
+      and envelope.version == version
+      and not (old self).matches().has(household_id)
+      and not (width_limit is some(width) and wording.is_too_wide(envelope.content.wording, width)))
+
+  // What she inks is the envelope's wording.
+  claim if succeeds {
+    @letterings.get(result) is some(it)
+      and it.household_id == household_id
+      and it.content == @envelopes[household_id].content
+      and not it.is_finished
+  }
+
   // She never letters an envelope that has its ink, or while a spare has its wording.
   claim if succeeds { not (old self).matches().has(household_id) }
 
@@ -230,7 +252,7 @@ pub fn Desk.start(
 
 // She may finish one that an edit has spoiled in the meantime.
 pub fn Desk.finish(edit self, id: LetteringId) {
-  claim identical(@charges, old @charges)
+  claim identical(@charges, old @charges) and identical(@envelopes, old @envelopes)
 
   edit lettering = @letterings.get(id) else fail Refusal.no_such_lettering
   lettering.is_finished = true
@@ -239,6 +261,8 @@ pub fn Desk.finish(edit self, id: LetteringId) {
 // Takes back a start that was a slip, or that she blotted, with any charge for it. Otherwise the
 // couple would pay for her mistake.
 pub fn Desk.withdraw(edit self, id: LetteringId) {
+  claim identical(@envelopes, old @envelopes)
+
   // Every other started redo keeps its charge, and so its cause.
   claim every wasted, charge in old @charges {
     charge.lettering_id == id or @charges.get(wasted) == charge

@@ -83,9 +83,7 @@ pub proof fn alike_households_read_alike(
 // Returns the envelopes for `list`, which `edit_id` has just changed.
 pub fn regrouped(before: Envelopes, list: GuestList, edit_id: EditId) -> Envelopes {
   claim are_current(result, list)
-
-  // An envelope gets a new version just when its wording changes.
-  claim every id, envelope in result { has_its_version(envelope, before.get(id), edit_id) }
+  claim have_their_versions(result, before, edit_id)
 
   var after = Map<HouseholdId, Envelope>()
   households = list.households()
@@ -98,6 +96,11 @@ pub fn regrouped(before: Envelopes, list: GuestList, edit_id: EditId) -> Envelop
   }
 
   after
+}
+
+// An envelope gets a new version just when its wording changes.
+pub spec fn have_their_versions(after: Envelopes, before: Envelopes, edit_id: EditId) -> Bool {
+  every id, envelope in after { has_its_version(envelope, before.get(id), edit_id) }
 }
 
 spec fn has_its_version(envelope: Envelope, before: Envelope?, edit_id: EditId) -> Bool {

@@ -12,8 +12,18 @@ import server/http
 import ./access { Role }
 import ./database
 import ./desk_routes
+import ./history
 import ./list_routes
+import ./storage
 import ./weddings
+
+// A list or a desk is only ever written by `storage.save`, so its rules hold for every route.
+claim never uses Db.write except [
+  storage.save,
+  history.record,
+  weddings.add_wedding,
+  weddings.replace_token,
+]
 
 fn add_routes(edit router: http.Router<Text>) {
   weddings.add_routes(edit router)

@@ -92,11 +92,25 @@ pub fn change<T: Owned>(
   before = load_as_saved(edit tx, party)
   var after = recovered(edit tx, party, before)
   outcome = make(edit tx, edit after)
+  save(edit tx, party, before, after)
+  outcome
+}
+
+// These are proved of every route that changes a job, including any that's added later.
+fn save(edit tx: Tx, party: Party, before: Job, after: Job) {
+  // A change leaves the envelopes current, or else leaves both them and the list alone.
+  proved require envelopes.are_current(after.desk.envelopes, after.list)
+    or (identical(after.list, before.list)
+      and identical(after.desk.envelopes, before.desk.envelopes))
+
+  // A charge stays as it is, with its cause, until its redo is withdrawn.
+  proved require every id, charge in before.desk.charges {
+    after.desk.charges.get(id) == charge or not after.desk.letterings.has(charge.lettering_id)
+  }
 
   tx.save(party.wedding(), job_row(party, before), job_row(party, after))
   save_list(edit tx, party, before.list, after.list)
   save_desk(edit tx, party, before.desk, after.desk)
-  outcome
 }
 
 fn job_row(party: Party, job: Job) -> JobRow {
