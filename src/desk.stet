@@ -231,6 +231,18 @@ pub fn Desk.start(
     (old @charges).has(id) or ((old @letterings).has(id) and not is_taken((old self).matches(), id))
   }
 
+  // She charges for just the redo that the couple was shown, and a first lettering is free.
+  claim if succeeds {
+    match redos.pending(old self).get(household_id) {
+      none => identical(@charges, old @charges)
+      some(redo) => @charges.size == (old @charges).size + 1
+        and @charges.get(redo.charged_for) is some(charge)
+        and charge.lettering_id == result
+        and charge.caused_by == redo.caused_by
+        and charge.old_wording == (old @letterings)[redo.replaces].content.wording
+    }
+  }
+
   envelope = @envelopes.get(household_id) else fail Refusal.no_such_envelope
   if envelope.version != version { fail Refusal.wording_changed }
   if @matches().has(household_id) { fail Refusal.already_lettered }
@@ -238,8 +250,7 @@ pub fn Desk.start(
     fail Refusal.too_wide
   }
 
-  @last_lettering_id += 1
-  id = LetteringId(@last_lettering_id)
+  id = LetteringId(@last_lettering_id + 1)
   if redos.pending(self).get(household_id) is some(redo) {
     old_wording = @letterings[redo.replaces].content.wording
     @charges[redo.charged_for] = Charge { lettering_id: id, old_wording, caused_by: redo.caused_by }
@@ -247,6 +258,7 @@ pub fn Desk.start(
 
   inked = json.AsText(Draft(list, household_id, envelope.content.guest_ids))
   @letterings[id] = Lettering { household_id, content: envelope.content, inked }
+  @last_lettering_id = Int(id)
   id
 }
 

@@ -19,6 +19,18 @@ spec fn is_chargeable(desk: Desk, id: LetteringId) -> Bool {
   desk.spares().has(id) and not desk.charges.has(id)
 }
 
+// It last served that household, or one of the guests who are now on its envelope.
+pub spec fn was_theirs(desk: Desk, id: LetteringId, household_id: HouseholdId) -> Bool {
+  desk.letterings.get(id) is some(lettering)
+    and desk.envelopes.get(household_id) is some(envelope)
+    and (lettering.household_id == household_id
+      or any guest_id in lettering.content.guest_ids { envelope.content.guest_ids.has(guest_id) })
+}
+
+spec fn is_charged_for(redos: Redos, id: LetteringId) -> Bool {
+  any _, redo in redos { redo.charged_for == id }
+}
+
 pub fn pending(desk: Desk) -> Redos {
   // An envelope whose ink is right is never a redo.
   claim every household_id, _ in result { not desk.matches().has(household_id) }
@@ -29,17 +41,45 @@ pub fn pending(desk: Desk) -> Redos {
     every b, other in result { a == b or redo.charged_for != other.charged_for }
   }
 
+  // Nobody is charged for a stranger's lettering, or shown one as their old wording.
+  claim every household_id, redo in result {
+    was_theirs(desk, redo.charged_for, household_id)
+      and was_theirs(desk, redo.replaces, household_id)
+      and desk.spares().has(redo.replaces)
+  }
+
+  // A waiting envelope is free only if each unpaid spare of theirs is another envelope's redo.
+  claim every household_id, _ in desk.envelopes {
+    every id in desk.spares() {
+      if not desk.matches().has(household_id)
+          and not desk.charges.has(id)
+          and was_theirs(desk, id, household_id) {
+        result.has(household_id) or is_charged_for(result, id)
+      }
+    }
+  }
+
   wasted = wasted_letterings(desk)
-  redone_as = pair_all(desk, without_paid(desk, wasted))
+  unpaid = without_paid(desk, wasted)
+  redone_as = pair_all(desk, unpaid)
   var redos = Map<HouseholdId, Redo>()
   for charged_for, household_id in redone_as {
     invariant every id, redo in redos { redone_as.get(redo.charged_for) == id }
+    invariant every id, redo in redos { wasted[id].has(redo.replaces) }
+    invariant every id, done in redone_as { _rest.has(id) or redos.get(done)?.charged_for == id }
 
     replaces = wasted[household_id][0]
     caused_by = cause(household_id, desk.letterings[replaces])
     redos[household_id] = Redo { replaces, charged_for, caused_by }
   }
 
+  prove every household_id, ids in unpaid {
+    redos.has(household_id) or every id in ids { redone_as.has(id) }
+  } by {
+    prove is_settled(redone_as, unpaid, household_id)
+  }
+
+  prove every id, _ in redone_as { is_charged_for(redos, id) }
   redos
 }
 
@@ -52,23 +92,45 @@ fn wasted_letterings(desk: Desk) -> Candidates {
     not desk.matches().has(household_id) and every id in ids { desk.spares().has(id) }
   }
 
-  var by_household = Map<HouseholdId, List<LetteringId>>()
-  var by_guest = Map<GuestId, List<LetteringId>>()
-  for id, lettering in desk.letterings {
-    by_household.get_or_insert(lettering.household_id, []).push(id)
-    for guest_id in lettering.content.guest_ids { by_guest.get_or_insert(guest_id, []).push(id) }
+  claim every household_id, ids in result {
+    every id in ids { was_theirs(desk, id, household_id) }
   }
 
+  claim every household_id, _ in desk.envelopes {
+    desk.matches().has(household_id)
+      or (result.get(household_id) is some(ids)
+        and every id in desk.spares() { ids.has(id) or not was_theirs(desk, id, household_id) })
+  }
+
+  (by_household, by_guest) = (letterings_by_household(desk), letterings_by_guest(desk))
   (matches, spares) = (desk.matches(), Set.of(desk.spares()))
   var wasted = Map<HouseholdId, List<LetteringId>>()
   for household_id, envelope in desk.envelopes {
     invariant every done, ids in wasted {
-      not matches.has(done) and every id in ids { spares.has(id) }
+      not matches.has(done) and every id in ids { spares.has(id) and was_theirs(desk, id, done) }
+    }
+
+    invariant every done, _ in desk.envelopes {
+      _rest.has(done)
+        or matches.has(done)
+        or (wasted.get(done) is some(ids)
+          and every id in spares { ids.has(id) or not was_theirs(desk, id, done) })
     }
 
     if matches.has(household_id) { continue }
     var theirs = Set.of(by_household.get(household_id) else [])
-    for guest_id in envelope.content.guest_ids { theirs.extend(by_guest.get(guest_id) else []) }
+    for at, guest_id in envelope.content.guest_ids {
+      invariant every id: LetteringId {
+        theirs.has(id)
+          == (desk.letterings.get(id) is some(it)
+            and (it.household_id == household_id
+              or any guest in envelope.content.guest_ids[..at] { it.content.guest_ids.has(guest) }))
+      }
+
+      theirs.extend(by_guest.get(guest_id) else [])
+    }
+
+    prove every id: LetteringId { theirs.has(id) == was_theirs(desk, id, household_id) }
     wasted[household_id] = theirs.keys().filter(id => spares.has(id)).sorted_by(id => {
       lettering = desk.letterings[id]
       (lettering.household_id != household_id, -Int(spoiling_edit(lettering)), Int(id))
@@ -78,10 +140,45 @@ fn wasted_letterings(desk: Desk) -> Candidates {
   wasted
 }
 
+fn letterings_by_household(desk: Desk) -> Map<HouseholdId, List<LetteringId>> {
+  claim every id, it in desk.letterings { result.get(it.household_id) is some(ids) and ids.has(id) }
+  claim every household_id, ids in result {
+    every id in ids { desk.letterings.get(id)?.household_id == household_id }
+  }
+
+  var index = Map<HouseholdId, List<LetteringId>>()
+  for id, lettering in desk.letterings { index.get_or_insert(lettering.household_id, []).push(id) }
+  index
+}
+
+fn letterings_by_guest(desk: Desk) -> Map<GuestId, List<LetteringId>> {
+  claim every id, it in desk.letterings {
+    every guest_id in it.content.guest_ids { result.get(guest_id) is some(ids) and ids.has(id) }
+  }
+
+  claim every guest_id, ids in result {
+    every id in ids {
+      desk.letterings.get(id) is some(it) and it.content.guest_ids.has(guest_id)
+    }
+  }
+
+  var index = Map<GuestId, List<LetteringId>>()
+  for id, lettering in desk.letterings {
+    for guest_id in lettering.content.guest_ids { index.get_or_insert(guest_id, []).push(id) }
+  }
+
+  index
+}
+
 fn without_paid(desk: Desk, wasted: Candidates) -> Candidates {
   claim every household_id, ids in result {
     wasted.get(household_id) is some(all)
       and every id in ids { all.has(id) and not desk.charges.has(id) }
+  }
+
+  claim every household_id, all in wasted {
+    result.get(household_id) is some(ids)
+      and every id in all { ids.has(id) or desk.charges.has(id) }
   }
 
   var unpaid = Map<HouseholdId, List<LetteringId>>()
@@ -95,6 +192,8 @@ fn without_paid(desk: Desk, wasted: Candidates) -> Candidates {
 // Returns the household whose redo each lettering is charged as.
 fn pair_all(desk: Desk, unpaid: Candidates) -> Map<LetteringId, HouseholdId> {
   claim is_drawn_from(result, unpaid)
+  claim every household_id: HouseholdId { times_paired(result, household_id) <= 1 }
+  claim every household_id, _ in unpaid { is_settled(result, unpaid, household_id) }
 
   // A household has the first claim on its own lettering, ahead of a guest who has moved out.
   turns = unpaid.keys().sorted_by(household_id => {
@@ -103,7 +202,14 @@ fn pair_all(desk: Desk, unpaid: Candidates) -> Map<LetteringId, HouseholdId> {
   })
 
   var redone_as = Map<LetteringId, HouseholdId>(), tried = Set<LetteringId>()
-  for household_id in turns {
+  prove turns.all_distinct(it => it)
+  for at, household_id in turns {
+    invariant every other: HouseholdId {
+      times_paired(redone_as, other) <= if turns[..at].has(other) { 1 } else { 0 }
+    }
+
+    invariant every done in turns[..at] { is_settled(redone_as, unpaid, done) }
+
     if pair_up(household_id, unpaid, edit redone_as, edit tried) { tried.clear() }
   }
 
@@ -112,6 +218,20 @@ fn pair_all(desk: Desk, unpaid: Candidates) -> Map<LetteringId, HouseholdId> {
 
 spec fn is_drawn_from(redone_as: Map<LetteringId, HouseholdId>, unpaid: Candidates) -> Bool {
   every id, household_id in redone_as { unpaid.get(household_id) is some(ids) and ids.has(id) }
+}
+
+spec fn times_paired(redone_as: Map<LetteringId, HouseholdId>, household_id: HouseholdId) -> Int {
+  redone_as.values().count(it => it == household_id)
+}
+
+// It has a lettering to be the redo of, or else none of its own is left.
+spec fn is_settled(
+  redone_as: Map<LetteringId, HouseholdId>,
+  unpaid: Candidates,
+  household_id: HouseholdId,
+) -> Bool {
+  times_paired(redone_as, household_id) > 0
+    or (unpaid.get(household_id) is some(ids) and every id in ids { redone_as.has(id) })
 }
 
 // Finds the household a lettering to be the redo of, if need be by having another household take a
@@ -125,6 +245,20 @@ fn pair_up(
   edit tried: Set<LetteringId>,
 ) -> Bool {
   claim if is_drawn_from(old redone_as, unpaid) { is_drawn_from(redone_as, unpaid) }
+  claim every other: HouseholdId {
+    times_paired(redone_as, other)
+      == times_paired(old redone_as, other) + if result and other == household_id { 1 } else { 0 }
+  }
+
+  claim every id, _ in old redone_as { redone_as.has(id) }
+  claim every id in old tried { tried.has(id) }
+  claim every id, other in old redone_as {
+    if (old tried).has(id) { redone_as[id] == other }
+  }
+
+  claim result
+    or (identical(redone_as, old redone_as)
+      and every id in unpaid[household_id] { redone_as.has(id) })
 
   if unpaid[household_id].first_where(id => not redone_as.has(id)) is some(free) {
     redone_as[free] = household_id
@@ -132,6 +266,9 @@ fn pair_up(
   }
 
   for id in unpaid[household_id] {
+    invariant identical(redone_as, old redone_as)
+    invariant every other in old tried { tried.has(other) }
+
     if tried.add(id) and pair_up(redone_as[id], unpaid, edit redone_as, edit tried) {
       redone_as[id] = household_id
       return true
