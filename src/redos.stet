@@ -7,6 +7,8 @@
 // Nothing is stored until she starts a redo. Before that, it's worked out afresh from the desk, so
 // there's nothing to cancel when an edit is reversed.
 import ./desk { Desk, Lettering }
+import ./envelopes
+import ./guest_list { GuestList }
 import ./ids { EditId, GuestId, HouseholdId, LetteringId }
 
 // `replaces` is the lettering that these guests last had. That's usually the one that's charged for
@@ -81,6 +83,33 @@ pub fn pending(desk: Desk) -> Redos {
 
   prove every id, _ in redone_as { is_charged_for(redos, id) }
   redos
+}
+
+// Household `was_id` had its ink. After any edits, household `id` is as that one was.
+pub proof fn reversal_cancels_a_redo(
+  was: Desk,
+  was_list: GuestList,
+  was_id: HouseholdId,
+  now: Desk,
+  list: GuestList,
+  id: HouseholdId,
+  ink: LetteringId,
+) {
+  require envelopes.are_current(was.envelopes, was_list), was.matches().get(was_id) == ink
+  require envelopes.are_current(now.envelopes, list),
+    envelopes.are_alike(was_list, was_id, list, id)
+  require now.letterings.get(ink)?.content.wording == was.letterings.get(ink)?.content.wording
+
+  // It has ink again, and so isn't a redo, unless an envelope with the same wording has that paper.
+  claim if now.matches() returns matches {
+    matches.has(id) or any other, taken in matches {
+      taken == ink
+        and other != id
+        and now.envelopes[other].content.wording == now.envelopes[id].content.wording
+    }
+  }
+
+  envelopes.alike_households_read_alike(was.envelopes, was_list, was_id, now.envelopes, list, id)
 }
 
 // For each envelope that's waiting for ink, the letterings that it might be the redo of.
