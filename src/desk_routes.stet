@@ -24,11 +24,24 @@ pub fn add_routes(edit router: http.Router<Text>) {
 data Envelopes is Json { items: List<EnvelopeView> }
 
 fn list_envelopes(party: Party, edit tx: Tx) -> Envelopes {
+  claim if succeeds {
+    any storage.load(_, _) returned loaded {
+      progress.shows_envelopes(result.items, loaded.desk, loaded.list.format.line_width)
+    }
+  }
+
   job = storage.load(edit tx, party)
   Envelopes { items: progress.envelopes(job.desk, job.list.format.line_width) }
 }
 
 fn show_queue(calligrapher: Calligrapher, edit tx: Tx) -> Queue {
+  claim if succeeds {
+    any storage.load(_, _) returned loaded {
+      result.shows_work(loaded.desk, loaded.list.format.line_width)
+        and result.shows_spares(loaded.desk)
+    }
+  }
+
   job = storage.load(edit tx, calligrapher.party)
   progress.queue(job.desk, job.list.format.line_width)
 }
