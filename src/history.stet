@@ -33,6 +33,10 @@ pub fn show(party: Party, edit tx: Tx, paging: owned.Wanted<100>) -> Page<PastEd
 }
 
 pub fn find_all(edit tx: Tx, party: Party, ids: [EditId]) -> Map<EditId, PastEdit> {
+  claim if succeeds {
+    every id, it in result { it.id == id }
+  }
+
   found = tx.all<PastEdit>("select * from {party.past_edits()} where id = any({ids})")
   Map.of(found, it => (it.id, copy it))
 }
