@@ -36,7 +36,7 @@ pub fn sign_in(request: http.SignInRequest, calligrapher_token: keys.Key) -> aut
 data InWedding { wedding_id: Int }
 
 // The couple whose wedding is in the path, or their calligrapher.
-pub check Party { pub wedding_id: Int, owner: auth.Owner }
+pub check Party { pub readonly wedding_id: Int, pub readonly role: Role, owner: auth.Owner }
 
 pub Party is verbs.Caller<Text> {
   checks = ["party"]
@@ -46,17 +46,30 @@ pub Party is verbs.Caller<Text> {
 }
 
 fn party_of(by: MaybeStaff<Text>, wedding_id: Int) -> Party {
+  claim if succeeds {
+    result.wedding_id == wedding_id and (result.role == :calligrapher) == (by.staff is not none)
+  }
+
+  // The rows that it reaches are that wedding's.
+  claim if succeeds { result.owner.id == "{wedding_id}" }
+
+  // A couple is let in to their own wedding, and to no other.
+  claim if by.staff is none {
+    succeeds == (by.caller.owner() returns own and own.id == "{wedding_id}")
+  }
+
   if by.staff is some(staff) {
-    return Party { wedding_id, owner: http.owner_for(staff, "{wedding_id}") }
+    return Party { wedding_id, role: :calligrapher, owner: http.owner_for(staff, "{wedding_id}") }
   }
 
   // Another couple's wedding looks as if it didn't exist.
-  if by.caller.id != "{wedding_id}" { fail error.not_found() }
-  Party { wedding_id, owner: by.caller.owner() }
+  owner = by.caller.owner()
+  if owner.id != "{wedding_id}" { fail error.not_found() }
+  Party { wedding_id, role: :couple, owner }
 }
 
 // The couple alone. Their edits can cost them money, so the calligrapher can't make one for them.
-pub check Couple { pub party: Party }
+pub check Couple { pub readonly party: Party } where party.role == :couple
 
 pub Couple is verbs.Caller<Text> {
   checks = ["party", "couple"]
@@ -67,7 +80,7 @@ pub Couple is verbs.Caller<Text> {
 }
 
 // The calligrapher, at work on the wedding in the path.
-pub check Calligrapher { pub party: Party }
+pub check Calligrapher { pub readonly party: Party } where party.role == :calligrapher
 
 pub Calligrapher is verbs.Caller<Text> {
   checks = ["party", "calligrapher"]

@@ -149,6 +149,14 @@ pub fn Desk.spares(self) -> List<LetteringId> {
   @letterings.keys().filter(id => not in_use.has(id))
 }
 
+// The same letterings have the same words, are as far along, and have the same charges.
+pub spec fn Desk.has_same_ink(self, other: Desk) -> Bool {
+  identical(@charges, other.charges) and every id: LetteringId {
+    @letterings.get(id)?.content.wording == other.letterings.get(id)?.content.wording
+      and @letterings.get(id)?.is_finished == other.letterings.get(id)?.is_finished
+  }
+}
+
 // Brings the desk up to date with `list`, which `edit_id` has just changed from `before`.
 pub fn Desk.follow(edit self, before: GuestList, list: GuestList, edit_id: EditId) {
   // The desk holds the envelopes of the list as it is now, whatever it held before.
@@ -156,10 +164,7 @@ pub fn Desk.follow(edit self, before: GuestList, list: GuestList, edit_id: EditI
   claim envelopes.have_their_versions(@envelopes, old @envelopes, edit_id)
 
   // An edit never charges for anything, and never changes what's on the paper.
-  claim identical(@charges, old @charges)
-  claim every id: LetteringId {
-    @letterings.get(id)?.content.wording == (old @letterings).get(id)?.content.wording
-  }
+  claim @has_same_ink(old self)
 
   @envelopes = envelopes.regrouped(@envelopes, list, edit_id)
   matches = @matches()

@@ -21,6 +21,8 @@ pub Changes is Json { is_saved = true }
 pub data Records { parts: Map<LetteringId, List<Text>>, changes: Map<HouseholdId, Changes> }
 
 pub fn recover(edit desk: Desk, list: GuestList, records: Records) {
+  claim desk.has_same_ink(old desk)
+
   empty = GuestList(list.format)
   whole_list = Revision(EditId(0), empty, list)
   for id, edit lettering in desk.letterings {

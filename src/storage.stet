@@ -40,6 +40,12 @@ pub fn load(edit tx: Tx, party: Party) -> Job {
 
 // What this adds to an old wedding's letterings is saved by its next change.
 fn recovered(edit tx: Tx, party: Party, take job: Job) -> Job {
+  claim if succeeds {
+    identical(result.list, old job.list)
+      and identical(result.desk.envelopes, old job.desk.envelopes)
+      and result.desk.has_same_ink(old job.desk)
+  }
+
   if job.desk.letterings.all((_, lettering) => lettering.inked is not none) { return job }
 
   letterings = tx.all<OldLetteringRow>("select id, parts from {party.letterings()}")
@@ -107,6 +113,10 @@ fn save(edit tx: Tx, party: Party, before: Job, after: Job) {
   proved require every id, charge in before.desk.charges {
     after.desk.charges.get(id) == charge or not after.desk.letterings.has(charge.lettering_id)
   }
+
+  // Only the couple changes their list, and only the calligrapher says what's inked and charged.
+  proved require party.role == :couple or identical(after.list, before.list)
+  proved require party.role == :calligrapher or after.desk.has_same_ink(before.desk)
 
   tx.save(party.wedding(), job_row(party, before), job_row(party, after))
   save_list(edit tx, party, before.list, after.list)
