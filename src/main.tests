@@ -9,6 +9,7 @@ import server/db { Schema }
 import server/request_search
 import server/scenarios { Reply, TestClient, anonymous, as_user, becomes_true, kill, start }
 import server/test_db
+import server/two_worlds
 import ./bill { Bill }
 import ./edits { Edit }
 import ./ids { GuestId, HouseholdId }
@@ -447,12 +448,106 @@ test "an old wedding keeps its causes, and its later edits are blamed by the rul
 
 // ## Every route
 
+// They work in this order, on household 1 with guest 2.
+const each_kind_of_edit: [Str] = [
+  `{"type":"add_household","address":["York"],"guests":[{"given_name":"Ed"},{"given_name":"Flo"}]}`,
+  `{"type":"add_guest","household_id":1,"name":{"given_name":"Al"}}`,
+  `{"type":"correct_address","household_id":1,"address":["Hull"]}`,
+  `{"type":"correct_name","guest_id":2,"name":{"given_name":"Dee"}}`,
+  `{"type":"move_guest","guest_id":6,"into_household_id":3}`,
+  `{"type":"divide_household","household_id":3,"guest_ids":[4,6]}`,
+  `{"type":"join_households","household_id":7,"into_household_id":1}`,
+  `{"type":"remove_guest","guest_id":2}`,
+  `{"type":"set_format","style":"first_names","line_width":20}`,
+  `{"type":"remove_household","household_id":1}`,
+]
+
+// A new kind of edit won't compile until it has a place in that list.
+table place_in_list(change: Edit) -> Int {
+  :add_household(_)    => 0
+  :add_guest(_)        => 1
+  :correct_address(_)  => 2
+  :correct_name(_)     => 3
+  :move_guest(_)       => 4
+  :divide_household(_) => 5
+  :join_households(_)  => 6
+  :remove_guest(_)     => 7
+  :set_format(_)       => 8
+  :remove_household(_) => 9
+}
+
+fn rows_of_first_wedding() -> List<List<Text?>> {
+  test_db.rows(`
+    select wedding::text from wedding where id = 1
+    union all select household::text from household where wedding_id = 1
+    union all select guest::text from guest where wedding_id = 1
+    union all select past_edit::text from past_edit where wedding_id = 1
+    union all select envelope::text from envelope where wedding_id = 1
+    union all select lettering::text from lettering where wedding_id = 1
+    union all select charge::text from charge where wedding_id = 1
+    order by 1
+    `)
+}
+
+test "no kind of edit reaches another couple's wedding, though it has the same ids" {
+  with_server(() => {
+    (ann, cy) = (add_wedding("ann"), add_wedding("cy"))
+    for clients in [ann, cy] {
+      _ = clients.readdress(clients.invite_and_ink("Di Lee", "Bath"), "Ely")
+      expect clients.start(clients.queue().items[0]).status() == 201
+    }
+
+    for at, change in each_kind_of_edit {
+      expect place_in_list(decoded<Edit>(change)) == at
+      before = rows_of_first_wedding()
+      refusal = cy.couple.post("{ann.path}/edits", change)
+      expect refusal.status() == 404
+      expect refusal.body == cy.couple.post("/weddings/99/edits", change).body
+      expect calligrapher().post("{ann.path}/edits", change).status() == 403
+      expect anonymous().post("{ann.path}/edits", change).status() == 401
+      expect cy.send(change).status() == 201
+      expect rows_of_first_wedding() == before
+
+      expect ann.send(change).status() == 201
+      expect rows_of_first_wedding() != before
+    }
+  })
+}
+
+test "a couple can't tell what another has edited, or what that has cost them" {
+  set_time_limit(5m)
+  two_worlds.run(with_server, worlds => {
+    (ann, cy) = (add_wedding("ann"), add_wedding("cy"))
+    for clients in [ann, cy] { _ = clients.invite_and_ink("Di Lee", "Bath") }
+    _ = worlds.secretly(owner: ann.couple, outsiders: [cy.couple, anonymous()], () => {
+      _ = ann.invite(["Ed Fox"], "York")
+      _ = ann.readdress(HouseholdId(1), "Hull")
+      ann.start(ann.queue().items[0])
+    })
+
+    // Their ids are counted apart, and one that only Ann has is no different from any other.
+    _ = cy.send(`{"type":"remove_guest","guest_id":4}`)
+    _ = cy.invite(["Flo Orr"], "Rye")
+  })
+}
+
 fn set_up_couple(name: Str) -> Customer {
   clients = add_wedding(name)
   id = clients.invite_and_ink("{name} Lee", "{name} Street")
   _ = clients.readdress(id, "{name} Road")
   _ = clients.start(clients.queue().items[0])
   _ = clients.readdress(id, "{name} Lane")
+
+  (home, guests) = clients.invite(["{name} Fox", "Al Fox", "Bo Fox"], "{name} Hill")
+  divided = clients.make(:divide_household(edits.DivideHousehold {
+    household_id: home,
+    guest_ids: [guests[0]],
+  }))
+
+  other = HouseholdId(divided.int_at("household_id"))
+  _ = clients.make(:move_guest(edits.MoveGuest { guest_id: guests[1], into_household_id: other }))
+  _ = clients.join(other, home)
+
   _ = clients.get("edits?after={clients.get("edits?limit=1").text_at("next")}")
   Customer {
     people: [clients.couple],
@@ -471,8 +566,9 @@ fn set_up_couple(name: Str) -> Customer {
   }
 }
 
-// This finds each route by itself, including any that's added later. It doesn't manage every kind
-// of edit, but a caller is admitted before the edit is read.
+// This finds each route by itself, including any that's added later. It also makes up an edit of
+// each kind, and notes that it can't where two ids have to agree: a move, a join or a divide. It
+// copies those from the set-up instead, and the scene above sends every kind.
 test "each route keeps couples apart" {
   set_time_limit(5m)
   access_test.run(with_server, set_up_couple, read_rows: test_db.rows)
