@@ -1,27 +1,31 @@
 // Random runs of edits and lettering, held to the spec's rules. The model is the pile of paper that
-// she has inked, and a plain list of who is invited.
+// she has inked, whose each piece last was, and a plain list of who is invited.
 import ./guest_list { GuestList, Refusal }
 import ./ids { EditId, GuestId, HouseholdId, LetteringId }
 import ./redos
-import ./samples { address_of, named }
+import ./samples { address_of, named, phrase_of }
 import ./studio { Studio }
-import ./wording { Format, Name, Wording }
+import ./wording { Format, Name, Style, Wording }
 
 // With so few of each, a run often comes back to old wording, or gives two households the same.
 type Who = ann | bo | cy
 type Town = bath | york
+type Detail = title | family_name | suffix | is_child
 type Pick = Int where 0 <= it <= 5
 
 type Step =
   | invite(Who, Town)
   | add(Pick, Who)
   | rename(Pick, Who)
+  | toggle(Pick, Detail)
   | readdress(Pick, Town)
   | remove(Pick)
+  | remove_household(Pick)
   | move(Pick, Pick)
   | join(Pick, Pick)
   | divide(Pick)
   | rewrap(Bool)
+  | restyle(Style)
   | start(Pick)
   | start_all
   | finish(Pick)
@@ -31,6 +35,20 @@ data Story {
   it: Studio = Studio {},
   invited: Set<GuestId> = Set(),
   pile: Map<LetteringId, Wording> = Map(),
+  last_served: Map<LetteringId, EnvelopeView> = Map(),
+}
+
+// Doing this twice puts a name back.
+fn toggled(name: Name, detail: Detail) -> Name {
+  match detail {
+    :title => Name { ..name, title: if name.title is none { phrase_of("Dr.") } else { none } }
+    :family_name => Name {
+      ..name,
+      family_name: if name.family_name is none { phrase_of("Lee") } else { none },
+    }
+    :suffix => Name { ..name, suffix: if name.suffix is none { phrase_of("Jr.") } else { none } }
+    :is_child => Name { ..name, is_child: not name.is_child }
+  }
 }
 
 fn chosen<T: Copy>(items: [T], pick: Pick) -> T? {
@@ -60,6 +78,10 @@ fn Story.take_step(edit self, step: Step) {
     }
     else => @try_edit(step) catch _ {}  // The guests are counted after a refusal too.
   }
+
+  for view in @views() {
+    if view.lettering_id is some(id) { @last_served[id] = view }
+  }
 }
 
 fn Story.try_edit(edit self, step: Step) {
@@ -72,10 +94,18 @@ fn Story.try_edit(edit self, step: Step) {
       _ = invited.add(list.add_guest(before.home(home), named(who.name)))
     }
     :rename(guest, who) => list.correct_name(before.guest(guest), named(who.name))
+    :toggle(guest, detail) => {
+      id = before.guest(guest)
+      list.correct_name(id, toggled(list.guest(id).name, detail))
+    }
     :readdress(home, town) => list.correct_address(before.home(home), address_of(town.name))
     :remove(guest) => {
       list.remove_guest(before.guest(guest))
       invited.swap_remove(before.guest(guest))
+    }
+    :remove_household(home) => {
+      for id in list.members(before.home(home)) { invited.swap_remove(id) }
+      list.remove_household(before.home(home))
     }
     :move(guest, home) => list.move_guest(before.guest(guest), before.home(home))
     :join(home, into) => list.join(before.home(home), before.home(into))
@@ -84,6 +114,7 @@ fn Story.try_edit(edit self, step: Step) {
       _ = list.divide(home, Set.of([before.guest(guest)]), list.address(home))
     }
     :rewrap(is_narrow) => list.format.line_width = if is_narrow { 6 } else { 30 }
+    :restyle(style) => list.format.style = style
     :start(_) | :start_all | :finish(_) | :withdraw(_) => panic("that isn't an edit")
   })
 
@@ -93,7 +124,13 @@ fn Story.try_edit(edit self, step: Step) {
 // Every run starts with some ink, since nothing can go wrong with redos until there is some.
 fn inked_story() -> Story {
   var story = Story {}
-  opening: List<Step> = [:invite(:ann, :bath), :add(0, :bo), :invite(:cy, :york), :start_all]
+  opening: List<Step> = [
+    :restyle(:formal),
+    :invite(:ann, :bath),
+    :add(0, :bo),
+    :invite(:cy, :york),
+    :start_all,
+  ]
   for step in opening { story.take_step(step) }
   story
 }
@@ -127,12 +164,46 @@ fn Story.expect_rules(self) {
   }
 }
 
+// Tries every way to give each envelope one of its own letterings, and no two the same.
+fn most_redos(choices: [List<LetteringId>], used: [LetteringId] = []) -> Int {
+  first = choices.first() else return 0
+  taking = first.filter(id => not used.has(id)).map(id => 1 + most_redos(choices[1..], used + [id]))
+  max(taking.max() else 0, most_redos(choices[1..], used))
+}
+
+// Returns the paper that's out of use and unpaid, and was last that household's or its guests'.
+fn Story.wasted_for(self, view: EnvelopeView, views: [EnvelopeView]) -> List<LetteringId> {
+  @pile.keys().filter(id => {
+    was = @last_served[id]
+    views.all(other => other.lettering_id != id)
+      and not @it.desk.charges.has(id)
+      and (was.household_id == view.household_id or was.guest_ids.any(it => view.guest_ids.has(it)))
+  })
+}
+
+// NOTES.md's rule for which of the waiting envelopes are redos.
+fn Story.expect_redos(self) {
+  views = @views()
+  waiting = views.filter(view => view.lettering_id is none)
+  owners = waiting.filter(view => {
+    @wasted_for(view, views).any(id => @last_served[id].household_id == view.household_id)
+  })
+
+  // There are as many as there can be, and a household comes ahead of a guest who has left it.
+  for group in [waiting, owners] {
+    marked = group.filter(view => view.status == :to_redo)
+    expect most_redos(marked.map(view => @wasted_for(view, views))) == marked.size
+    expect most_redos(group.map(view => @wasted_for(view, views))) == marked.size
+  }
+}
+
 test "the rules hold after every step" (steps: List<Step>) {
   var story = inked_story()
   for step in steps {
     before = copy story
     story.take_step(step)
     story.expect_rules()
+    story.expect_redos()
 
     // Lettering never changes what the couple can expect to pay, and their edits charge nothing.
     match step {
@@ -195,7 +266,8 @@ fn Story.undo(edit self, step: Step, before: Story) {
     :invite(_, _) | :add(_, _) => for id in list.guests.keys() {
       if not was.guests.has(id) { list.remove_guest(id) }
     }
-    :rename(guest, _) => list.correct_name(before.guest(guest), was.guest(before.guest(guest)).name)
+    :rename(guest, _) | :toggle(guest, _) =>
+      list.correct_name(before.guest(guest), was.guest(before.guest(guest)).name)
     :readdress(home, _) => list.correct_address(before.home(home), was.address(before.home(home)))
     :remove(pick) => {
       guest = was.guest(before.guest(pick))
@@ -205,9 +277,13 @@ fn Story.undo(edit self, step: Step, before: Story) {
         _ = list.add_household(was.address(guest.household_id), [guest.name])
       }
     }
+    :remove_household(pick) => {
+      home = before.home(pick)
+      _ = list.add_household(was.address(home), was.members(home).map(id => was.guests[id].name))
+    }
     :move(guest, _) | :divide(guest) => send_home(edit list, [before.guest(guest)], was)
     :join(home, _) => send_home(edit list, was.members(before.home(home)), was)
-    :rewrap(_) => list.format = was.format
+    :rewrap(_) | :restyle(_) => list.format = was.format
     :start(_) | :start_all | :finish(_) | :withdraw(_) => panic("that isn't an edit")
   })
 }
