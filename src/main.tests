@@ -12,9 +12,13 @@ import server/test_db
 import server/two_worlds
 import ./bill { Bill }
 import ./edits { Edit }
+import ./guest_list { GuestList }
 import ./ids { GuestId, HouseholdId }
 import ./progress { EnvelopeView, Queue }
+import ./redos
 import ./samples { address_of, named }
+import ./studio { Studio }
+import ./wording { Format }
 
 with scenarios
 
@@ -451,9 +455,9 @@ test "an old wedding keeps its causes, and its later edits are blamed by the rul
 // They work in this order, on household 1 with guest 2.
 const each_kind_of_edit: [Str] = [
   `{"type":"add_household","address":["York"],"guests":[{"given_name":"Ed"},{"given_name":"Flo"}]}`,
-  `{"type":"add_guest","household_id":1,"name":{"given_name":"Al"}}`,
+  `{"type":"add_guest","household_id":1,"name":{"given_name":"Al","is_child":true}}`,
   `{"type":"correct_address","household_id":1,"address":["Hull"]}`,
-  `{"type":"correct_name","guest_id":2,"name":{"given_name":"Dee"}}`,
+  `{"type":"correct_name","guest_id":2,"name":{"title":"Dr.","given_name":"Di","suffix":"Jr."}}`,
   `{"type":"move_guest","guest_id":6,"into_household_id":3}`,
   `{"type":"divide_household","household_id":3,"guest_ids":[4,6]}`,
   `{"type":"join_households","household_id":7,"into_household_id":1}`,
@@ -474,6 +478,32 @@ table place_in_list(change: Edit) -> Int {
   :remove_guest(_)     => 7
   :set_format(_)       => 8
   :remove_household(_) => 9
+}
+
+// The proofs take a wedding as it's loaded, so this checks that it's loaded as it was saved.
+test "the server agrees with a wedding that's never saved, after each kind of edit" {
+  with_server(() => {
+    ann = add_wedding()
+    _ = ann.invite(["Di Lee"], "Bath")
+    var it = Studio { list: GuestList(Format { style: :formal, line_width: 36 }) }
+    it.invite(["Di Lee"], "Bath")
+
+    for change in each_kind_of_edit {
+      if ann.queue().items.first_where(view => view.lettering_id is none) is some(view) {
+        expect ann.start(view).int_at("lettering_id")
+          == Int(it.desk.start(it.list, view.household_id, view.version))
+      }
+
+      expect ann.send(change).status() == 201
+      it.edit_list(list => { _ = decoded<Edit>(change).apply(edit list) })
+      expect ann.queue() == progress.queue(it.desk, it.list.format.line_width)
+      expect ann.causes().sorted()
+        == (
+          it.desk.charges.map((_, charge) => Int(charge.caused_by))
+            + redos.pending(it.desk).map((_, redo) => Int(redo.caused_by))
+        ).sorted()
+    }
+  })
 }
 
 fn rows_of_first_wedding() -> List<List<Text?>> {
