@@ -137,9 +137,22 @@ fn add_word(edit lines: Wording, word: Str, width: LineWidth) {
   if not add_to_last_line(edit lines, " ", word, width) { lines.push(word) }
 }
 
+spec fn has_words_of(lines: [Text], phrase: Phrase) -> Bool {
+  every word in phrase.written.split(' ') { is_on_a_line(lines, word) }
+}
+
 fn wrapped(line: Phrase, width: LineWidth) -> Wording {
+  claim has_words_of(result, line)
+
   var lines = List<Text>()
-  for word in line.written.split(' ') { add_word(edit lines, word, width) }
+  for word in line.written.split(' ') {
+    invariant every it in line.written.split(' ') {
+      _rest.remaining().has(it) or is_on_a_line(lines, it)
+    }
+
+    add_word(edit lines, word, width)
+  }
+
   lines
 }
 
@@ -147,6 +160,9 @@ fn wrapped(line: Phrase, width: LineWidth) -> Wording {
 pub fn compose(names: [Name], address: Address, format: Format) -> Wording {
   // No name is shortened or split.
   claim every name in names { is_on_a_line(result, name.written(format.style)) }
+
+  // Nor is any word of the address.
+  claim every line in address { has_words_of(result, line) }
 
   // The guests matter only through their written names.
   claim result == laid_out(written_names(names, format.style), address, format.line_width)
@@ -156,6 +172,7 @@ pub fn compose(names: [Name], address: Address, format: Format) -> Wording {
 
 fn laid_out(names: [Text], address: Address, width: LineWidth) -> Wording {
   claim every name in names { is_on_a_line(result, name) }
+  claim every line in address { has_words_of(result, line) }
 
   var lines = name_lines(names, width)
   for line in address { lines.append(wrapped(line, width)) }
