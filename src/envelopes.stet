@@ -67,10 +67,6 @@ pub proof fn alike_households_read_alike(
   require are_current(now, list), are_alike(was_list, was_id, list, id)
 
   claim now.has(id) and now[id].content.wording == was[was_id].content.wording
-  prove is_content_of(was[was_id].content, was_list, was_id)
-  prove list.names_at(id).size > 0
-  prove now.has(id)
-  prove is_content_of(now[id].content, list, id)
 
   wording.order_is_ignored(
     was_list.names_at(was_id),
@@ -116,7 +112,6 @@ fn content_of(list: GuestList, id: HouseholdId, guest_ids: [GuestId]) -> Content
   claim is_content_of(result, list, id)
 
   names = guest_ids.map(guest_id => list.guests[guest_id].name)
-  prove identical(names, list.names_at(id))
   Content {
     guest_ids: guest_ids.sorted_by(guest_id => Int(guest_id)),
     wording: wording.compose(names, list.addresses[id], list.format),
