@@ -7,7 +7,7 @@ import tasks
 import server/access_test { Customer }
 import server/db { Schema }
 import server/request_search
-import server/scenarios { Reply, TestClient, anonymous, as_user, becomes_true, kill, start }
+import server/scenarios { Reply, TestClient, anonymous, as_user, becomes_true, kill, start, wait }
 import server/test_db
 import server/two_worlds
 import ./bill { Bill }
@@ -75,6 +75,28 @@ test "only the calligrapher hands out tokens, and a new token ends the last one"
     expect ann.couple.post("{ann.path}/token", "").status() == 403
     expect calligrapher().post("{ann.path}/token", "").status() == 201
     expect ann.couple.get(ann.path).status() == 401
+  })
+}
+
+// Has the calligrapher replace the couple's token while `send` is still sending its body.
+fn Clients.race_new_token(self, send: fn(TestClient) -> Reply) -> Reply {
+  replies = tasks.map_index(2, i => if i == 0 {
+    send(@couple.with_slow_body(2s))
+  } else {
+    wait(500ms)
+    calligrapher().post("{@path}/token", "")
+  })
+
+  expect replies[1].status() == 201
+  replies[0]
+}
+
+test "an edit that's on its way when its token is replaced isn't made" {
+  with_server(() => {
+    ann = add_wedding()
+    change = `{"type":"set_format","style":"first_names","line_width":20}`
+    expect ann.race_new_token(couple => couple.post("{ann.path}/edits", change)).status() == 401
+    expect calligrapher().get("{ann.path}/edits").int_at("items.size") == 0
   })
 }
 
