@@ -566,6 +566,43 @@ test "no kind of edit reaches another couple's wedding, though it has the same i
   })
 }
 
+// Sends a request while its token is replaced, and then again with the next token.
+fn Clients.expect_token_ends(edit self, method: Str, part: Str, body: Str) {
+  path = @path + part
+  expect @race_new_token(couple => couple.call(method, path, body)).status() == 401
+  @couple = with_token("ann", calligrapher().post("{@path}/token", "").text_at("token"))
+  expect @couple.call(method, path, body).status() == if method == "GET" { 200 } else { 201 }
+}
+
+test "a token that's replaced during a request can't read anything, or make any kind of edit" {
+  with_server(() => {
+    var ann = add_wedding()
+    _ = ann.invite_and_ink("Di Lee", "Bath")
+    for part in ["", "/list", "/edits", "/envelopes", "/redos"] {
+      ann.expect_token_ends("GET", part, `{}`)
+    }
+
+    for change in each_kind_of_edit { ann.expect_token_ends("POST", "/edits", change) }
+  })
+}
+
+test "edits that are waiting their turn end with their token" {
+  with_server(() => {
+    ann = add_wedding()
+    replacer = each(0, 4, 8)
+    counts = tasks.map_index(24, i => if i == replacer {
+      expect calligrapher().post("{ann.path}/token", "").status() == 201
+      test_db.rows("select id from past_edit").size
+    } else {
+      if ann.send(each_kind_of_edit[0]).status() == 201 { 1 } else { 0 }
+    })
+
+    // Each one that was made had been saved by the time that she had the new token.
+    saved = test_db.rows("select id from past_edit").size
+    expect counts[replacer] == saved and counts.sum() == 2 * saved
+  })
+}
+
 test "a couple can't tell what another has edited, or what that has cost them" {
   set_time_limit(5m)
   two_worlds.run(with_server, worlds => {
