@@ -13,6 +13,7 @@ The answer given is what the program does.
 6. A couple sees and changes only their own wedding, and only the calligrapher says what's inked.
 7. A pending redo names an edit whose change is still on the envelope, and never one that the couple has undone. README.md says which, and what's different for edits that an older build saved.
 8. A started redo's cause never changes.
+9. Once a couple's token has been replaced, it changes nothing and shows nothing newer, even in a request that had already begun.
 
 ## Other rules
 - One server has one calligrapher, and any number of weddings.

@@ -5,6 +5,7 @@ import error
 import keys
 import sql { Row }
 import server/auth
+import server/db { Tx }
 import server/http { MaybeStaff, Staff }
 import server/tables
 import server/verbs
@@ -14,23 +15,44 @@ import server/verbs
 // In order of rank, since the library knows a role by its number. The calligrapher is its `Staff`.
 pub type Role = couple | calligrapher
 
+// Who has signed in. For a couple, it has the hash of the token that they used.
+pub type Identity { id: Text, token_hash: [u8; 32]? = none }
+
 data TokenOwner is Row { id: Int }
 
 // The calligrapher's token is a setting. A couple's is stored, as its hash, and signs them in under
 // their wedding's id.
-pub fn sign_in(request: http.SignInRequest, calligrapher_token: keys.Key) -> auth.SignIn<Text> {
+pub fn sign_in(request: http.SignInRequest, calligrapher_token: keys.Key) -> auth.SignIn<Identity> {
   proof = auth.verify_key("CALLIGRAPHER_TOKEN", request.bearer(), calligrapher_token) catch e {
     return auth.key_unavailable(e)
   }
 
   if proof is not none {
-    return auth.by_proof_lookup(proof, _ => :found("calligrapher", Int(Role.calligrapher)))
+    return auth.by_proof_lookup_with_id(
+      proof,
+      _ => :found(Identity { id: "calligrapher" }, Int(Role.calligrapher)),
+      it => copy it.id,
+    )
   }
 
-  auth.by_hash(request.bearer(), hash => {
-    owner = Weddings.whole().find_by_token<TokenOwner>("token_hash", hash) else return :unknown
-    :found("{owner.id}", Int(Role.couple))
-  })
+  auth.by_hash_with_id(
+    request.bearer(),
+    hash => {
+      owner = Weddings.whole().find_by_token<TokenOwner>("token_hash", hash) else return :unknown
+      :found(Identity { id: "{owner.id}", token_hash: hash }, Int(Role.couple))
+    },
+    it => copy it.id,
+  )
+}
+
+data CurrentToken is Row { token_hash: [u8; 32]? }
+
+// A request can wait for seconds after it has signed in, for its body, a connection or a lock. So a
+// couple's token is checked again, against their wedding as the request's own transaction finds it.
+fn check_token(identity: Identity, current: CurrentToken?) {
+  if not (current is some(it) and it.token_hash == identity.token_hash) {
+    fail error.new(401, "That token has been replaced.")
+  }
 }
 
 data InWedding { wedding_id: Int }
@@ -38,14 +60,19 @@ data InWedding { wedding_id: Int }
 // The couple whose wedding is in the path, or their calligrapher.
 pub check Party { pub readonly wedding_id: Int, pub readonly role: Role, owner: auth.Owner }
 
-pub Party is verbs.Caller<Text> {
+pub Party is verbs.Caller<Identity> {
   checks = ["party"]
-  fn admit(take by: MaybeStaff<Text>, given: InWedding, edit _tx: verbs.NoDatabase) -> Party {
-    party_of(by, given.wedding_id)
+  fn admit(take by: MaybeStaff<Identity>, given: InWedding, edit tx: Tx) -> Party {
+    party = party_of(by, given.wedding_id)
+    if party.role == :couple {
+      check_token(by.caller.id, tx.one<CurrentToken>("select token_hash from {party.wedding()}"))
+    }
+
+    party
   }
 }
 
-fn party_of(by: MaybeStaff<Text>, wedding_id: Int) -> Party {
+fn party_of(by: MaybeStaff<Identity>, wedding_id: Int) -> Party {
   claim if succeeds {
     result.wedding_id == wedding_id and (result.role == :calligrapher) == (by.staff is not none)
   }
@@ -71,21 +98,26 @@ fn party_of(by: MaybeStaff<Text>, wedding_id: Int) -> Party {
 // The couple alone. Their edits can cost them money, so the calligrapher can't make one for them.
 pub check Couple { pub readonly party: Party } where party.role == :couple
 
-pub Couple is verbs.Caller<Text> {
+pub Couple is verbs.Caller<Identity> {
   checks = ["party", "couple"]
-  fn admit(take by: MaybeStaff<Text>, given: InWedding, edit _tx: verbs.NoDatabase) -> Couple {
+  fn admit(take by: MaybeStaff<Identity>, given: InWedding, edit tx: Tx) -> Couple {
     if by.staff is not none { fail error.forbidden("Only the couple can edit their list.") }
-    Couple { party: party_of(by, given.wedding_id) }
+    party = party_of(by, given.wedding_id)
+
+    // With the lock, the token can't be replaced until their edit has been saved.
+    current = tx.one<CurrentToken>("select token_hash from {party.wedding()} for no key update")
+    check_token(by.caller.id, current)
+    Couple { party }
   }
 }
 
 // The calligrapher, at work on the wedding in the path.
 pub check Calligrapher { pub readonly party: Party } where party.role == :calligrapher
 
-pub Calligrapher is verbs.Caller<Text> {
+pub Calligrapher is verbs.Caller<Identity> {
   checks = ["party", "calligrapher"]
   fn admit(
-    take by: MaybeStaff<Text>,
+    take by: MaybeStaff<Identity>,
     given: InWedding,
     edit _tx: verbs.NoDatabase,
   ) -> Calligrapher {
@@ -104,7 +136,7 @@ Weddings is tables.OfMember {
   fixed = ["redo_fee_cents"]
 }
 
-pub fn all_weddings(calligrapher: Staff<Text>) -> sql.Writable<Weddings, sql.Everyone> {
+pub fn all_weddings(calligrapher: Staff<Identity>) -> sql.Writable<Weddings, sql.Everyone> {
   Weddings.whole().for_staff(calligrapher)
 }
 

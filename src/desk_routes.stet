@@ -5,14 +5,14 @@ import json { Json }
 import server/db { Tx }
 import server/http { Created }
 import server/verbs { Verbs }
-import ./access { Calligrapher, Party }
+import ./access { Calligrapher, Identity, Party }
 import ./bill
 import ./desk { Refusal }
 import ./ids { EditId, HouseholdId, LetteringId }
 import ./progress { EnvelopeView, Queue }
 import ./storage
 
-pub fn add_routes(edit router: http.Router<Text>) {
+pub fn add_routes(edit router: http.Router<Identity>) {
   router.query("GET /weddings/:wedding_id/envelopes", list_envelopes)
   router.query("GET /weddings/:wedding_id/queue", show_queue)
   router.query("GET /weddings/:wedding_id/redos", bill.show)

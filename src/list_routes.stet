@@ -5,7 +5,7 @@ import json { Json }
 import server/db { Tx }
 import server/http { Created }
 import server/verbs { Verbs }
-import ./access { Couple, Party }
+import ./access { Couple, Identity, Party }
 import ./edits { Edit, NewIds }
 import ./guest_list { Refusal }
 import ./history
@@ -13,7 +13,7 @@ import ./ids { EditId, GuestId, HouseholdId }
 import ./storage
 import ./wording { Address, Format, Name }
 
-pub fn add_routes(edit router: http.Router<Text>) {
+pub fn add_routes(edit router: http.Router<Identity>) {
   router.query("GET /weddings/:wedding_id/list", show_list)
   router.change("POST /weddings/:wedding_id/edits", make_edit)
   router.query("GET /weddings/:wedding_id/edits", history.show)

@@ -9,7 +9,7 @@ import system
 import server/config
 import server/db { Db, Tx }
 import server/http
-import ./access { Role }
+import ./access { Identity, Role }
 import ./database
 import ./desk_routes
 import ./history
@@ -25,7 +25,7 @@ claim never uses Db.write except [
   weddings.replace_token,
 ]
 
-fn add_routes(edit router: http.Router<Text>) {
+fn add_routes(edit router: http.Router<Identity>) {
   weddings.add_routes(edit router)
 
   // These work on a whole wedding, which for a full list of the longest names can take a second.

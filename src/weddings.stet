@@ -8,9 +8,9 @@ import server/http { Created, Staff }
 import server/owned
 import server/row
 import server/verbs { Verbs }
-import ./access { Party }
+import ./access { Identity, Party }
 
-pub fn add_routes(edit router: http.Router<Text>) {
+pub fn add_routes(edit router: http.Router<Identity>) {
   router.change("POST /weddings", add_wedding)
   router.read("GET /weddings", list_weddings)
   router.query("GET /weddings/:wedding_id", show_wedding)
@@ -25,7 +25,7 @@ pub type Fee = Int where 0 <= it <= 1_000_000_000
 data NewWedding is Json { name: WeddingName, redo_fee_cents: Fee }
 data Added is Json, Row { id: Int }
 
-fn add_wedding(calligrapher: Staff<Text>, edit tx: Tx, new: NewWedding) -> Created<Added> {
+fn add_wedding(calligrapher: Staff<Identity>, edit tx: Tx, new: NewWedding) -> Created<Added> {
   Created(row.required(tx.execute_one<Added>("""
     insert into {access.all_weddings(calligrapher)} (name, redo_fee_cents)
     values ({new.name}, {new.redo_fee_cents}) returning id
@@ -34,7 +34,7 @@ fn add_wedding(calligrapher: Staff<Text>, edit tx: Tx, new: NewWedding) -> Creat
 
 pub data Wedding is Json, Row { id: Int, name: Text, redo_fee_cents: Fee }
 
-fn list_weddings(calligrapher: Staff<Text>, paging: owned.Wanted<100>) -> Page<Wedding> {
+fn list_weddings(calligrapher: Staff<Identity>, paging: owned.Wanted<100>) -> Page<Wedding> {
   db.page<Wedding>(access.all_weddings(calligrapher), "id", paging.page())
 }
 
@@ -43,7 +43,7 @@ pub fn show_wedding(party: Party, edit tx: Tx) -> Wedding {
 }
 
 // The couple's last token stops working.
-fn replace_token(calligrapher: Staff<Text>, edit tx: Tx, wedding_id: Int) -> http.Response {
+fn replace_token(calligrapher: Staff<Identity>, edit tx: Tx, wedding_id: Int) -> http.Response {
   token = auth.new_token()
   tx.must_change("""
     update {access.all_weddings(calligrapher)} set token_hash = {token.hash} where id = {wedding_id}
