@@ -144,3 +144,24 @@ test "two wasted letterings are two redos, even if the first household could tak
   it.divide("Bo", "Ely")
   expect to_redo(it) == ["Ann Lee, Cy Fox and Di Cox/Hull", "Bo Lee/Ely"]
 }
+
+test "a redo is shown with the lettering that it's charged for, and not with another redo's" {
+  var it = inked()
+  it.invite(["Di Cox"], "Hull")
+  joined = it.join("Cy", "Di")
+  (ann, coxes) = (it.guest("Ann"), it.home("Di"))
+  moved = it.edit_list(list => list.move_guest(ann, coxes))
+  for name in each(["Bo", "Di"], ["Di", "Bo"]) { it.start(name) }
+  bill = it.desk.charges.map((_, charge) => (charge.old_wording.join("/"), Int(charge.caused_by)))
+  expect bill.sorted() == [("Ann Lee and Bo Lee/Bath", Int(moved)), ("Cy Fox/York", Int(joined))]
+}
+
+test "a redo is shown with the guest's last lettering, though it's charged for their one before" {
+  var it = inked()
+  it.join("Cy", "Ann")
+  joint = it.start("Ann")
+  divided = it.divide("Cy", "Ely")
+  it.readdress("Ann", "Hull")
+  expect pending(it.desk)[it.home("Cy")]
+    == Redo { replaces: joint, charged_for: LetteringId(2), caused_by: divided }
+}
