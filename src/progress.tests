@@ -197,6 +197,22 @@ fn Story.expect_redos(self) {
   }
 }
 
+// A couple who see the same old envelope on two redos would think that they pay for it twice. So
+// some other paper that was wasted has to be that of someone on it.
+fn Story.expect_no_double_bill(self) {
+  shown = redos.pending(@it.desk).map((_, redo) => redo.replaces)
+  for id in shown {
+    was = @last_served[id]
+    theirs = @pile.keys().filter(other => {
+      it = @last_served[other]
+      not @it.desk.charges.has(other)
+        and (it.household_id == was.household_id or it.guest_ids.any(g => was.guest_ids.has(g)))
+    })
+
+    expect shown.count(other => other == id) <= theirs.size
+  }
+}
+
 test "the rules hold after every step" (steps: List<Step>) {
   var story = inked_story()
   for step in steps {
@@ -204,6 +220,7 @@ test "the rules hold after every step" (steps: List<Step>) {
     story.take_step(step)
     story.expect_rules()
     story.expect_redos()
+    story.expect_no_double_bill()
 
     // Lettering never changes what the couple can expect to pay, and their edits charge nothing.
     match step {

@@ -29,6 +29,19 @@ pub spec fn was_theirs(desk: Desk, id: LetteringId, household_id: HouseholdId) -
       or any guest_id in lettering.content.guest_ids { envelope.content.guest_ids.has(guest_id) })
 }
 
+// The lettering that's shown is the one that's charged for, or one that was in use after that for
+// the same household or one of the same guests.
+spec fn Redo.shows_what_is_charged(self, desk: Desk) -> Bool {
+  @replaces == @charged_for
+    or (desk.letterings.get(@replaces) is some(shown)
+      and desk.letterings.get(@charged_for) is some(charged)
+      and shown.spoiled_by is some(later)
+      and charged.spoiled_by is some(earlier)
+      and Int(later) > Int(earlier)
+      and (shown.household_id == charged.household_id
+        or any id in shown.content.guest_ids { charged.content.guest_ids.has(id) }))
+}
+
 spec fn is_charged_for(redos: Redos, id: LetteringId) -> Bool {
   any _, redo in redos { redo.charged_for == id }
 }
@@ -49,6 +62,9 @@ pub fn pending(desk: Desk) -> Redos {
       and was_theirs(desk, redo.replaces, household_id)
       and desk.spares().has(redo.replaces)
   }
+
+  // The old wording and the cause are never those of an envelope that the charge isn't about.
+  claim every _, redo in result { redo.shows_what_is_charged(desk) }
 
   // A waiting envelope is free only if each unpaid spare of theirs is another envelope's redo.
   claim every household_id, _ in desk.envelopes {
