@@ -11,8 +11,9 @@ import ./envelopes
 import ./guest_list { GuestList }
 import ./ids { EditId, GuestId, HouseholdId, LetteringId }
 
-// `replaces` is the lettering that these guests last had. That's usually the one that's charged for
-// too, but it may have been paid for already, and then come back into use in place of its own redo.
+// `replaces` gives the old wording and the cause. It's usually the lettering that's charged for,
+// but the same people may have had another since, as when one that has been paid for came back into
+// use in place of its own redo.
 pub data Redo { replaces: LetteringId, charged_for: LetteringId, caused_by: EditId }
 
 pub type Redos = Map<HouseholdId, Redo>
@@ -31,10 +32,12 @@ pub spec fn was_theirs(desk: Desk, id: LetteringId, household_id: HouseholdId) -
 
 // The lettering that's shown is the one that's charged for, or one that was in use after that for
 // the same household or one of the same guests.
-spec fn Redo.shows_what_is_charged(self, desk: Desk) -> Bool {
-  @replaces == @charged_for
-    or (desk.letterings.get(@replaces) is some(shown)
-      and desk.letterings.get(@charged_for) is some(charged)
+spec fn may_stand_for(desk: Desk, shown_id: LetteringId, charged_id: LetteringId) -> Bool {
+  opaque
+
+  shown_id == charged_id
+    or (desk.letterings.get(shown_id) is some(shown)
+      and desk.letterings.get(charged_id) is some(charged)
       and shown.spoiled_by is some(later)
       and charged.spoiled_by is some(earlier)
       and Int(later) > Int(earlier)
@@ -64,7 +67,7 @@ pub fn pending(desk: Desk) -> Redos {
   }
 
   // The old wording and the cause are never those of an envelope that the charge isn't about.
-  claim every _, redo in result { redo.shows_what_is_charged(desk) }
+  claim every _, redo in result { may_stand_for(desk, redo.replaces, redo.charged_for) }
 
   // A waiting envelope is free only if each unpaid spare of theirs is another envelope's redo.
   claim every household_id, _ in desk.envelopes {
@@ -83,10 +86,14 @@ pub fn pending(desk: Desk) -> Redos {
   var redos = Map<HouseholdId, Redo>()
   for charged_for, household_id in redone_as {
     invariant every id, redo in redos { redone_as.get(redo.charged_for) == id }
-    invariant every id, redo in redos { wasted[id].has(redo.replaces) }
+    invariant every id, redo in redos {
+      wasted[id].has(redo.replaces) and wasted[id].has(redo.charged_for)
+    }
+
+    invariant every _, redo in redos { may_stand_for(desk, redo.replaces, redo.charged_for) }
     invariant every id, done in redone_as { _rest.has(id) or redos.get(done)?.charged_for == id }
 
-    replaces = wasted[household_id][0]
+    replaces = shown_for(desk, charged_for, wasted[household_id])
     caused_by = cause(household_id, desk.letterings[replaces])
     redos[household_id] = Redo { replaces, charged_for, caused_by }
   }
@@ -99,6 +106,22 @@ pub fn pending(desk: Desk) -> Redos {
 
   prove every id, _ in redone_as { is_charged_for(redos, id) }
   redos
+}
+
+// An envelope with guests from several inked households has several in `wasted`, and the first may
+// be some other redo's.
+fn shown_for(desk: Desk, charged_for: LetteringId, wasted: [LetteringId]) -> LetteringId {
+  claim wasted.has(result) and may_stand_for(desk, result, charged_for)
+
+  charged = desk.letterings[charged_for]
+  wasted.first_where(id => id == charged_for or came_after(desk.letterings[id], charged))
+    else panic("it's charged for one of its own")
+}
+
+fn came_after(later: Lettering, earlier: Lettering) -> Bool {
+  Int(spoiling_edit(later)) > Int(spoiling_edit(earlier))
+    and (later.household_id == earlier.household_id
+      or later.content.guest_ids.any(id => earlier.content.guest_ids.has(id)))
 }
 
 // Household `was_id` had its ink. After any edits, household `id` is as that one was.
