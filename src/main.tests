@@ -346,6 +346,15 @@ test "the couple sees a redo with its edit, and it's theirs to cancel until it's
   })
 }
 
+test "a name that's pasted again with an invisible joiner is no redo" {
+  with_server(() => {
+    ann = add_wedding()
+    _ = ann.invite_and_ink("Di Lee", "Bath")
+    _ = ann.rename(2, "Di Lee\u{200d}")
+    expect ann.bill().items.is_empty() and ann.envelopes()[0].status == :finished
+  })
+}
+
 test "a redo's cause is followed through a join, a correction, a kill and a divide" {
   with_server(() => {
     ann = add_wedding()
