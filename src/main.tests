@@ -4,6 +4,7 @@ import json
 import keys { FakeKeys }
 import sql
 import tasks
+import unicode
 import server/access_test { Customer }
 import server/db { Schema }
 import server/request_search
@@ -13,7 +14,7 @@ import server/two_worlds
 import ./bill { Bill }
 import ./edits { Edit }
 import ./guest_list { GuestList }
-import ./ids { GuestId, HouseholdId }
+import ./ids { EditId, GuestId, HouseholdId }
 import ./progress { EnvelopeView, Queue }
 import ./redos
 import ./samples { address_of, named }
@@ -533,6 +534,50 @@ test "the server agrees with a wedding that's never saved, after each kind of ed
           it.desk.charges.map((_, charge) => Int(charge.caused_by))
             + redos.pending(it.desk).map((_, redo) => Int(redo.caused_by))
         ).sorted()
+    }
+  })
+}
+
+// Unicode's own list, less those that are refused.
+fn invisible_marks() -> List<Char> {
+  var marks = List<Char>()
+  for code in 0..0xe1000 {
+    c = Char.of(u32(code)) else continue
+    if unicode.is_default_ignorable(c) and not c.is_unsafe_to_print() { marks.push(c) }
+  }
+
+  marks
+}
+
+test "no invisible mark spoils ink in the Latin, Greek or Cyrillic alphabet" {
+  with_server(() => {
+    ann = add_wedding()
+    lee = ann.invite_and_ink("Di Lee", "1 Zoë St./Αθήνα/Київ")
+    for chunk in invisible_marks().chunks(28) {
+      m = chunk.map(c => "{c}").join("")
+      _ = ann.readdress(lee, "{m}1 Zoe{m}\u{308} St./Αθ{m}ήνα{m}/{m}Київ {m}")
+    }
+
+    // Its version is that of the last edit to change its wording.
+    expect ann.envelopes()[0] is EnvelopeView { status: :finished, version: EditId(1), .. }
+  })
+}
+
+test "an invisible mark is dropped from each part and line of each kind of edit" {
+  with_server(() => {
+    (plain, marked) = (add_wedding("ann"), add_wedding("cy"))
+    for clients in [plain, marked] { _ = clients.invite(["Di Lee"], "Bath") }
+    for example in each_kind_of_edit {
+      change = example
+        .replace(`[4,6]`, `[4,6],"address":["Ely"]`)
+        .replace(`"suffix"`, `"family_name":"Fox","suffix"`)
+      var pasted = change
+      for text in ["York", "Ed", "Flo", "Al", "Hull", "Dr.", "Di", "Fox", "Jr.", "Ely"] {
+        pasted = pasted.replace("\"{text}\"", "\"{text}\u{fe0f}\"")
+      }
+
+      expect plain.send(change).status() == 201 and marked.send(pasted).status() == 201
+      expect marked.get("list").body == plain.get("list").body
     }
   })
 }
