@@ -27,6 +27,7 @@ The answer given is what the program does.
 - A line break takes the place of a comma, and "and" goes with the last name or on a line of its own.
 - An address keeps the couple's own lines, and each wraps at spaces.
 - Spacing, invisible marks and the way that an accent is encoded are tidied, so they never cause a redo. Capitals and punctuation do.
+- Most invisible marks are kept, and so count as wording, in a word that has an emoji or a letter that isn't Latin, Greek or Cyrillic, since they can change how it's drawn. They're also kept in a name or a line that an older build let her ink with them.
 - A household ends when its last guest leaves.
 - An envelope is a redo if a spare lettering that hasn't been charged for was last its household's or one of its guests'. So joining two inked households is one redo, and removing a household is none.
 - A household that's removed and then added with different wording is a first lettering.

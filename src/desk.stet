@@ -12,7 +12,7 @@ import ./envelopes { Content, Envelope, Envelopes }
 import ./guest_list { GuestList }
 import ./ids { EditId, HouseholdId, LetteringId }
 import ./redos
-import ./wording { LineWidth, Wording }
+import ./wording { LineWidth, Part, Wording }
 
 // `household_id` and `content` are those of the envelope that it last served. The wording never
 // changes, and nor does `inked`, which it was composed from. `spoiled_by` is the edit that took it
@@ -147,6 +147,20 @@ pub fn Desk.spares(self) -> List<LetteringId> {
 
   in_use = Set.of(@matches().values())
   @letterings.keys().filter(id => not in_use.has(id))
+}
+
+// Returns each part of a name, and each line of an address, that a lettering was composed from.
+pub fn Desk.inked_phrases(self) -> Set<Text> {
+  var phrases = Set<Text>()
+  for _, lettering in @letterings {
+    draft = lettering.inked?.value else panic("old ink is recovered on loading")
+    for line in draft.address { phrases.add(line.written) }
+    for _, name in draft.names {
+      for part in Part.all { phrases.add(name.part(part) else continue) }
+    }
+  }
+
+  phrases
 }
 
 // The same letterings have the same words, are as far along, and have the same charges.

@@ -2,6 +2,7 @@
 import json { Json }
 import ./guest_list { GuestList }
 import ./ids { GuestId, HouseholdId }
+import ./phrase { Phrase }
 import ./wording { Address, Format, Name }
 
 pub type Edit =
@@ -36,6 +37,48 @@ pub data DivideHousehold {
 
 // The ids that an edit gave out. The guests' are in the order that they were sent.
 pub data NewIds is Json { household_id: HouseholdId? = none, guest_ids: List<GuestId> = [] }
+
+// Drops the invisible marks that would spoil ink and change nothing on the paper. Older ink can
+// have those, so a phrase that's already inked stays as it is, or there'd be no way back to it.
+pub fn Edit.tidied(take self, inked: Set<Text>) -> Edit {
+  match edit self {
+    :add_household(it) => {
+      tidy_address(edit it.address, inked)
+      for edit name in it.guests { tidy_name(edit name, inked) }
+    }
+    :correct_address(it) => tidy_address(edit it.address, inked)
+    :add_guest(it) => tidy_name(edit it.name, inked)
+    :correct_name(it) => tidy_name(edit it.name, inked)
+    :divide_household(it) => if edit it.address is some(address) {
+      tidy_address(edit address, inked)
+    }
+    :remove_household(_)
+      | :remove_guest(_)
+      | :move_guest(_)
+      | :join_households(_)
+      | :set_format(_) => {}
+  }
+
+  self
+}
+
+fn tidy_address(edit address: Address, inked: Set<Text>) {
+  address = address.map(line => tidied_phrase(line, inked))
+}
+
+fn tidy_name(edit name: Name, inked: Set<Text>) {
+  name = Name {
+    title: name.title.map(it => tidied_phrase(it, inked)),
+    given_name: tidied_phrase(name.given_name, inked),
+    family_name: name.family_name.map(it => tidied_phrase(it, inked)),
+    suffix: name.suffix.map(it => tidied_phrase(it, inked)),
+    is_child: name.is_child,
+  }
+}
+
+fn tidied_phrase(sent: Phrase, inked: Set<Text>) -> Phrase {
+  if inked.has(sent.written) { copy sent } else { sent.without_idle_marks() }
+}
 
 pub fn Edit.apply(self, edit list: GuestList) -> NewIds {
   match self {

@@ -1,4 +1,5 @@
 import ./samples { address_of, named }
+import ./studio { Studio }
 
 // The Lees are household 1, with guests 2 and 3. Cy is guest 5, in household 4.
 fn sample_list() -> GuestList {
@@ -50,4 +51,17 @@ test "those who leave a household keep its address unless they're given another"
 
   expect change.apply(edit list) == NewIds { household_id: HouseholdId(6) }
   expect list.address(HouseholdId(6)) == (address else address_of("1 Elm St/Bath"))
+}
+
+test "a couple can go back to older ink that has invisible marks" {
+  var it = Studio {}
+  (name, address) = ("Di\u{200d} Lee", "Bath\u{fe0f}")
+  it.invite([name], address)
+  inked = it.start("Di")
+  it.remove("Di")
+
+  sent: Edit = :add_household(AddHousehold { address: address_of(address), guests: [named(name)] })
+  change = sent.tidied(it.desk.inked_phrases())
+  it.edit_list(list => { _ = change.apply(edit list) })
+  expect it.lettering("Di") == inked
 }

@@ -39,8 +39,8 @@ data Made is Json { edit_id: EditId, new_ids: format.Flat<NewIds> }
 
 fn make_edit(couple: Couple, edit tx: Tx, sent: Edit) -> Created<Made> {
   Created(storage.change(edit tx, couple.party, (locked, job) => {
-    before = copy job.list
-    (summary, new_ids) = (sent.summary(before), sent.apply(edit job.list)) catch refusal {
+    (before, change) = (copy job.list, sent.tidied(job.desk.inked_phrases()))
+    (summary, new_ids) = (change.summary(before), change.apply(edit job.list)) catch refusal {
       fail refused(refusal)
     }
 

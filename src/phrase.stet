@@ -1,5 +1,5 @@
-// A part of a name, or a line of an address. It's tidied as it's read, so that retyping it in a way
-// that looks the same on paper never causes a redo.
+// A part of a name, or a line of an address. It's tidied as it's read, and then by `Edit.tidied`,
+// so that retyping it in a way that looks the same on paper never causes a redo.
 import unicode
 
 pub type Phrase { pub readonly written: Text }
@@ -33,6 +33,26 @@ pub Phrase is FromText {
   }
 
   fn read_saved(text: Str) -> Phrase? { Phrase { written: copy text } }
+}
+
+// Drops every other invisible mark from the words that can't need one.
+pub fn Phrase.without_idle_marks(self) -> Phrase {
+  words = @written.split(' ').map(word => {
+    var visible = ""
+    for c in word.chars {
+      if not unicode.is_default_ignorable(c) { visible.push_char(c) }
+    }
+
+    if visible.char_list().any(c => may_need_marks(c)) { copy word } else { visible }
+  })
+
+  Phrase { written: unicode.nfc(words.filter(word => not word.is_empty()).join(" ")) }
+}
+
+// A joiner or a selector changes how a letter is drawn in Persian, Hindi or Japanese, or an emoji.
+fn may_need_marks(c: Char) -> Bool {
+  unicode.script(c) is not (:latin | :greek | :cyrillic | :common | :inherited)
+    or unicode.category(c) == :other_symbol
 }
 
 // For text that was tidied before it was saved.

@@ -16,3 +16,20 @@ expect tidied("علی\u{200c}رضا") == "علی\u{200c}رضا"
 test "a phrase that's sent back is unchanged" (text: Text) {
   if tidied(text) is some(once) { expect tidied(once) == once }
 }
+
+fn plain(text: Str) -> Text? {
+  Phrase.read(text).map(it => copy it.without_idle_marks().written)
+}
+
+test "a mark stays in a word that may need it, and only there" {
+  word = each("علی\u{200c}رضا", "葛\u{e0100}城", "അവന്\u{200d}", "❤\u{fe0f}")
+  expect plain("Dr.\u{200c} {word}") == "Dr. {word}"
+}
+
+test "a phrase without its idle marks is still a phrase, and has no more to drop" (
+  a: Text,
+  b: Text,
+) {
+  once = plain(a + each("\u{200d}", "\u{34f}", " \u{3164} ") + b) else return
+  expect tidied(once) == once and plain(once) == once
+}
