@@ -205,6 +205,16 @@ test "a namesake in another household doesn't keep a guest from coming back" {
   expect pending_causes(it) == [moved]
 }
 
+test "a namesake who came and went doesn't keep a corrected guest from coming back" {
+  var it = formal()
+  corrected = it.rename("Bo", "Mr. Bob Lee")
+  it.remove("Bob")
+  it.invite(["Mr. Bo Lee"], "Hull")
+  it.remove("Bo")
+  it.add("Mr. Bob Lee", "Ann")
+  expect pending_causes(it) == [corrected]
+}
+
 test "a change that was put back and made again dates from the second time" {
   var it = formal()
   it.readdress("Cy", "Hull")
