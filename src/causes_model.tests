@@ -319,3 +319,44 @@ fn expect_causes(steps: [Step]) {
 test "a pending redo names the earliest edit whose change stands and shows" (steps: Steps) {
   expect_causes(steps)
 }
+
+// ## Namesakes
+
+type Corrections = List<(Part, Choice)> where it.size <= 4
+
+fn Studio.correct_all(edit self, id: GuestId, corrections: Corrections) -> Name {
+  for (part, choice) in corrections {
+    @edit_list(list => list.correct_name(id, corrected(list.guest(id).name, 0, part, choice)))
+  }
+
+  @list.guests[id].name
+}
+
+fn Studio.causes(self) -> List<Int> { redos.pending(@desk).map((_, redo) => Int(redo.caused_by)) }
+
+test "a guest comes back to the same cause, whatever a namesake did elsewhere in the meantime" (
+  own: Corrections,
+  namesakes: Corrections,
+  begins_as_inked: Bool,
+  stays: Bool,
+) {
+  var alone = inked_story().it
+  (id, home) = (GuestId(2), HouseholdId(1))
+  inked = copy alone.list.guests[id].name
+  removed_as = alone.correct_all(id, own)
+  alone.edit_list(list => list.remove_guest(id))
+
+  var it = copy alone, other = GuestId(0)
+  it.edit_list(list => {
+    name = if begins_as_inked { inked } else { removed_as }
+    other = list.add_household(address_of("Hull"), [name]).1[0]
+  })
+
+  // One who ends up with the very same name may as well be the guest.
+  if it.correct_all(other, namesakes) == removed_as { return }
+  if not stays { it.edit_list(list => list.remove_guest(other)) }
+
+  it.edit_list(list => { _ = list.add_guest(home, removed_as) })
+  alone.edit_list(list => { _ = list.add_guest(home, removed_as) })
+  expect it.causes() == alone.causes()
+}
