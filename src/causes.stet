@@ -5,7 +5,7 @@
 // first changed it. The record of a thing is dropped once it's back.
 import json { Json }
 import ./drafts { Draft, Thing }
-import ./guest_list { GuestList }
+import ./guest_list { Guest, GuestList }
 import ./ids { EditId, GuestId, HouseholdId }
 import ./wording { Name, Part }
 
@@ -50,6 +50,9 @@ data Change {
 // known of makes it read differently.
 data Heir { changes: Map<Thing, Change> = Map(), cause: EditId? = none }
 
+// A guest as they were when they were last removed, other than from an unrelated household.
+data Parting { name: Name, changes: Map<Thing, Change> }
+
 // `right` is what the ink served when it was last right. Its guests go by the ids that they had
 // then, and `new_ids` has those who have been invited again. The `changes` here are those to names
 // and to the format, which are the same for every heir.
@@ -59,6 +62,7 @@ pub type Spoilage {
   heirs: Map<HouseholdId, Heir>,
   new_ids: Map<GuestId, GuestId> = Map(),
   removed_as: Map<GuestId, Name> = Map(),
+  partings: Map<GuestId, Parting> = Map(),
 }
 
 pub Spoilage is Json { is_saved = true }
@@ -120,23 +124,49 @@ fn Spoilage.current_id(self, id: GuestId) -> GuestId { @new_ids.get(id) else id 
 // A guest is back if they're invited under the name that they were removed with, or that the ink
 // has. One who went to an unrelated household may be a namesake, and so gives way to the next.
 fn Spoilage.follow_guests(edit self, revision: Revision) {
-  for id, name in @right.names {
+  for id in @right.names.keys() {
     current = @current_id(id)
     if revision.after.guests.get(current) is some(guest) {
-      if current == id or @heirs.has(guest.household_id) { continue }
+      if @is_surely(id, guest) { continue }
     } else if revision.before.guests.get(current) is some(guest) {
       @removed_as[id] = guest.name
+      if @is_surely(id, guest) {
+        changes = @changes.filter((thing, _) => thing.is_in_name_of(id))
+        @partings[id] = Parting { name: guest.name, changes }
+      }
     }
 
     returned = revision.invited.first_where(new_id => {
-      new_name = revision.after.guests[new_id].name
-      (is_same_name(new_name, name) or is_same_name(new_name, @removed_as[id]))
+      @is_known_as(id, revision.after.guests[new_id].name)
         and not @new_ids.values().has(new_id)
         and not @right.names.has(new_id)
     })
 
-    if returned is some(new_id) { @new_ids[id] = new_id }
+    if returned is some(new_id) { @take_back(revision, id, new_id) }
   }
+}
+
+// `guest` is whoever stands for the ink's guest `id` now.
+fn Spoilage.is_surely(self, id: GuestId, guest: Guest) -> Bool {
+  @current_id(id) == id or @heirs.has(guest.household_id)
+}
+
+fn Spoilage.is_known_as(self, id: GuestId, name: Name) -> Bool {
+  is_same_name(name, @right.names[id])
+    or is_same_name(name, @removed_as[id])
+    or (@partings.get(id) is some(parting) and is_same_name(name, parting.name))
+}
+
+// If whoever last stood for the guest ended with another name, they were a namesake, and what was
+// done to their name is forgotten.
+fn Spoilage.take_back(edit self, revision: Revision, id: GuestId, new_id: GuestId) {
+  last = revision.after.guests.get(@current_id(id))?.name else @removed_as[id]
+  if last != revision.after.guests[new_id].name and @partings.get(id) is some(parting) {
+    @changes.retain((thing, _) => not thing.is_in_name_of(id))
+    for thing, change in parting.changes { @changes[thing] = change }
+  }
+
+  @new_ids[id] = new_id
 }
 
 fn is_same_name(a: Name, b: Name) -> Bool { Part.all.all(part => a.part(part) == b.part(part)) }

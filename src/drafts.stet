@@ -28,6 +28,10 @@ pub type Thing =
   | style
   | width
 
+pub fn Thing.is_in_name_of(self, id: GuestId) -> Bool {
+  self is :part(whose, _) | :child(whose) and whose == id
+}
+
 // A guest's name only concerns the envelope that they're on.
 pub fn Draft.concerns(self, thing: Thing) -> Bool {
   if thing is :part(id, _) | :child(id) { @names.has(id) } else { true }
