@@ -284,6 +284,8 @@ pub fn Desk.start(
 // She may finish one that an edit has spoiled in the meantime.
 pub fn Desk.finish(edit self, id: LetteringId) {
   claim identical(@charges, old @charges) and identical(@envelopes, old @envelopes)
+  claim succeeds == (old @letterings).has(id)
+  claim if succeeds { @letterings.get(id)?.is_finished == true }
 
   edit lettering = @letterings.get(id) else fail Refusal.no_such_lettering
   lettering.is_finished = true
@@ -293,6 +295,21 @@ pub fn Desk.finish(edit self, id: LetteringId) {
 // couple would pay for her mistake.
 pub fn Desk.withdraw(edit self, id: LetteringId) {
   claim identical(@envelopes, old @envelopes)
+
+  // She can withdraw just those that aren't finished, and haven't been charged for as wasted.
+  claim succeeds
+    == ((old @letterings).get(id) is some(it) and not it.is_finished and not (old @charges).has(id))
+
+  // The couple doesn't pay for it, and no other paper goes with it.
+  claim if succeeds {
+    every _, charge in @charges { charge.lettering_id != id }
+  }
+
+  claim if succeeds {
+    every other: LetteringId {
+      @letterings.has(other) == (other != id and (old @letterings).has(other))
+    }
+  }
 
   // Every other started redo keeps its charge, and so its cause.
   claim every wasted, charge in old @charges {
