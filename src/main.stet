@@ -28,7 +28,7 @@ claim never uses Db.write except [
 fn add_routes(edit router: http.Router<Identity>) {
   weddings.add_routes(edit router)
 
-  // These work on a whole wedding, which for a full list of the longest names can take a second.
+  // These work on a whole wedding, which for a full list of the longest names can take seconds.
   router.with(http.Options { cpu: 10s }, group => {
     list_routes.add_routes(edit group)
     desk_routes.add_routes(edit group)

@@ -1,3 +1,4 @@
+import ./samples { address_of }
 import ./studio { Studio }
 
 // Ann and Bo Lee have one inked envelope, and Cy Fox another.
@@ -164,4 +165,35 @@ test "a redo is shown with the guest's last lettering, though it's charged for t
   it.readdress("Ann", "Hull")
   expect pending(it.desk)[it.home("Cy")]
     == Redo { replaces: joint, charged_for: LetteringId(2), caused_by: divided }
+}
+
+// ## A spare that's left over from a join, which NOTES.md asks the owner about
+
+fn joined_and_redone() -> Studio {
+  var it = inked()
+  it.join("Cy", "Ann")
+  it.start("Ann")
+  it
+}
+
+test "a later divide is charged for it too" {
+  var it = joined_and_redone()
+  (home, leaving) = (it.home("Ann"), Set.of([it.guest("Bo"), it.guest("Cy")]))
+  it.edit_list(list => { _ = list.divide(home, leaving, address_of("Ely")) })
+  expect to_redo(it) == ["Ann Lee/Bath", "Bo Lee and Cy Fox/Ely"]
+}
+
+test "a reversed edit is charged for it, if a duplicate household took the ink in between" {
+  var it = joined_and_redone()
+  home = it.home("Ann")
+  it.invite(["Ann Lee", "Bo Lee", "Cy Fox"], "Bath")
+  for town in ["Ely", "Bath"] {
+    it.edit_list(list => list.correct_address(home, address_of(town)))
+  }
+
+  expect pending(it.desk).keys() == [home]
+
+  duplicate = it.home("Ann")
+  it.edit_list(list => list.remove_household(duplicate))
+  expect to_redo(it).is_empty()
 }

@@ -19,6 +19,9 @@ test "adults come first, whatever order they were added in" {
   expect written_names(names.reversed(), :formal) == ["bo", "Zoe", "Abe"]
 }
 
+// NOTES.md asks the owner about this. Changing it would spoil ink.
+expect written_names([named("Émile"), named("Zoe")], :formal) == ["Zoe", "Émile"]
+
 test "lines break between names" {
   names = ["Ann Lee", "Bo Lee", "Cy Lee"]
   expect lines_for(names, 26) == "Ann Lee, Bo Lee and Cy Lee/Bath"
