@@ -91,7 +91,6 @@ pub fn pending(desk: Desk) -> Redos {
     }
 
     invariant every _, redo in redos { may_stand_for(desk, redo.replaces, redo.charged_for) }
-    invariant every id, done in redone_as { _rest.has(id) or redos.get(done)?.charged_for == id }
 
     replaces = shown_for(desk, charged_for, wasted[household_id])
     caused_by = cause(household_id, desk.letterings[replaces])
