@@ -4,8 +4,6 @@
 The answer given is what the program does.
 - **Is each line of an address a change of its own, as each part of a name is?** No. If one edit changes the street, a second the town, and a third puts the street back, the address was never back as it was inked, and so the first is the cause. That's at odds with rule 7, if putting the street back counts as undoing the first edit.
 - **Does a wasted lettering that made no redo stay chargeable for good?** Yes. Joining two inked households is one redo, and the second lettering is left unpaid. Dividing them later can then be two redos, which both show the joined envelope. And if that household has an exact duplicate that's waiting for ink, an edit gives the duplicate its lettering, and reversing the edit leaves a redo until the duplicate is removed. The alternative is to write the second lettering off when the join's redo is started.
-- **Should a name that begins with an accent be listed with its plain letter?** It isn't, so an envelope reads "Bo, Zoe and Émile". Changing that would turn envelopes that are already inked into chargeable redos, so it would need a new style, or a setting for new weddings.
-- **May a couple avoid a redo's fee by typing the household in again?** Yes. Removing an inked household and adding it with other wording is a first lettering, though she does the same work. The alternative is to follow guests by name, which could charge for a namesake.
 
 ## Rules that must always hold
 1. Every invited guest is on exactly one current envelope.
@@ -26,13 +24,15 @@ The answer given is what the program does.
 - Dividing an inked household is one redo. One envelope was wasted, and the other household's is a first lettering, unless its guests have another spare that's unpaid.
 - Reversing an edit makes a redo in one case, apart from the duplicate household above. If an edit gives a guest the exact wording of someone else's spare lettering, that becomes their inked envelope, and any later change to it is a redo, even back to what they had.
 - A new wedding's format is `formal`, 36 characters wide. Its fee for a redo never changes.
-- Names are listed adults first, and then in the alphabetical order of how they're written, as in "Ann, Bo and Cy". A letter with an accent comes after Z.
+- Names are listed adults first, and then in the alphabetical order of how they're written, as in "Ann, Bo and Cy". A letter with an accent comes after Z, as in "Bo, Zoe and Émile".
 - A line break takes the place of a comma, and "and" goes with the last name or on a line of its own.
 - An address keeps the couple's own lines, and each wraps at spaces.
 - Spacing, invisible marks and the way that an accent is encoded are tidied, so they never cause a redo. Capitals and punctuation do.
 - Most invisible marks are kept, and so count as wording, in a word that has an emoji or a letter that isn't Latin, Greek or Cyrillic, since they can change how it's drawn. They're also kept in a name or a line that an older build let her ink with them.
 - A household ends when its last guest leaves.
 - An envelope is a redo if a spare lettering that hasn't been charged for was last its household's or one of its guests'. So joining two inked households is one redo, and removing a household is none.
+- A wasted lettering that made no redo stays chargeable, since she did that work. So a divide after a redone join can be two redos, which both show the joined envelope.
+- A household that's removed, and typed in again with other wording, is a first lettering, since the list can't say that they're the same people.
 - Two households with the same wording need an envelope each.
 - A started redo stays charged if its edit is reversed. Its lettering is used, at no more cost, if the couple goes back to that wording.
 - A withdrawn lettering counts as never started. One that's finished, or that has been charged for as wasted, can't be withdrawn.
