@@ -328,3 +328,39 @@ test "a width gives way to a later change, even if it moved the lines first" {
   corrected = it.rename("Bo", "Mr. Bob Lee")
   expect pending_causes(it) == [corrected]
 }
+
+// ## The lines of an address
+
+// Gives Cy each address in turn, and returns which of those edits is blamed, counting from 1.
+fn blamed_among(take it: Studio, addresses: [Str]) -> Int {
+  before = Int(it.last_edit)
+  for address in addresses { it.readdress("Cy", address) }
+  [cause] = pending_causes(it) else panic("there's one redo")
+  Int(cause) - before
+}
+
+test "a street that was put back isn't blamed for a new town" {
+  expect blamed_among(formal(), ["3 Oak Rd/York", "3 Oak Rd/Hull", "2 Oak Rd/Hull"]) == 2
+}
+
+test "a line that came and went isn't blamed, though it moved the others" {
+  expect blamed_among(formal(), ["Flat 2/2 Oak Rd/York", "Flat 2/2 Oak Rd/Hull", "2 Oak Rd/Hull"])
+    == 2
+}
+
+test "a line's going still stands after what took its place is corrected" {
+  expect blamed_among(formal(), ["3 Oak Rd/York", "4 Oak Rd/York"]) == 1
+}
+
+test "an edit that puts one line back and changes another is a new change" {
+  var it = formal()
+  it.readdress("Cy", "3 Oak Rd/York")
+  corrected = it.rename("Cy", "Ms. Cyd Fox")
+  it.readdress("Cy", "2 Oak Rd/Hull")
+  expect pending_causes(it) == [corrected]
+}
+
+test "a new order for the lines is a change of its own" {
+  expect blamed_among(formal(), ["2 Oak Rd/York/England", "York/2 Oak Rd/England", "York/2 Oak Rd"])
+    == 2
+}
