@@ -1,6 +1,7 @@
 // Random runs of edits and lettering, in which each pending redo's cause is held to README.md's
 // rule. The model keeps the whole list as it was after every edit, and reads back through those.
 import ./ids { GuestId, HouseholdId, LetteringId }
+import ./phrase { Phrase }
 import ./redos { Redo }
 import ./samples { address_of, named, phrase_of }
 import ./studio { Studio }
@@ -17,10 +18,10 @@ type Step =
   | remove(Pick)
   | invite_again(Pick, Pick)
   | correct(Pick, Part, Choice)
-  | readdress(Pick, Choice)
+  | readdress(Pick, Pick)
   | move(Pick, Pick)
   | join(Pick, Pick)
-  | divide(Pick, Choice)
+  | divide(Pick, Pick)
   | restyle(Style)
   | rewrap(Choice)
   | start(Pick)
@@ -62,8 +63,18 @@ fn Story.home(self, pick: Pick) -> HouseholdId {
 
 fn Story.now(self) -> Snapshot { @past[@past.size - 1] }
 
-fn town(choice: Choice) -> Address {
-  address_of(["Bath", "York", "1 Long Elm Street/Bath"][choice])
+// Longer addresses have runs of their own, in src/causes_address.tests.
+fn town(pick: Pick) -> Address {
+  address_of(
+    [
+      "Bath",
+      "York",
+      "1 Long Elm Street/Bath",
+      "1 Long Elm Street/York",
+      "Bath/York",
+      "York/Bath",
+    ][pick]
+  )
 }
 
 // No two people have the same given name, and correcting one can change the order.
@@ -164,18 +175,19 @@ fn inked_story() -> Story {
 
 // ## The rule
 
-type Thing = guest(Person) | part(Person, Part) | address | style | width
+type Thing = guest(Person) | part(Person, Part) | line(Phrase) | order | style | width
 
 // One envelope at one time. It has everyone's name, whether they're on it or not.
-data Sheet { names: Map<Person, Name>, guests: Set<Person>, address: Address, format: Format }
+data Sheet { names: Map<Person, Name>, guests: Set<Person>, address: List<Phrase>, format: Format }
 
 fn Snapshot.sheet(self, home: HouseholdId) -> Sheet? {
   guests = Set.of(@homes.keys().filter(person => @homes[person] == home))
   Sheet { names: @names, guests, address: try @addresses.get(home), format: @format }
 }
 
+// Putting one line back can leave none, so every sheet ends with the same extra one.
 fn Sheet.wording(self) -> Wording {
-  wording.compose(@guests.map(person => @names[person]), @address, @format)
+  wording.compose(@guests.map(person => @names[person]), @address + [phrase_of("UK")], @format)
 }
 
 // Returns this sheet with each of `things` as `other` has it.
@@ -199,7 +211,18 @@ fn Sheet.taking(self, things: [Thing], other: Sheet) -> Sheet {
           :is_child => Name { ..name, is_child: theirs.is_child }
         }
       }
-      :address => sheet.address = other.address
+      :line(line) => match other.address.find(line) {
+        none => sheet.address.retain(it => it != line)
+        some(at) => if not sheet.address.has(line) {
+          sheet.address.insert(min(at, sheet.address.size), line)
+        }
+      }
+      :order => {
+        var shared_lines = other.address.filter(it => sheet.address.has(it))
+        for edit line in sheet.address {
+          if other.address.has(line) { line = shared_lines.remove(0) }
+        }
+      }
       :style => sheet.format.style = other.format.style
       :width => sheet.format.line_width = other.format.line_width
     }
@@ -259,7 +282,9 @@ fn Story.expect_cause(self, home: HouseholdId, redo: Redo) {
   (right, now) = (trail[0], trail[trail.size - 1])
   inked = as_inked(right, @past[@started_after[redo.replaces]..spoiled_by])
 
-  var things: List<Thing> = [:address, :style]
+  var things = List<Thing>()
+  for line in right.address + now.address { things.push_unique(:line(line)) }
+  things.extend([:order, :style])
   for person in right.guests.union(now.guests) { things.push(:guest(person)) }
   for person in right.guests.intersection(now.guests) {
     for part in Part.all { things.push(:part(person, part)) }
