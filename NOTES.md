@@ -2,7 +2,6 @@
 
 ## Open questions for the owner
 The answer given is what the program does.
-- **Is each line of an address a change of its own, as each part of a name is?** No. If one edit changes the street, a second the town, and a third puts the street back, the address was never back as it was inked, and so the first is the cause. That's at odds with rule 7, if putting the street back counts as undoing the first edit.
 - **Does a wasted lettering that made no redo stay chargeable for good?** Yes. Joining two inked households is one redo, and the second lettering is left unpaid. Dividing them later can then be two redos, which both show the joined envelope. And if that household has an exact duplicate that's waiting for ink, an edit gives the duplicate its lettering, and reversing the edit leaves a redo until the duplicate is removed. The alternative is to write the second lettering off when the join's redo is started.
 
 ## Rules that must always hold
@@ -12,7 +11,7 @@ The answer given is what the program does.
 4. Nothing is lettered again while an inked envelope with the right wording is spare, so reversing an edit cancels an unstarted redo.
 5. A couple pays at most once for each wasted envelope, and sees the edit that caused the charge.
 6. A couple sees and changes only their own wedding, and only the calligrapher says what's inked.
-7. A pending redo names an edit whose change is still on the envelope, and never one that the couple has undone. README.md says which, and what's different for edits that an older build saved.
+7. A pending redo names an edit whose change is still on the envelope, and never one that the couple has undone, even one that changed a single line of an address. README.md says which, and what's different for edits that an older build saved.
 8. A started redo's cause never changes.
 9. Once a couple's token has been replaced, it changes nothing and shows nothing newer, even in a request that had already begun.
 

@@ -113,7 +113,11 @@ pub fn Spoilage.note(edit self, revision: Revision, household_id: HouseholdId, i
   var heirs = Map<HouseholdId, Heir>()
   for id in Set.of(homes + [household_id]) {
     if not revision.households.has(id) { continue }
-    heirs[id] = if revision.touched.has(id) { @revised_heir(revision, id) } else { @heirs[id] }
+    heirs[id] = if revision.touched.has(id) {
+      @revised_heir(revision, id, inked)
+    } else {
+      @heirs[id]
+    }
   }
 
   @heirs = heirs
@@ -186,7 +190,7 @@ fn Spoilage.note_rewordings(edit self, revision: Revision, inked: Draft) {
   })
 }
 
-fn Spoilage.revised_heir(self, revision: Revision, id: HouseholdId) -> Heir {
+fn Spoilage.revised_heir(self, revision: Revision, id: HouseholdId, inked: Draft) -> Heir {
   now = @draft_of(revision, id)
 
   // The ink's guests bring the changes of the envelope that they've just left.
@@ -194,21 +198,48 @@ fn Spoilage.revised_heir(self, revision: Revision, id: HouseholdId) -> Heir {
     revision.before.guests.get(@current_id(guest_id))?.household_id
   })
 
-  earlier = Set.of([id] + sources).keys().filter(source => @heirs.has(source))
+  earlier = Set.of([id] + sources)
+    .keys()
+    .filter(source => @heirs.has(source))
+    .map(source => { @changes_before(revision, source) })
+
+  (things, as_inked) = (@right.regroupings(now), @right.readdressings(inked.address))
   var changes = Map<Thing, Change>()
-  for thing in @right.regroupings(now) {
-    known = earlier.filter_map(it => @heirs[it].changes.get(thing))
-    kept = if thing is :address {
+  for thing in things {
+    known = earlier.filter_map(it => carried_over(it, thing, things))
+    kept = if thing is :line(_) | :order(_) {
       known.first()  // A household keeps its own address.
     } else {
       known.min_by(change => (change.is_left_behind, Int(change.edit_id)))
     }
 
     is_left_behind = thing is :going(_) and not @heirs.has(id)
-    changes[thing] = kept else Change { edit_id: revision.id, is_left_behind }
+    changes[thing] = kept
+      else Change { edit_id: revision.id, is_as_inked: as_inked.has(thing), is_left_behind }
   }
 
   Heir { cause: @earliest_shown(now, changes), changes }
+}
+
+// An older build's change to a whole address counts for each line that differed.
+fn Spoilage.changes_before(self, revision: Revision, id: HouseholdId) -> Map<Thing, Change> {
+  var changes = @heirs[id].changes
+  if changes.swap_remove(:address) is some(change) {
+    for thing in @right.readdressings(revision.before.addresses[id]) { changes[thing] = change }
+  }
+
+  changes
+}
+
+// A new order that takes the place of another dates from that one, since it wasn't back in between.
+fn carried_over(before: Map<Thing, Change>, thing: Thing, standing: [Thing]) -> Change? {
+  if before.has(thing) { return before[thing] }
+  :order(pair) = thing else return none
+  replaced = before.filter((other, _) => {
+    other is :order(was) and was.shares_a_line(pair) and not standing.has(other)
+  })
+
+  replaced.values().min_by(change => Int(change.edit_id))
 }
 
 // It has the ink's guests under the ids that they had then.

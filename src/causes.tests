@@ -80,14 +80,17 @@ test "going back to an old lettering isn't blamed for the next redo" {
 test "a spare forgets addresses and guests that came and went" {
   var it = inked()
   it.readdress("Ann", "Hull")
-  before = copy it.desk.letterings
+  var quiet = copy it
   for number in 0..20 {
     it.readdress("Ann", "{number} Elm St")
     it.add("Di {number}", "Ann")
     it.remove("Di")
   }
 
-  expect it.desk.letterings == before
+  quiet.last_edit = it.last_edit
+  quiet.readdress("Ann", "Ely")
+  it.readdress("Ann", "Ely")
+  expect it.desk.letterings == quiet.desk.letterings
 }
 
 // ## Titled guests, in the formal style
@@ -363,4 +366,41 @@ test "an edit that puts one line back and changes another is a new change" {
 test "a new order for the lines is a change of its own" {
   expect blamed_among(formal(), ["2 Oak Rd/York/England", "York/2 Oak Rd/England", "York/2 Oak Rd"])
     == 2
+}
+
+fn inked_at(address: Str) -> Studio {
+  var it = Studio {}
+  it.reformat(:full_names, 8)
+  it.invite(["Cy Fox"], address)
+  it.start("Cy")
+  it
+}
+
+test "a new order stands if another takes its place, but not if its lines are swapped back" {
+  expect blamed_among(inked_at("A/B/C"), ["B/A/C", "A/C/B"]) == 1
+  expect blamed_among(inked_at("A/B/C/D"), ["B/A/C/D", "B/A/D/C", "A/B/D/C"]) == 2
+  expect blamed_among(inked_at("A/B/C/D"), ["B/A/C/D", "A/B/D/C"]) == 2
+}
+
+test "a line that's there twice is two lines" {
+  expect blamed_among(inked_at("Ely/Kent"), ["Ely/Ely/Kent", "Ely/Ely/Fife"]) == 1
+  expect blamed_among(inked_at("Ely/Ely/Kent"), ["Ely/Kent", "Ely/Fife", "Ely/Ely/Fife"]) == 2
+}
+
+test "splitting a line where it wraps doesn't show" {
+  expect blamed_among(inked_at("2 Long Road/York"), [
+    "2 Long Road/Hull",
+    "2 Long/Road/Hull",
+    "2 Long/Road/York/UK",
+  ]) == 3
+}
+
+test "putting a split line back as it was inked isn't blamed when a width brings it out" {
+  var it = inked_at("2 Long Road/York")
+  for address in ["2 Long/Road/York", "2 Long/Road/Hull", "2 Long Road/Hull"] {
+    it.readdress("Cy", address)
+  }
+
+  it.reformat(:full_names, 30)
+  expect blamed_among(it, ["2 Long Road/York/UK"]) == 1
 }

@@ -69,11 +69,9 @@ fn swapped(ink: [Line], now: [Line]) -> List<(Line, Line)> {
 fn reordered_by(past: [List<Line>], pairs: [(Line, Line)]) -> Int {
   if pairs.is_empty() { return past.size + 1 }
   (was, now) = (swapped(past[0], past[past.size - 2]), swapped(past[0], past[past.size - 1]))
-  has_new = pairs.any(pair => not was.has(pair))
-  reordered_by(
-    past[..past.size - 1],
-    was.filter(it => pairs.has(it) or (has_new and not now.has(it))),
-  )
+  just_moved = pairs.filter(pair => not was.has(pair)).flat_map(pair => [pair.0, pair.1])
+  replaced = was.filter(it => not now.has(it) and (just_moved.has(it.0) or just_moved.has(it.1)))
+  reordered_by(past[..past.size - 1], was.filter(it => pairs.has(it)) + replaced)
 }
 
 fn earliest_standing(past: [List<Line>]) -> Int? {

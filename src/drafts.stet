@@ -1,6 +1,7 @@
 // What an envelope is composed from, and which of the differences between two of those can be seen
 // on the paper.
 import json { Json }
+import ./address_lines { Line, Swap }
 import ./guest_list { GuestList }
 import ./ids { GuestId, HouseholdId }
 import ./phrase { Phrase }
@@ -18,13 +19,20 @@ pub fn Draft.new(list: GuestList, id: HouseholdId, guest_ids: [GuestId]) -> Draf
 
 fn Draft.written_names(self) -> List<Text> { wording.written_names(@names.values(), @format.style) }
 
-// Each of these is changed, and put back, apart from the others.
+fn lines_of(address: Address) -> List<Line> {
+  address_lines.numbered(address.map(it => copy it.written))
+}
+
+// Each of these is changed, and put back, apart from the others. Only an older build recorded a
+// change to the whole `address`.
 pub type Thing =
   | coming(GuestId)
   | going(GuestId)
   | part(GuestId, Part)
   | child(GuestId)
   | address
+  | line(Line)
+  | order(Swap)
   | style
   | width
 
@@ -37,12 +45,18 @@ pub fn Draft.concerns(self, thing: Thing) -> Bool {
   if thing is :part(id, _) | :child(id) { @names.has(id) } else { true }
 }
 
-// Returns who has come or gone in `now`, and the address if it's another.
+// Returns who has come or gone in `now`, and what differs in the address.
 pub fn Draft.regroupings(self, now: Draft) -> List<Thing> {
   var things = now.names.keys().filter(id => not @names.has(id)).map(id => Thing.coming(id))
   things.append(@names.keys().filter(id => not now.names.has(id)).map(id => Thing.going(id)))
-  if now.address != @address { things.push(:address) }
-  things
+  things + @readdressings(now.address)
+}
+
+pub fn Draft.readdressings(self, address: Address) -> List<Thing> {
+  if address == @address { return [] }
+  (was, now) = (lines_of(@address), lines_of(address))
+  address_lines.come_or_gone(was, now).map(line => Thing.line(line))
+    + address_lines.swaps(was, now).map(pair => Thing.order(pair))
 }
 
 // Returns what differs in the format, and in the names of the guests who are on both.
@@ -77,14 +91,21 @@ pub fn suspects(ink: Draft, now: Draft, changed: [Thing]) -> List<(Thing, Bool)>
     :part(id, part) =>
       (thing, now.format.style.writes(part) and both.shows_part(id, part) and both.shows_guest(id))
     :child(id) => (thing, reordered.has(id))
-    :address => (thing, both.shows_address())
+    :line(line) => (thing, both.shows_line(line))
+    :order(_) | :address => (thing, both.shows_address())
     :style => (thing, both.shows_style())
   })
 }
 
 // `unmatched` has the names that one envelope has more often than the other. It has them with the
-// ink in its own style, and with the ink in today's.
-type Comparison { ink: read Draft, now: read Draft, unmatched: Map<Style, Set<Text>> }
+// ink in its own style, and with the ink in today's. `disturbed` has the lines that differ once
+// both addresses are wrapped to today's width.
+type Comparison {
+  ink: read Draft,
+  now: read Draft,
+  unmatched: Map<Style, Set<Text>>,
+  disturbed: Set<Text>,
+}
 
 fn Comparison.new(ink: Draft, now: Draft) -> Comparison {
   var unmatched = Map<Style, Set<Text>>()
@@ -98,7 +119,17 @@ fn Comparison.new(ink: Draft, now: Draft) -> Comparison {
     unmatched[style] = Set.of(surplus.filter((_, count) => count != 0).keys())
   }
 
-  Comparison { ink, now, unmatched }
+  disturbed = if ink.address == now.address {
+    Set<Text>()
+  } else {
+    address_lines.disturbed(wrapped(ink.address, now.format), wrapped(now.address, now.format))
+  }
+
+  Comparison { ink, now, unmatched, disturbed }
+}
+
+fn wrapped(address: Address, format: Format) -> List<Line> {
+  address_lines.numbered(wording.compose([], address, format))
 }
 
 fn Comparison.has_same_words(self) -> Bool {
@@ -107,10 +138,11 @@ fn Comparison.has_same_words(self) -> Bool {
     and @ink.written_names() == @now.written_names()
 }
 
-fn Comparison.shows_address(self) -> Bool {
-  @ink.address != @now.address
-    and wording.compose([], @ink.address, @now.format)
-      != wording.compose([], @now.address, @now.format)
+fn Comparison.shows_address(self) -> Bool { not @disturbed.is_empty() }
+
+// Splitting a line where it wraps anyway doesn't show.
+fn Comparison.shows_line(self, line: Line) -> Bool {
+  wrapped([Phrase.restore(line.words)], @now.format).any(it => @disturbed.has(it.words))
 }
 
 // Nothing shows of a guest who is written as before, or who has changed places with one who is.

@@ -482,6 +482,39 @@ test "an old wedding keeps its causes, and its later edits are blamed by the rul
   })
 }
 
+// ## A wedding from before an address was followed line by line
+
+// Cy's street was changed (2), after her envelope was finished.
+const wedding_with_whole_address: Sql = `
+  do $$
+  declare draft jsonb = '{"names": [[2, {"given_name": "Cy", "is_child": false}]],
+    "address": ["2 Oak Rd", "York"], "format": {"style": "formal", "line_width": 36}}';
+  begin
+  insert into wedding (name, redo_fee_cents, last_id, last_lettering_id) values ('Old', 450, 2, 1);
+  insert into past_edit (wedding_id, id, summary) select 1, n, 'An edit' from generate_series(1, 2) n;
+  insert into household (wedding_id, id, address) values (1, 1, '{3 Oak Rd,York}');
+  insert into guest (wedding_id, id, household_id, given_name, is_child) values (1, 2, 1, 'Cy', false);
+  insert into envelope (wedding_id, id, guest_ids, wording, version) values
+    (1, 1, '{2}', '{Cy,3 Oak Rd,York}', 2);
+  insert into lettering
+      (wedding_id, id, household_id, guest_ids, wording, is_finished, spoiled_by, inked, spoilage) values
+    (1, 1, 1, '{2}', '{Cy,2 Oak Rd,York}', true, 2, draft, jsonb_build_object('right', draft, 'heirs',
+      '[[1, {"changes": [["address", {"edit_id": 2}]], "cause": 2}]]'::jsonb));
+  end $$
+  `
+
+test "a saved change to a whole address is the cause until its lines are put back" {
+  test_db.run(main, database.Migrations.steps[..14], inserts: [wedding_with_whole_address], () => {
+    token = calligrapher().post("/weddings/1/token", "").text_at("token")
+    ann = Clients { couple: with_token("old", token), path: "/weddings/1" }
+    expect ann.causes() == [2]
+    _ = ann.readdress(HouseholdId(1), "3 Oak Rd/Hull")
+    expect ann.causes() == [2]
+    _ = ann.readdress(HouseholdId(1), "2 Oak Rd/Hull")
+    expect ann.causes() == [3]
+  })
+}
+
 // ## Every route
 
 // They work in this order, on household 1 with guest 2.

@@ -56,11 +56,11 @@ fn parts_of(draft: Draft, thing: Thing?) -> List<Text> {
   guest_ids = draft.names.keys().filter(id => match thing {
     none | some(:style) => true
     some(:coming(it) | :going(it) | :part(it, _) | :child(it)) => id == it
-    some(:address | :width) => false
+    some(:address | :line(_) | :order(_) | :width) => false
   })
 
   names = guest_ids.map(id => draft.names[id].written(draft.format.style))
-  if thing is none | some(:address) {
+  if thing is none | some(:line(_) | :order(_)) {
     names + draft.address.map(line => copy line.written)
   } else {
     names
