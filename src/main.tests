@@ -425,6 +425,39 @@ test "withdrawing a start takes back its charge, and puts the redo back in the q
   })
 }
 
+// Returns a wedding with two finished envelopes, and their households.
+fn lees_and_fox() -> (Clients, HouseholdId, HouseholdId) {
+  ann = add_wedding()
+  (lee, _) = ann.invite(["Dr. Ann Lee", "Mr. Bo Lee"], "1 Elm St/Bath")
+  ann.ink_next()
+  (ann, lee, ann.invite_and_ink("Ms. Cy Fox", "2 Oak Rd/York"))
+}
+
+fn Clients.ink_next(self) { @finish(@start(@queue().items[0]).int_at("lettering_id")) }
+
+test "a reversed edit costs nothing, though a duplicate household had the ink in between" {
+  with_server(() => {
+    (ann, lee, fox) = lees_and_fox()
+    _ = ann.join(fox, lee)
+    ann.ink_next()
+    _ = ann.invite(["Dr. Ann Lee", "Mr. Bo Lee", "Ms. Cy Fox"], "1 Elm St/Bath")
+    bill = ann.bill()
+    expect bill is Bill { charged_cents: 450, pending_cents: 0, .. }
+
+    if each(true, false) {
+      for address in ["9 Ash Way/Hull", "1 Elm St/Bath"] { _ = ann.readdress(lee, address) }
+    } else {
+      for name in ["Mr. Bob Lee", "Mr. Bo Lee"] { _ = ann.rename(3, name) }
+    }
+
+    expect ann.envelopes().map(view => view.status) == [:finished, :to_letter]
+    expect ann.bill() == bill
+    ann.ink_next()
+    expect ann.envelopes().map(view => view.status) == [:finished, :finished]
+    expect ann.bill() == bill
+  })
+}
+
 // ## A wedding from before letterings kept a draft
 
 // The Lees' address was changed (5), and then Bo's name (6). Di was added to Cy's household (7).

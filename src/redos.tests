@@ -167,7 +167,7 @@ test "a redo is shown with the guest's last lettering, though it's charged for t
     == Redo { replaces: joint, charged_for: LetteringId(2), caused_by: divided }
 }
 
-// ## A spare that's left over from a join, which NOTES.md asks the owner about
+// ## A spare that's left over from a join
 
 fn joined_and_redone() -> Studio {
   var it = inked()
@@ -181,19 +181,4 @@ test "a later divide is charged for it too" {
   (home, leaving) = (it.home("Ann"), Set.of([it.guest("Bo"), it.guest("Cy")]))
   it.edit_list(list => { _ = list.divide(home, leaving, address_of("Ely")) })
   expect to_redo(it) == ["Ann Lee/Bath", "Bo Lee and Cy Fox/Ely"]
-}
-
-test "a reversed edit is charged for it, if a duplicate household took the ink in between" {
-  var it = joined_and_redone()
-  home = it.home("Ann")
-  it.invite(["Ann Lee", "Bo Lee", "Cy Fox"], "Bath")
-  for town in ["Ely", "Bath"] {
-    it.edit_list(list => list.correct_address(home, address_of(town)))
-  }
-
-  expect pending(it.desk).keys() == [home]
-
-  duplicate = it.home("Ann")
-  it.edit_list(list => list.remove_household(duplicate))
-  expect to_redo(it).is_empty()
 }
