@@ -15,6 +15,7 @@ type Pick = Int where 0 <= it <= 5
 
 type Step =
   | invite(Who, Town)
+  | duplicate(Pick)
   | add(Pick, Who)
   | rename(Pick, Who)
   | toggle(Pick, Detail)
@@ -90,6 +91,7 @@ fn Story.try_edit(edit self, step: Step) {
   @it.edit_list(list => match step {
     :invite(who, town) =>
       invited.extend(list.add_household(address_of(town.name), [named(who.name)]).1)
+    :duplicate(pick) => invited.extend(type_in(edit list, before.home(pick), before.it.list))
     :add(home, who) => {
       _ = invited.add(list.add_guest(before.home(home), named(who.name)))
     }
@@ -119,6 +121,11 @@ fn Story.try_edit(edit self, step: Step) {
   })
 
   @invited = invited
+}
+
+// Adds a household that reads as `home` does in `was`, and returns its guests.
+fn type_in(edit list: GuestList, home: HouseholdId, was: GuestList) -> List<GuestId> {
+  list.add_household(was.address(home), was.members(home).map(id => was.guests[id].name)).1
 }
 
 // Every run starts with some ink, since nothing can go wrong with redos until there is some.
@@ -280,7 +287,7 @@ test "once everything is inked, edits that are reversed cost nothing" (
 fn Story.undo(edit self, step: Step, before: Story) {
   was = before.it.list
   @it.edit_list(list => match step {
-    :invite(_, _) | :add(_, _) => for id in list.guests.keys() {
+    :invite(_, _) | :duplicate(_) | :add(_, _) => for id in list.guests.keys() {
       if not was.guests.has(id) { list.remove_guest(id) }
     }
     :rename(guest, _) | :toggle(guest, _) =>
@@ -294,10 +301,7 @@ fn Story.undo(edit self, step: Step, before: Story) {
         _ = list.add_household(was.address(guest.household_id), [guest.name])
       }
     }
-    :remove_household(pick) => {
-      home = before.home(pick)
-      _ = list.add_household(was.address(home), was.members(home).map(id => was.guests[id].name))
-    }
+    :remove_household(pick) => { _ = type_in(edit list, before.home(pick), was) }
     :move(guest, _) | :divide(guest) => send_home(edit list, [before.guest(guest)], was)
     :join(home, _) => send_home(edit list, was.members(before.home(home)), was)
     :rewrap(_) | :restyle(_) => list.format = was.format
@@ -336,13 +340,86 @@ fn expect_no_new_redo(steps: [Step], last: Step) {
   before = copy story
   story.try_edit(last) catch _ { return }
 
-  // If the edit gave a guest someone else's lettering, its reversal spoils that (see NOTES.md).
+  // If the edit gave a guest someone else's spare, its reversal spoils that (see NOTES.md).
   handed_over = story.it.desk.letterings.count((id, lettering) => {
     owners = before.it.desk.letterings[id].content.guest_ids
-    lettering.content.guest_ids.any(guest => before.invited.has(guest) and not owners.has(guest))
+    before.it.desk.spares().has(id)
+      and lettering.content.guest_ids.any(
+        guest => before.invited.has(guest) and not owners.has(guest)
+      )
   })
 
   story.undo(last, before)
   expect story.outline() == before.outline()
   expect story.redo_count() <= before.redo_count() + handed_over
+}
+
+// ## Duplicate households
+
+// Returns the envelopes that read the same as another, where at least one of them is waiting.
+fn Story.duplicates(self) -> List<EnvelopeView> {
+  views = @views()
+  views.filter(view => {
+    alike = views.filter(other => other.wording == view.wording)
+    alike.size > 1 and alike.any(other => other.lettering_id is none)
+  })
+}
+
+fn Story.to_redo(self) -> Set<HouseholdId> { Set.of(redos.pending(@it.desk).keys()) }
+
+fn Story.expect_free_reversal(self, last: Step) {
+  if last is :start(_) | :start_all | :finish(_) | :withdraw(_) { return }
+  var story = copy self
+  story.try_edit(last) catch _ { return }
+
+  // Anyone but a duplicate keeps a spare that an edit gives them (see NOTES.md).
+  duplicates = @duplicates()
+  for id in @it.desk.spares() {
+    (was, now) = (@it.desk.letterings[id], story.it.desk.letterings[id])
+    is_duplicates = duplicates.any(view => {
+      view.household_id == now.household_id
+        or view.guest_ids.any(it => now.content.guest_ids.has(it))
+    })
+
+    if not is_duplicates and (now.household_id != was.household_id or now.content != was.content) {
+      return
+    }
+  }
+
+  story.undo(last, self)
+  expect story.redo_count() <= @redo_count()
+  for view in duplicates.filter(view => story.it.desk.envelopes.has(view.household_id)) {
+    expect story.it.desk.matches().has(view.household_id) == (view.lettering_id is not none)
+  }
+
+  // One who comes back under a new id leaves their spares behind, with or without a duplicate.
+  if story.it.list.guests == @it.list.guests { expect story.to_redo() == @to_redo() }
+}
+
+// Each of these leaves the first household with a spare that's unpaid.
+type Opening = readdressed | changed_back | joined | joined_and_redone
+
+fn Opening.steps(self) -> List<Step> {
+  match self {
+    :readdressed => [:readdress(0, :york)]
+    :changed_back => [:readdress(0, :york), :start_all, :readdress(0, :bath)]
+    :joined => [:join(1, 0)]
+    :joined_and_redone => [:join(1, 0), :start_all]
+  }
+}
+
+// A long run would seldom have a duplicate left.
+type FewSteps = List<Step> where it.size <= 8
+
+test "a duplicate household never makes a reversed edit change the bill" (
+  opening: Opening,
+  steps: FewSteps,
+  reversed: FewSteps,
+) {
+  var story = inked_story()
+  for step in opening.steps() { story.take_step(step) }
+  for step in [Step.duplicate(0)] + steps {
+    story.take_step(step)
+    for last in reversed { story.expect_free_reversal(last) }
+  }
 }
