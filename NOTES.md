@@ -2,7 +2,7 @@
 
 ## Open questions for the owner
 The answer given is what the program does.
-- **Does a wasted lettering that made no redo stay chargeable for good?** Yes. Joining two inked households is one redo, and the second lettering is left unpaid. Dividing them later can then be two redos, which both show the joined envelope. And if that household has an exact duplicate that's waiting for ink, an edit gives the duplicate its lettering, and reversing the edit leaves a redo until the duplicate is removed. The alternative is to write the second lettering off when the join's redo is started.
+- **Is a new order of an address undone when its lines are swapped back, though others are still swapped?** Yes, by rule 7. With A / B / C / D inked, setting B / A / C / D, then B / A / D / C, and then A / B / D / C blames the second edit. The alternative is to blame the first until the whole order is back.
 
 ## Rules that must always hold
 1. Every invited guest is on exactly one current envelope.
@@ -14,6 +14,7 @@ The answer given is what the program does.
 7. A pending redo names an edit whose change is still on the envelope, and never one that the couple has undone, even one that changed a single line of an address. README.md says which, and what's different for edits that an older build saved.
 8. A started redo's cause never changes.
 9. Once a couple's token has been replaced, it changes nothing and shows nothing newer, even in a request that had already begun.
+10. A duplicate household never makes a reversed edit cost anything, if nothing was started in between.
 
 ## Other rules
 - One server has one calligrapher, and any number of weddings.
@@ -21,7 +22,7 @@ The answer given is what the program does.
 - A name that's wider than the line stays whole on a line of its own, and the envelope is marked too wide. The calligrapher has to say that she accepts that before she can start it.
 - An envelope is inked once it's started. So an edit to a half-written envelope causes a redo, and a redo is charged when it's started.
 - Dividing an inked household is one redo. One envelope was wasted, and the other household's is a first lettering, unless its guests have another spare that's unpaid.
-- Reversing an edit makes a redo in one case, apart from the duplicate household above. If an edit gives a guest the exact wording of someone else's spare lettering, that becomes their inked envelope, and any later change to it is a redo, even back to what they had.
+- Reversing an edit makes a redo in one case. If an edit gives a guest the exact wording of someone else's spare lettering, that becomes their inked envelope, and any later change to it is a redo, even back to what they had. A household with a duplicate, where either is waiting for ink, only borrows the spare. It goes back to its owner when they read the same again, unless she has started another envelope for the owner's guests since.
 - A new wedding's format is `formal`, 36 characters wide. Its fee for a redo never changes.
 - Names are listed adults first, and then in the alphabetical order of how they're written, as in "Ann, Bo and Cy". A letter with an accent comes after Z, as in "Bo, Zoe and Émile".
 - A line break takes the place of a comma, and "and" goes with the last name or on a line of its own.
@@ -32,6 +33,6 @@ The answer given is what the program does.
 - An envelope is a redo if a spare lettering that hasn't been charged for was last its household's or one of its guests'. So joining two inked households is one redo, and removing a household is none.
 - A wasted lettering that made no redo stays chargeable, since she did that work. So a divide after a redone join can be two redos, which both show the joined envelope.
 - A household that's removed, and typed in again with other wording, is a first lettering, since the list can't say that they're the same people.
-- Two households with the same wording need an envelope each.
+- Two households with the same wording need an envelope each. If one is waiting, it gets the other's lettering when that one is edited or removed, and gives it back when that's reversed. It keeps it if she has started another envelope for that one's guests in between.
 - A started redo stays charged if its edit is reversed. Its lettering is used, at no more cost, if the couple goes back to that wording.
 - A withdrawn lettering counts as never started. One that's finished, or that has been charged for as wasted, can't be withdrawn.

@@ -137,5 +137,7 @@ pub Migrations is db.Schema {
         alter table lettering alter parts drop not null
         """,
     ),
+    // An older build would leave this out of date, and can't read a change to a line of an address.
+    db.step("add_custody", "alter table lettering add custody jsonb").block_rollback(),
   ]
 }

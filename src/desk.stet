@@ -8,6 +8,7 @@ import json
 import sql { Row }
 import ./causes { Revision, Spoilage }
 import ./drafts { Draft }
+import ./duplicates { Census, Custody }
 import ./envelopes { Content, Envelope, Envelopes }
 import ./guest_list { GuestList }
 import ./ids { EditId, HouseholdId, LetteringId }
@@ -17,7 +18,7 @@ import ./wording { LineWidth, Part, Wording }
 // `household_id` and `content` are those of the envelope that it last served. The wording never
 // changes, and nor does `inked`, which it was composed from. `spoiled_by` is the edit that took it
 // out of use. That and `spoilage` are none while it's in use. `inked` is none only in an old row,
-// until `old_causes` has recovered it.
+// until `old_causes` has recovered it. `custody` is none while no other household could want it.
 pub data Lettering is Row {
   household_id: HouseholdId,
   content: Content,
@@ -25,6 +26,7 @@ pub data Lettering is Row {
   spoiled_by: EditId? = none,
   inked: json.AsText<Draft>? = none,
   spoilage: json.AsText<Spoilage>? = none,
+  custody: json.AsText<Custody>? = none,
 }
 
 pub type Letterings = Map<LetteringId, Lettering>
@@ -180,14 +182,24 @@ pub fn Desk.follow(edit self, before: GuestList, list: GuestList, edit_id: EditI
   // An edit never charges for anything, and never changes what's on the paper.
   claim @has_same_ink(old self)
 
+  was = Census(self)
   @envelopes = envelopes.regrouped(@envelopes, list, edit_id)
-  matches = @matches()
-  (in_use, revision) = (Set.of(matches.values()), Revision(edit_id, before, list))
+  now = Census(self)
+  duplicates.share_out(edit self, was, now)
+
+  (matches, revision) = (@matches(), Revision(edit_id, before, list))
+  duplicates.settle_loans(edit self, was, now, matches, revision)
+  @set_aside_spares(matches, revision)
+  @put_in_use(matches)
+}
+
+fn Desk.set_aside_spares(edit self, matches: Matches, revision: Revision) {
+  claim @has_same_ink(old self)
+
+  in_use = Set.of(matches.values())
   for id, edit lettering in @letterings {
     if not in_use.has(id) { lettering.set_aside(revision) }
   }
-
-  @put_in_use(matches)
 }
 
 fn Lettering.set_aside(edit self, revision: Revision) {
@@ -205,10 +217,12 @@ fn Lettering.set_aside(edit self, revision: Revision) {
 }
 
 fn Desk.put_in_use(edit self, matches: Matches) {
+  claim @has_same_ink(old self)
+
   for household_id, id in matches {
     edit lettering = @letterings[id]
     lettering.household_id = household_id
-    lettering.content = @envelopes[household_id].content
+    lettering.content.guest_ids = @envelopes[household_id].content.guest_ids
     lettering.spoiled_by = none
     lettering.spoilage = none
   }
@@ -322,5 +336,9 @@ pub fn Desk.withdraw(edit self, id: LetteringId) {
 
   @letterings.retain((other, _) => other != id)
   @charges.retain((_, charge) => charge.lettering_id != id)
-  @put_in_use(@matches())  // A spare may have the same wording.
+
+  // A spare may have the same wording, and its household may have a claim on a duplicate's again.
+  now = Census(self)
+  duplicates.share_out(edit self, now, now)
+  @put_in_use(@matches())
 }

@@ -440,14 +440,22 @@ test "a reversed edit costs nothing, though a duplicate household had the ink in
     (ann, lee, fox) = lees_and_fox()
     _ = ann.join(fox, lee)
     ann.ink_next()
-    _ = ann.invite(["Dr. Ann Lee", "Mr. Bo Lee", "Ms. Cy Fox"], "1 Elm St/Bath")
+    (twin, guests) = ann.invite(["Dr. Ann Lee", "Mr. Bo Lee", "Ms. Cy Fox"], "1 Elm St/Bath")
     bill = ann.bill()
     expect bill is Bill { charged_cents: 450, pending_cents: 0, .. }
 
-    if each(true, false) {
-      for address in ["9 Ash Way/Hull", "1 Elm St/Bath"] { _ = ann.readdress(lee, address) }
-    } else {
-      for name in ["Mr. Bob Lee", "Mr. Bo Lee"] { _ = ann.rename(3, name) }
+    match each(0..3) {
+      0 => for address in ["9 Ash Way/Hull", "1 Elm St/Bath"] { _ = ann.readdress(lee, address) }
+      1 => for name in ["Mr. Bob Lee", "Mr. Bo Lee"] { _ = ann.rename(3, name) }
+      else => {
+        divided = ann.make(:divide_household(edits.DivideHousehold {
+          household_id: twin,
+          guest_ids: [guests[2]],
+          address: address_of("2 Oak Rd/York"),
+        }))
+
+        _ = ann.join(HouseholdId(divided.int_at("household_id")), twin)
+      }
     }
 
     expect ann.envelopes().map(view => view.status) == [:finished, :to_letter]

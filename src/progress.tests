@@ -37,7 +37,12 @@ data Story {
   invited: Set<GuestId> = Set(),
   pile: Map<LetteringId, Wording> = Map(),
   last_served: Map<LetteringId, EnvelopeView> = Map(),
+  started_for: Map<LetteringId, List<GuestId>> = Map(),
+  loans: Map<LetteringId, Loan> = Map(),
 }
+
+// An edit gave a spare of `lender`'s to a duplicate that had read as `wording`.
+data Loan { lender: EnvelopeView, wording: Wording, pile: List<LetteringId> }
 
 // Doing this twice puts a name back.
 fn toggled(name: Name, detail: Detail) -> Name {
@@ -64,11 +69,14 @@ fn Story.home(self, pick: Pick) -> HouseholdId {
 }
 
 fn Story.start(edit self, view: EnvelopeView) {
-  @pile[@it.desk.start(@it.list, view.household_id, view.version)] = view.wording
+  id = @it.desk.start(@it.list, view.household_id, view.version)
+  @pile[id] = view.wording
+  @started_for[id] = view.guest_ids
 }
 
 fn Story.take_step(edit self, step: Step) {
-  waiting = @views().filter(view => view.lettering_id is none)
+  (waiting, duplicates) = (@views().filter(view => view.lettering_id is none), @duplicates())
+  spares = @it.desk.spares()
   match step {
     :start(pick) => if chosen(waiting, pick) is some(view) { @start(view) }
     :start_all => for view in waiting { @start(view) }
@@ -77,11 +85,47 @@ fn Story.take_step(edit self, step: Step) {
       @it.desk.withdraw(id) catch :already_finished | :already_redone { return }
       @pile.swap_remove(id)
     }
-    else => @try_edit(step) catch _ {}  // The guests are counted after a refusal too.
+    else => {
+      @try_edit(step) catch _ { return }  // The guests are counted after a refusal too.
+      @lend(spares, duplicates)
+      @end_loans()
+    }
   }
 
   for view in @views() {
     if view.lettering_id is some(id) { @last_served[id] = view }
+  }
+}
+
+fn overlap(a: EnvelopeView, b: EnvelopeView) -> Bool {
+  a.household_id == b.household_id or a.guest_ids.any(id => b.guest_ids.has(id))
+}
+
+// `spares` and `duplicates` are from before the edit.
+fn Story.lend(edit self, spares: [LetteringId], duplicates: [EnvelopeView]) {
+  for view in @views() {
+    id = view.lettering_id else continue
+    lender = @last_served[id]
+    is_own = lender.household_id == view.household_id and lender.guest_ids == view.guest_ids
+    if is_own or not spares.has(id) { continue }
+    was = duplicates
+        .filter(it => overlap(it, view))
+        .min_by(it => it.household_id != view.household_id)
+      else continue
+    @loans[id] = Loan { lender, wording: was.wording, pile: @pile.keys() }
+  }
+}
+
+fn Story.end_loans(edit self) {
+  for id in @it.desk.spares() {
+    loan = @loans.get(id) else continue
+    is_back = @duplicates().any(it => it.wording == loan.wording and overlap(it, @last_served[id]))
+    started =
+      @pile.keys().filter(other => not loan.pile.has(other)).flat_map(other => @started_for[other])
+    if is_back and not started.any(guest => loan.lender.guest_ids.has(guest)) {
+      @last_served[id] = loan.lender
+      @loans.swap_remove(id)
+    }
   }
 }
 
@@ -372,6 +416,11 @@ fn Story.expect_free_reversal(self, last: Step) {
   var story = copy self
   story.try_edit(last) catch _ { return }
 
+  // An edit that sends a borrowed spare home completes the reversal of several others. Reversing it
+  // in turn doesn't borrow that spare again.
+  story.end_loans()
+  if @it.desk.spares().any(id => @loans.has(id) and not story.loans.has(id)) { return }
+
   // Anyone but a duplicate keeps a spare that an edit gives them (see NOTES.md).
   duplicates = @duplicates()
   for id in @it.desk.spares() {
@@ -416,10 +465,37 @@ test "a duplicate household never makes a reversed edit change the bill" (
   steps: FewSteps,
   reversed: FewSteps,
 ) {
+  expect_free_reversals(opening, steps, reversed)
+}
+
+fn expect_free_reversals(opening: Opening, steps: [Step], reversed: [Step]) {
   var story = inked_story()
   for step in opening.steps() { story.take_step(step) }
   for step in [Step.duplicate(0)] + steps {
     story.take_step(step)
     for last in reversed { story.expect_free_reversal(last) }
   }
+}
+
+test "duplicates keep their places through a reversal, whatever has become of their old guests" {
+  relettered: List<Step> = [
+    :start_all,
+    :duplicate(0),
+    :toggle(2, :title),
+    :start_all,
+    :toggle(2, :title),
+  ]
+  expect_free_reversals(:joined, relettered, [:join(2, 1)])
+  expect_free_reversals(:changed_back, [:divide(0), :add(4, :ann), :start(5)], [:rewrap(true)])
+  expect_free_reversals(
+    :changed_back,
+    [:divide(5), :readdress(0, :bath), :add(3, :bo)],
+    [:remove(1)],
+  )
+  expect_free_reversals(:joined_and_redone, [:divide(5), :remove(2)], [:add(4, :cy)])
+  expect_free_reversals(
+    :changed_back,
+    [:remove_household(1), :remove(1), :duplicate(1)],
+    [:move(3, 0)],
+  )
 }

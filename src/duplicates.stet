@@ -1,0 +1,228 @@
+// Keeps a duplicate household from changing the bill when an edit is reversed.
+//
+// Households are *rivals* if they read the same, and there are too few letterings for them all.
+// Which of them waits decides whether there's a redo. So a lettering remembers who has had it, and
+// goes to the first of those who reads as it does. A spare that an edit gives to a rival is only
+// lent, or else reversing that edit would make them its redo.
+import json { Json }
+import ./causes { Revision, Spoilage }
+import ./desk { Desk, Lettering, Matches }
+import ./ids { EditId, GuestId, HouseholdId, LetteringId }
+import ./wording { Wording }
+
+// A household that has had a lettering. The other fields are from when it last did.
+data Holder {
+  household_id: HouseholdId,
+  guest_ids: List<GuestId>,
+  envelopes_alike: Int,
+  last_lettering_id: Int,
+}
+
+// What a spare would be if a rival, who read as `rival_wording`, hadn't taken it.
+data Loan { lender: Holder, spoiled_by: EditId, spoilage: Spoilage, rival_wording: Wording }
+
+// `holders` are in the order that they first had the lettering.
+pub type Custody { holders: List<Holder> = [], loan: Loan? = none }
+pub Custody is Json { is_saved = true }
+
+// Who is where, and whose each lettering is, at one moment. `readers` has the households that read
+// as each wording.
+pub type Census {
+  households: Set<HouseholdId>,
+  homes: Map<GuestId, HouseholdId>,
+  readers: Map<Wording, List<HouseholdId>>,
+  rivals: Map<HouseholdId, Wording>,
+  holders: Map<LetteringId, Holder>,
+}
+
+pub fn Census.new(desk: Desk) -> Census {
+  var homes = Map<GuestId, HouseholdId>(), readers = Map<Wording, List<HouseholdId>>()
+  for id, envelope in desk.envelopes {
+    readers.get_or_insert(envelope.content.wording, []).push(id)
+    for guest_id in envelope.content.guest_ids { homes[guest_id] = id }
+  }
+
+  var holders = Map<LetteringId, Holder>(), supply = Map<Wording, Int>()
+  for id, lettering in desk.letterings {
+    envelopes_alike = readers.get(lettering.content.wording)?.size else 0
+    if envelopes_alike > 1 { supply.increment(lettering.content.wording) }
+    holders[id] = Holder {
+      household_id: lettering.household_id,
+      guest_ids: lettering.content.guest_ids,
+      envelopes_alike,
+      last_lettering_id: desk.last_lettering_id,
+    }
+  }
+
+  var rivals = Map<HouseholdId, Wording>()
+  for lines, ids in readers {
+    if ids.size <= (supply.get(lines) else 1) { continue }
+    for id in ids { rivals[id] = lines }
+  }
+
+  Census { households: Set.of(desk.envelopes.keys()), homes, readers, rivals, holders }
+}
+
+// Returns that household, if it's on the list, and then those of its guests.
+fn Census.homes_of(self, household_id: HouseholdId, guest_ids: [GuestId]) -> List<HouseholdId> {
+  [household_id].filter(id => @households.has(id)) + guest_ids.filter_map(id => @homes.get(id))
+}
+
+fn Census.shared_home(self, guest_ids: [GuestId]) -> HouseholdId? {
+  home = try @homes.get(try guest_ids.first())
+  if guest_ids.all(id => @homes.get(id) == home) { home } else { none }
+}
+
+// It goes by its household, and by its guests while they're together.
+fn Holder.homes(self, census: Census) -> List<HouseholdId> {
+  var homes = census.homes_of(@household_id, [])
+  if census.shared_home(@guest_ids) is some(home) { homes.push_unique(home) }
+  homes
+}
+
+// She has started another lettering for them since, so it's too late to reverse their edit.
+fn Holder.has_moved_on(self, desk: Desk) -> Bool {
+  desk.letterings.any((id, lettering) => {
+    inked = lettering.inked else panic("old ink is recovered on loading")
+    Int(id) > @last_lettering_id and @guest_ids.any(guest => inked.value.names.has(guest))
+  })
+}
+
+// ## Sharing among rivals
+
+// Gives each lettering that rivals want to one of them. The envelopes have changed since `was`.
+pub fn share_out(edit desk: Desk, was: Census, now: Census) {
+  claim desk.has_same_ink(old desk) and identical(desk.envelopes, old desk.envelopes)
+
+  typed_in = now.homes
+    .filter((guest, home) => not was.homes.has(guest) and not was.households.has(home))
+    .values()
+  for id, last in was.holders {
+    lettering = desk.letterings[id]
+    readers = now.readers.get(lettering.content.wording) else []
+    var custody = lettering.custody?.value else Custody {}
+    if lettering.spoiled_by is none { custody.note_holder(last, was, desk) }
+    for edit holder in custody.holders { holder.forget_removed_guests(was, now, desk) }
+    custody.follow_removed(now, readers.size, typed_in.first_where(it => readers.has(it)))
+
+    is_undisputed =
+      custody.holders.size <= 1 and custody.loan is none and readers == [last.household_id]
+    desk.letterings[id].custody = if is_undisputed { none } else { json.AsText(custody) }
+  }
+
+  for household_id, id in shares(desk, now) {
+    guest_ids = desk.envelopes[household_id].content.guest_ids
+    var custody = desk.letterings[id].custody?.value else panic("rivals want it")
+    custody.note_holder(Holder { ..was.holders[id], household_id, guest_ids }, now, desk)
+    desk.letterings[id].custody = json.AsText(custody)
+    desk.letterings[id].household_id = household_id
+  }
+}
+
+// One that has the lettering again keeps its place, unless it had moved on.
+fn Custody.note_holder(edit self, holder: Holder, census: Census, desk: Desk) {
+  at = @holders.find_where(it => it.homes(census).has(holder.household_id))
+    else return @holders.push(holder)
+  had_moved_on = @holders.remove(at).has_moved_on(desk)
+  @holders.insert(if had_moved_on { @holders.size } else { at }, holder)
+}
+
+// Its guests are still together when one is removed from among them.
+fn Holder.forget_removed_guests(edit self, was: Census, now: Census, desk: Desk) {
+  if @guest_ids.all(id => now.homes.has(id)) or was.shared_home(@guest_ids) is none { return }
+  if not @has_moved_on(desk) { @guest_ids.retain(id => now.homes.has(id)) }
+}
+
+// A holder that was removed is back if it's typed in again, before any other makes up the number.
+fn Custody.follow_removed(edit self, now: Census, envelopes_alike: Int, typed_in: HouseholdId?) {
+  for edit holder in @holders {
+    if holder.envelopes_alike == envelopes_alike and holder.homes(now).is_empty() {
+      holder.household_id = typed_in else continue
+    }
+  }
+
+  @holders.retain(it => it.envelopes_alike > envelopes_alike or not it.homes(now).is_empty())
+}
+
+// A new holder comes last, so the same rivals get the same shares, whatever was edited in between.
+fn shares(desk: Desk, now: Census) -> Matches {
+  var given = Map<HouseholdId, LetteringId>(), left_over = Map<Wording, List<LetteringId>>()
+  for id in desk.letterings.keys().sorted_by(id => -Int(id)) {
+    lettering = desk.letterings[id]
+    (lines, custody) = (lettering.content.wording, lettering.custody?.value else continue)
+    claimants = custody.holders.flat_map(holder => holder.homes(now).filter(home => {
+      now.rivals.get(home) == lines and not given.has(home) and not holder.has_moved_on(desk)
+    }))
+
+    match claimants.first() {
+      some(home) => given[home] = id
+      none => left_over.get_or_insert(lines, []).push(id)
+    }
+  }
+
+  // A rival that had a lettering comes ahead of one that was waiting.
+  for home in desk.letterings.map((_, it) => it.household_id) + now.rivals.keys() {
+    edit ids = left_over.get(now.rivals.get(home) else continue) else continue
+    if not given.has(home) and ids.pop() is some(id) { given[home] = id }
+  }
+
+  given
+}
+
+// ## Lending to a rival
+
+// Lends the spares that `matches` gives to those who were rivals, and takes back those that they
+// have finished with.
+pub fn settle_loans(
+  edit desk: Desk,
+  was: Census,
+  now: Census,
+  matches: Matches,
+  revision: Revision,
+) {
+  claim desk.has_same_ink(old desk) and identical(desk.envelopes, old desk.envelopes)
+
+  for home, id in matches {
+    (lender, guest_ids) = (was.holders[id], desk.envelopes[home].content.guest_ids)
+    if home == lender.household_id and guest_ids == lender.guest_ids { continue }
+    rival = was.homes_of(home, guest_ids).first_where(it => was.rivals.has(it)) else continue
+    lend(edit desk.letterings[id], lender, was.rivals[rival])
+  }
+
+  in_use = Set.of(matches.values())
+  for id in desk.letterings.keys() {
+    is_due = not in_use.has(id) and is_due_back(desk, desk.letterings[id], now)
+    follow_loan(edit desk.letterings[id], is_due, revision)
+  }
+}
+
+fn lend(edit lettering: Lettering, lender: Holder, rival_wording: Wording) {
+  spoiled_by = lettering.spoiled_by else return
+  spoilage = lettering.spoilage?.value else panic("a spare has a spoilage")
+  lettering.custody = json.AsText(Custody {
+    holders: lettering.custody?.value.holders else [],
+    loan: Loan { lender, spoiled_by, spoilage, rival_wording },
+  })
+}
+
+fn is_due_back(desk: Desk, spare: Lettering, now: Census) -> Bool {
+  loan = spare.custody?.value.loan else return false
+  now.homes_of(spare.household_id, spare.content.guest_ids)
+      .any(home => now.rivals.get(home) == loan.rival_wording)
+    and not loan.lender.has_moved_on(desk)
+}
+
+fn follow_loan(edit lettering: Lettering, is_due: Bool, revision: Revision) {
+  edit custody = lettering.custody else return
+  edit loan = custody.value.loan else return
+  if not is_due {
+    inked = lettering.inked?.value else panic("old ink is recovered on loading")
+    return loan.spoilage.note(revision, loan.lender.household_id, inked)
+  }
+
+  lettering.household_id = loan.lender.household_id
+  lettering.content.guest_ids = loan.lender.guest_ids
+  lettering.spoiled_by = loan.spoiled_by
+  lettering.spoilage = json.AsText(loan.spoilage)
+  custody.value.loan = none
+}

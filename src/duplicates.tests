@@ -1,0 +1,145 @@
+import ./redos
+import ./samples { address_of, named }
+import ./studio { Studio }
+
+const lees = HouseholdId(1)
+
+fn Studio.move_house(edit self, id: HouseholdId, address: Str) {
+  @edit_list(list => list.correct_address(id, address_of(address)))
+}
+
+fn Studio.to_redo(self) -> List<HouseholdId> { redos.pending(@desk).keys() }
+
+// Cy has joined the Lees, which was redone and left her lettering unpaid. Then they were all typed
+// in again, so a name finds the duplicate.
+fn joined_twice() -> Studio {
+  var it = Studio {}
+  it.invite(["Ann Lee", "Bo Lee"], "Bath")
+  it.invite(["Cy Fox"], "York")
+  for name in ["Ann", "Cy"] { it.start(name) }
+  it.join("Cy", "Ann")
+  it.start("Ann")
+  it.invite(["Ann Lee", "Bo Lee", "Cy Fox"], "Bath")
+  it
+}
+
+// Ann's envelope is inked. Another inked one was corrected to read the same, and is a redo.
+fn corrected_to_match() -> Studio {
+  var it = Studio {}
+  for town in ["Bath", "York"] {
+    it.invite(["Ann Lee"], town)
+    it.start("Ann")
+  }
+
+  it.readdress("Ann", "Bath")
+  expect it.to_redo() == [it.home("Ann")]
+  it
+}
+
+test "edits to both duplicates cost nothing, in whatever order they're made and reversed" {
+  var it = joined_twice()
+  (before, other) = (it.desk.matches(), it.home("Ann"))
+  for id in each([lees, other], [other, lees]) { it.move_house(id, "Hull") }
+  for id in each([lees, other], [other, lees]) { it.move_house(id, "Bath") }
+  expect it.desk.matches() == before and it.to_redo().is_empty()
+}
+
+test "a start for someone else doesn't get a reversed edit charged" {
+  var it = joined_twice()
+  it.move_house(lees, "Hull")
+  it.invite(["Di Cox"], "Ely")
+  it.start("Di")
+  it.move_house(lees, "Bath")
+  expect it.to_redo().is_empty()
+}
+
+test "a duplicate keeps the lettering once the edit has been started, unless that's withdrawn" {
+  var it = joined_twice()
+  it.move_house(lees, "Hull")
+  started = it.desk.start(it.list, lees, it.last_edit)
+  it.move_house(lees, "Bath")
+  expect it.to_redo() == [lees]
+  it.desk.withdraw(started)
+  expect it.to_redo().is_empty() and it.desk.charges.size == 1
+}
+
+test "a duplicate that has its own lettering leaves the other's edit a redo" {
+  var it = joined_twice()
+  for town in ["Hull", "Bath"] { it.move_house(lees, town) }
+  own = it.start("Ann")
+  it.move_house(lees, "Hull")
+  expect it.lettering("Ann") == own and it.to_redo() == [lees]
+}
+
+test "dividing a duplicate and joining it again costs nothing, though it used the old letterings" {
+  var it = joined_twice()
+  it.divide("Cy", "York")
+  expect it.desk.spares().is_empty()
+  it.join("Cy", "Ann")
+  expect it.to_redo().is_empty()
+}
+
+test "a duplicate that's a redo is the same redo after an edit is reversed" {
+  var it = corrected_to_match()
+  before = redos.pending(it.desk)
+  for town in [each("Hull", "York"), "Bath"] { it.move_house(lees, town) }
+  expect redos.pending(it.desk) == before
+}
+
+test "a household that's removed and typed in again takes its lettering back from a duplicate" {
+  var it = corrected_to_match()
+  before = redos.pending(it.desk)
+  it.edit_list(list => list.remove_household(lees))
+  expect it.to_redo().is_empty()
+  it.invite(["Ann Lee"], "Bath")
+  expect redos.pending(it.desk) == before
+}
+
+test "a waiting duplicate that's removed and typed in again isn't taken for one that went before" {
+  var it = corrected_to_match()
+  it.invite(["Ann Lee"], "Bath")
+  it.edit_list(list => list.remove_household(lees))
+  it.remove("Ann")
+  it.invite(["Ann Lee"], "Bath")
+  expect it.to_redo().is_empty()
+}
+
+test "a spare that was lent to a duplicate has followed its own household's edits" {
+  var it = Studio {}
+  it.invite(["Ann Lee"], "1 Elm St/Bath")
+  it.start("Ann")
+  it.readdress("Ann", "2 Elm St/Bath")
+  it.invite(["Ann Lee"], "2 Elm St/Bath")
+  it.readdress("Ann", "1 Elm St/Bath")
+  it.move_house(lees, "1 Elm St/York")
+  it.move_house(lees, "2 Elm St/Bath")
+  made_again = it.last_edit
+  it.readdress("Ann", "2 Elm St/Bath")
+  expect it.to_redo() == [lees] and redos.pending(it.desk)[lees].caused_by == made_again
+}
+
+test "a duplicate gives back a spare that it has spoiled, however it gets back to its wording" {
+  var it = joined_twice()
+  it.divide("Cy", "York")
+  it.rename("Bo", "Bob Lee")
+  it.join("Cy", "Ann")
+  expect it.to_redo() == [it.home("Ann")]
+  it.rename("Bob", "Bo Lee")
+  expect it.to_redo().is_empty()
+  it.rename("Bo", "Bob Lee")
+  expect it.to_redo().is_empty()
+}
+
+test "a household gets its lettering back under a new id, with a guest who was invited again" {
+  var it = joined_twice()
+  it.edit_list(list => list.remove_guest(GuestId(3)))
+  it.invite(["Di Cox"], "Ely")
+  (coxes, guests) = (it.home("Di"), it.list.members(lees))
+  it.edit_list(list => list.join(lees, coxes))
+  it.edit_list(list => { _ = list.divide(coxes, Set.of(guests), address_of("Bath")) })
+  it.edit_list(list => {
+    _ = list.add_guest(list.guest(guests[0]).household_id, named("Bo Lee"))
+  })
+
+  expect it.lettering("Bo") is not none and it.to_redo().is_empty()
+}
