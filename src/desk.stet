@@ -336,8 +336,13 @@ pub fn Desk.withdraw(edit self, id: LetteringId) {
 
   @letterings.retain((other, _) => other != id)
   @charges.retain((_, charge) => charge.lettering_id != id)
+  @rematch()  // A spare may have the same wording, or a duplicate may have its household's old one.
+}
 
-  // A spare may have the same wording, and its household may have a claim on a duplicate's again.
+// For when the letterings have changed, and the envelopes haven't.
+pub fn Desk.rematch(edit self) {
+  claim @has_same_ink(old self) and identical(@envelopes, old @envelopes)
+
   now = Census(self)
   duplicates.share_out(edit self, now, now)
   @put_in_use(@matches())

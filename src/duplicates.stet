@@ -7,6 +7,7 @@
 import json { Json }
 import ./causes { Revision, Spoilage }
 import ./desk { Desk, Lettering, Matches }
+import ./guest_list { GuestList }
 import ./ids { EditId, GuestId, HouseholdId, LetteringId }
 import ./wording { Wording }
 
@@ -225,4 +226,31 @@ fn follow_loan(edit lettering: Lettering, is_due: Bool, revision: Revision) {
   lettering.spoiled_by = loan.spoiled_by
   lettering.spoilage = json.AsText(loan.spoilage)
   custody.value.loan = none
+}
+
+// ## Letterings that an older build passed on
+
+// It kept no holders, but a lettering's first is known by the guests that it was started for.
+pub fn recover(edit desk: Desk, list: GuestList) {
+  claim desk.has_same_ink(old desk) and identical(desk.envelopes, old desk.envelopes)
+
+  var has_found_any = false
+  for id, edit lettering in desk.letterings {
+    if lettering.custody is none and first_holder(id, lettering, list) is some(holder) {
+      lettering.custody = json.AsText(Custody { holders: [holder] })
+      has_found_any = true
+    }
+  }
+
+  if has_found_any { desk.rematch() }
+}
+
+// Returns none unless those of them who are still invited are together in another household.
+fn first_holder(id: LetteringId, lettering: Lettering, list: GuestList) -> Holder? {
+  inked = lettering.inked else panic("old ink is recovered on loading")
+  guest_ids = inked.value.names.keys().filter(guest => list.guests.has(guest))
+  [household_id] =
+    Set.of(guest_ids.map(guest => list.guests[guest].household_id)).keys() else return none
+  if household_id == lettering.household_id { return none }
+  Holder { household_id, guest_ids, envelopes_alike: 1, last_lettering_id: Int(id) }
 }

@@ -502,6 +502,11 @@ const old_wedding: Sql = `
   end $$
   `
 
+fn old_clients() -> Clients {
+  token = calligrapher().post("/weddings/1/token", "").text_at("token")
+  Clients { couple: with_token("old", token), path: "/weddings/1" }
+}
+
 fn Clients.causes(self) -> List<Int> { @bill().items.map(item => Int(item.caused_by.id)) }
 
 fn Clients.rename(self, guest_id: Int, name: Str) -> Reply {
@@ -510,8 +515,7 @@ fn Clients.rename(self, guest_id: Int, name: Str) -> Reply {
 
 test "an old wedding keeps its causes, and its later edits are blamed by the rule" {
   test_db.run(main, database.Migrations.steps[..12], inserts: [old_wedding], () => {
-    token = calligrapher().post("/weddings/1/token", "").text_at("token")
-    ann = Clients { couple: with_token("old", token), path: "/weddings/1" }
+    ann = old_clients()
     expect ann.causes() == [8, 5, 7]
 
     _ = ann.send(`{"type":"set_format","style":"full_names","line_width":36}`)
@@ -546,12 +550,52 @@ const wedding_with_whole_address: Sql = `
 
 test "a saved change to a whole address is the cause until its lines are put back" {
   test_db.run(main, database.Migrations.steps[..14], inserts: [wedding_with_whole_address], () => {
-    token = calligrapher().post("/weddings/1/token", "").text_at("token")
-    ann = Clients { couple: with_token("old", token), path: "/weddings/1" }
+    ann = old_clients()
     expect ann.causes() == [2]
     _ = ann.readdress(HouseholdId(1), "3 Oak Rd/Hull")
     expect ann.causes() == [2]
     _ = ann.readdress(HouseholdId(1), "2 Oak Rd/Hull")
+    expect ann.causes() == [3]
+  })
+}
+
+// ## A wedding from before a duplicate gave a lettering back
+
+// Cy's inked household joined Di's (3), and that was redone. Then they were typed in again (4). The
+// joined household was edited (5) and put back (6), and the duplicate kept its lettering.
+const wedding_with_duplicate: Sql = `
+  do $$
+  declare
+    draft jsonb = '{"address": ["York"], "format": {"style": "formal", "line_width": 36}}';
+    di jsonb = draft || '{"names": [[2, {"given_name": "Di", "is_child": false}]]}';
+    cy jsonb = draft || '{"names": [[4, {"given_name": "Cy", "is_child": false}]]}';
+  begin
+  insert into wedding (name, redo_fee_cents, last_id, last_lettering_id) values ('Old', 450, 7, 3);
+  insert into past_edit (wedding_id, id, summary) select 1, n, 'An edit' from generate_series(1, 6) n;
+  insert into household (wedding_id, id, address) values (1, 1, '{York}'), (1, 5, '{York}');
+  insert into guest (wedding_id, id, household_id, given_name, is_child) values
+    (1, 2, 1, 'Di', false), (1, 4, 1, 'Cy', false), (1, 6, 5, 'Di', false), (1, 7, 5, 'Cy', false);
+  insert into envelope (wedding_id, id, guest_ids, wording, version) values
+    (1, 1, '{2,4}', '{Cy and Di,York}', 6), (1, 5, '{6,7}', '{Cy and Di,York}', 4);
+  insert into lettering
+      (wedding_id, id, household_id, guest_ids, wording, is_finished, spoiled_by, inked, spoilage) values
+    (1, 1, 1, '{2}', '{Di,York}', true, 3, di, jsonb_build_object('right', di, 'heirs',
+      '[[1, {"changes": [[{"coming": 4}, {"edit_id": 3}]], "cause": 3}]]'::jsonb)),
+    (1, 2, 3, '{4}', '{Cy,York}', true, 3, cy, jsonb_build_object('right', cy, 'heirs',
+      '[[1, {"changes": [[{"coming": 2}, {"edit_id": 3}]], "cause": 3}]]'::jsonb)),
+    (1, 3, 5, '{6,7}', '{Cy and Di,York}', true, null,
+      jsonb_set(di, '{names}', (di -> 'names') || (cy -> 'names')), null);
+  insert into charge (wedding_id, wasted_id, lettering_id, old_wording, caused_by) values
+    (1, 1, 3, '{Di,York}', 3);
+  end $$
+  `
+
+test "a saved wedding keeps its charge, and loses the redo that a duplicate had left pending" {
+  test_db.run(main, database.Migrations.steps[..14], inserts: [wedding_with_duplicate], () => {
+    ann = old_clients()
+    expect ann.envelopes().map(view => view.status) == [:finished, :to_letter]
+    ann.ink_next()
+    expect ann.bill() is Bill { charged_cents: 450, pending_cents: 0, .. }
     expect ann.causes() == [3]
   })
 }

@@ -6,6 +6,7 @@ import sql { Row }
 import server/db { Tx }
 import ./access { Party }
 import ./desk { Charge, Desk, Lettering }
+import ./duplicates
 import ./envelopes { Envelope }
 import ./guest_list { Guest, GuestList }
 import ./ids { GuestId, HouseholdId, LetteringId }
@@ -46,11 +47,18 @@ fn recovered(edit tx: Tx, party: Party, take job: Job) -> Job {
       and result.desk.has_same_ink(old job.desk)
   }
 
-  if job.desk.letterings.all((_, lettering) => lettering.inked is not none) { return job }
+  if job.desk.letterings.any((_, lettering) => lettering.inked is none) {
+    old_causes.recover(edit job.desk, job.list, old_records(edit tx, party))
+  }
 
+  duplicates.recover(edit job.desk, job.list)
+  job
+}
+
+fn old_records(edit tx: Tx, party: Party) -> Records {
   letterings = tx.all<OldLetteringRow>("select id, parts from {party.letterings()}")
   envelopes = tx.all<OldEnvelopeRow>("select id, changes from {party.envelopes()}")
-  old_causes.recover(edit job.desk, job.list, Records {
+  Records {
     parts: Map.of(
       letterings,
       it => (it.id, copy (it.parts else panic("an old lettering has parts"))),
@@ -59,9 +67,7 @@ fn recovered(edit tx: Tx, party: Party, take job: Job) -> Job {
       envelopes,
       it => (it.id, copy (it.changes?.value else panic("an old envelope has changes"))),
     ),
-  })
-
-  job
+  }
 }
 
 fn load_as_saved(edit tx: Tx, party: Party) -> Job {
