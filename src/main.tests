@@ -466,6 +466,17 @@ test "a reversed edit costs nothing, though a duplicate household had the ink in
   })
 }
 
+test "a finished lettering can't be withdrawn while it's spare, and is there when it's wanted again" {
+  with_server(() => {
+    (ann, _, fox) = lees_and_fox()
+    _ = ann.make(:remove_household(edits.RemoveHousehold { household_id: fox }))
+    expect calligrapher().delete("{ann.path}/letterings/2").text_at("code") == "already_finished"
+    _ = ann.invite(["Ms. Cy Fox"], "2 Oak Rd/York")
+    expect ann.envelopes().map(view => view.status) == [:finished, :finished]
+    expect ann.bill() == Bill { items: [], fee_cents: 450, charged_cents: 0, pending_cents: 0 }
+  })
+}
+
 // ## A wedding from before letterings kept a draft
 
 // The Lees' address was changed (5), and then Bo's name (6). Di was added to Cy's household (7).
@@ -849,6 +860,24 @@ test "the database itself refuses to lose a guest or to change ink" {
       1 => "update envelope set guest_ids = guest_ids || guest_ids"
       2 => "delete from guest"
       else => "update lettering set wording = array['Someone else']"
+    }
+
+    with db.Pool = db.new_pool(), db.Db = test_db.of_scene() {
+      expect db.transaction(tx => tx.execute(bad)) fails error.Error { status: 500, .. }
+    }
+  })
+}
+
+test "the database itself keeps a finished lettering finished, with its charge" {
+  with_server(() => {
+    ann = add_wedding()
+    _ = ann.invite_and_ink("Cy Fox", "York")
+    _ = ann.readdress(ann.invite_and_ink("Di Lee", "Bath"), "Hull")
+    ann.ink_next()
+    bad: sql.Statement = match each(0..3) {
+      0 => "delete from lettering where id = 1"
+      1 => "update lettering set is_finished = false"
+      else => "delete from charge"
     }
 
     with db.Pool = db.new_pool(), db.Db = test_db.of_scene() {
