@@ -120,6 +120,11 @@ fn save(edit tx: Tx, party: Party, before: Job, after: Job) {
     after.desk.charges.get(id) == charge or not after.desk.letterings.has(charge.lettering_id)
   }
 
+  // A finished lettering stays on record as finished, and so keeps its charge.
+  proved require every id, lettering in before.desk.letterings {
+    if lettering.is_finished { after.desk.letterings.get(id)?.is_finished == true }
+  }
+
   // Only the couple changes their list, and only the calligrapher says what's inked and charged.
   proved require party.role == :couple or identical(after.list, before.list)
   proved require party.role == :calligrapher or after.desk.has_same_ink(before.desk)
