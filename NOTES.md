@@ -15,6 +15,7 @@ The answer given is what the program does.
 8. A started redo's cause never changes.
 9. Once a couple's token has been replaced, it changes nothing and shows nothing newer, even in a request that had already begun.
 10. A duplicate household never makes a reversed edit cost anything, if nothing was started in between.
+11. Once a lettering is finished, it stays on record as finished, and so any charge for it stays too.
 
 ## Other rules
 - One server has one calligrapher, and any number of weddings.

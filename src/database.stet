@@ -139,5 +139,20 @@ pub Migrations is db.Schema {
     ),
     // An older build would leave this out of date, and can't read a change to a line of an address.
     db.step("add_custody", "alter table lettering add custody jsonb").block_rollback(),
+    db_rules.on_delete("finished_ink_is_kept", "lettering", "not old.is_finished"),
+    db_rules.on_update(
+      "finished_ink_stays_finished",
+      "lettering",
+      "new.is_finished or not old.is_finished",
+    ),
+    db_rules.on_delete(
+      "finished_redo_stays_charged",
+      "charge",
+      """
+        not exists (select 1 from lettering
+          where lettering.wedding_id = old.wedding_id and lettering.id = old.lettering_id
+            and lettering.is_finished)
+        """,
+    ),
   ]
 }

@@ -253,6 +253,9 @@ pub fn Desk.start(
       and not it.is_finished
   }
 
+  // The letterings that she had are left alone.
+  claim every id, lettering in old @letterings { identical(@letterings.get(id), some(lettering)) }
+
   // She never letters an envelope that has its ink, or while a spare has its wording.
   claim if succeeds { not (old self).matches().has(household_id) }
 
@@ -284,6 +287,7 @@ pub fn Desk.start(
   }
 
   id = LetteringId(@last_lettering_id + 1)
+  if @letterings.has(id) { panic("no lettering has an id that's yet to be given out") }
   if redos.pending(self).get(household_id) is some(redo) {
     old_wording = @letterings[redo.replaces].content.wording
     @charges[redo.charged_for] = Charge { lettering_id: id, old_wording, caused_by: redo.caused_by }
