@@ -3,6 +3,7 @@
 ## Open questions for the owner
 The answer given is what the program does.
 - **Is a new order of an address undone when its lines are swapped back, though others are still swapped?** Yes, by rule 7. With A / B / C / D inked, setting B / A / C / D, then B / A / D / C, and then A / B / D / C blames the second edit. The alternative is to blame the first until the whole order is back.
+- **Must rule 10 hold when a second duplicate borrows the same spare in between?** A spare remembers only its latest loan, to bound what a couple can store. So if one duplicate borrows it and is edited again, which is a redo, and another then borrows it too, the first keeps that redo even if it's put back as it was. The alternative is to keep every loan, with a quota.
 
 ## Rules that must always hold
 1. Every invited guest is on exactly one current envelope.
