@@ -201,7 +201,7 @@ fn Spoilage.revised_heir(self, revision: Revision, id: HouseholdId, inked: Draft
   earlier = Set.of([id] + sources)
     .keys()
     .filter(source => @heirs.has(source))
-    .map(source => { @changes_before(revision, source) })
+    .map(source => @changes_before(revision, source))
 
   (things, as_inked) = (@right.regroupings(now), @right.readdressings(inked.address))
   var changes = Map<Thing, Change>()
