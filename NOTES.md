@@ -1,22 +1,22 @@
 # Notes
 
 ## Open questions for the owner
-The answer given is what the program does.
-- **Is a new order of an address undone when its lines are swapped back, though others are still swapped?** Yes, by rule 7. With A / B / C / D inked, setting B / A / C / D, then B / A / D / C, and then A / B / D / C blames the second edit. The alternative is to blame the first until the whole order is back.
-- **Must rule 10 hold when a second duplicate borrows the same spare in between?** A spare remembers only its latest loan, to bound what a couple can store. So if one duplicate borrows it and is edited again, which is a redo, and another then borrows it too, the first keeps that redo even if it's put back as it was. The alternative is to keep every loan, with a quota.
+None.
 
 ## Rules that must always hold
 1. Every invited guest is on exactly one current envelope.
-2. No name is shortened or split across lines.
+2. A guest's name is written whole on one line, in the wedding's style, unless the couple chose a pair's form or a family name that covers them. Then that is whole on one line.
 3. An envelope counts as lettered only if the ink says exactly what it should say now.
 4. Nothing is lettered again while an inked envelope with the right wording is spare, so reversing an edit cancels an unstarted redo.
 5. A couple pays at most once for each wasted envelope, and sees the edit that caused the charge.
 6. A couple sees and changes only their own wedding, and only the calligrapher says what's inked.
-7. A pending redo names an edit whose change is still on the envelope, and never one that the couple has undone, even one that changed a single line of an address. README.md says which, and what's different for edits that an older build saved.
+7. A pending redo names an edit whose change is still on the envelope, and never one that the couple has undone, even one that changed a single line of an address. A new order is undone when its lines are swapped back, though others are still swapped. README.md says which, and what's different for edits that an older build saved.
 8. A started redo's cause never changes.
 9. Once a couple's token has been replaced, it changes nothing and shows nothing newer, even in a request that had already begun.
-10. A duplicate household never makes a reversed edit cost anything, if nothing was started in between.
+10. A duplicate household never makes a reversed edit cost anything, if nothing was started in between. The limit is that a spare remembers only its latest loan. So if one duplicate borrows it and is edited again, which is a redo, and another then borrows it too, the first keeps that redo even if it's put back as it was.
 11. Once a lettering is finished, it stays on record as finished, and so any charge for it stays too.
+12. A guest is in one pair at most, and a pair never puts anyone on another household's envelope.
+13. Moving, joining and dividing never make, end or alter a pair, so reversing them cancels an unstarted redo.
 
 ## Other rules
 - One server has one calligrapher, and any number of weddings.
@@ -26,12 +26,17 @@ The answer given is what the program does.
 - Dividing an inked household is one redo. One envelope was wasted, and the other household's is a first lettering, unless its guests have another spare that's unpaid.
 - Reversing an edit makes a redo in one case. If an edit gives a guest the exact wording of someone else's spare lettering, that becomes their inked envelope, and any later change to it is a redo, even back to what they had. A household with a duplicate, where either is waiting for ink, only borrows the spare. It goes back to its owner when they read the same again, unless she has started another envelope for the owner's guests since.
 - A new wedding's format is `formal`, 36 characters wide. Its fee for a redo never changes.
-- Names are listed adults first, and then in the alphabetical order of how they're written, as in "Ann, Bo and Cy". A letter with an accent comes after Z, as in "Bo, Zoe and Émile".
+- Guests who aren't written in a pair are listed adults first, and then in the alphabetical order of how they're written, as in "Ann, Bo and Cy". A letter with an accent comes after Z, as in "Bo, Zoe and Émile".
 - A line break takes the place of a comma, and "and" goes with the last name or on a line of its own.
+- Two guests have the same family name only if both have one, and it's spelled the same, capitals included.
+- A pair that's written as `separate` is two names, and can break between them, whatever form was chosen.
+- A pair that doesn't show can be unpaired, and keeps its guests from pairing with others. Its order and form can't be set until it shows again.
+- Removing a household ends its guests' pairs, even with guests elsewhere.
+- A `family_name` that's left out of an edit is null, so `set_family_name` without one clears it. `list` leaves it out for a household that has none.
 - An address keeps the couple's own lines, and each wraps at spaces.
 - Spacing, invisible marks and the way that an accent is encoded are tidied, so they never cause a redo. Capitals and punctuation do.
 - Most invisible marks are kept, and so count as wording, in a word that has an emoji or a letter that isn't Latin, Greek or Cyrillic, since they can change how it's drawn. They're also kept in a name or a line that an older build let her ink with them.
-- A household ends when its last guest leaves.
+- A household ends when its last guest leaves, and its family name ends with it.
 - An envelope is a redo if a spare lettering that hasn't been charged for was last its household's or one of its guests'. So joining two inked households is one redo, and removing a household is none.
 - A wasted lettering that made no redo stays chargeable, since she did that work. So a divide after a redone join can be two redos, which both show the joined envelope.
 - A household that's removed, and typed in again with other wording, is a first lettering, since the list can't say that they're the same people.
