@@ -21,7 +21,9 @@ pub type Revision {
 
 pub fn Revision.new(id: EditId, before: GuestList, after: GuestList) -> Revision {
   var touched = Set.of(after.addresses.keys().filter(home => {
-    before.format != after.format or before.addresses.get(home) != after.addresses[home]
+    before.format != after.format
+      or before.addresses.get(home) != after.addresses[home]
+      or before.family_names.get(home) != after.family_names.get(home)
   }))
 
   touched.extend(homes_of_changed(before, after) + homes_of_changed(after, before))
@@ -46,8 +48,8 @@ data Change {
 }
 
 // An envelope that could be the lettering's redo, since it has its household or one of its guests.
-// Its changes are those to the address and to who is on it. It has no `cause` if nothing that's
-// known of makes it read differently.
+// Its changes are those to the address, the family name and who is on it. It has no `cause` if
+// nothing that's known of makes it read differently.
 data Heir { changes: Map<Thing, Change> = Map(), cause: EditId? = none }
 
 // A guest as they were when they were last removed, other than from an unrelated household.
@@ -203,12 +205,12 @@ fn Spoilage.revised_heir(self, revision: Revision, id: HouseholdId, inked: Draft
     .filter(source => @heirs.has(source))
     .map(source => @changes_before(revision, source))
 
-  (things, as_inked) = (@right.regroupings(now), @right.readdressings(inked.address))
+  (things, as_inked) = (@right.regroupings(now), @right.household_changes(inked))
   var changes = Map<Thing, Change>()
   for thing in things {
     known = earlier.filter_map(it => carried_over(it, thing, things))
-    kept = if thing is :line(_) | :order(_) {
-      known.first()  // A household keeps its own address.
+    kept = if thing is :line(_) | :order(_) | :family_name {
+      known.first()  // A household keeps its own address and family name.
     } else {
       known.min_by(change => (change.is_left_behind, Int(change.edit_id)))
     }

@@ -404,3 +404,56 @@ test "putting a split line back as it was inked isn't blamed when a width brings
   it.reformat(:full_names, 30)
   expect blamed_among(it, ["2 Long Road/York/UK"]) == 1
 }
+
+// ## Families
+
+test "a family name hides what was done to the guests, until it's cleared" {
+  var it = formal()
+  hidden = match each(0..5) {
+    0 => it.add("Di Lee", "Ann")
+    1 => it.remove("Bo")
+    2 => it.rename("Bo", "Mr. Bob Lee")
+    3 => it.mark_child("Ann")
+    else => it.reformat(:first_names, 36)
+  }
+
+  set = it.name_family("Ann", "Lee")
+  it.name_family("Ann", "Lea")
+  expect cause_for(it, "Ann") == set
+  it.name_family("Ann", none)
+  expect cause_for(it, "Ann") == hidden
+}
+
+fn inked_family() -> Studio {
+  var it = Studio {}
+  it.invite(["Ann Lee", "Bo Lee"], "1 Elm St/Bath")
+  it.name_family("Ann", "Lee")
+  it.start("Ann")
+  it
+}
+
+test "a baby who joined an inked family isn't blamed when its name is cleared" {
+  var it = inked_family()
+  if each(true, false) { it.readdress("Ann", "Hull") }
+  it.add("Di Lee", "Ann")
+  cleared = it.name_family("Ann", none)
+  it.readdress("Ann", "1 Elm St/Bath")
+  expect pending_causes(it) == [cleared]
+}
+
+test "a width is the cause for a family, whatever has become of its guests and the style" {
+  var it = inked_family()
+  narrowed = it.reformat(:full_names, 5)
+  it.add("Di Lee", "Ann")
+  it.reformat(:first_names, 5)
+  expect pending_causes(it) == [narrowed]
+}
+
+test "a join that lost a family name stands, if the divide doesn't give it back" {
+  var it = inked_family()
+  it.remove("Bo")
+  it.invite(["Cy Fox"], "York")
+  joined = it.join("Ann", "Cy")
+  it.divide("Ann", "1 Elm St/Bath")
+  expect pending_causes(it) == [joined]
+}

@@ -5,7 +5,7 @@ import ./phrase { Phrase }
 import ./redos { Redo }
 import ./samples { address_of, named, phrase_of }
 import ./studio { Studio }
-import ./wording { Address, Format, Name, Style, Wording }
+import ./wording { Address, Addressees, Format, Name, Style, Wording }
 
 // With so few of each, a run often puts something back.
 type Pick = Int where 0 <= it <= 5
@@ -187,7 +187,8 @@ fn Snapshot.sheet(self, home: HouseholdId) -> Sheet? {
 
 // Putting one line back can leave none, so every sheet ends with the same extra one.
 fn Sheet.wording(self) -> Wording {
-  wording.compose(@guests.map(person => @names[person]), @address + [phrase_of("UK")], @format)
+  to = Addressees { singles: @guests.map(person => @names[person]) }
+  wording.compose(to, @address + [phrase_of("UK")], @format)
 }
 
 // Returns this sheet with each of `things` as `other` has it.

@@ -154,5 +154,7 @@ pub Migrations is db.Schema {
             and lettering.is_finished)
         """,
     ),
+    // An older build would compose a family's envelope from its guests' names.
+    db.step("add_family_name", "alter table household add family_name text").block_rollback(),
   ]
 }

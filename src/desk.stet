@@ -157,6 +157,7 @@ pub fn Desk.inked_phrases(self) -> Set<Text> {
   for _, lettering in @letterings {
     draft = lettering.inked?.value else panic("old ink is recovered on loading")
     for line in draft.address { phrases.add(line.written) }
+    if draft.family_name is some(name) { phrases.add(name.written) }
     for _, name in draft.names {
       for part in Part.all { phrases.add(name.part(part) else continue) }
     }

@@ -5,16 +5,26 @@ import ./address_lines { Line, Swap }
 import ./guest_list { GuestList }
 import ./ids { GuestId, HouseholdId }
 import ./phrase { Phrase }
-import ./wording { Address, Format, Name, Part, Style }
+import ./wording { Address, Addressees, Format, Name, Part, Style }
 
-pub data Draft { names: Map<GuestId, Name>, address: Address, format: Format }
+pub data Draft {
+  names: Map<GuestId, Name>,
+  address: Address,
+  format: Format,
+  family_name: Phrase? = none,
+}
 
 pub fn Draft.new(list: GuestList, id: HouseholdId, guest_ids: [GuestId]) -> Draft {
   Draft {
     names: Map.of(guest_ids, guest_id => (guest_id, copy list.guests[guest_id].name)),
     address: list.addresses[id],
     format: list.format,
+    family_name: list.family_names.get(id),
   }
+}
+
+pub fn Draft.addressees(self) -> Addressees {
+  Addressees { family_name: @family_name, singles: @names.values() }
 }
 
 fn Draft.written_names(self) -> List<Text> { wording.written_names(@names.values(), @format.style) }
@@ -35,6 +45,7 @@ pub type Thing =
   | order(Swap)
   | style
   | width
+  | family_name
 
 pub fn Thing.is_in_name_of(self, id: GuestId) -> Bool {
   self is :part(whose, _) | :child(whose) and whose == id
@@ -45,11 +56,17 @@ pub fn Draft.concerns(self, thing: Thing) -> Bool {
   if thing is :part(id, _) | :child(id) { @names.has(id) } else { true }
 }
 
-// Returns who has come or gone in `now`, and what differs in the address.
+// Returns who has come or gone in `now`, and what differs in the household itself.
 pub fn Draft.regroupings(self, now: Draft) -> List<Thing> {
   var things = now.names.keys().filter(id => not @names.has(id)).map(id => Thing.coming(id))
   things.append(@names.keys().filter(id => not now.names.has(id)).map(id => Thing.going(id)))
-  things + @readdressings(now.address)
+  things + @household_changes(now)
+}
+
+pub fn Draft.household_changes(self, now: Draft) -> List<Thing> {
+  var things = @readdressings(now.address)
+  if now.family_name != @family_name { things.push(:family_name) }
+  things
 }
 
 pub fn Draft.readdressings(self, address: Address) -> List<Thing> {
@@ -87,6 +104,9 @@ pub fn suspects(ink: Draft, now: Draft, changed: [Thing]) -> List<(Thing, Bool)>
   reordered = if changed.any(it => it is :child(_)) { both.reordered_guests() } else { Set() }
   changed.filter(thing => now.concerns(thing)).filter_map(thing => match thing {
     :width => none
+    :family_name => (thing, not both.has_same_names())
+    :coming(_) | :going(_) | :part(_, _) | :child(_) | :style if both.has_a_family() =>
+      (thing, false)
     :coming(id) | :going(id) => (thing, both.shows_guest(id))
     :part(id, part) =>
       (thing, now.format.style.writes(part) and both.shows_part(id, part) and both.shows_guest(id))
@@ -129,13 +149,23 @@ fn Comparison.new(ink: Draft, now: Draft) -> Comparison {
 }
 
 fn wrapped(address: Address, format: Format) -> List<Line> {
-  address_lines.numbered(wording.compose([], address, format))
+  address_lines.numbered(wording.compose(Addressees {}, address, format))
 }
 
-fn Comparison.has_same_words(self) -> Bool {
-  @unmatched[@ink.format.style].is_empty()
-    and not @shows_address()
-    and @ink.written_names() == @now.written_names()
+fn Comparison.has_same_words(self) -> Bool { not @shows_address() and @has_same_names() }
+
+fn Comparison.has_same_names(self) -> Bool {
+  if @has_a_family() {
+    rewrapped = Format { ..@now.format, style: @ink.format.style }
+    return @ink.addressees().lines(rewrapped) == @now.addressees().lines(@now.format)
+  }
+
+  @unmatched[@ink.format.style].is_empty() and @ink.written_names() == @now.written_names()
+}
+
+// A family name hides the guests, whether it's on the ink or on the envelope.
+fn Comparison.has_a_family(self) -> Bool {
+  @ink.family_name is not none or @now.family_name is not none
 }
 
 fn Comparison.shows_address(self) -> Bool { not @disturbed.is_empty() }
@@ -189,7 +219,13 @@ fn named_before(order: [Text], name: Text) -> Set<Text> {
 
 // Reading a Phrase from JSON tidies it again, which would double the time that a long list takes to
 // load. So a draft is saved as plain text.
-pub data SavedDraft { names: Map<GuestId, SavedName>, address: List<Text>, format: Format }
+pub data SavedDraft {
+  names: Map<GuestId, SavedName>,
+  address: List<Text>,
+  format: Format,
+  family_name: Text? = none,
+}
+
 pub SavedDraft is Json { is_saved = true }
 
 pub data SavedName {
@@ -216,7 +252,12 @@ pub Draft is StandIn {
       )
     })
 
-    SavedDraft { names, address: @address.map(line => copy line.written), format: @format }
+    SavedDraft {
+      names,
+      address: @address.map(line => copy line.written),
+      format: @format,
+      family_name: @family_name?.written,
+    }
   }
 
   fn from_stand_in(take saved: SavedDraft) -> Draft? {
@@ -235,6 +276,7 @@ pub Draft is StandIn {
     })
 
     address = try Address.of(saved.address.map(line => Phrase.restore(line)))
-    Draft { names, address, format: saved.format }
+    family_name = saved.family_name.map(it => Phrase.restore(it))
+    Draft { names, address, format: saved.format, family_name }
   }
 }

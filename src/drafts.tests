@@ -6,6 +6,7 @@ test "a draft reads back as it was saved" {
     names: Map.of_pairs([(GuestId(2), full), (GuestId(3), named("Ed"))]),
     address: address_of("1 Elm St/Bath"),
     format: Format { style: :first_names, line_width: 20 },
+    family_name: phrase_of("Berg"),
   }
 
   expect json.decode_saved<Draft>(json.encode(draft)) == draft

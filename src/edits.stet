@@ -16,10 +16,11 @@ pub type Edit =
   | join_households(JoinHouseholds)
   | divide_household(DivideHousehold)
   | set_format(Format)
+  | set_family_name(SetFamilyName)
 
 pub Edit is Json { tag = :member("type") }
 
-pub data AddHousehold { address: Address, guests: List<Name> }
+pub data AddHousehold { address: Address, guests: List<Name>, family_name: Phrase? = none }
 pub data RemoveHousehold { household_id: HouseholdId }
 pub data CorrectAddress { household_id: HouseholdId, address: Address }
 pub data AddGuest { household_id: HouseholdId, name: Name }
@@ -27,12 +28,14 @@ pub data CorrectName { guest_id: GuestId, name: Name }
 pub data RemoveGuest { guest_id: GuestId }
 pub data MoveGuest { guest_id: GuestId, into_household_id: HouseholdId }
 pub data JoinHouseholds { household_id: HouseholdId, into_household_id: HouseholdId }
+pub data SetFamilyName { household_id: HouseholdId, family_name: Phrase? }
 
-// Those who leave keep the same address, unless a new one is given.
+// Those who leave keep the same address, unless a new one is given. They don't keep a family name.
 pub data DivideHousehold {
   household_id: HouseholdId,
   guest_ids: List<GuestId>,
   address: Address? = none,
+  family_name: Phrase? = none,
 }
 
 // The ids that an edit gave out. The guests' are in the order that they were sent.
@@ -45,13 +48,16 @@ pub fn Edit.tidied(take self, inked: Set<Text>) -> Edit {
     :add_household(it) => {
       tidy_address(edit it.address, inked)
       for edit name in it.guests { tidy_name(edit name, inked) }
+      tidy_family_name(edit it.family_name, inked)
     }
     :correct_address(it) => tidy_address(edit it.address, inked)
     :add_guest(it) => tidy_name(edit it.name, inked)
     :correct_name(it) => tidy_name(edit it.name, inked)
-    :divide_household(it) => if edit it.address is some(address) {
-      tidy_address(edit address, inked)
+    :divide_household(it) => {
+      if edit it.address is some(address) { tidy_address(edit address, inked) }
+      tidy_family_name(edit it.family_name, inked)
     }
+    :set_family_name(it) => tidy_family_name(edit it.family_name, inked)
     :remove_household(_)
       | :remove_guest(_)
       | :move_guest(_)
@@ -76,6 +82,10 @@ fn tidy_name(edit name: Name, inked: Set<Text>) {
   }
 }
 
+fn tidy_family_name(edit family_name: Phrase?, inked: Set<Text>) {
+  family_name = family_name.map(it => tidied_phrase(it, inked))
+}
+
 fn tidied_phrase(sent: Phrase, inked: Set<Text>) -> Phrase {
   if inked.has(sent.written) { copy sent } else { sent.without_idle_marks() }
 }
@@ -84,6 +94,7 @@ pub fn Edit.apply(self, edit list: GuestList) -> NewIds {
   match self {
     :add_household(it) => {
       (household_id, guest_ids) = list.add_household(it.address, it.guests)
+      list.set_family_name(household_id, it.family_name)
       return NewIds { household_id, guest_ids }
     }
     :remove_household(it) => list.remove_household(it.household_id)
@@ -95,9 +106,12 @@ pub fn Edit.apply(self, edit list: GuestList) -> NewIds {
     :join_households(it) => list.join(it.household_id, it.into_household_id)
     :divide_household(it) => {
       address = it.address else list.address(it.household_id)
-      return NewIds { household_id: list.divide(it.household_id, Set.of(it.guest_ids), address) }
+      household_id = list.divide(it.household_id, Set.of(it.guest_ids), address)
+      list.set_family_name(household_id, it.family_name)
+      return NewIds { household_id }
     }
     :set_format(format) => list.format = format
+    :set_family_name(it) => list.set_family_name(it.household_id, it.family_name)
   }
 
   NewIds {}
@@ -107,7 +121,8 @@ pub fn Edit.apply(self, edit list: GuestList) -> NewIds {
 // those guests and households may be gone when it's read.
 pub fn Edit.summary(self, before: GuestList) -> Text {
   match self {
-    :add_household(it) => "Added {listed(it.guests)} at {on_one_line(it.address)}"
+    :add_household(it) =>
+      "Added {listed(it.guests)} at {on_one_line(it.address)}{as_family(it.family_name)}"
     :remove_household(it) => "Removed {household(before, it.household_id)}"
     :correct_address(it) => {
       change = "from {on_one_line(before.address(it.household_id))} to {on_one_line(it.address)}"
@@ -123,11 +138,19 @@ pub fn Edit.summary(self, before: GuestList) -> Text {
     :divide_household(it) => {
       names = Set.of(it.guest_ids).map(id => before.guest(id).name)
       address = it.address else before.address(it.household_id)
-      "Gave {listed(names)} their own envelope at {on_one_line(address)}"
+      "Gave {listed(names)} their own envelope at {on_one_line(address)}{as_family(it.family_name)}"
     }
     :set_format(format) =>
       "Changed the format from {described(before.format)} to {described(format)}"
+    :set_family_name(it) => match it.family_name {
+      some(name) => "Set the family name of {household(before, it.household_id)} to {name}"
+      none => "Cleared the family name of {household(before, it.household_id)}"
+    }
   }
+}
+
+fn as_family(family_name: Phrase?) -> Text {
+  if family_name is some(name) { ", as {wording.family_line(name)}" } else { "" }
 }
 
 fn in_full(name: Name) -> Text {

@@ -40,6 +40,21 @@ test "each edit is read, made and described" {
     == "Changed the format from formal at 30 characters to first_names at 20 characters"
 }
 
+test "a family name is described, whichever edit gives it" {
+  expect summary_of(`{"type":"set_family_name","household_id":1,"family_name":" Lee "}`)
+    == "Set the family name of the household of Ann Lee to Lee"
+  expect summary_of(
+    `{"type":"add_household","address":["Hull"],"guests":[{"given_name":"Di"}],"family_name":"Ray"}`
+  ) == "Added Di at Hull, as The Ray Family"
+  expect summary_of(
+    `{"type":"divide_household","household_id":1,"guest_ids":[3],"family_name":"Lee"}`
+  ) == "Gave Bo Lee their own envelope at 1 Elm St / Bath, as The Lee Family"
+
+  cleared = SetFamilyName { household_id: HouseholdId(1), family_name: none }
+  expect Edit.set_family_name(cleared).summary(sample_list())
+    == "Cleared the family name of the household of Ann Lee"
+}
+
 test "those who leave a household keep its address unless they're given another" {
   var list = sample_list()
   address = each(none, some(address_of("Hull")))

@@ -2,7 +2,7 @@
 import sql { Row }
 import ./guest_list { GuestList }
 import ./ids { EditId, GuestId, HouseholdId }
-import ./wording { Wording }
+import ./wording { Addressees, Wording }
 
 pub data Content is Row { guest_ids: List<GuestId>, wording: Wording }
 
@@ -21,8 +21,12 @@ spec fn is_content_of(content: Content, list: GuestList, id: HouseholdId) -> Boo
   not content.guest_ids.is_empty()
     and is_permutation(content.guest_ids, list.ids_at(id))
     and list.addresses.get(id) is some(address)
-    and wording.compose(list.names_at(id), address, list.format) returns _
-    and content.wording == wording.compose(list.names_at(id), address, list.format)
+    and wording.compose(addressees_at(list, id), address, list.format) returns _
+    and content.wording == wording.compose(addressees_at(list, id), address, list.format)
+}
+
+spec fn addressees_at(list: GuestList, id: HouseholdId) -> Addressees {
+  list.addressees(id, list.ids_at(id))
 }
 
 pub proof fn everyone_is_on_one_envelope(envelopes: Envelopes, list: GuestList) {
@@ -33,10 +37,14 @@ pub proof fn everyone_is_on_one_envelope(envelopes: Envelopes, list: GuestList) 
     envelopes.get(guest.household_id) is some(envelope) and envelope.content.guest_ids.has(id)
   }
 
-  // Their name is written whole on one of its lines.
+  // Their name is written whole on one of its lines, or else their family's is.
   claim every _, guest in list.guests {
     envelopes.get(guest.household_id) is some(envelope)
-      and wording.is_on_a_line(envelope.content.wording, guest.name.written(list.format.style))
+      and match list.family_names.get(guest.household_id) {
+        some(name) => envelope.content.wording.first() == wording.family_line(name)
+        none =>
+          wording.is_on_a_line(envelope.content.wording, guest.name.written(list.format.style))
+      }
   }
 
   // They're on no other, and nobody else is on any.
@@ -47,9 +55,9 @@ pub proof fn everyone_is_on_one_envelope(envelopes: Envelopes, list: GuestList) 
   }
 }
 
-// Two households have the same names, address and format, whatever their ids and order are.
+// Two households have the same addressees, address and format, whatever their ids and order are.
 pub spec fn are_alike(a: GuestList, in_a: HouseholdId, b: GuestList, in_b: HouseholdId) -> Bool {
-  is_permutation(a.names_at(in_a), b.names_at(in_b))
+  addressees_at(a, in_a).are_like(addressees_at(b, in_b))
     and a.addresses.get(in_a) == b.addresses.get(in_b)
     and a.format == b.format
 }
@@ -69,8 +77,8 @@ pub proof fn alike_households_read_alike(
   claim now.has(id) and now[id].content.wording == was[was_id].content.wording
 
   wording.order_is_ignored(
-    was_list.names_at(was_id),
-    list.names_at(id),
+    addressees_at(was_list, was_id),
+    addressees_at(list, id),
     list.addresses[id],
     list.format,
   )
@@ -111,10 +119,9 @@ fn content_of(list: GuestList, id: HouseholdId, guest_ids: [GuestId]) -> Content
   proved require not guest_ids.is_empty() and guest_ids == list.ids_at(id)
   claim is_content_of(result, list, id)
 
-  names = guest_ids.map(guest_id => list.guests[guest_id].name)
   Content {
     guest_ids: guest_ids.sorted_by(guest_id => Int(guest_id)),
-    wording: wording.compose(names, list.addresses[id], list.format),
+    wording: wording.compose(list.addressees(id, guest_ids), list.addresses[id], list.format),
   }
 }
 

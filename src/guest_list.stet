@@ -2,7 +2,8 @@
 // guest.
 import sql { Row }
 import ./ids { GuestId, HouseholdId }
-import ./wording { Address, Format, Name }
+import ./phrase { Phrase }
+import ./wording { Address, Addressees, Format, Name }
 
 // These are quotas, to bound what one couple can store.
 pub const max_guests = 2_000
@@ -13,6 +14,7 @@ pub data Guest is Row { household_id: HouseholdId, name: Name }
 pub type GuestList {
   pub format: Format,
   pub readonly addresses: Map<HouseholdId, Address> = Map(),
+  pub readonly family_names: Map<HouseholdId, Phrase> = Map(),
   pub readonly guests: Map<GuestId, Guest> = Map(),
   pub readonly last_id: Int = 0,
 }
@@ -37,13 +39,14 @@ pub fn GuestList.new(format: Format) -> GuestList { GuestList { format } }
 pub fn GuestList.restore(
   format: Format,
   take addresses: Map<HouseholdId, Address>,
+  take family_names: Map<HouseholdId, Phrase>,
   take guests: Map<GuestId, Guest>,
   last_id: Int,
 ) -> GuestList {
   require guests.all((id, guest) => Int(id) <= last_id and addresses.has(guest.household_id))
   require addresses.all((id, _) => Int(id) <= last_id)
 
-  GuestList { format, addresses, guests, last_id }
+  GuestList { format, addresses, family_names, guests, last_id }
 }
 
 pub fn GuestList.guest(self, id: GuestId) -> Guest {
@@ -90,8 +93,12 @@ pub spec fn GuestList.ids_at(self, id: HouseholdId) -> [GuestId] {
   @guests.entry_list().filter(it => it.value.household_id == id).map(it => it.key)
 }
 
-pub spec fn GuestList.names_at(self, id: HouseholdId) -> [Name] {
-  @guests.entry_list().filter(it => it.value.household_id == id).map(it => it.value.name)
+// `guest_ids` are the household's own.
+pub fn GuestList.addressees(self, id: HouseholdId, guest_ids: [GuestId]) -> Addressees {
+  Addressees {
+    family_name: @family_names.get(id),
+    singles: guest_ids.map(guest_id => @guests[guest_id].name),
+  }
 }
 
 fn GuestList.next_id(edit self) -> Int {
@@ -105,7 +112,14 @@ fn GuestList.check_room(self, id: HouseholdId, arriving: Size) {
 }
 
 fn GuestList.drop_if_empty(edit self, id: HouseholdId) {
-  if @guests.all((_, guest) => guest.household_id != id) { @addresses.swap_remove(id) }
+  if @guests.all((_, guest) => guest.household_id != id) { @drop_household(id) }
+}
+
+fn GuestList.drop_household(edit self, id: HouseholdId) {
+  proved require every _, guest in @guests { guest.household_id != id }
+
+  @addresses.swap_remove(id)
+  @family_names.swap_remove(id)
 }
 
 pub fn GuestList.add_household(
@@ -127,12 +141,20 @@ pub fn GuestList.add_household(
 pub fn GuestList.remove_household(edit self, id: HouseholdId) {
   if not @addresses.has(id) { fail Refusal.no_such_household }
   @guests.retain((_, guest) => guest.household_id != id)
-  @addresses.swap_remove(id)
+  @drop_household(id)
 }
 
 pub fn GuestList.correct_address(edit self, id: HouseholdId, address: Address) {
   if not @addresses.has(id) { fail Refusal.no_such_household }
   @addresses[id] = address
+}
+
+pub fn GuestList.set_family_name(edit self, id: HouseholdId, family_name: Phrase?) {
+  if not @addresses.has(id) { fail Refusal.no_such_household }
+  match family_name {
+    some(name) => @family_names[id] = name
+    none => @family_names.swap_remove(id)
+  }
 }
 
 pub fn GuestList.add_guest(edit self, household_id: HouseholdId, name: Name) -> GuestId {

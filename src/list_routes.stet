@@ -10,6 +10,7 @@ import ./edits { Edit, NewIds }
 import ./guest_list { Refusal }
 import ./history
 import ./ids { EditId, GuestId, HouseholdId }
+import ./phrase { Phrase }
 import ./storage
 import ./wording { Address, Format, Name }
 
@@ -20,7 +21,14 @@ pub fn add_routes(edit router: http.Router<Identity>) {
 }
 
 data ListView is Json { format: Format, households: List<HouseholdView> }
-data HouseholdView { id: HouseholdId, address: Address, guests: List<GuestView> }
+
+data HouseholdView {
+  id: HouseholdId,
+  address: Address,
+  family_name: Phrase?,
+  guests: List<GuestView>,
+}
+
 data GuestView { id: GuestId, name: Name }
 
 fn show_list(party: Party, edit tx: Tx) -> ListView {
@@ -29,7 +37,7 @@ fn show_list(party: Party, edit tx: Tx) -> ListView {
   households = list.addresses.map((id, address) => {
     guests =
       members[id].map(guest_id => GuestView { id: guest_id, name: list.guests[guest_id].name })
-    HouseholdView { id, address, guests }
+    HouseholdView { id, address, family_name: list.family_names.get(id), guests }
   })
 
   ListView { format: list.format, households }

@@ -17,9 +17,9 @@ import ./guest_list { GuestList }
 import ./ids { EditId, GuestId, HouseholdId }
 import ./progress { EnvelopeView, Queue }
 import ./redos
-import ./samples { address_of, named }
+import ./samples { address_of, named, phrase_of }
 import ./studio { Studio }
-import ./wording { Format }
+import ./wording { Format, Name }
 
 with scenarios
 
@@ -477,6 +477,95 @@ test "a finished lettering can't be withdrawn while it's spare, and is there whe
   })
 }
 
+// ## Families
+
+const smiths = HouseholdId(1)
+const john = GuestId(2)
+const jane = GuestId(3)
+
+fn john_and_jane() -> Clients {
+  ann = add_wedding()
+  expect ann.invite(["Mr. John Smith", "Mrs. Jane Smith"], "1 Elm St/Bath")
+    == (smiths, [john, jane])
+  ann
+}
+
+// Returns each envelope's lines, apart from the two of its address.
+fn Clients.names(self) -> List<Text> {
+  @envelopes().map(view => view.wording[..view.wording.size - 2].join("/"))
+}
+
+fn Clients.statuses(self) -> List<progress.Status> { @envelopes().map(view => view.status) }
+
+fn Clients.add_to_smiths(self, name: Str, is_child: Bool = false) -> GuestId {
+  added = edits.AddGuest { household_id: smiths, name: Name { ..named(name), is_child } }
+  GuestId(@make(:add_guest(added)).int_at("guest_ids.0"))
+}
+
+fn Clients.divide(
+  self,
+  household_id: HouseholdId,
+  guest_ids: [GuestId],
+  family_name: Str? = none,
+) -> HouseholdId {
+  divided = edits.DivideHousehold {
+    household_id,
+    guest_ids,
+    family_name: family_name.map(it => phrase_of(it)),
+  }
+
+  HouseholdId(@make(:divide_household(divided)).int_at("household_id"))
+}
+
+const name_the_smiths: Str = `{"type":"set_family_name","household_id":1,"family_name":"Smith"}`
+
+test "a baby joins an inked family free, and a family name stays with its household" {
+  with_server(() => {
+    ann = john_and_jane()
+    _ = ann.send(name_the_smiths)
+    expect ann.names() == ["The Smith Family"]
+    expect ann.get("list").text_at("households.0.family_name") == "Smith"
+    ann.ink_next()
+    amy = ann.add_to_smiths("Amy Smith", is_child: true)
+    expect ann.statuses() == [:finished] and ann.envelopes()[0].guest_ids == [john, jane, amy]
+
+    amys = ann.divide(smiths, [amy])
+    expect ann.names() == ["The Smith Family", "Amy Smith"]
+    expect ann.statuses() == [:finished, :to_letter] and ann.bill().items.is_empty()
+
+    _ = ann.join(smiths, amys)
+    expect ann.names() == ["Mr. John Smith, Mrs. Jane Smith/and Amy Smith"]
+    expect ann.bill().pending_cents == 450
+
+    _ = ann.divide(amys, [john, jane], "Smith")
+    expect ann.statuses() == [:to_letter, :finished] and ann.bill().items.is_empty()
+  })
+}
+
+test "a guest whom a family name hides isn't blamed for its new address" {
+  with_server(() => {
+    ann = john_and_jane()
+    _ = ann.send(name_the_smiths)
+    ann.ink_next()
+    _ = ann.readdress(smiths, "3 Elm St/Bath")
+    _ = ann.add_to_smiths("Amy Smith")
+    moved = ann.readdress(smiths, "3 Elm St/Hull").int_at("edit_id")
+    _ = ann.readdress(smiths, "1 Elm St/Hull")
+    expect ann.causes() == [moved]
+  })
+}
+
+test "a family name is limited as a part of a name is, and needs a household" {
+  with_server(() => {
+    ann = john_and_jane()
+    for (name, status) in [(" ".repeat(1), 400), ("x".repeat(101), 400), ("x".repeat(100), 201)] {
+      expect ann.send(name_the_smiths.replace("Smith", name)).status() == status
+    }
+
+    expect ann.send(name_the_smiths.replace("1", "9")).text_at("code") == "no_such_household"
+  })
+}
+
 // ## A wedding from before letterings kept a draft
 
 // The Lees' address was changed (5), and then Bo's name (6). Di was added to Cy's household (7).
@@ -624,6 +713,7 @@ const each_kind_of_edit: [Str] = [
   `{"type":"join_households","household_id":7,"into_household_id":1}`,
   `{"type":"remove_guest","guest_id":2}`,
   `{"type":"set_format","style":"first_names","line_width":20}`,
+  `{"type":"set_family_name","household_id":1,"family_name":"Fox"}`,
   `{"type":"remove_household","household_id":1}`,
 ]
 
@@ -638,7 +728,8 @@ table place_in_list(change: Edit) -> Int {
   :join_households(_)  => 6
   :remove_guest(_)     => 7
   :set_format(_)       => 8
-  :remove_household(_) => 9
+  :set_family_name(_)  => 9
+  :remove_household(_) => 10
 }
 
 // The proofs take a wedding as it's loaded, so this checks that it's loaded as it was saved.
@@ -698,7 +789,8 @@ test "an invisible mark is dropped from each part and line of each kind of edit"
     for clients in [plain, marked] { _ = clients.invite(["Di Lee"], "Bath") }
     for example in each_kind_of_edit {
       change = example
-        .replace(`[4,6]`, `[4,6],"address":["Ely"]`)
+        .replace(`[4,6]`, `[4,6],"address":["Ely"],"family_name":"Fox"`)
+        .replace(`"guests"`, `"family_name":"Fox","guests"`)
         .replace(`"suffix"`, `"family_name":"Fox","suffix"`)
       var pasted = change
       for text in ["York", "Ed", "Flo", "Al", "Hull", "Dr.", "Di", "Fox", "Jr.", "Ely"] {

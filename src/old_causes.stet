@@ -56,7 +56,7 @@ fn parts_of(draft: Draft, thing: Thing?) -> List<Text> {
   guest_ids = draft.names.keys().filter(id => match thing {
     none | some(:style) => true
     some(:coming(it) | :going(it) | :part(it, _) | :child(it)) => id == it
-    some(:address | :line(_) | :order(_) | :width) => false
+    some(:address | :line(_) | :order(_) | :width | :family_name) => false
   })
 
   names = guest_ids.map(id => draft.names[id].written(draft.format.style))
@@ -91,7 +91,7 @@ fn guessed_draft(spare: Lettering, parts: [Text], list: GuestList) -> Draft {
     mark_children(edit draft, written)
   }
 
-  if wording.compose(draft.names.values(), draft.address, format) != spare.content.wording {
+  if wording.compose(draft.addressees(), draft.address, format) != spare.content.wording {
     widest = spare.content.wording.map(line => unicode.grapheme_count(line)).max()
       else panic("it has lines")
     draft.format.line_width = widest.clamp(3, 500)

@@ -11,6 +11,7 @@ import ./envelopes { Envelope }
 import ./guest_list { Guest, GuestList }
 import ./ids { GuestId, HouseholdId, LetteringId }
 import ./old_causes { Changes, Records }
+import ./phrase { Phrase }
 import ./wording { Address, Format, LineWidth, Style }
 
 // One wedding's addressing.
@@ -24,7 +25,7 @@ data JobRow is Row {
   last_lettering_id: Int,
 }
 
-data HouseholdRow is Row { id: HouseholdId, address: Address }
+data HouseholdRow is Row { id: HouseholdId, address: Address, family_name: Phrase? }
 data GuestRow is Row { id: GuestId, guest: Guest }
 data EnvelopeRow is Row { id: HouseholdId, envelope: Envelope }
 data LetteringRow is Row { id: LetteringId, lettering: Lettering }
@@ -81,6 +82,7 @@ fn load_as_saved(edit tx: Tx, party: Party) -> Job {
     list: GuestList.restore(
       Format { style: row.style, line_width: row.line_width },
       Map.of(households, it => (it.id, copy it.address)),
+      Map.of_pairs(households.filter_map(it => (it.id, copy (try it.family_name)))),
       Map.of(guests, it => (it.id, copy it.guest)),
       row.last_id,
     ),
@@ -145,13 +147,23 @@ fn job_row(party: Party, job: Job) -> JobRow {
 }
 
 fn save_list(edit tx: Tx, party: Party, before: GuestList, after: GuestList) {
-  save_rows(edit tx, party.households(), before.addresses, after.addresses, (id, address) => {
-    HouseholdRow { id, address }
-  })
+  save_rows(
+    edit tx,
+    party.households(),
+    household_rows(before),
+    household_rows(after),
+    (_, row) => copy row,
+  )
 
   save_rows(edit tx, party.guests(), before.guests, after.guests, (id, guest) => {
     GuestRow { id, guest }
   })
+}
+
+fn household_rows(list: GuestList) -> Map<HouseholdId, HouseholdRow> {
+  Map.of_pairs(list.addresses.map((id, address) => {
+    (id, HouseholdRow { id, address, family_name: list.family_names.get(id) })
+  }))
 }
 
 fn save_desk(edit tx: Tx, party: Party, before: Desk, after: Desk) {

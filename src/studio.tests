@@ -2,7 +2,7 @@
 import ./desk { Desk }
 import ./guest_list { GuestList, Refusal }
 import ./ids { EditId, GuestId, HouseholdId, LetteringId }
-import ./samples { address_of, named }
+import ./samples { address_of, named, phrase_of }
 import ./wording { Format, LineWidth, Name, Style }
 
 pub data Studio {
@@ -66,6 +66,11 @@ pub fn Studio.join(edit self, name: Str, into: Str) -> ignorable EditId {
 pub fn Studio.divide(edit self, name: Str, address: Str) -> ignorable EditId {
   (id, leaving) = (@home(name), Set.of([@guest(name)]))
   @edit_list(list => { _ = list.divide(id, leaving, address_of(address)) })
+}
+
+pub fn Studio.name_family(edit self, name: Str, family_name: Str?) -> ignorable EditId {
+  id = @home(name)
+  @edit_list(list => list.set_family_name(id, family_name.map(it => phrase_of(it))))
 }
 
 pub fn Studio.reformat(edit self, style: Style, line_width: LineWidth) -> ignorable EditId {

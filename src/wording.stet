@@ -92,6 +92,31 @@ fn rank(name: Name, style: Style) -> (Bool, Text, Text) {
   (name.is_child, unicode.name_key(written), written)
 }
 
+// Whom an envelope is for. A family name takes the place of all the rest.
+pub data Addressees { family_name: Phrase? = none, singles: List<Name> = [] }
+
+// They differ only in their order.
+pub spec fn Addressees.are_like(self, other: Addressees) -> Bool {
+  @family_name == other.family_name and is_permutation(@singles, other.singles)
+}
+
+pub fn family_line(family_name: Phrase) -> Text { "The " + family_name.written + " Family" }
+
+// Returns the lines above the address.
+pub fn Addressees.lines(self, format: Format) -> Wording {
+  claim @are_whole_in(result, format.style)
+
+  if @family_name is some(name) { return [family_line(name)] }
+  name_lines(written_names(@singles, format.style), format.line_width)
+}
+
+pub spec fn Addressees.are_whole_in(self, lines: [Text], style: Style) -> Bool {
+  match @family_name {
+    some(name) => lines.first() == family_line(name)
+    none => every name in @singles { is_on_a_line(lines, name.written(style)) }
+  }
+}
+
 pub fn fits(line: Str, width: LineWidth) -> Bool { unicode.grapheme_count(line) <= width }
 
 pub spec fn is_on_a_line(lines: [Text], name: Str) -> Bool {
@@ -157,35 +182,34 @@ fn wrapped(line: Phrase, width: LineWidth) -> Wording {
 }
 
 // A name, or a word of the address, that's wider than the line is left whole on a line of its own.
-pub fn compose(names: [Name], address: Address, format: Format) -> Wording {
+pub fn compose(to: Addressees, address: Address, format: Format) -> Wording {
   // No name is shortened or split.
-  claim every name in names { is_on_a_line(result, name.written(format.style)) }
+  claim to.are_whole_in(result, format.style)
 
   // Nor is any word of the address.
   claim every line in address { has_words_of(result, line) }
 
-  // The guests matter only through their written names.
-  claim result == laid_out(written_names(names, format.style), address, format.line_width)
+  // The guests matter only through their own lines.
+  claim result == with_address(to.lines(format), address, format.line_width)
 
-  laid_out(written_names(names, format.style), address, format.line_width)
+  with_address(to.lines(format), address, format.line_width)
 }
 
-fn laid_out(names: [Text], address: Address, width: LineWidth) -> Wording {
-  claim every name in names { is_on_a_line(result, name) }
+fn with_address(take lines: Wording, address: Address, width: LineWidth) -> Wording {
+  claim result.size >= (old lines).size and result[..(old lines).size] == old lines
   claim every line in address { has_words_of(result, line) }
 
-  var lines = name_lines(names, width)
   for line in address { lines.append(wrapped(line, width)) }
   lines
 }
 
 // The wording doesn't depend on the order in which the guests were added.
-pub proof fn order_is_ignored(a: [Name], b: [Name], address: Address, format: Format) {
-  require is_permutation(a, b)
+pub proof fn order_is_ignored(a: Addressees, b: Addressees, address: Address, format: Format) {
+  require a.are_like(b)
 
   claim compose(a, address, format) == compose(b, address, format)
 
-  names_order_is_ignored(a, b, format.style)
+  names_order_is_ignored(a.singles, b.singles, format.style)
 }
 
 proof fn names_order_is_ignored(a: [Name], b: [Name], style: Style) {

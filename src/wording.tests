@@ -2,7 +2,8 @@ import ./samples { address_of, named, phrase_of }
 
 fn lines_for(names: [Str], line_width: LineWidth, address: Str = "Bath") -> Text {
   format = Format { style: :full_names, line_width }
-  compose(names.map(name => named(name)), address_of(address), format).join("/")
+  compose(Addressees { singles: names.map(name => named(name)) }, address_of(address), format)
+    .join("/")
 }
 
 test "each style writes its own parts of a name" {
@@ -35,11 +36,8 @@ test "an address keeps its own lines, and wraps at spaces" {
 }
 
 test "a name that's wider than the line stays whole, and is reported" {
-  wording = compose([named("Ann van der Berg"), named("Bo")], address_of("Bath"), Format {
-    style: :formal,
-    line_width: 10,
-  })
-
+  to = Addressees { singles: [named("Ann van der Berg"), named("Bo")] }
+  wording = compose(to, address_of("Bath"), Format { style: :formal, line_width: 10 })
   expect wording == ["Ann van der Berg", "and Bo", "Bath"]
   expect is_too_wide(wording, 15) and not is_too_wide(wording, 16)
 }
@@ -67,4 +65,11 @@ test "every name is whole, and only a lone name is too wide" (
   }
 
   expect lines.all(line => line.size <= width or names.has(line))
+}
+
+test "a family's line takes the place of the names, and is whole in any style and width" (
+  format: Format,
+) {
+  to = Addressees { family_name: phrase_of("van Dam"), singles: [named("Ann Lee")] }
+  expect compose(to, address_of("Ely"), format) == ["The van Dam Family", "Ely"]
 }
