@@ -92,12 +92,98 @@ fn rank(name: Name, style: Style) -> (Bool, Text, Text) {
   (name.is_child, unicode.name_key(written), written)
 }
 
+pub type Form = traditional | shared | separate
+pub Form is Json
+pub Form is Row
+
+pub data PairedNames { first: Name, second: Name, form: Form }
+
+// The form that they're written in. One that doesn't suit their names gives way to the next.
+pub fn PairedNames.written_form(self, style: Style) -> Form {
+  has_one_family_name = style.writes(:family_name)
+    and @first.family_name is not none
+    and @first.family_name == @second.family_name
+  if @form == :separate or not has_one_family_name or @second.suffix is not none {
+    return :separate
+  }
+
+  has_titles = style.writes(:title) and @first.title is not none and @second.title is not none
+  if @form == :traditional and has_titles { return :traditional }
+  if @first.suffix is none { :shared } else { :separate }
+}
+
+// Returns the one name that they share, or else each of theirs.
+pub fn PairedNames.written(self, style: Style) -> List<Text> {
+  claim @is_spelled_as(result, style)
+
+  match @written_form(style) {
+    :traditional => {
+      title = @first.title else panic("that form needs two titles")
+      [title.written + " and " + Name { ..@first, title: @second.title }.written(style)]
+    }
+    :shared => [
+      Name { ..@first, family_name: none }.written(style) + " and " + @second.written(style),
+    ]
+    :separate => [@first.written(style), @second.written(style)]
+  }
+}
+
+// How a pair is written, as README.md gives it. This doesn't use `written_form`.
+spec fn PairedNames.is_spelled_as(self, names: [Text], style: Style) -> Bool {
+  (a, b) = (@first, @second)
+  is_one_family = a.family_name is some(name) and b.family_name == name
+  if @form == :traditional
+      and style == :formal
+      and is_one_family
+      and b.suffix is none
+      and a.title is some(first_title)
+      and b.title is some(second_title) {
+    titles = first_title.written.bytes + " and ".bytes + second_title.written.bytes
+    names.size == 1 and names[0].bytes == titles + [' '] + spelled(a, :full_names)
+  } else if @form != :separate
+      and style != :first_names
+      and is_one_family
+      and a.suffix is none
+      and b.suffix is none {
+    names.size == 1
+      and names[0].bytes
+        == spelled(Name { ..a, family_name: none }, style) + " and ".bytes + spelled(b, style)
+  } else {
+    names.size == 2 and names[0].bytes == spelled(a, style) and names[1].bytes == spelled(b, style)
+  }
+}
+
+// Pairs are in alphabetical order too, and tie only if they have the same lines.
+fn pair_rank(pair: PairedNames, format: Format) -> (Text, Text, Wording) {
+  claim pair.is_whole_in(result.2, format.style)
+
+  names = pair.written(format.style)
+  written = names.join(" and ")
+  (unicode.name_key(written), written, name_lines(names, format.line_width))
+}
+
+fn pair_lines(pairs: [PairedNames], format: Format) -> Wording {
+  claim every pair in pairs { pair.is_whole_in(result, format.style) }
+
+  pairs.map(pair => pair_rank(pair, format)).sorted().flat_map(((_, _, lines)) => copy lines)
+}
+
+pub spec fn PairedNames.is_whole_in(self, lines: [Text], style: Style) -> Bool {
+  @written(style) returns _ and every name in @written(style) { is_on_a_line(lines, name) }
+}
+
 // Whom an envelope is for. A family name takes the place of all the rest.
-pub data Addressees { family_name: Phrase? = none, singles: List<Name> = [] }
+pub data Addressees {
+  family_name: Phrase? = none,
+  pairs: List<PairedNames> = [],
+  singles: List<Name> = [],
+}
 
 // They differ only in their order.
 pub spec fn Addressees.are_like(self, other: Addressees) -> Bool {
-  @family_name == other.family_name and is_permutation(@singles, other.singles)
+  @family_name == other.family_name
+    and is_permutation(@pairs, other.pairs)
+    and is_permutation(@singles, other.singles)
 }
 
 pub fn family_line(family_name: Phrase) -> Text { "The " + family_name.written + " Family" }
@@ -107,13 +193,14 @@ pub fn Addressees.lines(self, format: Format) -> Wording {
   claim @are_whole_in(result, format.style)
 
   if @family_name is some(name) { return [family_line(name)] }
-  name_lines(written_names(@singles, format.style), format.line_width)
+  pair_lines(@pairs, format) + name_lines(written_names(@singles, format.style), format.line_width)
 }
 
 pub spec fn Addressees.are_whole_in(self, lines: [Text], style: Style) -> Bool {
   match @family_name {
     some(name) => lines.first() == family_line(name)
-    none => every name in @singles { is_on_a_line(lines, name.written(style)) }
+    none => (every pair in @pairs { pair.is_whole_in(lines, style) })
+      and (every name in @singles { is_on_a_line(lines, name.written(style)) })
   }
 }
 
@@ -210,6 +297,17 @@ pub proof fn order_is_ignored(a: Addressees, b: Addressees, address: Address, fo
   claim compose(a, address, format) == compose(b, address, format)
 
   names_order_is_ignored(a.singles, b.singles, format.style)
+  pairs_order_is_ignored(a.pairs, b.pairs, format)
+}
+
+proof fn pairs_order_is_ignored(a: [PairedNames], b: [PairedNames], format: Format) {
+  require is_permutation(a, b)
+
+  claim pair_lines(a, format) == pair_lines(b, format)
+
+  permutation_map(a, b, pair => pair_rank(pair, format))
+  prove a.map(pair => pair_rank(pair, format)).sorted()
+    == b.map(pair => pair_rank(pair, format)).sorted()
 }
 
 proof fn names_order_is_ignored(a: [Name], b: [Name], style: Style) {

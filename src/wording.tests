@@ -73,3 +73,49 @@ test "a family's line takes the place of the names, and is whole in any style an
   to = Addressees { family_name: phrase_of("van Dam"), singles: [named("Ann Lee")] }
   expect compose(to, address_of("Ely"), format) == ["The van Dam Family", "Ely"]
 }
+
+// ## Pairs
+
+// A name that ends in " Jr." has that as its suffix.
+fn pair_of(first: Str, second: Str, form: Form) -> PairedNames {
+  names = [first, second].map(text => match text.strip_suffix(" Jr.") {
+    some(rest) => Name { ..named(rest), suffix: phrase_of("Jr.") }
+    none => named(text)
+  })
+
+  PairedNames { first: names[0], second: names[1], form }
+}
+
+fn traditional(first: Str, second: Str, style: Style = :formal) -> Text {
+  pair_of(first, second, :traditional).written(style).join(" + ")
+}
+
+test "a form that doesn't suit the names or the style gives way to the next" {
+  expect traditional("Mr. Al Lee Jr.", "Mrs. Di Lee") == "Mr. and Mrs. Al Lee Jr."
+  expect traditional("Mr. Al Lee", "Mrs. Di Lee", :full_names) == "Al and Di Lee"
+  expect traditional("Mr. Al Lee", "Di Lee") == "Mr. Al and Di Lee"
+  expect traditional("Al Lee", "Mrs. Di Lee") == "Al and Mrs. Di Lee"
+  expect traditional("Mr. Al Lee", "Mrs. Di Lee", :first_names) == "Al + Di"
+  expect traditional("Mr. Al Lee", "Mrs. Di Lee Jr.") == "Mr. Al Lee + Mrs. Di Lee Jr."
+  expect traditional("Al Lee Jr.", "Di Lee") == "Al Lee Jr. + Di Lee"
+  expect traditional("Mr. Al Lee", "Mrs. Di LEE") == "Mr. Al Lee + Mrs. Di LEE"
+  expect traditional("Mr. Al", "Mrs. Di") == "Mr. Al + Mrs. Di"
+}
+
+test "pairs come first, in the order of how they're written, and break only between two names" {
+  pairs = [
+    pair_of("Mr. Bo Fox", "Guest", :shared),
+    pair_of("Mr. Zed Lee", "Mrs. Di Lee", :traditional),
+    pair_of("Mr. Al Ray", "Dr. Jo Ray", :shared),
+  ]
+
+  to = Addressees {
+    pairs: each(copy pairs[..], pairs.reversed()),
+    singles: [named("Cy"), named("Abe")],
+  }
+
+  expect to.lines(Format { style: :formal, line_width: 500 }).join("/")
+    == "Mr. Al and Dr. Jo Ray/Mr. and Mrs. Zed Lee/Mr. Bo Fox and Guest/Abe and Cy"
+  expect to.lines(Format { style: :formal, line_width: 8 }).join("/")
+    == "Mr. Al and Dr. Jo Ray/Mr. and Mrs. Zed Lee/Mr. Bo Fox/and/Guest/Abe/and Cy"
+}
