@@ -160,6 +160,15 @@ Guests is tables.OfMember {
 
 pub fn Party.guests(self) -> sql.Writable<Guests> { Guests.writable(@owner) }
 
+pub type Pairs {}
+
+Pairs is tables.OfMember {
+  name = "pair"
+  member_column = "wedding_id"
+}
+
+pub fn Party.pairs(self) -> sql.Writable<Pairs> { Pairs.writable(@owner) }
+
 pub type PastEdits {}
 
 PastEdits is tables.OfMember {

@@ -156,5 +156,28 @@ pub Migrations is db.Schema {
     ),
     // An older build would compose a family's envelope from its guests' names.
     db.step("add_family_name", "alter table household add family_name text").block_rollback(),
+    // It would leave out the pairs too.
+    db.step(
+      "create_pair",
+      """
+        create table pair (
+          wedding_id bigint not null references wedding,
+          first_guest_id bigint not null,
+          second_guest_id bigint not null,
+          form text not null,
+          primary key (wedding_id, first_guest_id),
+          unique (wedding_id, second_guest_id),
+          foreign key (wedding_id, first_guest_id) references guest deferrable initially deferred,
+          foreign key (wedding_id, second_guest_id) references guest deferrable initially deferred)
+        """,
+    ).block_rollback(),
+    db_rules.always(
+      "guest_is_in_one_pair",
+      "pair",
+      """
+        not exists (select 1 from pair other
+          where other.wedding_id = pair.wedding_id and other.first_guest_id = pair.second_guest_id)
+        """,
+    ),
   ]
 }

@@ -2,6 +2,7 @@
 import json { Json }
 import ./guest_list { GuestList }
 import ./ids { GuestId, HouseholdId }
+import ./pairs { Pair }
 import ./phrase { Phrase }
 import ./wording { Address, Format, Name }
 
@@ -17,6 +18,8 @@ pub type Edit =
   | divide_household(DivideHousehold)
   | set_format(Format)
   | set_family_name(SetFamilyName)
+  | pair_guests(Pair)
+  | unpair_guest(UnpairGuest)
 
 pub Edit is Json { tag = :member("type") }
 
@@ -29,6 +32,7 @@ pub data RemoveGuest { guest_id: GuestId }
 pub data MoveGuest { guest_id: GuestId, into_household_id: HouseholdId }
 pub data JoinHouseholds { household_id: HouseholdId, into_household_id: HouseholdId }
 pub data SetFamilyName { household_id: HouseholdId, family_name: Phrase? }
+pub data UnpairGuest { guest_id: GuestId }
 
 // Those who leave keep the same address, unless a new one is given. They don't keep a family name.
 pub data DivideHousehold {
@@ -62,7 +66,9 @@ pub fn Edit.tidied(take self, inked: Set<Text>) -> Edit {
       | :remove_guest(_)
       | :move_guest(_)
       | :join_households(_)
-      | :set_format(_) => {}
+      | :set_format(_)
+      | :pair_guests(_)
+      | :unpair_guest(_) => {}
   }
 
   self
@@ -112,6 +118,8 @@ pub fn Edit.apply(self, edit list: GuestList) -> NewIds {
     }
     :set_format(format) => list.format = format
     :set_family_name(it) => list.set_family_name(it.household_id, it.family_name)
+    :pair_guests(pair) => list.pair(pair)
+    :unpair_guest(it) => list.unpair(it.guest_id)
   }
 
   NewIds {}
@@ -146,6 +154,8 @@ pub fn Edit.summary(self, before: GuestList) -> Text {
       some(name) => "Set the family name of {household(before, it.household_id)} to {name}"
       none => "Cleared the family name of {household(before, it.household_id)}"
     }
+    :pair_guests(pair) => "Paired {both(before, pair)}, in the {pair.form.name} form"
+    :unpair_guest(it) => "Unpaired {both(before, before.pair_of(it.guest_id))}"
   }
 }
 
@@ -160,6 +170,10 @@ fn in_full(name: Name) -> Text {
 fn listed(names: [Name]) -> Text { names.map(name => in_full(name)).join(", ") }
 
 fn guest(list: GuestList, id: GuestId) -> Text { in_full(list.guest(id).name) }
+
+fn both(list: GuestList, pair: Pair) -> Text {
+  "{guest(list, pair.first_guest_id)} and {guest(list, pair.second_guest_id)}"
+}
 
 fn household(list: GuestList, id: HouseholdId) -> Text {
   first = list.members(id).min_by(guest_id => Int(guest_id))

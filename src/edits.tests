@@ -55,6 +55,16 @@ test "a family name is described, whichever edit gives it" {
     == "Cleared the family name of the household of Ann Lee"
 }
 
+test "a pair's coming and going are described, in its order" {
+  sent = `{"type":"pair_guests","first_guest_id":3,"second_guest_id":2,"form":"shared"}`
+  expect summary_of(sent) == "Paired Bo Lee and Ann Lee, in the shared form"
+
+  var list = sample_list()
+  _ = json.decode_strict<Edit>(sent).apply(edit list)
+  unpairing = UnpairGuest { guest_id: GuestId(each(2, 3)) }
+  expect Edit.unpair_guest(unpairing).summary(list) == "Unpaired Bo Lee and Ann Lee"
+}
+
 test "those who leave a household keep its address unless they're given another" {
   var list = sample_list()
   address = each(none, some(address_of("Hull")))

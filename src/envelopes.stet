@@ -1,8 +1,8 @@
 // The current envelopes: one for each household, as it should be lettered now.
 import sql { Row }
-import ./guest_list { GuestList }
+import ./guest_list { Guest, GuestList }
 import ./ids { EditId, GuestId, HouseholdId }
-import ./wording { Addressees, Wording }
+import ./wording { Addressees, PairedNames, Wording }
 
 pub data Content is Row { guest_ids: List<GuestId>, wording: Wording }
 
@@ -37,14 +37,11 @@ pub proof fn everyone_is_on_one_envelope(envelopes: Envelopes, list: GuestList) 
     envelopes.get(guest.household_id) is some(envelope) and envelope.content.guest_ids.has(id)
   }
 
-  // Their name is written whole on one of its lines, or else their family's is.
-  claim every _, guest in list.guests {
+  // Their name is whole on one of its lines, or else the family's or the pair's that covers them
+  // is.
+  claim every id, guest in list.guests {
     envelopes.get(guest.household_id) is some(envelope)
-      and match list.family_names.get(guest.household_id) {
-        some(name) => envelope.content.wording.first() == wording.family_line(name)
-        none =>
-          wording.is_on_a_line(envelope.content.wording, guest.name.written(list.format.style))
-      }
+      and is_named_in(envelope.content.wording, list, id, guest)
   }
 
   // They're on no other, and nobody else is on any.
@@ -53,6 +50,23 @@ pub proof fn everyone_is_on_one_envelope(envelopes: Envelopes, list: GuestList) 
       list.guests.get(id) is some(guest) and guest.household_id == household_id
     }
   }
+}
+
+spec fn is_named_in(lines: [Text], list: GuestList, id: GuestId, guest: Guest) -> Bool {
+  if list.family_names.get(guest.household_id) is some(name) {
+    lines.first() == wording.family_line(name)
+  } else if list.pairs.get(id) is some(pair)
+      and adult_at(list, guest.household_id, pair.first_guest_id) is some(first)
+      and adult_at(list, guest.household_id, pair.second_guest_id) is some(second) {
+    PairedNames { first, second, form: pair.form }.is_whole_in(lines, list.format.style)
+  } else {
+    wording.is_on_a_line(lines, guest.name.written(list.format.style))
+  }
+}
+
+spec fn adult_at(list: GuestList, household_id: HouseholdId, id: GuestId) -> wording.Name? {
+  guest = try list.guests.get(id)
+  if guest.household_id == household_id and not guest.name.is_child { guest.name } else { none }
 }
 
 // Two households have the same addressees, address and format, whatever their ids and order are.

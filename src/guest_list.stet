@@ -2,8 +2,9 @@
 // guest.
 import sql { Row }
 import ./ids { GuestId, HouseholdId }
+import ./pairs { Pair }
 import ./phrase { Phrase }
-import ./wording { Address, Addressees, Format, Name }
+import ./wording { Address, Addressees, Format, Name, PairedNames }
 
 // These are quotas, to bound what one couple can store.
 pub const max_guests = 2_000
@@ -11,11 +12,13 @@ pub const max_household_size = 50
 
 pub data Guest is Row { household_id: HouseholdId, name: Name }
 
+// `pairs` has each pair under both of its guests.
 pub type GuestList {
   pub format: Format,
   pub readonly addresses: Map<HouseholdId, Address> = Map(),
   pub readonly family_names: Map<HouseholdId, Phrase> = Map(),
   pub readonly guests: Map<GuestId, Guest> = Map(),
+  pub readonly pairs: Map<GuestId, Pair> = Map(),
   pub readonly last_id: Int = 0,
 }
   // Every guest's household exists.
@@ -23,6 +26,15 @@ pub type GuestList {
   // A new guest or household never takes the place of one that's there.
   claim every id, _ in @guests { Int(id) <= @last_id }
   claim every id, _ in @addresses { Int(id) <= @last_id }
+  // A pair is two different invited guests, and neither of them is in any other.
+  claim every id, pair in @pairs { @guests.has(id) and is_mutual(@pairs, id, pair) }
+
+fn is_mutual(all: Map<GuestId, Pair>, id: GuestId, pair: Pair) -> Bool {
+  pair.has(id)
+    and pair.first_guest_id != pair.second_guest_id
+    and all.get(pair.first_guest_id) == pair
+    and all.get(pair.second_guest_id) == pair
+}
 
 pub type Refusal =
   | no_such_guest
@@ -33,6 +45,9 @@ pub type Refusal =
   | nobody_left
   | household_full
   | list_full
+  | cannot_pair
+  | already_paired
+  | not_paired
 
 pub fn GuestList.new(format: Format) -> GuestList { GuestList { format } }
 
@@ -41,12 +56,14 @@ pub fn GuestList.restore(
   take addresses: Map<HouseholdId, Address>,
   take family_names: Map<HouseholdId, Phrase>,
   take guests: Map<GuestId, Guest>,
+  take pairs: Map<GuestId, Pair>,
   last_id: Int,
 ) -> GuestList {
   require guests.all((id, guest) => Int(id) <= last_id and addresses.has(guest.household_id))
   require addresses.all((id, _) => Int(id) <= last_id)
+  require pairs.all((id, pair) => guests.has(id) and is_mutual(pairs, id, pair))
 
-  GuestList { format, addresses, family_names, guests, last_id }
+  GuestList { format, addresses, family_names, guests, pairs, last_id }
 }
 
 pub fn GuestList.guest(self, id: GuestId) -> Guest {
@@ -55,6 +72,11 @@ pub fn GuestList.guest(self, id: GuestId) -> Guest {
 
 pub fn GuestList.address(self, id: HouseholdId) -> Address {
   @addresses.get(id) else fail Refusal.no_such_household
+}
+
+pub fn GuestList.pair_of(self, id: GuestId) -> Pair {
+  if not @guests.has(id) { fail Refusal.no_such_guest }
+  @pairs.get(id) else fail Refusal.not_paired
 }
 
 pub fn GuestList.members(self, id: HouseholdId) -> List<GuestId> {
@@ -93,11 +115,29 @@ pub spec fn GuestList.ids_at(self, id: HouseholdId) -> [GuestId] {
   @guests.entry_list().filter(it => it.value.household_id == id).map(it => it.key)
 }
 
+// Returns each pair once, under its first guest.
+pub fn GuestList.pairs_by_first(self) -> Map<GuestId, Pair> {
+  @pairs.filter((id, pair) => id == pair.first_guest_id)
+}
+
+// Returns the names of the guest's pair, if it shows.
+pub fn GuestList.shown_pair(self, id: GuestId) -> PairedNames? {
+  pair = try @pairs.get(id)
+  (first, second) = (@guests[pair.first_guest_id], @guests[pair.second_guest_id])
+  if first.household_id != second.household_id { return none }
+  pair.shown(first.name, second.name)
+}
+
 // `guest_ids` are the household's own.
 pub fn GuestList.addressees(self, id: HouseholdId, guest_ids: [GuestId]) -> Addressees {
   Addressees {
     family_name: @family_names.get(id),
-    singles: guest_ids.map(guest_id => @guests[guest_id].name),
+    pairs: guest_ids
+      .filter(guest_id => @pairs.get(guest_id)?.first_guest_id == guest_id)
+      .filter_map(guest_id => @shown_pair(guest_id)),
+    singles: guest_ids
+      .filter(guest_id => @shown_pair(guest_id) is none)
+      .map(guest_id => @guests[guest_id].name),
   }
 }
 
@@ -140,6 +180,7 @@ pub fn GuestList.add_household(
 
 pub fn GuestList.remove_household(edit self, id: HouseholdId) {
   if not @addresses.has(id) { fail Refusal.no_such_household }
+  for guest_id in @members(id) { @end_pair(guest_id) }
   @guests.retain((_, guest) => guest.household_id != id)
   @drop_household(id)
 }
@@ -171,13 +212,43 @@ pub fn GuestList.correct_name(edit self, id: GuestId, name: Name) {
 }
 
 pub fn GuestList.remove_guest(edit self, id: GuestId) {
+  @end_pair(id)
   guest = @guests.swap_remove(id) else fail Refusal.no_such_guest
   @drop_if_empty(guest.household_id)
 }
 
-// Regrouping never drops, adds or renames anyone.
+// For two who are paired already, this sets their order and form.
+pub fn GuestList.pair(edit self, pair: Pair) {
+  (first_id, second_id) = (pair.first_guest_id, pair.second_guest_id)
+  (first, second) = (@guest(first_id), @guest(second_id))
+  if first_id == second_id
+      or first.household_id != second.household_id
+      or pair.shown(first.name, second.name) is none {
+    fail Refusal.cannot_pair
+  }
+
+  // These are the same just when both are free, or they're paired with each other.
+  if @pairs.get(first_id) != @pairs.get(second_id) { fail Refusal.already_paired }
+
+  @pairs[first_id] = pair
+  @pairs[second_id] = pair
+}
+
+pub fn GuestList.unpair(edit self, id: GuestId) {
+  _ = @pair_of(id)
+  @end_pair(id)
+}
+
+fn GuestList.end_pair(edit self, id: GuestId) {
+  pair = @pairs.get(id) else return
+  @pairs.swap_remove(pair.first_guest_id)
+  @pairs.swap_remove(pair.second_guest_id)
+}
+
+// Regrouping never drops, adds or renames anyone, and never makes, ends or alters a pair.
 spec fn has_same_people(a: GuestList, b: GuestList) -> Bool {
-  every id: GuestId { a.guests.get(id)?.name == b.guests.get(id)?.name }
+  identical(a.pairs, b.pairs)
+    and every id: GuestId { a.guests.get(id)?.name == b.guests.get(id)?.name }
 }
 
 pub fn GuestList.move_guest(edit self, id: GuestId, to: HouseholdId) {

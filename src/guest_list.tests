@@ -76,3 +76,61 @@ test "a household and a list fill up at their quotas" {
   expect list.add_guest(fox, named("Ed")) fails :list_full
   expect list.add_household(address_of("Hull"), [named("Ed")]) fails :list_full
 }
+
+// ## Pairs
+
+fn sharing(first_guest_id: GuestId, second_guest_id: GuestId) -> Pair {
+  Pair { first_guest_id, second_guest_id, form: :shared }
+}
+
+fn paired_list() -> GuestList {
+  var list = sample_list()
+  list.pair(sharing(bo, ann))
+  list
+}
+
+fn GuestList.names_at(self, id: HouseholdId) -> Text {
+  @addressees(id, @members(id)).lines(@format).join("/")
+}
+
+test "a pair is kept while its guests are apart, and shows when they meet again" {
+  var list = paired_list()
+  list.move_guest(bo, fox)
+  expect list.names_at(lees) == "Ann Lee" and list.names_at(fox) == "Bo Lee and Cy Fox"
+  expect list.pair(sharing(ann, bo)) fails :cannot_pair
+  expect list.pair(sharing(ann, cy)) fails :cannot_pair
+  expect list.pair(each(sharing(bo, cy), sharing(cy, bo))) fails :already_paired
+  list.join(lees, fox)
+  expect list.names_at(fox) == "Bo and Ann Lee/Cy Fox"
+}
+
+test "a pair is kept while one of its guests is a child" {
+  var list = paired_list()
+  (id, name, written) =
+    each((ann, "Ann Lee", "Bo Lee and Ann Lee"), (bo, "Bo Lee", "Ann Lee and Bo Lee"))
+  list.correct_name(id, Name { ..named(name), is_child: true })
+  expect list.names_at(lees) == written
+  list.correct_name(id, named(name))
+  expect list.names_at(lees) == "Bo and Ann Lee"
+}
+
+test "a pair ends when either guest is unpaired or removed, even while they're apart" {
+  var list = paired_list()
+  list.move_guest(bo, fox)
+  id = each(ann, bo)
+  match each(0..3) {
+    0 => list.unpair(id)
+    1 => list.remove_guest(id)
+    else => list.remove_household(list.guest(id).household_id)
+  }
+
+  expect list.pairs.is_empty()
+}
+
+test "an unknown guest is refused ahead of anything else about a pair" {
+  var list = paired_list()
+  nobody = GuestId(99)
+  expect list.pair(each(sharing(nobody, nobody), sharing(ann, nobody))) fails :no_such_guest
+  expect list.unpair(nobody) fails :no_such_guest
+  expect list == paired_list()
+}

@@ -10,6 +10,7 @@ import ./edits { Edit, NewIds }
 import ./guest_list { Refusal }
 import ./history
 import ./ids { EditId, GuestId, HouseholdId }
+import ./pairs { Pair }
 import ./phrase { Phrase }
 import ./storage
 import ./wording { Address, Format, Name }
@@ -20,7 +21,7 @@ pub fn add_routes(edit router: http.Router<Identity>) {
   router.query("GET /weddings/:wedding_id/edits", history.show)
 }
 
-data ListView is Json { format: Format, households: List<HouseholdView> }
+data ListView is Json { format: Format, households: List<HouseholdView>, pairs: List<Pair> }
 
 data HouseholdView {
   id: HouseholdId,
@@ -40,7 +41,8 @@ fn show_list(party: Party, edit tx: Tx) -> ListView {
     HouseholdView { id, address, family_name: list.family_names.get(id), guests }
   })
 
-  ListView { format: list.format, households }
+  pairs = list.pairs_by_first().values().sorted_by(pair => Int(pair.first_guest_id))
+  ListView { format: list.format, households, pairs }
 }
 
 data Made is Json { edit_id: EditId, new_ids: format.Flat<NewIds> }
@@ -67,4 +69,7 @@ table refused(refusal: Refusal) -> error.Error {
   :nobody_left       => error.conflict("Someone has to stay in the household.", "nobody_left")
   :household_full    => error.conflict("A household can have up to 50 guests.", "household_full")
   :list_full         => error.conflict("A list can have up to 2,000 guests.", "list_full")
+  :cannot_pair       => error.conflict("A pair is two adults in one household.", "cannot_pair")
+  :already_paired    => error.conflict("One is paired with someone else.", "already_paired")
+  :not_paired        => error.conflict("That guest isn't in a pair.", "not_paired")
 }

@@ -15,11 +15,12 @@ import ./bill { Bill }
 import ./edits { Edit }
 import ./guest_list { GuestList }
 import ./ids { EditId, GuestId, HouseholdId }
+import ./pairs { Pair }
 import ./progress { EnvelopeView, Queue }
 import ./redos
 import ./samples { address_of, named, phrase_of }
 import ./studio { Studio }
-import ./wording { Format, Name }
+import ./wording { Form, Format, Name }
 
 with scenarios
 
@@ -566,6 +567,83 @@ test "a family name is limited as a part of a name is, and needs a household" {
   })
 }
 
+// ## Pairs
+
+fn Clients.pair(self, first_guest_id: GuestId, second_guest_id: GuestId, form: Form) -> Reply {
+  @send(json.encode(Edit.pair_guests(Pair { first_guest_id, second_guest_id, form })))
+}
+
+fn Clients.unpair(self, guest_id: GuestId) -> Reply {
+  @send(json.encode(Edit.unpair_guest(edits.UnpairGuest { guest_id })))
+}
+
+test "a pair's form follows the style, and never the width" {
+  with_server(() => {
+    ann = john_and_jane()
+    _ = ann.pair(john, jane, :traditional)
+    expect ann.names() == ["Mr. and Mrs. John Smith"]
+    _ = ann.make(:set_format(Format { style: :full_names, line_width: 36 }))
+    expect ann.names() == ["John and Jane Smith"]
+    _ = ann.make(:set_format(Format { style: :first_names, line_width: 36 }))
+    expect ann.names() == ["John and Jane"]
+    _ = ann.make(:set_format(Format { style: :formal, line_width: 20 }))
+    expect ann.names() == ["Mr. and Mrs. John Smith"] and ann.envelopes()[0].is_too_wide
+
+    _ = ann.pair(jane, john, :separate)
+    expect ann.names() == ["Mrs. Jane Smith/and Mr. John Smith"]
+    expect not ann.envelopes()[0].is_too_wide
+  })
+}
+
+test "pairs come ahead of the other guests, and the list has them as they were chosen" {
+  with_server(() => {
+    ann = john_and_jane()
+    for child in ["Tom Smith", "Amy Smith"] { _ = ann.add_to_smiths(child, is_child: true) }
+    _ = ann.pair(ann.add_to_smiths("Ms. Zoe Adams"), ann.add_to_smiths("Guest"), :traditional)
+    _ = ann.pair(john, jane, :shared)
+    expect ann.names()
+      == ["Mr. John and Mrs. Jane Smith/Ms. Zoe Adams and Guest/Amy Smith and Tom Smith"]
+
+    list = ann.get("list")
+    expect list.int_at("pairs.size") == 2
+    expect list.json_at("pairs.0") == `{"first_guest_id":2,"second_guest_id":3,"form":"shared"}`
+    expect list.json_at("pairs.1")
+      == `{"first_guest_id":6,"second_guest_id":7,"form":"traditional"}`
+  })
+}
+
+fn conflict(reply: Reply) -> Text {
+  expect reply.status() == 409
+  reply.text_at("code")
+}
+
+test "only two free adults in one household can be paired, and a refusal isn't an edit" {
+  with_server(() => {
+    ann = john_and_jane()
+    amy = ann.add_to_smiths("Amy Smith", is_child: true)
+    zoe = ann.add_to_smiths("Ms. Zoe Adams")
+    cy = ann.invite(["Ms. Cy Fox"], "2 Oak Rd/York").1[0]
+    for other in [john, amy, cy] {
+      expect conflict(ann.pair(john, other, :shared)) == "cannot_pair"
+    }
+
+    expect conflict(ann.unpair(john)) == "not_paired"
+    expect ann.pair(john, jane, :shared).status() == 201
+    expect conflict(ann.pair(zoe, john, :shared)) == "already_paired"
+    expect ann.get("edits").int_at("items.size") == 5
+  })
+}
+
+test "when both partners pair the same guest at once, only one pair is made" {
+  with_server(() => {
+    ann = john_and_jane()
+    zoe = ann.add_to_smiths("Ms. Zoe Adams")
+    sent = [(john, jane), (zoe, john)]
+    statuses = tasks.map_index(2, i => ann.pair(sent[i].0, sent[i].1, :separate).status())
+    expect statuses.sorted() == [201, 409] and ann.get("list").int_at("pairs.size") == 1
+  })
+}
+
 // ## A wedding from before letterings kept a draft
 
 // The Lees' address was changed (5), and then Bo's name (6). Di was added to Cy's household (7).
@@ -711,6 +789,8 @@ const each_kind_of_edit: [Str] = [
   `{"type":"move_guest","guest_id":6,"into_household_id":3}`,
   `{"type":"divide_household","household_id":3,"guest_ids":[4,6]}`,
   `{"type":"join_households","household_id":7,"into_household_id":1}`,
+  `{"type":"pair_guests","first_guest_id":4,"second_guest_id":2,"form":"separate"}`,
+  `{"type":"unpair_guest","guest_id":2}`,
   `{"type":"remove_guest","guest_id":2}`,
   `{"type":"set_format","style":"first_names","line_width":20}`,
   `{"type":"set_family_name","household_id":1,"family_name":"Fox"}`,
@@ -726,10 +806,12 @@ table place_in_list(change: Edit) -> Int {
   :move_guest(_)       => 4
   :divide_household(_) => 5
   :join_households(_)  => 6
-  :remove_guest(_)     => 7
-  :set_format(_)       => 8
-  :set_family_name(_)  => 9
-  :remove_household(_) => 10
+  :pair_guests(_)      => 7
+  :unpair_guest(_)     => 8
+  :remove_guest(_)     => 9
+  :set_format(_)       => 10
+  :set_family_name(_)  => 11
+  :remove_household(_) => 12
 }
 
 // The proofs take a wedding as it's loaded, so this checks that it's loaded as it was saved.
@@ -808,6 +890,7 @@ fn rows_of_first_wedding() -> List<List<Text?>> {
     select wedding::text from wedding where id = 1
     union all select household::text from household where wedding_id = 1
     union all select guest::text from guest where wedding_id = 1
+    union all select pair::text from pair where wedding_id = 1
     union all select past_edit::text from past_edit where wedding_id = 1
     union all select envelope::text from envelope where wedding_id = 1
     union all select lettering::text from lettering where wedding_id = 1
@@ -911,6 +994,13 @@ fn set_up_couple(name: Str) -> Customer {
   other = HouseholdId(divided.int_at("household_id"))
   _ = clients.make(:move_guest(edits.MoveGuest { guest_id: guests[1], into_household_id: other }))
   _ = clients.join(other, home)
+  _ = clients.pair(guests[0], guests[1], :shared)
+  _ = clients.unpair(guests[0])
+  _ = clients.pair(guests[1], guests[2], :separate)
+  _ = clients.make(:set_family_name(edits.SetFamilyName {
+    household_id: home,
+    family_name: phrase_of("{name} Fox"),
+  }))
 
   _ = clients.get("edits?after={clients.get("edits?limit=1").text_at("next")}")
   Customer {
@@ -970,6 +1060,20 @@ test "the database itself keeps a finished lettering finished, with its charge" 
       0 => "delete from lettering where id = 1"
       1 => "update lettering set is_finished = false"
       else => "delete from charge"
+    }
+
+    with db.Pool = db.new_pool(), db.Db = test_db.of_scene() {
+      expect db.transaction(tx => tx.execute(bad)) fails error.Error { status: 500, .. }
+    }
+  })
+}
+
+test "the database itself refuses to have a guest in two pairs, or twice in one" {
+  with_server(() => {
+    _ = john_and_jane().pair(john, jane, :shared)
+    bad: sql.Statement = match each(0..2) {
+      0 => "insert into pair values (1, 3, 2, 'shared')"
+      else => "update pair set second_guest_id = first_guest_id"
     }
 
     with db.Pool = db.new_pool(), db.Db = test_db.of_scene() {

@@ -11,6 +11,7 @@ import ./envelopes { Envelope }
 import ./guest_list { Guest, GuestList }
 import ./ids { GuestId, HouseholdId, LetteringId }
 import ./old_causes { Changes, Records }
+import ./pairs { Pair }
 import ./phrase { Phrase }
 import ./wording { Address, Format, LineWidth, Style }
 
@@ -75,6 +76,7 @@ fn load_as_saved(edit tx: Tx, party: Party) -> Job {
   row = error.found(tx.find<JobRow>(party.wedding(), party.wedding_id))
   households = tx.all<HouseholdRow>("select * from {party.households()} order by id")
   guests = tx.all<GuestRow>("select * from {party.guests()} order by id")
+  pairs = tx.all<Pair>("select * from {party.pairs()} order by first_guest_id")
   envelopes = tx.all<EnvelopeRow>("select * from {party.envelopes()} order by id")
   letterings = tx.all<LetteringRow>("select * from {party.letterings()} order by id")
   charges = tx.all<ChargeRow>("select * from {party.charges()}")
@@ -84,6 +86,7 @@ fn load_as_saved(edit tx: Tx, party: Party) -> Job {
       Map.of(households, it => (it.id, copy it.address)),
       Map.of_pairs(households.filter_map(it => (it.id, copy (try it.family_name)))),
       Map.of(guests, it => (it.id, copy it.guest)),
+      Map.of_pairs(pairs.flat_map(it => [(it.first_guest_id, it), (it.second_guest_id, it)])),
       row.last_id,
     ),
     desk: Desk {
@@ -158,6 +161,8 @@ fn save_list(edit tx: Tx, party: Party, before: GuestList, after: GuestList) {
   save_rows(edit tx, party.guests(), before.guests, after.guests, (id, guest) => {
     GuestRow { id, guest }
   })
+
+  save_rows(edit tx, party.pairs(), before.pairs_by_first(), after.pairs_by_first(), (_, it) => it)
 }
 
 fn household_rows(list: GuestList) -> Map<HouseholdId, HouseholdRow> {
