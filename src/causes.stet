@@ -7,6 +7,7 @@ import json { Json }
 import ./drafts { Draft, Thing }
 import ./guest_list { Guest, GuestList }
 import ./ids { EditId, GuestId, HouseholdId }
+import ./pairs { Pair, Partners }
 import ./wording { Name, Part }
 
 // What one edit did to the list. `households` has the guests of each, as they are after it.
@@ -32,10 +33,9 @@ pub fn Revision.new(id: EditId, before: GuestList, after: GuestList) -> Revision
 }
 
 fn homes_of_changed(list: GuestList, other: GuestList) -> List<HouseholdId> {
-  list.guests.filter_map((id, guest) => if other.guests.get(id) != guest {
-    guest.household_id
-  } else {
-    none
+  list.guests.filter_map((id, guest) => {
+    is_same = other.guests.get(id) == guest and other.pairs.get(id) == list.pairs.get(id)
+    if is_same { none } else { guest.household_id }
   })
 }
 
@@ -56,8 +56,8 @@ data Heir { changes: Map<Thing, Change> = Map(), cause: EditId? = none }
 data Parting { name: Name, changes: Map<Thing, Change> }
 
 // `right` is what the ink served when it was last right. Its guests go by the ids that they had
-// then, and `new_ids` has those who have been invited again. The `changes` here are those to names
-// and to the format, which are the same for every heir.
+// then, and `new_ids` has those who have been invited again. The `changes` here are those to names,
+// to pairs and to the format, which are the same for every heir.
 pub type Spoilage {
   right: Draft,
   changes: Map<Thing, Change> = Map(),
@@ -175,21 +175,50 @@ fn Spoilage.take_back(edit self, revision: Revision, id: GuestId, new_id: GuestI
   @new_ids[id] = new_id
 }
 
+// Returns the pairs that the ink's guests are in now, under the ids that those had then. A pair of
+// newcomers is a part of their coming, as their names are.
+fn Spoilage.current_pairs(self, list: GuestList) -> Map<Partners, Pair> {
+  pairs.by_partners(@right.names.keys()
+    .filter_map(id => { @with_former_ids(try list.pairs.get(@current_id(id))) }))
+}
+
+fn Spoilage.with_former_ids(self, take pair: Pair) -> Pair {
+  for old_id, new_id in @new_ids {
+    if pair.first_guest_id == new_id { pair.first_guest_id = old_id }
+    if pair.second_guest_id == new_id { pair.second_guest_id = old_id }
+  }
+
+  pair
+}
+
 fn is_same_name(a: Name, b: Name) -> Bool { Part.all.all(part => a.part(part) == b.part(part)) }
 
-// The changes to a removed guest's name are kept as they were, in case the guest comes back.
+// The changes to a removed guest's name are kept as they were, in case the guest comes back. So are
+// those to the order and form of a pair that has ended.
 fn Spoilage.note_rewordings(edit self, revision: Revision, inked: Draft) {
   names = Map.of(@right.names.keys(), id => {
     (id, copy (revision.after.guests.get(@current_id(id))?.name else @removed_as[id]))
   })
 
-  now = Draft { names, address: @right.address, format: revision.after.format }
-  as_inked = Set.of(inked.rewordings(@right)).difference(Set.of(inked.rewordings(now)))
+  now = Draft {
+    names,
+    address: @right.address,
+    format: revision.after.format,
+    pairs: @current_pairs(revision.after),
+  }
+
+  as_inked = Set.of(inked.rewordings(@right).filter(thing => inked.concerns(thing)))
+    .difference(Set.of(inked.rewordings(now)))
+  ended = @changes.filter(
+    (thing, _) => thing is :pair_order(two) | :pair_form(two) and not now.pairs.has(two)
+  )
   @changes = Map.of(@right.rewordings(now), thing => {
     change = Change { edit_id: revision.id, is_as_inked: as_inked.has(thing) }
     known = @changes.get(thing) else change
     (thing, if known.is_as_inked == change.is_as_inked { known } else { change })
   })
+
+  for thing, change in ended { @changes[thing] = change }
 }
 
 fn Spoilage.revised_heir(self, revision: Revision, id: HouseholdId, inked: Draft) -> Heir {
@@ -251,15 +280,14 @@ fn Spoilage.draft_of(self, revision: Revision, id: HouseholdId) -> Draft {
     if draft.names.swap_remove(new_id) is some(name) { draft.names[old_id] = name }
   }
 
+  draft.pairs = pairs.by_partners(draft.pairs.map((_, pair) => @with_former_ids(pair)))
   draft
 }
 
 // A change that doesn't show, or that's back as it was inked, is named only if there's no other.
 fn Spoilage.earliest_shown(self, now: Draft, own: Map<Thing, Change>) -> EditId? {
-  ranked = drafts.suspects(@right, now, own.keys() + @changes.keys()).map(((thing, shows)) => {
-    change = own.get(thing) else @changes[thing]
-    (not shows, change.is_as_inked, Int(change.edit_id))
-  })
-
-  ranked.min().map(((_, _, edit_id)) => EditId(edit_id))
+  var changes = copy @changes
+  for thing, change in own { changes[thing] = change }
+  ranked = changes.keys().sorted_by(it => (changes[it].is_as_inked, Int(changes[it].edit_id)))
+  drafts.culprit(@right, now, ranked).map(thing => changes[thing].edit_id)
 }

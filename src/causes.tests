@@ -1,7 +1,7 @@
 import ./redos
 import ./samples { address_of, named }
 import ./studio { Studio }
-import ./wording { Name }
+import ./wording { Form, Name }
 
 fn inked() -> Studio {
   var it = Studio {}
@@ -456,4 +456,123 @@ test "a join that lost a family name stands, if the divide doesn't give it back"
   joined = it.join("Ann", "Cy")
   it.divide("Ann", "1 Elm St/Bath")
   expect pending_causes(it) == [joined]
+}
+
+// ## Pairs
+
+fn inked_smiths(form: Form?, others: [Str] = []) -> Studio {
+  var it = Studio {}
+  it.reformat(:formal, 60)
+  it.invite(["Mr. John Smith", "Mrs. Jane Smith"], "Bath")
+  for name in others { it.add(name, "John") }
+  if form is some(chosen) { it.pair("John", "Jane", chosen) }
+  it.start("John")
+  it
+}
+
+test "a pair's order and its form are each a change" {
+  var it = inked_smiths(:traditional)
+  it.pair("Jane", "John", :traditional)
+  reformed = it.pair("Jane", "John", :shared)
+  it.pair("John", "Jane", :shared)
+  expect pending_causes(it) == [reformed]
+
+  reordered = it.pair("Jane", "John", :shared)
+  it.pair("Jane", "John", :traditional)
+  expect pending_causes(it) == [reordered]
+}
+
+test "a new form still stands after its pair is ended and made again" {
+  var it = inked_smiths(:traditional)
+  reformed = it.pair("John", "Jane", :shared)
+  unpaired = it.unpair("Jane")
+  expect pending_causes(it) == [unpaired]
+  it.pair("John", "Jane", :shared)
+  expect pending_causes(it) == [reformed]
+}
+
+test "a removal that ended a pair stands until they're paired again, in any form" {
+  var it = inked_smiths(:traditional)
+  removed = it.remove("Jane")
+  it.add("Mrs. Jane Smith", "John")
+  moved = it.readdress("John", "Hull")
+  expect pending_causes(it) == [removed]
+  it.pair("John", "Jane", each(Form.all))
+  expect pending_causes(it) == [moved]
+}
+
+test "a pair that came back under a new id is missed when it's ended" {
+  var it = inked_smiths(:traditional)
+  it.remove("Jane")
+  it.add("Mrs. Jane Smith", "John")
+  it.pair("John", "Jane", :traditional)
+  unpaired = it.unpair("John")
+  it.readdress("John", "Hull")
+  expect pending_causes(it) == [unpaired]
+}
+
+test "a given name that a pair leaves out doesn't show, until the pair is ended" {
+  var it = inked_smiths(none)
+  corrected = it.rename("Jane", "Mrs. Janet Smith")
+  paired = it.pair("John", "Janet", :traditional)
+  expect pending_causes(it) == [paired]
+  it.unpair("John")
+  expect pending_causes(it) == [corrected]
+}
+
+test "a given name that an inked pair left out isn't blamed when the pair is ended" {
+  var it = inked_smiths(:traditional)
+  if each(true, false) { it.readdress("John", "Hull") }
+  it.rename("Jane", "Mrs. Janet Smith")
+  unpaired = it.unpair("John")
+  it.readdress("John", "Bath")
+  expect pending_causes(it) == [unpaired]
+}
+
+test "a new partner doesn't show if the pair is written the same" {
+  var it = inked_smiths(:traditional)
+  it.remove("Jane")
+  it.add("Mrs. Mary Smith", "John")
+  other = match each(0..3) {
+    0 => it.readdress("John", "Hull")
+    1 => it.add("Amy Smith", "John")
+    else => it.rename("John", "Mr. Johnny Smith")
+  }
+
+  it.pair("John", "Mary", :traditional)
+  expect pending_causes(it) == [other]
+}
+
+test "a pair that swaps both names and places doesn't show" {
+  var it = inked_smiths(:shared)
+  swapped = it.rename("John", "Al")
+  for (name, to) in [("Jane", "Mr. John Smith"), ("Al", "Mrs. Jane Smith")] { it.rename(name, to) }
+  added = it.add("Amy Smith", "John")
+  expect pending_causes(it) == [swapped]
+  it.pair("John", "Jane", :shared)
+  expect pending_causes(it) == [added]
+}
+
+test "a pair or a form that changes nothing on the paper isn't blamed" {
+  var it = inked_smiths(each(none, some(Form.separate)))
+  it.readdress("John", "Hull")
+  it.pair("John", "Jane", each(Form.all))
+  corrected = it.rename("Jane", "Mrs. Jane Jones")
+  it.readdress("John", "Bath")
+  expect pending_causes(it) == [corrected]
+}
+
+test "what keeps a pair from showing is blamed, and not a change to the pair" {
+  var it = inked_smiths(:traditional)
+  if each(true, false) { it.unpair("John") } else { it.pair("Jane", "John", :shared) }
+  parted = if each(true, false) { it.mark_child("Jane") } else { it.divide("Jane", "York") }
+  it.readdress("John", "Hull")
+  expect pending_causes(it) == [parted]
+}
+
+test "marking a child doesn't show once a pair has put them last anyway" {
+  var it = inked_smiths(none, ["Abe Smith"])
+  it.mark_child("Abe")
+  paired = it.pair("John", "Jane", :shared)
+  expect pending_causes(it) == [paired]
 }

@@ -4,14 +4,17 @@ import json { Json }
 import ./address_lines { Line, Swap }
 import ./guest_list { GuestList }
 import ./ids { GuestId, HouseholdId }
+import ./pairs { Pair, Partners }
 import ./phrase { Phrase }
-import ./wording { Address, Addressees, Format, Name, Part, Style }
+import ./wording { Address, Addressees, Format, Name, PairedNames, Part, Style, Wording }
 
+// It has all of its guests' `pairs`, even those that don't show.
 pub data Draft {
   names: Map<GuestId, Name>,
   address: Address,
   format: Format,
   family_name: Phrase? = none,
+  pairs: Map<Partners, Pair> = Map(),
 }
 
 pub fn Draft.new(list: GuestList, id: HouseholdId, guest_ids: [GuestId]) -> Draft {
@@ -20,12 +23,36 @@ pub fn Draft.new(list: GuestList, id: HouseholdId, guest_ids: [GuestId]) -> Draf
     address: list.addresses[id],
     format: list.format,
     family_name: list.family_names.get(id),
+    pairs: pairs.by_partners(guest_ids.filter_map(guest_id => list.pairs.get(guest_id))),
   }
 }
 
 pub fn Draft.addressees(self) -> Addressees {
-  Addressees { family_name: @family_name, singles: @names.values() }
+  Addressees {
+    family_name: @family_name,
+    pairs: @pairs.filter_map((_, pair) => @shown(pair)),
+    singles: @singles().values(),
+  }
 }
+
+fn Draft.shown(self, pair: Pair) -> PairedNames? {
+  pair.shown(try @names.get(pair.first_guest_id), try @names.get(pair.second_guest_id))
+}
+
+fn Draft.shown_pairs(self) -> Map<GuestId, Pair> {
+  pairs.by_guest(@pairs.values().filter(pair => @shown(pair) is not none))
+}
+
+fn Draft.singles(self) -> Map<GuestId, Name> {
+  paired = @shown_pairs()
+  @names.filter((id, _) => not paired.has(id))
+}
+
+fn Draft.written_pair(self, pair: Pair) -> List<Text>? {
+  @shown(pair).map(it => it.written(@format.style))
+}
+
+fn Draft.name_lines(self) -> Wording { @addressees().lines(@format) }
 
 fn Draft.written_names(self) -> List<Text> { wording.written_names(@names.values(), @format.style) }
 
@@ -46,15 +73,25 @@ pub type Thing =
   | style
   | width
   | family_name
+  | pair(Partners)
+  | pair_order(Partners)
+  | pair_form(Partners)
 
 pub fn Thing.is_in_name_of(self, id: GuestId) -> Bool {
   self is :part(whose, _) | :child(whose) and whose == id
 }
 
-// A guest's name only concerns the envelope that they're on.
+// A guest's name only concerns the envelope that they're on, and a pair the one that both are on.
 pub fn Draft.concerns(self, thing: Thing) -> Bool {
-  if thing is :part(id, _) | :child(id) { @names.has(id) } else { true }
+  match thing {
+    :part(id, _) | :child(id) => @names.has(id)
+    :pair(two) => @has_both(two)
+    :pair_order(two) | :pair_form(two) => @has_both(two) and @pairs.has(two)
+    else => true
+  }
 }
+
+fn Draft.has_both(self, two: Partners) -> Bool { @names.has(two.lower) and @names.has(two.higher) }
 
 // Returns who has come or gone in `now`, and what differs in the household itself.
 pub fn Draft.regroupings(self, now: Draft) -> List<Thing> {
@@ -76,7 +113,7 @@ pub fn Draft.readdressings(self, address: Address) -> List<Thing> {
     + address_lines.swaps(was, now).map(pair => Thing.order(pair))
 }
 
-// Returns what differs in the format, and in the names of the guests who are on both.
+// Returns what differs in the format, the pairs and the names of the guests who are on both.
 pub fn Draft.rewordings(self, now: Draft) -> List<Thing> {
   var things = List<Thing>()
   for id, was in @names {
@@ -90,41 +127,72 @@ pub fn Draft.rewordings(self, now: Draft) -> List<Thing> {
 
   if now.format.style != @format.style { things.push(:style) }
   if now.format.line_width != @format.line_width { things.push(:width) }
+  things + @pair_changes(now)
+}
+
+fn Draft.pair_changes(self, now: Draft) -> List<Thing> {
+  var things = now.pairs.keys().filter(two => not @pairs.has(two)).map(two => Thing.pair(two))
+  for two, was in @pairs {
+    match now.pairs.get(two) {
+      none => things.push(:pair(two))
+      some(pair) => {
+        if pair.first_guest_id != was.first_guest_id { things.push(:pair_order(two)) }
+        if pair.form != was.form { things.push(:pair_form(two)) }
+      }
+    }
+  }
+
   things
 }
 
-// Returns those of the `changed` things that could be why `now` doesn't read as `ink` does, and
-// whether each of them shows. It's the width alone if the words are the same, and otherwise never.
-pub fn suspects(ink: Draft, now: Draft, changed: [Thing]) -> List<(Thing, Bool)> {
+// Returns the first of the `changed` things that shows, or else the first that could be why `now`
+// doesn't read as `ink` does. It's the width if the words are the same, and otherwise never.
+pub fn culprit(ink: Draft, now: Draft, changed: [Thing]) -> Thing? {
   both = Comparison(ink, now)
-  if both.has_same_words() {
-    return changed.filter(it => it is :width).map(it => (it, true))
+  if both.has_same_names and not both.shows_address() {
+    return changed.first_where(it => it is :width)
   }
 
   reordered = if changed.any(it => it is :child(_)) { both.reordered_guests() } else { Set() }
-  changed.filter(thing => now.concerns(thing)).filter_map(thing => match thing {
-    :width => none
-    :family_name => (thing, not both.has_same_names())
-    :coming(_) | :going(_) | :part(_, _) | :child(_) | :style if both.has_a_family() =>
-      (thing, false)
-    :coming(id) | :going(id) => (thing, both.shows_guest(id))
+  suspects = changed.filter(thing => thing is not :width and now.concerns(thing))
+  shown = suspects.first_where(thing => match thing {
+    :width => false
+    :line(line) => both.shows_line(line)
+    :order(_) | :address => both.shows_address()
+    :family_name => not both.has_same_names
+    _ if both.hides_every_guest => false
+    :coming(id) | :going(id) => both.shows_guest(id)
+    :part(id, :given_name) if both.hides_given_name(id) => false
     :part(id, part) =>
-      (thing, now.format.style.writes(part) and both.shows_part(id, part) and both.shows_guest(id))
-    :child(id) => (thing, reordered.has(id))
-    :line(line) => (thing, both.shows_line(line))
-    :order(_) | :address => (thing, both.shows_address())
-    :style => (thing, both.shows_style())
+      now.format.style.writes(part) and both.shows_part(id, part) and both.shows_guest(id)
+    :child(id) => if both.toggled_pair(id) is some(pair) {
+      both.shows_toggle(pair)
+    } else {
+      reordered.has(id)
+    }
+    :style => both.shows_style()
+    :pair(two) | :pair_order(two) | :pair_form(two) if both.hides_either(two) => false
+    :pair(two) => both.shows_pair(two)
+    :pair_order(two) => both.reads_unlike(Pair { ..ink.pairs[two], form: now.pairs[two].form })
+    :pair_form(two) => both.reads_unlike(Pair { ..now.pairs[two], form: ink.pairs[two].form })
   })
+
+  shown else suspects.first()
 }
 
 // `unmatched` has the names that one envelope has more often than the other. It has them with the
 // ink in its own style, and with the ink in today's. `disturbed` has the lines that differ once
-// both addresses are wrapped to today's width.
+// both addresses are wrapped to today's width. `inked_pairs` and `pairs` have those that show.
 type Comparison {
   ink: read Draft,
   now: read Draft,
   unmatched: Map<Style, Set<Text>>,
   disturbed: Set<Text>,
+  inked_pairs: Map<GuestId, Pair>,
+  pairs: Map<GuestId, Pair>,
+  has_same_names: Bool = false,
+  hides_every_guest: Bool = false,
+  hidden_guests: Set<GuestId> = Set(),
 }
 
 fn Comparison.new(ink: Draft, now: Draft) -> Comparison {
@@ -145,27 +213,32 @@ fn Comparison.new(ink: Draft, now: Draft) -> Comparison {
     address_lines.disturbed(wrapped(ink.address, now.format), wrapped(now.address, now.format))
   }
 
-  Comparison { ink, now, unmatched, disturbed }
+  var it = Comparison {
+    ink,
+    now,
+    unmatched,
+    disturbed,
+    inked_pairs: ink.shown_pairs(),
+    pairs: now.shown_pairs(),
+  }
+
+  // A family name or a pair hides a change whether it's on the ink or on the envelope.
+  has_a_family = ink.family_name is not none or now.family_name is not none
+  if has_a_family or not it.inked_pairs.is_empty() or not it.pairs.is_empty() {
+    rewrapped = ink.addressees().lines(Format { ..now.format, style: ink.format.style })
+    it.has_same_names = rewrapped == now.name_lines()
+    it.hides_every_guest = has_a_family or it.has_same_names
+    it.hidden_guests = it.guests_written_as_before().union(it.replaced_partners())
+  } else {
+    it.has_same_names =
+      it.unmatched[ink.format.style].is_empty() and ink.written_names() == now.written_names()
+  }
+
+  it
 }
 
 fn wrapped(address: Address, format: Format) -> List<Line> {
   address_lines.numbered(wording.compose(Addressees {}, address, format))
-}
-
-fn Comparison.has_same_words(self) -> Bool { not @shows_address() and @has_same_names() }
-
-fn Comparison.has_same_names(self) -> Bool {
-  if @has_a_family() {
-    rewrapped = Format { ..@now.format, style: @ink.format.style }
-    return @ink.addressees().lines(rewrapped) == @now.addressees().lines(@now.format)
-  }
-
-  @unmatched[@ink.format.style].is_empty() and @ink.written_names() == @now.written_names()
-}
-
-// A family name hides the guests, whether it's on the ink or on the envelope.
-fn Comparison.has_a_family(self) -> Bool {
-  @ink.family_name is not none or @now.family_name is not none
 }
 
 fn Comparison.shows_address(self) -> Bool { not @disturbed.is_empty() }
@@ -176,7 +249,11 @@ fn Comparison.shows_line(self, line: Line) -> Bool {
 }
 
 // Nothing shows of a guest who is written as before, or who has changed places with one who is.
+// In an inked pair, their places matter.
 fn Comparison.shows_guest(self, id: GuestId) -> Bool {
+  if @hidden_guests.has(id) { return false }
+  if @inked_pairs.has(id) { return true }
+
   written = @now.names.get(id).map(name => name.written(@now.format.style))
   @unmatched.all((style, unmatched) => {
     inked = @ink.names.get(id).map(name => name.written(style))
@@ -198,21 +275,125 @@ fn Comparison.shows_style(self) -> Bool {
   })
 }
 
-// Being a child only shows in who is named ahead of whom.
+// Unless it toggles a pair, being a child only shows in who is named ahead of whom.
 fn Comparison.reordered_guests(self) -> Set<GuestId> {
-  as_inked = @now.names.map((id, name) => {
-    Name { ..name, is_child: @ink.names.get(id)?.is_child else name.is_child }
+  (singles, style) = (@now.singles(), @now.format.style)
+  as_inked = singles.map((id, name) => if @toggled_pair(id) is none {
+    @at_inked_age(id, name)
+  } else {
+    copy name
   })
 
-  (was, order) = (wording.written_names(as_inked, @now.format.style), @now.written_names())
-  Set.of(@now.names.keys().filter(id => {
-    written = @now.names[id].written(@now.format.style)
+  (was, order) =
+    (wording.written_names(as_inked, style), wording.written_names(singles.values(), style))
+  Set.of(singles.keys().filter(id => {
+    written = singles[id].written(style)
     named_before(was, written) != named_before(order, written)
   }))
 }
 
+fn Comparison.at_inked_age(self, id: GuestId, name: Name) -> Name {
+  Name { ..name, is_child: @ink.names.get(id)?.is_child else name.is_child }
+}
+
 fn named_before(order: [Text], name: Text) -> Set<Text> {
   Set.of(order[..order.find(name) else panic("every guest is named")])
+}
+
+// ## What a pair shows and hides
+
+// A pair's coming or going shows if the envelope would read differently without that change.
+fn Comparison.shows_pair(self, two: Partners) -> Bool {
+  pair = @now.pairs.get(two) else @ink.pairs[two]
+  if @now.shown(pair) is none { return false }
+
+  var undone = copy @now
+  if undone.pairs.swap_remove(two) is none { undone.put_pair(pair) }
+  undone.name_lines() != @now.name_lines()
+}
+
+// It takes the place of any others that its guests are in.
+fn Draft.put_pair(edit self, pair: Pair) {
+  @pairs.retain((_, other) => not pair.guest_ids().any(id => other.has(id)))
+  @pairs[pair.partners()] = pair
+}
+
+// `other` is one of the envelope's pairs, in another order or form.
+fn Comparison.reads_unlike(self, other: Pair) -> Bool {
+  @now.written_pair(other) != @now.written_pair(@now.pairs[other.partners()])
+}
+
+// Returns the guest's pair, if a change to who is a child has made it show, or stop showing.
+fn Comparison.toggled_pair(self, id: GuestId) -> Pair? {
+  pair = try (@inked_pairs.get(id) else @now.pairs.values().first_where(it => it.has(id)))
+  first = @at_inked_age(pair.first_guest_id, try @now.names.get(pair.first_guest_id))
+  second = @at_inked_age(pair.second_guest_id, try @now.names.get(pair.second_guest_id))
+  if (pair.shown(first, second) is none) != (@now.shown(pair) is none) { pair } else { none }
+}
+
+fn Comparison.shows_toggle(self, pair: Pair) -> Bool {
+  var undone = copy @now
+  undone.put_pair(pair)
+  for id in pair.guest_ids() { undone.names[id] = @at_inked_age(id, @now.names[id]) }
+  undone.name_lines() != @now.name_lines()
+}
+
+fn Comparison.hides_either(self, two: Partners) -> Bool {
+  @hidden_guests.has(two.lower) or @hidden_guests.has(two.higher)
+}
+
+fn Comparison.hides_given_name(self, id: GuestId) -> Bool {
+  @ink.leaves_out_given_name(id) or @now.leaves_out_given_name(id)
+}
+
+fn Draft.leaves_out_given_name(self, id: GuestId) -> Bool {
+  @pairs.any((_, pair) => {
+    pair.second_guest_id == id
+      and @shown(pair) is some(it)
+      and it.written_form(@format.style) == :traditional
+  })
+}
+
+// Returns those whose name, or whose pair, is written as often on the envelope as on the ink.
+fn Comparison.guests_written_as_before(self) -> Set<GuestId> {
+  (inked, entries) = (@ink.entries(), @now.entries())
+  var surplus = Map<List<Text>, Int>(), guests = Set.of(@ink.names.keys() + @now.names.keys())
+  for entry in entries { surplus.get_or_insert(entry.written, 0) += 1 }
+  for entry in inked { surplus.get_or_insert(entry.written, 0) -= 1 }
+  for entry in inked + entries {
+    if surplus[entry.written] != 0 { guests.retain(id => not entry.guest_ids.has(id)) }
+  }
+
+  guests
+}
+
+// A pair that shows, or a guest who isn't in one.
+data Entry { guest_ids: List<GuestId>, written: List<Text> }
+
+fn Draft.entries(self) -> List<Entry> {
+  @pairs.filter_map((_, pair) => Entry {
+    guest_ids: copy pair.guest_ids()[..],
+    written: try @written_pair(pair),
+  })
+    + @singles()
+      .map((id, name) => Entry { guest_ids: [id], written: [name.written(@format.style)] })
+}
+
+// Returns each guest who has gone from a pair, and the newcomer who has their place in it, if that
+// alone would leave it reading the same.
+fn Comparison.replaced_partners(self) -> Set<GuestId> {
+  var guests = Set<GuestId>()
+  for id, was in @inked_pairs {
+    pair = @pairs.get(id) else continue
+    (gone, come) = (was.partner_of(id), pair.partner_of(id))
+    if @now.names.has(gone) or @ink.names.has(come) { continue }
+
+    names = Map.of(pair.guest_ids(), it => (it, copy (@ink.names.get(it) else @now.names[it])))
+    replaced = Draft { names, address: @ink.address, format: @ink.format }
+    if replaced.written_pair(pair) == @ink.written_pair(was) { guests.extend([gone, come]) }
+  }
+
+  guests
 }
 
 // ## Saving
@@ -224,6 +405,7 @@ pub data SavedDraft {
   address: List<Text>,
   format: Format,
   family_name: Text? = none,
+  pairs: List<Pair> = [],
 }
 
 pub SavedDraft is Json { is_saved = true }
@@ -257,6 +439,7 @@ pub Draft is StandIn {
       address: @address.map(line => copy line.written),
       format: @format,
       family_name: @family_name?.written,
+      pairs: @pairs.values(),
     }
   }
 
@@ -277,6 +460,12 @@ pub Draft is StandIn {
 
     address = try Address.of(saved.address.map(line => Phrase.restore(line)))
     family_name = saved.family_name.map(it => Phrase.restore(it))
-    Draft { names, address, format: saved.format, family_name }
+    Draft {
+      names,
+      address,
+      format: saved.format,
+      family_name,
+      pairs: pairs.by_partners(saved.pairs),
+    }
   }
 }

@@ -7,6 +7,9 @@ test "a draft reads back as it was saved" {
     address: address_of("1 Elm St/Bath"),
     format: Format { style: :first_names, line_width: 20 },
     family_name: phrase_of("Berg"),
+    pairs: pairs.by_partners([
+      Pair { first_guest_id: GuestId(3), second_guest_id: GuestId(2), form: :shared },
+    ]),
   }
 
   expect json.decode_saved<Draft>(json.encode(draft)) == draft

@@ -612,6 +612,60 @@ test "pairs come ahead of the other guests, and the list has them as they were c
   })
 }
 
+test "an inked pair is a redo only when a correction changes its wording" {
+  with_server(() => {
+    ann = john_and_jane()
+    _ = ann.pair(john, jane, :traditional)
+    ann.ink_next()
+    inked = ann.envelopes()
+    _ = ann.rename(3, "Mrs. Janet Smith")
+    expect ann.statuses() == [:finished] and ann.envelopes() == inked
+
+    corrected = ann.rename(3, "Mrs. Janet Jones").int_at("edit_id")
+    expect ann.names() == ["Mr. John Smith and Mrs. Janet Jones"]
+    expect ann.statuses() == [:to_redo] and ann.causes() == [corrected]
+    _ = ann.rename(3, "Mrs. Janet Smith")
+    expect ann.statuses() == [:finished] and ann.bill().items.is_empty()
+  })
+}
+
+test "a pair outlasts a divide, and not a removal" {
+  with_server(() => {
+    ann = john_and_jane()
+    _ = ann.pair(john, jane, :traditional)
+    ann.ink_next()
+    hers = ann.divide(smiths, [jane])
+    expect ann.names() == ["Mr. John Smith", "Mrs. Jane Smith"]
+    expect ann.statuses() == [:to_redo, :to_letter]
+    _ = ann.join(hers, smiths)
+    expect ann.statuses() == [:finished]
+
+    removed = ann.make(:remove_guest(edits.RemoveGuest { guest_id: jane })).int_at("edit_id")
+    again = ann.add_to_smiths("Mrs. Jane Smith")
+    expect ann.names() == ["Mr. John Smith and Mrs. Jane Smith"]
+    expect ann.statuses() == [:to_redo] and ann.causes() == [removed]
+    _ = ann.pair(john, again, :traditional)
+    expect ann.statuses() == [:finished] and ann.bill().items.is_empty()
+  })
+}
+
+test "a pair or a family name is charged for only if it changes the wording" {
+  with_server(() => {
+    ann = john_and_jane()
+    ann.ink_next()
+    expect ann.pair(john, jane, :separate).status() == 201 and ann.statuses() == [:finished]
+
+    set = ann.send(name_the_smiths).int_at("edit_id")
+    expect ann.bill().pending_cents == 450 and ann.causes() == [set]
+    _ = ann.send(`{"type":"set_family_name","household_id":1,"family_name":null}`)
+    expect ann.statuses() == [:finished]
+
+    reformed = ann.pair(john, jane, :traditional).int_at("edit_id")
+    _ = ann.start(ann.queue().items[0])
+    expect ann.bill().charged_cents == 450 and ann.causes() == [reformed]
+  })
+}
+
 fn conflict(reply: Reply) -> Text {
   expect reply.status() == 409
   reply.text_at("code")

@@ -57,6 +57,7 @@ fn parts_of(draft: Draft, thing: Thing?) -> List<Text> {
     none | some(:style) => true
     some(:coming(it) | :going(it) | :part(it, _) | :child(it)) => id == it
     some(:address | :line(_) | :order(_) | :width | :family_name) => false
+    some(:pair(_) | :pair_order(_) | :pair_form(_)) => false
   })
 
   names = guest_ids.map(id => draft.names[id].written(draft.format.style))

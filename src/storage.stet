@@ -76,7 +76,7 @@ fn load_as_saved(edit tx: Tx, party: Party) -> Job {
   row = error.found(tx.find<JobRow>(party.wedding(), party.wedding_id))
   households = tx.all<HouseholdRow>("select * from {party.households()} order by id")
   guests = tx.all<GuestRow>("select * from {party.guests()} order by id")
-  pairs = tx.all<Pair>("select * from {party.pairs()} order by first_guest_id")
+  pair_rows = tx.all<Pair>("select * from {party.pairs()} order by first_guest_id")
   envelopes = tx.all<EnvelopeRow>("select * from {party.envelopes()} order by id")
   letterings = tx.all<LetteringRow>("select * from {party.letterings()} order by id")
   charges = tx.all<ChargeRow>("select * from {party.charges()}")
@@ -86,7 +86,7 @@ fn load_as_saved(edit tx: Tx, party: Party) -> Job {
       Map.of(households, it => (it.id, copy it.address)),
       Map.of_pairs(households.filter_map(it => (it.id, copy (try it.family_name)))),
       Map.of(guests, it => (it.id, copy it.guest)),
-      Map.of_pairs(pairs.flat_map(it => [(it.first_guest_id, it), (it.second_guest_id, it)])),
+      pairs.by_guest(pair_rows),
       row.last_id,
     ),
     desk: Desk {

@@ -2,8 +2,9 @@
 import ./desk { Desk }
 import ./guest_list { GuestList, Refusal }
 import ./ids { EditId, GuestId, HouseholdId, LetteringId }
+import ./pairs { Pair }
 import ./samples { address_of, named, phrase_of }
-import ./wording { Format, LineWidth, Name, Style }
+import ./wording { Form, Format, LineWidth, Name, Style }
 
 pub data Studio {
   list: GuestList = GuestList(Format { style: :full_names, line_width: 30 }),
@@ -71,6 +72,16 @@ pub fn Studio.divide(edit self, name: Str, address: Str) -> ignorable EditId {
 pub fn Studio.name_family(edit self, name: Str, family_name: Str?) -> ignorable EditId {
   id = @home(name)
   @edit_list(list => list.set_family_name(id, family_name.map(it => phrase_of(it))))
+}
+
+pub fn Studio.pair(edit self, first: Str, second: Str, form: Form) -> ignorable EditId {
+  pair = Pair { first_guest_id: @guest(first), second_guest_id: @guest(second), form }
+  @edit_list(list => list.pair(pair))
+}
+
+pub fn Studio.unpair(edit self, name: Str) -> ignorable EditId {
+  id = @guest(name)
+  @edit_list(list => list.unpair(id))
 }
 
 pub fn Studio.reformat(edit self, style: Style, line_width: LineWidth) -> ignorable EditId {
