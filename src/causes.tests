@@ -520,6 +520,13 @@ test "a given name that a pair leaves out doesn't show, until the pair is ended"
   expect pending_causes(it) == [corrected]
 }
 
+test "taking away a family name doesn't show if the pair would leave it out anyway" {
+  var it = inked_smiths(none, ["Amy Smith"])
+  it.rename("John", "Mr. John")
+  paired = it.pair("John", "Jane", :shared)
+  expect pending_causes(it) == [paired]
+}
+
 test "a given name that an inked pair left out isn't blamed when the pair is ended" {
   var it = inked_smiths(:traditional)
   if each(true, false) { it.readdress("John", "Hull") }
@@ -541,6 +548,14 @@ test "a new partner doesn't show if the pair is written the same" {
 
   it.pair("John", "Mary", :traditional)
   expect pending_causes(it) == [other]
+}
+
+test "a partner's going shows if another inked guest takes her place" {
+  var it = inked_smiths(:traditional, ["Mrs. Mary Smith"])
+  removed = it.remove("Jane")
+  it.pair("John", "Mary", :traditional)
+  it.readdress("John", "Hull")
+  expect pending_causes(it) == [removed]
 }
 
 test "a pair that swaps both names and places doesn't show" {

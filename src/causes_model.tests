@@ -1,11 +1,12 @@
 // Random runs of edits and lettering, in which each pending redo's cause is held to README.md's
 // rule. The model keeps the whole list as it was after every edit, and reads back through those.
 import ./ids { GuestId, HouseholdId, LetteringId }
+import ./pairs { Pair }
 import ./phrase { Phrase }
 import ./redos { Redo }
 import ./samples { address_of, named, phrase_of }
 import ./studio { Studio }
-import ./wording { Address, Addressees, Format, Name, Style, Wording }
+import ./wording { Address, Addressees, Form, Format, Name, PairedNames, Style, Wording }
 
 // With so few of each, a run often puts something back.
 type Pick = Int where 0 <= it <= 5
@@ -24,6 +25,9 @@ type Step =
   | divide(Pick, Pick)
   | restyle(Style)
   | rewrap(Choice)
+  | pair(Pick, Pick, Form)
+  | unpair(Pick)
+  | name_family(Pick, Choice)
   | start(Pick)
   | withdraw(Pick)
 
@@ -33,12 +37,20 @@ type Steps = List<Step> where it.size <= 30
 // A guest who is invited again has a new id, but is the same person.
 type Person = Int
 
-// The list after an edit. Someone who has been removed has a name, but no home.
+// In order of number.
+type Two = (Person, Person)
+data Pairing { first: Person, second: Person, form: Form }
+
+// The list after an edit. Someone who has been removed has a name, but no home. A pair that has
+// ended has a pairing, but isn't `paired`.
 data Snapshot {
   names: Map<Person, Name>,
   homes: Map<Person, HouseholdId>,
   addresses: Map<HouseholdId, Address>,
   format: Format,
+  pairings: Map<Two, Pairing> = Map(),
+  paired: Set<Two> = Set(),
+  family_names: Map<HouseholdId, Phrase> = Map(),
 }
 
 // `past` is indexed by the edit's id, and `started_after` has the last edit before each start.
@@ -137,6 +149,16 @@ fn Story.try_edit(edit self, step: Step) {
     }
     :restyle(style) => list.format.style = style
     :rewrap(choice) => list.format.line_width = [30, 60, 12][choice]
+    :pair(guest, partner, form) => {
+      id = before.guest(guest)
+      others = list.members(list.guest(id).household_id).filter(it => it != id)
+      list.pair(Pair { first_guest_id: id, second_guest_id: chosen(others, partner) else id, form })
+    }
+    :unpair(guest) => list.unpair(before.guest(guest))
+    :name_family(home, choice) => {
+      family_name = if choice == 0 { none } else { some(phrase_of(["Lee", "Fox"][choice - 1])) }
+      list.set_family_name(before.home(home), family_name)
+    }
     :start(_) | :withdraw(_) => panic("that isn't an edit")
   })
 
@@ -147,11 +169,27 @@ fn Story.try_edit(edit self, step: Step) {
     homes[person] = guest.household_id
   }
 
-  @past.push(Snapshot { names, homes, addresses: @it.list.addresses, format: @it.list.format })
+  var pairings = now.pairings, paired = Set<Two>()
+  for _, pair in @it.list.pairs {
+    (first, second) = (@people[pair.first_guest_id], @people[pair.second_guest_id])
+    two = (min(first, second), max(first, second))
+    pairings[two] = Pairing { first, second, form: pair.form }
+    paired.add(two)
+  }
+
+  @past.push(Snapshot {
+    names,
+    homes,
+    addresses: @it.list.addresses,
+    format: @it.list.format,
+    pairings,
+    paired,
+    family_names: @it.list.family_names,
+  })
 }
 
 // Three people have one inked envelope, and a fourth has another.
-fn inked_story() -> Story {
+fn inked_story(before_ink: [Step] = []) -> Story {
   var story = Story {}
   story.past.push(Snapshot {
     names: Map(),
@@ -160,34 +198,65 @@ fn inked_story() -> Story {
     format: story.it.list.format,
   })
 
-  opening: List<Step> = [
-    :restyle(:formal),
-    :invite(0),
-    :add(0),
-    :add(0),
-    :invite(1),
-    :start(0),
-    :start(0),
-  ]
-  for step in opening { story.take_step(step) }
+  opening: List<Step> = [:restyle(:formal), :invite(0), :add(0), :add(0), :invite(1)]
+  for step in opening + before_ink + [:start(0), :start(0)] { story.take_step(step) }
   story
 }
 
 // ## The rule
 
-type Thing = guest(Person) | part(Person, Part) | line(Phrase) | order | style | width
+type Thing =
+  | guest(Person)
+  | part(Person, Part)
+  | line(Phrase)
+  | order
+  | style
+  | width
+  | pair(Two)
+  | pair_order(Two)
+  | form(Two)
+  | family_name
 
 // One envelope at one time. It has everyone's name, whether they're on it or not.
-data Sheet { names: Map<Person, Name>, guests: Set<Person>, address: List<Phrase>, format: Format }
+data Sheet {
+  names: Map<Person, Name>,
+  guests: Set<Person>,
+  address: List<Phrase>,
+  format: Format,
+  pairings: Map<Two, Pairing>,
+  paired: Set<Two>,
+  family_name: Phrase?,
+}
 
 fn Snapshot.sheet(self, home: HouseholdId) -> Sheet? {
   guests = Set.of(@homes.keys().filter(person => @homes[person] == home))
-  Sheet { names: @names, guests, address: try @addresses.get(home), format: @format }
+  Sheet {
+    names: @names,
+    guests,
+    address: try @addresses.get(home),
+    format: @format,
+    pairings: @pairings,
+    paired: @paired,
+    family_name: @family_names.get(home),
+  }
+}
+
+fn Sheet.has_adults(self, two: Two) -> Bool {
+  [two.0, two.1].all(person => @guests.has(person) and not @names[person].is_child)
 }
 
 // Putting one line back can leave none, so every sheet ends with the same extra one.
 fn Sheet.wording(self) -> Wording {
-  to = Addressees { singles: @guests.map(person => @names[person]) }
+  var to = Addressees { family_name: @family_name }, left = copy @guests
+  for two in @paired {
+    Pairing { first, second, form } = @pairings[two]
+    if @has_adults(two) {
+      to.pairs.push(PairedNames { first: @names[first], second: @names[second], form })
+      left.retain(person => person != first and person != second)
+    }
+  }
+
+  to.singles = left.map(person => @names[person])
   wording.compose(to, @address + [phrase_of("UK")], @format)
 }
 
@@ -226,6 +295,23 @@ fn Sheet.taking(self, things: [Thing], other: Sheet) -> Sheet {
       }
       :style => sheet.format.style = other.format.style
       :width => sheet.format.line_width = other.format.line_width
+      :pair(two) => if not other.paired.has(two) {
+        sheet.paired.swap_remove(two)
+      } else if not sheet.paired.has(two) {
+        // It's only in another pair's way if it shows.
+        if sheet.has_adults(two) {
+          sheet.paired.retain(it => [it.0, it.1].all(person => person != two.0 and person != two.1))
+        }
+
+        sheet.paired.add(two)
+        sheet.pairings[two] = other.pairings[two]
+      }
+      :pair_order(two) => sheet.pairings[two] = Pairing {
+        ..(other.pairings.get(two) else continue),
+        form: sheet.pairings[two].form,
+      }
+      :form(two) => sheet.pairings[two].form = other.pairings.get(two)?.form else continue
+      :family_name => sheet.family_name = other.family_name
     }
   }
 
@@ -234,6 +320,7 @@ fn Sheet.taking(self, things: [Thing], other: Sheet) -> Sheet {
 
 fn Sheet.differs(self, thing: Thing, other: Sheet) -> Bool {
   if thing is :guest(person) { return @guests.has(person) != other.guests.has(person) }
+  if thing is :pair(two) { return @paired.has(two) != other.paired.has(two) }
   @taking([thing], other) != self
 }
 
@@ -266,6 +353,16 @@ fn as_inked(right: Sheet, past: [Snapshot]) -> Sheet {
     if past.all(it => it.homes.has(person)) { sheet.names[person] = name }
   }
 
+  for two, _ in right.pairings {
+    if not past.all(it => it.homes.has(two.0) and it.homes.has(two.1)) { continue }
+    if past[0].paired.has(two) {
+      sheet.paired.add(two)
+      sheet.pairings[two] = past[0].pairings[two]
+    } else {
+      sheet.paired.swap_remove(two)
+    }
+  }
+
   sheet
 }
 
@@ -273,6 +370,33 @@ fn as_inked(right: Sheet, past: [Snapshot]) -> Sheet {
 fn moves_on_its_own(child: Thing, children: [Thing], now: Sheet, right: Sheet) -> Bool {
   now.shows(children, right)
     and now.taking(children.filter(it => it != child), right).shows([child], right)
+}
+
+// Where both of a pair are marked as children, either mark would keep it from showing, as would
+// ending it.
+fn parts_a_pair(thing: Thing, now: Sheet, right: Sheet) -> Bool {
+  now.paired.union(right.paired).any(two => {
+    marks: List<Thing> = [:part(two.0, :is_child), :part(two.1, :is_child)]
+    undone = if now.paired.has(two) { copy marks } else { marks + [:pair(two)] }
+    marks.has(thing) and now.taking(marks, right).has_adults(two) and now.shows(undone, right)
+  })
+}
+
+// A newcomer can take the place of a guest whose given name a pair leaves out. Returns the changes
+// that do so, since they cancel out.
+fn replacements(now: Sheet, right: Sheet) -> List<Thing> {
+  var found = List<Thing>()
+  for ended in right.paired.difference(now.paired) {
+    for made in now.paired.difference(right.paired) {
+      (gone, come) = (right.pairings[ended].second, now.pairings[made].second)
+      things: List<Thing> = [:guest(gone), :guest(come), :pair(ended), :pair(made)]
+      if things.all(it => now.differs(it, right)) and not right.shows(things, now) {
+        found.append(things)
+      }
+    }
+  }
+
+  found
 }
 
 fn Story.expect_cause(self, home: HouseholdId, redo: Redo) {
@@ -285,10 +409,19 @@ fn Story.expect_cause(self, home: HouseholdId, redo: Redo) {
 
   var things = List<Thing>()
   for line in right.address + now.address { things.push_unique(:line(line)) }
-  things.extend([:order, :style])
+  things.extend([:order, :style, :family_name])
   for person in right.guests.union(now.guests) { things.push(:guest(person)) }
   for person in right.guests.intersection(now.guests) {
     for part in Part.all { things.push(:part(person, part)) }
+  }
+
+  // A pair of newcomers is a part of their coming.
+  for two in right.paired.union(now.paired) {
+    if not right.guests.has(two.0) and not right.guests.has(two.1) { continue }
+    things.push(:pair(two))
+    if right.paired.has(two) and now.paired.has(two) {
+      things.extend([:pair_order(two), :form(two)])
+    }
   }
 
   // Each thing that stands has the edits that each trail says it has stood since.
@@ -311,6 +444,7 @@ fn Story.expect_cause(self, home: HouseholdId, redo: Redo) {
   sure = things.filter(thing => {
     standing.has(thing)
       and not hidden.has(thing)
+      and not replacements(now, right).has(thing)
       and right.shows([thing], now)
       and (not children.has(thing) or moves_on_its_own(thing, children, now, right))
   })
@@ -324,16 +458,18 @@ fn Story.expect_cause(self, home: HouseholdId, redo: Redo) {
     return
   }
 
-  var suspects =
-    things.filter(thing => standing.has(thing) and (is_masked or not hidden.has(thing)))
+  var suspects = things.filter(
+    thing => standing.has(thing)
+      and (is_masked or not hidden.has(thing) or parts_a_pair(thing, now, right))
+  )
   if not now.shows(things, right) { suspects = [:width] }
   expect suspects.any(thing => {
     standing[thing].any(since => since <= cause) and standing[thing].any(since => cause <= since)
   })
 }
 
-fn expect_causes(steps: [Step]) {
-  var story = inked_story()
+fn expect_causes(steps: [Step], before_ink: [Step] = []) {
+  var story = inked_story(before_ink)
   for step in steps {
     charges = copy story.it.desk.charges
     story.take_step(step)
@@ -344,6 +480,25 @@ fn expect_causes(steps: [Step]) {
 
 test "a pending redo names the earliest edit whose change stands and shows" (steps: Steps) {
   expect_causes(steps)
+}
+
+test "it does so for an inked pair" (form: Form, first: Choice, steps: Steps) {
+  expect_causes(steps, [:pair(first, 0, form)])
+}
+
+test "it does so for an inked family" (steps: Steps) { expect_causes(steps, [:name_family(0, 1)]) }
+
+test "marking a child shows if it parts a pair that has been reordered or ended" {
+  marked = Step.correct(0, :is_child, 1)
+  inked: List<Step> = [:pair(2, 0, :separate)]
+  expect_causes([:pair(0, 1, :traditional), marked, :divide(1, 0)], inked)
+  expect_causes([marked, :divide(1, 0), :unpair(0)], inked)
+}
+
+test "a family name that a pair leaves out shows, if the pair can break without it" {
+  steps: List<Step> = [:rewrap(2), :correct(1, :family_name, 2), :divide(0, 1), :rewrap(0)]
+  expect_causes(steps, [:pair(1, 0, :shared)])
+  expect_causes([Step.pair(1, 0, :separate)] + steps, [:pair(1, 0, :shared)])
 }
 
 // ## Namesakes

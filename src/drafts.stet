@@ -162,7 +162,7 @@ pub fn culprit(ink: Draft, now: Draft, changed: [Thing]) -> Thing? {
     :family_name => not both.has_same_names
     _ if both.hides_every_guest => false
     :coming(id) | :going(id) => both.shows_guest(id)
-    :part(id, :given_name) if both.hides_given_name(id) => false
+    :part(id, part) if both.hides_part(id, part) => false
     :part(id, part) =>
       now.format.style.writes(part) and both.shows_part(id, part) and both.shows_guest(id)
     :child(id) => if both.toggled_pair(id) is some(pair) {
@@ -323,49 +323,77 @@ fn Comparison.reads_unlike(self, other: Pair) -> Bool {
   @now.written_pair(other) != @now.written_pair(@now.pairs[other.partners()])
 }
 
-// Returns the guest's pair, if a change to who is a child has made it show, or stop showing.
+// Returns the guest's pair, or else their inked one, if a change to who is a child decides whether
+// it shows.
 fn Comparison.toggled_pair(self, id: GuestId) -> Pair? {
-  pair = try (@inked_pairs.get(id) else @now.pairs.values().first_where(it => it.has(id)))
-  first = @at_inked_age(pair.first_guest_id, try @now.names.get(pair.first_guest_id))
-  second = @at_inked_age(pair.second_guest_id, try @now.names.get(pair.second_guest_id))
-  if (pair.shown(first, second) is none) != (@now.shown(pair) is none) { pair } else { none }
+  (@now.pairs.values() + @inked_pairs.values()).first_where(
+    pair => pair.has(id) and @is_toggled(pair)
+  )
 }
 
+fn Comparison.is_toggled(self, pair: Pair) -> Bool {
+  if not @now.has_both(pair.partners()) { return false }
+  names = pair.guest_ids().map(id => @at_inked_age(id, @now.names[id]))
+  (pair.shown(names[0], names[1]) is none) != (@now.shown(pair) is none)
+}
+
+// It shows even where the pair has been ended too, and that would do the same.
 fn Comparison.shows_toggle(self, pair: Pair) -> Bool {
+  lines = @now.name_lines()
   var undone = copy @now
-  undone.put_pair(pair)
   for id in pair.guest_ids() { undone.names[id] = @at_inked_age(id, @now.names[id]) }
-  undone.name_lines() != @now.name_lines()
+  if undone.name_lines() != lines { return true }
+
+  undone.put_pair(pair)
+  undone.name_lines() != lines
 }
 
 fn Comparison.hides_either(self, two: Partners) -> Bool {
   @hidden_guests.has(two.lower) or @hidden_guests.has(two.higher)
 }
 
-fn Comparison.hides_given_name(self, id: GuestId) -> Bool {
-  @ink.leaves_out_given_name(id) or @now.leaves_out_given_name(id)
+fn Comparison.hides_part(self, id: GuestId, part: Part) -> Bool {
+  @pair_ignores(@ink, id, part, @now.names[id]) or @pair_ignores(@now, id, part, @ink.names[id])
 }
 
-fn Draft.leaves_out_given_name(self, id: GuestId) -> Bool {
-  @pairs.any((_, pair) => {
-    pair.second_guest_id == id
-      and @shown(pair) is some(it)
-      and it.written_form(@format.style) == :traditional
-  })
-}
-
-// Returns those whose name, or whose pair, is written as often on the envelope as on the ink.
-fn Comparison.guests_written_as_before(self) -> Set<GuestId> {
-  (inked, entries) = (@ink.entries(), @now.entries())
-  var surplus = Map<List<Text>, Int>(), guests = Set.of(@ink.names.keys() + @now.names.keys())
-  for entry in entries { surplus.get_or_insert(entry.written, 0) += 1 }
-  for entry in inked { surplus.get_or_insert(entry.written, 0) -= 1 }
-  for entry in inked + entries {
-    if surplus[entry.written] != 0 { guests.retain(id => not entry.guest_ids.has(id)) }
+// The style of `side` writes that part, but the guest's pair there would read the same with
+// `other`'s. Whether it does can depend on the width, if that turns one name into two.
+fn Comparison.pair_ignores(self, side: Draft, id: GuestId, part: Part, other: Name) -> Bool {
+  pair = side.pairs.values().first_where(it => it.has(id)) else return false
+  names = side.shown(pair) else return false
+  var changed = copy names
+  edit name = if id == pair.first_guest_id { changed.first } else { changed.second }
+  match part {
+    :title => name.title = other.title
+    :given_name => name.given_name = other.given_name
+    :family_name => name.family_name = other.family_name
+    :suffix => name.suffix = other.suffix
   }
 
-  guests
+  side.format.style.writes(part)
+    and [side.format.line_width, @now.format.line_width].all(line_width => {
+      format = Format { ..side.format, line_width }
+      Addressees { pairs: [changed] }.lines(format) == Addressees { pairs: [names] }.lines(format)
+    })
 }
+
+// Returns those whose name, or whose pair, is written as often on the envelope as on the ink. That
+// doesn't count if the number is made up by someone who was written differently.
+fn Comparison.guests_written_as_before(self) -> Set<GuestId> {
+  (inked, current) = (@ink.entries(), @now.entries())
+  var surplus = Map<List<Text>, Int>()
+  for entry in current { surplus.get_or_insert(entry.written, 0) += 1 }
+  for entry in inked { surplus.get_or_insert(entry.written, 0) -= 1 }
+
+  entries = inked + current
+  rewritten = guests_in(entries.filter(it => surplus[it.written] != 0))
+  theirs = Set.of(
+    entries.filter(it => it.guest_ids.any(id => rewritten.has(id))).map(it => copy it.written)
+  )
+  guests_in(entries).difference(guests_in(entries.filter(it => theirs.has(it.written))))
+}
+
+fn guests_in(entries: [Entry]) -> Set<GuestId> { Set.of(entries.flat_map(it => copy it.guest_ids)) }
 
 // A pair that shows, or a guest who isn't in one.
 data Entry { guest_ids: List<GuestId>, written: List<Text> }

@@ -99,7 +99,7 @@ pub Form is Row
 pub data PairedNames { first: Name, second: Name, form: Form }
 
 // The form that they're written in. One that doesn't suit their names gives way to the next.
-pub fn PairedNames.written_form(self, style: Style) -> Form {
+fn PairedNames.written_form(self, style: Style) -> Form {
   has_one_family_name = style.writes(:family_name)
     and @first.family_name is not none
     and @first.family_name == @second.family_name
