@@ -11,12 +11,14 @@ import ./guest_list { GuestList }
 import ./ids { EditId, GuestId, HouseholdId, LetteringId }
 import ./wording { Wording }
 
-// A household that has had a lettering. The other fields are from when it last did.
+// A household that has had a lettering. Apart from `joined`, its fields are from when it last did.
 data Holder {
   household_id: HouseholdId,
   guest_ids: List<GuestId>,
   envelopes_alike: Int,
   last_lettering_id: Int,
+  // The guests that a family had when it joined another household.
+  joined: List<GuestId>? = none,
 }
 
 // What a spare would be if a rival, who read as `rival_wording`, hadn't taken it.
@@ -74,11 +76,32 @@ fn Census.shared_home(self, guest_ids: [GuestId]) -> HouseholdId? {
   if guest_ids.all(id => @homes.get(id) == home) { home } else { none }
 }
 
+fn Census.guests_of(self, household_id: HouseholdId) -> List<GuestId> {
+  @homes.filter_map((id, home) => if home == household_id { id } else { none })
+}
+
+// Returns the household that has just those guests.
+fn Census.own_home(self, guest_ids: [GuestId]) -> HouseholdId? {
+  home = try @shared_home(guest_ids)
+  if @guests_of(home).size == guest_ids.size { home } else { none }
+}
+
 // It goes by its household, and by its guests while they're together.
 fn Holder.homes(self, census: Census) -> List<HouseholdId> {
   var homes = census.homes_of(@household_id, [])
   if census.shared_home(@guest_ids) is some(home) { homes.push_unique(home) }
   homes
+}
+
+// A family reads the same when it takes in another's guests, and that mustn't give it the other's
+// place. So a family goes by its household alone.
+fn Holder.claimants(self, census: Census, lettering: Lettering) -> List<HouseholdId> {
+  if is_for_a_family(lettering) { census.homes_of(@household_id, []) } else { @homes(census) }
+}
+
+fn is_for_a_family(lettering: Lettering) -> Bool {
+  inked = lettering.inked else panic("old ink is recovered on loading")
+  inked.value.family_name is not none
 }
 
 // She has started another lettering for them since, so it's too late to reverse their edit.
@@ -102,8 +125,12 @@ pub fn share_out(edit desk: Desk, was: Census, now: Census) {
     lettering = desk.letterings[id]
     readers = now.readers.get(lettering.content.wording) else []
     var custody = lettering.custody?.value else Custody {}
-    if lettering.spoiled_by is none { custody.note_holder(last, was, desk) }
-    for edit holder in custody.holders { holder.forget_removed_guests(was, now, desk) }
+    if lettering.spoiled_by is none { custody.note_holder(id, last, was, desk) }
+    for edit holder in custody.holders {
+      holder.forget_removed_guests(was, now, desk)
+      if is_for_a_family(lettering) { holder.follow_join(was, now) }
+    }
+
     custody.follow_removed(now, readers.size, typed_in.first_where(it => readers.has(it)))
 
     is_undisputed =
@@ -114,15 +141,15 @@ pub fn share_out(edit desk: Desk, was: Census, now: Census) {
   for household_id, id in shares(desk, now) {
     guest_ids = desk.envelopes[household_id].content.guest_ids
     var custody = desk.letterings[id].custody?.value else panic("rivals want it")
-    custody.note_holder(Holder { ..was.holders[id], household_id, guest_ids }, now, desk)
+    custody.note_holder(id, Holder { ..was.holders[id], household_id, guest_ids }, now, desk)
     desk.letterings[id].custody = json.AsText(custody)
     desk.letterings[id].household_id = household_id
   }
 }
 
 // One that has the lettering again keeps its place, unless it had moved on.
-fn Custody.note_holder(edit self, holder: Holder, census: Census, desk: Desk) {
-  at = @holders.find_where(it => it.homes(census).has(holder.household_id))
+fn Custody.note_holder(edit self, id: LetteringId, holder: Holder, census: Census, desk: Desk) {
+  at = @holders.find_where(it => it.claimants(census, desk.letterings[id]).has(holder.household_id))
     else return @holders.push(holder)
   had_moved_on = @holders.remove(at).has_moved_on(desk)
   @holders.insert(if had_moved_on { @holders.size } else { at }, holder)
@@ -134,9 +161,30 @@ fn Holder.forget_removed_guests(edit self, was: Census, now: Census, desk: Desk)
   if not @has_moved_on(desk) { @guest_ids.retain(id => now.homes.has(id)) }
 }
 
+// A family that joined another household is back when just those guests are divided from it again.
+fn Holder.follow_join(edit self, was: Census, now: Census) {
+  if now.households.has(@household_id) { return }
+  if was.households.has(@household_id) {
+    guest_ids = was.guests_of(@household_id)
+    if now.shared_home(guest_ids) is not none { @joined = guest_ids }
+    return
+  }
+
+  edit joined = @joined else return
+  joined.retain(id => now.homes.has(id))
+  if was.own_home(joined) is some(home) {
+    // They came to be alone some other way, so a divide would only reverse this later join.
+    if not now.households.has(home) { joined.clear() }
+  } else if now.own_home(joined) is some(home) and not was.households.has(home) {
+    @household_id = home
+    @joined = none
+  }
+}
+
 // A holder that was removed is back if it's typed in again, before any other makes up the number.
 fn Custody.follow_removed(edit self, now: Census, envelopes_alike: Int, typed_in: HouseholdId?) {
   for edit holder in @holders {
+    if holder.joined is not none { continue }
     if holder.envelopes_alike == envelopes_alike and holder.homes(now).is_empty() {
       holder.household_id = typed_in else continue
     }
@@ -151,7 +199,7 @@ fn shares(desk: Desk, now: Census) -> Matches {
   for id in desk.letterings.keys().sorted_by(id => -Int(id)) {
     lettering = desk.letterings[id]
     (lines, custody) = (lettering.content.wording, lettering.custody?.value else continue)
-    claimants = custody.holders.flat_map(holder => holder.homes(now).filter(home => {
+    claimants = custody.holders.flat_map(holder => holder.claimants(now, lettering).filter(home => {
       now.rivals.get(home) == lines and not given.has(home) and not holder.has_moved_on(desk)
     }))
 

@@ -1,5 +1,5 @@
 import ./redos
-import ./samples { address_of, named }
+import ./samples { address_of, named, phrase_of }
 import ./studio { Studio }
 
 const lees = HouseholdId(1)
@@ -142,4 +142,55 @@ test "a household gets its lettering back under a new id, with a guest who was i
   })
 
   expect it.lettering("Bo") is not none and it.to_redo().is_empty()
+}
+
+// ## Families
+
+// Ann's envelope was redone as her family's, which left Bo's unpaid. Cy's family reads the same.
+fn two_families() -> Studio {
+  var it = Studio {}
+  for name in ["Ann", "Bo"] {
+    it.invite([name], "Bath")
+    it.start(name)
+  }
+
+  it.join("Bo", "Ann")
+  it.name_family("Ann", "Lee")
+  it.start("Ann")
+  it.invite(["Cy"], "Bath")
+  it.name_family("Cy", "Lee")
+  it
+}
+
+test "a family that joins its duplicate has its ink back when it's divided again" {
+  var it = two_families()
+  inked = it.lettering("Ann")
+  it.join("Ann", "Cy")
+  expect it.lettering("Cy") == inked
+  if each(true, false) { it.add("Di", "Cy") }
+
+  (id, leaving) = (it.home("Cy"), Set.of([it.guest("Ann"), it.guest("Bo")]))
+  it.edit_list(list => {
+    divided = list.divide(id, leaving, address_of("Bath"))
+    list.set_family_name(divided, each(none, some(phrase_of("Lee"))))
+  })
+
+  it.name_family("Ann", "Lee")
+  expect it.lettering("Ann") == inked and it.to_redo().is_empty()
+}
+
+test "a family that joined another household isn't back when that one is typed in again" {
+  var it = two_families()
+  it.invite(["Di"], "Bath")
+  it.join("Ann", "Di")
+  it.name_family("Di", "Lee")
+  (id, inked) = (it.home("Di"), it.lettering("Cy"))
+  it.edit_list(list => list.remove_household(id))
+  it.edit_list(list => {
+    (again, _) =
+      list.add_household(address_of("Bath"), ["Ann", "Bo", "Di"].map(name => named(name)))
+    list.set_family_name(again, phrase_of("Lee"))
+  })
+
+  expect inked is not none and it.lettering("Cy") == inked
 }

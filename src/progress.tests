@@ -2,10 +2,11 @@
 // she has inked, whose each piece last was, and a plain list of who is invited.
 import ./guest_list { GuestList, Refusal }
 import ./ids { EditId, GuestId, HouseholdId, LetteringId }
+import ./pairs { Pair }
 import ./redos
 import ./samples { address_of, named, phrase_of }
 import ./studio { Studio }
-import ./wording { Format, Name, Style, Wording }
+import ./wording { Form, Format, Name, Style, Wording }
 
 // With so few of each, a run often comes back to old wording, or gives two households the same.
 type Who = ann | bo | cy
@@ -27,6 +28,9 @@ type Step =
   | divide(Pick)
   | rewrap(Bool)
   | restyle(Style)
+  | pair(Pick, Pick, Form)
+  | unpair(Pick)
+  | toggle_family(Pick)
   | start(Pick)
   | start_all
   | finish(Pick)
@@ -161,6 +165,13 @@ fn Story.try_edit(edit self, step: Step) {
     }
     :rewrap(is_narrow) => list.format.line_width = if is_narrow { 6 } else { 30 }
     :restyle(style) => list.format.style = style
+    :pair(guest, partner, form) => {
+      id = before.guest(guest)
+      others = list.members(list.guest(id).household_id).filter(it => it != id)
+      list.pair(Pair { first_guest_id: id, second_guest_id: chosen(others, partner) else id, form })
+    }
+    :unpair(guest) => list.unpair(before.guest(guest))
+    :toggle_family(home) => toggle_family(edit list, before.home(home))
     :start(_) | :start_all | :finish(_) | :withdraw(_) => panic("that isn't an edit")
   })
 
@@ -169,7 +180,38 @@ fn Story.try_edit(edit self, step: Step) {
 
 // Adds a household that reads as `home` does in `was`, and returns its guests.
 fn type_in(edit list: GuestList, home: HouseholdId, was: GuestList) -> List<GuestId> {
-  list.add_household(was.address(home), was.members(home).map(id => was.guests[id].name)).1
+  type_in_order(edit list, home, was.members(home), was)
+}
+
+fn type_in_order(
+  edit list: GuestList,
+  home: HouseholdId,
+  guests: [GuestId],
+  was: GuestList,
+) -> List<GuestId> {
+  (id, added) = list.add_household(was.address(home), guests.map(it => was.guests[it].name))
+  list.set_family_name(id, was.family_names.get(home))
+  for _, pair in was.pairs {
+    if guests.find(pair.first_guest_id) is some(first)
+        and guests.find(pair.second_guest_id) is some(second) {
+      pair_adults(edit list, Pair {
+        first_guest_id: added[first],
+        second_guest_id: added[second],
+        form: pair.form,
+      })
+    }
+  }
+
+  added
+}
+
+// A pair that wasn't showing can't be made again.
+fn pair_adults(edit list: GuestList, pair: Pair) {
+  list.pair(pair) catch :cannot_pair {}
+}
+
+fn toggle_family(edit list: GuestList, home: HouseholdId) {
+  list.set_family_name(home, if list.family_names.has(home) { none } else { phrase_of("Lee") })
 }
 
 // Every run starts with some ink, since nothing can go wrong with redos until there is some.
@@ -190,6 +232,24 @@ fn Story.redo_count(self) -> Int {
   @it.desk.charges.size + @views().count(view => view.status == :to_redo)
 }
 
+// Returns the guest's given name, or else what the couple chose to have in its place.
+fn Story.mention(self, id: GuestId, view: EnvelopeView) -> Text {
+  list = @it.list
+  if list.family_names.has(view.household_id) { return "The Lee Family" }
+  is_left_out = list.format.style == :formal
+    and list.pairs.get(id) is some(pair)
+    and pair.form == :traditional
+    and pair.second_guest_id == id
+    and list.guests[id].name.suffix is none
+    and pair.guest_ids().all(it => {
+      view.guest_ids.has(it)
+        and list.guests[it].name
+          is Name { title: some(_), family_name: some(_), is_child: false, .. }
+    })
+
+  if is_left_out { "Dr. and Dr." } else { list.guests[id].name.given_name.written }
+}
+
 fn Story.expect_rules(self) {
   views = @views()
   expect views.flat_map(view => view.guest_ids).sorted_by(id => Int(id))
@@ -197,7 +257,11 @@ fn Story.expect_rules(self) {
 
   for view in views {
     for id in view.guest_ids {
-      expect view.wording.any(line => line.contains(@it.list.guests[id].name.given_name.written))
+      expect view.wording.any(line => line.contains(@mention(id, view)))
+    }
+
+    for who in Who.all.filter(who => view.wording.any(line => line.contains(who.name))) {
+      expect view.guest_ids.any(id => @it.list.guests[id].name.given_name.written == who.name)
     }
 
     // Of the envelopes with some wording, as many are lettered as there's paper for.
@@ -292,8 +356,7 @@ fn Story.retype(edit self, was: GuestList) {
   for id in @it.list.addresses.keys() { @it.edit_list(list => list.remove_household(id)) }
   @it.edit_list(list => list.format = was.format)
   for id, guest_ids in was.households() {
-    names = guest_ids.reversed().map(guest_id => was.guests[guest_id].name)
-    @it.edit_list(list => { _ = list.add_household(was.addresses[id], names) })
+    @it.edit_list(list => { _ = type_in_order(edit list, id, guest_ids.reversed(), was) })
   }
 }
 
@@ -338,17 +401,31 @@ fn Story.undo(edit self, step: Step, before: Story) {
       list.correct_name(before.guest(guest), was.guest(before.guest(guest)).name)
     :readdress(home, _) => list.correct_address(before.home(home), was.address(before.home(home)))
     :remove(pick) => {
-      guest = was.guest(before.guest(pick))
+      id = before.guest(pick)
+      guest = was.guest(id)
       if list.addresses.has(guest.household_id) {
-        _ = list.add_guest(guest.household_id, guest.name)
+        again = list.add_guest(guest.household_id, guest.name)
+        var pair = was.pairs.get(id) else return
+        if pair.first_guest_id == id {
+          pair.first_guest_id = again
+        } else {
+          pair.second_guest_id = again
+        }
+
+        pair_adults(edit list, pair)
       } else {
-        _ = list.add_household(was.address(guest.household_id), [guest.name])
+        _ = type_in(edit list, guest.household_id, was)
       }
     }
     :remove_household(pick) => { _ = type_in(edit list, before.home(pick), was) }
     :move(guest, _) | :divide(guest) => send_home(edit list, [before.guest(guest)], was)
     :join(home, _) => send_home(edit list, was.members(before.home(home)), was)
     :rewrap(_) | :restyle(_) => list.format = was.format
+    :pair(guest, _, _) | :unpair(guest) => match was.pairs.get(before.guest(guest)) {
+      some(pair) => pair_adults(edit list, pair)
+      none => list.unpair(before.guest(guest))
+    }
+    :toggle_family(home) => toggle_family(edit list, before.home(home))
     :start(_) | :start_all | :finish(_) | :withdraw(_) => panic("that isn't an edit")
   })
 }
@@ -356,7 +433,8 @@ fn Story.undo(edit self, step: Step, before: Story) {
 fn send_home(edit list: GuestList, guests: [GuestId], was: GuestList) {
   home = was.guest(guests[0]).household_id
   if list.addresses.has(home) { return list.move_guest(guests[0], home) }
-  _ = list.divide(list.guest(guests[0]).household_id, Set.of(guests), was.address(home))
+  id = list.divide(list.guest(guests[0]).household_id, Set.of(guests), was.address(home))
+  list.set_family_name(id, was.family_names.get(home))
 }
 
 test "an edit and its reversal add no redo" (steps: List<Step>, last: Step) {
@@ -446,7 +524,7 @@ fn Story.expect_free_reversal(self, last: Step) {
 }
 
 // Each of these leaves the first household with a spare that's unpaid.
-type Opening = readdressed | changed_back | joined | joined_and_redone
+type Opening = readdressed | changed_back | joined | joined_and_redone | made_a_family
 
 fn Opening.steps(self) -> List<Step> {
   match self {
@@ -454,6 +532,7 @@ fn Opening.steps(self) -> List<Step> {
     :changed_back => [:readdress(0, :york), :start_all, :readdress(0, :bath)]
     :joined => [:join(1, 0)]
     :joined_and_redone => [:join(1, 0), :start_all]
+    :made_a_family => [:join(1, 0), :toggle_family(0), :start_all]
   }
 }
 
@@ -497,5 +576,23 @@ test "duplicates keep their places through a reversal, whatever has become of th
     :changed_back,
     [:remove_household(1), :remove(1), :duplicate(1)],
     [:move(3, 0)],
+  )
+}
+
+test "duplicate families keep their places through a reversal, whoever has joined them" {
+  expect_free_reversals(
+    :made_a_family,
+    [:toggle_family(0), :divide(5), :duplicate(1), :join(0, 3)],
+    [:divide(2)],
+  )
+  expect_free_reversals(
+    :made_a_family,
+    [:readdress(0, :york), :divide(5), :toggle_family(2)],
+    [:join(0, 2)],
+  )
+  expect_free_reversals(
+    :made_a_family,
+    [:toggle_family(0), :divide(0), :toggle_family(2)],
+    [:join(0, 2)],
   )
 }
