@@ -295,6 +295,9 @@ pub fn recover(edit desk: Desk, list: GuestList) {
 
 // Returns none unless those of them who are still invited are together in another household.
 fn first_holder(id: LetteringId, lettering: Lettering, list: GuestList) -> Holder? {
+  // That build had no families, which keep their ink whoever leaves them.
+  if is_for_a_family(lettering) { return none }
+
   inked = lettering.inked else panic("old ink is recovered on loading")
   guest_ids = inked.value.names.keys().filter(guest => list.guests.has(guest))
   [household_id] =

@@ -194,3 +194,15 @@ test "a family that joined another household isn't back when that one is typed i
 
   expect inked is not none and it.lettering("Cy") == inked
 }
+
+test "loading a wedding doesn't give a family's ink to the guest that it was started for" {
+  var it = Studio {}
+  it.invite(["Ann"], "Bath")
+  it.name_family("Ann", "Lee")
+  inked = it.start("Ann")
+  it.add("Bo", "Ann")
+  it.divide("Ann", "Bath")
+  recover(edit it.desk, it.list)
+  it.name_family("Ann", "Lee")
+  expect it.lettering("Bo") == inked
+}
