@@ -416,9 +416,9 @@ fn Comparison.replaced_partners(self) -> Set<GuestId> {
     (gone, come) = (was.partner_of(id), pair.partner_of(id))
     if @now.names.has(gone) or @ink.names.has(come) { continue }
 
-    names = Map.of(pair.guest_ids(), it => (it, copy (@ink.names.get(it) else @now.names[it])))
-    replaced = Draft { names, address: @ink.address, format: @ink.format }
-    if replaced.written_pair(pair) == @ink.written_pair(was) { guests.extend([gone, come]) }
+    names = pair.guest_ids().map(it => copy (@ink.names.get(it) else @now.names[it]))
+    written = pair.shown(names[0], names[1]).map(it => it.written(@ink.format.style))
+    if written == @ink.written_pair(was) { guests.extend([gone, come]) }
   }
 
   guests

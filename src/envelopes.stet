@@ -21,6 +21,7 @@ spec fn is_content_of(content: Content, list: GuestList, id: HouseholdId) -> Boo
   not content.guest_ids.is_empty()
     and is_permutation(content.guest_ids, list.ids_at(id))
     and list.addresses.get(id) is some(address)
+    and list.addressees(id, list.ids_at(id)) returns _
     and wording.compose(addressees_at(list, id), address, list.format) returns _
     and content.wording == wording.compose(addressees_at(list, id), address, list.format)
 }
@@ -42,6 +43,8 @@ pub proof fn everyone_is_on_one_envelope(envelopes: Envelopes, list: GuestList) 
   claim every id, guest in list.guests {
     envelopes.get(guest.household_id) is some(envelope)
       and is_named_in(envelope.content.wording, list, id, guest)
+  } by {
+    guest_is_named(envelopes[guest.household_id].content, list, id)
   }
 
   // They're on no other, and nobody else is on any.
@@ -64,6 +67,46 @@ spec fn is_named_in(lines: [Text], list: GuestList, id: GuestId, guest: Guest) -
   }
 }
 
+proof fn guest_is_named(content: Content, list: GuestList, id: GuestId) {
+  require list.guests.has(id), is_content_of(content, list, list.guests[id].household_id)
+
+  claim is_named_in(content.wording, list, id, list.guests[id])
+
+  home = list.guests[id].household_id
+  is_addressed(list, id)
+  prove addressees_at(list, home).are_whole_in(content.wording, list.format.style)
+  prove addressees_at(list, home).family_name == list.family_names.get(home)
+  if not list.family_names.has(home) {
+    match list.shown_pair(id) {
+      some(names) => { prove names.is_whole_in(content.wording, list.format.style) }
+      none => {
+        prove wording.is_on_a_line(content.wording, list.guests[id].name.written(list.format.style))
+      }
+    }
+  }
+}
+
+proof fn is_addressed(list: GuestList, id: GuestId) {
+  require list.guests.has(id)
+
+  claim if list.addressees(
+    list.guests[id].household_id,
+    list.ids_at(list.guests[id].household_id),
+  ) returns to {
+    match list.shown_pair(id) {
+      some(names) => to.pairs.has(names)
+      none => to.singles.has(list.guests[id].name)
+    }
+  }
+
+  ids = list.ids_at(list.guests[id].household_id)
+  prove ids.has(id)
+  if list.shown_pair(id) is some(names) {
+    first = list.pairs[id].first_guest_id
+    prove ids.has(first) and list.shown_pair(first) == names
+  }
+}
+
 spec fn adult_at(list: GuestList, household_id: HouseholdId, id: GuestId) -> wording.Name? {
   guest = try list.guests.get(id)
   if guest.household_id == household_id and not guest.name.is_child { guest.name } else { none }
@@ -71,7 +114,8 @@ spec fn adult_at(list: GuestList, household_id: HouseholdId, id: GuestId) -> wor
 
 // Two households have the same addressees, address and format, whatever their ids and order are.
 pub spec fn are_alike(a: GuestList, in_a: HouseholdId, b: GuestList, in_b: HouseholdId) -> Bool {
-  addressees_at(a, in_a).are_like(addressees_at(b, in_b))
+  b.addressees(in_b, b.ids_at(in_b)) returns _
+    and addressees_at(a, in_a).are_like(addressees_at(b, in_b))
     and a.addresses.get(in_a) == b.addresses.get(in_b)
     and a.format == b.format
 }
@@ -90,6 +134,9 @@ pub proof fn alike_households_read_alike(
 
   claim now.has(id) and now[id].content.wording == was[was_id].content.wording
 
+  is_addressed(was_list, was_list.ids_at(was_id)[0])
+  prove not list.ids_at(id).is_empty()
+  prove list.guests.get(list.ids_at(id)[0])?.household_id == id
   wording.order_is_ignored(
     addressees_at(was_list, was_id),
     addressees_at(list, id),

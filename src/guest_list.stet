@@ -130,6 +130,15 @@ pub fn GuestList.shown_pair(self, id: GuestId) -> PairedNames? {
 
 // `guest_ids` are the household's own.
 pub fn GuestList.addressees(self, id: HouseholdId, guest_ids: [GuestId]) -> Addressees {
+  claim result.family_name == @family_names.get(id)
+  claim if guest_ids.is_empty() { result.pairs.is_empty() and result.singles.is_empty() }
+  claim every guest_id in guest_ids {
+    match @shown_pair(guest_id) {
+      none => result.singles.has(@guests[guest_id].name)
+      some(names) => @pairs[guest_id].first_guest_id != guest_id or result.pairs.has(names)
+    }
+  }
+
   Addressees {
     family_name: @family_names.get(id),
     pairs: guest_ids
@@ -180,7 +189,11 @@ pub fn GuestList.add_household(
 
 pub fn GuestList.remove_household(edit self, id: HouseholdId) {
   if not @addresses.has(id) { fail Refusal.no_such_household }
-  for guest_id in @members(id) { @end_pair(guest_id) }
+  @pairs = @pairs.filter((_, pair) => {
+    @guests[pair.first_guest_id].household_id != id
+      and @guests[pair.second_guest_id].household_id != id
+  })
+
   @guests.retain((_, guest) => guest.household_id != id)
   @drop_household(id)
 }
@@ -219,6 +232,11 @@ pub fn GuestList.remove_guest(edit self, id: GuestId) {
 
 // For two who are paired already, this sets their order and form.
 pub fn GuestList.pair(edit self, pair: Pair) {
+  claim if succeeds { @pairs.get(pair.first_guest_id) == pair }
+
+  // It never takes anyone from their partner.
+  claim every id, was in old @pairs { @pairs.get(id) is some(it) and it.has(was.partner_of(id)) }
+
   (first_id, second_id) = (pair.first_guest_id, pair.second_guest_id)
   (first, second) = (@guest(first_id), @guest(second_id))
   if first_id == second_id

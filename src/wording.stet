@@ -153,19 +153,39 @@ spec fn PairedNames.is_spelled_as(self, names: [Text], style: Style) -> Bool {
   }
 }
 
-// Pairs are in alphabetical order too, and tie only if they have the same lines.
-fn pair_rank(pair: PairedNames, format: Format) -> (Text, Text, Wording) {
-  claim pair.is_whole_in(result.2, format.style)
+// Pairs are in alphabetical order too. A rank ends with whether it's two names, and the first and
+// last of those, so pairs tie only if they also break the same.
+type PairRank = (Text, Text, Bool, Text, Text)
 
-  names = pair.written(format.style)
+fn pair_rank(pair: PairedNames, style: Style) -> PairRank {
+  claim pair.written(style) returns _ and names_in(result) == pair.written(style)
+
+  names = pair.written(style)
   written = names.join(" and ")
-  (unicode.name_key(written), written, name_lines(names, format.line_width))
+  (unicode.name_key(written), written, names.size == 2, names[0], names[names.size - 1])
+}
+
+fn names_in(ranked: PairRank) -> List<Text> {
+  (_, _, is_two, first, last) = ranked
+  if is_two { [first, last] } else { [first] }
 }
 
 fn pair_lines(pairs: [PairedNames], format: Format) -> Wording {
   claim every pair in pairs { pair.is_whole_in(result, format.style) }
 
-  pairs.map(pair => pair_rank(pair, format)).sorted().flat_map(((_, _, lines)) => copy lines)
+  ranks = pairs.map(pair => pair_rank(pair, format.style)).sorted()
+  prove every pair in pairs { ranks.has(pair_rank(pair, format.style)) }
+  ranked_lines(ranks, format.line_width)
+}
+
+fn ranked_lines(ranks: [PairRank], width: LineWidth) -> Wording {
+  claim every ranked in ranks {
+    every name in names_in(ranked) { is_on_a_line(result, name) }
+  }
+
+  var lines = List<Text>()
+  for ranked in ranks { lines.append(name_lines(names_in(ranked), width)) }
+  lines
 }
 
 pub spec fn PairedNames.is_whole_in(self, lines: [Text], style: Style) -> Bool {
@@ -191,6 +211,17 @@ pub fn family_line(family_name: Phrase) -> Text { "The " + family_name.written +
 // Returns the lines above the address.
 pub fn Addressees.lines(self, format: Format) -> Wording {
   claim @are_whole_in(result, format.style)
+
+  // The guests matter only through their pairs' lines and their written names.
+  claim match @family_name {
+    some(name) => family_line(name) returns _ and result == [family_line(name)]
+    none => pair_lines(@pairs, format) returns _
+      and written_names(@singles, format.style) returns _
+      and name_lines(written_names(@singles, format.style), format.line_width) returns _
+      and result
+        == pair_lines(@pairs, format)
+          + name_lines(written_names(@singles, format.style), format.line_width)
+  }
 
   if @family_name is some(name) { return [family_line(name)] }
   pair_lines(@pairs, format) + name_lines(written_names(@singles, format.style), format.line_width)
@@ -305,9 +336,13 @@ proof fn pairs_order_is_ignored(a: [PairedNames], b: [PairedNames], format: Form
 
   claim pair_lines(a, format) == pair_lines(b, format)
 
-  permutation_map(a, b, pair => pair_rank(pair, format))
-  prove a.map(pair => pair_rank(pair, format)).sorted()
-    == b.map(pair => pair_rank(pair, format)).sorted()
+  permutation_map(a, b, pair => pair_rank(pair, format.style))
+  prove is_permutation(
+    a.map(pair => pair_rank(pair, format.style)),
+    b.map(pair => pair_rank(pair, format.style)),
+  )
+  prove a.map(pair => pair_rank(pair, format.style)).sorted()
+    == b.map(pair => pair_rank(pair, format.style)).sorted()
 }
 
 proof fn names_order_is_ignored(a: [Name], b: [Name], style: Style) {
