@@ -45,6 +45,38 @@ def largest_households():
     return wedding
 
 
+def most_pairs():
+    """Takes full households of inked pairs through a change to each, and through the new edits."""
+    print(f"{MAX_GUESTS // 2} pairs")
+    wedding = Wedding()
+    for first in range(0, MAX_GUESTS, 50):
+        sent = household(first, 50)
+        for guest in sent["guests"]:
+            guest.update(family_name=longest(first), suffix=None)
+        wedding.edit("add_household", **sent)
+
+    # Each household takes 51 ids, of which the first is its own.
+    sql(f"""
+        insert into pair select wedding_id, id, id + 1, 'traditional' from guest
+          where wedding_id = {wedding.id} and (id - household_id) % 2 = 1""")
+    wedding.edit("set_format", style="formal", line_width=36)  # This composes the pairs.
+    for envelope in wedding.get("queue")["items"]:
+        assert sum(" and " in line for line in envelope["wording"]) == 25
+        assert wedding.start(envelope) == 201
+
+    for kind, fields, redos in [
+        ("set_format", {"style": "first_names", "line_width": 3}, MAX_GUESTS // 50),
+        ("unpair_guest", {"guest_id": 3}, MAX_GUESTS // 50),
+        ("set_format", {"style": "formal", "line_width": 36}, 1),
+        ("pair_guests", {"first_guest_id": 2, "second_guest_id": 3, "form": "traditional"}, 0),
+        ("set_family_name", {"household_id": 1, "family_name": longest("Family")}, 1),
+    ]:
+        timed(kind, lambda: wedding.edit(kind, **fields))
+        assert wedding.get("redos")["pending_cents"] == redos * 450
+
+    assert len(timed("list", lambda: wedding.get("list"))["pairs"]) == MAX_GUESTS // 2
+
+
 def most_households():
     """It would take minutes to send each of these, so all but the first are copied in the database."""
     wedding = Wedding()
@@ -98,3 +130,4 @@ def exercise(wedding, households):
 with running():
     exercise(largest_households(), MAX_GUESTS // 50)
     exercise(most_households(), MAX_GUESTS)
+    most_pairs()
