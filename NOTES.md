@@ -24,7 +24,7 @@ None.
 - A name that's wider than the line stays whole on a line of its own, and the envelope is marked too wide. The calligrapher has to say that she accepts that before she can start it.
 - An envelope is inked once it's started. So an edit to a half-written envelope causes a redo, and a redo is charged when it's started.
 - Dividing an inked household is one redo. One envelope was wasted, and the other household's is a first lettering, unless its guests have another spare that's unpaid.
-- Reversing an edit makes a redo in one case. If an edit gives a guest the exact wording of someone else's spare lettering, that becomes their inked envelope, and any later change to it is a redo, even back to what they had. A household with a duplicate, where either is waiting for ink, only borrows the spare. It goes back to its owner when they read the same again, unless she has started another envelope for the owner's guests since.
+- Reversing an edit makes a redo in one case. If an edit gives a guest the exact wording of someone else's spare lettering, that becomes their inked envelope, and any later change to it is a redo, even back to what they had. A household with a duplicate, where either is waiting for ink, only borrows the spare. It goes back to its owner when they read the same again, unless she has started another envelope for the owner's guests since. If several spares have that wording, it takes one that it has had before.
 - A new wedding's format is `formal`, 36 characters wide. Its fee for a redo never changes.
 - Guests who aren't written in a pair are listed adults first, and then in the alphabetical order of how they're written, as in "Ann, Bo and Cy". A letter with an accent comes after Z, as in "Bo, Zoe and Émile".
 - A line break takes the place of a comma, and "and" goes with the last name or on a line of its own.

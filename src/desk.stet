@@ -187,6 +187,7 @@ pub fn Desk.follow(edit self, before: GuestList, list: GuestList, edit_id: EditI
   @envelopes = envelopes.regrouped(@envelopes, list, edit_id)
   now = Census(self)
   duplicates.share_out(edit self, was, now)
+  duplicates.offer_old_loans(edit self, was, now)
 
   (matches, revision) = (@matches(), Revision(edit_id, before, list))
   duplicates.settle_loans(edit self, was, now, matches, revision)

@@ -220,6 +220,31 @@ fn shares(desk: Desk, now: Census) -> Matches {
 
 // ## Lending to a rival
 
+// Where a rival has come to read as several spares, this gives it one that it has had before.
+// Another would leave a different household with the redo.
+pub fn offer_old_loans(edit desk: Desk, was: Census, now: Census) {
+  claim desk.has_same_ink(old desk) and identical(desk.envelopes, old desk.envelopes)
+
+  var seekers = Set.of(was.rivals.keys().filter(home => not now.rivals.has(home)))
+  for _, lettering in desk.letterings {
+    if seekers.has(lettering.household_id) and now.reads_as(lettering.household_id, lettering) {
+      seekers.swap_remove(lettering.household_id)
+    }
+  }
+
+  for _, edit lettering in desk.letterings {
+    if lettering.spoiled_by is none or now.reads_as(lettering.household_id, lettering) { continue }
+    homes = (lettering.custody else continue).value.holders.map(it => it.household_id)
+    home = homes.first_where(it => seekers.has(it) and now.reads_as(it, lettering)) else continue
+    lettering.household_id = home
+    seekers.swap_remove(home)
+  }
+}
+
+fn Census.reads_as(self, home: HouseholdId, lettering: Lettering) -> Bool {
+  @readers.get(lettering.content.wording) is some(homes) and homes.has(home)
+}
+
 // Lends the spares that `matches` gives to those who were rivals, and takes back those that they
 // have finished with.
 pub fn settle_loans(

@@ -206,3 +206,18 @@ test "loading a wedding doesn't give a family's ink to the guest that it was sta
   it.name_family("Ann", "Lee")
   expect it.lettering("Bo") == inked
 }
+
+// ## Several spares that read the same
+
+test "a duplicate borrows the same spare again, when the edit that returned it is reversed" {
+  var it = joined_twice()
+  borrowed = it.start("Ann")
+  it.readdress("Ann", "York")
+  it.invite(["Ann Lee", "Bo Lee", "Cy Fox"], "York")
+  it.readdress("Ann", "Bath")
+  it.move_house(lees, "Hull")
+  expect it.lettering("Ann") == borrowed and it.to_redo() == [lees]
+
+  for town in ["York", "Bath"] { it.readdress("Ann", town) }
+  expect it.lettering("Ann") == borrowed and it.to_redo() == [lees]
+}
