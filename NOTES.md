@@ -1,7 +1,9 @@
 # Notes
 
 ## Open questions for the owner
-None.
+The answer given is what the program does.
+- **Does a pair or a family name that's only on the ink still hide a change?** Yes. With "The Smith Family" inked, changing the address, adding Amy, clearing the name and putting the address back blames the clearing. The alternative is to blame Amy's coming, since it's earlier and she's now written.
+- **Do two guests with no family name have "the same family name"?** No, so Mr. Al and Mrs. Di are written as `separate` in any form. The alternative is "Mr. and Mrs. Al". Changing this later would spoil ink.
 
 ## Rules that must always hold
 1. Every invited guest is on exactly one current envelope.
@@ -28,7 +30,7 @@ None.
 - A new wedding's format is `formal`, 36 characters wide. Its fee for a redo never changes.
 - Guests who aren't written in a pair are listed adults first, and then in the alphabetical order of how they're written, as in "Ann, Bo and Cy". A letter with an accent comes after Z, as in "Bo, Zoe and Émile".
 - A line break takes the place of a comma, and "and" goes with the last name or on a line of its own.
-- Two guests have the same family name only if both have one, and it's spelled the same, capitals included.
+- Two family names are the same only if they're spelled the same, capitals included.
 - A pair that's written as `separate` is two names, and can break between them, whatever form was chosen.
 - A pair that doesn't show can be unpaired, and keeps its guests from pairing with others. Its order and form can't be set until it shows again.
 - Removing a household ends its guests' pairs, even with guests elsewhere.
@@ -41,5 +43,6 @@ None.
 - A wasted lettering that made no redo stays chargeable, since she did that work. So a divide after a redone join can be two redos, which both show the joined envelope.
 - A household that's removed, and typed in again with other wording, is a first lettering, since the list can't say that they're the same people.
 - Two households with the same wording need an envelope each. If one is waiting, it gets the other's lettering when that one is edited or removed, and gives it back when that's reversed. It keeps it if she has started another envelope for that one's guests in between.
+- Two families with the same name and address are duplicates, whoever is in them. If the inked one joins the other, it has its lettering back when just its guests are divided out again.
 - A started redo stays charged if its edit is reversed. Its lettering is used, at no more cost, if the couple goes back to that wording.
 - A withdrawn lettering counts as never started. One that's finished, or that has been charged for as wasted, can't be withdrawn.
