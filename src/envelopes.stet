@@ -74,8 +74,6 @@ proof fn guest_is_named(content: Content, list: GuestList, id: GuestId) {
 
   home = list.guests[id].household_id
   is_addressed(list, id)
-  prove addressees_at(list, home).are_whole_in(content.wording, list.format.style)
-  prove addressees_at(list, home).family_name == list.family_names.get(home)
   if not list.family_names.has(home) {
     match list.shown_pair(id) {
       some(names) => { prove names.is_whole_in(content.wording, list.format.style) }
@@ -155,7 +153,6 @@ pub fn regrouped(before: Envelopes, list: GuestList, edit_id: EditId) -> Envelop
   for id, guest_ids in households {
     invariant every done, _ in households { _rest.has(done) or after.has(done) }
     invariant every done, envelope in after { is_content_of(envelope.content, list, done) }
-    invariant every done, envelope in after { has_its_version(envelope, before.get(done), edit_id) }
 
     after[id] = revised(before.get(id), content_of(list, id, guest_ids), edit_id)
   }

@@ -99,8 +99,6 @@ pub fn pending(desk: Desk) -> Redos {
 
   prove every household_id, ids in unpaid {
     redos.has(household_id) or every id in ids { redone_as.has(id) }
-  } by {
-    prove is_settled(redone_as, unpaid, household_id)
   }
 
   prove every id, _ in redone_as { is_charged_for(redos, id) }

@@ -174,7 +174,6 @@ fn pair_lines(pairs: [PairedNames], format: Format) -> Wording {
   claim every pair in pairs { pair.is_whole_in(result, format.style) }
 
   ranks = pairs.map(pair => pair_rank(pair, format.style)).sorted()
-  prove every pair in pairs { ranks.has(pair_rank(pair, format.style)) }
   ranked_lines(ranks, format.line_width)
 }
 
@@ -337,10 +336,6 @@ proof fn pairs_order_is_ignored(a: [PairedNames], b: [PairedNames], format: Form
   claim pair_lines(a, format) == pair_lines(b, format)
 
   permutation_map(a, b, pair => pair_rank(pair, format.style))
-  prove is_permutation(
-    a.map(pair => pair_rank(pair, format.style)),
-    b.map(pair => pair_rank(pair, format.style)),
-  )
   prove a.map(pair => pair_rank(pair, format.style)).sorted()
     == b.map(pair => pair_rank(pair, format.style)).sorted()
 }
