@@ -2,8 +2,7 @@
 
 ## Open questions for the owner
 The answer given is what the program does.
-- **Does a pair or a family name that's only on the ink still hide a change?** Yes. With "The Smith Family" inked, changing the address, adding Amy, clearing the name and putting the address back blames the clearing. The alternative is to blame Amy's coming, since it's earlier and she's now written.
-- **Do two guests with no family name have "the same family name"?** No, so Mr. Al and Mrs. Di are written as `separate` in any form. The alternative is "Mr. and Mrs. Al". Changing this later would spoil ink.
+- **Is it a redo to go back to the wording of a spare that was ruined after its redo was started?** Yes. With Bath inked, and redone as Hull, she ruins the Bath one. Going back to Bath then wastes the Hull one, and is a redo. The alternative is to make it free, as it would have been but for the accident.
 
 ## Rules that must always hold
 1. Every invited guest is on exactly one current envelope.
@@ -19,6 +18,8 @@ The answer given is what the program does.
 11. Once a lettering is finished, it stays on record as finished, and so any charge for it stays too.
 12. A guest is in one pair at most, and a pair never puts anyone on another household's envelope.
 13. Moving, joining and dividing never make, end or alter a pair, so reversing them cancels an unstarted redo.
+14. A ruined lettering never counts as an envelope's ink, and is never a spare. It stays ruined.
+15. Ruining a lettering never raises what the couple owes or has pending.
 
 ## Other rules
 - One server has one calligrapher, and any number of weddings.
@@ -30,7 +31,8 @@ The answer given is what the program does.
 - A new wedding's format is `formal`, 36 characters wide. Its fee for a redo never changes.
 - Guests who aren't written in a pair are listed adults first, and then in the alphabetical order of how they're written, as in "Ann, Bo and Cy". A letter with an accent comes after Z, as in "Bo, Zoe and Émile".
 - A line break takes the place of a comma, and "and" goes with the last name or on a line of its own.
-- Two family names are the same only if they're spelled the same, capitals included.
+- Two family names are the same only if they're spelled the same, capitals included. Two guests with no family name don't have the same one, so Mr. Al and Mrs. Di are written as `separate` in any form.
+- A pair or a family name that's only on the ink still hides a change. With "The Smith Family" inked, changing the address, adding Amy, clearing the name and putting the address back blames the clearing.
 - A pair that's written as `separate` is two names, and can break between them, whatever form was chosen.
 - A pair that doesn't show can be unpaired, and keeps its guests from pairing with others. Its order and form can't be set until it shows again.
 - Removing a household ends its guests' pairs, even with guests elsewhere.
@@ -39,10 +41,14 @@ The answer given is what the program does.
 - Spacing, invisible marks and the way that an accent is encoded are tidied, so they never cause a redo. Capitals and punctuation do.
 - Most invisible marks are kept, and so count as wording, in a word that has an emoji or a letter that isn't Latin, Greek or Cyrillic, since they can change how it's drawn. They're also kept in a name or a line that an older build let her ink with them.
 - A household ends when its last guest leaves, and its family name ends with it.
-- An envelope is a redo if a spare lettering that hasn't been charged for was last its household's or one of its guests'. So joining two inked households is one redo, and removing a household is none.
+- An envelope is a redo if a spare lettering that hasn't been charged for was last its household's or one of its guests', unless a ruin has waived it. So joining two inked households is one redo, and removing a household is none.
 - A wasted lettering that made no redo stays chargeable, since she did that work. So a divide after a redone join can be two redos, which both show the joined envelope.
 - A household that's removed, and typed in again with other wording, is a first lettering, since the list can't say that they're the same people.
 - Two households with the same wording need an envelope each. If one is waiting, it gets the other's lettering when that one is edited or removed, and gives it back when that's reversed. It keeps it if she has started another envelope for that one's guests in between.
 - Two families with the same name and address are duplicates, whoever is in them. If the inked one joins the other, it has its lettering back when just its guests are divided out again.
-- A started redo stays charged if its edit is reversed. Its lettering is used, at no more cost, if the couple goes back to that wording.
+- A started redo stays charged if its edit is reversed. Its lettering is used, at no more cost, if the couple goes back to that wording, unless it's ruined.
 - A withdrawn lettering counts as never started. One that's finished, or that has been charged for as wasted, can't be withdrawn.
+- An envelope whose lettering is ruined takes a spare with its wording, if there is one. It never takes the lettering that a duplicate is using.
+- A ruin waives the charge for one envelope, until she starts it again: the ruined lettering's household, or else its guests'. That's free while it reads as the ruined one did. With other wording, the spares that they had from before don't make it a redo, but any other does, as when an inked household joins it.
+- If an edit puts one of those waived spares back in use, wasting it is a redo again, unless they go back to the wording that they had just before.
+- A set-aside lettering that's ruined waives the same, if it's a pending redo's old wording, or if she has started no other for its guests since. One that a duplicate was using also waives the charge for the household that would have had it back.
