@@ -179,5 +179,19 @@ pub Migrations is db.Schema {
           where other.wedding_id = pair.wedding_id and other.first_guest_id = pair.second_guest_id)
         """,
     ),
+    // An older build would put a ruined lettering back in use.
+    db.step(
+      "add_is_ruined",
+      """
+        alter table lettering
+          add is_ruined boolean not null default false,
+          add constraint ruined_ink_was_finished check (is_finished or not is_ruined)
+        """,
+    ).block_rollback(),
+    db_rules.on_update(
+      "ruined_ink_stays_ruined",
+      "lettering",
+      "new.is_ruined or not old.is_ruined",
+    ),
   ]
 }

@@ -3,7 +3,7 @@
 //
 // A lettering is one piece of paper. It isn't tied to a household, and serves whichever envelope
 // has its wording. So it comes back into use however the couple finds their way back to those
-// words.
+// words, unless it's ruined.
 import json
 import sql { Row }
 import ./causes { Revision, Spoilage }
@@ -19,10 +19,12 @@ import ./wording { LineWidth, Part, Wording }
 // changes, and nor does `inked`, which it was composed from. `spoiled_by` is the edit that took it
 // out of use. That and `spoilage` are none while it's in use. `inked` is none only in an old row,
 // until `old_causes` has recovered it. `custody` is none while no other household could want it.
+// One that's ruined is only kept for the record, and has no `spoilage` or `custody`.
 pub data Lettering is Row {
   household_id: HouseholdId,
   content: Content,
   is_finished: Bool = false,
+  is_ruined: Bool = false,
   spoiled_by: EditId? = none,
   inked: json.AsText<Draft>? = none,
   spoilage: json.AsText<Spoilage>? = none,
@@ -50,6 +52,7 @@ pub type Refusal =
   | too_wide
   | already_finished
   | already_redone
+  | not_finished
 
 // Which lettering serves each envelope that has one.
 pub type Matches = Map<HouseholdId, LetteringId>
@@ -60,6 +63,7 @@ pub spec fn is_taken(matches: Matches, id: LetteringId) -> Bool {
 
 spec fn Desk.reads_right(self, id: LetteringId, household_id: HouseholdId) -> Bool {
   @letterings.get(id) is some(lettering)
+    and not lettering.is_ruined
     and @envelopes.get(household_id) is some(envelope)
     and lettering.content.wording == envelope.content.wording
 }
@@ -69,6 +73,9 @@ spec fn Desk.reads_right(self, id: LetteringId, household_id: HouseholdId) -> Bo
 pub fn Desk.matches(self) -> Matches {
   // An envelope counts as lettered only if the ink says exactly what it should.
   claim every household_id, id in result { @reads_right(id, household_id) }
+
+  // A ruined lettering never counts as an envelope's ink.
+  claim every _, id in result { @letterings.get(id)?.is_ruined == false }
 
   // One piece of paper never passes for two envelopes.
   claim every a, id in result {
@@ -87,6 +94,7 @@ pub fn Desk.matches(self) -> Matches {
     invariant @are_sound(matches, taken)
     invariant every other in taken { not _rest.has(other) }
 
+    if lettering.is_ruined { continue }
     if @suits_own_household(lettering) and not matches.has(lettering.household_id) {
       matches[lettering.household_id] = id
       taken.add(id)
@@ -123,17 +131,20 @@ spec fn Desk.are_sound(self, matches: Matches, taken: Set<LetteringId>) -> Bool 
 
 fn Desk.letterings_by_wording(self) -> Map<Wording, List<LetteringId>> {
   claim every id, lettering in @letterings {
-    result.get(lettering.content.wording) is some(ids) and ids.has(id)
+    lettering.is_ruined or (result.get(lettering.content.wording) is some(ids) and ids.has(id))
   }
 
   claim every lines, ids in result {
     every id in ids {
-      @letterings.get(id) is some(lettering) and lettering.content.wording == lines
+      @letterings.get(id) is some(it) and not it.is_ruined and it.content.wording == lines
     }
   }
 
   var index = Map<Wording, List<LetteringId>>()
-  for id, lettering in @letterings { index.get_or_insert(lettering.content.wording, []).push(id) }
+  for id, lettering in @letterings {
+    if not lettering.is_ruined { index.get_or_insert(lettering.content.wording, []).push(id) }
+  }
+
   index
 }
 
@@ -142,13 +153,16 @@ fn Desk.suits_own_household(self, lettering: Lettering) -> Bool {
   envelope.content.wording == lettering.content.wording
 }
 
-// Returns the letterings that serve no envelope.
+// Returns the letterings that serve no envelope, and still could.
 pub fn Desk.spares(self) -> List<LetteringId> {
-  claim every id in result { @letterings.has(id) and not is_taken(@matches(), id) }
-  claim every id, _ in @letterings { is_taken(@matches(), id) or result.has(id) }
+  claim every id in result {
+    @letterings.get(id)?.is_ruined == false and not is_taken(@matches(), id)
+  }
+
+  claim every id, it in @letterings { it.is_ruined or is_taken(@matches(), id) or result.has(id) }
 
   in_use = Set.of(@matches().values())
-  @letterings.keys().filter(id => not in_use.has(id))
+  @letterings.keys().filter(id => not in_use.has(id) and not @letterings[id].is_ruined)
 }
 
 // Returns each part of a name, and each line of an address, that a lettering was composed from.
@@ -171,6 +185,7 @@ pub spec fn Desk.has_same_ink(self, other: Desk) -> Bool {
   identical(@charges, other.charges) and every id: LetteringId {
     @letterings.get(id)?.content.wording == other.letterings.get(id)?.content.wording
       and @letterings.get(id)?.is_finished == other.letterings.get(id)?.is_finished
+      and @letterings.get(id)?.is_ruined == other.letterings.get(id)?.is_ruined
   }
 }
 
@@ -200,7 +215,7 @@ fn Desk.set_aside_spares(edit self, matches: Matches, revision: Revision) {
 
   in_use = Set.of(matches.values())
   for id, edit lettering in @letterings {
-    if not in_use.has(id) { lettering.set_aside(revision) }
+    if not in_use.has(id) and not lettering.is_ruined { lettering.set_aside(revision) }
   }
 }
 
@@ -253,6 +268,7 @@ pub fn Desk.start(
       and it.household_id == household_id
       and it.content == @envelopes[household_id].content
       and not it.is_finished
+      and not it.is_ruined
   }
 
   // The letterings that she had are left alone.
@@ -309,6 +325,18 @@ pub fn Desk.finish(edit self, id: LetteringId) {
 
   edit lettering = @letterings.get(id) else fail Refusal.no_such_lettering
   lettering.is_finished = true
+}
+
+// Takes a finished lettering out of use for good, as when it's smudged, torn or lost.
+pub fn Desk.ruin(edit self, id: LetteringId) {
+  edit lettering = @letterings.get(id) else fail Refusal.no_such_lettering
+  if not lettering.is_finished { fail Refusal.not_finished }
+  if lettering.is_ruined { return }
+
+  lettering.is_ruined = true
+  lettering.spoilage = none
+  lettering.custody = none
+  @put_in_use(@matches())  // A spare may have the same wording.
 }
 
 // Takes back a start that was a slip, or that she blotted, with any charge for it. Otherwise the

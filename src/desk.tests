@@ -89,3 +89,17 @@ test "a spoiled lettering goes back to its own household, and not to one with th
   it.reformat(:full_names, 30)
   expect it.lettering("Ann") == inked
 }
+
+test "an envelope whose lettering is ruined takes a spare with its wording" {
+  var it = Studio {}
+  it.invite(["Ann Lee"], "Bath")
+  first = it.start("Ann")
+  it.invite(["Ann Lee"], "Bath")
+  second = it.start("Ann")
+  it.remove("Ann")
+  it.ruin(first)
+  expect it.lettering("Ann") == second and it.desk.spares().is_empty()
+
+  moved = it.readdress("Ann", "York")
+  expect redos.pending(it.desk)[it.home("Ann")].caused_by == moved
+}

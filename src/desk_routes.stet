@@ -18,6 +18,7 @@ pub fn add_routes(edit router: http.Router<Identity>) {
   router.query("GET /weddings/:wedding_id/redos", bill.show)
   router.change("POST /weddings/:wedding_id/letterings", start)
   router.change("POST /weddings/:wedding_id/letterings/:id/finish", finish)
+  router.change("POST /weddings/:wedding_id/letterings/:id/ruin", ruin)
   router.change("DELETE /weddings/:wedding_id/letterings/:id", withdraw)
 }
 
@@ -68,6 +69,12 @@ fn finish(calligrapher: Calligrapher, edit tx: Tx, id: Int) {
   })
 }
 
+fn ruin(calligrapher: Calligrapher, edit tx: Tx, id: Int) {
+  storage.change(edit tx, calligrapher.party, (_, job) => {
+    job.desk.ruin(LetteringId(id)) catch refusal { fail refused(refusal) }
+  })
+}
+
 fn withdraw(calligrapher: Calligrapher, edit tx: Tx, id: Int) {
   storage.change(edit tx, calligrapher.party, (_, job) => {
     job.desk.withdraw(LetteringId(id)) catch refusal { fail refused(refusal) }
@@ -82,4 +89,5 @@ table refused(refusal: Refusal) -> error.Error {
   :too_wide          => error.conflict("A name or a word is wider than the line.", "too_wide")
   :already_finished  => error.conflict("That lettering is finished.", "already_finished")
   :already_redone    => error.conflict("Its redo has been started.", "already_redone")
+  :not_finished      => error.conflict("That lettering isn't finished.", "not_finished")
 }

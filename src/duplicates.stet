@@ -47,6 +47,7 @@ pub fn Census.new(desk: Desk) -> Census {
 
   var holders = Map<LetteringId, Holder>(), supply = Map<Wording, Int>()
   for id, lettering in desk.letterings {
+    if lettering.is_ruined { continue }
     envelopes_alike = readers.get(lettering.content.wording)?.size else 0
     if envelopes_alike > 1 { supply.increment(lettering.content.wording) }
     holders[id] = Holder {
@@ -210,7 +211,8 @@ fn shares(desk: Desk, now: Census) -> Matches {
   }
 
   // A rival that had a lettering comes ahead of one that was waiting.
-  for home in desk.letterings.map((_, it) => it.household_id) + now.rivals.keys() {
+  served = desk.letterings.filter_map((_, it) => if it.is_ruined { none } else { it.household_id })
+  for home in served + now.rivals.keys() {
     edit ids = left_over.get(now.rivals.get(home) else continue) else continue
     if not given.has(home) and ids.pop() is some(id) { given[home] = id }
   }
@@ -227,6 +229,7 @@ pub fn offer_old_loans(edit desk: Desk, was: Census, now: Census) {
 
   var seekers = Set.of(was.rivals.keys().filter(home => not now.rivals.has(home)))
   for _, lettering in desk.letterings {
+    if lettering.is_ruined { continue }
     if seekers.has(lettering.household_id) and now.reads_as(lettering.household_id, lettering) {
       seekers.swap_remove(lettering.household_id)
     }
@@ -309,6 +312,7 @@ pub fn recover(edit desk: Desk, list: GuestList) {
 
   var has_found_any = false
   for id, edit lettering in desk.letterings {
+    if lettering.is_ruined { continue }
     if lettering.custody is none and first_holder(id, lettering, list) is some(holder) {
       lettering.custody = json.AsText(Custody { holders: [holder] })
       has_found_any = true

@@ -14,7 +14,7 @@ import server/two_worlds
 import ./bill { Bill }
 import ./edits { Edit }
 import ./guest_list { GuestList }
-import ./ids { EditId, GuestId, HouseholdId }
+import ./ids { EditId, GuestId, HouseholdId, LetteringId }
 import ./pairs { Pair }
 import ./progress { EnvelopeView, Queue }
 import ./redos
@@ -475,6 +475,139 @@ test "a finished lettering can't be withdrawn while it's spare, and is there whe
     _ = ann.invite(["Ms. Cy Fox"], "2 Oak Rd/York")
     expect ann.envelopes().map(view => view.status) == [:finished, :finished]
     expect ann.bill() == Bill { items: [], fee_cents: 450, charged_cents: 0, pending_cents: 0 }
+  })
+}
+
+// ## Ruined letterings
+
+const dis = HouseholdId(1)
+
+// Di's envelope is finished as lettering 1, and Cy's as lettering 2.
+fn di_and_cy() -> Clients {
+  ann = add_wedding()
+  expect ann.invite_and_ink("Dr. Di Lee", "1 Elm St/Bath") == dis
+  _ = ann.invite_and_ink("Ms. Cy Fox", "2 Oak Rd/York")
+  ann
+}
+
+fn Clients.try_ruin(self, lettering_id: Int) -> Reply {
+  calligrapher().post("{@path}/letterings/{lettering_id}/ruin", "")
+}
+
+fn Clients.ruin(self, lettering_id: Int) { expect @try_ruin(lettering_id).status() == 204 }
+fn Clients.set_aside(self) -> List<Int> { @queue().set_aside.map(it => Int(it.lettering_id)) }
+
+fn Clients.has_no_redos(self) -> Bool {
+  @bill() == Bill { items: [], fee_cents: 450, charged_cents: 0, pending_cents: 0 }
+}
+
+test "a ruined envelope is back in the queue, and is lettered again free" {
+  with_server(() => {
+    ann = di_and_cy()
+    before = ann.envelopes()
+    ann.ruin(1)
+    waiting = EnvelopeView { ..before[0], status: :to_letter, lettering_id: none }
+    expect ann.envelopes() == [waiting, before[1]]
+    expect ann.queue() == Queue { items: [waiting], set_aside: [] }
+
+    ann.ink_next()
+    expect ann.envelopes()
+      == [EnvelopeView { ..before[0], lettering_id: LetteringId(3) }, before[1]]
+    expect ann.has_no_redos()
+  })
+}
+
+test "an edit neither wastes a ruined lettering nor brings it back" {
+  with_server(() => {
+    ann = di_and_cy()
+    ann.ruin(1)
+    for address in ["9 Ash Way/Hull", "1 Elm St/Bath"] {
+      _ = ann.readdress(dis, address)
+      expect ann.statuses() == [:to_letter, :finished] and ann.has_no_redos()
+    }
+  })
+}
+
+test "the lettering that replaces a ruined one can be wasted like any other" {
+  with_server(() => {
+    ann = di_and_cy()
+    ann.ruin(1)
+    ann.ink_next()
+    moved = ann.readdress(dis, "9 Ash Way/Hull").int_at("edit_id")
+    expect ann.bill().pending_cents == 450 and ann.causes() == [moved] and ann.set_aside() == [3]
+
+    _ = ann.readdress(dis, "1 Elm St/Bath")
+    expect ann.envelopes()[0]
+      is EnvelopeView { status: :finished, lettering_id: some(LetteringId(3)), .. }
+    expect ann.has_no_redos()
+  })
+}
+
+test "ruining a lettering that's set aside cancels its pending redo" {
+  with_server(() => {
+    ann = di_and_cy()
+    _ = ann.readdress(dis, "9 Ash Way/Hull")
+    expect ann.bill().pending_cents == 450 and ann.set_aside() == [1]
+    ann.ruin(1)
+    expect ann.statuses() == [:to_letter, :finished]
+    expect ann.has_no_redos() and ann.set_aside().is_empty()
+    _ = ann.readdress(dis, "1 Elm St/Bath")
+    expect ann.statuses() == [:to_letter, :finished]
+  })
+}
+
+test "a duplicate household keeps its own lettering when the other's is ruined" {
+  with_server(() => {
+    ann = di_and_cy()
+    _ = ann.invite_and_ink("Dr. Di Lee", "1 Elm St/Bath")
+    ann.ruin(1)
+    expect ann.statuses() == [:to_letter, :finished, :finished]
+    expect ann.envelopes()[2].lettering_id == LetteringId(3)
+  })
+}
+
+test "only the calligrapher ruins a lettering, and only one that's finished" {
+  with_server(() => {
+    ann = di_and_cy()
+    _ = ann.invite(["Mr. Ed Roe"], "4 Yew Ln/Hull")
+    _ = ann.start(ann.queue().items[0])
+    expect conflict(ann.try_ruin(3)) == "not_finished"
+    unknown = ann.try_ruin(99)
+    expect unknown.status() == 404 and unknown.text_at("code") == "no_such_lettering"
+    expect ann.couple.post("{ann.path}/letterings/1/ruin", "").status() == 403
+    expect ann.statuses() == [:finished, :finished, :started]
+  })
+}
+
+test "a ruin outlasts a kill, isn't an edit, and can't be repeated or undone" {
+  with_server(() => {
+    ann = di_and_cy()
+    (list, history) = (ann.get("list").body, ann.get("edits").body)
+    ann.ruin(1)
+    rows = rows_of_first_wedding()
+
+    kill()
+    start([])
+    ann.ruin(1)
+    ann.finish(1)
+    expect conflict(calligrapher().delete("{ann.path}/letterings/1")) == "already_finished"
+    expect rows_of_first_wedding() == rows
+    expect ann.statuses() == [:to_letter, :finished] and ann.set_aside().is_empty()
+    expect ann.get("list").body == list and ann.get("edits").body == history
+    expect ann.get("edits").int_at("items.size") == 2
+  })
+}
+
+test "a redo stays charged once when it's ruined, and so does the lettering that it was for" {
+  with_server(() => {
+    ann = di_and_cy()
+    _ = ann.readdress(dis, "9 Ash Way/Hull")
+    ann.ink_next()
+    bill = ann.bill()
+    for id in each([1, 3], [3, 1]) { ann.ruin(id) }
+    expect ann.statuses() == [:to_letter, :finished] and ann.bill() == bill
+    ann.ink_next()
+    expect ann.bill() == bill and bill.charged_cents == 450
   })
 }
 
@@ -1068,7 +1201,7 @@ fn set_up_couple(name: Str) -> Customer {
       ([clients.couple], "select * from charge"),
       (
         [clients.couple],
-        "select wedding_id, id, wording, is_finished from lettering order by 1, 2",
+        "select wedding_id, id, wording, is_finished, is_ruined from lettering order by 1, 2",
       ),
     ],
   }
@@ -1116,6 +1249,16 @@ test "the database itself keeps a finished lettering finished, with its charge" 
       else => "delete from charge"
     }
 
+    with db.Pool = db.new_pool(), db.Db = test_db.of_scene() {
+      expect db.transaction(tx => tx.execute(bad)) fails error.Error { status: 500, .. }
+    }
+  })
+}
+
+test "the database itself keeps a ruined lettering ruined" {
+  with_server(() => {
+    di_and_cy().ruin(1)
+    bad: sql.Statement = "update lettering set is_ruined = false"
     with db.Pool = db.new_pool(), db.Db = test_db.of_scene() {
       expect db.transaction(tx => tx.execute(bad)) fails error.Error { status: 500, .. }
     }

@@ -93,4 +93,9 @@ pub fn Studio.start(edit self, name: Str) -> ignorable LetteringId {
   @desk.start(@list, id, @desk.envelopes[id].version)
 }
 
+pub fn Studio.ruin(edit self, id: LetteringId) {
+  @desk.finish(id)
+  @desk.ruin(id)
+}
+
 pub fn Studio.lettering(self, name: Str) -> LetteringId? { @desk.matches().get(@home(name)) }
