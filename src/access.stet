@@ -208,3 +208,13 @@ Charges is tables.OfMember {
 }
 
 pub fn Party.charges(self) -> sql.Writable<Charges> { Charges.writable(@owner) }
+
+pub type Waivers {}
+
+Waivers is tables.OfMember {
+  name = "waiver"
+  member_column = "wedding_id"
+  outlives = ["household_id", "guest_ids", "spares"]  // It's kept with the ruined lettering.
+}
+
+pub fn Party.waivers(self) -> sql.Writable<Waivers> { Waivers.writable(@owner) }

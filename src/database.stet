@@ -193,5 +193,21 @@ pub Migrations is db.Schema {
       "lettering",
       "new.is_ruined or not old.is_ruined",
     ),
+    db.step(
+      "create_waiver",
+      """
+        create table waiver (
+          wedding_id bigint not null references wedding,
+          ruined_id bigint not null,
+          household_id bigint not null,
+          guest_ids bigint[] not null,
+          spares bigint[] not null,
+          used_by bigint,
+          primary key (wedding_id, ruined_id, household_id),
+          foreign key (wedding_id, ruined_id) references lettering,
+          foreign key (wedding_id, used_by) references lettering deferrable initially deferred);
+        create index waiver_by_use on waiver (wedding_id, used_by)
+        """,
+    ),
   ]
 }

@@ -13,6 +13,7 @@ import ./envelopes { Content, Envelope, Envelopes }
 import ./guest_list { GuestList }
 import ./ids { EditId, HouseholdId, LetteringId }
 import ./redos
+import ./waivers { Waivers }
 import ./wording { LineWidth, Part, Wording }
 
 // `household_id` and `content` are those of the envelope that it last served. The wording never
@@ -41,6 +42,7 @@ pub data Desk {
   envelopes: Envelopes = Map(),
   letterings: Letterings = Map(),
   charges: Map<LetteringId, Charge> = Map(),
+  waivers: Waivers = Map(),
   last_lettering_id: Int = 0,
 }
 
@@ -311,6 +313,7 @@ pub fn Desk.start(
     @charges[redo.charged_for] = Charge { lettering_id: id, old_wording, caused_by: redo.caused_by }
   }
 
+  @waivers = waivers.after_start(self, household_id, id)
   inked = json.AsText(Draft(list, household_id, envelope.content.guest_ids))
   @letterings[id] = Lettering { household_id, content: envelope.content, inked }
   @last_lettering_id = Int(id)
@@ -329,10 +332,12 @@ pub fn Desk.finish(edit self, id: LetteringId) {
 
 // Takes a finished lettering out of use for good, as when it's smudged, torn or lost.
 pub fn Desk.ruin(edit self, id: LetteringId) {
-  edit lettering = @letterings.get(id) else fail Refusal.no_such_lettering
-  if not lettering.is_finished { fail Refusal.not_finished }
-  if lettering.is_ruined { return }
+  was = @letterings.get(id) else fail Refusal.no_such_lettering
+  if not was.is_finished { fail Refusal.not_finished }
+  if was.is_ruined { return }
 
+  for key, waiver in waivers.for_ruin(self, id) { @waivers[key] = waiver }
+  edit lettering = @letterings[id]
   lettering.is_ruined = true
   lettering.spoilage = none
   lettering.custody = none
@@ -370,6 +375,10 @@ pub fn Desk.withdraw(edit self, id: LetteringId) {
 
   @letterings.retain((other, _) => other != id)
   @charges.retain((_, charge) => charge.lettering_id != id)
+  for _, edit waiver in @waivers {
+    if waiver.used_by == id { waiver.used_by = none }
+  }
+
   @rematch()  // A spare may have the same wording, or a duplicate may have its household's old one.
 }
 

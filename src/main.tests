@@ -611,6 +611,27 @@ test "a redo stays charged once when it's ruined, and so does the lettering that
   })
 }
 
+test "a ruined envelope is free though its guests have an unpaid spare, even after a false start" {
+  with_server(() => {
+    (ann, lee, fox) = lees_and_fox()
+    _ = ann.join(fox, lee)
+    ann.ink_next()
+    bill = ann.bill()
+    ann.ruin(3)
+    expect ann.statuses() == [:to_letter] and ann.bill() == bill
+
+    _ = ann.start(ann.queue().items[0])
+    expect calligrapher().delete("{ann.path}/letterings/4").status() == 204
+    expect ann.statuses() == [:to_letter] and ann.bill() == bill
+    ann.ink_next()
+    expect ann.statuses() == [:finished] and ann.bill() == bill
+
+    // Cy's spare is still chargeable, as it would be if nothing had been ruined.
+    _ = ann.divide(lee, [GuestId(3), GuestId(5)])
+    expect ann.bill().pending_cents == 900
+  })
+}
+
 // ## Families
 
 const smiths = HouseholdId(1)
@@ -1082,6 +1103,7 @@ fn rows_of_first_wedding() -> List<List<Text?>> {
     union all select envelope::text from envelope where wedding_id = 1
     union all select lettering::text from lettering where wedding_id = 1
     union all select charge::text from charge where wedding_id = 1
+    union all select waiver::text from waiver where wedding_id = 1
     order by 1
     `)
 }
@@ -1188,6 +1210,10 @@ fn set_up_couple(name: Str) -> Customer {
     household_id: home,
     family_name: phrase_of("{name} Fox"),
   }))
+
+  ruined = clients.start(clients.queue().items[1]).int_at("lettering_id")
+  clients.finish(ruined)
+  clients.ruin(ruined)
 
   _ = clients.get("edits?after={clients.get("edits?limit=1").text_at("next")}")
   Customer {

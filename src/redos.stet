@@ -2,7 +2,7 @@
 //
 // One is a redo if an edit wasted a lettering for its household or for one of its guests, and the
 // couple hasn't been charged for that lettering. So a join wastes two and makes one redo, and a
-// divide wastes one and makes one redo and one first lettering.
+// divide wastes one and makes one redo and one first lettering. A ruin can waive the charge.
 //
 // Nothing is stored until she starts a redo. Before that, it's worked out afresh from the desk, so
 // there's nothing to cancel when an edit is reversed.
@@ -10,6 +10,7 @@ import ./desk { Desk, Lettering }
 import ./envelopes
 import ./guest_list { GuestList }
 import ./ids { EditId, GuestId, HouseholdId, LetteringId }
+import ./waivers
 
 // `replaces` gives the old wording and the cause. It's usually the lettering that's charged for,
 // but the same people may have had another since, as when one that has been paid for came back into
@@ -81,7 +82,7 @@ pub fn pending(desk: Desk) -> Redos {
   }
 
   wasted = wasted_letterings(desk)
-  unpaid = without_paid(desk, wasted)
+  unpaid = without_waived(desk, without_paid(desk, wasted))
   redone_as = pair_all(desk, unpaid)
   var redos = Map<HouseholdId, Redo>()
   for charged_for, household_id in redone_as {
@@ -254,6 +255,15 @@ fn without_paid(desk: Desk, wasted: Candidates) -> Candidates {
   unpaid
 }
 
+fn without_waived(desk: Desk, take unpaid: Candidates) -> Candidates {
+  for household_id, waived in waivers.waived(desk) {
+    edit ids = unpaid.get(household_id) else continue
+    ids.retain(id => not waived.is_free and not waived.spares.has(id))
+  }
+
+  unpaid
+}
+
 // Returns the household whose redo each lettering is charged as.
 fn pair_all(desk: Desk, unpaid: Candidates) -> Map<LetteringId, HouseholdId> {
   claim is_drawn_from(result, unpaid)
@@ -349,6 +359,6 @@ fn cause(household_id: HouseholdId, replaced: Lettering) -> EditId {
   spoilage.value.cause(household_id) else spoiling_edit(replaced)
 }
 
-fn spoiling_edit(spare: Lettering) -> EditId {
+pub fn spoiling_edit(spare: Lettering) -> EditId {
   spare.spoiled_by else panic("only an edit takes a lettering out of use")
 }

@@ -13,6 +13,7 @@ import ./ids { GuestId, HouseholdId, LetteringId }
 import ./old_causes { Changes, Records }
 import ./pairs { Pair }
 import ./phrase { Phrase }
+import ./waivers { Waiver, WaiverId }
 import ./wording { Address, Format, LineWidth, Style }
 
 // One wedding's addressing.
@@ -32,6 +33,8 @@ data EnvelopeRow is Row { id: HouseholdId, envelope: Envelope }
 data LetteringRow is Row { id: LetteringId, lettering: Lettering }
 data ChargeRow { wasted_id: LetteringId, charge: Charge }
 ChargeRow is Row { keyed_by = ["wasted_id"] }
+data WaiverRow { id: WaiverId, waiver: Waiver }
+WaiverRow is Row { keyed_by = ["ruined_id", "household_id"] }
 
 data OldLetteringRow is Row { id: LetteringId, parts: List<Text>? }
 data OldEnvelopeRow is Row { id: HouseholdId, changes: json.AsText<Changes>? }
@@ -80,6 +83,7 @@ fn load_as_saved(edit tx: Tx, party: Party) -> Job {
   envelopes = tx.all<EnvelopeRow>("select * from {party.envelopes()} order by id")
   letterings = tx.all<LetteringRow>("select * from {party.letterings()} order by id")
   charges = tx.all<ChargeRow>("select * from {party.charges()}")
+  waivers = tx.all<WaiverRow>("select * from {party.waivers()}")
   Job {
     list: GuestList.restore(
       Format { style: row.style, line_width: row.line_width },
@@ -93,6 +97,7 @@ fn load_as_saved(edit tx: Tx, party: Party) -> Job {
       envelopes: Map.of(envelopes, it => (it.id, copy it.envelope)),
       letterings: Map.of(letterings, it => (it.id, copy it.lettering)),
       charges: Map.of(charges, it => (it.wasted_id, copy it.charge)),
+      waivers: Map.of(waivers, it => (it.id, copy it.waiver)),
       last_lettering_id: row.last_lettering_id,
     },
   }
@@ -182,6 +187,10 @@ fn save_desk(edit tx: Tx, party: Party, before: Desk, after: Desk) {
 
   save_rows(edit tx, party.charges(), before.charges, after.charges, (wasted_id, charge) => {
     ChargeRow { wasted_id, charge }
+  })
+
+  save_rows(edit tx, party.waivers(), before.waivers, after.waivers, (id, waiver) => {
+    WaiverRow { id, waiver }
   })
 }
 

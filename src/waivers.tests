@@ -1,0 +1,99 @@
+import ./studio { Studio }
+
+fn Studio.ruin_ink_of(edit self, name: Str) { @ruin(@lettering(name) else panic("it's inked")) }
+
+fn Studio.to_redo(self) -> List<Text> {
+  redos.pending(@desk).keys().map(id => @desk.envelopes[id].content.wording.join("/")).sorted()
+}
+
+// Cy has joined Ann (1), which was redone (3) and left her own lettering (2) unpaid.
+fn joined_and_redone() -> Studio {
+  var it = Studio {}
+  for (name, town) in [("Ann", "Bath"), ("Cy", "York")] {
+    it.invite([name], town)
+    it.start(name)
+  }
+
+  it.join("Cy", "Ann")
+  it.start("Ann")
+  it
+}
+
+// Ann is back on her first lettering (1), which is paid for. Its redo (2) is an unpaid spare.
+fn changed_back() -> Studio {
+  var it = Studio {}
+  it.invite(["Ann"], "Bath")
+  it.start("Ann")
+  it.readdress("Ann", "York")
+  it.start("Ann")
+  it.readdress("Ann", "Bath")
+  it
+}
+
+test "an older spare makes no redo, whether an edit comes before the ruin or after it" {
+  var it = if each(true, false) { joined_and_redone() } else { changed_back() }
+  inked = it.lettering("Ann") else panic("it's inked")
+  if each(true, false) { it.readdress("Ann", "Ely") }
+  it.ruin(inked)
+  expect it.to_redo().is_empty()
+  for town in ["Hull", "Bath"] {
+    it.readdress("Ann", town)
+    expect it.to_redo().is_empty()
+  }
+
+  it.start("Ann")
+  expect it.desk.charges.size == 1
+}
+
+test "a join still wastes the other household's lettering, before the ruin or after it" {
+  var it = joined_and_redone()
+  it.invite(["Di"], "Ely")
+  (dis, ruins_first) = (it.start("Di"), each(true, false))
+  if ruins_first { it.ruin(LetteringId(3)) }
+  joined = it.join("Di", "Ann")
+  it.ruin(LetteringId(3))
+  expect redos.pending(it.desk).values()
+    == [redos.Redo { replaces: dis, charged_for: dis, caused_by: joined }]
+  it.divide("Di", "Ely")
+  expect it.to_redo().is_empty()
+}
+
+test "a ruined family's envelope is free, though an inked household has joined it since" {
+  var it = joined_and_redone()
+  it.name_family("Ann", "Lee")
+  it.start("Ann")
+  it.ruin_ink_of("Ann")
+  it.invite(["Di"], "Ely")
+  it.start("Di")
+  it.join("Di", "Ann")
+  expect it.to_redo().is_empty()
+}
+
+test "a ruin frees one envelope, so a guest who leaves it is charged for their own spare" {
+  var it = joined_and_redone()
+  it.ruin_ink_of("Ann")
+  it.divide("Cy", "Ely")
+  it.readdress("Ann", "Hull")
+  expect it.to_redo() == ["Cy/Ely"]
+  for name in each(["Ann", "Cy"], ["Cy", "Ann"]) { it.start(name) }
+  expect it.desk.charges.size == 2
+}
+
+test "a waiver follows its guests to another household" {
+  var it = changed_back()
+  it.ruin_ink_of("Ann")
+  it.invite(["Di"], "Ely")
+  it.join("Ann", "Di")
+  expect it.to_redo().is_empty()
+  it.divide("Ann", each("Bath", "Hull"))
+  expect it.to_redo().is_empty()
+}
+
+test "going back to a lettering that was ruined after its redo wastes that redo" {
+  var it = changed_back()
+  it.readdress("Ann", "Hull")
+  it.start("Ann")
+  it.ruin(LetteringId(1))
+  it.readdress("Ann", "Bath")
+  expect it.to_redo() == ["Ann/Bath"]
+}
