@@ -202,6 +202,7 @@ pub Migrations is db.Schema {
           household_id bigint not null,
           guest_ids bigint[] not null,
           spares bigint[] not null,
+          reused_from jsonb not null,
           used_by bigint,
           primary key (wedding_id, ruined_id, household_id),
           foreign key (wedding_id, ruined_id) references lettering,

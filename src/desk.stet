@@ -201,6 +201,8 @@ pub fn Desk.follow(edit self, before: GuestList, list: GuestList, edit_id: EditI
   claim @has_same_ink(old self)
 
   was = Census(self)
+  @waivers = waivers.before_edit(self, was)
+  waived_wordings = waivers.wordings(self)
   @envelopes = envelopes.regrouped(@envelopes, list, edit_id)
   now = Census(self)
   duplicates.share_out(edit self, was, now)
@@ -210,6 +212,7 @@ pub fn Desk.follow(edit self, before: GuestList, list: GuestList, edit_id: EditI
   duplicates.settle_loans(edit self, was, now, matches, revision)
   @set_aside_spares(matches, revision)
   @put_in_use(matches)
+  @waivers = waivers.after_matching(self, waived_wordings)
 }
 
 fn Desk.set_aside_spares(edit self, matches: Matches, revision: Revision) {
@@ -342,6 +345,7 @@ pub fn Desk.ruin(edit self, id: LetteringId) {
   lettering.spoilage = none
   lettering.custody = none
   @put_in_use(@matches())  // A spare may have the same wording.
+  @waivers = waivers.after_matching(self, waivers.wordings(self))
 }
 
 // Takes back a start that was a slip, or that she blotted, with any charge for it. Otherwise the
@@ -389,4 +393,5 @@ pub fn Desk.rematch(edit self) {
   now = Census(self)
   duplicates.share_out(edit self, now, now)
   @put_in_use(@matches())
+  @waivers = waivers.after_matching(self, waivers.wordings(self))
 }

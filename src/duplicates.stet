@@ -68,9 +68,11 @@ pub fn Census.new(desk: Desk) -> Census {
 }
 
 // Returns that household, if it's on the list, and then those of its guests.
-fn Census.homes_of(self, household_id: HouseholdId, guest_ids: [GuestId]) -> List<HouseholdId> {
+pub fn Census.homes_of(self, household_id: HouseholdId, guest_ids: [GuestId]) -> List<HouseholdId> {
   [household_id].filter(id => @households.has(id)) + guest_ids.filter_map(id => @homes.get(id))
 }
+
+pub fn Census.is_invited(self, guest_id: GuestId) -> Bool { @homes.has(guest_id) }
 
 fn Census.shared_home(self, guest_ids: [GuestId]) -> HouseholdId? {
   home = try @homes.get(try guest_ids.first())

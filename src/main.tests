@@ -632,6 +632,27 @@ test "a ruined envelope is free though its guests have an unpaid spare, even aft
   })
 }
 
+test "a spare that replaced a ruined envelope is wasted by a new edit, and not by going back" {
+  with_server(() => {
+    ann = di_and_cy()
+    _ = ann.readdress(dis, "9 Ash Way/Hull")
+    ann.ink_next()
+    _ = ann.readdress(dis, "1 Elm St/Bath")
+    ann.ruin(1)
+
+    steps: List<(Str, progress.Status)> = [
+      ("Rye", :to_letter),
+      ("9 Ash Way/Hull", :finished),
+      ("Ely", :to_redo),
+      ("Rye", :to_letter),
+    ]
+    for (address, status) in steps {
+      _ = ann.readdress(dis, address)
+      expect ann.statuses() == [status, :finished]
+    }
+  })
+}
+
 // ## Families
 
 const smiths = HouseholdId(1)

@@ -4,19 +4,24 @@
 // over from a join. That mustn't get it charged when it's only waiting because of an accident. So a
 // ruin leaves a *waiver* for one envelope, which lasts until she starts that again. The spares stay
 // chargeable for any other.
+import json
 import sql { Row }
 import ./desk { Desk }
+import ./duplicates { Census }
 import ./ids { GuestId, HouseholdId, LetteringId }
 import ./redos
+import ./wording { Wording }
 
 // The lettering that was ruined, and the household that it would have served.
 pub data WaiverId is Row { ruined_id: LetteringId, household_id: HouseholdId }
 
-// `spares` are those that the same people had from before the ruined lettering. `used_by` is the
-// lettering that she started in its place.
+// `spares` are those that the same people had from before the ruined lettering. One that has
+// been in use again is in `reused_from`, with the wording that the envelope had just before.
+// `used_by` is the lettering that she started in the ruined one's place.
 pub data Waiver is Row {
   guest_ids: List<GuestId>,
   spares: Set<LetteringId>,
+  reused_from: json.AsText<Map<LetteringId, Wording>> = json.AsText(Map()),
   used_by: LetteringId? = none,
 }
 
@@ -67,25 +72,15 @@ fn heirs(desk: Desk) -> Map<WaiverId, HouseholdId> {
   var found = Map<WaiverId, HouseholdId>()
   if desk.waivers.all((_, waiver) => waiver.used_by is not none) { return found }
 
-  homes = homes_of_guests(desk)
+  census = Census(desk)
   for id, waiver in desk.waivers {
     if waiver.used_by is not none { continue }
-    theirs = [id.household_id].filter(it => desk.envelopes.has(it))
-      + waiver.guest_ids.filter_map(it => homes.get(it))
+    theirs = census.homes_of(id.household_id, waiver.guest_ids)
     found[id] =
       theirs.first_where(it => reads_as_ruined(desk, it, id)) else theirs.first() else continue
   }
 
   found
-}
-
-fn homes_of_guests(desk: Desk) -> Map<GuestId, HouseholdId> {
-  var homes = Map<GuestId, HouseholdId>()
-  for id, envelope in desk.envelopes {
-    for guest_id in envelope.content.guest_ids { homes[guest_id] = id }
-  }
-
-  homes
 }
 
 fn reads_as_ruined(desk: Desk, household_id: HouseholdId, id: WaiverId) -> Bool {
@@ -100,7 +95,8 @@ pub fn waived(desk: Desk) -> Map<HouseholdId, Waived> {
   for id, household_id in heirs(desk) {
     edit it = found.get_or_insert(household_id, Waived {})
     if reads_as_ruined(desk, household_id, id) { it.is_free = true }
-    it.spares.add_all(desk.waivers[id].spares)
+    waiver = desk.waivers[id]
+    it.spares.extend(waiver.spares.filter(spare => not waiver.reused_from.value.has(spare)).keys())
   }
 
   found
@@ -114,4 +110,50 @@ pub fn after_start(desk: Desk, household_id: HouseholdId, started: LetteringId) 
   }
 
   after
+}
+
+// ## Following edits
+
+// Returns the waivers as they are for an edit that's about to be made to the list of `census`. The
+// guests of each one's envelope come first, so that it stays with them if their household ends.
+pub fn before_edit(desk: Desk, census: Census) -> Waivers {
+  var after = desk.waivers
+  for id, edit waiver in after {
+    if waiver.used_by is not none { continue }
+    home = census.homes_of(id.household_id, waiver.guest_ids).first() else continue
+    theirs = desk.envelopes[home].content.guest_ids
+    invited = Set.of(waiver.guest_ids + theirs).keys().filter(it => census.is_invited(it))
+    waiver.guest_ids = invited.sorted_by(it => not theirs.has(it))
+  }
+
+  after
+}
+
+// Returns the wording of the envelope that each unused waiver is for.
+pub fn wordings(desk: Desk) -> Map<WaiverId, Wording> {
+  Map.of_pairs(heirs(desk).map((id, heir) => (id, copy desk.envelopes[heir].content.wording)))
+}
+
+// Returns the waivers as they are once the letterings in use have changed. A spare that's in use
+// again can be wasted like any other, but not by going back to one of the wordings `before`.
+pub fn after_matching(desk: Desk, before: Map<WaiverId, Wording>) -> Waivers {
+  var after = desk.waivers
+  for id, heir in heirs(desk) {
+    edit waiver = after[id]
+    edit reused_from = waiver.reused_from.value
+    reused_from.retain((spare, was) => {
+      is_back = desk.envelopes[heir].content.wording == was or reads_as_ruined(desk, heir, id)
+      is_in_use(desk, spare) or not is_back
+    })
+
+    for spare in waiver.spares {
+      if is_in_use(desk, spare) and not reused_from.has(spare) { reused_from[spare] = before[id] }
+    }
+  }
+
+  after
+}
+
+fn is_in_use(desk: Desk, id: LetteringId) -> Bool {
+  desk.letterings.get(id) is some(it) and not it.is_ruined and it.spoiled_by is none
 }

@@ -97,3 +97,29 @@ test "going back to a lettering that was ruined after its redo wastes that redo"
   it.readdress("Ann", "Bath")
   expect it.to_redo() == ["Ann/Bath"]
 }
+
+test "a waived spare that's used again can be wasted, but not by going back" {
+  var it = changed_back()
+  it.ruin_ink_of("Ann")
+  for town in ["Hull", "York"] { it.readdress("Ann", town) }
+  expect it.lettering("Ann") == LetteringId(2)
+  if each(true, false) {
+    it.readdress("Ann", "Ely")
+    expect it.to_redo() == ["Ann/Ely"]
+  }
+
+  for town in [each("Hull", "Bath"), "Rye"] {
+    it.readdress("Ann", town)
+    expect it.to_redo().is_empty()
+  }
+}
+
+test "a waiver goes with those who were left in its household, and not with one who left before" {
+  var it = joined_and_redone()
+  it.ruin_ink_of("Ann")
+  it.divide("Ann", "Hull")
+  it.invite(["Di"], "Ely")
+  it.join("Cy", "Di")
+  it.divide("Cy", "Bath")
+  expect it.to_redo().is_empty()
+}
