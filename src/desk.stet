@@ -155,6 +155,14 @@ fn Desk.suits_own_household(self, lettering: Lettering) -> Bool {
   envelope.content.wording == lettering.content.wording
 }
 
+pub fn Desk.household_served_by(self, id: LetteringId) -> HouseholdId? {
+  for household_id, ink in @matches() {
+    if ink == id { return household_id }
+  }
+
+  none
+}
+
 // Returns the letterings that serve no envelope, and still could.
 pub fn Desk.spares(self) -> List<LetteringId> {
   claim every id in result {
@@ -340,6 +348,8 @@ pub fn Desk.ruin(edit self, id: LetteringId) {
   if was.is_ruined { return }
 
   for key, waiver in waivers.for_ruin(self, id) { @waivers[key] = waiver }
+  if @household_served_by(id) is some(home) { duplicates.give_up_claims(edit self, home) }
+
   edit lettering = @letterings[id]
   lettering.is_ruined = true
   lettering.spoilage = none

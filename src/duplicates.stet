@@ -306,6 +306,50 @@ fn follow_loan(edit lettering: Lettering, is_due: Bool, revision: Revision) {
   custody.value.loan = none
 }
 
+// ## When a lettering is ruined
+
+// Whether it's in time for those who last had a spare to reverse their edit.
+pub fn is_awaited(desk: Desk, id: LetteringId) -> Bool {
+  (spare, now) = (desk.letterings[id], Census(desk))
+  last = spare.custody?.value.holders.first_where(it => it.is_last_of(spare, now))
+    else Holder { ..now.holders[id], last_lettering_id: Int(id) }  // An older build kept none.
+  not last.has_moved_on(desk)
+}
+
+fn Holder.is_last_of(self, lettering: Lettering, now: Census) -> Bool {
+  @household_id == lettering.household_id or @claimants(now, lettering).has(lettering.household_id)
+}
+
+// Returns the households that would take it from its last one if they were put back, with their
+// guests.
+pub fn earlier_holders(desk: Desk, id: LetteringId) -> Map<HouseholdId, List<GuestId>> {
+  (lettering, now) = (desk.letterings[id], Census(desk))
+  var found = Map<HouseholdId, List<GuestId>>()
+  for holder in lettering.custody?.value.holders else [] {
+    if holder.is_last_of(lettering, now) { break }
+    is_back = holder.claimants(now, lettering).any(home => now.reads_as(home, lettering))
+    if not is_back and not holder.has_moved_on(desk) {
+      found[holder.household_id] = holder.guest_ids
+    }
+  }
+
+  found
+}
+
+// Ends a household's claim on the letterings with its wording. Otherwise it could take one from a
+// duplicate in place of its ruined one, and leave that duplicate a redo.
+pub fn give_up_claims(edit desk: Desk, household_id: HouseholdId) {
+  claim desk.has_same_ink(old desk) and identical(desk.envelopes, old desk.envelopes)
+
+  now = Census(desk)
+  for _, edit lettering in desk.letterings {
+    if not now.reads_as(household_id, lettering) { continue }
+    var custody = lettering.custody?.value else continue
+    custody.holders.retain(holder => not holder.claimants(now, lettering).has(household_id))
+    lettering.custody = json.AsText(custody)
+  }
+}
+
 // ## Letterings that an older build passed on
 
 // It kept no holders, but a lettering's first is known by the guests that it was started for.

@@ -221,3 +221,39 @@ test "a duplicate borrows the same spare again, when the edit that returned it i
   for town in ["York", "Bath"] { it.readdress("Ann", town) }
   expect it.lettering("Ann") == borrowed and it.to_redo() == [lees]
 }
+
+// ## Ruined letterings
+
+test "a reversed edit costs nothing, though the ink was ruined while a duplicate had it" {
+  var it = joined_twice()
+  it.move_house(lees, "Hull")
+  it.ruin(it.lettering("Ann") else panic("the duplicate has it"))
+  if each(true, false) { it.start("Ann") }
+  it.move_house(lees, "Bath")
+  expect it.to_redo().is_empty() and not it.desk.matches().has(lees)
+}
+
+test "a household whose lettering is ruined doesn't take back one that it passed to a duplicate" {
+  var it = corrected_to_match()
+  it.invite(["Ann Lee"], "Bath")
+  own = it.start("Ann")
+  (third, second) = (it.home("Ann"), HouseholdId(3))
+  it.move_house(lees, "Hull")
+  it.edit_list(list => list.remove_household(third))
+  it.move_house(lees, "Bath")
+  expect it.desk.matches().size == 2
+
+  (inked, kept) = (it.desk.matches()[lees], it.desk.matches()[second])
+  expect Set.of([inked, kept]) == Set.of([LetteringId(1), own])
+  it.ruin(inked)
+  it.invite(["Di Cox"], "Ely")
+  expect it.desk.matches() == Map.of_pairs([(second, kept)]) and it.to_redo().is_empty()
+}
+
+test "a duplicate that was a redo is still one when the other's lettering is ruined" {
+  var it = corrected_to_match()
+  for town in ["Hull", "Bath"] { it.move_house(lees, town) }
+  before = redos.pending(it.desk)
+  it.ruin(it.desk.matches()[lees])
+  expect redos.pending(it.desk) == before
+}

@@ -29,25 +29,28 @@ pub type Waivers = Map<WaiverId, Waiver>
 
 // Returns the waivers for ruining lettering `id`, which hasn't been marked yet.
 pub fn for_ruin(desk: Desk, id: LetteringId) -> Waivers {
+  var in_want = duplicates.earlier_holders(desk, id)
+  if household_in_want(desk, id) is some(household_id) {
+    in_want[household_id] = desk.letterings[id].content.guest_ids
+  }
+
   var made = Waivers()
-  household_id = household_in_want(desk, id) else return made
-  guest_ids = desk.letterings[id].content.guest_ids
-  made[WaiverId { ruined_id: id, household_id }] = Waiver {
-    guest_ids,
-    spares: earlier_spares(desk, id, household_id, guest_ids),
+  for household_id, guest_ids in in_want {
+    spares = earlier_spares(desk, id, household_id, guest_ids)
+    made[WaiverId { ruined_id: id, household_id }] = Waiver { guest_ids, spares }
   }
 
   made
 }
 
-// Returns the household that it serves, or whose pending redo it's the old wording of.
+// Returns the household that it serves, or whose pending redo it's the old wording of, or that
+// could still have it back by reversing an edit.
 fn household_in_want(desk: Desk, id: LetteringId) -> HouseholdId? {
-  for household_id, ink in desk.matches() {
-    if ink == id { return household_id }
-  }
+  if desk.household_served_by(id) is some(household_id) { return household_id }
 
   redone = redos.pending(desk).filter((_, redo) => redo.replaces == id)
   redone.keys().min_by(it => redone[it].charged_for != id)
+    else if duplicates.is_awaited(desk, id) { desk.letterings[id].household_id } else { none }
 }
 
 fn earlier_spares(

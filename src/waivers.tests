@@ -123,3 +123,11 @@ test "a waiver goes with those who were left in its household, and not with one 
   it.divide("Cy", "Bath")
   expect it.to_redo().is_empty()
 }
+
+test "a spare that's ruined before anything else is started can be gone back to, free" {
+  var it = changed_back()
+  it.readdress("Ann", "York")
+  it.ruin(LetteringId(1))
+  it.readdress("Ann", "Bath")
+  expect it.lettering("Ann") is none and it.to_redo().is_empty()
+}
