@@ -201,6 +201,7 @@ pub Migrations is db.Schema {
           ruined_id bigint not null,
           household_id bigint not null,
           guest_ids bigint[] not null,
+          is_behind boolean not null,
           spares bigint[] not null,
           reused_from jsonb not null,
           used_by bigint,

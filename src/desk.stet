@@ -155,14 +155,6 @@ fn Desk.suits_own_household(self, lettering: Lettering) -> Bool {
   envelope.content.wording == lettering.content.wording
 }
 
-pub fn Desk.household_served_by(self, id: LetteringId) -> HouseholdId? {
-  for household_id, ink in @matches() {
-    if ink == id { return household_id }
-  }
-
-  none
-}
-
 // Returns the letterings that serve no envelope, and still could.
 pub fn Desk.spares(self) -> List<LetteringId> {
   claim every id in result {
@@ -209,10 +201,10 @@ pub fn Desk.follow(edit self, before: GuestList, list: GuestList, edit_id: EditI
   claim @has_same_ink(old self)
 
   was = Census(self)
-  @waivers = waivers.before_edit(self, was)
   waived_wordings = waivers.wordings(self)
   @envelopes = envelopes.regrouped(@envelopes, list, edit_id)
   now = Census(self)
+  @waivers = waivers.after_regrouping(self, was, now)
   duplicates.share_out(edit self, was, now)
   duplicates.offer_old_loans(edit self, was, now)
 
@@ -347,8 +339,9 @@ pub fn Desk.ruin(edit self, id: LetteringId) {
   if not was.is_finished { fail Refusal.not_finished }
   if was.is_ruined { return }
 
+  (household_id, is_in_use) = (was.household_id, was.spoiled_by is none)
   for key, waiver in waivers.for_ruin(self, id) { @waivers[key] = waiver }
-  if @household_served_by(id) is some(home) { duplicates.give_up_claims(edit self, home) }
+  if is_in_use { duplicates.give_up_claims(edit self, household_id) }
 
   edit lettering = @letterings[id]
   lettering.is_ruined = true

@@ -79,7 +79,7 @@ fn Census.shared_home(self, guest_ids: [GuestId]) -> HouseholdId? {
   if guest_ids.all(id => @homes.get(id) == home) { home } else { none }
 }
 
-fn Census.guests_of(self, household_id: HouseholdId) -> List<GuestId> {
+pub fn Census.guests_of(self, household_id: HouseholdId) -> List<GuestId> {
   @homes.filter_map((id, home) => if home == household_id { id } else { none })
 }
 
@@ -320,16 +320,25 @@ fn Holder.is_last_of(self, lettering: Lettering, now: Census) -> Bool {
   @household_id == lettering.household_id or @claimants(now, lettering).has(lettering.household_id)
 }
 
-// Returns the households that would take it from its last one if they were put back, with their
-// guests.
-pub fn earlier_holders(desk: Desk, id: LetteringId) -> Map<HouseholdId, List<GuestId>> {
+// A household that has had a lettering, and could have it again. One that `is_behind` has to wait
+// until its last household reads differently.
+pub data Claimant { household_id: HouseholdId, guest_ids: List<GuestId>, is_behind: Bool }
+
+// Returns those other than its last household.
+pub fn other_claimants(desk: Desk, id: LetteringId) -> List<Claimant> {
   (lettering, now) = (desk.letterings[id], Census(desk))
-  var found = Map<HouseholdId, List<GuestId>>()
+  var found = List<Claimant>(), is_past_last = false
   for holder in lettering.custody?.value.holders else [] {
-    if holder.is_last_of(lettering, now) { break }
-    is_back = holder.claimants(now, lettering).any(home => now.reads_as(home, lettering))
-    if not is_back and not holder.has_moved_on(desk) {
-      found[holder.household_id] = holder.guest_ids
+    if holder.is_last_of(lettering, now) {
+      is_past_last = true
+    } else if not holder.has_moved_on(desk) {
+      is_behind =
+        is_past_last or holder.claimants(now, lettering).any(home => now.reads_as(home, lettering))
+      found.push(Claimant {
+        household_id: holder.household_id,
+        guest_ids: holder.guest_ids,
+        is_behind,
+      })
     }
   }
 

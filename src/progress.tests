@@ -6,6 +6,7 @@ import ./pairs { Pair }
 import ./redos
 import ./samples { address_of, named, phrase_of }
 import ./studio { Studio }
+import ./waivers
 import ./wording { Form, Format, Name, Style, Wording }
 
 // With so few of each, a run often comes back to old wording, or gives two households the same.
@@ -35,11 +36,17 @@ type Step =
   | start_all
   | finish(Pick)
   | withdraw(Pick)
+  | ruin(Pick)
+
+fn Step.is_edit(self) -> Bool {
+  self is not (:start(_) | :start_all | :finish(_) | :withdraw(_) | :ruin(_))
+}
 
 data Story {
   it: Studio = Studio {},
   invited: Set<GuestId> = Set(),
   pile: Map<LetteringId, Wording> = Map(),
+  ruined: Set<LetteringId> = Set(),
   last_served: Map<LetteringId, EnvelopeView> = Map(),
   started_for: Map<LetteringId, List<GuestId>> = Map(),
   loans: Map<LetteringId, Loan> = Map(),
@@ -88,6 +95,10 @@ fn Story.take_step(edit self, step: Step) {
     :withdraw(pick) => if chosen(@pile.keys(), pick) is some(id) {
       @it.desk.withdraw(id) catch :already_finished | :already_redone { return }
       @pile.swap_remove(id)
+    }
+    :ruin(pick) => if chosen(@pile.keys(), pick) is some(id) {
+      @it.ruin(id)
+      @ruined.add(id)
     }
     else => {
       @try_edit(step) catch _ { return }  // The guests are counted after a refusal too.
@@ -172,7 +183,7 @@ fn Story.try_edit(edit self, step: Step) {
     }
     :unpair(guest) => list.unpair(before.guest(guest))
     :toggle_family(home) => toggle_family(edit list, before.home(home))
-    :start(_) | :start_all | :finish(_) | :withdraw(_) => panic("that isn't an edit")
+    :start(_) | :start_all | :finish(_) | :withdraw(_) | :ruin(_) => panic("that isn't an edit")
   })
 
   @invited = invited
@@ -266,14 +277,17 @@ fn Story.expect_rules(self) {
 
     // Of the envelopes with some wording, as many are lettered as there's paper for.
     alike = views.filter(other => other.wording == view.wording)
-    paper = @pile.count((_, inked) => inked == view.wording)
+    paper = @pile.count((id, inked) => inked == view.wording and not @ruined.has(id))
     expect alike.count(other => other.lettering_id is not none) == min(alike.size, paper)
     if view.lettering_id is some(id) {
       expect @pile[id] == view.wording and views.count(other => other.lettering_id == id) == 1
+      expect not @ruined.has(id)
     }
   }
 
+  expect not @it.desk.spares().any(id => @ruined.has(id))
   for household_id, redo in redos.pending(@it.desk) {
+    expect not @ruined.has(redo.replaces) and not @ruined.has(redo.charged_for)
     expect @pile[redo.replaces] != @it.desk.envelopes[household_id].content.wording
     expect 1 <= Int(redo.caused_by) <= Int(@it.last_edit)
   }
@@ -287,11 +301,15 @@ fn most_redos(choices: [List<LetteringId>], used: [LetteringId] = []) -> Int {
 }
 
 // Returns the paper that's out of use and unpaid, and was last that household's or its guests'.
+// What a ruin waives is taken as given, and held to the tests at the end of this file.
 fn Story.wasted_for(self, view: EnvelopeView, views: [EnvelopeView]) -> List<LetteringId> {
+  waived = waivers.waived(@it.desk).get(view.household_id) else waivers.Waived {}
+  expect waived == waivers.Waived {} or not @ruined.is_empty()
   @pile.keys().filter(id => {
     was = @last_served[id]
     views.all(other => other.lettering_id != id)
       and not @it.desk.charges.has(id)
+      and not (@ruined.has(id) or waived.is_free or waived.spares.has(id))
       and (was.household_id == view.household_id or was.guest_ids.any(it => view.guest_ids.has(it)))
   })
 }
@@ -341,6 +359,7 @@ test "the rules hold after every step" (steps: List<Step>) {
     match step {
       :start(_) | :start_all | :finish(_) => expect story.redo_count() == before.redo_count()
       :withdraw(_) => expect story.it.desk.charges.size <= before.it.desk.charges.size
+      :ruin(_) => story.expect_harmless_ruin(before)
       else => expect story.it.desk.charges == before.it.desk.charges
     }
   }
@@ -368,7 +387,7 @@ test "however a list gets back to how it was, the same envelopes are inked" (
   for step in steps { story.take_step(step) }
   before = copy story
   for step in detour {
-    if step is not (:start(_) | :start_all | :finish(_) | :withdraw(_)) { story.take_step(step) }
+    if step.is_edit() { story.take_step(step) }
   }
 
   story.retype(before.it.list)
@@ -383,7 +402,7 @@ test "once everything is inked, edits that are reversed cost nothing" (
   for step in steps + [:start_all] { story.take_step(step) }
   before = copy story
   for step in detour {
-    if step is not (:start(_) | :start_all | :finish(_) | :withdraw(_)) { story.take_step(step) }
+    if step.is_edit() { story.take_step(step) }
   }
 
   story.retype(before.it.list)
@@ -426,7 +445,7 @@ fn Story.undo(edit self, step: Step, before: Story) {
       none => list.unpair(before.guest(guest))
     }
     :toggle_family(home) => toggle_family(edit list, before.home(home))
-    :start(_) | :start_all | :finish(_) | :withdraw(_) => panic("that isn't an edit")
+    :start(_) | :start_all | :finish(_) | :withdraw(_) | :ruin(_) => panic("that isn't an edit")
   })
 }
 
@@ -458,22 +477,25 @@ test "removing a guest and inviting them again doesn't reshuffle the redos into 
 fn expect_no_new_redo(steps: [Step], last: Step) {
   var story = inked_story()
   for step in steps { story.take_step(step) }
-  if last is :start(_) | :start_all | :finish(_) | :withdraw(_) { return }
+  if not last.is_edit() { return }
   before = copy story
   story.try_edit(last) catch _ { return }
 
-  // If the edit gave a guest someone else's spare, its reversal spoils that (see NOTES.md).
-  handed_over = story.it.desk.letterings.count((id, lettering) => {
+  handed_over = story.count_handed_over(before)
+  story.undo(last, before)
+  expect story.outline() == before.outline()
+  expect story.redo_count() <= before.redo_count() + handed_over
+}
+
+// If an edit gave a guest someone else's spare, its reversal spoils that (see NOTES.md).
+fn Story.count_handed_over(self, before: Story) -> Int {
+  @it.desk.letterings.count((id, lettering) => {
     owners = before.it.desk.letterings[id].content.guest_ids
     before.it.desk.spares().has(id)
       and lettering.content.guest_ids.any(
         guest => before.invited.has(guest) and not owners.has(guest)
       )
   })
-
-  story.undo(last, before)
-  expect story.outline() == before.outline()
-  expect story.redo_count() <= before.redo_count() + handed_over
 }
 
 // ## Duplicate households
@@ -490,7 +512,7 @@ fn Story.duplicates(self) -> List<EnvelopeView> {
 fn Story.to_redo(self) -> Set<HouseholdId> { Set.of(redos.pending(@it.desk).keys()) }
 
 fn Story.expect_free_reversal(self, last: Step) {
-  if last is :start(_) | :start_all | :finish(_) | :withdraw(_) { return }
+  if not last.is_edit() { return }
   var story = copy self
   story.try_edit(last) catch _ { return }
 
@@ -513,6 +535,13 @@ fn Story.expect_free_reversal(self, last: Step) {
     }
   }
 
+  // So does one that has a reused spare waived again, and reversing it leaves that waived.
+  is_waived_again = @it.desk.waivers.any((id, was) => {
+    was.reused_from.value.any(
+      (spare, _) => not story.it.desk.waivers[id].reused_from.value.has(spare)
+    )
+  })
+
   story.undo(last, self)
   expect story.redo_count() <= @redo_count()
   for view in duplicates.filter(view => story.it.desk.envelopes.has(view.household_id)) {
@@ -520,7 +549,9 @@ fn Story.expect_free_reversal(self, last: Step) {
   }
 
   // One who comes back under a new id leaves their spares behind, with or without a duplicate.
-  if story.it.list.guests == @it.list.guests { expect story.to_redo() == @to_redo() }
+  if story.it.list.guests == @it.list.guests and not is_waived_again {
+    expect story.to_redo() == @to_redo()
+  }
 }
 
 // Each of these leaves the first household with a spare that's unpaid.
@@ -595,4 +626,106 @@ test "duplicate families keep their places through a reversal, whoever has joine
     [:toggle_family(0), :divide(0), :toggle_family(2)],
     [:join(0, 2)],
   )
+}
+
+// ## Ruined letterings
+
+fn Story.expect_harmless_ruin(self, before: Story) {
+  expect @it.desk.charges == before.it.desk.charges and @redo_count() <= before.redo_count()
+  views = @views()
+  for at, was in before.views() {
+    now = views[at]
+    expect EnvelopeView { ..now, status: was.status, lettering_id: was.lettering_id } == was
+    if was.lettering_id is some(id) {
+      expect if @ruined.has(id) { now.status != :to_redo } else { now.lettering_id == id }
+    }
+  }
+}
+
+// An address that nobody has had wastes an envelope's ink, whatever has been ruined.
+fn Story.expect_waste_is_charged(self) {
+  duplicates = @duplicates()
+  for view in @views() {
+    id = view.lettering_id else continue
+    if @it.desk.charges.has(id) or duplicates.has(view) { continue }
+    var it = copy @it
+    it.edit_list(list => list.correct_address(view.household_id, address_of("Hull")))
+    expect it.desk.spares().has(id)
+    expect redos.pending(it.desk)
+      .any((home, redo) => home == view.household_id or redo.charged_for == id)
+  }
+}
+
+// Every run has an unpaid spare, since a ruin could only cost something where there is one.
+fn opened_story(opening: Opening, steps: [Step]) -> Story {
+  var story = inked_story()
+  for step in opening.steps() + steps { story.take_step(step) }
+  story
+}
+
+test "a ruin costs the couple nothing, and later edits cost what they should" (
+  opening: Opening,
+  steps: FewSteps,
+  ruined: Pick,
+  later: FewSteps,
+) {
+  var story = opened_story(opening, steps)
+  for step in [Step.ruin(ruined)] + later {
+    before = copy story
+    story.take_step(step)
+    if step is :ruin(_) { story.expect_harmless_ruin(before) }
+    if step is :start(_) | :start_all { expect story.redo_count() == before.redo_count() }
+    story.expect_rules()
+    story.expect_redos()
+    story.expect_waste_is_charged()
+  }
+}
+
+test "after a ruin, an edit and its reversal add no redo" (
+  opening: Opening,
+  steps: FewSteps,
+  ruined: Pick,
+  later: FewSteps,
+  last: Step,
+) {
+  expect_no_new_redo(opening.steps() + steps + [:ruin(ruined)] + later, last)
+}
+
+test "an edit and its reversal add no redo, though an envelope's ink is ruined in between" (
+  opening: Opening,
+  steps: FewSteps,
+  last: Step,
+  ruined: Pick,
+) {
+  expect_no_redo_around_ruin(opening, steps, last, ruined)
+}
+
+test "a waiver goes back to its own guests, and not to the duplicate that they had joined" {
+  expect_no_redo_around_ruin(:joined_and_redone, [:duplicate(0)], :join(0, 5), 0)
+}
+
+test "a duplicate is free again when the edit that took its lettering is reversed after a ruin" {
+  steps: List<Step> = [:duplicate(0), :start(1), :toggle(3, :title)]
+  expect_no_redo_around_ruin(:readdressed, steps, :restyle(:first_names), 1)
+}
+
+fn expect_no_redo_around_ruin(opening: Opening, steps: [Step], last: Step, ruined: Pick) {
+  before = opened_story(opening, steps)
+  id = chosen(before.it.desk.matches().values(), ruined) else return
+  if not last.is_edit() { return }
+  var story = copy before
+  story.try_edit(last) catch _ { return }
+  handed_over = story.count_handed_over(before)
+  story.it.ruin(id)
+  story.undo(last, before)
+  expect story.redo_count() <= before.redo_count() + handed_over
+}
+
+test "a guest who visits a duplicate and comes back doesn't leave a waiver there" {
+  expect_free_reversals(:changed_back, [:ruin(4), :join(0, 1), :ruin(0)], [:move(0, 0)])
+}
+
+test "a spare that's waived again adds nothing to the bill when that edit is reversed" {
+  steps: List<Step> = [:ruin(2), :remove_household(1), :invite(:cy, :york), :join(2, 0)]
+  expect_free_reversals(:joined_and_redone, steps, [:move(2, 5)])
 }

@@ -7,7 +7,7 @@
 import json
 import sql { Row }
 import ./desk { Desk }
-import ./duplicates { Census }
+import ./duplicates { Census, Claimant }
 import ./ids { GuestId, HouseholdId, LetteringId }
 import ./redos
 import ./wording { Wording }
@@ -20,6 +20,7 @@ pub data WaiverId is Row { ruined_id: LetteringId, household_id: HouseholdId }
 // `used_by` is the lettering that she started in the ruined one's place.
 pub data Waiver is Row {
   guest_ids: List<GuestId>,
+  is_behind: Bool,
   spares: Set<LetteringId>,
   reused_from: json.AsText<Map<LetteringId, Wording>> = json.AsText(Map()),
   used_by: LetteringId? = none,
@@ -29,43 +30,38 @@ pub type Waivers = Map<WaiverId, Waiver>
 
 // Returns the waivers for ruining lettering `id`, which hasn't been marked yet.
 pub fn for_ruin(desk: Desk, id: LetteringId) -> Waivers {
-  var in_want = duplicates.earlier_holders(desk, id)
-  if household_in_want(desk, id) is some(household_id) {
-    in_want[household_id] = desk.letterings[id].content.guest_ids
+  var claimants = duplicates.other_claimants(desk, id)
+  if is_wanted(desk, id) {
+    ruined = desk.letterings[id]
+    claimants.push(Claimant {
+      household_id: ruined.household_id,
+      guest_ids: ruined.content.guest_ids,
+      is_behind: false,
+    })
   }
 
-  var made = Waivers()
-  for household_id, guest_ids in in_want {
-    spares = earlier_spares(desk, id, household_id, guest_ids)
-    made[WaiverId { ruined_id: id, household_id }] = Waiver { guest_ids, spares }
-  }
-
-  made
+  Map.of(claimants, it => {
+    spares = if it.is_behind { Set<LetteringId>() } else { earlier_spares(desk, id, it) }
+    waiver = Waiver { guest_ids: it.guest_ids, is_behind: it.is_behind, spares }
+    (WaiverId { ruined_id: id, household_id: it.household_id }, waiver)
+  })
 }
 
-// Returns the household that it serves, or whose pending redo it's the old wording of, or that
-// could still have it back by reversing an edit.
-fn household_in_want(desk: Desk, id: LetteringId) -> HouseholdId? {
-  if desk.household_served_by(id) is some(household_id) { return household_id }
-
-  redone = redos.pending(desk).filter((_, redo) => redo.replaces == id)
-  redone.keys().min_by(it => redone[it].charged_for != id)
-    else if duplicates.is_awaited(desk, id) { desk.letterings[id].household_id } else { none }
+// It's in use, or reversing an edit could still bring it back, or a pending redo is in its place.
+fn is_wanted(desk: Desk, id: LetteringId) -> Bool {
+  desk.letterings[id].spoiled_by is none
+    or duplicates.is_awaited(desk, id)
+    or redos.pending(desk).any((_, redo) => redo.replaces == id)
 }
 
-fn earlier_spares(
-  desk: Desk,
-  ruined_id: LetteringId,
-  household_id: HouseholdId,
-  guest_ids: [GuestId],
-) -> Set<LetteringId> {
-  ruined = desk.letterings[ruined_id]
+fn earlier_spares(desk: Desk, ruined_id: LetteringId, owner: Claimant) -> Set<LetteringId> {
+  spoiled_by = desk.letterings[ruined_id].spoiled_by
   Set.of(desk.spares().filter(id => {
     spare = desk.letterings[id]
-    (ruined.spoiled_by is none
-        or Int(redos.spoiling_edit(spare)) < Int(redos.spoiling_edit(ruined)))
-      and (spare.household_id == household_id
-        or spare.content.guest_ids.any(it => guest_ids.has(it)))
+    is_later = spoiled_by is some(edit_id) and Int(redos.spoiling_edit(spare)) >= Int(edit_id)
+    is_theirs = spare.household_id == owner.household_id
+      or spare.content.guest_ids.any(it => owner.guest_ids.has(it))
+    is_theirs and not is_later
   }))
 }
 
@@ -96,9 +92,13 @@ pub data Waived { is_free: Bool = false, spares: Set<LetteringId> = Set() }
 pub fn waived(desk: Desk) -> Map<HouseholdId, Waived> {
   var found = Map<HouseholdId, Waived>()
   for id, household_id in heirs(desk) {
+    (waiver, last) = (desk.waivers[id], desk.letterings[id.ruined_id].household_id)
+    if waiver.is_behind and desk.envelopes.has(last) and reads_as_ruined(desk, last, id) {
+      continue
+    }
+
     edit it = found.get_or_insert(household_id, Waived {})
     if reads_as_ruined(desk, household_id, id) { it.is_free = true }
-    waiver = desk.waivers[id]
     it.spares.extend(waiver.spares.filter(spare => not waiver.reused_from.value.has(spare)).keys())
   }
 
@@ -117,16 +117,24 @@ pub fn after_start(desk: Desk, household_id: HouseholdId, started: LetteringId) 
 
 // ## Following edits
 
-// Returns the waivers as they are for an edit that's about to be made to the list of `census`. The
-// guests of each one's envelope come first, so that it stays with them if their household ends.
-pub fn before_edit(desk: Desk, census: Census) -> Waivers {
+// Returns the waivers as they are once the list has changed from `was`. If the household or the
+// guest that one went by has gone, it goes by the others who were on that envelope.
+pub fn after_regrouping(desk: Desk, was: Census, now: Census) -> Waivers {
   var after = desk.waivers
   for id, edit waiver in after {
     if waiver.used_by is not none { continue }
-    home = census.homes_of(id.household_id, waiver.guest_ids).first() else continue
-    theirs = desk.envelopes[home].content.guest_ids
-    invited = Set.of(waiver.guest_ids + theirs).keys().filter(it => census.is_invited(it))
-    waiver.guest_ids = invited.sorted_by(it => not theirs.has(it))
+    home = was.homes_of(id.household_id, waiver.guest_ids).first() else continue
+    has_gone = if home == id.household_id {
+      not desk.envelopes.has(home)
+    } else {
+      not now.is_invited(
+        waiver.guest_ids.first_where(it => was.is_invited(it)) else panic("it has a home")
+      )
+    }
+
+    if has_gone {
+      waiver.guest_ids = Set.of(was.guests_of(home) + waiver.guest_ids).keys()
+    }
   }
 
   after
