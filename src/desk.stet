@@ -335,12 +335,37 @@ pub fn Desk.finish(edit self, id: LetteringId) {
 
 // Takes a finished lettering out of use for good, as when it's smudged, torn or lost.
 pub fn Desk.ruin(edit self, id: LetteringId) {
+  // The couple owes what they did, and each envelope is at the same version.
+  claim identical(@charges, old @charges) and identical(@envelopes, old @envelopes)
+
+  // She can ruin just those that are finished, and doing it again changes nothing.
+  claim succeeds == ((old @letterings).get(id)?.is_finished == true)
+  claim if fails or (old @letterings).get(id)?.is_ruined == true { identical(self, old self) }
+
+  // It stays on record, and no other paper is ruined with it.
+  claim if succeeds {
+    every other: LetteringId {
+      @letterings.get(other)?.content.wording == (old @letterings).get(other)?.content.wording
+        and @letterings.get(other)?.is_finished == (old @letterings).get(other)?.is_finished
+        and @letterings.get(other)?.is_ruined
+          == if other == id { some(true) } else { (old @letterings).get(other)?.is_ruined }
+    }
+  }
+
+  // The envelope that it was serving doesn't become a redo, whatever spares there are.
+  claim if succeeds
+      and (old @letterings).get(id) is some(it)
+      and it.spoiled_by is none
+      and (old self).reads_right(id, it.household_id) {
+    if redos.pending(self) returns pending { not pending.has(it.household_id) }
+  }
+
   was = @letterings.get(id) else fail Refusal.no_such_lettering
   if not was.is_finished { fail Refusal.not_finished }
   if was.is_ruined { return }
 
   (household_id, is_in_use) = (was.household_id, was.spoiled_by is none)
-  for key, waiver in waivers.for_ruin(self, id) { @waivers[key] = waiver }
+  @waivers = waivers.after_ruin(self, id)
   if is_in_use { duplicates.give_up_claims(edit self, household_id) }
 
   edit lettering = @letterings[id]
@@ -349,6 +374,9 @@ pub fn Desk.ruin(edit self, id: LetteringId) {
   lettering.custody = none
   @put_in_use(@matches())  // A spare may have the same wording.
   @waivers = waivers.after_matching(self, waivers.wordings(self))
+  spec key = waivers.WaiverId { ruined_id: id, household_id }
+  prove if is_in_use { waivers.is_held(@waivers, key) }
+  prove if (old self).reads_right(id, household_id) { waivers.is_as_ruined(self, key) }
 }
 
 // Takes back a start that was a slip, or that she blotted, with any charge for it. Otherwise the
@@ -369,6 +397,13 @@ pub fn Desk.withdraw(edit self, id: LetteringId) {
     every other: LetteringId {
       @letterings.has(other) == (other != id and (old @letterings).has(other))
     }
+  }
+
+  claim every other, it in old @letterings {
+    other == id
+      or (@letterings.get(other) is some(now)
+        and now.is_finished == it.is_finished
+        and now.is_ruined == it.is_ruined)
   }
 
   // Every other started redo keeps its charge, and so its cause.

@@ -349,6 +349,7 @@ pub fn other_claimants(desk: Desk, id: LetteringId) -> List<Claimant> {
 // duplicate in place of its ruined one, and leave that duplicate a redo.
 pub fn give_up_claims(edit desk: Desk, household_id: HouseholdId) {
   claim desk.has_same_ink(old desk) and identical(desk.envelopes, old desk.envelopes)
+  claim identical(desk.waivers, old desk.waivers)
 
   now = Census(desk)
   for _, edit lettering in desk.letterings {

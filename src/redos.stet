@@ -10,7 +10,7 @@ import ./desk { Desk, Lettering }
 import ./envelopes
 import ./guest_list { GuestList }
 import ./ids { EditId, GuestId, HouseholdId, LetteringId }
-import ./waivers
+import ./waivers { Waived }
 
 // `replaces` gives the old wording and the cause. It's usually the lettering that's charged for,
 // but the same people may have had another since, as when one that has been paid for came back into
@@ -46,6 +46,14 @@ spec fn may_stand_for(desk: Desk, shown_id: LetteringId, charged_id: LetteringId
         or any id in shown.content.guest_ids { charged.content.guest_ids.has(id) }))
 }
 
+spec fn is_waived(
+  waived: Map<HouseholdId, Waived>,
+  id: LetteringId,
+  household_id: HouseholdId,
+) -> Bool {
+  waived.get(household_id) is some(it) and (it.is_free or it.spares.has(id))
+}
+
 spec fn is_charged_for(redos: Redos, id: LetteringId) -> Bool {
   any _, redo in redos { redo.charged_for == id }
 }
@@ -60,6 +68,20 @@ pub fn pending(desk: Desk) -> Redos {
     every b, other in result { a == b or redo.charged_for != other.charged_for }
   }
 
+  // A ruined lettering makes no redo, and nor does a spare that a ruin has waived.
+  claim every household_id, redo in result {
+    desk.letterings.get(redo.charged_for)?.is_ruined == false
+      and desk.letterings.get(redo.replaces)?.is_ruined == false
+      and not is_waived(waivers.waived(desk), redo.charged_for, household_id)
+  }
+
+  // An envelope that's waiting to be lettered again after a ruin is free.
+  claim every id, _ in desk.waivers {
+    if waivers.is_held(desk.waivers, id) and waivers.is_as_ruined(desk, id) {
+      not result.has(id.household_id)
+    }
+  }
+
   // Nobody is charged for a stranger's lettering, or shown one as their old wording.
   claim every household_id, redo in result {
     was_theirs(desk, redo.charged_for, household_id)
@@ -70,11 +92,12 @@ pub fn pending(desk: Desk) -> Redos {
   // The old wording and the cause are never those of an envelope that the charge isn't about.
   claim every _, redo in result { may_stand_for(desk, redo.replaces, redo.charged_for) }
 
-  // A waiting envelope is free only if each unpaid spare of theirs is another envelope's redo.
+  // A waiting envelope is free only if each unpaid spare of theirs is waived, or is another's redo.
   claim every household_id, _ in desk.envelopes {
     every id in desk.spares() {
       if not desk.matches().has(household_id)
           and not desk.charges.has(id)
+          and not is_waived(waivers.waived(desk), id, household_id)
           and was_theirs(desk, id, household_id) {
         result.has(household_id) or is_charged_for(result, id)
       }
@@ -82,7 +105,7 @@ pub fn pending(desk: Desk) -> Redos {
   }
 
   wasted = wasted_letterings(desk)
-  unpaid = without_waived(desk, without_paid(desk, wasted))
+  unpaid = without_paid(desk, wasted, waivers.waived(desk))
   redone_as = pair_all(desk, unpaid)
   var redos = Map<HouseholdId, Redo>()
   for charged_for, household_id in redone_as {
@@ -136,6 +159,7 @@ pub proof fn reversal_cancels_a_redo(
   require envelopes.are_current(now.envelopes, list),
     envelopes.are_alike(was_list, was_id, list, id)
   require now.letterings.get(ink)?.content.wording == was.letterings.get(ink)?.content.wording
+  require now.letterings.get(ink)?.is_ruined == false
 
   // It has ink again, and so isn't a redo, unless an envelope with the same wording has that paper.
   claim if now.matches() returns matches {
@@ -236,29 +260,26 @@ fn letterings_by_guest(desk: Desk) -> Map<GuestId, List<LetteringId>> {
   index
 }
 
-fn without_paid(desk: Desk, wasted: Candidates) -> Candidates {
+// One that's waived counts as paid for, but only for that envelope.
+fn without_paid(desk: Desk, wasted: Candidates, waived: Map<HouseholdId, Waived>) -> Candidates {
   claim every household_id, ids in result {
-    wasted.get(household_id) is some(all)
-      and every id in ids { all.has(id) and not desk.charges.has(id) }
+    wasted.get(household_id) is some(all) and every id in ids {
+      all.has(id) and not desk.charges.has(id) and not is_waived(waived, id, household_id)
+    }
   }
 
   claim every household_id, all in wasted {
-    result.get(household_id) is some(ids)
-      and every id in all { ids.has(id) or desk.charges.has(id) }
+    result.get(household_id) is some(ids) and every id in all {
+      ids.has(id) or desk.charges.has(id) or is_waived(waived, id, household_id)
+    }
   }
 
   var unpaid = Map<HouseholdId, List<LetteringId>>()
   for household_id, ids in wasted {
-    unpaid[household_id] = ids.filter(id => not desk.charges.has(id))
-  }
-
-  unpaid
-}
-
-fn without_waived(desk: Desk, take unpaid: Candidates) -> Candidates {
-  for household_id, waived in waivers.waived(desk) {
-    edit ids = unpaid.get(household_id) else continue
-    ids.retain(id => not waived.is_free and not waived.spares.has(id))
+    unpaid[household_id] = ids.filter(id => {
+      not desk.charges.has(id)
+        and not (waived.get(household_id) is some(it) and (it.is_free or it.spares.has(id)))
+    })
   }
 
   unpaid

@@ -135,6 +135,13 @@ fn save(edit tx: Tx, party: Party, before: Job, after: Job) {
     if lettering.is_finished { after.desk.letterings.get(id)?.is_finished == true }
   }
 
+  // A ruin can't be undone.
+  proved require every id, lettering in before.desk.letterings {
+    if lettering.is_finished and lettering.is_ruined {
+      after.desk.letterings.get(id)?.is_ruined == true
+    }
+  }
+
   // Only the couple changes their list, and only the calligrapher says what's inked and charged.
   proved require party.role == :couple or identical(after.list, before.list)
   proved require party.role == :calligrapher or after.desk.has_same_ink(before.desk)

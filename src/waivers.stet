@@ -15,9 +15,10 @@ import ./wording { Wording }
 // The lettering that was ruined, and the household that it would have served.
 pub data WaiverId is Row { ruined_id: LetteringId, household_id: HouseholdId }
 
-// `spares` are those that the same people had from before the ruined lettering. One that has
-// been in use again is in `reused_from`, with the wording that the envelope had just before.
-// `used_by` is the lettering that she started in the ruined one's place.
+// One that `is_behind` is a duplicate's, and counts only while the ruined lettering's last
+// household reads differently. `spares` are those that the same people had from before that
+// lettering. One that has been in use again is in `reused_from`, with the wording that the envelope
+// had just before. `used_by` is the lettering that she started in the ruined one's place.
 pub data Waiver is Row {
   guest_ids: List<GuestId>,
   is_behind: Bool,
@@ -28,23 +29,34 @@ pub data Waiver is Row {
 
 pub type Waivers = Map<WaiverId, Waiver>
 
-// Returns the waivers for ruining lettering `id`, which hasn't been marked yet.
-pub fn for_ruin(desk: Desk, id: LetteringId) -> Waivers {
-  var claimants = duplicates.other_claimants(desk, id)
-  if is_wanted(desk, id) {
-    ruined = desk.letterings[id]
-    claimants.push(Claimant {
-      household_id: ruined.household_id,
-      guest_ids: ruined.content.guest_ids,
-      is_behind: false,
-    })
+// The household of `id` has a waiver that it can use now.
+pub spec fn is_held(waivers: Waivers, id: WaiverId) -> Bool {
+  waivers.get(id) is some(it) and it.used_by is none and not it.is_behind
+}
+
+// Returns the waivers as they are once lettering `id` is ruined, which it isn't yet in `desk`.
+pub fn after_ruin(desk: Desk, id: LetteringId) -> Waivers {
+  claim if desk.letterings.get(id) is some(it) and it.spoiled_by is none {
+    is_held(result, WaiverId { ruined_id: id, household_id: it.household_id })
   }
 
-  Map.of(claimants, it => {
-    spares = if it.is_behind { Set<LetteringId>() } else { earlier_spares(desk, id, it) }
-    waiver = Waiver { guest_ids: it.guest_ids, is_behind: it.is_behind, spares }
-    (WaiverId { ruined_id: id, household_id: it.household_id }, waiver)
-  })
+  var after = desk.waivers
+  for other in duplicates.other_claimants(desk, id) { add(edit after, desk, id, other) }
+  if is_wanted(desk, id) {
+    ruined = desk.letterings[id]
+    (household_id, guest_ids) = (ruined.household_id, ruined.content.guest_ids)
+    add(edit after, desk, id, Claimant { household_id, guest_ids, is_behind: false })
+  }
+
+  after
+}
+
+fn add(edit waivers: Waivers, desk: Desk, ruined_id: LetteringId, to: Claimant) {
+  waivers[WaiverId { ruined_id, household_id: to.household_id }] = Waiver {
+    guest_ids: to.guest_ids,
+    is_behind: to.is_behind,
+    spares: if to.is_behind { Set() } else { earlier_spares(desk, ruined_id, to) },
+  }
 }
 
 // It's in use, or reversing an edit could still bring it back, or a pending redo is in its place.
@@ -68,18 +80,36 @@ fn earlier_spares(desk: Desk, ruined_id: LetteringId, owner: Claimant) -> Set<Le
 // Returns the envelope that each unused waiver is for. That's its household's, or else the first of
 // its guests', but one of those that reads as the ruined lettering comes ahead.
 fn heirs(desk: Desk) -> Map<WaiverId, HouseholdId> {
+  claim every id, _ in result { desk.waivers.get(id) is some(it) and it.used_by is none }
+  claim every id, waiver in desk.waivers {
+    if waiver.used_by is none and is_as_ruined(desk, id) { result.get(id) == id.household_id }
+  }
+
   var found = Map<WaiverId, HouseholdId>()
   if desk.waivers.all((_, waiver) => waiver.used_by is not none) { return found }
 
   census = Census(desk)
   for id, waiver in desk.waivers {
+    invariant every done, it in desk.waivers {
+      if not _rest.has(done) and it.used_by is none and is_as_ruined(desk, done) {
+        found.get(done) == done.household_id
+      }
+    }
+
     if waiver.used_by is not none { continue }
     theirs = census.homes_of(id.household_id, waiver.guest_ids)
+    prove if desk.envelopes.has(id.household_id) { theirs.first() == id.household_id }
     found[id] =
       theirs.first_where(it => reads_as_ruined(desk, it, id)) else theirs.first() else continue
   }
 
   found
+}
+
+// The household of `id` has the wording of the lettering that was ruined.
+pub spec fn is_as_ruined(desk: Desk, id: WaiverId) -> Bool {
+  desk.envelopes.get(id.household_id) is some(envelope)
+    and desk.letterings.get(id.ruined_id)?.content.wording == envelope.content.wording
 }
 
 fn reads_as_ruined(desk: Desk, household_id: HouseholdId, id: WaiverId) -> Bool {
@@ -90,8 +120,26 @@ fn reads_as_ruined(desk: Desk, household_id: HouseholdId, id: WaiverId) -> Bool 
 pub data Waived { is_free: Bool = false, spares: Set<LetteringId> = Set() }
 
 pub fn waived(desk: Desk) -> Map<HouseholdId, Waived> {
+  // Nothing is waived unless a ruin has left a waiver that she hasn't used.
+  claim every _, _ in result {
+    any _, waiver in desk.waivers { waiver.used_by is none }
+  }
+
+  claim every id, _ in desk.waivers {
+    if is_held(desk.waivers, id) and is_as_ruined(desk, id) {
+      result.get(id.household_id)?.is_free == true
+    }
+  }
+
   var found = Map<HouseholdId, Waived>()
-  for id, household_id in heirs(desk) {
+  unused = heirs(desk)
+  for id, household_id in unused {
+    invariant every done, _ in desk.waivers {
+      if not _rest.has(done) and is_held(desk.waivers, done) and is_as_ruined(desk, done) {
+        found.get(done.household_id)?.is_free == true
+      }
+    }
+
     (waiver, last) = (desk.waivers[id], desk.letterings[id.ruined_id].household_id)
     if waiver.is_behind and desk.envelopes.has(last) and reads_as_ruined(desk, last, id) {
       continue
@@ -148,6 +196,8 @@ pub fn wordings(desk: Desk) -> Map<WaiverId, Wording> {
 // Returns the waivers as they are once the letterings in use have changed. A spare that's in use
 // again can be wasted like any other, but not by going back to one of the wordings `before`.
 pub fn after_matching(desk: Desk, before: Map<WaiverId, Wording>) -> Waivers {
+  claim every id, _ in desk.waivers { is_held(result, id) == is_held(desk.waivers, id) }
+
   var after = desk.waivers
   for id, heir in heirs(desk) {
     edit waiver = after[id]
