@@ -653,6 +653,40 @@ test "a spare that replaced a ruined envelope is wasted by a new edit, and not b
   })
 }
 
+test "when a ruin that's sent twice races an edit, the couple has nothing pending" {
+  with_server(() => {
+    (ann, lee, fox) = lees_and_fox()
+    _ = ann.join(fox, lee)
+    ann.ink_next()
+    (bill, editor) = (ann.bill(), each(0..3))
+    _ = tasks.map_index(3, i => if i == editor {
+      _ = ann.readdress(lee, "Hull")
+    } else {
+      ann.ruin(3)
+    })
+
+    expect ann.statuses() == [:to_letter] and ann.bill() == bill and ann.set_aside() == [1, 2]
+  })
+}
+
+test "when a ruin races the start of its redo, the couple is charged only if the start won" {
+  with_server(() => {
+    ann = di_and_cy()
+    _ = ann.readdress(dis, "9 Ash Way/Hull")
+    (view, starter) = (ann.queue().items[0], each(0..2))
+    _ = tasks.map_index(2, i => if i == starter {
+      expect ann.start(view).status() == 201
+    } else {
+      ann.ruin(1)
+    })
+
+    // A ruin leaves no waiver once the redo has been started.
+    has_ruin_won = not test_db.rows("select ruined_id from waiver").is_empty()
+    expect ann.bill().charged_cents == if has_ruin_won { 0 } else { 450 }
+    expect ann.bill().pending_cents == 0 and ann.statuses() == [:started, :finished]
+  })
+}
+
 // ## Families
 
 const smiths = HouseholdId(1)
@@ -931,6 +965,15 @@ test "an old wedding keeps its causes, and its later edits are blamed by the rul
     _ = ann.readdress(HouseholdId(1), "Bath")
     _ = ann.send(`{"type":"set_format","style":"formal","line_width":36}`)
     expect ann.causes() == [8, 6, 7, corrected]
+  })
+}
+
+test "an old wedding's letterings can be ruined, in use or set aside" {
+  test_db.run(main, database.Migrations.steps[..12], inserts: [old_wedding], () => {
+    ann = old_clients()
+    for id in [1, 3, 4] { ann.ruin(id) }
+    expect ann.statuses() == [:to_letter, :to_redo, :to_letter, :started]
+    expect ann.causes() == [8, 7] and ann.set_aside() == [2]
   })
 }
 

@@ -125,6 +125,26 @@ def exercise(wedding, households):
     assert len(guest_ids) == len(set(guest_ids)) == MAX_GUESTS
     assert len(timed("list", lambda: wedding.get("list"))["households"]) == households
     assert timed("edits", lambda: wedding.get("edits"))["items"]
+    ruin_all(wedding, envelopes)
+
+
+def ruin_all(wedding, envelopes):
+    """It would take minutes to ruin each, so all but the first are ruined in the database."""
+    first = envelopes[0]["lettering_id"]
+    wedding.mark(first, "finish")
+    timed("ruin", lambda: wedding.mark(first, "ruin"))
+    in_use = f"wedding_id = {wedding.id} and spoiled_by is null and not is_ruined"
+    sql(f"""
+        insert into waiver select wedding_id, id, household_id, guest_ids, false, '{{}}', '[]'
+          from lettering where {in_use};
+        update lettering set is_finished = true, is_ruined = true, custody = null where {in_use}""")
+
+    timed("edit all ruined", lambda: wedding.edit("set_format", style="full_names", line_width=36))
+    queue = timed("queue", lambda: wedding.get("queue"))["items"]
+    assert [envelope["status"] for envelope in queue] == ["to_letter"] * len(envelopes)
+    assert timed("start again", lambda: wedding.start(queue[0])) == 201
+    bill = wedding.get("redos")
+    assert (bill["charged_cents"], bill["pending_cents"]) == (450, 0)
 
 
 with running():

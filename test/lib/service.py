@@ -65,6 +65,9 @@ class Wedding:
     def edit(self, kind, port=PORT, **fields):
         return must(201, self.token, "POST", f"{self.path}/edits", {"type": kind, **fields}, port=port)
 
+    def mark(self, lettering_id, action):
+        must(204, CALLIGRAPHER, "POST", f"{self.path}/letterings/{lettering_id}/{action}")
+
     def start(self, envelope, port=PORT):
         """Returns the status."""
         body = {name: envelope[name] for name in ("household_id", "version")}
