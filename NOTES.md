@@ -27,7 +27,7 @@ The answer given is what the program does.
 - A name that's wider than the line stays whole on a line of its own, and the envelope is marked too wide. The calligrapher has to say that she accepts that before she can start it.
 - An envelope is inked once it's started. So an edit to a half-written envelope causes a redo, and a redo is charged when it's started.
 - Dividing an inked household is one redo. One envelope was wasted, and the other household's is a first lettering, unless its guests have another spare that's unpaid.
-- Reversing an edit makes a redo in one case. If an edit gives a guest the exact wording of someone else's spare lettering, that becomes their inked envelope, and any later change to it is a redo, even back to what they had. A household with a duplicate, where either is waiting for ink, only borrows the spare. It goes back to its owner when they read the same again, unless she has started another envelope for the owner's guests since. If several spares have that wording, it takes one that it has had before.
+- Unless the old lettering has been ruined, reversing an edit makes a redo in one case. If an edit gives a guest the exact wording of someone else's spare lettering, that becomes their inked envelope, and any later change to it is a redo, even back to what they had. A household with a duplicate, where either is waiting for ink, only borrows the spare. It goes back to its owner when they read the same again, unless she has started another envelope for the owner's guests since. If several spares have that wording, it takes one that it has had before.
 - A new wedding's format is `formal`, 36 characters wide. Its fee for a redo never changes.
 - Guests who aren't written in a pair are listed adults first, and then in the alphabetical order of how they're written, as in "Ann, Bo and Cy". A letter with an accent comes after Z, as in "Bo, Zoe and Émile".
 - A line break takes the place of a comma, and "and" goes with the last name or on a line of its own.
@@ -50,5 +50,6 @@ The answer given is what the program does.
 - A withdrawn lettering counts as never started. One that's finished, or that has been charged for as wasted, can't be withdrawn.
 - An envelope whose lettering is ruined takes a spare with its wording, if there is one. It never takes the lettering that a duplicate is using.
 - A ruin waives the charge for one envelope, until she starts it again: the ruined lettering's household, or else its guests'. That's free while it reads as the ruined one did. With other wording, the spares that they had from before don't make it a redo, but any other does, as when an inked household joins it.
-- If an edit puts one of those waived spares back in use, wasting it is a redo again, unless they go back to the wording that they had just before.
-- A set-aside lettering that's ruined waives the same, if it's a pending redo's old wording, or if she has started no other for its guests since. One that a duplicate was using also waives the charge for the household that would have had it back.
+- If an edit puts one of those waived spares back in use, wasting it is a redo again, unless they go back to the wording that they had just before, or to the ruined one's.
+- A set-aside lettering that's ruined waives the same, if it's a pending redo's old wording, or if she has started no other for its guests since.
+- If duplicates have had the ruined lettering in turn, each that could have had it back has a waiver. A duplicate that's a redo stays one while the ruined lettering's household still has that wording.
