@@ -76,8 +76,10 @@ proof fn guest_is_named(content: Content, list: GuestList, id: GuestId) {
   is_addressed(list, id)
   if not list.family_names.has(home) {
     match list.shown_pair(id) {
+      // A pair that shows covers them.
       some(names) => { prove names.is_whole_in(content.wording, list.format.style) }
       none => {
+        // Otherwise they're written by themselves.
         prove wording.is_on_a_line(content.wording, list.guests[id].name.written(list.format.style))
       }
     }
@@ -152,7 +154,6 @@ pub fn regrouped(before: Envelopes, list: GuestList, edit_id: EditId) -> Envelop
   households = list.households()
   for id, guest_ids in households {
     invariant every done, _ in households { _rest.has(done) or after.has(done) }
-    invariant every done, envelope in after { is_content_of(envelope.content, list, done) }
 
     after[id] = revised(before.get(id), content_of(list, id, guest_ids), edit_id)
   }

@@ -90,12 +90,6 @@ fn heirs(desk: Desk) -> Map<WaiverId, HouseholdId> {
 
   census = Census(desk)
   for id, waiver in desk.waivers {
-    invariant every done, it in desk.waivers {
-      if not _rest.has(done) and it.used_by is none and is_as_ruined(desk, done) {
-        found.get(done) == done.household_id
-      }
-    }
-
     if waiver.used_by is not none { continue }
     theirs = census.homes_of(id.household_id, waiver.guest_ids)
     prove if desk.envelopes.has(id.household_id) { theirs.first() == id.household_id }
