@@ -32,3 +32,37 @@ README.md or NOTES.md gives each of these, and the program does as they say. Eac
 - 2,000 inked households, and 600 duplicates with and without a family name, each with 120 ruins and a change of format and back. None of those took as long as a second.
 
 Weddings that an older build saved weren't tried, and which edit is blamed was only checked in the examples.
+
+## 2027-01-08, a second review, of cef971d
+This looked where the one above didn't: at weddings that older builds saved, and at which edit is blamed. Two small bugs were found. The code is the same, so the bug above is still open, and is worse than either. Each case was run against the server, and begins as those above do.
+
+### Bug: in an old wedding, a ruin cancels the redo of another household's lettering
+It needs a join that was saved by a build from before the migration `add_custody`, such as b658548.
+1. On that build, correct Di's address to 9 Ash Way / Hull.
+2. Join Cy's household into Di's.
+3. Run this build on that database. 450 is pending.
+4. Ruin 2, which is Cy's.
+
+**The right answer** is `to_redo`, with 450 still pending for lettering 1, caused by the new address. The couple wasted that one, and it isn't ruined. NOTES.md waives only the spares that the ruined lettering's people had from before, and says that any other makes a redo, "as when an inked household joins it". The program gives that answer if 1 and 2 are done on this build, or on 7a0c3e8.
+
+**The program** has the envelope as `to_letter`, with nothing pending, though lettering 1 is still set aside and unpaid. Inking it charges nothing, so she loses 450.
+
+### Bug: an invisible mark makes a redo if its word has a sign such as ° or №
+1. Add Mr. Ed Roe at N°5 Rue Haute / Lyon, and ink it.
+2. Correct his address to `["N°5\u200d Rue Haute", "Lyon"]`, which is the same but for a zero-width joiner.
+
+**The right answer** is `finished`, with nothing pending. NOTES.md says that invisible marks never cause a redo, except in a word that has an emoji, or a letter that isn't Latin, Greek or Cyrillic. This word has neither. With "No5" for "N°5", nothing is pending.
+
+**The program** has it as `to_redo`, with 450 pending, and an old and a new wording that look the same. It does that for `№5\u200c` too.
+
+### For the owner to decide
+- **An old wedding can blame an address edit that was undone.** On b658548, correct Di's address to 1 Elm St / Hull, and then to 3 Elm St / Bath. This build blames the change to Hull, as README.md warns. In a new wedding it blames the second edit. The amount is the same.
+- **Some invisible marks are refused, where others are tidied.** A pasted line that's wrapped in direction marks, as in `\u202a1 Elm St\u202c`, is a 400: "must be 1 to 100 printable characters". It costs nothing, but the couple can't see what's wrong with it.
+
+### What else was tried, with no bug found
+- 1,200 random weddings saved by each of five older builds: b91a06b, dfd2f9e, b658548, 7a0c3e8 and b0568ac. Each was opened by this build, and compared with a twin that was made on it, through up to ten more edits, starts and ruins. None got a 500 or had other wording, and those of the two latest builds never differed. Four from each of the other three had different totals, which found the first bug. The rest of the differences were in a redo's cause or old wording, or in which duplicate had the ink. Nine were read, and README.md's notes on old weddings allow for them.
+- 10,000 random weddings on this build, half with ruins and a third with duplicates. An edit that changed nothing never changed the bill. A start never changed another envelope's status or cause, or the sum of what's charged and pending.
+- In those without duplicates, each pending redo's cause came after its ink was last right, and changed something that still differed. That it was the earliest such edit wasn't checked. Adding a guest or a household, or dividing one, and then reversing that, changed a cause three times. Two were read, and follow README.md's rule.
+- 17 kills of a busy server, while four callers edited one wedding and retried on a second server with the same `Idempotency-Key`. Each of 9,870 edits was made once, and none of about 15,000 reads of the bill showed half an edit.
+- One `Idempotency-Key` across weddings and across a new token, odd wedding ids, names, fees and pages, and misspelled or repeated fields.
+- 2,000 guests in households of 50, with 250 pairs, started in five formats. One household inked 400 times, with 100 ruins. The bills were right, and each edit or read that was timed took under 0.2 s.
