@@ -687,6 +687,83 @@ test "when a ruin races the start of its redo, the couple is charged only if the
   })
 }
 
+// ## A start that's withdrawn after a ruin
+
+const cys = HouseholdId(3)
+
+fn Clients.withdraw(self, lettering_id: Int) {
+  expect calligrapher().delete("{@path}/letterings/{lettering_id}").status() == 204
+}
+
+// Returns what's charged, and what's pending.
+fn Clients.totals(self) -> (Int, Int) {
+  bill = @bill()
+  (bill.charged_cents, bill.pending_cents)
+}
+
+// Cy has joined Di, which is finished as lettering 3. Its redo for Hull is started as 4.
+fn joined_and_moved() -> Clients {
+  ann = di_and_cy()
+  _ = ann.join(cys, dis)
+  ann.ink_next()
+  _ = ann.readdress(dis, "9 Ash Way/Hull")
+  expect ann.start(ann.queue().items[0]).int_at("lettering_id") == 4
+  ann
+}
+
+test "a ruined envelope is free once its redo is withdrawn, until it's inked again" {
+  with_server(() => {
+    ann = joined_and_moved()
+    ann.ruin(3)
+    ann.withdraw(4)
+    expect ann.statuses() == [:to_letter] and ann.totals() == (450, 0)
+    _ = ann.readdress(dis, "1 Elm St/Bath")
+    expect ann.statuses() == [:to_letter] and ann.totals() == (450, 0)
+    ann.ink_next()
+    expect ann.totals() == (450, 0)
+    moved = ann.readdress(dis, "4 Yew Ln/Ely").int_at("edit_id")
+    expect ann.totals() == (450, 450) and ann.causes().last() == moved
+  })
+}
+
+test "a redo stays charged through a ruin, and is free if it's withdrawn after another edit" {
+  with_server(() => {
+    ann = joined_and_moved()
+    ann.ruin(3)
+    expect ann.statuses() == [:started] and ann.totals() == (900, 0)
+    _ = ann.readdress(dis, "4 Yew Ln/Ely")
+    ann.withdraw(4)
+    expect ann.statuses() == [:to_letter] and ann.totals() == (450, 0)
+  })
+}
+
+test "a spare from a change of mind doesn't get a ruin charged when its redo is withdrawn" {
+  with_server(() => {
+    ann = di_and_cy()
+    _ = ann.readdress(dis, "9 Ash Way/Hull")
+    ann.ink_next()
+    for address in ["1 Elm St/Bath", "4 Yew Ln/Ely"] { _ = ann.readdress(dis, address) }
+    _ = ann.start(ann.queue().items[0])
+    ann.ruin(1)
+    ann.withdraw(4)
+    expect ann.statuses() == [:to_letter, :finished] and ann.totals() == (450, 0)
+    _ = ann.readdress(dis, "1 Elm St/Bath")
+    expect ann.statuses() == [:to_letter, :finished] and ann.totals() == (450, 0)
+  })
+}
+
+test "a join whose redo is withdrawn is still a redo, if only one of its letterings is ruined" {
+  with_server(() => {
+    ann = di_and_cy()
+    joined = ann.join(cys, dis).int_at("edit_id")
+    _ = ann.start(ann.queue().items[0])
+    ann.ruin(1)
+    ann.withdraw(3)
+    expect ann.statuses() == [:to_redo] and ann.totals() == (0, 450)
+    expect ann.causes() == [joined] and ann.set_aside() == [2]
+  })
+}
+
 // ## Families
 
 const smiths = HouseholdId(1)
