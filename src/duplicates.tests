@@ -257,3 +257,23 @@ test "a duplicate that was a redo is still one when the other's lettering is rui
   it.ruin(it.desk.matches()[lees])
   expect redos.pending(it.desk) == before
 }
+
+test "a withdrawn start doesn't get a ruin charged, though it had left the ink with a duplicate" {
+  var it = joined_twice()
+  it.move_house(lees, "Hull")
+  started = it.desk.start(it.list, lees, it.last_edit)
+  if each(true, false) { it.move_house(lees, "Bath") }
+  it.ruin(it.lettering("Ann") else panic("the duplicate has it"))
+  it.desk.withdraw(started)
+  it.move_house(lees, "Bath")
+  expect it.to_redo().is_empty() and it.desk.charges.size == 1
+}
+
+test "a withdrawn redo is free if it would have taken a duplicate's spare, but for a ruin" {
+  var it = corrected_to_match()
+  started = it.start("Ann")
+  it.edit_list(list => list.remove_household(lees))
+  it.ruin(LetteringId(1))
+  it.desk.withdraw(started)
+  expect it.to_redo().is_empty() and it.desk.charges.is_empty()
+}

@@ -86,7 +86,7 @@ fn Story.start(edit self, view: EnvelopeView) {
 }
 
 fn Story.take_step(edit self, step: Step) {
-  (waiting, duplicates) = (@views().filter(view => view.lettering_id is none), @duplicates())
+  (waiting, duplicates) = (@waiting(), @duplicates())
   spares = @it.desk.spares()
   match step {
     :start(pick) => if chosen(waiting, pick) is some(view) { @start(view) }
@@ -728,4 +728,89 @@ test "a guest who visits a duplicate and comes back doesn't leave a waiver there
 test "a spare that's waived again adds nothing to the bill when that edit is reversed" {
   steps: List<Step> = [:ruin(2), :remove_household(1), :invite(:cy, :york), :join(2, 0)]
   expect_free_reversals(:joined_and_redone, steps, [:move(2, 5)])
+}
+
+// ## Starts that are withdrawn
+
+// Returns the story as it is if she starts that envelope, takes the steps, and withdraws it.
+fn Story.around_false_start(self, view: EnvelopeView, steps: [Step]) -> Story {
+  var story = copy self
+  id = story.it.desk.start(story.it.list, view.household_id, view.version)
+  story.last_served[id] = view  // It's kept out of the pile, so that no step picks it.
+  for step in steps { story.take_step(step) }
+  story.it.desk.withdraw(id)
+  story
+}
+
+fn Story.after(self, steps: [Step]) -> Story {
+  var story = copy self
+  for step in steps { story.take_step(step) }
+  story
+}
+
+fn Story.waiting(self) -> List<EnvelopeView> { @views().filter(view => view.lettering_id is none) }
+
+// Two envelopes read the same, just before or after one of those edits.
+fn Story.edits_among_duplicates(self, steps: [Step]) -> Bool {
+  var story = copy self
+  for step in steps {
+    had_any = story.has_same_wordings()
+    story.take_step(step)
+    if step.is_edit() and (had_any or story.has_same_wordings()) { return true }
+  }
+
+  false
+}
+
+fn Story.has_same_wordings(self) -> Bool {
+  Set.of(@views().map(view => copy view.wording)).size < @it.desk.envelopes.size
+}
+
+// Whichever envelope she starts, and withdraws after `between`, this compares the wedding with a
+// twin in which she never did, then and after each `later` step.
+fn Story.expect_false_starts_forgotten(self, between: [Step], later: [Step]) {
+  // A duplicate that's started isn't waiting, so an edit can pass ink to another (see NOTES.md).
+  if @edits_among_duplicates(between) { return }
+
+  for view in @waiting() {
+    var story = @around_false_start(view, between), twin = @after(between)
+    story.expect_bill_of(twin, between)
+    for step in later.filter(step => step is not (:start(_) | :start_all)) {
+      story.take_step(step)
+      twin.take_step(step)
+      story.expect_bill_of(twin, between)
+    }
+  }
+}
+
+fn Story.expect_bill_of(self, twin: Story, between: [Step]) {
+  expect @it.desk.charges == twin.it.desk.charges and twin.to_redo().has_all(@to_redo())
+  if not between.any(step => step.is_edit()) { expect @views() == twin.views() }
+}
+
+type FewPicks = List<Pick> where 1 <= it.size <= 3
+
+test "a start that's withdrawn after some ruins leaves things as if she had only ruined them" (
+  opening: Opening,
+  steps: FewSteps,
+  ruined: FewPicks,
+  later: FewSteps,
+) {
+  story = opened_story(opening, steps + [:toggle(0, :suffix)])
+  story.expect_false_starts_forgotten(ruined.map(pick => Step.ruin(pick)), later)
+}
+
+test "edits while a start stands don't get a ruin charged once it's withdrawn" (
+  opening: Opening,
+  steps: FewSteps,
+  between: FewSteps,
+  ruined: Pick,
+  later: FewSteps,
+) {
+  story = opened_story(opening, steps + [:toggle(0, :suffix)])
+  edits = between.filter(step => step.is_edit() or step is :ruin(_))
+  story.after([:ruin(ruined)]).expect_false_starts_forgotten(edits, later)
+  for at in 0..=edits.size {
+    story.expect_false_starts_forgotten(edits[..at] + [Step.ruin(ruined)] + edits[at..], later)
+  }
 }

@@ -131,3 +131,49 @@ test "a spare that's ruined before anything else is started can be gone back to,
   it.readdress("Ann", "Bath")
   expect it.lettering("Ann") is none and it.to_redo().is_empty()
 }
+
+// ## Starts that are withdrawn
+
+test "a ruined envelope is free once each start since is withdrawn, and not before" {
+  var it = joined_and_redone()
+  ruins_at = each(0..3)
+  for at, town in ["Hull", "Ely", "Rye"] {
+    it.readdress("Ann", town)
+    it.start("Ann")
+    if at == ruins_at { it.ruin(LetteringId(3)) }
+  }
+
+  for id in [6, 5, 4] {
+    it.desk.withdraw(LetteringId(id))
+    expect it.to_redo().is_empty() == (id == 4)
+  }
+}
+
+test "a withdrawn redo is free after a ruin, though a guest who left has been inked" {
+  var it = Studio {}
+  it.invite(["Ann", "Bo"], "York")
+  it.start("Ann")
+  for town in ["Bath", "Hull"] {
+    it.readdress("Ann", town)
+    it.desk.finish(it.start("Ann"))
+  }
+
+  it.readdress("Ann", "Bath")
+  it.divide("Bo", "Ely")
+  it.desk.finish(it.start("Bo"))
+  started = it.start("Ann")
+  it.ruin(LetteringId(2))
+  it.desk.withdraw(started)
+  expect it.to_redo().is_empty()
+}
+
+test "a waiver follows its envelope while the start that used it can be withdrawn" {
+  var it = changed_back()
+  it.ruin_ink_of("Ann")
+  it.readdress("Ann", "Hull")
+  started = it.start("Ann")
+  it.readdress("Ann", "York")
+  it.desk.withdraw(started)
+  it.readdress("Ann", "Hull")
+  expect it.to_redo().is_empty()
+}
