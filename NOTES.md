@@ -1,8 +1,7 @@
 # Notes
 
 ## Open questions for the owner
-The answer given is what the program does.
-- **Is it a redo to go back to the wording of a spare that was ruined after its redo was started?** Yes. With Bath inked, and redone as Hull, she ruins the Bath one. Going back to Bath then wastes the Hull one, and is a redo. The alternative is to make it free, as it would have been but for the accident.
+None.
 
 ## Rules that must always hold
 1. Every invited guest is on exactly one current envelope.
@@ -19,7 +18,8 @@ The answer given is what the program does.
 12. A guest is in one pair at most, and a pair never puts anyone on another household's envelope.
 13. Moving, joining and dividing never make, end or alter a pair, so reversing them cancels an unstarted redo.
 14. A ruined lettering never counts as an envelope's ink, and is never a spare. It stays ruined.
-15. Ruining a lettering never raises what the couple owes or has pending.
+15. Ruining a lettering never raises what the couple owes or has pending, and changes no charge that's already made.
+16. A start that she withdraws never leaves the couple paying for a ruin.
 
 ## Other rules
 - One server has one calligrapher, and any number of weddings.
@@ -47,9 +47,12 @@ The answer given is what the program does.
 - Two households with the same wording need an envelope each. If one is waiting, it gets the other's lettering when that one is edited or removed, and gives it back when that's reversed. It keeps it if she has started another envelope for that one's guests in between.
 - Two families with the same name and address are duplicates, whoever is in them. If the inked one joins the other, it has its lettering back when just its guests are divided out again.
 - A started redo stays charged if its edit is reversed. Its lettering is used, at no more cost, if the couple goes back to that wording, unless it's ruined.
-- A withdrawn lettering counts as never started. One that's finished, or that has been charged for as wasted, can't be withdrawn.
+- A withdrawn lettering counts as never started, so a ruin in the meantime waives what it would have without it. Any other start keeps its charge. One that's finished, or that has been charged for as wasted, can't be withdrawn.
+- A duplicate isn't waiting while its start stands. If an edit passes a lettering to another duplicate in that time, that one keeps it when the start is withdrawn.
 - An envelope whose lettering is ruined takes a spare with its wording, if there is one. It never takes the lettering that a duplicate is using.
 - A ruin waives the charge for one envelope, until she starts it again: the ruined lettering's household, or else its guests'. That's free while it reads as the ruined one did. With other wording, the spares that they had from before don't make it a redo, but any other does, as when an inked household joins it.
 - If an edit puts one of those waived spares back in use, wasting it is a redo again, unless they go back to the wording that they had just before, or to the ruined one's.
 - A set-aside lettering that's ruined waives the same, if it's a pending redo's old wording, or if she has started no other for its guests since.
+- Going back to the wording of a spare that was ruined after its redo was started is a redo, since that edit wastes a good lettering.
+- A join is still a redo when only one of its two letterings is ruined.
 - If duplicates have had the ruined lettering in turn, each that could have had it back has a waiver. A duplicate that's a redo stays one while the ruined lettering's household still has that wording.

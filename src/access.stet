@@ -214,7 +214,11 @@ pub type Waivers {}
 Waivers is tables.OfMember {
   name = "waiver"
   member_column = "wedding_id"
-  outlives = ["household_id", "guest_ids", "spares", "reused_from"]  // It stays with its lettering.
+
+  // It stays with its lettering.
+
+  // It stays with its lettering.
+  outlives = ["household_id", "guest_ids", "spares", "reused_from", "starts"]
 }
 
 pub fn Party.waivers(self) -> sql.Writable<Waivers> { Waivers.writable(@owner) }

@@ -211,5 +211,14 @@ pub Migrations is db.Schema {
         create index waiver_by_use on waiver (wedding_id, used_by)
         """,
     ),
+    // An older build would read `used_by`.
+    db.step(
+      "add_starts",
+      """
+        alter table waiver add starts jsonb not null default '[[]]';
+        update waiver set starts = to_jsonb(array[[used_by]]) where used_by is not null
+        """,
+    ).block_rollback(),
+    db.step("retire_used_by", "alter table waiver drop used_by"),
   ]
 }

@@ -415,13 +415,25 @@ pub fn Desk.withdraw(edit self, id: LetteringId) {
   if lettering.is_finished { fail Refusal.already_finished }
   if @charges.has(id) { fail Refusal.already_redone }
 
+  @forget_start(id)
+  @rematch()  // A spare may have the same wording, or a duplicate may have its household's old one.
+}
+
+fn Desk.forget_start(edit self, id: LetteringId) {
   @letterings.retain((other, _) => other != id)
   @charges.retain((_, charge) => charge.lettering_id != id)
-  for _, edit waiver in @waivers {
-    if waiver.used_by == id { waiver.used_by = none }
+  @waivers = waivers.after_withdrawal(self, id)
+}
+
+// For asking what would be pending if she withdrew that start, and any redo that's charged for it.
+pub fn Desk.without_start(take self, start: LetteringId) -> Desk {
+  var next = some(start)
+  while next is some(id) and not @letterings[id].is_finished {
+    next = @charges.get(id)?.lettering_id
+    @forget_start(id)
   }
 
-  @rematch()  // A spare may have the same wording, or a duplicate may have its household's old one.
+  self
 }
 
 // For when the letterings have changed, and the envelopes haven't.

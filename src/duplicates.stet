@@ -108,11 +108,14 @@ fn is_for_a_family(lettering: Lettering) -> Bool {
 }
 
 // She has started another lettering for them since, so it's too late to reverse their edit.
-fn Holder.has_moved_on(self, desk: Desk) -> Bool {
-  desk.letterings.any((id, lettering) => {
+fn Holder.has_moved_on(self, desk: Desk) -> Bool { not @started_since(desk).is_empty() }
+
+fn Holder.started_since(self, desk: Desk) -> Set<LetteringId> {
+  Set.of(desk.letterings.filter_map((id, lettering) => {
     inked = lettering.inked else panic("old ink is recovered on loading")
-    Int(id) > @last_lettering_id and @guest_ids.any(guest => inked.value.names.has(guest))
-  })
+    is_since = Int(id) > @last_lettering_id
+    if is_since and @guest_ids.any(guest => inked.value.names.has(guest)) { id } else { none }
+  }))
 }
 
 // ## Sharing among rivals
@@ -308,21 +311,36 @@ fn follow_loan(edit lettering: Lettering, is_due: Bool, revision: Revision) {
 
 // ## When a lettering is ruined
 
-// Whether it's in time for those who last had a spare to reverse their edit.
-pub fn is_awaited(desk: Desk, id: LetteringId) -> Bool {
-  (spare, now) = (desk.letterings[id], Census(desk))
-  last = spare.custody?.value.holders.first_where(it => it.is_last_of(spare, now))
+// A household that has had a lettering. It could have it again, but for the letterings that she has
+// started for its guests since. One that `is_behind` also has to wait until the lettering's last
+// household reads differently.
+pub data Claimant {
+  household_id: HouseholdId,
+  guest_ids: List<GuestId>,
+  started_since: Set<LetteringId>,
+  is_behind: Bool = false,
+}
+
+// That lettering last served this household, or one of these guests.
+pub fn Claimant.has_had(self, lettering: Lettering) -> Bool {
+  lettering.household_id == @household_id
+    or lettering.content.guest_ids.any(id => @guest_ids.has(id))
+}
+
+pub fn last_claimant(desk: Desk, id: LetteringId) -> Claimant {
+  (lettering, now) = (desk.letterings[id], Census(desk))
+  last = lettering.custody?.value.holders.first_where(it => it.is_last_of(lettering, now))
     else Holder { ..now.holders[id], last_lettering_id: Int(id) }  // An older build kept none.
-  not last.has_moved_on(desk)
+  Claimant {
+    household_id: lettering.household_id,
+    guest_ids: lettering.content.guest_ids,
+    started_since: last.started_since(desk),
+  }
 }
 
 fn Holder.is_last_of(self, lettering: Lettering, now: Census) -> Bool {
   @household_id == lettering.household_id or @claimants(now, lettering).has(lettering.household_id)
 }
-
-// A household that has had a lettering, and could have it again. One that `is_behind` has to wait
-// until its last household reads differently.
-pub data Claimant { household_id: HouseholdId, guest_ids: List<GuestId>, is_behind: Bool }
 
 // Returns those other than its last household.
 pub fn other_claimants(desk: Desk, id: LetteringId) -> List<Claimant> {
@@ -331,18 +349,38 @@ pub fn other_claimants(desk: Desk, id: LetteringId) -> List<Claimant> {
   for holder in lettering.custody?.value.holders else [] {
     if holder.is_last_of(lettering, now) {
       is_past_last = true
-    } else if not holder.has_moved_on(desk) {
-      is_behind =
-        is_past_last or holder.claimants(now, lettering).any(home => now.reads_as(home, lettering))
-      found.push(Claimant {
-        household_id: holder.household_id,
-        guest_ids: holder.guest_ids,
-        is_behind,
-      })
+      continue
     }
+
+    // One that reads as it does would have it now, unless it's behind or a start is in its way.
+    started_since = holder.started_since(desk)
+    is_passed_over = started_since.is_empty()
+      and holder.claimants(now, lettering).any(home => now.reads_as(home, lettering))
+    found.push(Claimant {
+      household_id: holder.household_id,
+      guest_ids: holder.guest_ids,
+      started_since,
+      is_behind: is_past_last or is_passed_over,
+    })
   }
 
   found
+}
+
+// Returns the duplicates that would take a spare, if their own redos were withdrawn.
+pub fn takers(desk: Desk, id: LetteringId) -> List<Claimant> {
+  spare = desk.letterings[id]
+  if spare.spoiled_by is none { return [] }
+  desk.charges.filter_map((_, charge) => {
+    redo = desk.letterings[charge.lettering_id]
+    if redo.is_finished or redo.spoiled_by is not none { return none }
+    if redo.content.wording != spare.content.wording { return none }
+    Claimant {
+      household_id: redo.household_id,
+      guest_ids: redo.content.guest_ids,
+      started_since: Set.of([charge.lettering_id]),
+    }
+  })
 }
 
 // Ends a household's claim on the letterings with its wording. Otherwise it could take one from a

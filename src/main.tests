@@ -680,8 +680,11 @@ test "when a ruin races the start of its redo, the couple is charged only if the
       ann.ruin(1)
     })
 
-    // A ruin leaves no waiver once the redo has been started.
-    has_ruin_won = not test_db.rows("select ruined_id from waiver").is_empty()
+    // Whichever came second was the last to write the waiver.
+    has_ruin_won = not test_db.rows(`
+      select id from lettering, waiver where id = 3 and lettering.xmin = waiver.xmin
+      `)
+      .is_empty()
     expect ann.bill().charged_cents == if has_ruin_won { 0 } else { 450 }
     expect ann.bill().pending_cents == 0 and ann.statuses() == [:started, :finished]
   })
@@ -761,6 +764,19 @@ test "a join whose redo is withdrawn is still a redo, if only one of its letteri
     ann.withdraw(3)
     expect ann.statuses() == [:to_redo] and ann.totals() == (0, 450)
     expect ann.causes() == [joined] and ann.set_aside() == [2]
+  })
+}
+
+test "when a ruin, a withdrawal and an edit race, the couple has nothing pending" {
+  with_server(() => {
+    (ann, first) = (joined_and_moved(), each(0..3))
+    _ = tasks.map_index(3, i => match (first + i) % 3 {
+      0 => ann.ruin(3)
+      1 => ann.withdraw(4)
+      else => { _ = ann.readdress(dis, "4 Yew Ln/Ely") }
+    })
+
+    expect ann.statuses() == [:to_letter] and ann.totals() == (450, 0)
   })
 }
 

@@ -4,9 +4,12 @@
 // over from a join. That mustn't get it charged when it's only waiting because of an accident. So a
 // ruin leaves a *waiver* for one envelope, which lasts until she starts that again. The spares stay
 // chargeable for any other.
+//
+// A start can be withdrawn, and then counts as never made. So a ruin leaves its waiver even if she
+// has started the envelope again already, and a used waiver follows edits until that's finished.
 import json
 import sql { Row }
-import ./desk { Desk }
+import ./desk { Desk, Letterings }
 import ./duplicates { Census, Claimant }
 import ./ids { GuestId, HouseholdId, LetteringId }
 import ./redos
@@ -15,23 +18,33 @@ import ./wording { Wording }
 // The lettering that was ruined, and the household that it would have served.
 pub data WaiverId is Row { ruined_id: LetteringId, household_id: HouseholdId }
 
+// The letterings that she has started in a ruined one's place. They have used its waiver, unless
+// she withdraws all those in any one of these sets.
+pub type Starts = List<Set<LetteringId>>
+
 // One that `is_behind` is a duplicate's, and counts only while the ruined lettering's last
 // household reads differently. `spares` are those that the same people had from before that
 // lettering. One that has been in use again is in `reused_from`, with the wording that the envelope
-// had just before. `used_by` is the lettering that she started in the ruined one's place.
+// had just before.
 pub data Waiver is Row {
   guest_ids: List<GuestId>,
   is_behind: Bool,
   spares: Set<LetteringId>,
   reused_from: json.AsText<Map<LetteringId, Wording>> = json.AsText(Map()),
-  used_by: LetteringId? = none,
+  starts: json.AsText<Starts>,
+}
+
+fn Waiver.is_unused(self) -> Bool { @starts.value.any(ids => ids.is_empty()) }
+
+fn Waiver.is_used_for_good(self, desk: Desk) -> Bool {
+  not @is_unused() and @starts.value.all(ids => ids.any(id => desk.letterings[id].is_finished))
 }
 
 pub type Waivers = Map<WaiverId, Waiver>
 
 // The household of `id` has a waiver that it can use now.
 pub spec fn is_held(waivers: Waivers, id: WaiverId) -> Bool {
-  waivers.get(id) is some(it) and it.used_by is none and not it.is_behind
+  waivers.get(id) is some(it) and it.is_unused() and not it.is_behind
 }
 
 // Returns the waivers as they are once lettering `id` is ruined, which it isn't yet in `desk`.
@@ -40,57 +53,97 @@ pub fn after_ruin(desk: Desk, id: LetteringId) -> Waivers {
     is_held(result, WaiverId { ruined_id: id, household_id: it.household_id })
   }
 
+  earlier = earlier_spares(desk, id)
+  others = duplicates.takers(desk, id) + duplicates.other_claimants(desk, id)
   var after = desk.waivers
-  for other in duplicates.other_claimants(desk, id) { add(edit after, desk, id, other) }
-  if is_wanted(desk, id) {
-    ruined = desk.letterings[id]
-    (household_id, guest_ids) = (ruined.household_id, ruined.content.guest_ids)
-    add(edit after, desk, id, Claimant { household_id, guest_ids, is_behind: false })
+
+  // If two have the same household, the one that's nearer to having it is added last.
+  for other in others.sorted_by(it => -it.started_since.size) {
+    add(edit after, id, earlier, other, [other.started_since])
   }
 
+  last = duplicates.last_claimant(desk, id)
+  add(edit after, id, earlier, last, starts_in_place_of(desk, id, last))
   after
 }
 
-fn add(edit waivers: Waivers, desk: Desk, ruined_id: LetteringId, to: Claimant) {
+fn add(
+  edit waivers: Waivers,
+  ruined_id: LetteringId,
+  earlier: Letterings,
+  to: Claimant,
+  starts: Starts,
+) {
   waivers[WaiverId { ruined_id, household_id: to.household_id }] = Waiver {
     guest_ids: to.guest_ids,
     is_behind: to.is_behind,
-    spares: if to.is_behind { Set() } else { earlier_spares(desk, ruined_id, to) },
+    spares: if to.is_behind {
+      Set()
+    } else {
+      Set.of(earlier.keys().filter(id => to.has_had(earlier[id])))
+    },
+    starts: json.AsText(starts),
   }
 }
 
-// It's in use, or reversing an edit could still bring it back, or a pending redo is in its place.
+// It would be wanted without all that she has started for its guests since, as reversing an edit
+// could then bring it back. It may also be wanted without some single start.
+fn starts_in_place_of(desk: Desk, id: LetteringId, last: Claimant) -> Starts {
+  if last.started_since.is_empty() or is_wanted(desk, id) { return [Set()] }
+
+  var found: Starts = [last.started_since]
+  for start, lettering in desk.letterings {
+    if lettering.is_finished or not last.has_had(lettering) { continue }
+    if redoes_a_later_spare(desk, start, id) { continue }
+    if is_wanted((copy desk).without_start(start), id) { found.push_unique(Set.of([start])) }
+  }
+
+  found
+}
+
+// It's in use, or a pending redo is in its place.
 fn is_wanted(desk: Desk, id: LetteringId) -> Bool {
   desk.letterings[id].spoiled_by is none
-    or duplicates.is_awaited(desk, id)
     or redos.pending(desk).any((_, redo) => redo.replaces == id)
 }
 
-fn earlier_spares(desk: Desk, ruined_id: LetteringId, owner: Claimant) -> Set<LetteringId> {
-  spoiled_by = desk.letterings[ruined_id].spoiled_by
-  Set.of(desk.spares().filter(id => {
-    spare = desk.letterings[id]
-    is_later = spoiled_by is some(edit_id) and Int(redos.spoiling_edit(spare)) >= Int(edit_id)
-    is_theirs = spare.household_id == owner.household_id
-      or spare.content.guest_ids.any(it => owner.guest_ids.has(it))
-    is_theirs and not is_later
-  }))
+// If `start` were withdrawn, its redo would be in the place of that spare, and not of spare `id`.
+fn redoes_a_later_spare(desk: Desk, start: LetteringId, id: LetteringId) -> Bool {
+  desk.charges.any((wasted_id, charge) => {
+    wasted = desk.letterings[wasted_id]
+    charge.lettering_id == start
+      and not wasted.is_ruined
+      and wasted.spoiled_by is some(edit_id)
+      and Int(edit_id) > Int(redos.spoiling_edit(desk.letterings[id]))
+  })
 }
 
-// Returns the envelope that each unused waiver is for. That's its household's, or else the first of
-// its guests', but one of those that reads as the ruined lettering comes ahead.
+fn earlier_spares(desk: Desk, ruined_id: LetteringId) -> Letterings {
+  (spares, spoiled_by) = (Set.of(desk.spares()), desk.letterings[ruined_id].spoiled_by)
+  desk.letterings.filter((id, spare) => {
+    spares.has(id)
+      and not (spoiled_by is some(edit_id) and Int(redos.spoiling_edit(spare)) >= Int(edit_id))
+  })
+}
+
+// Returns the envelope that each waiver is for, unless it's used for good. That's its household's,
+// or else the first of its guests', but one of those that reads as the ruined lettering comes
+// ahead.
 fn heirs(desk: Desk) -> Map<WaiverId, HouseholdId> {
-  claim every id, _ in result { desk.waivers.get(id) is some(it) and it.used_by is none }
+  claim every id, _ in result {
+    desk.waivers.get(id) is some(it) and not it.is_used_for_good(desk)
+  }
+
   claim every id, waiver in desk.waivers {
-    if waiver.used_by is none and is_as_ruined(desk, id) { result.get(id) == id.household_id }
+    if waiver.is_unused() and is_as_ruined(desk, id) { result.get(id) == id.household_id }
   }
 
   var found = Map<WaiverId, HouseholdId>()
-  if desk.waivers.all((_, waiver) => waiver.used_by is not none) { return found }
+  if desk.waivers.all((_, waiver) => waiver.is_used_for_good(desk)) { return found }
 
   census = Census(desk)
   for id, waiver in desk.waivers {
-    if waiver.used_by is not none { continue }
+    if waiver.is_used_for_good(desk) { continue }
     theirs = census.homes_of(id.household_id, waiver.guest_ids)
     prove if desk.envelopes.has(id.household_id) { theirs.first() == id.household_id }
     found[id] =
@@ -116,7 +169,7 @@ pub data Waived { is_free: Bool = false, spares: Set<LetteringId> = Set() }
 pub fn waived(desk: Desk) -> Map<HouseholdId, Waived> {
   // Nothing is waived unless a ruin has left a waiver that she hasn't used.
   claim every _, _ in result {
-    any _, waiver in desk.waivers { waiver.used_by is none }
+    any _, waiver in desk.waivers { waiver.is_unused() }
   }
 
   claim every id, _ in desk.waivers {
@@ -135,6 +188,7 @@ pub fn waived(desk: Desk) -> Map<HouseholdId, Waived> {
     }
 
     (waiver, last) = (desk.waivers[id], desk.letterings[id.ruined_id].household_id)
+    if not waiver.is_unused() { continue }
     if waiver.is_behind and desk.envelopes.has(last) and reads_as_ruined(desk, last, id) {
       continue
     }
@@ -151,7 +205,18 @@ pub fn waived(desk: Desk) -> Map<HouseholdId, Waived> {
 pub fn after_start(desk: Desk, household_id: HouseholdId, started: LetteringId) -> Waivers {
   var after = desk.waivers
   for id, heir in heirs(desk) {
-    if heir == household_id { after[id].used_by = started }
+    if heir != household_id { continue }
+    for edit ids in after[id].starts.value { ids.add(started) }
+  }
+
+  after
+}
+
+// Returns the waivers as they are once she has withdrawn that start.
+pub fn after_withdrawal(desk: Desk, withdrawn: LetteringId) -> Waivers {
+  var after = desk.waivers
+  for _, edit waiver in after {
+    for edit ids in waiver.starts.value { ids.swap_remove(withdrawn) }
   }
 
   after
@@ -164,7 +229,7 @@ pub fn after_start(desk: Desk, household_id: HouseholdId, started: LetteringId) 
 pub fn after_regrouping(desk: Desk, was: Census, now: Census) -> Waivers {
   var after = desk.waivers
   for id, edit waiver in after {
-    if waiver.used_by is not none { continue }
+    if waiver.is_used_for_good(desk) { continue }
     home = was.homes_of(id.household_id, waiver.guest_ids).first() else continue
     has_gone = if home == id.household_id {
       not desk.envelopes.has(home)
@@ -182,7 +247,7 @@ pub fn after_regrouping(desk: Desk, was: Census, now: Census) -> Waivers {
   after
 }
 
-// Returns the wording of the envelope that each unused waiver is for.
+// Returns the wording of the envelope that each waiver is for, unless it's used for good.
 pub fn wordings(desk: Desk) -> Map<WaiverId, Wording> {
   Map.of_pairs(heirs(desk).map((id, heir) => (id, copy desk.envelopes[heir].content.wording)))
 }
