@@ -220,5 +220,30 @@ pub Migrations is db.Schema {
         """,
     ).block_rollback(),
     db.step("retire_used_by", "alter table waiver drop used_by"),
+    // An older build left no waiver for a spare that was ruined after another start for its guests.
+    db.step(
+      "fill_waivers",
+      """
+        insert into waiver
+          (wedding_id, ruined_id, household_id, guest_ids, is_behind, spares, reused_from, starts)
+        select wedding_id, id, household_id, guest_ids, false,
+          array(select id from lettering
+            where wedding_id = ruined.wedding_id and not is_ruined and spoiled_by < ruined.spoiled_by
+              and (household_id = ruined.household_id or guest_ids && ruined.guest_ids)),
+          '[]',
+          jsonb_build_array(array(select id from lettering
+            where wedding_id = ruined.wedding_id and id > ruined.id
+              and (spoiled_by is null or spoiled_by > ruined.spoiled_by)
+              and exists (select 1 from jsonb_array_elements(inked -> 'names') named
+                where (named ->> 0)::bigint = any (ruined.guest_ids))))
+          || to_jsonb(array(select jsonb_build_array(lettering_id) from charge
+            where wedding_id = ruined.wedding_id and wasted_id = ruined.id
+              and caused_by >= ruined.spoiled_by))
+        from lettering ruined
+        where is_ruined and not exists (select 1 from waiver
+          where wedding_id = ruined.wedding_id and ruined_id = ruined.id
+            and household_id = ruined.household_id)
+        """,
+    ),
   ]
 }

@@ -1143,6 +1143,59 @@ test "a saved wedding keeps its charge, and loses the redo that a duplicate had 
   })
 }
 
+// ## A wedding from before a waiver listed its starts
+
+// Cy joined Di (3), which was redone as lettering 3. Their address was changed (4), that redo was
+// started as lettering 4, and then 3 was ruined.
+const wedding_with_ruin: Sql = `
+  do $$
+  declare
+    draft jsonb = '{"address": ["York"], "format": {"style": "formal", "line_width": 36}}';
+    di jsonb = draft || '{"names": [[2, {"given_name": "Di", "is_child": false}]]}';
+    cy jsonb = draft || '{"names": [[4, {"given_name": "Cy", "is_child": false}]]}';
+    joined jsonb = jsonb_set(di, '{names}', (di -> 'names') || (cy -> 'names'));
+  begin
+  insert into wedding (name, redo_fee_cents, last_id, last_lettering_id) values ('Old', 450, 4, 4);
+  insert into past_edit (wedding_id, id, summary) select 1, n, 'An edit' from generate_series(1, 4) n;
+  insert into household (wedding_id, id, address) values (1, 1, '{Hull}');
+  insert into guest (wedding_id, id, household_id, given_name, is_child) values
+    (1, 2, 1, 'Di', false), (1, 4, 1, 'Cy', false);
+  insert into envelope (wedding_id, id, guest_ids, wording, version) values
+    (1, 1, '{2,4}', '{Cy and Di,Hull}', 4);
+  insert into lettering (wedding_id, id, household_id, guest_ids, wording, is_finished, is_ruined,
+      spoiled_by, inked, spoilage) values
+    (1, 1, 1, '{2}', '{Di,York}', true, false, 3, di, jsonb_build_object('right', di, 'heirs',
+      '[[1, {"changes": [[{"coming": 4}, {"edit_id": 3}]], "cause": 3}]]'::jsonb)),
+    (1, 2, 3, '{4}', '{Cy,York}', true, false, 3, cy, jsonb_build_object('right', cy, 'heirs',
+      '[[1, {"changes": [[{"coming": 2}, {"edit_id": 3}]], "cause": 3}]]'::jsonb)),
+    (1, 3, 1, '{2,4}', '{Cy and Di,York}', true, true, 4, joined, null),
+    (1, 4, 1, '{2,4}', '{Cy and Di,Hull}', false, false, null, joined || '{"address": ["Hull"]}', null);
+  insert into charge (wedding_id, wasted_id, lettering_id, old_wording, caused_by) values
+    (1, 1, 3, '{Di,York}', 3), (1, 3, 4, '{Cy and Di,York}', 4);
+  end $$
+  `
+
+// With this, 3 was ruined before 4 was started.
+const used_waiver: Sql = `
+  do $$ begin
+  delete from charge where lettering_id = 4;
+  insert into waiver values (1, 3, 1, '{2,4}', false, '{1,2}', '[]', 4);
+  end $$
+  `
+
+test "a saved ruin is free once the start in its place is withdrawn, and not before" {
+  inserts: List<Sql> = each([wedding_with_ruin], [wedding_with_ruin, used_waiver])
+  test_db.run(main, database.Migrations.steps[..24], inserts: inserts, () => {
+    ann = old_clients()
+    _ = ann.readdress(HouseholdId(1), "York")
+    expect ann.statuses() == [:to_redo]
+    ann.withdraw(4)
+    expect ann.statuses() == [:to_letter] and ann.totals() == (450, 0)
+    _ = ann.readdress(HouseholdId(1), "Ely")
+    expect ann.statuses() == [:to_letter]
+  })
+}
+
 // ## Every route
 
 // They work in this order, on household 1 with guest 2.
