@@ -1143,6 +1143,51 @@ test "a saved wedding keeps its charge, and loses the redo that a duplicate had 
   })
 }
 
+// Di's address was changed (3), and then Cy's household joined hers (4). Both were finished.
+const wedding_with_join: Sql = `
+  do $$
+  declare
+    draft jsonb = '{"format": {"style": "formal", "line_width": 36}}';
+    di jsonb = draft || '{"names": [[2, {"given_name": "Di", "is_child": false}]], "address": ["Bath"]}';
+    cy jsonb = draft || '{"names": [[4, {"given_name": "Cy", "is_child": false}]], "address": ["York"]}';
+  begin
+  insert into wedding (name, redo_fee_cents, last_id, last_lettering_id) values ('Old', 450, 4, 2);
+  insert into past_edit (wedding_id, id, summary) select 1, n, 'An edit' from generate_series(1, 4) n;
+  insert into household (wedding_id, id, address) values (1, 1, '{Hull}');
+  insert into guest (wedding_id, id, household_id, given_name, is_child) values
+    (1, 2, 1, 'Di', false), (1, 4, 1, 'Cy', false);
+  insert into envelope (wedding_id, id, guest_ids, wording, version) values
+    (1, 1, '{2,4}', '{Cy and Di,Hull}', 4);
+  insert into lettering
+      (wedding_id, id, household_id, guest_ids, wording, is_finished, spoiled_by, inked, spoilage) values
+    (1, 1, 1, '{2}', '{Di,Bath}', true, 3, di, jsonb_build_object('right', di, 'heirs',
+      '[[1, {"changes": [["address", {"edit_id": 3}], [{"coming": 4}, {"edit_id": 4}]],
+        "cause": 3}]]'::jsonb)),
+    (1, 2, 3, '{4}', '{Cy,York}', true, 4, cy, jsonb_build_object('right', cy, 'heirs',
+      '[[1, {"changes": [["address", {"edit_id": 4}], [{"coming": 2}, {"edit_id": 4}]],
+        "cause": 4}]]'::jsonb));
+  end $$
+  `
+
+// A build in between took Cy's lettering for the joined household's, and saved that.
+const saved_guess: Sql = `
+  update lettering set custody = '{"holders":
+    [{"household_id": 1, "guest_ids": [4], "envelopes_alike": 1, "last_lettering_id": 2}]}'
+  where id = 2
+  `
+
+test "ruining one lettering of a saved join leaves the redo for the other" {
+  test_db.run(main, database.Migrations.steps[..14], inserts: [wedding_with_join], () => {
+    if each(false, true) { _ = test_db.rows(saved_guess) }
+    ann = old_clients()
+    expect ann.totals() == (0, 450)
+    ann.ruin(2)
+    expect ann.statuses() == [:to_redo] and ann.totals() == (0, 450) and ann.causes() == [3]
+    ann.ink_next()
+    expect ann.totals() == (450, 0)
+  })
+}
+
 // ## A wedding from before a waiver listed its starts
 
 // Cy joined Di (3), which was redone as lettering 3. Their address was changed (4), that redo was
