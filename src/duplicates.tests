@@ -277,3 +277,20 @@ test "a withdrawn redo is free if it would have taken a duplicate's spare, but f
   it.desk.withdraw(started)
   expect it.to_redo().is_empty() and it.desk.charges.is_empty()
 }
+
+test "an old join keeps its redo, though the ruined lettering had passed to a duplicate" {
+  var it = Studio {}
+  for (name, town) in [("Di", "Bath"), ("Cy", "York")] {
+    it.invite([name], town)
+    it.start(name)
+  }
+
+  it.join("Cy", "Di")
+  was_passed_on = each(true, false)
+  if was_passed_on { it.invite(["Cy"], "York") }
+  for _, edit lettering in it.desk.letterings { lettering.custody = none }
+  recover(edit it.desk, it.list)
+  if not was_passed_on { it.invite(["Cy"], "York") }
+  it.ruin(LetteringId(2))
+  expect it.to_redo() == [it.home("Di")]
+}

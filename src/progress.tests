@@ -1,5 +1,6 @@
 // Random runs of edits and lettering, held to the spec's rules. The model is the pile of paper that
 // she has inked, whose each piece last was, and a plain list of who is invited.
+import ./duplicates { recover }
 import ./guest_list { GuestList, Refusal }
 import ./ids { EditId, GuestId, HouseholdId, LetteringId }
 import ./pairs { Pair }
@@ -812,5 +813,32 @@ test "edits while a start stands don't get a ruin charged once it's withdrawn" (
   story.after([:ruin(ruined)]).expect_false_starts_forgotten(edits, later)
   for at in 0..=edits.size {
     story.expect_false_starts_forgotten(edits[..at] + [Step.ruin(ruined)] + edits[at..], later)
+  }
+}
+
+// ## Old weddings
+
+// As it's loaded, if a build from before `add_custody` saved it.
+fn Story.without_custody(self) -> Story {
+  var story = copy self
+  for _, edit lettering in story.it.desk.letterings { lettering.custody = none }
+  recover(edit story.it.desk, story.it.list)
+  story
+}
+
+test "a ruin in an old wedding waives only the spares of those who have had that lettering" (
+  opening: Opening,
+  steps: FewSteps,
+) {
+  story = opened_story(opening, steps.filter(step => step is not :ruin(_))).without_custody()
+  for id, _ in story.pile {
+    var it = copy story.it
+    it.ruin(id)
+    for _, waived in waivers.waived(it.desk) {
+      for spare in waived.spares.map(other => story.last_served[other]) {
+        expect overlap(spare, story.last_served[id])
+          or spare.guest_ids.any(guest => story.started_for[id].has(guest))
+      }
+    }
   }
 }
