@@ -19,6 +19,8 @@ data Holder {
   last_lettering_id: Int,
   // The guests that a family had when it joined another household.
   joined: List<GuestId>? = none,
+  // An older build didn't record the household, so it's the one that the guests were found in.
+  is_guessed: Bool = false,
 }
 
 // What a spare would be if a rival, who read as `rival_wording`, hadn't taken it.
@@ -319,11 +321,12 @@ pub data Claimant {
   guest_ids: List<GuestId>,
   started_since: Set<LetteringId>,
   is_behind: Bool = false,
+  is_guessed: Bool = false,
 }
 
-// That lettering last served this household, or one of these guests.
+// That lettering last served one of these guests, or this household if that isn't a guess.
 pub fn Claimant.has_had(self, lettering: Lettering) -> Bool {
-  lettering.household_id == @household_id
+  (lettering.household_id == @household_id and not @is_guessed)
     or lettering.content.guest_ids.any(id => @guest_ids.has(id))
 }
 
@@ -361,6 +364,7 @@ pub fn other_claimants(desk: Desk, id: LetteringId) -> List<Claimant> {
       guest_ids: holder.guest_ids,
       started_since,
       is_behind: is_past_last or is_passed_over,
+      is_guessed: holder.is_guessed,
     })
   }
 
@@ -411,6 +415,8 @@ pub fn recover(edit desk: Desk, list: GuestList) {
       lettering.custody = json.AsText(Custody { holders: [holder] })
       has_found_any = true
     }
+
+    correct_guess(edit lettering)
   }
 
   if has_found_any { desk.rematch() }
@@ -426,5 +432,24 @@ fn first_holder(id: LetteringId, lettering: Lettering, list: GuestList) -> Holde
   [household_id] =
     Set.of(guest_ids.map(guest => list.guests[guest].household_id)).keys() else return none
   if household_id == lettering.household_id { return none }
-  Holder { household_id, guest_ids, envelopes_alike: 1, last_lettering_id: Int(id) }
+  Holder {
+    household_id,
+    guest_ids,
+    envelopes_alike: 1,
+    last_lettering_id: Int(id),
+    is_guessed: true,
+  }
+}
+
+// A spare that was never passed on does record its household, wherever its guests have gone since.
+// Builds from before `is_guessed` saved their guesses too, so this can't go by that.
+fn correct_guess(edit lettering: Lettering) {
+  if lettering.spoiled_by is none or is_for_a_family(lettering) { return }
+  edit custody = lettering.custody else return
+  if custody.value.holders.size != 1 { return }
+  edit holder = custody.value.holders[0]
+  if holder.guest_ids.any(id => lettering.content.guest_ids.has(id)) {
+    holder.household_id = lettering.household_id
+    holder.is_guessed = false
+  }
 }

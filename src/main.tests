@@ -1177,8 +1177,9 @@ const saved_guess: Sql = `
   `
 
 test "ruining one lettering of a saved join leaves the redo for the other" {
-  test_db.run(main, database.Migrations.steps[..14], inserts: [wedding_with_join], () => {
-    if each(false, true) { _ = test_db.rows(saved_guess) }
+  inserts: List<Sql> = each([wedding_with_join], [wedding_with_join, saved_guess])
+  migrations = if inserts.size == 1 { 14 } else { 24 }
+  test_db.run(main, database.Migrations.steps[..migrations], inserts: inserts, () => {
     ann = old_clients()
     expect ann.totals() == (0, 450)
     ann.ruin(2)
