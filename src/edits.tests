@@ -80,7 +80,7 @@ test "those who leave a household keep its address unless they're given another"
 
 test "a couple can go back to older ink that has invisible marks" {
   var it = Studio {}
-  (name, address) = ("Di\u{200d} Lee", "Bath\u{fe0f}")
+  (name, address) = ("Di\u{200d} Lee", "N°5\u{200d} Rue Haute/Bath\u{fe0f}")
   it.invite([name], address)
   inked = it.start("Di")
   it.remove("Di")
@@ -89,4 +89,17 @@ test "a couple can go back to older ink that has invisible marks" {
   change = sent.tidied(it.desk.inked_phrases())
   it.edit_list(list => { _ = change.apply(edit list) })
   expect it.lettering("Di") == inked
+}
+
+test "older ink with a mark beside a sign isn't spoiled when its address is sent again" {
+  var it = Studio {}
+  address = "N°5\u{200d} Rue Haute/Lyon"
+  it.invite(["Mr. Ed Roe"], address)
+  it.desk.finish(it.start("Ed"))
+  before = copy it.desk
+
+  sent = CorrectAddress { household_id: it.home("Ed"), address: address_of(address) }
+  change = Edit.correct_address(sent).tidied(it.desk.inked_phrases())
+  it.edit_list(list => { _ = change.apply(edit list) })
+  expect it.desk == before
 }

@@ -357,6 +357,21 @@ test "a name that's pasted again with an invisible joiner is no redo" {
   })
 }
 
+test "a mark in a word with a sign is no redo, unless that's an emoji" {
+  with_server(() => {
+    ann = di_and_cy()
+    (inked, pasted) = each(("N°5", "N°5\u{200d}"), ("№5", "№5\u{200c}"))
+    eds = ann.invite_and_ink("Mr. Ed Roe", "{inked} Rue Haute/Lyon")
+    before = ann.envelopes()
+    _ = ann.readdress(eds, "{pasted} Rue Haute/Lyon")
+    expect ann.envelopes() == before and ann.has_no_redos()
+
+    flos = ann.invite_and_ink("Ms. Flo Orr", "Rose \u{2764} Cottage/Lyon")
+    _ = ann.readdress(flos, "Rose \u{2764}\u{fe0f} Cottage/Lyon")
+    expect ann.totals() == (0, 450)
+  })
+}
+
 test "a redo's cause is followed through a join, a correction, a kill and a divide" {
   with_server(() => {
     ann = add_wedding()
