@@ -33,3 +33,26 @@ test "a phrase without its idle marks is still a phrase, and has no more to drop
   once = plain(a + each("\u{200d}", "\u{34f}", " \u{3164} ") + b) else return
   expect tidied(once) == once and plain(once) == once
 }
+
+fn chars_with(property: Str) -> Set<Char> {
+  var chars = Set<Char>()
+  for ends in (unicode.property_ranges(property) else panic("Unicode has it")).chunks(2) {
+    for code in ends[0]..=ends[1] { chars.add(Char.of(u32(code)) else panic("it's a character")) }
+  }
+
+  chars
+}
+
+test "no sign, digit or punctuation of any script keeps a mark in its word, unless it's an emoji" {
+  emoji = chars_with("Emoji")
+  for c in chars_with(each("Symbol", "Number", "Punctuation")) {
+    if Int(c) > 127 and emoji.has(c) { continue }
+    expect plain("N\u{200c}{c}\u{fe0f}5\u{200d}") == tidied("N{c}5")
+  }
+}
+
+test "an emoji that's a picture keeps its marks" {
+  for c in chars_with("Emoji").intersection(chars_with("Other_Symbol")) {
+    expect plain("{c}\u{fe0f}") == "{c}\u{fe0f}"
+  }
+}
