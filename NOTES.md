@@ -1,7 +1,9 @@
 # Notes
 
 ## Open questions for the owner
-None.
+The answer given is what the program does.
+- **Should a mark count beside the few emoji that are also ordinary text, such as ‼, ↔, ℹ and a digit's keycap?** No, it's tidied, as it always has been. Counting it would make a redo when a couple sends a line again that's already inked without it.
+- **Should the marks that an older build saved in a list be dropped, where she hadn't inked them?** No, since only the couple changes a list. They go when that name or line is next sent, which cancels any pending redo that they made. If she inks them first, they count.
 
 ## Rules that must always hold
 1. Every invited guest is on exactly one current envelope.
@@ -20,6 +22,7 @@ None.
 14. A ruined lettering never counts as an envelope's ink, and is never a spare. It stays ruined.
 15. Ruining a lettering never raises what the couple owes or has pending, and changes no charge that's already made.
 16. A start that she withdraws never leaves the couple paying for a ruin.
+17. An invisible mark never causes a redo, except in a word with an emoji or a letter of another script, or where an older build let her ink it.
 
 ## Other rules
 - One server has one calligrapher, and any number of weddings.
@@ -39,7 +42,7 @@ None.
 - A `family_name` that's left out of an edit is null, so `set_family_name` without one clears it. `list` leaves it out for a household that has none.
 - An address keeps the couple's own lines, and each wraps at spaces.
 - Spacing, invisible marks and the way that an accent is encoded are tidied, so they never cause a redo. Capitals and punctuation do.
-- Most invisible marks are kept, and so count as wording, in a word that has an emoji or a letter that isn't Latin, Greek or Cyrillic, since they can change how it's drawn. They're also kept in a name or a line that an older build let her ink with them.
+- Most invisible marks are kept, and so count as wording, in a word that has an emoji or a letter that isn't Latin, Greek or Cyrillic, since they can change how it's drawn. Any other sign, such as ° or №, keeps none, whatever its script. They're also kept in a name or a line that an older build let her ink with them.
 - A household ends when its last guest leaves, and its family name ends with it.
 - An envelope is a redo if a spare lettering that hasn't been charged for was last its household's or one of its guests', unless a ruin has waived it. So joining two inked households is one redo, and removing a household is none.
 - A wasted lettering that made no redo stays chargeable, since she did that work. So a divide after a redone join can be two redos, which both show the joined envelope.

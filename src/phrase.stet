@@ -51,8 +51,18 @@ pub fn Phrase.without_idle_marks(self) -> Phrase {
 
 // A joiner or a selector changes how a letter is drawn in Persian, Hindi or Japanese, or an emoji.
 fn may_need_marks(c: Char) -> Bool {
-  unicode.script(c) is not (:latin | :greek | :cyrillic | :common | :inherited)
-    or unicode.category(c) == :other_symbol
+  if unicode.is_letter(c) {
+    unicode.script(c) is not (:latin | :greek | :cyrillic | :common | :inherited)
+  } else {
+    unicode.category(c) == :other_symbol and is_emoji(c)
+  }
+}
+
+// The first and last code point of each range.
+const emoji_ranges: List<Int> = unicode.property_ranges("Emoji") else panic("Unicode has it")
+
+fn is_emoji(c: Char) -> Bool {
+  emoji_ranges.chunks(2).any(ends => ends[0] <= Int(c) <= ends[1])
 }
 
 // For text that was tidied before it was saved.
