@@ -372,6 +372,26 @@ test "a mark in a word with a sign is no redo, unless that's an emoji" {
   })
 }
 
+test "a line or a name that's pasted with direction marks is accepted without them" {
+  with_server(() => {
+    ann = di_and_cy()
+    (list, before) = (ann.get("list").body, ann.envelopes())
+    address = `{"type":"correct_address","household_id":1,"address":["LINE","Bath"]}`
+    name = `
+      {"type":"correct_name","guest_id":2,
+      "name":{"title":"Dr.","given_name":"\u2068Di\u2069","family_name":"Lee"}}
+      `
+    for change in [address.replace("LINE", `\u202a1 Elm St\u202c`), name] {
+      expect ann.send(change).status() == 201
+      expect ann.get("list").body == list and ann.envelopes() == before
+    }
+
+    for line in [`\u202a\u202c`, `1 Elm\u0007 St`] {
+      expect ann.send(address.replace("LINE", line)).status() == 400
+    }
+  })
+}
+
 test "a redo's cause is followed through a join, a correction, a kill and a divide" {
   with_server(() => {
     ann = add_wedding()
