@@ -1339,12 +1339,12 @@ test "the server agrees with a wedding that's never saved, after each kind of ed
   })
 }
 
-// Unicode's own list, less those that are refused.
+// Unicode's own list.
 fn invisible_marks() -> List<Char> {
   var marks = List<Char>()
   for code in 0..0xe1000 {
     c = Char.of(u32(code)) else continue
-    if unicode.is_default_ignorable(c) and not c.is_unsafe_to_print() { marks.push(c) }
+    if unicode.is_default_ignorable(c) { marks.push(c) }
   }
 
   marks

@@ -6,7 +6,7 @@ test "text that looks the same on paper is the same phrase" {
 }
 
 test "a phrase that's blank, unprintable or too long is refused, and never cut short" {
-  expect tidied(each("", " \t", "\u{200b}", "\u{200d}", "a\u{0}b", "a\u{202e}b")) is none
+  expect tidied(each("", " \t", "\u{200b}", "\u{200d}", "a\u{0}b", "\u{202e}")) is none
   expect tidied("é".repeat(100)) == "é".repeat(100)
   expect tidied("é".repeat(101)) is none
 }
@@ -54,5 +54,21 @@ test "no sign, digit or punctuation of any script keeps a mark in its word, unle
 test "an emoji that's a picture keeps its marks" {
   for c in chars_with("Emoji").intersection(chars_with("Other_Symbol")) {
     expect plain("{c}\u{fe0f}") == "{c}\u{fe0f}"
+  }
+}
+
+test "each of Unicode's direction marks is dropped from any word, and isn't a phrase by itself" {
+  word = each("Elm", "علی", "❤", "é".repeat(100))
+  for c in chars_with("Bidi_Control") {
+    expect tidied("{c}{word}{c} {c}") == word and tidied("a{c}b") == "ab"
+    expect tidied("{c} {c}") is none
+  }
+}
+
+test "any other character that's unsafe to print is refused, unless it's a space" {
+  dropped = chars_with("Bidi_Control").union(chars_with("White_Space"))
+  for code in 0..=0x10ffff {
+    c = Char.of(u32(code)) else continue
+    if c.is_unsafe_to_print() and not dropped.has(c) { expect tidied("a{c}b") is none }
   }
 }
