@@ -43,6 +43,7 @@ The answer given is what the program does.
 - An address keeps the couple's own lines, and each wraps at spaces.
 - Spacing, invisible marks and the way that an accent is encoded are tidied, so they never cause a redo. Capitals and punctuation do.
 - Most invisible marks are kept, and so count as wording, in a word that has an emoji or a letter that isn't Latin, Greek or Cyrillic, since they can change how it's drawn. Any other sign, such as ° or №, keeps none, whatever its script. They're also kept in a name or a line that an older build let her ink with them.
+- Direction marks are dropped from every word, in any script. A name or a line with nothing else in it is refused.
 - A household ends when its last guest leaves, and its family name ends with it.
 - An envelope is a redo if a spare lettering that hasn't been charged for was last its household's or one of its guests', unless a ruin has waived it. So joining two inked households is one redo, and removing a household is none.
 - A wasted lettering that made no redo stays chargeable, since she did that work. So a divide after a redone join can be two redos, which both show the joined envelope.

@@ -9,7 +9,11 @@ const max_chars = 100
 // Pasted text often has a soft hyphen, a zero-width space or a direction mark. The joiners aren't
 // among these, since some scripts need them to spell a name.
 fn leaves_no_ink(c: Char) -> Bool {
-  c is '\u{ad}' | '\u{200b}' | '\u{200e}' | '\u{200f}' | '\u{2060}' | '\u{feff}'
+  c is '\u{ad}' | '\u{200b}' | '\u{2060}' | '\u{feff}' or is_direction_mark(c)
+}
+
+fn is_direction_mark(c: Char) -> Bool {
+  c is '\u{61c}' | '\u{200e}' | '\u{200f}' | '\u{202a}'..='\u{202e}' | '\u{2066}'..='\u{2069}'
 }
 
 pub Phrase is Shown {
