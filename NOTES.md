@@ -52,7 +52,7 @@ The answer given is what the program does.
 - Two families with the same name and address are duplicates, whoever is in them. If the inked one joins the other, it has its lettering back when just its guests are divided out again.
 - A started redo stays charged if its edit is reversed. Its lettering is used, at no more cost, if the couple goes back to that wording, unless it's ruined.
 - A withdrawn lettering counts as never started, so a ruin in the meantime waives what it would have without it. Any other start keeps its charge. One that's finished, or that has been charged for as wasted, can't be withdrawn.
-- A duplicate isn't waiting while its start stands. If an edit passes a lettering to another duplicate in that time, that one keeps it when the start is withdrawn.
+- A duplicate isn't waiting while its start stands. If an edit passes a lettering to another duplicate in that time, that one keeps it when the start is withdrawn, or has the waiver if it's ruined. So the first is still any redo that it was before the start.
 - An envelope whose lettering is ruined takes a spare with its wording, if there is one. It never takes the lettering that a duplicate is using.
 - A ruin waives the charge for one envelope, until she starts it again: the ruined lettering's household, or else its guests'. That's free while it reads as the ruined one did. With other wording, the spares that they had from before don't make it a redo, but any other does, as when an inked household joins it.
 - If an edit puts one of those waived spares back in use, wasting it is a redo again, unless they go back to the wording that they had just before, or to the ruined one's.

@@ -1,5 +1,7 @@
 # Reviews
 
+The three bugs below have been mended, and direction marks are now dropped. NOTES.md and README.md have the rules as the owner settled them.
+
 ## 2027-01-08, of a86f1e8
 One bug was found. Each case below was run against the server, and begins as the ticket's do: a fee of 450, with Dr. Di Lee at 1 Elm St / Bath finished as lettering 1, and Ms. Cy Fox at 2 Oak Rd / York as lettering 2. To "ink" is to start and finish.
 
