@@ -50,8 +50,8 @@ test "only the calligrapher takes on a wedding" {
 
 data Clients { couple: TestClient, path: Text }
 
-fn add_wedding(name: Str = "ann") -> Clients {
-  body = json.object().put("name", name).put("redo_fee_cents", 450).finish()
+fn add_wedding(name: Str = "ann", fee_cents: Int = 450) -> Clients {
+  body = json.object().put("name", name).put("redo_fee_cents", fee_cents).finish()
   path = "/weddings/{calligrapher().post("/weddings", body).int_at("id")}"
   Clients {
     couple: with_token(name, calligrapher().post("{path}/token", "").text_at("token")),
@@ -278,6 +278,43 @@ test "a name that doesn't fit waits until the calligrapher accepts it" {
   })
 }
 
+test "an envelope that's put back has a new version, and can only be started at that" {
+  with_server(() => {
+    ann = di_and_cy()
+    (eds, _) = ann.invite(["Mr. Ed Roe"], "4 Yew Ln/Ely")
+    seen = ann.queue().items[0]
+    expect seen.version == EditId(3)
+    for address in ["9 Ash Way/Hull", "4 Yew Ln/Ely"] { _ = ann.readdress(eds, address) }
+    current = ann.queue().items[0]
+    expect current == EnvelopeView { ..seen, version: EditId(5) }
+
+    expect conflict(ann.start(seen)) == "wording_changed"
+    started = ann.start(current)
+    expect started.status() == 201 and started.int_at("lettering_id") == 3
+  })
+}
+
+test "she can finish a lettering that an edit has set aside, and it's used when that's reversed" {
+  with_server(() => {
+    ann = di_and_cy()
+    (eds, _) = ann.invite(["Mr. Ed Roe"], "4 Yew Ln/Ely")
+    _ = ann.start(ann.queue().items[0])
+    _ = ann.readdress(eds, "9 Ash Way/Hull")
+    expect ann.statuses() == [:finished, :finished, :to_redo] and ann.totals() == (0, 450)
+    (views, bill, spare) = (ann.envelopes(), ann.bill(), ann.queue().set_aside[0])
+    expect ann.set_aside() == [3] and not spare.is_finished
+
+    ann.finish(3)
+    expect ann.envelopes() == views and ann.bill() == bill
+    expect ann.queue().set_aside == [progress.SpareView { ..spare, is_finished: true }]
+
+    _ = ann.readdress(eds, "4 Yew Ln/Ely")
+    expect ann.envelopes()[2]
+      is EnvelopeView { status: :finished, lettering_id: some(LetteringId(3)), .. }
+    expect ann.has_no_redos() and ann.set_aside().is_empty()
+  })
+}
+
 test "only the calligrapher says what's inked" {
   with_server(() => {
     ann = add_wedding()
@@ -372,6 +409,16 @@ test "a mark in a word with a sign is no redo, unless that's an emoji" {
   })
 }
 
+test "a mark beside an emoji that's also ordinary text is no redo" {
+  with_server(() => {
+    ann = di_and_cy()
+    eds = ann.invite_and_ink("Mr. Ed Roe", "Westward Ho\u{203c}/Devon")
+    _ = ann.readdress(eds, "Westward Ho\u{203c}\u{fe0f}/Devon")
+    expect ann.envelopes()[2] is EnvelopeView { status: :finished, version: EditId(3), .. }
+    expect ann.has_no_redos()
+  })
+}
+
 test "a line or a name that's pasted with direction marks is accepted without them" {
   with_server(() => {
     ann = di_and_cy()
@@ -461,6 +508,54 @@ test "withdrawing a start takes back its charge, and puts the redo back in the q
   })
 }
 
+test "a start that has been redone can be withdrawn only after its redo, and no id is used again" {
+  with_server(() => {
+    ann = di_and_cy()
+    (eds, _) = ann.invite(["Mr. Ed Roe"], "4 Yew Ln/Ely")
+    _ = ann.start(ann.queue().items[0])
+    _ = ann.readdress(eds, "9 Ash Way/Hull")
+    _ = ann.start(ann.queue().items[0])
+    expect ann.totals() == (450, 0)
+    expect conflict(calligrapher().delete("{ann.path}/letterings/3")) == "already_redone"
+
+    ann.withdraw(4)
+    expect ann.statuses() == [:finished, :finished, :to_redo] and ann.totals() == (0, 450)
+    ann.withdraw(3)
+    expect ann.statuses() == [:finished, :finished, :to_letter]
+    expect ann.has_no_redos() and ann.set_aside().is_empty()
+    expect ann.start(ann.queue().items[0]).int_at("lettering_id") == 5
+  })
+}
+
+test "a redo's start that's sent again is charged once, with or without its key" {
+  with_server(() => {
+    ann = di_and_cy()
+    _ = ann.readdress(dis, "9 Ash Way/Hull")
+    (view, with_key) = (ann.queue().items[0], calligrapher().with_header("idempotency-key", "k"))
+    for _ in 0..2 {
+      started = with_key.post("{ann.path}/letterings", start_request(view))
+      expect started.status() == 201 and started.int_at("lettering_id") == 3
+    }
+
+    expect conflict(ann.start(view)) == "already_lettered"
+    expect ann.totals() == (450, 0)
+  })
+}
+
+test "a wedding with no fee has its redos listed all the same" {
+  with_server(() => {
+    ann = di_and_cy(fee_cents: 0)
+    _ = ann.readdress(dis, "9 Ash Way/Hull")
+    expect ann.statuses() == [:to_redo, :finished]
+    expect ann.bill().items.map(item => item.status) == [:pending]
+    expect ann.causes() == [3] and ann.totals() == (0, 0)
+
+    ann.ink_next()
+    expect ann.bill().items.map(item => item.status) == [:finished]
+    expect ann.causes() == [3] and ann.totals() == (0, 0)
+  })
+}
+
 // Returns a wedding with two finished envelopes, and their households.
 fn lees_and_fox() -> (Clients, HouseholdId, HouseholdId) {
   ann = add_wedding()
@@ -518,8 +613,8 @@ test "a finished lettering can't be withdrawn while it's spare, and is there whe
 const dis = HouseholdId(1)
 
 // Di's envelope is finished as lettering 1, and Cy's as lettering 2.
-fn di_and_cy() -> Clients {
-  ann = add_wedding()
+fn di_and_cy(fee_cents: Int = 450) -> Clients {
+  ann = add_wedding(fee_cents: fee_cents)
   expect ann.invite_and_ink("Dr. Di Lee", "1 Elm St/Bath") == dis
   _ = ann.invite_and_ink("Ms. Cy Fox", "2 Oak Rd/York")
   ann
@@ -890,6 +985,19 @@ test "a guest whom a family name hides isn't blamed for its new address" {
     moved = ann.readdress(smiths, "3 Elm St/Hull").int_at("edit_id")
     _ = ann.readdress(smiths, "1 Elm St/Hull")
     expect ann.causes() == [moved]
+  })
+}
+
+test "an edit that leaves out the family name clears it, and then the list leaves it out too" {
+  with_server(() => {
+    ann = di_and_cy()
+    _ = ann.send(`{"type":"set_family_name","household_id":1,"family_name":"Lee"}`)
+    expect ann.envelopes()[0].wording[0] == "The Lee Family" and ann.totals() == (0, 450)
+
+    expect ann.send(`{"type":"set_family_name","household_id":1}`).status() == 201
+    expect ann.statuses() == [:finished, :finished] and ann.has_no_redos()
+    household = decoded<Map<Text, json.RawJson>>(ann.get("list").json_at("households.0"))
+    expect household.keys() == ["id", "address", "guests"]
   })
 }
 
