@@ -401,7 +401,7 @@ fn replacements(now: Sheet, right: Sheet) -> List<Thing> {
 
 fn Story.expect_cause(self, home: HouseholdId, redo: Redo) {
   lettering = @it.desk.letterings[redo.replaces]
-  spoiled_by = Int(lettering.spoiled_by else panic("it's a spare"))
+  spoiled_by = Int(lettering.as_spare().spoiled_by)
   ways = trails(@past[spoiled_by - 1..], lettering.household_id, home)
   trail = ways.first() else panic("a redo has the household or a guest of its lettering")
   (right, now) = (trail[0], trail[trail.size - 1])

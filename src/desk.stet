@@ -1,38 +1,16 @@
 // The calligrapher's desk: the envelopes that a wedding needs, and the ones that she has put ink
 // on.
-//
-// A lettering is one piece of paper. It isn't tied to a household, and serves whichever envelope
-// has its wording. So it comes back into use however the couple finds their way back to those
-// words, unless it's ruined.
-import json
 import sql { Row }
-import ./causes { Revision, Spoilage }
+import ./causes { Revision }
 import ./drafts { Draft }
-import ./duplicates { Census, Custody }
-import ./envelopes { Content, Envelope, Envelopes }
+import ./duplicates { Census }
+import ./envelopes { Envelopes }
 import ./guest_list { GuestList }
 import ./ids { EditId, HouseholdId, LetteringId }
+import ./letterings { Lettering, Letterings }
 import ./redos
 import ./waivers { Waivers }
 import ./wording { LineWidth, Part, Wording }
-
-// `household_id` and `content` are those of the envelope that it last served. The wording never
-// changes, and nor does `inked`, which it was composed from. `spoiled_by` is the edit that took it
-// out of use. That and `spoilage` are none while it's in use. `inked` is none only in an old row,
-// until `old_causes` has recovered it. `custody` is none while no other household could want it.
-// One that's ruined is only kept for the record, and has no `spoilage` or `custody`.
-pub data Lettering is Row {
-  household_id: HouseholdId,
-  content: Content,
-  is_finished: Bool = false,
-  is_ruined: Bool = false,
-  spoiled_by: EditId? = none,
-  inked: json.AsText<Draft>? = none,
-  spoilage: json.AsText<Spoilage>? = none,
-  custody: json.AsText<Custody>? = none,
-}
-
-pub type Letterings = Map<LetteringId, Lettering>
 
 // A redo that she has started. It stands whatever the couple does afterward.
 pub data Charge is Row { lettering_id: LetteringId, old_wording: Wording, caused_by: EditId }
@@ -65,7 +43,7 @@ pub spec fn is_taken(matches: Matches, id: LetteringId) -> Bool {
 
 spec fn Desk.reads_right(self, id: LetteringId, household_id: HouseholdId) -> Bool {
   @letterings.get(id) is some(lettering)
-    and not lettering.is_ruined
+    and not lettering.is_ruined()
     and @envelopes.get(household_id) is some(envelope)
     and lettering.content.wording == envelope.content.wording
 }
@@ -77,7 +55,7 @@ pub fn Desk.matches(self) -> Matches {
   claim every household_id, id in result { @reads_right(id, household_id) }
 
   // A ruined lettering never counts as an envelope's ink.
-  claim every _, id in result { @letterings.get(id)?.is_ruined == false }
+  claim every _, id in result { @letterings.get(id)?.is_ruined() == false }
 
   // One piece of paper never passes for two envelopes.
   claim every a, id in result {
@@ -96,7 +74,7 @@ pub fn Desk.matches(self) -> Matches {
     invariant @are_sound(matches, taken)
     invariant every other in taken { not _rest.has(other) }
 
-    if lettering.is_ruined { continue }
+    if lettering.is_ruined() { continue }
     if @suits_own_household(lettering) and not matches.has(lettering.household_id) {
       matches[lettering.household_id] = id
       taken.add(id)
@@ -133,18 +111,18 @@ spec fn Desk.are_sound(self, matches: Matches, taken: Set<LetteringId>) -> Bool 
 
 fn Desk.letterings_by_wording(self) -> Map<Wording, List<LetteringId>> {
   claim every id, lettering in @letterings {
-    lettering.is_ruined or (result.get(lettering.content.wording) is some(ids) and ids.has(id))
+    lettering.is_ruined() or (result.get(lettering.content.wording) is some(ids) and ids.has(id))
   }
 
   claim every lines, ids in result {
     every id in ids {
-      @letterings.get(id) is some(it) and not it.is_ruined and it.content.wording == lines
+      @letterings.get(id) is some(it) and not it.is_ruined() and it.content.wording == lines
     }
   }
 
   var index = Map<Wording, List<LetteringId>>()
   for id, lettering in @letterings {
-    if not lettering.is_ruined { index.get_or_insert(lettering.content.wording, []).push(id) }
+    if not lettering.is_ruined() { index.get_or_insert(lettering.content.wording, []).push(id) }
   }
 
   index
@@ -158,20 +136,20 @@ fn Desk.suits_own_household(self, lettering: Lettering) -> Bool {
 // Returns the letterings that serve no envelope, and still could.
 pub fn Desk.spares(self) -> List<LetteringId> {
   claim every id in result {
-    @letterings.get(id)?.is_ruined == false and not is_taken(@matches(), id)
+    @letterings.get(id)?.is_ruined() == false and not is_taken(@matches(), id)
   }
 
-  claim every id, it in @letterings { it.is_ruined or is_taken(@matches(), id) or result.has(id) }
+  claim every id, it in @letterings { it.is_ruined() or is_taken(@matches(), id) or result.has(id) }
 
   in_use = Set.of(@matches().values())
-  @letterings.keys().filter(id => not in_use.has(id) and not @letterings[id].is_ruined)
+  @letterings.keys().filter(id => not in_use.has(id) and not @letterings[id].is_ruined())
 }
 
 // Returns each part of a name, and each line of an address, that a lettering was composed from.
 pub fn Desk.inked_phrases(self) -> Set<Text> {
   var phrases = Set<Text>()
   for _, lettering in @letterings {
-    draft = lettering.inked?.value else panic("old ink is recovered on loading")
+    draft = lettering.inked
     for line in draft.address { phrases.add(line.written) }
     if draft.family_name is some(name) { phrases.add(name.written) }
     for _, name in draft.names {
@@ -187,7 +165,7 @@ pub spec fn Desk.has_same_ink(self, other: Desk) -> Bool {
   identical(@charges, other.charges) and every id: LetteringId {
     @letterings.get(id)?.content.wording == other.letterings.get(id)?.content.wording
       and @letterings.get(id)?.is_finished == other.letterings.get(id)?.is_finished
-      and @letterings.get(id)?.is_ruined == other.letterings.get(id)?.is_ruined
+      and @letterings.get(id)?.is_ruined() == other.letterings.get(id)?.is_ruined()
   }
 }
 
@@ -220,22 +198,8 @@ fn Desk.set_aside_spares(edit self, matches: Matches, revision: Revision) {
 
   in_use = Set.of(matches.values())
   for id, edit lettering in @letterings {
-    if not in_use.has(id) and not lettering.is_ruined { lettering.set_aside(revision) }
+    if not in_use.has(id) { lettering.set_aside(revision) }
   }
-}
-
-fn Lettering.set_aside(edit self, revision: Revision) {
-  if @spoiled_by is none {
-    @spoiled_by = revision.id
-    @spoilage = json.AsText(Spoilage(revision, @household_id, @content.guest_ids))
-  }
-
-  edit spoilage = @spoilage else panic("a spare has a spoilage")
-  spoilage.value.note(
-    revision,
-    @household_id,
-    @inked?.value else panic("old ink is recovered on loading"),
-  )
 }
 
 fn Desk.put_in_use(edit self, matches: Matches) {
@@ -245,8 +209,7 @@ fn Desk.put_in_use(edit self, matches: Matches) {
     edit lettering = @letterings[id]
     lettering.household_id = household_id
     lettering.content.guest_ids = @envelopes[household_id].content.guest_ids
-    lettering.spoiled_by = none
-    lettering.spoilage = none
+    lettering.state = :in_use
   }
 }
 
@@ -273,7 +236,7 @@ pub fn Desk.start(
       and it.household_id == household_id
       and it.content == @envelopes[household_id].content
       and not it.is_finished
-      and not it.is_ruined
+      and not it.is_ruined()
   }
 
   // The letterings that she had are left alone.
@@ -317,7 +280,7 @@ pub fn Desk.start(
   }
 
   @waivers = waivers.after_start(self, household_id, id)
-  inked = json.AsText(Draft(list, household_id, envelope.content.guest_ids))
+  inked = Draft(list, household_id, envelope.content.guest_ids)
   @letterings[id] = Lettering { household_id, content: envelope.content, inked }
   @last_lettering_id = Int(id)
   id
@@ -340,38 +303,35 @@ pub fn Desk.ruin(edit self, id: LetteringId) {
 
   // She can ruin just those that are finished, and doing it again changes nothing.
   claim succeeds == ((old @letterings).get(id)?.is_finished == true)
-  claim if fails or (old @letterings).get(id)?.is_ruined == true { identical(self, old self) }
+  claim if fails or (old @letterings).get(id)?.is_ruined() == true { identical(self, old self) }
 
   // It stays on record, and no other paper is ruined with it.
   claim if succeeds {
     every other: LetteringId {
       @letterings.get(other)?.content.wording == (old @letterings).get(other)?.content.wording
         and @letterings.get(other)?.is_finished == (old @letterings).get(other)?.is_finished
-        and @letterings.get(other)?.is_ruined
-          == if other == id { some(true) } else { (old @letterings).get(other)?.is_ruined }
+        and @letterings.get(other)?.is_ruined()
+          == if other == id { some(true) } else { (old @letterings).get(other)?.is_ruined() }
     }
   }
 
   // The envelope that it was serving doesn't become a redo, whatever spares there are.
   claim if succeeds
       and (old @letterings).get(id) is some(it)
-      and it.spoiled_by is none
+      and it.is_in_use()
       and (old self).reads_right(id, it.household_id) {
     if redos.pending(self) returns pending { not pending.has(it.household_id) }
   }
 
   was = @letterings.get(id) else fail Refusal.no_such_lettering
   if not was.is_finished { fail Refusal.not_finished }
-  if was.is_ruined { return }
+  if was.is_ruined() { return }
 
-  (household_id, is_in_use) = (was.household_id, was.spoiled_by is none)
+  (household_id, is_in_use) = (was.household_id, was.is_in_use())
   @waivers = waivers.after_ruin(self, id)
   if is_in_use { duplicates.give_up_claims(edit self, household_id) }
 
-  edit lettering = @letterings[id]
-  lettering.is_ruined = true
-  lettering.spoilage = none
-  lettering.custody = none
+  @letterings[id].mark_ruined()
   @put_in_use(@matches())  // A spare may have the same wording.
   @waivers = waivers.after_matching(self, waivers.wordings(self))
   spec key = waivers.WaiverId { ruined_id: id, household_id }
@@ -403,7 +363,7 @@ pub fn Desk.withdraw(edit self, id: LetteringId) {
     other == id
       or (@letterings.get(other) is some(now)
         and now.is_finished == it.is_finished
-        and now.is_ruined == it.is_ruined)
+        and now.is_ruined() == it.is_ruined())
   }
 
   // Every other started redo keeps its charge, and so its cause.

@@ -19,10 +19,10 @@ test "a lettering is spoiled by the first edit to change its words, until they'r
   inked = it.start("Ann")
   moved = it.readdress("Ann", "York")
   it.readdress("Ann", "Hull")
-  expect it.lettering("Ann") is none and it.desk.letterings[inked].spoiled_by == moved
+  expect it.lettering("Ann") is none and it.desk.letterings[inked].as_spare().spoiled_by == moved
 
   it.readdress("Ann", "Bath")
-  expect it.lettering("Ann") == inked and it.desk.letterings[inked].spoiled_by is none
+  expect it.lettering("Ann") == inked and it.desk.letterings[inked].is_in_use()
 }
 
 test "dividing a joined household brings both letterings back" {

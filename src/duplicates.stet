@@ -6,9 +6,10 @@
 // lent, or else reversing that edit would make them its redo.
 import json { Json }
 import ./causes { Revision, Spoilage }
-import ./desk { Desk, Lettering, Matches }
+import ./desk { Desk, Matches }
 import ./guest_list { GuestList }
 import ./ids { EditId, GuestId, HouseholdId, LetteringId }
+import ./letterings { Lettering, Spare }
 import ./wording { Wording }
 
 // A household that has had a lettering. Apart from `joined`, its fields are from when it last did.
@@ -49,7 +50,7 @@ pub fn Census.new(desk: Desk) -> Census {
 
   var holders = Map<LetteringId, Holder>(), supply = Map<Wording, Int>()
   for id, lettering in desk.letterings {
-    if lettering.is_ruined { continue }
+    if lettering.is_ruined() { continue }
     envelopes_alike = readers.get(lettering.content.wording)?.size else 0
     if envelopes_alike > 1 { supply.increment(lettering.content.wording) }
     holders[id] = Holder {
@@ -101,12 +102,7 @@ fn Holder.homes(self, census: Census) -> List<HouseholdId> {
 // A family reads the same when it takes in another's guests, and that mustn't give it the other's
 // place. So a family goes by its household alone.
 fn Holder.claimants(self, census: Census, lettering: Lettering) -> List<HouseholdId> {
-  if is_for_a_family(lettering) { census.homes_of(@household_id, []) } else { @homes(census) }
-}
-
-fn is_for_a_family(lettering: Lettering) -> Bool {
-  inked = lettering.inked else panic("old ink is recovered on loading")
-  inked.value.family_name is not none
+  if lettering.is_for_a_family() { census.homes_of(@household_id, []) } else { @homes(census) }
 }
 
 // She has started another lettering for them since, so it's too late to reverse their edit.
@@ -114,9 +110,8 @@ fn Holder.has_moved_on(self, desk: Desk) -> Bool { not @started_since(desk).is_e
 
 fn Holder.started_since(self, desk: Desk) -> Set<LetteringId> {
   Set.of(desk.letterings.filter_map((id, lettering) => {
-    inked = lettering.inked else panic("old ink is recovered on loading")
     is_since = Int(id) > @last_lettering_id
-    if is_since and @guest_ids.any(guest => inked.value.names.has(guest)) { id } else { none }
+    if is_since and @guest_ids.any(guest => lettering.inked.names.has(guest)) { id } else { none }
   }))
 }
 
@@ -132,25 +127,25 @@ pub fn share_out(edit desk: Desk, was: Census, now: Census) {
   for id, last in was.holders {
     lettering = desk.letterings[id]
     readers = now.readers.get(lettering.content.wording) else []
-    var custody = lettering.custody?.value else Custody {}
-    if lettering.spoiled_by is none { custody.note_holder(id, last, was, desk) }
+    var custody = lettering.custody else Custody {}
+    if lettering.is_in_use() { custody.note_holder(id, last, was, desk) }
     for edit holder in custody.holders {
       holder.forget_removed_guests(was, now, desk)
-      if is_for_a_family(lettering) { holder.follow_join(was, now) }
+      if lettering.is_for_a_family() { holder.follow_join(was, now) }
     }
 
     custody.follow_removed(now, readers.size, typed_in.first_where(it => readers.has(it)))
 
     is_undisputed =
       custody.holders.size <= 1 and custody.loan is none and readers == [last.household_id]
-    desk.letterings[id].custody = if is_undisputed { none } else { json.AsText(custody) }
+    desk.letterings[id].custody = if is_undisputed { none } else { custody }
   }
 
   for household_id, id in shares(desk, now) {
     guest_ids = desk.envelopes[household_id].content.guest_ids
-    var custody = desk.letterings[id].custody?.value else panic("rivals want it")
+    var custody = desk.letterings[id].custody else panic("rivals want it")
     custody.note_holder(id, Holder { ..was.holders[id], household_id, guest_ids }, now, desk)
-    desk.letterings[id].custody = json.AsText(custody)
+    desk.letterings[id].custody = custody
     desk.letterings[id].household_id = household_id
   }
 }
@@ -206,7 +201,7 @@ fn shares(desk: Desk, now: Census) -> Matches {
   var given = Map<HouseholdId, LetteringId>(), left_over = Map<Wording, List<LetteringId>>()
   for id in desk.letterings.keys().sorted_by(id => -Int(id)) {
     lettering = desk.letterings[id]
-    (lines, custody) = (lettering.content.wording, lettering.custody?.value else continue)
+    (lines, custody) = (lettering.content.wording, lettering.custody else continue)
     claimants = custody.holders.flat_map(holder => holder.claimants(now, lettering).filter(home => {
       now.rivals.get(home) == lines and not given.has(home) and not holder.has_moved_on(desk)
     }))
@@ -218,7 +213,8 @@ fn shares(desk: Desk, now: Census) -> Matches {
   }
 
   // A rival that had a lettering comes ahead of one that was waiting.
-  served = desk.letterings.filter_map((_, it) => if it.is_ruined { none } else { it.household_id })
+  served =
+    desk.letterings.filter_map((_, it) => if it.is_ruined() { none } else { it.household_id })
   for home in served + now.rivals.keys() {
     edit ids = left_over.get(now.rivals.get(home) else continue) else continue
     if not given.has(home) and ids.pop() is some(id) { given[home] = id }
@@ -236,15 +232,15 @@ pub fn offer_old_loans(edit desk: Desk, was: Census, now: Census) {
 
   var seekers = Set.of(was.rivals.keys().filter(home => not now.rivals.has(home)))
   for _, lettering in desk.letterings {
-    if lettering.is_ruined { continue }
+    if lettering.is_ruined() { continue }
     if seekers.has(lettering.household_id) and now.reads_as(lettering.household_id, lettering) {
       seekers.swap_remove(lettering.household_id)
     }
   }
 
   for _, edit lettering in desk.letterings {
-    if lettering.spoiled_by is none or now.reads_as(lettering.household_id, lettering) { continue }
-    homes = (lettering.custody else continue).value.holders.map(it => it.household_id)
+    if not lettering.is_spare() or now.reads_as(lettering.household_id, lettering) { continue }
+    homes = (lettering.custody else continue).holders.map(it => it.household_id)
     home = homes.first_where(it => seekers.has(it) and now.reads_as(it, lettering)) else continue
     lettering.household_id = home
     seekers.swap_remove(home)
@@ -281,16 +277,15 @@ pub fn settle_loans(
 }
 
 fn lend(edit lettering: Lettering, lender: Holder, rival_wording: Wording) {
-  spoiled_by = lettering.spoiled_by else return
-  spoilage = lettering.spoilage?.value else panic("a spare has a spoilage")
-  lettering.custody = json.AsText(Custody {
-    holders: lettering.custody?.value.holders else [],
-    loan: Loan { lender, spoiled_by, spoilage, rival_wording },
-  })
+  :spare(spare) = lettering.state else return
+  lettering.custody = Custody {
+    holders: lettering.custody?.holders else [],
+    loan: Loan { lender, spoiled_by: spare.spoiled_by, spoilage: spare.spoilage, rival_wording },
+  }
 }
 
 fn is_due_back(desk: Desk, spare: Lettering, now: Census) -> Bool {
-  loan = spare.custody?.value.loan else return false
+  loan = spare.custody?.loan else return false
   now.homes_of(spare.household_id, spare.content.guest_ids)
       .any(home => now.rivals.get(home) == loan.rival_wording)
     and not loan.lender.has_moved_on(desk)
@@ -298,17 +293,15 @@ fn is_due_back(desk: Desk, spare: Lettering, now: Census) -> Bool {
 
 fn follow_loan(edit lettering: Lettering, is_due: Bool, revision: Revision) {
   edit custody = lettering.custody else return
-  edit loan = custody.value.loan else return
+  edit loan = custody.loan else return
   if not is_due {
-    inked = lettering.inked?.value else panic("old ink is recovered on loading")
-    return loan.spoilage.note(revision, loan.lender.household_id, inked)
+    return loan.spoilage.note(revision, loan.lender.household_id, lettering.inked)
   }
 
   lettering.household_id = loan.lender.household_id
   lettering.content.guest_ids = loan.lender.guest_ids
-  lettering.spoiled_by = loan.spoiled_by
-  lettering.spoilage = json.AsText(loan.spoilage)
-  custody.value.loan = none
+  lettering.state = :spare(Spare { spoiled_by: loan.spoiled_by, spoilage: loan.spoilage })
+  custody.loan = none
 }
 
 // ## When a lettering is ruined
@@ -332,7 +325,7 @@ pub fn Claimant.has_had(self, lettering: Lettering) -> Bool {
 
 pub fn last_claimant(desk: Desk, id: LetteringId) -> Claimant {
   (lettering, now) = (desk.letterings[id], Census(desk))
-  last = lettering.custody?.value.holders.first_where(it => it.is_last_of(lettering, now))
+  last = lettering.custody?.holders.first_where(it => it.is_last_of(lettering, now))
     else Holder { ..now.holders[id], last_lettering_id: Int(id) }  // An older build kept none.
   Claimant {
     household_id: lettering.household_id,
@@ -349,7 +342,7 @@ fn Holder.is_last_of(self, lettering: Lettering, now: Census) -> Bool {
 pub fn other_claimants(desk: Desk, id: LetteringId) -> List<Claimant> {
   (lettering, now) = (desk.letterings[id], Census(desk))
   var found = List<Claimant>(), is_past_last = false
-  for holder in lettering.custody?.value.holders else [] {
+  for holder in lettering.custody?.holders else [] {
     if holder.is_last_of(lettering, now) {
       is_past_last = true
       continue
@@ -374,10 +367,10 @@ pub fn other_claimants(desk: Desk, id: LetteringId) -> List<Claimant> {
 // Returns the duplicates that would take a spare, if their own redos were withdrawn.
 pub fn takers(desk: Desk, id: LetteringId) -> List<Claimant> {
   spare = desk.letterings[id]
-  if spare.spoiled_by is none { return [] }
+  if not spare.is_spare() { return [] }
   desk.charges.filter_map((_, charge) => {
     redo = desk.letterings[charge.lettering_id]
-    if redo.is_finished or redo.spoiled_by is not none { return none }
+    if redo.is_finished or not redo.is_in_use() { return none }
     if redo.content.wording != spare.content.wording { return none }
     Claimant {
       household_id: redo.household_id,
@@ -396,9 +389,9 @@ pub fn give_up_claims(edit desk: Desk, household_id: HouseholdId) {
   now = Census(desk)
   for _, edit lettering in desk.letterings {
     if not now.reads_as(household_id, lettering) { continue }
-    var custody = lettering.custody?.value else continue
+    var custody = lettering.custody else continue
     custody.holders.retain(holder => not holder.claimants(now, lettering).has(household_id))
-    lettering.custody = json.AsText(custody)
+    lettering.custody = custody
   }
 }
 
@@ -410,9 +403,9 @@ pub fn recover(edit desk: Desk, list: GuestList) {
 
   var has_found_any = false
   for id, edit lettering in desk.letterings {
-    if lettering.is_ruined { continue }
+    if lettering.is_ruined() { continue }
     if lettering.custody is none and first_holder(id, lettering, list) is some(holder) {
-      lettering.custody = json.AsText(Custody { holders: [holder] })
+      lettering.custody = Custody { holders: [holder] }
       has_found_any = true
     }
 
@@ -425,10 +418,9 @@ pub fn recover(edit desk: Desk, list: GuestList) {
 // Returns none unless those of them who are still invited are together in another household.
 fn first_holder(id: LetteringId, lettering: Lettering, list: GuestList) -> Holder? {
   // That build had no families, which keep their ink whoever leaves them.
-  if is_for_a_family(lettering) { return none }
+  if lettering.is_for_a_family() { return none }
 
-  inked = lettering.inked else panic("old ink is recovered on loading")
-  guest_ids = inked.value.names.keys().filter(guest => list.guests.has(guest))
+  guest_ids = lettering.inked.names.keys().filter(guest => list.guests.has(guest))
   [household_id] =
     Set.of(guest_ids.map(guest => list.guests[guest].household_id)).keys() else return none
   if household_id == lettering.household_id { return none }
@@ -444,10 +436,10 @@ fn first_holder(id: LetteringId, lettering: Lettering, list: GuestList) -> Holde
 // A spare that was never passed on does record its household, wherever its guests have gone since.
 // Builds from before `is_guessed` saved their guesses too, so this can't go by that.
 fn correct_guess(edit lettering: Lettering) {
-  if lettering.spoiled_by is none or is_for_a_family(lettering) { return }
+  if not lettering.is_spare() or lettering.is_for_a_family() { return }
   edit custody = lettering.custody else return
-  if custody.value.holders.size != 1 { return }
-  edit holder = custody.value.holders[0]
+  if custody.holders.size != 1 { return }
+  edit holder = custody.holders[0]
   if holder.guest_ids.any(id => lettering.content.guest_ids.has(id)) {
     holder.household_id = lettering.household_id
     holder.is_guessed = false

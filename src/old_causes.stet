@@ -6,10 +6,11 @@
 import json { Json }
 import unicode
 import ./causes { Revision, Spoilage }
-import ./desk { Desk, Lettering }
 import ./drafts { Draft, Thing }
+import ./envelopes { Content }
 import ./guest_list { GuestList }
 import ./ids { EditId, GuestId, HouseholdId, LetteringId }
+import ./lettering_rows { LetteringRow }
 import ./phrase { Phrase }
 import ./wording { Format, Name, Style }
 
@@ -20,19 +21,27 @@ pub Changes is Json { is_saved = true }
 
 pub data Records { parts: Map<LetteringId, List<Text>>, changes: Map<HouseholdId, Changes> }
 
-pub fn recover(edit desk: Desk, list: GuestList, records: Records) {
-  claim desk.has_same_ink(old desk)
+pub fn recover(edit rows: List<LetteringRow>, list: GuestList, records: Records) {
+  // It changes nothing but `inked` and `spoilage`.
+  claim rows.size == (old rows).size
+  claim every at in 0..rows.size {
+    identical(rows[at], LetteringRow {
+      ..(old rows)[at],
+      inked: rows[at].inked,
+      spoilage: rows[at].spoilage,
+    })
+  }
 
   empty = GuestList(list.format)
   whole_list = Revision(EditId(0), empty, list)
-  for id, edit lettering in desk.letterings {
-    (household_id, parts) = (lettering.household_id, records.parts[id])
-    spoiled_by = lettering.spoiled_by else {
-      lettering.inked = json.AsText(Draft(list, household_id, lettering.content.guest_ids))
+  for edit row in rows {
+    (household_id, parts) = (row.household_id, records.parts[row.id])
+    spoiled_by = row.spoiled_by else {
+      row.inked = json.AsText(Draft(list, household_id, row.content.guest_ids))
       continue
     }
 
-    ink = guessed_draft(lettering, parts, list)
+    ink = guessed_draft(row.content, parts, list)
     spoilage = Spoilage.recovered(ink, household_id, whole_list, (home, now, thing) => {
       wanted = parts_of(now, none)
       differing =
@@ -40,8 +49,8 @@ pub fn recover(edit desk: Desk, list: GuestList, records: Records) {
       records.changes[home].earliest(differing, spoiled_by)
     })
 
-    lettering.spoilage = json.AsText(spoilage)
-    lettering.inked = json.AsText(ink)
+    row.spoilage = json.AsText(spoilage)
+    row.inked = json.AsText(ink)
   }
 }
 
@@ -71,8 +80,8 @@ fn parts_of(draft: Draft, thing: Thing?) -> List<Text> {
 // ## Guessing
 
 // Whatever the list has now is taken to be unchanged, if it fits the ink.
-fn guessed_draft(spare: Lettering, parts: [Text], list: GuestList) -> Draft {
-  guest_ids = spare.content.guest_ids
+fn guessed_draft(spare: Content, parts: [Text], list: GuestList) -> Draft {
+  guest_ids = spare.guest_ids
   (written, lines) = (parts[..guest_ids.size], parts[guest_ids.size..])
   invited = guest_ids.filter_map(id => list.guests.get(id)?.name)
   var format = list.format
@@ -92,9 +101,9 @@ fn guessed_draft(spare: Lettering, parts: [Text], list: GuestList) -> Draft {
     mark_children(edit draft, written)
   }
 
-  if wording.compose(draft.addressees(), draft.address, format) != spare.content.wording {
-    widest = spare.content.wording.map(line => unicode.grapheme_count(line)).max()
-      else panic("it has lines")
+  if wording.compose(draft.addressees(), draft.address, format) != spare.wording {
+    widest =
+      spare.wording.map(line => unicode.grapheme_count(line)).max() else panic("it has lines")
     draft.format.line_width = widest.clamp(3, 500)
   }
 

@@ -4,10 +4,10 @@ import ./studio { Studio }
 // Returns what the first lettering was inked from, and the guess that's made from its parts alone.
 fn inked_and_guessed(it: Studio) -> (Draft, Draft) {
   spare = it.desk.letterings[LetteringId(1)]
-  inked = spare.inked?.value else panic("a new lettering has a draft")
+  inked = spare.inked
   parts = wording.written_names(inked.names.values(), inked.format.style)
     + inked.address.map(line => copy line.written)
-  (copy inked, guessed_draft(spare, parts, it.list))
+  (copy inked, guessed_draft(spare.content, parts, it.list))
 }
 
 fn with_ink(names: [Str]) -> Studio {

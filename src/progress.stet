@@ -30,7 +30,7 @@ spec fn EnvelopeView.is_true(self, desk: Desk, width: LineWidth) -> Bool {
     and match @lettering_id {
       none => @status is :to_redo | :to_letter
       some(id) => desk.letterings.get(id) is some(it)
-        and not it.is_ruined
+        and not it.is_ruined()
         and it.content.wording == @wording
         and @status == if it.is_finished { :finished } else { :started }
     }
@@ -90,7 +90,7 @@ pub spec fn Queue.shows_work(self, desk: Desk, width: LineWidth) -> Bool {
 pub spec fn Queue.shows_spares(self, desk: Desk) -> Bool {
   @set_aside.map(spare => spare.lettering_id) == desk.spares() and every spare in @set_aside {
     desk.letterings.get(spare.lettering_id) is some(it)
-      and not it.is_ruined
+      and not it.is_ruined()
       and spare.wording == it.content.wording
       and spare.is_finished == it.is_finished
   }

@@ -6,10 +6,11 @@
 //
 // Nothing is stored until she starts a redo. Before that, it's worked out afresh from the desk, so
 // there's nothing to cancel when an edit is reversed.
-import ./desk { Desk, Lettering }
+import ./desk { Desk }
 import ./envelopes
 import ./guest_list { GuestList }
 import ./ids { EditId, GuestId, HouseholdId, LetteringId }
+import ./letterings { Lettering }
 import ./waivers { Waived }
 
 // `replaces` gives the old wording and the cause. It's usually the lettering that's charged for,
@@ -39,9 +40,9 @@ spec fn may_stand_for(desk: Desk, shown_id: LetteringId, charged_id: LetteringId
   shown_id == charged_id
     or (desk.letterings.get(shown_id) is some(shown)
       and desk.letterings.get(charged_id) is some(charged)
-      and shown.spoiled_by is some(later)
-      and charged.spoiled_by is some(earlier)
-      and Int(later) > Int(earlier)
+      and shown.state is :spare(later)
+      and charged.state is :spare(earlier)
+      and Int(later.spoiled_by) > Int(earlier.spoiled_by)
       and (shown.household_id == charged.household_id
         or any id in shown.content.guest_ids { charged.content.guest_ids.has(id) }))
 }
@@ -70,8 +71,8 @@ pub fn pending(desk: Desk) -> Redos {
 
   // A ruined lettering makes no redo, and nor does a spare that a ruin has waived.
   claim every household_id, redo in result {
-    desk.letterings.get(redo.charged_for)?.is_ruined == false
-      and desk.letterings.get(redo.replaces)?.is_ruined == false
+    desk.letterings.get(redo.charged_for)?.is_ruined() == false
+      and desk.letterings.get(redo.replaces)?.is_ruined() == false
       and not is_waived(waivers.waived(desk), redo.charged_for, household_id)
   }
 
@@ -140,7 +141,7 @@ fn shown_for(desk: Desk, charged_for: LetteringId, wasted: [LetteringId]) -> Let
 }
 
 fn came_after(later: Lettering, earlier: Lettering) -> Bool {
-  Int(spoiling_edit(later)) > Int(spoiling_edit(earlier))
+  later.was_spoiled_after(earlier)
     and (later.household_id == earlier.household_id
       or later.content.guest_ids.any(id => earlier.content.guest_ids.has(id)))
 }
@@ -159,7 +160,7 @@ pub proof fn reversal_cancels_a_redo(
   require envelopes.are_current(now.envelopes, list),
     envelopes.are_alike(was_list, was_id, list, id)
   require now.letterings.get(ink)?.content.wording == was.letterings.get(ink)?.content.wording
-  require now.letterings.get(ink)?.is_ruined == false
+  require now.letterings.get(ink)?.is_ruined() == false
 
   // It has ink again, and so isn't a redo, unless an envelope with the same wording has that paper.
   claim if now.matches() returns matches {
@@ -223,7 +224,7 @@ fn wasted_letterings(desk: Desk) -> Candidates {
     prove every id: LetteringId { theirs.has(id) == was_theirs(desk, id, household_id) }
     wasted[household_id] = theirs.keys().filter(id => spares.has(id)).sorted_by(id => {
       lettering = desk.letterings[id]
-      (lettering.household_id != household_id, -Int(spoiling_edit(lettering)), Int(id))
+      (lettering.household_id != household_id, -Int(lettering.as_spare().spoiled_by), Int(id))
     })
   }
 
@@ -376,10 +377,6 @@ fn pair_up(
 
 // Only a wrong guess by `old_causes` can leave a redo with no known change.
 fn cause(household_id: HouseholdId, replaced: Lettering) -> EditId {
-  spoilage = replaced.spoilage else panic("a spare has a spoilage")
-  spoilage.value.cause(household_id) else spoiling_edit(replaced)
-}
-
-pub fn spoiling_edit(spare: Lettering) -> EditId {
-  spare.spoiled_by else panic("only an edit takes a lettering out of use")
+  spare = replaced.as_spare()
+  spare.spoilage.cause(household_id) else spare.spoiled_by
 }

@@ -5,11 +5,12 @@ import json
 import sql { Row }
 import server/db { Tx }
 import ./access { Party }
-import ./desk { Charge, Desk, Lettering }
+import ./desk { Charge, Desk }
 import ./duplicates
 import ./envelopes { Envelope }
 import ./guest_list { Guest, GuestList }
 import ./ids { GuestId, HouseholdId, LetteringId }
+import ./lettering_rows { LetteringRow }
 import ./old_causes { Changes, Records }
 import ./pairs { Pair }
 import ./phrase { Phrase }
@@ -30,7 +31,6 @@ data JobRow is Row {
 data HouseholdRow is Row { id: HouseholdId, address: Address, family_name: Phrase? }
 data GuestRow is Row { id: GuestId, guest: Guest }
 data EnvelopeRow is Row { id: HouseholdId, envelope: Envelope }
-data LetteringRow is Row { id: LetteringId, lettering: Lettering }
 data ChargeRow { wasted_id: LetteringId, charge: Charge }
 ChargeRow is Row { keyed_by = ["wasted_id"] }
 data WaiverRow { id: WaiverId, waiver: Waiver }
@@ -39,22 +39,16 @@ WaiverRow is Row { keyed_by = ["ruined_id", "household_id"] }
 data OldLetteringRow is Row { id: LetteringId, parts: List<Text>? }
 data OldEnvelopeRow is Row { id: HouseholdId, changes: json.AsText<Changes>? }
 
-pub fn load(edit tx: Tx, party: Party) -> Job {
-  saved = load_as_saved(edit tx, party)
-  recovered(edit tx, party, saved)
-}
+// `old_rows` has the letterings as their table does, if they were saved without their drafts.
+data Loaded { job: Job, old_rows: List<LetteringRow> }
+
+pub fn load(edit tx: Tx, party: Party) -> Job { recovered(load_as_saved(edit tx, party).job) }
 
 // What this adds to an old wedding's letterings is saved by its next change.
-fn recovered(edit tx: Tx, party: Party, take job: Job) -> Job {
-  claim if succeeds {
-    identical(result.list, old job.list)
-      and identical(result.desk.envelopes, old job.desk.envelopes)
-      and result.desk.has_same_ink(old job.desk)
-  }
-
-  if job.desk.letterings.any((_, lettering) => lettering.inked is none) {
-    old_causes.recover(edit job.desk, job.list, old_records(edit tx, party))
-  }
+fn recovered(take job: Job) -> Job {
+  claim identical(result.list, old job.list)
+    and identical(result.desk.envelopes, old job.desk.envelopes)
+    and result.desk.has_same_ink(old job.desk)
 
   duplicates.recover(edit job.desk, job.list)
   job
@@ -75,32 +69,43 @@ fn old_records(edit tx: Tx, party: Party) -> Records {
   }
 }
 
-fn load_as_saved(edit tx: Tx, party: Party) -> Job {
+fn load_as_saved(edit tx: Tx, party: Party) -> Loaded {
   row = error.found(tx.find<JobRow>(party.wedding(), party.wedding_id))
+  list = load_list(edit tx, party, row)
+  envelopes = tx.all<EnvelopeRow>("select * from {party.envelopes()} order by id")
+  var letterings = tx.all<LetteringRow>("select * from {party.letterings()} order by id")
+  charges = tx.all<ChargeRow>("select * from {party.charges()}")
+  waivers = tx.all<WaiverRow>("select * from {party.waivers()}")
+
+  var old_rows = List<LetteringRow>()
+  if letterings.any(it => it.inked is none) {
+    old_rows = copy letterings
+    old_causes.recover(edit letterings, list, old_records(edit tx, party))
+  }
+
+  desk = Desk {
+    envelopes: Map.of(envelopes, it => (it.id, copy it.envelope)),
+    letterings: Map.of(letterings, it => (it.id, it.lettering())),
+    charges: Map.of(charges, it => (it.wasted_id, copy it.charge)),
+    waivers: Map.of(waivers, it => (it.id, copy it.waiver)),
+    last_lettering_id: row.last_lettering_id,
+  }
+
+  Loaded { job: Job { list, desk }, old_rows }
+}
+
+fn load_list(edit tx: Tx, party: Party, row: JobRow) -> GuestList {
   households = tx.all<HouseholdRow>("select * from {party.households()} order by id")
   guests = tx.all<GuestRow>("select * from {party.guests()} order by id")
   pair_rows = tx.all<Pair>("select * from {party.pairs()} order by first_guest_id")
-  envelopes = tx.all<EnvelopeRow>("select * from {party.envelopes()} order by id")
-  letterings = tx.all<LetteringRow>("select * from {party.letterings()} order by id")
-  charges = tx.all<ChargeRow>("select * from {party.charges()}")
-  waivers = tx.all<WaiverRow>("select * from {party.waivers()}")
-  Job {
-    list: GuestList.restore(
-      Format { style: row.style, line_width: row.line_width },
-      Map.of(households, it => (it.id, copy it.address)),
-      Map.of_pairs(households.filter_map(it => (it.id, copy (try it.family_name)))),
-      Map.of(guests, it => (it.id, copy it.guest)),
-      pairs.by_guest(pair_rows),
-      row.last_id,
-    ),
-    desk: Desk {
-      envelopes: Map.of(envelopes, it => (it.id, copy it.envelope)),
-      letterings: Map.of(letterings, it => (it.id, copy it.lettering)),
-      charges: Map.of(charges, it => (it.wasted_id, copy it.charge)),
-      waivers: Map.of(waivers, it => (it.id, copy it.waiver)),
-      last_lettering_id: row.last_lettering_id,
-    },
-  }
+  GuestList.restore(
+    Format { style: row.style, line_width: row.line_width },
+    Map.of(households, it => (it.id, copy it.address)),
+    Map.of_pairs(households.filter_map(it => (it.id, copy (try it.family_name)))),
+    Map.of(guests, it => (it.id, copy it.guest)),
+    pairs.by_guest(pair_rows),
+    row.last_id,
+  )
 }
 
 // Every change to a job goes through here. It locks the wedding's row before it reads the rest, so
@@ -111,15 +116,15 @@ pub fn change<T: Owned>(
   make: fn(edit Tx, edit Job) -> T fails error.Error,
 ) -> T {
   _ = error.found(tx.find_for_update<JobRow>(party.wedding(), party.wedding_id))
-  before = load_as_saved(edit tx, party)
-  var after = recovered(edit tx, party, before)
+  Loaded { job: before, old_rows } = load_as_saved(edit tx, party)
+  var after = recovered(before)
   outcome = make(edit tx, edit after)
-  save(edit tx, party, before, after)
+  save(edit tx, party, before, after, old_rows)
   outcome
 }
 
 // These are proved of every route that changes a job, including any that's added later.
-fn save(edit tx: Tx, party: Party, before: Job, after: Job) {
+fn save(edit tx: Tx, party: Party, before: Job, after: Job, old_rows: [LetteringRow]) {
   // A change leaves the envelopes current, or else leaves both them and the list alone.
   proved require envelopes.are_current(after.desk.envelopes, after.list)
     or (identical(after.list, before.list)
@@ -137,14 +142,19 @@ fn save(edit tx: Tx, party: Party, before: Job, after: Job) {
 
   // A ruin can't be undone.
   proved require every id, lettering in before.desk.letterings {
-    if lettering.is_finished and lettering.is_ruined {
-      after.desk.letterings.get(id)?.is_ruined == true
+    if lettering.is_finished and lettering.is_ruined() {
+      after.desk.letterings.get(id)?.is_ruined() == true
     }
   }
 
   // Only the couple changes their list, and only the calligrapher says what's inked and charged.
   proved require party.role == :couple or identical(after.list, before.list)
   proved require party.role == :calligrapher or after.desk.has_same_ink(before.desk)
+
+  // The rest is saved by how it differs from `before`, so the table has to match that first.
+  for row in old_rows {
+    tx.save(party.letterings(), row, LetteringRow(row.id, before.desk.letterings[row.id]))
+  }
 
   tx.save(party.wedding(), job_row(party, before), job_row(party, after))
   save_list(edit tx, party, before.list, after.list)
@@ -189,7 +199,7 @@ fn save_desk(edit tx: Tx, party: Party, before: Desk, after: Desk) {
   })
 
   save_rows(edit tx, party.letterings(), before.letterings, after.letterings, (id, lettering) => {
-    LetteringRow { id, lettering }
+    LetteringRow(id, lettering)
   })
 
   save_rows(edit tx, party.charges(), before.charges, after.charges, (wasted_id, charge) => {

@@ -9,9 +9,10 @@
 // has started the envelope again already, and a used waiver follows edits until that's finished.
 import json
 import sql { Row }
-import ./desk { Desk, Letterings }
+import ./desk { Desk }
 import ./duplicates { Census, Claimant }
 import ./ids { GuestId, HouseholdId, LetteringId }
+import ./letterings { Letterings }
 import ./redos
 import ./wording { Wording }
 
@@ -49,7 +50,7 @@ pub spec fn is_held(waivers: Waivers, id: WaiverId) -> Bool {
 
 // Returns the waivers as they are once lettering `id` is ruined, which it isn't yet in `desk`.
 pub fn after_ruin(desk: Desk, id: LetteringId) -> Waivers {
-  claim if desk.letterings.get(id) is some(it) and it.spoiled_by is none {
+  claim if desk.letterings.get(id) is some(it) and it.is_in_use() {
     is_held(result, WaiverId { ruined_id: id, household_id: it.household_id })
   }
 
@@ -103,8 +104,7 @@ fn starts_in_place_of(desk: Desk, id: LetteringId, last: Claimant) -> Starts {
 
 // It's in use, or a pending redo is in its place.
 fn is_wanted(desk: Desk, id: LetteringId) -> Bool {
-  desk.letterings[id].spoiled_by is none
-    or redos.pending(desk).any((_, redo) => redo.replaces == id)
+  desk.letterings[id].is_in_use() or redos.pending(desk).any((_, redo) => redo.replaces == id)
 }
 
 // If `start` were withdrawn, its redo would be in the place of that spare, and not of spare `id`.
@@ -112,17 +112,15 @@ fn redoes_a_later_spare(desk: Desk, start: LetteringId, id: LetteringId) -> Bool
   desk.charges.any((wasted_id, charge) => {
     wasted = desk.letterings[wasted_id]
     charge.lettering_id == start
-      and not wasted.is_ruined
-      and wasted.spoiled_by is some(edit_id)
-      and Int(edit_id) > Int(redos.spoiling_edit(desk.letterings[id]))
+      and wasted.is_spare()
+      and wasted.was_spoiled_after(desk.letterings[id])
   })
 }
 
 fn earlier_spares(desk: Desk, ruined_id: LetteringId) -> Letterings {
-  (spares, spoiled_by) = (Set.of(desk.spares()), desk.letterings[ruined_id].spoiled_by)
+  (spares, ruined) = (Set.of(desk.spares()), desk.letterings[ruined_id])
   desk.letterings.filter((id, spare) => {
-    spares.has(id)
-      and not (spoiled_by is some(edit_id) and Int(redos.spoiling_edit(spare)) >= Int(edit_id))
+    spares.has(id) and (ruined.is_in_use() or ruined.was_spoiled_after(spare))
   })
 }
 
@@ -275,5 +273,5 @@ pub fn after_matching(desk: Desk, before: Map<WaiverId, Wording>) -> Waivers {
 }
 
 fn is_in_use(desk: Desk, id: LetteringId) -> Bool {
-  desk.letterings.get(id) is some(it) and not it.is_ruined and it.spoiled_by is none
+  desk.letterings.get(id) is some(it) and it.is_in_use()
 }
