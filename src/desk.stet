@@ -2,8 +2,10 @@
 // on.
 import sql { Row }
 import ./causes { Revision }
+import ./census { Census }
+import ./custody
 import ./drafts { Draft }
-import ./duplicates { Census }
+import ./duplicates
 import ./envelopes { Envelopes }
 import ./guest_list { GuestList }
 import ./ids { EditId, HouseholdId, LetteringId }
@@ -183,6 +185,7 @@ pub fn Desk.follow(edit self, before: GuestList, list: GuestList, edit_id: EditI
   @envelopes = envelopes.regrouped(@envelopes, list, edit_id)
   now = Census(self)
   @waivers = waivers.after_regrouping(self, was, now)
+  custody.update(edit self, was, now)
   duplicates.share_out(edit self, was, now)
   duplicates.offer_old_loans(edit self, was, now)
 
@@ -401,6 +404,7 @@ pub fn Desk.rematch(edit self) {
   claim @has_same_ink(old self) and identical(@envelopes, old @envelopes)
 
   now = Census(self)
+  custody.update(edit self, now, now)
   duplicates.share_out(edit self, now, now)
   @put_in_use(@matches())
   @waivers = waivers.after_matching(self, waivers.wordings(self))

@@ -4,196 +4,30 @@
 // Which of them waits decides whether there's a redo. So a lettering remembers who has had it, and
 // goes to the first of those who reads as it does. A spare that an edit gives to a rival is only
 // lent, or else reversing that edit would make them its redo.
-import json { Json }
 import ./causes { Revision, Spoilage }
+import ./census { Census }
+import ./custody { Custody, Holder, Loan }
 import ./desk { Desk, Matches }
 import ./guest_list { GuestList }
 import ./ids { EditId, GuestId, HouseholdId, LetteringId }
 import ./letterings { Lettering, Spare }
 import ./wording { Wording }
 
-// A household that has had a lettering. Apart from `joined`, its fields are from when it last did.
-data Holder {
-  household_id: HouseholdId,
-  guest_ids: List<GuestId>,
-  envelopes_alike: Int,
-  last_lettering_id: Int,
-  // The guests that a family had when it joined another household.
-  joined: List<GuestId>? = none,
-  // An older build didn't record the household, so it's the one that the guests were found in.
-  is_guessed: Bool = false,
-}
-
-// What a spare would be if a rival, who read as `rival_wording`, hadn't taken it.
-data Loan { lender: Holder, spoiled_by: EditId, spoilage: Spoilage, rival_wording: Wording }
-
-// `holders` are in the order that they first had the lettering.
-pub type Custody { holders: List<Holder> = [], loan: Loan? = none }
-pub Custody is Json { is_saved = true }
-
-// Who is where, and whose each lettering is, at one moment. `readers` has the households that read
-// as each wording.
-pub type Census {
-  households: Set<HouseholdId>,
-  homes: Map<GuestId, HouseholdId>,
-  readers: Map<Wording, List<HouseholdId>>,
-  rivals: Map<HouseholdId, Wording>,
-  holders: Map<LetteringId, Holder>,
-}
-
-pub fn Census.new(desk: Desk) -> Census {
-  var homes = Map<GuestId, HouseholdId>(), readers = Map<Wording, List<HouseholdId>>()
-  for id, envelope in desk.envelopes {
-    readers.get_or_insert(envelope.content.wording, []).push(id)
-    for guest_id in envelope.content.guest_ids { homes[guest_id] = id }
-  }
-
-  var holders = Map<LetteringId, Holder>(), supply = Map<Wording, Int>()
-  for id, lettering in desk.letterings {
-    if lettering.is_ruined() { continue }
-    envelopes_alike = readers.get(lettering.content.wording)?.size else 0
-    if envelopes_alike > 1 { supply.increment(lettering.content.wording) }
-    holders[id] = Holder {
-      household_id: lettering.household_id,
-      guest_ids: lettering.content.guest_ids,
-      envelopes_alike,
-      last_lettering_id: desk.last_lettering_id,
-    }
-  }
-
-  var rivals = Map<HouseholdId, Wording>()
-  for lines, ids in readers {
-    if ids.size <= (supply.get(lines) else 1) { continue }
-    for id in ids { rivals[id] = lines }
-  }
-
-  Census { households: Set.of(desk.envelopes.keys()), homes, readers, rivals, holders }
-}
-
-// Returns that household, if it's on the list, and then those of its guests.
-pub fn Census.homes_of(self, household_id: HouseholdId, guest_ids: [GuestId]) -> List<HouseholdId> {
-  [household_id].filter(id => @households.has(id)) + guest_ids.filter_map(id => @homes.get(id))
-}
-
-pub fn Census.is_invited(self, guest_id: GuestId) -> Bool { @homes.has(guest_id) }
-
-fn Census.shared_home(self, guest_ids: [GuestId]) -> HouseholdId? {
-  home = try @homes.get(try guest_ids.first())
-  if guest_ids.all(id => @homes.get(id) == home) { home } else { none }
-}
-
-pub fn Census.guests_of(self, household_id: HouseholdId) -> List<GuestId> {
-  @homes.filter_map((id, home) => if home == household_id { id } else { none })
-}
-
-// Returns the household that has just those guests.
-fn Census.own_home(self, guest_ids: [GuestId]) -> HouseholdId? {
-  home = try @shared_home(guest_ids)
-  if @guests_of(home).size == guest_ids.size { home } else { none }
-}
-
-// It goes by its household, and by its guests while they're together.
-fn Holder.homes(self, census: Census) -> List<HouseholdId> {
-  var homes = census.homes_of(@household_id, [])
-  if census.shared_home(@guest_ids) is some(home) { homes.push_unique(home) }
-  homes
-}
-
-// A family reads the same when it takes in another's guests, and that mustn't give it the other's
-// place. So a family goes by its household alone.
-fn Holder.claimants(self, census: Census, lettering: Lettering) -> List<HouseholdId> {
-  if lettering.is_for_a_family() { census.homes_of(@household_id, []) } else { @homes(census) }
-}
-
-// She has started another lettering for them since, so it's too late to reverse their edit.
-fn Holder.has_moved_on(self, desk: Desk) -> Bool { not @started_since(desk).is_empty() }
-
-fn Holder.started_since(self, desk: Desk) -> Set<LetteringId> {
-  Set.of(desk.letterings.filter_map((id, lettering) => {
-    is_since = Int(id) > @last_lettering_id
-    if is_since and @guest_ids.any(guest => lettering.inked.names.has(guest)) { id } else { none }
-  }))
-}
-
 // ## Sharing among rivals
 
-// Gives each lettering that rivals want to one of them. The envelopes have changed since `was`.
+// Gives each lettering that rivals want to one of them. Call `custody.update` first.
 pub fn share_out(edit desk: Desk, was: Census, now: Census) {
   claim desk.has_same_ink(old desk) and identical(desk.envelopes, old desk.envelopes)
 
-  typed_in = now.homes
-    .filter((guest, home) => not was.homes.has(guest) and not was.households.has(home))
-    .values()
-  for id, last in was.holders {
-    lettering = desk.letterings[id]
-    readers = now.readers.get(lettering.content.wording) else []
-    var custody = lettering.custody else Custody {}
-    if lettering.is_in_use() { custody.note_holder(id, last, was, desk) }
-    for edit holder in custody.holders {
-      holder.forget_removed_guests(was, now, desk)
-      if lettering.is_for_a_family() { holder.follow_join(was, now) }
-    }
-
-    custody.follow_removed(now, readers.size, typed_in.first_where(it => readers.has(it)))
-
-    is_undisputed =
-      custody.holders.size <= 1 and custody.loan is none and readers == [last.household_id]
-    desk.letterings[id].custody = if is_undisputed { none } else { custody }
-  }
-
   for household_id, id in shares(desk, now) {
     guest_ids = desk.envelopes[household_id].content.guest_ids
-    var custody = desk.letterings[id].custody else panic("rivals want it")
-    custody.note_holder(id, Holder { ..was.holders[id], household_id, guest_ids }, now, desk)
-    desk.letterings[id].custody = custody
-    desk.letterings[id].household_id = household_id
+    custody.hand_over(
+      edit desk,
+      id,
+      Holder { ..was.last_holders[id], household_id, guest_ids },
+      now,
+    )
   }
-}
-
-// One that has the lettering again keeps its place, unless it had moved on.
-fn Custody.note_holder(edit self, id: LetteringId, holder: Holder, census: Census, desk: Desk) {
-  at = @holders.find_where(it => it.claimants(census, desk.letterings[id]).has(holder.household_id))
-    else return @holders.push(holder)
-  had_moved_on = @holders.remove(at).has_moved_on(desk)
-  @holders.insert(if had_moved_on { @holders.size } else { at }, holder)
-}
-
-// Its guests are still together when one is removed from among them.
-fn Holder.forget_removed_guests(edit self, was: Census, now: Census, desk: Desk) {
-  if @guest_ids.all(id => now.homes.has(id)) or was.shared_home(@guest_ids) is none { return }
-  if not @has_moved_on(desk) { @guest_ids.retain(id => now.homes.has(id)) }
-}
-
-// A family that joined another household is back when just those guests are divided from it again.
-fn Holder.follow_join(edit self, was: Census, now: Census) {
-  if now.households.has(@household_id) { return }
-  if was.households.has(@household_id) {
-    guest_ids = was.guests_of(@household_id)
-    if now.shared_home(guest_ids) is not none { @joined = guest_ids }
-    return
-  }
-
-  edit joined = @joined else return
-  joined.retain(id => now.homes.has(id))
-  if was.own_home(joined) is some(home) {
-    // They came to be alone some other way, so a divide would only reverse this later join.
-    if not now.households.has(home) { joined.clear() }
-  } else if now.own_home(joined) is some(home) and not was.households.has(home) {
-    @household_id = home
-    @joined = none
-  }
-}
-
-// A holder that was removed is back if it's typed in again, before any other makes up the number.
-fn Custody.follow_removed(edit self, now: Census, envelopes_alike: Int, typed_in: HouseholdId?) {
-  for edit holder in @holders {
-    if holder.joined is not none { continue }
-    if holder.envelopes_alike == envelopes_alike and holder.homes(now).is_empty() {
-      holder.household_id = typed_in else continue
-    }
-  }
-
-  @holders.retain(it => it.envelopes_alike > envelopes_alike or not it.homes(now).is_empty())
 }
 
 // A new holder comes last, so the same rivals get the same shares, whatever was edited in between.
@@ -202,9 +36,11 @@ fn shares(desk: Desk, now: Census) -> Matches {
   for id in desk.letterings.keys().sorted_by(id => -Int(id)) {
     lettering = desk.letterings[id]
     (lines, custody) = (lettering.content.wording, lettering.custody else continue)
-    claimants = custody.holders.flat_map(holder => holder.claimants(now, lettering).filter(home => {
-      now.rivals.get(home) == lines and not given.has(home) and not holder.has_moved_on(desk)
-    }))
+    claimants = custody.holders.flat_map(
+      holder => holder.claiming_households(now, lettering).filter(home => {
+        now.rivals.get(home) == lines and not given.has(home) and not holder.has_moved_on(desk)
+      })
+    )
 
     match claimants.first() {
       some(home) => given[home] = id
@@ -247,10 +83,6 @@ pub fn offer_old_loans(edit desk: Desk, was: Census, now: Census) {
   }
 }
 
-fn Census.reads_as(self, home: HouseholdId, lettering: Lettering) -> Bool {
-  @readers.get(lettering.content.wording) is some(homes) and homes.has(home)
-}
-
 // Lends the spares that `matches` gives to those who were rivals, and takes back those that they
 // have finished with.
 pub fn settle_loans(
@@ -263,7 +95,7 @@ pub fn settle_loans(
   claim desk.has_same_ink(old desk) and identical(desk.envelopes, old desk.envelopes)
 
   for home, id in matches {
-    (lender, guest_ids) = (was.holders[id], desk.envelopes[home].content.guest_ids)
+    (lender, guest_ids) = (was.last_holders[id], desk.envelopes[home].content.guest_ids)
     if home == lender.household_id and guest_ids == lender.guest_ids { continue }
     rival = was.homes_of(home, guest_ids).first_where(it => was.rivals.has(it)) else continue
     lend(edit desk.letterings[id], lender, was.rivals[rival])
@@ -326,16 +158,12 @@ pub fn Claimant.has_had(self, lettering: Lettering) -> Bool {
 pub fn last_claimant(desk: Desk, id: LetteringId) -> Claimant {
   (lettering, now) = (desk.letterings[id], Census(desk))
   last = lettering.custody?.holders.first_where(it => it.is_last_of(lettering, now))
-    else Holder { ..now.holders[id], last_lettering_id: Int(id) }  // An older build kept none.
+    else Holder { ..now.last_holders[id], last_lettering_id: Int(id) }  // An older build kept none.
   Claimant {
     household_id: lettering.household_id,
     guest_ids: lettering.content.guest_ids,
     started_since: last.started_since(desk),
   }
-}
-
-fn Holder.is_last_of(self, lettering: Lettering, now: Census) -> Bool {
-  @household_id == lettering.household_id or @claimants(now, lettering).has(lettering.household_id)
 }
 
 // Returns those other than its last household.
@@ -351,7 +179,7 @@ pub fn other_claimants(desk: Desk, id: LetteringId) -> List<Claimant> {
     // One that reads as it does would have it now, unless it's behind or a start is in its way.
     started_since = holder.started_since(desk)
     is_passed_over = started_since.is_empty()
-      and holder.claimants(now, lettering).any(home => now.reads_as(home, lettering))
+      and holder.claiming_households(now, lettering).any(home => now.reads_as(home, lettering))
     found.push(Claimant {
       household_id: holder.household_id,
       guest_ids: holder.guest_ids,
@@ -390,7 +218,9 @@ pub fn give_up_claims(edit desk: Desk, household_id: HouseholdId) {
   for _, edit lettering in desk.letterings {
     if not now.reads_as(household_id, lettering) { continue }
     var custody = lettering.custody else continue
-    custody.holders.retain(holder => not holder.claimants(now, lettering).has(household_id))
+    custody.holders.retain(
+      holder => not holder.claiming_households(now, lettering).has(household_id)
+    )
     lettering.custody = custody
   }
 }

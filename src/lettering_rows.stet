@@ -2,8 +2,8 @@
 import json
 import sql { Row }
 import ./causes { Spoilage }
+import ./custody { Custody }
 import ./drafts { Draft }
-import ./duplicates { Custody }
 import ./envelopes { Content }
 import ./ids { EditId, HouseholdId, LetteringId }
 import ./letterings { Lettering, Spare, State }

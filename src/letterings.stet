@@ -2,8 +2,8 @@
 // household, and serves whichever envelope has its wording. So it comes back into use however the
 // couple finds their way back to those words, unless it's ruined.
 import ./causes { Revision, Spoilage }
+import ./custody { Custody }
 import ./drafts { Draft }
-import ./duplicates { Custody }
 import ./envelopes { Content }
 import ./ids { EditId, HouseholdId, LetteringId }
 

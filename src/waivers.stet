@@ -9,8 +9,9 @@
 // has started the envelope again already, and a used waiver follows edits until that's finished.
 import json
 import sql { Row }
+import ./census { Census }
 import ./desk { Desk }
-import ./duplicates { Census, Claimant }
+import ./duplicates { Claimant }
 import ./ids { GuestId, HouseholdId, LetteringId }
 import ./letterings { Letterings }
 import ./redos
