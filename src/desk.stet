@@ -3,6 +3,7 @@
 import sql { Row }
 import ./causes { Revision }
 import ./census { Census }
+import ./claimants
 import ./custody
 import ./drafts { Draft }
 import ./duplicates
@@ -10,6 +11,7 @@ import ./envelopes { Envelopes }
 import ./guest_list { GuestList }
 import ./ids { EditId, HouseholdId, LetteringId }
 import ./letterings { Lettering, Letterings }
+import ./loans
 import ./redos
 import ./waivers { Waivers }
 import ./wording { LineWidth, Part, Wording }
@@ -187,10 +189,10 @@ pub fn Desk.follow(edit self, before: GuestList, list: GuestList, edit_id: EditI
   @waivers = waivers.after_regrouping(self, was, now)
   custody.update(edit self, was, now)
   duplicates.share_out(edit self, was, now)
-  duplicates.offer_old_loans(edit self, was, now)
+  loans.offer_again(edit self, was, now)
 
   (matches, revision) = (@matches(), Revision(edit_id, before, list))
-  duplicates.settle_loans(edit self, was, now, matches, revision)
+  loans.settle(edit self, was, now, matches, revision)
   @set_aside_spares(matches, revision)
   @put_in_use(matches)
   @waivers = waivers.after_matching(self, waived_wordings)
@@ -332,7 +334,7 @@ pub fn Desk.ruin(edit self, id: LetteringId) {
 
   (household_id, is_in_use) = (was.household_id, was.is_in_use())
   @waivers = waivers.after_ruin(self, id)
-  if is_in_use { duplicates.give_up_claims(edit self, household_id) }
+  if is_in_use { claimants.give_up_claims(edit self, household_id) }
 
   @letterings[id].mark_ruined()
   @put_in_use(@matches())  // A spare may have the same wording.

@@ -132,7 +132,7 @@ test "a duplicate gives back a spare that it has spoiled, however it gets back t
 
 test "a household gets its lettering back under a new id, with a guest who was invited again" {
   var it = joined_twice()
-  it.edit_list(list => list.remove_guest(GuestId(3)))
+  it.edit_list(list => list.remove_guest(ids.GuestId(3)))
   it.invite(["Di Cox"], "Ely")
   (coxes, guests) = (it.home("Di"), it.list.members(lees))
   it.edit_list(list => list.join(lees, coxes))

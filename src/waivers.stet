@@ -10,8 +10,8 @@
 import json
 import sql { Row }
 import ./census { Census }
+import ./claimants { Claimant }
 import ./desk { Desk }
-import ./duplicates { Claimant }
 import ./ids { GuestId, HouseholdId, LetteringId }
 import ./letterings { Letterings }
 import ./redos
@@ -56,7 +56,7 @@ pub fn after_ruin(desk: Desk, id: LetteringId) -> Waivers {
   }
 
   earlier = earlier_spares(desk, id)
-  others = duplicates.takers(desk, id) + duplicates.other_claimants(desk, id)
+  others = claimants.takers(desk, id) + claimants.other_holders(desk, id)
   var after = desk.waivers
 
   // If two have the same household, the one that's nearer to having it is added last.
@@ -64,7 +64,7 @@ pub fn after_ruin(desk: Desk, id: LetteringId) -> Waivers {
     add(edit after, id, earlier, other, [other.started_since])
   }
 
-  last = duplicates.last_claimant(desk, id)
+  last = claimants.last_holder(desk, id)
   add(edit after, id, earlier, last, starts_in_place_of(desk, id, last))
   after
 }
