@@ -129,7 +129,7 @@ pub Migrations is db.Schema {
     // An older build would edit a list and leave each `spoilage` out of date.
     db.step("add_spoilage", "alter table lettering add inked jsonb, add spoilage jsonb")
       .block_rollback(),
-    // What's left in these two columns is only read by src/old_causes.stet.
+    // What's left in these two columns is only read by src/old_weddings.stet.
     db.step(
       "retire_parts",
       """

@@ -4,11 +4,9 @@
 // Which of them waits decides whether there's a redo. So a lettering remembers who has had it, and
 // goes to the first of those who reads as it does.
 import ./census { Census }
-import ./custody { Custody, Holder }
+import ./custody { Holder }
 import ./desk { Desk, Matches }
-import ./guest_list { GuestList }
 import ./ids { HouseholdId, LetteringId }
-import ./letterings { Lettering }
 import ./wording { Wording }
 
 // Gives each lettering that rivals want to one of them. Call `custody.update` first.
@@ -53,55 +51,4 @@ fn shares(desk: Desk, now: Census) -> Matches {
   }
 
   given
-}
-
-// ## Letterings that an older build passed on
-
-// It kept no holders, but a lettering's first is known by the guests that it was started for.
-pub fn recover(edit desk: Desk, list: GuestList) {
-  claim desk.has_same_ink(old desk) and identical(desk.envelopes, old desk.envelopes)
-
-  var has_found_any = false
-  for id, edit lettering in desk.letterings {
-    if lettering.is_ruined() { continue }
-    if lettering.custody is none and first_holder(id, lettering, list) is some(holder) {
-      lettering.custody = Custody { holders: [holder] }
-      has_found_any = true
-    }
-
-    correct_guess(edit lettering)
-  }
-
-  if has_found_any { desk.rematch() }
-}
-
-// Returns none unless those of them who are still invited are together in another household.
-fn first_holder(id: LetteringId, lettering: Lettering, list: GuestList) -> Holder? {
-  // That build had no families, which keep their ink whoever leaves them.
-  if lettering.is_for_a_family() { return none }
-
-  guest_ids = lettering.inked.names.keys().filter(guest => list.guests.has(guest))
-  [household_id] =
-    Set.of(guest_ids.map(guest => list.guests[guest].household_id)).keys() else return none
-  if household_id == lettering.household_id { return none }
-  Holder {
-    household_id,
-    guest_ids,
-    envelopes_alike: 1,
-    last_lettering_id: Int(id),
-    is_guessed: true,
-  }
-}
-
-// A spare that was never passed on does record its household, wherever its guests have gone since.
-// Builds from before `is_guessed` saved their guesses too, so this can't go by that.
-fn correct_guess(edit lettering: Lettering) {
-  if not lettering.is_spare() or lettering.is_for_a_family() { return }
-  edit custody = lettering.custody else return
-  if custody.holders.size != 1 { return }
-  edit holder = custody.holders[0]
-  if holder.guest_ids.any(id => lettering.content.guest_ids.has(id)) {
-    holder.household_id = lettering.household_id
-    holder.is_guessed = false
-  }
 }

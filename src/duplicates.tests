@@ -1,3 +1,5 @@
+import ./ids { GuestId }
+import ./old_weddings
 import ./redos
 import ./samples { address_of, named, phrase_of }
 import ./studio { Studio }
@@ -132,7 +134,7 @@ test "a duplicate gives back a spare that it has spoiled, however it gets back t
 
 test "a household gets its lettering back under a new id, with a guest who was invited again" {
   var it = joined_twice()
-  it.edit_list(list => list.remove_guest(ids.GuestId(3)))
+  it.edit_list(list => list.remove_guest(GuestId(3)))
   it.invite(["Di Cox"], "Ely")
   (coxes, guests) = (it.home("Di"), it.list.members(lees))
   it.edit_list(list => list.join(lees, coxes))
@@ -202,7 +204,7 @@ test "loading a wedding doesn't give a family's ink to the guest that it was sta
   inked = it.start("Ann")
   it.add("Bo", "Ann")
   it.divide("Ann", "Bath")
-  recover(edit it.desk, it.list)
+  old_weddings.recover_custody(edit it.desk, it.list)
   it.name_family("Ann", "Lee")
   expect it.lettering("Bo") == inked
 }
@@ -289,7 +291,7 @@ test "an old join keeps its redo, though the ruined lettering had passed to a du
   was_passed_on = each(true, false)
   if was_passed_on { it.invite(["Cy"], "York") }
   for _, edit lettering in it.desk.letterings { lettering.custody = none }
-  recover(edit it.desk, it.list)
+  old_weddings.recover_custody(edit it.desk, it.list)
   if not was_passed_on { it.invite(["Cy"], "York") }
   it.ruin(LetteringId(2))
   expect it.to_redo() == [it.home("Di")]

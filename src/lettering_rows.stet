@@ -8,7 +8,8 @@ import ./envelopes { Content }
 import ./ids { EditId, HouseholdId, LetteringId }
 import ./letterings { Lettering, Spare, State }
 
-// A row from before `add_spoilage` has no `inked` or `spoilage`, until `old_causes` gives it those.
+// A row from before `add_spoilage` has no `inked` or `spoilage`, until `old_weddings` gives it
+// those.
 pub data LetteringRow is Row {
   id: LetteringId,
   household_id: HouseholdId,

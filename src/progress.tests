@@ -1,8 +1,8 @@
 // Random runs of edits and lettering, held to the spec's rules. The model is the pile of paper that
 // she has inked, whose each piece last was, and a plain list of who is invited.
-import ./duplicates { recover }
 import ./guest_list { GuestList, Refusal }
 import ./ids { EditId, GuestId, HouseholdId, LetteringId }
+import ./old_weddings
 import ./pairs { Pair }
 import ./redos
 import ./samples { address_of, named, phrase_of }
@@ -822,7 +822,7 @@ test "edits while a start stands don't get a ruin charged once it's withdrawn" (
 fn Story.without_custody(self) -> Story {
   var story = copy self
   for _, edit lettering in story.it.desk.letterings { lettering.custody = none }
-  recover(edit story.it.desk, story.it.list)
+  old_weddings.recover_custody(edit story.it.desk, story.it.list)
   story
 }
 

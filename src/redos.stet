@@ -375,7 +375,7 @@ fn pair_up(
   false
 }
 
-// Only a wrong guess by `old_causes` can leave a redo with no known change.
+// Only a wrong guess by `old_weddings` can leave a redo with no known change.
 fn cause(household_id: HouseholdId, replaced: Lettering) -> EditId {
   spare = replaced.as_spare()
   spare.spoilage.cause(household_id) else spare.spoiled_by

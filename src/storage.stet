@@ -6,12 +6,11 @@ import sql { Row }
 import server/db { Tx }
 import ./access { Party }
 import ./desk { Charge, Desk }
-import ./duplicates
 import ./envelopes { Envelope }
 import ./guest_list { Guest, GuestList }
 import ./ids { GuestId, HouseholdId, LetteringId }
 import ./lettering_rows { LetteringRow }
-import ./old_causes { Changes, Records }
+import ./old_weddings { Changes, Records }
 import ./pairs { Pair }
 import ./phrase { Phrase }
 import ./waivers { Waiver, WaiverId }
@@ -42,15 +41,15 @@ data OldEnvelopeRow is Row { id: HouseholdId, changes: json.AsText<Changes>? }
 // `old_rows` has the letterings as their table does, if they were saved without their drafts.
 data Loaded { job: Job, old_rows: List<LetteringRow> }
 
-pub fn load(edit tx: Tx, party: Party) -> Job { recovered(load_as_saved(edit tx, party).job) }
+pub fn load(edit tx: Tx, party: Party) -> Job { with_custody(load_as_saved(edit tx, party).job) }
 
-// What this adds to an old wedding's letterings is saved by its next change.
-fn recovered(take job: Job) -> Job {
+// This is apart from `load_as_saved`, so that a change saves what it adds.
+fn with_custody(take job: Job) -> Job {
   claim identical(result.list, old job.list)
     and identical(result.desk.envelopes, old job.desk.envelopes)
     and result.desk.has_same_ink(old job.desk)
 
-  duplicates.recover(edit job.desk, job.list)
+  old_weddings.recover_custody(edit job.desk, job.list)
   job
 }
 
@@ -80,7 +79,7 @@ fn load_as_saved(edit tx: Tx, party: Party) -> Loaded {
   var old_rows = List<LetteringRow>()
   if letterings.any(it => it.inked is none) {
     old_rows = copy letterings
-    old_causes.recover(edit letterings, list, old_records(edit tx, party))
+    old_weddings.recover_drafts(edit letterings, list, old_records(edit tx, party))
   }
 
   desk = Desk {
@@ -117,7 +116,7 @@ pub fn change<T: Owned>(
 ) -> T {
   _ = error.found(tx.find_for_update<JobRow>(party.wedding(), party.wedding_id))
   Loaded { job: before, old_rows } = load_as_saved(edit tx, party)
-  var after = recovered(before)
+  var after = with_custody(before)
   outcome = make(edit tx, edit after)
   save(edit tx, party, before, after, old_rows)
   outcome

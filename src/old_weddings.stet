@@ -1,11 +1,9 @@
-// Brings up to date the letterings that were saved before they kept a draft.
-//
-// One that's in use reads as the list does now, so that gives its draft. A spare has only its
-// `parts`, which are its names as they were written, and then its address. So its draft is a guess
-// that writes those, and its changes are dated by the record that each envelope used to keep.
+// Fills in what older builds didn't save, as a wedding is loaded. Its next change saves the result.
 import json { Json }
 import unicode
 import ./causes { Revision, Spoilage }
+import ./custody { Custody, Holder }
+import ./desk { Desk }
 import ./drafts { Draft, Thing }
 import ./envelopes { Content }
 import ./guest_list { GuestList }
@@ -13,6 +11,9 @@ import ./ids { EditId, GuestId, HouseholdId, LetteringId }
 import ./lettering_rows { LetteringRow }
 import ./phrase { Phrase }
 import ./wording { Format, Name, Style }
+import ./letterings
+
+// ## Letterings from before `add_spoilage`
 
 // `parts` has the last edit to add or remove each name or line of the address. `layout` is the last
 // to change the wording and leave those the same.
@@ -21,7 +22,10 @@ pub Changes is Json { is_saved = true }
 
 pub data Records { parts: Map<LetteringId, List<Text>>, changes: Map<HouseholdId, Changes> }
 
-pub fn recover(edit rows: List<LetteringRow>, list: GuestList, records: Records) {
+// One that's in use reads as the list does now, so that gives its draft. A spare has only its
+// `parts`, which are its names as they were written, and then its address. So its draft is a guess
+// that writes those, and its changes are dated by the record that each envelope used to keep.
+pub fn recover_drafts(edit rows: List<LetteringRow>, list: GuestList, records: Records) {
   // It changes nothing but `inked` and `spoilage`.
   claim rows.size == (old rows).size
   claim every at in 0..rows.size {
@@ -77,7 +81,7 @@ fn parts_of(draft: Draft, thing: Thing?) -> List<Text> {
   }
 }
 
-// ## Guessing
+// ## Guessing a spare's draft
 
 // Whatever the list has now is taken to be unchanged, if it fits the ink.
 fn guessed_draft(spare: Content, parts: [Text], list: GuestList) -> Draft {
@@ -175,5 +179,61 @@ fn mark_children(edit draft: Draft, written: [Text]) {
 
   for _, edit name in draft.names {
     name.is_child = written[adults..].has(name.written(draft.format.style))
+  }
+}
+
+// ## Letterings from before `add_custody`
+
+// That build kept no holders, but a lettering's first is known by the guests that it was started
+// for.
+//
+// This runs on every load, since nothing in a row says which build saved it, and this one also
+// keeps no custody for a lettering that's undisputed. So it finds holders in new weddings too, as
+// when an inked guest moves out and a namesake stays, and skipping those could change who has ink.
+pub fn recover_custody(edit desk: Desk, list: GuestList) {
+  claim desk.has_same_ink(old desk) and identical(desk.envelopes, old desk.envelopes)
+
+  var has_found_any = false
+  for id, edit lettering in desk.letterings {
+    if lettering.is_ruined() { continue }
+    if lettering.custody is none and first_holder(id, lettering, list) is some(holder) {
+      lettering.custody = Custody { holders: [holder] }
+      has_found_any = true
+    }
+
+    correct_guess(edit lettering)
+  }
+
+  if has_found_any { desk.rematch() }
+}
+
+// Returns none unless those of them who are still invited are together in another household.
+fn first_holder(id: LetteringId, lettering: letterings.Lettering, list: GuestList) -> Holder? {
+  // That build had no families, which keep their ink whoever leaves them.
+  if lettering.is_for_a_family() { return none }
+
+  guest_ids = lettering.inked.names.keys().filter(guest => list.guests.has(guest))
+  [household_id] =
+    Set.of(guest_ids.map(guest => list.guests[guest].household_id)).keys() else return none
+  if household_id == lettering.household_id { return none }
+  Holder {
+    household_id,
+    guest_ids,
+    envelopes_alike: 1,
+    last_lettering_id: Int(id),
+    is_guessed: true,
+  }
+}
+
+// A spare that was never passed on does record its household, wherever its guests have gone since.
+// Builds from before `is_guessed` saved their guesses too, so this can't go by that.
+fn correct_guess(edit lettering: letterings.Lettering) {
+  if not lettering.is_spare() or lettering.is_for_a_family() { return }
+  edit custody = lettering.custody else return
+  if custody.holders.size != 1 { return }
+  edit holder = custody.holders[0]
+  if holder.guest_ids.any(id => lettering.content.guest_ids.has(id)) {
+    holder.household_id = lettering.household_id
+    holder.is_guessed = false
   }
 }
