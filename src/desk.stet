@@ -182,20 +182,30 @@ pub fn Desk.follow(edit self, before: GuestList, list: GuestList, edit_id: EditI
   // An edit never charges for anything, and never changes what's on the paper.
   claim @has_same_ink(old self)
 
-  was = Census(self)
-  waived_wordings = waivers.wordings(self)
+  // These read the envelopes as they were, and each step after the regrouping reads the new ones.
+  (was, waived_wordings) = (Census(self), waivers.wordings(self))
   @envelopes = envelopes.regrouped(@envelopes, list, edit_id)
   now = Census(self)
   @waivers = waivers.after_regrouping(self, was, now)
-  custody.update(edit self, was, now)
-  duplicates.share_out(edit self, was, now)
-  loans.offer_again(edit self, was, now)
 
+  // `matches` favors a lettering's own household, so these come first, and settle whose each is.
+  @share_among_rivals(was, now)
+  loans.offer_again(edit self, was, now)
   (matches, revision) = (@matches(), Revision(edit_id, before, list))
+
+  // A loan has to copy its spare's record before `put_in_use` drops that, and a spare that's given
+  // back has to have its own again before `set_aside_spares` adds this edit to it. `put_in_use` is
+  // last, since the waivers go by every lettering's new state.
   loans.settle(edit self, was, now, matches, revision)
   @set_aside_spares(matches, revision)
-  @put_in_use(matches)
-  @waivers = waivers.after_matching(self, waived_wordings)
+  @put_in_use(matches, waived_wordings)
+}
+
+fn Desk.share_among_rivals(edit self, was: Census, now: Census) {
+  claim @has_same_ink(old self) and identical(@envelopes, old @envelopes)
+
+  custody.update(edit self, was, now)
+  duplicates.share_out(edit self, was, now)
 }
 
 fn Desk.set_aside_spares(edit self, matches: Matches, revision: Revision) {
@@ -207,7 +217,9 @@ fn Desk.set_aside_spares(edit self, matches: Matches, revision: Revision) {
   }
 }
 
-fn Desk.put_in_use(edit self, matches: Matches) {
+// This is the only way back into use, so it also tells the waivers, which stop covering a spare
+// once it's used. `waived_wordings` is how their envelopes read before this change.
+fn Desk.put_in_use(edit self, matches: Matches, waived_wordings: waivers.Wordings) {
   claim @has_same_ink(old self)
 
   for household_id, id in matches {
@@ -216,6 +228,8 @@ fn Desk.put_in_use(edit self, matches: Matches) {
     lettering.content.guest_ids = @envelopes[household_id].content.guest_ids
     lettering.state = :in_use
   }
+
+  @waivers = waivers.after_matching(self, waived_wordings)
 }
 
 // `version` is that of the wording that she's looking at, since the couple may have changed it.
@@ -337,8 +351,7 @@ pub fn Desk.ruin(edit self, id: LetteringId) {
   if is_in_use { claimants.give_up_claims(edit self, household_id) }
 
   @letterings[id].mark_ruined()
-  @put_in_use(@matches())  // A spare may have the same wording.
-  @waivers = waivers.after_matching(self, waivers.wordings(self))
+  @put_in_use(@matches(), waivers.wordings(self))  // A spare may have the same wording.
   spec key = waivers.WaiverId { ruined_id: id, household_id }
   prove if is_in_use { waivers.is_held(@waivers, key) }
   prove if (old self).reads_right(id, household_id) { waivers.is_as_ruined(self, key) }
@@ -408,6 +421,5 @@ pub fn Desk.rematch(edit self) {
   now = Census(self)
   custody.update(edit self, now, now)
   duplicates.share_out(edit self, now, now)
-  @put_in_use(@matches())
-  @waivers = waivers.after_matching(self, waivers.wordings(self))
+  @put_in_use(@matches(), waivers.wordings(self))
 }

@@ -128,7 +128,7 @@ fn earlier_spares(desk: Desk, ruined_id: LetteringId) -> Letterings {
 // Returns the envelope that each waiver is for, unless it's used for good. That's its household's,
 // or else the first of its guests', but one of those that reads as the ruined lettering comes
 // ahead.
-fn heirs(desk: Desk) -> Map<WaiverId, HouseholdId> {
+fn beneficiaries(desk: Desk) -> Map<WaiverId, HouseholdId> {
   claim every id, _ in result {
     desk.waivers.get(id) is some(it) and not it.is_used_for_good(desk)
   }
@@ -178,8 +178,8 @@ pub fn waived(desk: Desk) -> Map<HouseholdId, Waived> {
   }
 
   var found = Map<HouseholdId, Waived>()
-  unused = heirs(desk)
-  for id, household_id in unused {
+  households = beneficiaries(desk)
+  for id, household_id in households {
     invariant every done, _ in desk.waivers {
       if not _rest.has(done) and is_held(desk.waivers, done) and is_as_ruined(desk, done) {
         found.get(done.household_id)?.is_free == true
@@ -203,8 +203,8 @@ pub fn waived(desk: Desk) -> Map<HouseholdId, Waived> {
 // Returns the waivers as they are once she has started that household's envelope.
 pub fn after_start(desk: Desk, household_id: HouseholdId, started: LetteringId) -> Waivers {
   var after = desk.waivers
-  for id, heir in heirs(desk) {
-    if heir != household_id { continue }
+  for id, beneficiary in beneficiaries(desk) {
+    if beneficiary != household_id { continue }
     for edit ids in after[id].starts.value { ids.add(started) }
   }
 
@@ -246,22 +246,28 @@ pub fn after_regrouping(desk: Desk, was: Census, now: Census) -> Waivers {
   after
 }
 
-// Returns the wording of the envelope that each waiver is for, unless it's used for good.
-pub fn wordings(desk: Desk) -> Map<WaiverId, Wording> {
-  Map.of_pairs(heirs(desk).map((id, heir) => (id, copy desk.envelopes[heir].content.wording)))
+// The wording of the envelope that each waiver is for, unless it's used for good.
+pub type Wordings = Map<WaiverId, Wording>
+
+pub fn wordings(desk: Desk) -> Wordings {
+  Map.of_pairs(
+    beneficiaries(desk)
+      .map((id, beneficiary) => (id, copy desk.envelopes[beneficiary].content.wording))
+  )
 }
 
 // Returns the waivers as they are once the letterings in use have changed. A spare that's in use
 // again can be wasted like any other, but not by going back to one of the wordings `before`.
-pub fn after_matching(desk: Desk, before: Map<WaiverId, Wording>) -> Waivers {
+pub fn after_matching(desk: Desk, before: Wordings) -> Waivers {
   claim every id, _ in desk.waivers { is_held(result, id) == is_held(desk.waivers, id) }
 
   var after = desk.waivers
-  for id, heir in heirs(desk) {
+  for id, beneficiary in beneficiaries(desk) {
     edit waiver = after[id]
     edit reused_from = waiver.reused_from.value
     reused_from.retain((spare, was) => {
-      is_back = desk.envelopes[heir].content.wording == was or reads_as_ruined(desk, heir, id)
+      is_back =
+        desk.envelopes[beneficiary].content.wording == was or reads_as_ruined(desk, beneficiary, id)
       is_in_use(desk, spare) or not is_back
     })
 
