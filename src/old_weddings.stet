@@ -11,7 +11,7 @@ import ./ids { EditId, GuestId, HouseholdId, LetteringId }
 import ./lettering_rows { LetteringRow }
 import ./phrase { Phrase }
 import ./wording { Format, Name, Style }
-import ./letterings
+import ./letterings { Lettering }
 
 // ## Letterings from before `add_spoilage`
 
@@ -208,7 +208,7 @@ pub fn recover_custody(edit desk: Desk, list: GuestList) {
 }
 
 // Returns none unless those of them who are still invited are together in another household.
-fn first_holder(id: LetteringId, lettering: letterings.Lettering, list: GuestList) -> Holder? {
+fn first_holder(id: LetteringId, lettering: Lettering, list: GuestList) -> Holder? {
   // That build had no families, which keep their ink whoever leaves them.
   if lettering.is_for_a_family() { return none }
 
@@ -227,7 +227,7 @@ fn first_holder(id: LetteringId, lettering: letterings.Lettering, list: GuestLis
 
 // A spare that was never passed on does record its household, wherever its guests have gone since.
 // Builds from before `is_guessed` saved their guesses too, so this can't go by that.
-fn correct_guess(edit lettering: letterings.Lettering) {
+fn correct_guess(edit lettering: Lettering) {
   if not lettering.is_spare() or lettering.is_for_a_family() { return }
   edit custody = lettering.custody else return
   if custody.holders.size != 1 { return }

@@ -15,32 +15,28 @@ import ./desk { Desk }
 import ./ids { GuestId, HouseholdId, LetteringId }
 import ./letterings { Letterings }
 import ./redos
+import ./waiver_usage { Starts, Usage }
 import ./wording { Wording }
 
 // The lettering that was ruined, and the household that it would have served.
 pub data WaiverId is Row { ruined_id: LetteringId, household_id: HouseholdId }
 
-// The letterings that she has started in a ruined one's place. They have used its waiver, unless
-// she withdraws all those in any one of these sets.
-pub type Starts = List<Set<LetteringId>>
-
 // One that `is_behind` is a duplicate's, and counts only while the ruined lettering's last
 // household reads differently. `spares` are those that the same people had from before that
 // lettering. One that has been in use again is in `reused_from`, with the wording that the envelope
 // had just before.
-pub data Waiver is Row {
+pub data Waiver {
   guest_ids: List<GuestId>,
   is_behind: Bool,
   spares: Set<LetteringId>,
   reused_from: json.AsText<Map<LetteringId, Wording>> = json.AsText(Map()),
-  starts: json.AsText<Starts>,
+  usage: json.AsText<Usage>,
 }
 
-fn Waiver.is_unused(self) -> Bool { @starts.value.any(ids => ids.is_empty()) }
+pub Waiver is Row { usage as "starts" }
 
-fn Waiver.is_used_for_good(self, desk: Desk) -> Bool {
-  not @is_unused() and @starts.value.all(ids => ids.any(id => desk.letterings[id].is_finished))
-}
+fn Waiver.is_unused(self) -> Bool { @usage.value is :unused }
+fn Waiver.is_used_for_good(self, desk: Desk) -> Bool { @usage.value.is_final(desk.letterings) }
 
 pub type Waivers = Map<WaiverId, Waiver>
 
@@ -61,11 +57,11 @@ pub fn after_ruin(desk: Desk, id: LetteringId) -> Waivers {
 
   // If two have the same household, the one that's nearer to having it is added last.
   for other in others.sorted_by(it => -it.started_since.size) {
-    add(edit after, id, earlier, other, [other.started_since])
+    add(edit after, id, earlier, other, Usage([other.started_since]))
   }
 
   last = claimants.last_holder(desk, id)
-  add(edit after, id, earlier, last, starts_in_place_of(desk, id, last))
+  add(edit after, id, earlier, last, usage_so_far(desk, id, last))
   after
 }
 
@@ -74,7 +70,7 @@ fn add(
   ruined_id: LetteringId,
   earlier: Letterings,
   to: Claimant,
-  starts: Starts,
+  usage: Usage,
 ) {
   waivers[WaiverId { ruined_id, household_id: to.household_id }] = Waiver {
     guest_ids: to.guest_ids,
@@ -84,23 +80,28 @@ fn add(
     } else {
       Set.of(earlier.keys().filter(id => to.has_had(earlier[id])))
     },
-    starts: json.AsText(starts),
+    usage: json.AsText(usage),
   }
 }
 
-// It would be wanted without all that she has started for its guests since, as reversing an edit
-// could then bring it back. It may also be wanted without some single start.
-fn starts_in_place_of(desk: Desk, id: LetteringId, last: Claimant) -> Starts {
-  if last.started_since.is_empty() or is_wanted(desk, id) { return [Set()] }
+// A spare that she has already replaced leaves a waiver that's used from the outset. That comes
+// back if she withdraws all that she has started for its guests since, as reversing an edit could
+// then have brought the spare back. It also does if one withdrawal would leave the spare wanted.
+//
+// Say that Ann and Bo have lettering 1, and are divided. She starts Bo's first lettering (2) and
+// Ann's redo (3), and then ruins 1. One way back is {2, 3}. Another is {3}, since without that
+// start, 1 would be the old wording of Ann's pending redo.
+fn usage_so_far(desk: Desk, id: LetteringId, last: Claimant) -> Usage {
+  if last.started_since.is_empty() or is_wanted(desk, id) { return :unused }
 
-  var found: Starts = [last.started_since]
+  var ways_back: List<Starts> = [last.started_since]
   for start, lettering in desk.letterings {
     if lettering.is_finished or not last.has_had(lettering) { continue }
     if redoes_a_later_spare(desk, start, id) { continue }
-    if is_wanted((copy desk).without_start(start), id) { found.push_unique(Set.of([start])) }
+    if is_wanted((copy desk).without_start(start), id) { ways_back.push_unique(Set.of([start])) }
   }
 
-  found
+  :used(ways_back)
 }
 
 // It's in use, or a pending redo is in its place.
@@ -205,7 +206,8 @@ pub fn after_start(desk: Desk, household_id: HouseholdId, started: LetteringId) 
   var after = desk.waivers
   for id, beneficiary in beneficiaries(desk) {
     if beneficiary != household_id { continue }
-    for edit ids in after[id].starts.value { ids.add(started) }
+    edit usage = after[id].usage.value
+    usage = usage.after_start(started)
   }
 
   after
@@ -215,7 +217,8 @@ pub fn after_start(desk: Desk, household_id: HouseholdId, started: LetteringId) 
 pub fn after_withdrawal(desk: Desk, withdrawn: LetteringId) -> Waivers {
   var after = desk.waivers
   for _, edit waiver in after {
-    for edit ids in waiver.starts.value { ids.swap_remove(withdrawn) }
+    edit usage = waiver.usage.value
+    usage = usage.after_withdrawal(withdrawn)
   }
 
   after

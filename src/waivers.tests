@@ -149,6 +149,17 @@ test "a ruined envelope is free once each start since is withdrawn, and not befo
   }
 }
 
+test "a replaced spare's waiver comes back with all the starts since, or with just its redo" {
+  var it = Studio {}
+  it.invite(["Ann", "Bo"], "York")
+  ruined = it.start("Ann")
+  it.divide("Bo", "Ely")
+  (bos, anns) = (it.start("Bo"), it.start("Ann"))
+  it.ruin(ruined)
+  expect it.desk.waivers.map((_, waiver) => copy waiver.usage.value)
+    == [Usage([Set.of([bos, anns]), Set.of([anns])])]
+}
+
 test "a withdrawn redo is free after a ruin, though a guest who left has been inked" {
   var it = Studio {}
   it.invite(["Ann", "Bo"], "York")
