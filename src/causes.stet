@@ -4,6 +4,7 @@
 // A lettering that's out of use remembers each thing that's no longer as it was, and the edit that
 // first changed it. The record of a thing is dropped once it's back.
 import json { Json }
+import ./comparison
 import ./drafts { Draft, Thing }
 import ./guest_list { Guest, GuestList }
 import ./ids { EditId, GuestId, HouseholdId }
@@ -289,5 +290,5 @@ fn Spoilage.earliest_shown(self, now: Draft, own: Map<Thing, Change>) -> EditId?
   var changes = copy @changes
   for thing, change in own { changes[thing] = change }
   ranked = changes.keys().sorted_by(it => (changes[it].is_as_inked, Int(changes[it].edit_id)))
-  drafts.culprit(@right, now, ranked).map(thing => changes[thing].edit_id)
+  comparison.culprit(@right, now, ranked).map(thing => changes[thing].edit_id)
 }
