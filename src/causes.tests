@@ -332,6 +332,16 @@ test "a width gives way to a later change, even if it moved the lines first" {
   expect pending_causes(it) == [corrected]
 }
 
+test "a guest who is made into two is blamed ahead of a width, though their line is the same" {
+  var it = Studio {}
+  it.invite(["Bo and Cy"], "12 Long Meadow Lane")
+  it.start("Bo")
+  it.reformat(:full_names, 12)
+  renamed = it.rename("Bo", "Bo")
+  it.add("Cy", "Bo")
+  expect pending_causes(it) == [renamed]
+}
+
 // ## The lines of an address
 
 // Gives Cy each address in turn, and returns which of those edits is blamed, counting from 1.

@@ -21,7 +21,7 @@ pub fn culprit(ink: Draft, now: Draft, changed: [Thing]) -> Thing? {
     :line(line) => both.shows_line(line)
     :order(_) | :address => both.shows_address()
     :family_name => not both.has_same_names
-    _ if both.hides_every_guest => false
+    _ if both.hidden is :every_guest => false
     :coming(id) | :going(id) => both.shows_guest(id)
     :part(id, part) if both.hides_part(id, part) => false
     :part(id, part) =>
@@ -41,22 +41,34 @@ pub fn culprit(ink: Draft, now: Draft, changed: [Thing]) -> Thing? {
   shown else suspects.first()
 }
 
-// `unmatched` has the names that one envelope has more often than the other. It has them with the
-// ink in its own style, and with the ink in today's. `disturbed` has the lines that differ once
-// both addresses are wrapped to today's width. `inked_pairs` and `pairs` have those that show.
+// `inked_pairs` has those that show on the ink.
 type Comparison {
   ink: read Draft,
   now: read Draft,
+  inked_pairs: Map<GuestId, Pair>,
   unmatched: Map<Style, Set<Text>>,
   disturbed: Set<Text>,
-  inked_pairs: Map<GuestId, Pair>,
-  pairs: Map<GuestId, Pair>,
-  has_same_names: Bool = false,
-  hides_every_guest: Bool = false,
-  hidden_guests: Set<GuestId> = Set(),
+  has_same_names: Bool,
+  hidden: Hidden,
 }
 
 fn Comparison.new(ink: Draft, now: Draft) -> Comparison {
+  unmatched = unmatched_names(ink, now)
+  has_same_names = have_same_names(ink, now, unmatched[ink.format.style])
+  Comparison {
+    ink,
+    now,
+    inked_pairs: ink.shown_pairs(),
+    unmatched,
+    disturbed: disturbed_lines(ink, now),
+    has_same_names,
+    hidden: Hidden(ink, now, has_same_names),
+  }
+}
+
+// Returns the names that one envelope has more often than the other. It has them with the ink in
+// its own style, and with the ink in today's.
+fn unmatched_names(ink: Draft, now: Draft) -> Map<Style, Set<Text>> {
   var unmatched = Map<Style, Set<Text>>()
   for style in Set.of([ink.format.style, now.format.style]) {
     var surplus = Map<Text, Int>()
@@ -68,34 +80,23 @@ fn Comparison.new(ink: Draft, now: Draft) -> Comparison {
     unmatched[style] = Set.of(surplus.filter((_, count) => count != 0).keys())
   }
 
-  disturbed = if ink.address == now.address {
-    Set<Text>()
-  } else {
-    address_lines.disturbed(wrapped(ink.address, now.format), wrapped(now.address, now.format))
+  unmatched
+}
+
+// They would make the same lines at today's width. Two plain lists also have to agree name by name,
+// so that one guest called "Bo and Cy" isn't taken for two.
+fn have_same_names(ink: Draft, now: Draft, unmatched: Set<Text>) -> Bool {
+  if ink.is_plain_list() and now.is_plain_list() {
+    return unmatched.is_empty() and ink.written_names() == now.written_names()
   }
 
-  var it = Comparison {
-    ink,
-    now,
-    unmatched,
-    disturbed,
-    inked_pairs: ink.shown_pairs(),
-    pairs: now.shown_pairs(),
-  }
+  ink.addressees().lines(Format { ..now.format, style: ink.format.style }) == now.name_lines()
+}
 
-  // A family name or a pair hides a change whether it's on the ink or on the envelope.
-  has_a_family = ink.family_name is not none or now.family_name is not none
-  if has_a_family or not it.inked_pairs.is_empty() or not it.pairs.is_empty() {
-    rewrapped = ink.addressees().lines(Format { ..now.format, style: ink.format.style })
-    it.has_same_names = rewrapped == now.name_lines()
-    it.hides_every_guest = has_a_family or it.has_same_names
-    it.hidden_guests = it.guests_written_as_before().union(it.replaced_partners())
-  } else {
-    it.has_same_names =
-      it.unmatched[ink.format.style].is_empty() and ink.written_names() == now.written_names()
-  }
-
-  it
+// Returns the lines that differ once both addresses are wrapped to today's width.
+fn disturbed_lines(ink: Draft, now: Draft) -> Set<Text> {
+  if ink.address == now.address { return Set() }
+  address_lines.disturbed(wrapped(ink.address, now.format), wrapped(now.address, now.format))
 }
 
 fn wrapped(address: Address, format: Format) -> List<Line> {
@@ -112,7 +113,7 @@ fn Comparison.shows_line(self, line: Line) -> Bool {
 // Nothing shows of a guest who is written as before, or who has changed places with one who is.
 // In an inked pair, their places matter.
 fn Comparison.shows_guest(self, id: GuestId) -> Bool {
-  if @hidden_guests.has(id) { return false }
+  if @hidden.has(id) { return false }
   if @inked_pairs.has(id) { return true }
 
   written = @now.names.get(id).map(name => name.written(@now.format.style))
@@ -161,7 +162,7 @@ fn named_before(order: [Text], name: Text) -> Set<Text> {
   Set.of(order[..order.find(name) else panic("every guest is named")])
 }
 
-// ## What a pair shows and hides
+// ## What a pair shows
 
 // A pair's coming or going shows if the envelope would read differently without that change.
 fn Comparison.shows_pair(self, two: Partners) -> Bool {
@@ -203,39 +204,30 @@ fn Comparison.shows_toggle(self, pair: Pair) -> Bool {
   undone.name_lines() != lines
 }
 
-fn Comparison.hides_either(self, two: Partners) -> Bool {
-  @hidden_guests.has(two.lower) or @hidden_guests.has(two.higher)
+// ## What a pair or a family name hides
+
+// The guests whose changes don't show. A family name or a pair hides them whether it's on the ink
+// or on the envelope.
+type Hidden = every_guest | only(Set<GuestId>)
+
+fn Hidden.new(ink: Draft, now: Draft, has_same_names: Bool) -> Hidden {
+  if ink.is_plain_list() and now.is_plain_list() { return :only(Set()) }
+  has_a_family = ink.family_name is not none or now.family_name is not none
+  if has_a_family or has_same_names { return :every_guest }
+  :only(guests_written_as_before(ink, now).union(replaced_partners(ink, now)))
 }
 
-fn Comparison.hides_part(self, id: GuestId, part: Part) -> Bool {
-  @pair_ignores(@ink, id, part, @now.names[id]) or @pair_ignores(@now, id, part, @ink.names[id])
-}
-
-// The style of `side` writes that part, but the guest's pair there would read the same with
-// `other`'s. Whether it does can depend on the width, if that turns one name into two.
-fn Comparison.pair_ignores(self, side: Draft, id: GuestId, part: Part, other: Name) -> Bool {
-  pair = side.pairs.values().first_where(it => it.has(id)) else return false
-  names = side.shown(pair) else return false
-  var changed = copy names
-  edit name = if id == pair.first_guest_id { changed.first } else { changed.second }
-  match part {
-    :title => name.title = other.title
-    :given_name => name.given_name = other.given_name
-    :family_name => name.family_name = other.family_name
-    :suffix => name.suffix = other.suffix
+fn Hidden.has(self, id: GuestId) -> Bool {
+  match self {
+    :every_guest => true
+    :only(ids) => ids.has(id)
   }
-
-  side.format.style.writes(part)
-    and [side.format.line_width, @now.format.line_width].all(line_width => {
-      format = Format { ..side.format, line_width }
-      Addressees { pairs: [changed] }.lines(format) == Addressees { pairs: [names] }.lines(format)
-    })
 }
 
 // Returns those whose name, or whose pair, is written as often on the envelope as on the ink. That
 // doesn't count if the number is made up by someone who was written differently.
-fn Comparison.guests_written_as_before(self) -> Set<GuestId> {
-  (inked, current) = (entries_of(@ink), entries_of(@now))
+fn guests_written_as_before(ink: Draft, now: Draft) -> Set<GuestId> {
+  (inked, current) = (entries_of(ink), entries_of(now))
   var surplus = Map<List<Text>, Int>()
   for entry in current { surplus.get_or_insert(entry.written, 0) += 1 }
   for entry in inked { surplus.get_or_insert(entry.written, 0) -= 1 }
@@ -267,17 +259,47 @@ fn entries_of(draft: Draft) -> List<Entry> {
 
 // Returns each guest who has gone from a pair, and the newcomer who has their place in it, if that
 // alone would leave it reading the same.
-fn Comparison.replaced_partners(self) -> Set<GuestId> {
+fn replaced_partners(ink: Draft, now: Draft) -> Set<GuestId> {
+  shown = now.shown_pairs()
   var guests = Set<GuestId>()
-  for id, was in @inked_pairs {
-    pair = @pairs.get(id) else continue
+  for id, was in ink.shown_pairs() {
+    pair = shown.get(id) else continue
     (gone, come) = (was.partner_of(id), pair.partner_of(id))
-    if @now.names.has(gone) or @ink.names.has(come) { continue }
+    if now.names.has(gone) or ink.names.has(come) { continue }
 
-    names = pair.guest_ids().map(it => copy (@ink.names.get(it) else @now.names[it]))
-    written = pair.shown(names[0], names[1]).map(it => it.written(@ink.format.style))
-    if written == @ink.written_pair(was) { guests.extend([gone, come]) }
+    names = pair.guest_ids().map(it => copy (ink.names.get(it) else now.names[it]))
+    written = pair.shown(names[0], names[1]).map(it => it.written(ink.format.style))
+    if written == ink.written_pair(was) { guests.extend([gone, come]) }
   }
 
   guests
+}
+
+fn Comparison.hides_either(self, two: Partners) -> Bool {
+  @hidden.has(two.lower) or @hidden.has(two.higher)
+}
+
+fn Comparison.hides_part(self, id: GuestId, part: Part) -> Bool {
+  @pair_ignores(@ink, id, part, @now.names[id]) or @pair_ignores(@now, id, part, @ink.names[id])
+}
+
+// The style of `side` writes that part, but the guest's pair there would read the same with
+// `other`'s. Whether it does can depend on the width, if that turns one name into two.
+fn Comparison.pair_ignores(self, side: Draft, id: GuestId, part: Part, other: Name) -> Bool {
+  pair = side.pairs.values().first_where(it => it.has(id)) else return false
+  names = side.shown(pair) else return false
+  var changed = copy names
+  edit name = if id == pair.first_guest_id { changed.first } else { changed.second }
+  match part {
+    :title => name.title = other.title
+    :given_name => name.given_name = other.given_name
+    :family_name => name.family_name = other.family_name
+    :suffix => name.suffix = other.suffix
+  }
+
+  side.format.style.writes(part)
+    and [side.format.line_width, @now.format.line_width].all(line_width => {
+      format = Format { ..side.format, line_width }
+      Addressees { pairs: [changed] }.lines(format) == Addressees { pairs: [names] }.lines(format)
+    })
 }

@@ -44,6 +44,11 @@ pub fn Draft.shown_pairs(self) -> Map<GuestId, Pair> {
   pairs.by_guest(@pairs.values().filter(pair => @shown(pair) is not none))
 }
 
+// It has no family name, and no pair that shows.
+pub fn Draft.is_plain_list(self) -> Bool {
+  @family_name is none and @pairs.all((_, pair) => @shown(pair) is none)
+}
+
 pub fn Draft.singles(self) -> Map<GuestId, Name> {
   paired = @shown_pairs()
   @names.filter((id, _) => not paired.has(id))
