@@ -216,8 +216,6 @@ Waivers is tables.OfMember {
   member_column = "wedding_id"
 
   // It stays with its lettering.
-
-  // It stays with its lettering.
   outlives = ["household_id", "guest_ids", "spares", "reused_from", "starts"]
 }
 

@@ -107,7 +107,7 @@ pub fn pending(desk: Desk) -> Redos {
 
   wasted = wasted_letterings(desk)
   unpaid = without_paid(desk, wasted, waivers.waived(desk))
-  redone_as = pair_all(desk, unpaid)
+  redone_as = assign_all(desk, unpaid)
   var redos = Map<HouseholdId, Redo>()
   for charged_for, household_id in redone_as {
     invariant every id, redo in redos { redone_as.get(redo.charged_for) == id }
@@ -287,9 +287,9 @@ fn without_paid(desk: Desk, wasted: Candidates, waived: Map<HouseholdId, Waived>
 }
 
 // Returns the household whose redo each lettering is charged as.
-fn pair_all(desk: Desk, unpaid: Candidates) -> Map<LetteringId, HouseholdId> {
+fn assign_all(desk: Desk, unpaid: Candidates) -> Map<LetteringId, HouseholdId> {
   claim is_drawn_from(result, unpaid)
-  claim every household_id: HouseholdId { times_paired(result, household_id) <= 1 }
+  claim every household_id: HouseholdId { times_assigned(result, household_id) <= 1 }
   claim every household_id, _ in unpaid { is_settled(result, unpaid, household_id) }
 
   // A household has the first claim on its own lettering, ahead of a guest who has moved out.
@@ -302,12 +302,12 @@ fn pair_all(desk: Desk, unpaid: Candidates) -> Map<LetteringId, HouseholdId> {
   prove turns.all_distinct(it => it)
   for at, household_id in turns {
     invariant every other: HouseholdId {
-      times_paired(redone_as, other) <= if turns[..at].has(other) { 1 } else { 0 }
+      times_assigned(redone_as, other) <= if turns[..at].has(other) { 1 } else { 0 }
     }
 
     invariant every done in turns[..at] { is_settled(redone_as, unpaid, done) }
 
-    if pair_up(household_id, unpaid, edit redone_as, edit tried) { tried.clear() }
+    if assign(household_id, unpaid, edit redone_as, edit tried) { tried.clear() }
   }
 
   redone_as
@@ -317,7 +317,7 @@ spec fn is_drawn_from(redone_as: Map<LetteringId, HouseholdId>, unpaid: Candidat
   every id, household_id in redone_as { unpaid.get(household_id) is some(ids) and ids.has(id) }
 }
 
-spec fn times_paired(redone_as: Map<LetteringId, HouseholdId>, household_id: HouseholdId) -> Int {
+spec fn times_assigned(redone_as: Map<LetteringId, HouseholdId>, household_id: HouseholdId) -> Int {
   redone_as.values().count(it => it == household_id)
 }
 
@@ -327,7 +327,7 @@ spec fn is_settled(
   unpaid: Candidates,
   household_id: HouseholdId,
 ) -> Bool {
-  times_paired(redone_as, household_id) > 0
+  times_assigned(redone_as, household_id) > 0
     or (unpaid.get(household_id) is some(ids) and every id in ids { redone_as.has(id) })
 }
 
@@ -335,7 +335,7 @@ spec fn is_settled(
 // different one. That gives a maximum matching, so the bill doesn't depend on the order of turns,
 // which an edit and its reversal can change.
 // allow(may-not-terminate): each level adds to `tried`, which can only hold the desk's letterings.
-fn pair_up(
+fn assign(
   household_id: HouseholdId,
   unpaid: Candidates,
   edit redone_as: Map<LetteringId, HouseholdId>,
@@ -343,8 +343,8 @@ fn pair_up(
 ) -> Bool {
   claim if is_drawn_from(old redone_as, unpaid) { is_drawn_from(redone_as, unpaid) }
   claim every other: HouseholdId {
-    times_paired(redone_as, other)
-      == times_paired(old redone_as, other) + if result and other == household_id { 1 } else { 0 }
+    times_assigned(redone_as, other)
+      == times_assigned(old redone_as, other) + if result and other == household_id { 1 } else { 0 }
   }
 
   claim every id, _ in old redone_as { redone_as.has(id) }
@@ -366,7 +366,7 @@ fn pair_up(
     invariant identical(redone_as, old redone_as)
     invariant every other in old tried { tried.has(other) }
 
-    if tried.add(id) and pair_up(redone_as[id], unpaid, edit redone_as, edit tried) {
+    if tried.add(id) and assign(redone_as[id], unpaid, edit redone_as, edit tried) {
       redone_as[id] = household_id
       return true
     }

@@ -20,7 +20,7 @@ test "adults come first, whatever order they were added in" {
   expect written_names(names.reversed(), :formal) == ["bo", "Zoe", "Abe"]
 }
 
-// NOTES.md asks the owner about this. Changing it would spoil ink.
+// A letter with an accent comes after Z. Changing that would spoil ink.
 expect written_names([named("Émile"), named("Zoe")], :formal) == ["Zoe", "Émile"]
 
 test "lines break between names" {
