@@ -1,4 +1,3 @@
-import ./redos
 import ./samples { address_of, named }
 import ./studio { Studio }
 import ./wording { Form, Name }
@@ -10,8 +9,6 @@ fn inked() -> Studio {
   it
 }
 
-fn cause_for(it: Studio, name: Str) -> EditId { redos.pending(it.desk)[it.home(name)].caused_by }
-
 test "the cause is the first edit that made the ink wrong" {
   var it = inked()
   it.invite(["Cy Fox"], "York")
@@ -19,7 +16,7 @@ test "the cause is the first edit that made the ink wrong" {
   moved = it.readdress("Ann", "Hull")
   it.readdress("Ann", "Ely")
   it.rename("Bo", "Bob Lee")
-  expect cause_for(it, "Ann") == moved
+  expect it.cause_for("Ann") == moved
 }
 
 test "an edit that was reversed isn't blamed, even if both were on one line" {
@@ -27,7 +24,7 @@ test "an edit that was reversed isn't blamed, even if both were on one line" {
   it.rename("Ann", "Anne Lee")
   renamed = it.rename("Bo", "Bob Lee")
   it.rename("Anne", "Ann Lee")
-  expect cause_for(it, "Ann") == renamed
+  expect it.cause_for("Ann") == renamed
 }
 
 test "an edit that only takes something away can be the cause" {
@@ -35,7 +32,7 @@ test "an edit that only takes something away can be the cause" {
   it.rename("Ann", "Anne Lee")
   shortened = it.readdress("Ann", "Bath")
   it.rename("Anne", "Ann Lee")
-  expect cause_for(it, "Ann") == shortened
+  expect it.cause_for("Ann") == shortened
 }
 
 test "a new line width is the cause only while the words are the same" {
@@ -43,11 +40,11 @@ test "a new line width is the cause only while the words are the same" {
   it.readdress("Ann", "Hull")
   narrowed = it.reformat(:full_names, 10)
   it.readdress("Ann", "Flat 2/Bath")
-  expect cause_for(it, "Ann") == narrowed
+  expect it.cause_for("Ann") == narrowed
 
   moved = it.readdress("Ann", "Ely")
   it.reformat(:full_names, 30)
-  expect cause_for(it, "Ann") == moved
+  expect it.cause_for("Ann") == moved
 }
 
 test "a join is the cause, and not what the other household did before it" {
@@ -56,7 +53,7 @@ test "a join is the cause, and not what the other household did before it" {
   it.readdress("Cy", "Hull")
   joined = it.join("Ann", "Cy")
   it.readdress("Cy", "Ely")
-  expect cause_for(it, "Ann") == joined
+  expect it.cause_for("Ann") == joined
 }
 
 test "a join is still the cause if the divide that reverses it takes someone extra" {
@@ -65,7 +62,7 @@ test "a join is still the cause if the divide that reverses it takes someone ext
   joined = it.join("Ann", "Cy")
   (id, leaving) = (it.home("Ann"), Set.of(["Ann", "Bo", "Cy"].map(name => it.guest(name))))
   it.edit_list(list => { _ = list.divide(id, leaving, address_of("Flat 2/Bath")) })
-  expect cause_for(it, "Ann") == joined
+  expect it.cause_for("Ann") == joined
 }
 
 test "going back to an old lettering isn't blamed for the next redo" {
@@ -74,7 +71,7 @@ test "going back to an old lettering isn't blamed for the next redo" {
   it.start("Ann")
   it.readdress("Ann", "Flat 2/Bath")
   renamed = it.rename("Bo", "Bob Lee")
-  expect cause_for(it, "Ann") == renamed
+  expect it.cause_for("Ann") == renamed
 }
 
 test "a spare forgets addresses and guests that came and went" {
@@ -104,15 +101,11 @@ fn formal() -> Studio {
   it
 }
 
-fn pending_causes(it: Studio) -> List<EditId> {
-  redos.pending(it.desk).map((_, redo) => redo.caused_by)
-}
-
 test "a guest's coming still stands after their name is corrected" {
   var it = formal()
   added = it.add("Ms. Di Ray", "Cy")
   it.rename("Di", "Ms. Dee Ray")
-  expect pending_causes(it) == [added]
+  expect it.causes() == [added]
 }
 
 test "putting a style back isn't blamed for a guest who came before it" {
@@ -120,7 +113,7 @@ test "putting a style back isn't blamed for a guest who came before it" {
   added = it.add("Ms. Di Ray", "Cy")
   it.reformat(:full_names, 36)
   it.reformat(:formal, 36)
-  expect pending_causes(it) == [added]
+  expect it.causes() == [added]
 }
 
 test "a style that was put back isn't blamed for a name that was corrected under it" {
@@ -128,7 +121,7 @@ test "a style that was put back isn't blamed for a name that was corrected under
   it.reformat(:full_names, 36)
   corrected = it.rename("Cy", "Ms. Cyd Fox")
   it.reformat(:formal, 36)
-  expect pending_causes(it) == [corrected]
+  expect it.causes() == [corrected]
 }
 
 test "a join that was divided again isn't blamed for a name that was corrected in between" {
@@ -136,7 +129,7 @@ test "a join that was divided again isn't blamed for a name that was corrected i
   it.join("Cy", "Ann")
   corrected = it.rename("Cy", "Ms. Cyd Fox")
   it.divide("Cyd", "2 Oak Rd/York")
-  expect pending_causes(it) == [corrected]
+  expect it.causes() == [corrected]
 }
 
 test "a divide that was joined again isn't blamed for a name that was corrected in between" {
@@ -144,7 +137,7 @@ test "a divide that was joined again isn't blamed for a name that was corrected 
   it.divide("Bo", "1 Elm St/Bath")
   corrected = it.rename("Bo", "Mr. Bob Lee")
   it.join("Bob", "Ann")
-  expect pending_causes(it) == [corrected]
+  expect it.causes() == [corrected]
 }
 
 test "marking a child is the cause if it reorders the names, and not a width that was put back" {
@@ -152,7 +145,7 @@ test "marking a child is the cause if it reorders the names, and not a width tha
   marked = it.mark_child("Ann")
   it.reformat(:formal, 20)
   it.reformat(:formal, 36)
-  expect pending_causes(it) == [marked]
+  expect it.causes() == [marked]
 }
 
 test "each part of a name is a change of its own" {
@@ -160,19 +153,19 @@ test "each part of a name is a change of its own" {
   it.rename("Cy", "Dr. Cy Fox")
   second = it.rename("Cy", "Dr. Cyd Fox")
   it.rename("Cyd", "Ms. Cyd Fox")
-  expect pending_causes(it) == [second]
+  expect it.causes() == [second]
 }
 
 test "a started redo keeps its cause, and putting the style back then spoils its ink" {
   var it = formal()
   restyled = it.reformat(:full_names, 36)
   it.rename("Cy", "Ms. Cyd Fox")
-  expect pending_causes(it) == [restyled, restyled]
+  expect it.causes() == [restyled, restyled]
 
   it.start("Cyd")
   returned = it.reformat(:formal, 36)
   expect it.desk.charges.map((_, charge) => charge.caused_by) == [restyled]
-  expect pending_causes(it) == [returned] and cause_for(it, "Cyd") == returned
+  expect it.causes() == [returned] and it.cause_for("Cyd") == returned
 }
 
 // ## What stands
@@ -186,16 +179,16 @@ test "a guest who is invited again under the same name is back, and can then be 
   second = it.rename("Bob", "Mr. Bob Lea")
   it.rename("Bob", "Mr. Bo Lea")
   it.readdress("Ann", "1 Elm St/Bath")
-  expect pending_causes(it) == [second]
+  expect it.causes() == [second]
 }
 
 test "a correction still stands after its guest is removed and invited again" {
   var it = formal()
   corrected = it.rename("Bo", "Mr. Bob Lee")
   removed = it.remove("Bob")
-  expect pending_causes(it) == [removed]
+  expect it.causes() == [removed]
   it.add("Mr. Bob Lee", "Ann")
-  expect pending_causes(it) == [corrected]
+  expect it.causes() == [corrected]
 }
 
 test "a namesake in another household doesn't keep a guest from coming back" {
@@ -205,7 +198,7 @@ test "a namesake in another household doesn't keep a guest from coming back" {
   moved = it.readdress("Ann", "Ely")
   it.add("Mr. Bo Lee", "Ann")
   it.rename("Bo", "Mr. Bob Lee")
-  expect pending_causes(it) == [moved]
+  expect it.causes() == [moved]
 }
 
 test "a namesake who came and went doesn't keep a corrected guest from coming back" {
@@ -215,7 +208,7 @@ test "a namesake who came and went doesn't keep a corrected guest from coming ba
   it.invite(["Mr. Bo Lee"], "Hull")
   it.remove("Bo")
   it.add("Mr. Bob Lee", "Ann")
-  expect pending_causes(it) == [corrected]
+  expect it.causes() == [corrected]
 }
 
 test "a change that was put back and made again dates from the second time" {
@@ -224,7 +217,7 @@ test "a change that was put back and made again dates from the second time" {
   corrected = it.rename("Cy", "Ms. Cyd Fox")
   it.readdress("Cy", "2 Oak Rd/York")
   it.readdress("Cy", "Hull")
-  expect pending_causes(it) == [corrected]
+  expect it.causes() == [corrected]
 }
 
 test "a guest's going is the cause, and not a divide that was joined again before or after it" {
@@ -237,7 +230,7 @@ test "a guest's going is the cause, and not a divide that was joined again befor
   if not goes_first { removed = it.remove("Di") }
   (name, into) = each(("Ann", "Bo"), ("Bo", "Ann"))
   it.join(name, into)
-  expect pending_causes(it) == [removed]
+  expect it.causes() == [removed]
 }
 
 test "putting a hidden title back as it was inked isn't blamed when a style brings it out" {
@@ -249,7 +242,7 @@ test "putting a hidden title back as it was inked isn't blamed when a style brin
   it.rename("Cy", "Ms. Cy Fox")
   restyled = it.reformat(:formal, 36)
   it.readdress("Cy", "2 Oak Rd/York")
-  expect cause_for(it, "Cy") == restyled
+  expect it.cause_for("Cy") == restyled
 }
 
 test "putting something back as it was inked is the cause if nothing else spoiled the ink" {
@@ -259,7 +252,7 @@ test "putting something back as it was inked is the cause if nothing else spoile
   it.rename("Cy", "Cy Fox")
   it.reformat(:formal, 30)
   titled = it.rename("Cy", "Ms. Cy Fox")
-  expect pending_causes(it) == [titled]
+  expect it.causes() == [titled]
 }
 
 test "a withdrawn redo's cause is worked out from the ink before it" {
@@ -269,7 +262,7 @@ test "a withdrawn redo's cause is worked out from the ink before it" {
   corrected = it.rename("Cy", "Ms. Cyd Fox")
   it.readdress("Cy", "2 Oak Rd/York")
   it.desk.withdraw(started)
-  expect pending_causes(it) == [corrected]
+  expect it.causes() == [corrected]
 }
 
 // ## What shows
@@ -278,9 +271,9 @@ test "a title doesn't show in a style that leaves it out" {
   var it = formal()
   retitled = it.rename("Cy", "Dr. Cy Fox")
   restyled = it.reformat(:full_names, 36)
-  expect cause_for(it, "Cy") == restyled
+  expect it.cause_for("Cy") == restyled
   it.reformat(:formal, 36)
-  expect pending_causes(it) == [retitled]
+  expect it.causes() == [retitled]
 }
 
 test "a style is the cause where it and a title's removal would each do the same" {
@@ -288,7 +281,7 @@ test "a style is the cause where it and a title's removal would each do the same
   restyled = it.reformat(:full_names, 36)
   it.rename("Cy", "Cy Fox")
   it.rename("Cy", "Cyd Fox")
-  expect cause_for(it, "Cyd") == restyled
+  expect it.cause_for("Cyd") == restyled
 }
 
 test "edits that leave the names reading the same don't show" {
@@ -309,7 +302,7 @@ test "edits that leave the names reading the same don't show" {
 
   added = it.add("Abe Lee", "Ann")
   it.readdress("Ann", "Flat 2/Bath")
-  expect pending_causes(it) == [added]
+  expect it.causes() == [added]
 }
 
 test "marking a child doesn't show once a correction has put them in the same place" {
@@ -321,15 +314,15 @@ test "marking a child doesn't show once a correction has put them in the same pl
   retitled =
     it.edit_list(list => list.correct_name(bo, Name { ..named("Prof. Bo Lee"), is_child: true }))
   it.mark_child("Ann")
-  expect pending_causes(it) == [retitled]
+  expect it.causes() == [retitled]
 }
 
 test "a width gives way to a later change, even if it moved the lines first" {
   var it = formal()
   narrowed = it.reformat(:formal, 20)
-  expect pending_causes(it) == [narrowed]
+  expect it.causes() == [narrowed]
   corrected = it.rename("Bo", "Mr. Bob Lee")
-  expect pending_causes(it) == [corrected]
+  expect it.causes() == [corrected]
 }
 
 test "a guest who is made into two is blamed ahead of a width, though their line is the same" {
@@ -339,7 +332,7 @@ test "a guest who is made into two is blamed ahead of a width, though their line
   it.reformat(:full_names, 12)
   renamed = it.rename("Bo", "Bo")
   it.add("Cy", "Bo")
-  expect pending_causes(it) == [renamed]
+  expect it.causes() == [renamed]
 }
 
 // ## The lines of an address
@@ -348,7 +341,7 @@ test "a guest who is made into two is blamed ahead of a width, though their line
 fn blamed_among(take it: Studio, addresses: [Str]) -> Int {
   before = Int(it.last_edit)
   for address in addresses { it.readdress("Cy", address) }
-  [cause] = pending_causes(it) else panic("there's one redo")
+  [cause] = it.causes() else panic("there's one redo")
   Int(cause) - before
 }
 
@@ -370,7 +363,7 @@ test "an edit that puts one line back and changes another is a new change" {
   it.readdress("Cy", "3 Oak Rd/York")
   corrected = it.rename("Cy", "Ms. Cyd Fox")
   it.readdress("Cy", "2 Oak Rd/Hull")
-  expect pending_causes(it) == [corrected]
+  expect it.causes() == [corrected]
 }
 
 test "a new order for the lines is a change of its own" {
@@ -429,9 +422,9 @@ test "a family name hides what was done to the guests, until it's cleared" {
 
   set = it.name_family("Ann", "Lee")
   it.name_family("Ann", "Lea")
-  expect cause_for(it, "Ann") == set
+  expect it.cause_for("Ann") == set
   it.name_family("Ann", none)
-  expect cause_for(it, "Ann") == hidden
+  expect it.cause_for("Ann") == hidden
 }
 
 fn inked_family() -> Studio {
@@ -448,7 +441,7 @@ test "a baby who joined an inked family isn't blamed when its name is cleared" {
   it.add("Di Lee", "Ann")
   cleared = it.name_family("Ann", none)
   it.readdress("Ann", "1 Elm St/Bath")
-  expect pending_causes(it) == [cleared]
+  expect it.causes() == [cleared]
 }
 
 test "a width is the cause for a family, whatever has become of its guests and the style" {
@@ -456,7 +449,7 @@ test "a width is the cause for a family, whatever has become of its guests and t
   narrowed = it.reformat(:full_names, 5)
   it.add("Di Lee", "Ann")
   it.reformat(:first_names, 5)
-  expect pending_causes(it) == [narrowed]
+  expect it.causes() == [narrowed]
 }
 
 test "a join that lost a family name stands, if the divide doesn't give it back" {
@@ -465,7 +458,7 @@ test "a join that lost a family name stands, if the divide doesn't give it back"
   it.invite(["Cy Fox"], "York")
   joined = it.join("Ann", "Cy")
   it.divide("Ann", "1 Elm St/Bath")
-  expect pending_causes(it) == [joined]
+  expect it.causes() == [joined]
 }
 
 // ## Pairs
@@ -485,20 +478,20 @@ test "a pair's order and its form are each a change" {
   it.pair("Jane", "John", :traditional)
   reformed = it.pair("Jane", "John", :shared)
   it.pair("John", "Jane", :shared)
-  expect pending_causes(it) == [reformed]
+  expect it.causes() == [reformed]
 
   reordered = it.pair("Jane", "John", :shared)
   it.pair("Jane", "John", :traditional)
-  expect pending_causes(it) == [reordered]
+  expect it.causes() == [reordered]
 }
 
 test "a new form still stands after its pair is ended and made again" {
   var it = inked_smiths(:traditional)
   reformed = it.pair("John", "Jane", :shared)
   unpaired = it.unpair("Jane")
-  expect pending_causes(it) == [unpaired]
+  expect it.causes() == [unpaired]
   it.pair("John", "Jane", :shared)
-  expect pending_causes(it) == [reformed]
+  expect it.causes() == [reformed]
 }
 
 test "a removal that ended a pair stands until they're paired again, in any form" {
@@ -506,9 +499,9 @@ test "a removal that ended a pair stands until they're paired again, in any form
   removed = it.remove("Jane")
   it.add("Mrs. Jane Smith", "John")
   moved = it.readdress("John", "Hull")
-  expect pending_causes(it) == [removed]
+  expect it.causes() == [removed]
   it.pair("John", "Jane", each(Form.all))
-  expect pending_causes(it) == [moved]
+  expect it.causes() == [moved]
 }
 
 test "a pair that came back under a new id is missed when it's ended" {
@@ -518,23 +511,23 @@ test "a pair that came back under a new id is missed when it's ended" {
   it.pair("John", "Jane", :traditional)
   unpaired = it.unpair("John")
   it.readdress("John", "Hull")
-  expect pending_causes(it) == [unpaired]
+  expect it.causes() == [unpaired]
 }
 
 test "a given name that a pair leaves out doesn't show, until the pair is ended" {
   var it = inked_smiths(none)
   corrected = it.rename("Jane", "Mrs. Janet Smith")
   paired = it.pair("John", "Janet", :traditional)
-  expect pending_causes(it) == [paired]
+  expect it.causes() == [paired]
   it.unpair("John")
-  expect pending_causes(it) == [corrected]
+  expect it.causes() == [corrected]
 }
 
 test "taking away a family name doesn't show if the pair would leave it out anyway" {
   var it = inked_smiths(none, ["Amy Smith"])
   it.rename("John", "Mr. John")
   paired = it.pair("John", "Jane", :shared)
-  expect pending_causes(it) == [paired]
+  expect it.causes() == [paired]
 }
 
 test "a given name that an inked pair left out isn't blamed when the pair is ended" {
@@ -543,7 +536,7 @@ test "a given name that an inked pair left out isn't blamed when the pair is end
   it.rename("Jane", "Mrs. Janet Smith")
   unpaired = it.unpair("John")
   it.readdress("John", "Bath")
-  expect pending_causes(it) == [unpaired]
+  expect it.causes() == [unpaired]
 }
 
 test "a new partner doesn't show if the pair is written the same" {
@@ -557,7 +550,7 @@ test "a new partner doesn't show if the pair is written the same" {
   }
 
   it.pair("John", "Mary", :traditional)
-  expect pending_causes(it) == [other]
+  expect it.causes() == [other]
 }
 
 test "a partner's going shows if another inked guest takes her place" {
@@ -565,7 +558,7 @@ test "a partner's going shows if another inked guest takes her place" {
   removed = it.remove("Jane")
   it.pair("John", "Mary", :traditional)
   it.readdress("John", "Hull")
-  expect pending_causes(it) == [removed]
+  expect it.causes() == [removed]
 }
 
 test "a pair that swaps both names and places doesn't show" {
@@ -573,9 +566,9 @@ test "a pair that swaps both names and places doesn't show" {
   swapped = it.rename("John", "Al")
   for (name, to) in [("Jane", "Mr. John Smith"), ("Al", "Mrs. Jane Smith")] { it.rename(name, to) }
   added = it.add("Amy Smith", "John")
-  expect pending_causes(it) == [swapped]
+  expect it.causes() == [swapped]
   it.pair("John", "Jane", :shared)
-  expect pending_causes(it) == [added]
+  expect it.causes() == [added]
 }
 
 test "a pair or a form that changes nothing on the paper isn't blamed" {
@@ -584,7 +577,7 @@ test "a pair or a form that changes nothing on the paper isn't blamed" {
   it.pair("John", "Jane", each(Form.all))
   corrected = it.rename("Jane", "Mrs. Jane Jones")
   it.readdress("John", "Bath")
-  expect pending_causes(it) == [corrected]
+  expect it.causes() == [corrected]
 }
 
 test "what keeps a pair from showing is blamed, and not a change to the pair" {
@@ -592,12 +585,12 @@ test "what keeps a pair from showing is blamed, and not a change to the pair" {
   if each(true, false) { it.unpair("John") } else { it.pair("Jane", "John", :shared) }
   parted = if each(true, false) { it.mark_child("Jane") } else { it.divide("Jane", "York") }
   it.readdress("John", "Hull")
-  expect pending_causes(it) == [parted]
+  expect it.causes() == [parted]
 }
 
 test "marking a child doesn't show once a pair has put them last anyway" {
   var it = inked_smiths(none, ["Abe Smith"])
   it.mark_child("Abe")
   paired = it.pair("John", "Jane", :shared)
-  expect pending_causes(it) == [paired]
+  expect it.causes() == [paired]
 }

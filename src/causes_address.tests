@@ -1,5 +1,5 @@
 // Random runs of edits to one inked address, in which the redo's cause is held to README.md's rule.
-import ./redos
+import ./ids { EditId }
 import ./studio { Studio }
 
 // The first edit gave the address that's inked.
@@ -8,10 +8,6 @@ fn inked_at(address: Str) -> Studio {
   it.invite(["Cy"], address)
   it.start("Cy")
   it
-}
-
-fn Studio.cause(self) -> Int? {
-  redos.pending(@desk).get(@home("Cy")).map(it => Int(it.caused_by))
 }
 
 // ## Parts of an address that have nothing to do with each other
@@ -36,7 +32,7 @@ test "the cause is the earliest edit that hasn't been undone, whichever lines it
     address[section] = sections[section][if is_undoing { 0 } else { version }]
     edit_id = it.readdress("Cy", address.join("/"))
     if is_undoing { not_undone.swap_remove(section) } else { not_undone[section] = Int(edit_id) }
-    expect it.cause() == not_undone.values().min()
+    expect it.cause_for("Cy") == not_undone.values().min().map(id => EditId(id))
   }
 }
 
@@ -74,14 +70,14 @@ fn reordered_by(past: [List<Line>], pairs: [(Line, Line)]) -> Int {
   reordered_by(past[..past.size - 1], was.filter(it => pairs.has(it)) + replaced)
 }
 
-fn earliest_standing(past: [List<Line>]) -> Int? {
+fn earliest_standing(past: [List<Line>]) -> EditId? {
   (ink, now) = (past[0], past[past.size - 1])
   var edits = (ink + now).filter(line => ink.has(line) != now.has(line)).map(line => {
     2 + (past.find_last_where(it => it.has(line) == ink.has(line)) else panic("it began as inked"))
   })
 
   if not swapped(ink, now).is_empty() { edits.push(reordered_by(past, swapped(ink, now))) }
-  edits.min()
+  edits.min().map(id => EditId(id))
 }
 
 fn written(lines: Lines) -> Text { lines.map(it => it.name).join("/") }
@@ -91,6 +87,6 @@ test "the cause is the earliest coming, going or new order that stands" (ink: Li
   for lines in run {
     it.readdress("Cy", written(lines))
     past.push(known_as(lines))
-    expect it.cause() == earliest_standing(past)
+    expect it.cause_for("Cy") == earliest_standing(past)
   }
 }

@@ -4,12 +4,11 @@ import ./ids { GuestId, HouseholdId, LetteringId }
 import ./pairs { Pair }
 import ./phrase { Phrase }
 import ./redos { Redo }
-import ./samples { address_of, named, phrase_of }
+import ./samples { Pick, address_of, chosen, named, phrase_of }
 import ./studio { Studio }
 import ./wording { Address, Addressees, Form, Format, Name, PairedNames, Style, Wording }
 
 // With so few of each, a run often puts something back.
-type Pick = Int where 0 <= it <= 5
 type Choice = Int where 0 <= it <= 2
 type Part = title | given_name | family_name | suffix | is_child
 
@@ -62,10 +61,6 @@ data Story {
 }
 
 // ## Taking steps
-
-fn chosen<T: Copy>(items: [T], pick: Pick) -> T? {
-  if items.is_empty() { none } else { items[pick % items.size] }
-}
 
 fn Story.guest(self, pick: Pick) -> GuestId { chosen(@it.list.guests.keys(), pick) else GuestId(0) }
 
@@ -512,8 +507,6 @@ fn Studio.correct_all(edit self, id: GuestId, corrections: Corrections) -> Name 
 
   @list.guests[id].name
 }
-
-fn Studio.causes(self) -> List<Int> { redos.pending(@desk).map((_, redo) => Int(redo.caused_by)) }
 
 test "a guest comes back to the same cause, whatever a namesake did elsewhere in the meantime" (
   own: Corrections,

@@ -2,7 +2,7 @@ import ./ids { GuestId }
 import ./old_weddings
 import ./redos
 import ./samples { address_of, named, phrase_of }
-import ./studio { Studio }
+import ./studio { Studio, joined_and_redone }
 
 const lees = HouseholdId(1)
 
@@ -10,17 +10,10 @@ fn Studio.move_house(edit self, id: HouseholdId, address: Str) {
   @edit_list(list => list.correct_address(id, address_of(address)))
 }
 
-fn Studio.to_redo(self) -> List<HouseholdId> { redos.pending(@desk).keys() }
-
 // Cy has joined the Lees, which was redone and left her lettering unpaid. Then they were all typed
 // in again, so a name finds the duplicate.
 fn joined_twice() -> Studio {
-  var it = Studio {}
-  it.invite(["Ann Lee", "Bo Lee"], "Bath")
-  it.invite(["Cy Fox"], "York")
-  for name in ["Ann", "Cy"] { it.start(name) }
-  it.join("Cy", "Ann")
-  it.start("Ann")
+  var it = joined_and_redone(["Ann Lee", "Bo Lee"], "Cy Fox")
   it.invite(["Ann Lee", "Bo Lee", "Cy Fox"], "Bath")
   it
 }

@@ -1,13 +1,5 @@
-import ./samples { address_of, named }
+import ./samples { address_of, named, sample_list }
 import ./studio { Studio }
-
-// The Lees are household 1, with guests 2 and 3. Cy is guest 5, in household 4.
-fn sample_list() -> GuestList {
-  var list = GuestList(Format { style: :formal, line_width: 30 })
-  _ = list.add_household(address_of("1 Elm St/Bath"), [named("Ann Lee"), named("Bo Lee")])
-  _ = list.add_household(address_of("York"), [named("Cy Fox")])
-  list
-}
 
 fn summary_of(sent: Str) -> Text {
   var list = sample_list()

@@ -1,17 +1,10 @@
-import ./samples { address_of, named }
+import ./samples { address_of, named, sample_list }
 
 const lees = HouseholdId(1)
 const ann = GuestId(2)
 const bo = GuestId(3)
 const fox = HouseholdId(4)
 const cy = GuestId(5)
-
-fn sample_list() -> GuestList {
-  var list = GuestList(Format { style: :formal, line_width: 30 })
-  _ = list.add_household(address_of("Bath"), [named("Ann Lee"), named("Bo Lee")])
-  _ = list.add_household(address_of("York"), [named("Cy Fox")])
-  list
-}
 
 fn grouped(take pairs: List<(HouseholdId, List<GuestId>)>) -> Map<HouseholdId, List<GuestId>> {
   Map.of_pairs(pairs)

@@ -5,7 +5,7 @@ import ./ids { EditId, GuestId, HouseholdId, LetteringId }
 import ./old_weddings
 import ./pairs { Pair }
 import ./redos
-import ./samples { address_of, named, phrase_of }
+import ./samples { Pick, address_of, chosen, named, phrase_of }
 import ./studio { Studio }
 import ./waivers
 import ./wording { Form, Format, Name, Style, Wording }
@@ -14,7 +14,6 @@ import ./wording { Form, Format, Name, Style, Wording }
 type Who = ann | bo | cy
 type Town = bath | york
 type Detail = title | family_name | suffix | is_child
-type Pick = Int where 0 <= it <= 5
 
 type Step =
   | invite(Who, Town)
@@ -67,10 +66,6 @@ fn toggled(name: Name, detail: Detail) -> Name {
     :suffix => Name { ..name, suffix: if name.suffix is none { phrase_of("Jr.") } else { none } }
     :is_child => Name { ..name, is_child: not name.is_child }
   }
-}
-
-fn chosen<T: Copy>(items: [T], pick: Pick) -> T? {
-  if items.is_empty() { none } else { items[pick % items.size] }
 }
 
 fn Story.views(self) -> List<EnvelopeView> { envelopes(@it.desk, @it.list.format.line_width) }
@@ -510,8 +505,6 @@ fn Story.duplicates(self) -> List<EnvelopeView> {
   })
 }
 
-fn Story.to_redo(self) -> Set<HouseholdId> { Set.of(redos.pending(@it.desk).keys()) }
-
 fn Story.expect_free_reversal(self, last: Step) {
   if not last.is_edit() { return }
   var story = copy self
@@ -551,7 +544,7 @@ fn Story.expect_free_reversal(self, last: Step) {
 
   // One who comes back under a new id leaves their spares behind, with or without a duplicate.
   if story.it.list.guests == @it.list.guests and not is_waived_again {
-    expect story.to_redo() == @to_redo()
+    expect Set.of(story.it.to_redo()) == Set.of(@it.to_redo())
   }
 }
 
@@ -785,7 +778,8 @@ fn Story.expect_false_starts_forgotten(self, between: [Step], later: [Step]) {
 }
 
 fn Story.expect_bill_of(self, twin: Story, between: [Step]) {
-  expect @it.desk.charges == twin.it.desk.charges and twin.to_redo().has_all(@to_redo())
+  expect @it.desk.charges == twin.it.desk.charges
+  expect Set.of(twin.it.to_redo()).has_all(Set.of(@it.to_redo()))
   if not between.any(step => step.is_edit()) { expect @views() == twin.views() }
 }
 

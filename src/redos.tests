@@ -1,25 +1,13 @@
 import ./samples { address_of }
-import ./studio { Studio }
+import ./studio { Studio, joined_and_redone, two_inked }
 
-// Ann and Bo Lee have one inked envelope, and Cy Fox another.
-fn inked() -> Studio {
-  var it = Studio {}
-  it.invite(["Ann Lee", "Bo Lee"], "Bath")
-  it.invite(["Cy Fox"], "York")
-  it.start("Ann")
-  it.start("Cy")
-  it
-}
-
-fn to_redo(it: Studio) -> List<Text> {
-  pending(it.desk).keys().map(id => it.desk.envelopes[id].content.wording.join("/")).sorted()
-}
+fn inked() -> Studio { two_inked(["Ann Lee", "Bo Lee"], "Cy Fox") }
 
 test "an edit before any ink is free" {
   var it = Studio {}
   it.invite(["Ann Lee"], "Bath")
   it.readdress("Ann", "York")
-  expect to_redo(it).is_empty()
+  expect it.to_redo().is_empty()
   it.start("Ann")
   expect it.desk.charges.is_empty()
 }
@@ -28,10 +16,10 @@ test "several edits make one redo, and reversing them cancels it" {
   var it = inked()
   it.readdress("Cy", "Hull")
   it.rename("Cy", "Cy Cox")
-  expect to_redo(it) == ["Cy Cox/Hull"]
+  expect it.redo_wordings() == ["Cy Cox/Hull"]
   it.readdress("Cy", "York")
   it.rename("Cy", "Cy Fox")
-  expect to_redo(it).is_empty() and it.desk.charges.is_empty()
+  expect it.to_redo().is_empty() and it.desk.charges.is_empty()
 }
 
 test "a started redo stays charged, and is used if the couple changes their mind again" {
@@ -39,7 +27,7 @@ test "a started redo stays charged, and is used if the couple changes their mind
   it.readdress("Cy", "Hull")
   redone = it.start("Cy")
   it.readdress("Cy", "York")
-  expect to_redo(it).is_empty() and it.desk.charges.size == 1
+  expect it.to_redo().is_empty() and it.desk.charges.size == 1
   it.readdress("Cy", "Hull")
   expect it.lettering("Cy") == redone and it.desk.charges.size == 1
 }
@@ -57,22 +45,22 @@ test "a lettering that came back into use is chargeable when it's spoiled again"
 test "a join is one redo, and dividing again cancels it" {
   var it = inked()
   it.join("Cy", "Ann")
-  expect to_redo(it) == ["Ann Lee, Bo Lee and Cy Fox/Bath"]
+  expect it.redo_wordings() == ["Ann Lee, Bo Lee and Cy Fox/Bath"]
   it.divide("Cy", "York")
-  expect to_redo(it).is_empty()
+  expect it.to_redo().is_empty()
 }
 
 test "joining a household that wasn't inked is a redo too" {
   var it = inked()
   it.invite(["Di Fox"], "Hull")
   it.join("Cy", "Di")
-  expect to_redo(it) == ["Cy Fox and Di Fox/Hull"]
+  expect it.redo_wordings() == ["Cy Fox and Di Fox/Hull"]
 }
 
 test "a divide is charged once, whichever half she letters first" {
   var it = inked()
   it.divide("Ann", "Hull")
-  expect to_redo(it) == ["Bo Lee/Bath"]
+  expect it.redo_wordings() == ["Bo Lee/Bath"]
   for name in each(["Ann", "Bo"], ["Bo", "Ann"]) { it.start(name) }
   expect it.desk.charges.size == 1
 }
@@ -83,14 +71,14 @@ test "rejoining and dividing again adds no charge for the half that was free" {
   it.start("Bo")
   it.join("Ann", "Bo")
   it.divide("Ann", "Hull")
-  expect to_redo(it).is_empty() and it.lettering("Ann") is none
+  expect it.to_redo().is_empty() and it.lettering("Ann") is none
 }
 
 test "moving a guest between inked households redoes each" {
   var it = inked()
   (ann, foxes) = (it.guest("Ann"), it.home("Cy"))
   it.edit_list(list => list.move_guest(ann, foxes))
-  expect to_redo(it) == ["Ann Lee and Cy Fox/York", "Bo Lee/Bath"]
+  expect it.redo_wordings() == ["Ann Lee and Cy Fox/York", "Bo Lee/Bath"]
   expect pending(it.desk)[foxes].replaces == LetteringId(2)
 }
 
@@ -98,7 +86,7 @@ test "removing a household is no redo, and nor is inviting someone else" {
   var it = inked()
   it.remove("Cy")
   it.invite(["Di Fox"], "York")
-  expect to_redo(it).is_empty()
+  expect it.to_redo().is_empty()
 }
 
 test "a guest who was invited again is charged like any other" {
@@ -106,13 +94,13 @@ test "a guest who was invited again is charged like any other" {
   it.remove("Cy")
   it.invite(["Cy Fox"], "York")
   it.readdress("Cy", "Hull")
-  expect to_redo(it) == ["Cy Fox/Hull"]
+  expect it.redo_wordings() == ["Cy Fox/Hull"]
 }
 
 test "a new format redoes only the envelopes whose lines change" {
   var it = inked()
   it.reformat(:formal, 10)
-  expect to_redo(it) == ["Ann Lee/and Bo Lee/Bath"]
+  expect it.redo_wordings() == ["Ann Lee/and Bo Lee/Bath"]
 }
 
 test "a guest who has been given a removed guest's lettering has an inked envelope from then on" {
@@ -122,7 +110,7 @@ test "a guest who has been given a removed guest's lettering has an inked envelo
   it.rename("Cy", "Cy Fox")
   expect it.lettering("Cy") is not none
   it.rename("Cy", each("Cy Cox", "Cy Fxo"))
-  expect to_redo(it).size == 1
+  expect it.to_redo().size == 1
 }
 
 test "a withdrawn lettering counts as never started" {
@@ -134,7 +122,7 @@ test "a withdrawn lettering counts as never started" {
   it.desk.withdraw(first)
 
   // The join wasted Ann's own lettering, and now there's no other to go back to.
-  expect to_redo(it) == ["Ann Lee and Bo Lee/Bath"]
+  expect it.redo_wordings() == ["Ann Lee and Bo Lee/Bath"]
 }
 
 test "two wasted letterings are two redos, even if the first household could take either" {
@@ -143,7 +131,7 @@ test "two wasted letterings are two redos, even if the first household could tak
   it.join("Ann", "Di")
   it.join("Cy", "Di")
   it.divide("Bo", "Ely")
-  expect to_redo(it) == ["Ann Lee, Cy Fox and Di Cox/Hull", "Bo Lee/Ely"]
+  expect it.redo_wordings() == ["Ann Lee, Cy Fox and Di Cox/Hull", "Bo Lee/Ely"]
 }
 
 test "a redo is shown with the lettering that it's charged for, and not with another redo's" {
@@ -167,18 +155,9 @@ test "a redo is shown with the guest's last lettering, though it's charged for t
     == Redo { replaces: joint, charged_for: LetteringId(2), caused_by: divided }
 }
 
-// ## A spare that's left over from a join
-
-fn joined_and_redone() -> Studio {
-  var it = inked()
-  it.join("Cy", "Ann")
-  it.start("Ann")
-  it
-}
-
-test "a later divide is charged for it too" {
-  var it = joined_and_redone()
+test "a later divide is charged for a spare that's left over from a join" {
+  var it = joined_and_redone(["Ann Lee", "Bo Lee"], "Cy Fox")
   (home, leaving) = (it.home("Ann"), Set.of([it.guest("Bo"), it.guest("Cy")]))
   it.edit_list(list => { _ = list.divide(home, leaving, address_of("Ely")) })
-  expect to_redo(it) == ["Ann Lee/Bath", "Bo Lee and Cy Fox/Ely"]
+  expect it.redo_wordings() == ["Ann Lee/Bath", "Bo Lee and Cy Fox/Ely"]
 }

@@ -1,6 +1,7 @@
-// Short ways for tests to write names and addresses.
+// Short ways for tests to write names, addresses and lists.
+import ./guest_list { GuestList }
 import ./phrase { Phrase }
-import ./wording { Address, Name }
+import ./wording { Address, Format, Name }
 
 pub fn phrase_of(text: Str) -> Phrase { Phrase.read(text) else panic("a test's phrase is valid") }
 
@@ -16,3 +17,18 @@ pub fn named(text: Str) -> Name {
 
 // Reads "1 Elm St/Bath".
 pub fn address_of(text: Str) -> Address { text.split('/').map(line => phrase_of(line)) }
+
+// The Lees are household 1, with guests 2 and 3. Cy is guest 5, in household 4.
+pub fn sample_list() -> GuestList {
+  var list = GuestList(Format { style: :formal, line_width: 30 })
+  _ = list.add_household(address_of("1 Elm St/Bath"), [named("Ann Lee"), named("Bo Lee")])
+  _ = list.add_household(address_of("York"), [named("Cy Fox")])
+  list
+}
+
+// A random step names a guest, a household or a lettering by one of these.
+pub type Pick = Int where 0 <= it <= 5
+
+pub fn chosen<T: Copy>(items: [T], pick: Pick) -> T? {
+  if items.is_empty() { none } else { items[pick % items.size] }
+}

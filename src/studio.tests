@@ -3,6 +3,7 @@ import ./desk { Desk }
 import ./guest_list { GuestList, Refusal }
 import ./ids { EditId, GuestId, HouseholdId, LetteringId }
 import ./pairs { Pair }
+import ./redos
 import ./samples { address_of, named, phrase_of }
 import ./wording { Form, Format, LineWidth, Name, Style }
 
@@ -98,4 +99,39 @@ pub fn Studio.ruin(edit self, id: LetteringId) {
   @desk.ruin(id)
 }
 
+// ## How things stand
+
 pub fn Studio.lettering(self, name: Str) -> LetteringId? { @desk.matches().get(@home(name)) }
+
+pub fn Studio.to_redo(self) -> List<HouseholdId> { redos.pending(@desk).keys() }
+
+// Returns the new wording of each pending redo, as in "Ann Lee/Bath", in alphabetical order.
+pub fn Studio.redo_wordings(self) -> List<Text> {
+  @to_redo().map(id => @desk.envelopes[id].content.wording.join("/")).sorted()
+}
+
+pub fn Studio.causes(self) -> List<EditId> { redos.pending(@desk).map((_, redo) => redo.caused_by) }
+
+// Returns none unless that guest's envelope is a pending redo.
+pub fn Studio.cause_for(self, name: Str) -> EditId? {
+  redos.pending(@desk).get(@home(name))?.caused_by
+}
+
+// ## Openings
+
+// The household of `hosts` at Bath has lettering 1, and `other` at York has lettering 2.
+pub fn two_inked(hosts: [Str], other: Str) -> Studio {
+  var it = Studio {}
+  it.invite(hosts, "Bath")
+  it.invite([other], "York")
+  for name in [hosts[0], other] { it.start(name) }
+  it
+}
+
+// Then `other` has joined them, which was redone as lettering 3, and left 2 unpaid.
+pub fn joined_and_redone(hosts: [Str], other: Str) -> Studio {
+  var it = two_inked(hosts, other)
+  it.join(other, hosts[0])
+  it.start(hosts[0])
+  it
+}

@@ -1,23 +1,6 @@
-import ./studio { Studio }
+import ./studio { Studio, joined_and_redone }
 
 fn Studio.ruin_ink_of(edit self, name: Str) { @ruin(@lettering(name) else panic("it's inked")) }
-
-fn Studio.to_redo(self) -> List<Text> {
-  redos.pending(@desk).keys().map(id => @desk.envelopes[id].content.wording.join("/")).sorted()
-}
-
-// Cy has joined Ann (1), which was redone (3) and left her own lettering (2) unpaid.
-fn joined_and_redone() -> Studio {
-  var it = Studio {}
-  for (name, town) in [("Ann", "Bath"), ("Cy", "York")] {
-    it.invite([name], town)
-    it.start(name)
-  }
-
-  it.join("Cy", "Ann")
-  it.start("Ann")
-  it
-}
 
 // Ann is back on her first lettering (1), which is paid for. Its redo (2) is an unpaid spare.
 fn changed_back() -> Studio {
@@ -31,7 +14,7 @@ fn changed_back() -> Studio {
 }
 
 test "an older spare makes no redo, whether an edit comes before the ruin or after it" {
-  var it = if each(true, false) { joined_and_redone() } else { changed_back() }
+  var it = if each(true, false) { joined_and_redone(["Ann"], "Cy") } else { changed_back() }
   inked = it.lettering("Ann") else panic("it's inked")
   if each(true, false) { it.readdress("Ann", "Ely") }
   it.ruin(inked)
@@ -46,7 +29,7 @@ test "an older spare makes no redo, whether an edit comes before the ruin or aft
 }
 
 test "a join still wastes the other household's lettering, before the ruin or after it" {
-  var it = joined_and_redone()
+  var it = joined_and_redone(["Ann"], "Cy")
   it.invite(["Di"], "Ely")
   (dis, ruins_first) = (it.start("Di"), each(true, false))
   if ruins_first { it.ruin(LetteringId(3)) }
@@ -59,7 +42,7 @@ test "a join still wastes the other household's lettering, before the ruin or af
 }
 
 test "a ruined family's envelope is free, though an inked household has joined it since" {
-  var it = joined_and_redone()
+  var it = joined_and_redone(["Ann"], "Cy")
   it.name_family("Ann", "Lee")
   it.start("Ann")
   it.ruin_ink_of("Ann")
@@ -70,11 +53,11 @@ test "a ruined family's envelope is free, though an inked household has joined i
 }
 
 test "a ruin frees one envelope, so a guest who leaves it is charged for their own spare" {
-  var it = joined_and_redone()
+  var it = joined_and_redone(["Ann"], "Cy")
   it.ruin_ink_of("Ann")
   it.divide("Cy", "Ely")
   it.readdress("Ann", "Hull")
-  expect it.to_redo() == ["Cy/Ely"]
+  expect it.redo_wordings() == ["Cy/Ely"]
   for name in each(["Ann", "Cy"], ["Cy", "Ann"]) { it.start(name) }
   expect it.desk.charges.size == 2
 }
@@ -95,7 +78,7 @@ test "going back to a lettering that was ruined after its redo wastes that redo"
   it.start("Ann")
   it.ruin(LetteringId(1))
   it.readdress("Ann", "Bath")
-  expect it.to_redo() == ["Ann/Bath"]
+  expect it.redo_wordings() == ["Ann/Bath"]
 }
 
 test "a waived spare that's used again can be wasted, but not by going back" {
@@ -105,7 +88,7 @@ test "a waived spare that's used again can be wasted, but not by going back" {
   expect it.lettering("Ann") == LetteringId(2)
   if each(true, false) {
     it.readdress("Ann", "Ely")
-    expect it.to_redo() == ["Ann/Ely"]
+    expect it.redo_wordings() == ["Ann/Ely"]
   }
 
   for town in [each("Hull", "Bath"), "Rye"] {
@@ -115,7 +98,7 @@ test "a waived spare that's used again can be wasted, but not by going back" {
 }
 
 test "a waiver goes with those who were left in its household, and not with one who left before" {
-  var it = joined_and_redone()
+  var it = joined_and_redone(["Ann"], "Cy")
   it.ruin_ink_of("Ann")
   it.divide("Ann", "Hull")
   it.invite(["Di"], "Ely")
@@ -135,7 +118,7 @@ test "a spare that's ruined before anything else is started can be gone back to,
 // ## Starts that are withdrawn
 
 test "a ruined envelope is free once each start since is withdrawn, and not before" {
-  var it = joined_and_redone()
+  var it = joined_and_redone(["Ann"], "Cy")
   ruins_at = each(0..3)
   for at, town in ["Hull", "Ely", "Rye"] {
     it.readdress("Ann", town)
