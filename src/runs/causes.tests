@@ -1,12 +1,12 @@
 // Random runs of edits and lettering, in which each pending redo's cause is held to README.md's
 // rule. The model keeps the whole list as it was after every edit, and reads back through those.
-import ./ids { GuestId, HouseholdId, LetteringId }
-import ./pairs { Pair }
-import ./phrase { Phrase }
-import ./redos { Redo }
-import ./samples { Pick, address_of, chosen, named, phrase_of }
-import ./studio { Studio }
-import ./wording { Address, Addressees, Form, Format, Name, PairedNames, Style, Wording }
+import ../ids { GuestId, HouseholdId, LetteringId }
+import ../pairs { Pair }
+import ../phrase { Phrase }
+import ../redos { Redo }
+import ../samples { Pick, address_of, chosen, named, phrase_of }
+import ../studio { Studio }
+import ../wording { Address, Addressees, Form, Format, Name, PairedNames, Style, Wording }
 
 // With so few of each, a run often puts something back.
 type Choice = Int where 0 <= it <= 2
@@ -70,7 +70,7 @@ fn Story.home(self, pick: Pick) -> HouseholdId {
 
 fn Story.now(self) -> Snapshot { @past[@past.size - 1] }
 
-// Longer addresses have runs of their own, in src/causes_address.tests.
+// Longer addresses have runs of their own, in address_causes.tests.
 fn town(pick: Pick) -> Address {
   address_of(
     [

@@ -1,6 +1,6 @@
 // Random runs of edits to one inked address, in which the redo's cause is held to README.md's rule.
-import ./ids { EditId }
-import ./studio { Studio }
+import ../ids { EditId }
+import ../studio { Studio }
 
 // The first edit gave the address that's inked.
 fn inked_at(address: Str) -> Studio {
