@@ -8,35 +8,34 @@ import unicode
 import server/access_test { Customer }
 import server/db { Schema }
 import server/request_search
-import server/scenarios { Reply, TestClient, anonymous, as_user, becomes_true, kill, start, wait }
+import server/scenarios { Reply, TestClient, anonymous, becomes_true, kill, start, wait }
 import server/test_db
 import server/two_worlds
 import ./bill { Bill }
 import ./edits { Edit }
 import ./guest_list { GuestList }
 import ./ids { EditId, GuestId, HouseholdId, LetteringId }
-import ./pairs { Pair }
 import ./progress { EnvelopeView, Queue }
 import ./redos
 import ./samples { address_of, named, phrase_of }
 import ./studio { Studio }
-import ./wording { Form, Format, Name }
+import ./wording { Format, Name }
+import ./scenes/clients {
+  Clients, add_wedding, calligrapher, calligrapher_token, conflict, decoded, rows_of_first_wedding,
+  start_request, with_token,
+}
+import ./scenes/openings {
+  cys, di_and_cy, dis, each_kind_of_edit, jane, john, john_and_jane, lees_and_fox, place_in_list,
+  smiths,
+}
 
 with scenarios
-
-const calligrapher_token: Str = "the calligrapher's token for tests"
 
 // The test database accepts any client, so its password is empty.
 with Keys, KeyChecks =
   FakeKeys.with_keys([("DATABASE_URL", "".bytes), ("CALLIGRAPHER_TOKEN", calligrapher_token.bytes)])
 
 fn with_server(scene: fn()) { test_db.run(main, database.Migrations.steps, scene) }
-
-fn with_token(name: Str, token: Str) -> TestClient {
-  as_user(name).with_header("authorization", "Bearer {token}")
-}
-
-fn calligrapher() -> TestClient { with_token("calligrapher", calligrapher_token) }
 
 test "only the calligrapher takes on a wedding" {
   with_server(() => {
@@ -46,17 +45,6 @@ test "only the calligrapher takes on a wedding" {
     expect with_token("stranger", "a guess").post("/weddings", wedding).status() == 401
     expect calligrapher().post("/weddings", wedding.replace("450", "-1")).status() == 400
   })
-}
-
-data Clients { couple: TestClient, path: Text }
-
-fn add_wedding(name: Str = "ann", fee_cents: Int = 450) -> Clients {
-  body = json.object().put("name", name).put("redo_fee_cents", fee_cents).finish()
-  path = "/weddings/{calligrapher().post("/weddings", body).int_at("id")}"
-  Clients {
-    couple: with_token(name, calligrapher().post("{path}/token", "").text_at("token")),
-    path,
-  }
 }
 
 test "a couple sees only their own wedding, and the calligrapher sees them all" {
@@ -103,34 +91,6 @@ test "an edit that's on its way when its token is replaced isn't made" {
 }
 
 // ## The guest list
-
-fn decoded<T: json.Json + Owned>(body: Str) -> T {
-  json.decode<T>(body) catch e { panic("the reply doesn't fit: {e}") }
-}
-
-fn Clients.send(self, change: Str) -> Reply { @couple.post("{@path}/edits", change) }
-
-fn Clients.make(self, change: Edit) -> Reply {
-  reply = @send(json.encode(change))
-  expect reply.status() == 201
-  reply
-}
-
-fn Clients.get(self, part: Str) -> Reply { @couple.get("{@path}/{part}") }
-
-// Returns the household's id and its guests'.
-fn Clients.invite(self, names: [Str], address: Str) -> (HouseholdId, List<GuestId>) {
-  reply = @make(:add_household(edits.AddHousehold {
-    address: address_of(address),
-    guests: names.map(name => named(name)),
-  }))
-
-  (HouseholdId(reply.int_at("household_id")), decoded<List<GuestId>>(reply.json_at("guest_ids")))
-}
-
-fn Clients.join(self, household_id: HouseholdId, into_household_id: HouseholdId) -> Reply {
-  @make(:join_households(edits.JoinHouseholds { household_id, into_household_id }))
-}
 
 test "the list outlasts a kill" {
   with_server(() => {
@@ -219,32 +179,6 @@ test "the history has each edit that was made, in order" {
 }
 
 // ## The desk
-
-fn Clients.readdress(self, household_id: HouseholdId, address: Str) -> Reply {
-  @make(:correct_address(edits.CorrectAddress { household_id, address: address_of(address) }))
-}
-
-fn Clients.queue(self) -> Queue { decoded<Queue>(calligrapher().get("{@path}/queue").body) }
-
-fn Clients.envelopes(self) -> List<EnvelopeView> {
-  decoded<List<EnvelopeView>>(@get("envelopes").json_at("items"))
-}
-
-fn start_request(view: EnvelopeView, accepts_too_wide: Bool = false) -> Text {
-  json.object()
-    .put("household_id", view.household_id)
-    .put("version", view.version)
-    .put("accepts_too_wide", accepts_too_wide)
-    .finish()
-}
-
-fn Clients.start(self, view: EnvelopeView, accepts_too_wide: Bool = false) -> Reply {
-  calligrapher().post("{@path}/letterings", start_request(view, accepts_too_wide))
-}
-
-fn Clients.finish(self, lettering_id: Int) {
-  expect calligrapher().post("{@path}/letterings/{lettering_id}/finish", "").status() == 204
-}
 
 test "an envelope goes from the queue to finished, and is set aside while it's wrong" {
   with_server(() => {
@@ -345,16 +279,6 @@ test "when two starts race an edit, at most one is inked, and it doesn't pass fo
 }
 
 // ## Redos
-
-fn Clients.bill(self) -> Bill { decoded<Bill>(@get("redos").body) }
-
-// Returns the household, whose envelope is finished.
-fn Clients.invite_and_ink(self, name: Str, address: Str) -> HouseholdId {
-  (id, _) = @invite([name], address)
-  view = @envelopes().first_where(it => it.household_id == id) else panic("it has an envelope")
-  @finish(@start(view).int_at("lettering_id"))
-  id
-}
 
 test "the couple sees a redo with its edit, and it's theirs to cancel until it's started" {
   with_server(() => {
@@ -556,16 +480,6 @@ test "a wedding with no fee has its redos listed all the same" {
   })
 }
 
-// Returns a wedding with two finished envelopes, and their households.
-fn lees_and_fox() -> (Clients, HouseholdId, HouseholdId) {
-  ann = add_wedding()
-  (lee, _) = ann.invite(["Dr. Ann Lee", "Mr. Bo Lee"], "1 Elm St/Bath")
-  ann.ink_next()
-  (ann, lee, ann.invite_and_ink("Ms. Cy Fox", "2 Oak Rd/York"))
-}
-
-fn Clients.ink_next(self) { @finish(@start(@queue().items[0]).int_at("lettering_id")) }
-
 test "a reversed edit costs nothing, though a duplicate household had the ink in between" {
   with_server(() => {
     (ann, lee, fox) = lees_and_fox()
@@ -609,27 +523,6 @@ test "a finished lettering can't be withdrawn while it's spare, and is there whe
 }
 
 // ## Ruined letterings
-
-const dis = HouseholdId(1)
-
-// Di's envelope is finished as lettering 1, and Cy's as lettering 2.
-fn di_and_cy(fee_cents: Int = 450) -> Clients {
-  ann = add_wedding(fee_cents: fee_cents)
-  expect ann.invite_and_ink("Dr. Di Lee", "1 Elm St/Bath") == dis
-  _ = ann.invite_and_ink("Ms. Cy Fox", "2 Oak Rd/York")
-  ann
-}
-
-fn Clients.try_ruin(self, lettering_id: Int) -> Reply {
-  calligrapher().post("{@path}/letterings/{lettering_id}/ruin", "")
-}
-
-fn Clients.ruin(self, lettering_id: Int) { expect @try_ruin(lettering_id).status() == 204 }
-fn Clients.set_aside(self) -> List<Int> { @queue().set_aside.map(it => Int(it.lettering_id)) }
-
-fn Clients.has_no_redos(self) -> Bool {
-  @bill() == Bill { items: [], fee_cents: 450, charged_cents: 0, pending_cents: 0 }
-}
 
 test "a ruined envelope is back in the queue, and is lettered again free" {
   with_server(() => {
@@ -822,18 +715,6 @@ test "when a ruin races the start of its redo, the couple is charged only if the
 
 // ## A start that's withdrawn after a ruin
 
-const cys = HouseholdId(3)
-
-fn Clients.withdraw(self, lettering_id: Int) {
-  expect calligrapher().delete("{@path}/letterings/{lettering_id}").status() == 204
-}
-
-// Returns what's charged, and what's pending.
-fn Clients.totals(self) -> (Int, Int) {
-  bill = @bill()
-  (bill.charged_cents, bill.pending_cents)
-}
-
 // Cy has joined Di, which is finished as lettering 3. Its redo for Hull is started as 4.
 fn joined_and_moved() -> Clients {
   ann = di_and_cy()
@@ -912,42 +793,14 @@ test "when a ruin, a withdrawal and an edit race, the couple has nothing pending
 
 // ## Families
 
-const smiths = HouseholdId(1)
-const john = GuestId(2)
-const jane = GuestId(3)
-
-fn john_and_jane() -> Clients {
-  ann = add_wedding()
-  expect ann.invite(["Mr. John Smith", "Mrs. Jane Smith"], "1 Elm St/Bath")
-    == (smiths, [john, jane])
-  ann
-}
-
 // Returns each envelope's lines, apart from the two of its address.
 fn Clients.names(self) -> List<Text> {
   @envelopes().map(view => view.wording[..view.wording.size - 2].join("/"))
 }
 
-fn Clients.statuses(self) -> List<progress.Status> { @envelopes().map(view => view.status) }
-
 fn Clients.add_to_smiths(self, name: Str, is_child: Bool = false) -> GuestId {
   added = edits.AddGuest { household_id: smiths, name: Name { ..named(name), is_child } }
   GuestId(@make(:add_guest(added)).int_at("guest_ids.0"))
-}
-
-fn Clients.divide(
-  self,
-  household_id: HouseholdId,
-  guest_ids: [GuestId],
-  family_name: Str? = none,
-) -> HouseholdId {
-  divided = edits.DivideHousehold {
-    household_id,
-    guest_ids,
-    family_name: family_name.map(it => phrase_of(it)),
-  }
-
-  HouseholdId(@make(:divide_household(divided)).int_at("household_id"))
 }
 
 const name_the_smiths: Str = `{"type":"set_family_name","household_id":1,"family_name":"Smith"}`
@@ -1013,14 +866,6 @@ test "a family name is limited as a part of a name is, and needs a household" {
 }
 
 // ## Pairs
-
-fn Clients.pair(self, first_guest_id: GuestId, second_guest_id: GuestId, form: Form) -> Reply {
-  @send(json.encode(Edit.pair_guests(Pair { first_guest_id, second_guest_id, form })))
-}
-
-fn Clients.unpair(self, guest_id: GuestId) -> Reply {
-  @send(json.encode(Edit.unpair_guest(edits.UnpairGuest { guest_id })))
-}
 
 test "a pair's form follows the style, and never the width" {
   with_server(() => {
@@ -1111,11 +956,6 @@ test "a pair or a family name is charged for only if it changes the wording" {
   })
 }
 
-fn conflict(reply: Reply) -> Text {
-  expect reply.status() == 409
-  reply.text_at("code")
-}
-
 test "only two free adults in one household can be paired, and a refusal isn't an edit" {
   with_server(() => {
     ann = john_and_jane()
@@ -1182,12 +1022,6 @@ const old_wedding: Sql = `
 fn old_clients() -> Clients {
   token = calligrapher().post("/weddings/1/token", "").text_at("token")
   Clients { couple: with_token("old", token), path: "/weddings/1" }
-}
-
-fn Clients.causes(self) -> List<Int> { @bill().items.map(item => Int(item.caused_by.id)) }
-
-fn Clients.rename(self, guest_id: Int, name: Str) -> Reply {
-  @make(:correct_name(edits.CorrectName { guest_id: GuestId(guest_id), name: named(name) }))
 }
 
 test "an old wedding keeps its causes, and its later edits are blamed by the rule" {
@@ -1387,40 +1221,6 @@ test "a saved ruin is free once the start in its place is withdrawn, and not bef
 
 // ## Every route
 
-// They work in this order, on household 1 with guest 2.
-const each_kind_of_edit: [Str] = [
-  `{"type":"add_household","address":["York"],"guests":[{"given_name":"Ed"},{"given_name":"Flo"}]}`,
-  `{"type":"add_guest","household_id":1,"name":{"given_name":"Al","is_child":true}}`,
-  `{"type":"correct_address","household_id":1,"address":["Hull"]}`,
-  `{"type":"correct_name","guest_id":2,"name":{"title":"Dr.","given_name":"Di","suffix":"Jr."}}`,
-  `{"type":"move_guest","guest_id":6,"into_household_id":3}`,
-  `{"type":"divide_household","household_id":3,"guest_ids":[4,6]}`,
-  `{"type":"join_households","household_id":7,"into_household_id":1}`,
-  `{"type":"pair_guests","first_guest_id":4,"second_guest_id":2,"form":"separate"}`,
-  `{"type":"unpair_guest","guest_id":2}`,
-  `{"type":"remove_guest","guest_id":2}`,
-  `{"type":"set_format","style":"first_names","line_width":20}`,
-  `{"type":"set_family_name","household_id":1,"family_name":"Fox"}`,
-  `{"type":"remove_household","household_id":1}`,
-]
-
-// A new kind of edit won't compile until it has a place in that list.
-table place_in_list(change: Edit) -> Int {
-  :add_household(_)    => 0
-  :add_guest(_)        => 1
-  :correct_address(_)  => 2
-  :correct_name(_)     => 3
-  :move_guest(_)       => 4
-  :divide_household(_) => 5
-  :join_households(_)  => 6
-  :pair_guests(_)      => 7
-  :unpair_guest(_)     => 8
-  :remove_guest(_)     => 9
-  :set_format(_)       => 10
-  :set_family_name(_)  => 11
-  :remove_household(_) => 12
-}
-
 // The proofs take a wedding as it's loaded, so this checks that it's loaded as it was saved.
 test "the server agrees with a wedding that's never saved, after each kind of edit" {
   with_server(() => {
@@ -1490,21 +1290,6 @@ test "an invisible mark is dropped from each part and line of each kind of edit"
       expect marked.get("list").body == plain.get("list").body
     }
   })
-}
-
-fn rows_of_first_wedding() -> List<List<Text?>> {
-  test_db.rows(`
-    select wedding::text from wedding where id = 1
-    union all select household::text from household where wedding_id = 1
-    union all select guest::text from guest where wedding_id = 1
-    union all select pair::text from pair where wedding_id = 1
-    union all select past_edit::text from past_edit where wedding_id = 1
-    union all select envelope::text from envelope where wedding_id = 1
-    union all select lettering::text from lettering where wedding_id = 1
-    union all select charge::text from charge where wedding_id = 1
-    union all select waiver::text from waiver where wedding_id = 1
-    order by 1
-    `)
 }
 
 test "no kind of edit reaches another couple's wedding, though it has the same ids" {
