@@ -5,12 +5,11 @@ import server/test_db
 import ../bill { Bill }
 import ../edits { Edit }
 import ../ids { GuestId, HouseholdId }
+import ../main { calligrapher_token }
 import ../pairs { Pair }
 import ../progress { EnvelopeView, Queue }
 import ../samples { address_of, named, phrase_of }
 import ../wording { Form }
-
-pub const calligrapher_token: Str = "the calligrapher's token for tests"
 
 pub fn with_token(name: Str, token: Str) -> TestClient {
   as_user(name).with_header("authorization", "Bearer {token}")
