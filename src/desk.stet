@@ -220,6 +220,7 @@ fn Desk.set_aside_spares(edit self, matches: Matches, revision: Revision) {
 // This is the only way back into use, so it also tells the waivers, which stop covering a spare
 // once it's used. `waived_wordings` is how their envelopes read before this change.
 fn Desk.put_in_use(edit self, matches: Matches, waived_wordings: waivers.Wordings) {
+  proved require every _, id in matches { @letterings.get(id)?.is_ruined() == false }
   claim @has_same_ink(old self)
 
   for household_id, id in matches {

@@ -43,6 +43,7 @@ pub fn settle(edit desk: Desk, was: Census, now: Census, matches: Matches, revis
 
   in_use = Set.of(matches.values())
   for id in desk.letterings.keys() {
+    if desk.letterings[id].is_ruined() { continue }
     is_due = not in_use.has(id) and is_due_back(desk, desk.letterings[id], now)
     follow_loan(edit desk.letterings[id], is_due, revision)
   }
