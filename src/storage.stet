@@ -150,14 +150,9 @@ fn save(edit tx: Tx, party: Party, before: Job, after: Job, old_rows: [Lettering
   proved require party.role == :couple or identical(after.list, before.list)
   proved require party.role == :calligrapher or after.desk.has_same_ink(before.desk)
 
-  // The rest is saved by how it differs from `before`, so the table has to match that first.
-  for row in old_rows {
-    tx.save(party.letterings(), row, LetteringRow(row.id, before.desk.letterings[row.id]))
-  }
-
   tx.save(party.wedding(), job_row(party, before), job_row(party, after))
   save_list(edit tx, party, before.list, after.list)
-  save_desk(edit tx, party, before.desk, after.desk)
+  save_desk(edit tx, party, before.desk, after.desk, old_rows)
 }
 
 fn job_row(party: Party, job: Job) -> JobRow {
@@ -192,14 +187,21 @@ fn household_rows(list: GuestList) -> Map<HouseholdId, HouseholdRow> {
   }))
 }
 
-fn save_desk(edit tx: Tx, party: Party, before: Desk, after: Desk) {
+fn save_desk(edit tx: Tx, party: Party, before: Desk, after: Desk, old_rows: [LetteringRow]) {
   save_rows(edit tx, party.envelopes(), before.envelopes, after.envelopes, (id, envelope) => {
     EnvelopeRow { id, envelope }
   })
 
-  save_rows(edit tx, party.letterings(), before.letterings, after.letterings, (id, lettering) => {
-    LetteringRow(id, lettering)
-  })
+  if old_rows.is_empty() {
+    save_rows(edit tx, party.letterings(), before.letterings, after.letterings, (id, lettering) => {
+      LetteringRow(id, lettering)
+    })
+  } else {
+    // `before` has drafts that the table doesn't have yet.
+    saved = Map.of(old_rows, row => (row.id, copy row))
+    wanted = Map.of(after.letterings.keys(), id => (id, LetteringRow(id, after.letterings[id])))
+    save_rows(edit tx, party.letterings(), saved, wanted, (_, row) => copy row)
+  }
 
   save_rows(edit tx, party.charges(), before.charges, after.charges, (wasted_id, charge) => {
     ChargeRow { wasted_id, charge }
