@@ -5,8 +5,8 @@ import ./ids { GuestId, HouseholdId, LetteringId }
 import ./letterings { Lettering }
 import ./wording { Wording }
 
-// `readers` has the households that read as each wording. They're `rivals` if there are several,
-// and too few letterings for them all.
+// `readers` has the households that read as each wording. Several are duplicates, and they're
+// `rivals` too if there are too few letterings for them all.
 pub type Census {
   pub readonly households: Set<HouseholdId>,
   pub readonly homes: Map<GuestId, HouseholdId>,

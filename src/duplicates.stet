@@ -15,12 +15,8 @@ pub fn share_out(edit desk: Desk, was: Census, now: Census) {
 
   for household_id, id in shares(desk, now) {
     guest_ids = desk.envelopes[household_id].content.guest_ids
-    custody.hand_over(
-      edit desk,
-      id,
-      Holder { ..was.last_holders[id], household_id, guest_ids },
-      now,
-    )
+    holder = Holder { ..was.last_holders[id], household_id, guest_ids }
+    custody.hand_over(edit desk, id, holder, now)
   }
 }
 
@@ -30,13 +26,13 @@ fn shares(desk: Desk, now: Census) -> Matches {
   for id in desk.letterings.keys().sorted_by(id => -Int(id)) {
     lettering = desk.letterings[id]
     (lines, custody) = (lettering.content.wording, lettering.custody else continue)
-    claimants = custody.holders.flat_map(
+    entitled = custody.holders.flat_map(
       holder => holder.claiming_households(now, lettering).filter(home => {
         now.rivals.get(home) == lines and not given.has(home) and not holder.has_moved_on(desk)
       })
     )
 
-    match claimants.first() {
+    match entitled.first() {
       some(home) => given[home] = id
       none => left_over.get_or_insert(lines, []).push(id)
     }

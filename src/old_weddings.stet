@@ -9,9 +9,9 @@ import ./envelopes { Content }
 import ./guest_list { GuestList }
 import ./ids { EditId, GuestId, HouseholdId, LetteringId }
 import ./lettering_rows { LetteringRow }
+import ./letterings { Lettering }
 import ./phrase { Phrase }
 import ./wording { Format, Name, Style }
-import ./letterings { Lettering }
 
 // ## Letterings from before `add_spoilage`
 
