@@ -44,7 +44,7 @@ README.md explains the words that these rules use, such as lettering, spare, dup
 - Unless the old lettering has been ruined, reversing an edit makes a redo in one case. If an edit gives a guest the exact wording of someone else's spare, that becomes their inked envelope, and any later change to it is a redo, even back to what they had.
 
 ### Duplicates
-Duplicates need a lettering each, and two families with the same name and address are duplicates whoever is in them. While one is waiting, ink only passes between households as follows. In either case it isn't given back if she has since started another envelope for the guests who had it.
+Two families with the same name and address are duplicates whoever is in them. While one is waiting, ink only passes between households as follows. In either case it isn't given back if she has since started another envelope for the guests who had it.
 - The one that's waiting gets another's lettering when that one is edited or removed, and gives it back when that's reversed. An inked family that joins its duplicate has its lettering back when just its guests are divided out again.
 - If an edit gives one of them the wording of someone else's spare, it only borrows that. The spare goes back to its owner when the duplicates read the same again. If several spares have that wording, it takes one that it has had before.
 
